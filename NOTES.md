@@ -1,0 +1,19 @@
+# Notes
+
+## Open questions
+- Does a ban count toward the share that's covered? Here it does, so that covered and remaining
+  always add up to 1. The drawn and the banned shares can be read separately too.
+- Are weights of `[1, 2]` different from `[2, 4]`? Here they are, and the procedure is stopped,
+  since its weights depend on something other than its choices.
+- May a prefix be banned before any run has reached it? Here it may, but the caller has to pass the
+  procedure, since the remaining probability can't stay exact without the prefix's weights.
+
+## Rules that must always hold
+1. I never get the same path twice.
+2. I never get a path that starts with a prefix that I banned.
+3. The paths that are left keep their exact odds against each other.
+4. The numbers are exact. A path's probability is what it was before anything was drawn, and
+   drawing or banning takes just that much from what remains, once.
+5. I'm told that the paths are exhausted when no probability remains, and at no other time.
+6. If my procedure offers different weights after the same choices, it's stopped, I'm told where,
+   and the sampler is left as it was.

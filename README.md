@@ -1,0 +1,3 @@
+# norepeat
+Runs a procedure that makes weighted random choices again and again, and never takes the same path
+twice.
