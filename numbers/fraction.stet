@@ -1,0 +1,102 @@
+// Exact fractions that are 0 or more, of any size.
+import big { Nat }
+
+// A fraction is only reduced when it's shown, since that costs far more than its arithmetic does.
+pub type Fraction { numerator: Nat, denominator: Nat }
+  claim @denominator.value() > 0
+
+// The numerator and the denominator as plain numbers, for claims.
+pub spec fn Fraction.top(self) -> Int { @numerator.value() }
+pub spec fn Fraction.bottom(self) -> Int { @denominator.value() }
+
+// Whether this is `a` plus `b`.
+pub spec fn Fraction.is_sum(self, a: Fraction, b: Fraction) -> Bool {
+  @top() * a.bottom() * b.bottom() == (a.top() * b.bottom() + b.top() * a.bottom()) * @bottom()
+}
+
+pub Fraction is Equal {
+  fn equals(self, other: Fraction) -> Bool { @compare(other) == 0 }
+}
+
+Fraction is Shown {
+  fn text(self) -> Text {
+    lowest = @reduced()
+    if lowest.denominator.to_u64() == 1 { return "{lowest.numerator}" }
+    "{lowest.numerator}/{lowest.denominator}"
+  }
+}
+
+pub fn Fraction.new(numerator: Int, denominator: Int = 1) -> Fraction {
+  require numerator >= 0, denominator > 0
+  claim result.top() == numerator and result.bottom() == denominator
+
+  Fraction.from_nats(Nat.from_u64(u64(numerator)), Nat.from_u64(u64(denominator)))
+}
+
+pub fn Fraction.from_nats(take numerator: Nat, take denominator: Nat) -> Fraction {
+  require not denominator.is_zero()
+
+  Fraction { numerator, denominator }
+}
+
+// These two aren't in lowest terms, unless the fraction came from `reduced`.
+pub fn Fraction.numerator(self) -> read Nat { @numerator }
+pub fn Fraction.denominator(self) -> read Nat { @denominator }
+
+pub fn Fraction.is_zero(self) -> Bool { @numerator.is_zero() }
+
+// Returns -1, 0 or 1, as this is less than, equal to or greater than `other`.
+pub fn Fraction.compare(self, other: Fraction) -> Int {
+  @numerator.mul(other.denominator).compare(other.numerator.mul(@denominator))
+}
+
+pub fn Fraction.mul(self, other: Fraction) -> Fraction {
+  claim result.top() == @top() * other.top() and result.bottom() == @bottom() * other.bottom()
+
+  Fraction {
+    numerator: @numerator.mul(other.numerator),
+    denominator: @denominator.mul(other.denominator),
+  }
+}
+
+// The sum is over the least common denominator, so a long run of sums stays small.
+pub fn Fraction.add(self, other: Fraction) -> Fraction {
+  claim result.is_sum(self, other)
+
+  (mine, theirs) = common_multipliers(@denominator, other.denominator)
+  Fraction {
+    numerator: @numerator.mul(mine).add(other.numerator.mul(theirs)),
+    denominator: @denominator.mul(mine),
+  }
+}
+
+// Returns the same number in lowest terms.
+pub fn Fraction.reduced(self) -> Fraction {
+  divisor = @numerator.gcd(@denominator)
+  Fraction {
+    numerator: divide_exactly(@numerator, divisor),
+    denominator: divide_exactly(@denominator, divisor),
+  }
+}
+
+// Returns the nearest float. That can be 0 or 1 when the fraction isn't.
+pub fn Fraction.to_float(self) -> F64 {
+  @numerator.to_integer().divide_to_float(@denominator.to_integer()) else F64.infinity()
+}
+
+// Returns what to multiply `a` and `b` by, to get their least common multiple.
+pub fn common_multipliers(a: Nat, b: Nat) -> (Nat, Nat) {
+  claim a.value() * result.0.value() == b.value() * result.1.value()
+  claim if a.value() > 0 and b.value() > 0 { result.0.value() > 0 and result.1.value() > 0 }
+
+  divisor = a.gcd(b)
+  (divide_exactly(b, divisor), divide_exactly(a, divisor))
+}
+
+pub fn divide_exactly(product: Nat, factor: Nat) -> Nat {
+  claim result.value() * factor.value() == product.value()
+
+  division = product.div_rem(factor) else panic("the factor is 0")
+  if not division.remainder.is_zero() { panic("the factor doesn't divide the product") }
+  division.quotient
+}
