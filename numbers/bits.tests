@@ -1,0 +1,27 @@
+type Script { words: List<u64> }
+
+Script is Bits {
+  fn next_bits(edit self) -> u64 { @words.remove(0) }
+}
+
+test "each number comes from one pattern of bits, and the other patterns are drawn again" {
+  limit = each(9..=16)
+  pattern = each(0..16)
+  var script = Script { words: [0xabc0 + u64(pattern), 3] }
+  number = random_below(Nat.from_u64(u64(limit)), edit script)
+  if pattern < limit {
+    expect number.to_u64() == u64(pattern) and script.words.size == 1
+  } else {
+    expect number.to_u64() == 3 and script.words.is_empty()
+  }
+}
+
+test "a limit of 1 takes no bits" {
+  var script = Script { words: [] }
+  expect random_below(Nat.from_u64(1), edit script).is_zero()
+}
+
+test "a large limit takes several words, and draws them all again" {
+  var script = Script { words: [5, 2, 4, 2] }
+  expect random_below(Nat.from_limbs([5, 2]), edit script) == Nat.from_limbs([4, 2])
+}
