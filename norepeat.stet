@@ -4,5 +4,8 @@
 pub module
 
 import ./numbers/fraction
+import ./numbers/ratio
+
+pub type Ratio = ratio.Ratio
 
 pub type Fraction = fraction.Fraction

@@ -1,18 +1,13 @@
 // Exact fractions that are 0 or more, of any size.
 import big { Nat }
+import ./ratio { Ratio, over }
 
 // A fraction is only reduced when it's shown, since that costs far more than its arithmetic does.
 pub type Fraction { numerator: Nat, denominator: Nat }
   claim @denominator.value() > 0
 
-// The numerator and the denominator as plain numbers, for claims.
-pub spec fn Fraction.top(self) -> Int { @numerator.value() }
-pub spec fn Fraction.bottom(self) -> Int { @denominator.value() }
-
-// Whether this is `a` plus `b`.
-pub spec fn Fraction.is_sum(self, a: Fraction, b: Fraction) -> Bool {
-  @top() * a.bottom() * b.bottom() == (a.top() * b.bottom() + b.top() * a.bottom()) * @bottom()
-}
+// The fraction's value, for claims.
+pub spec fn Fraction.ratio(self) -> Ratio { over(@numerator.value(), @denominator.value()) }
 
 pub Fraction is Equal {
   fn equals(self, other: Fraction) -> Bool { @compare(other) == 0 }
@@ -28,7 +23,7 @@ Fraction is Shown {
 
 pub fn Fraction.new(numerator: Int, denominator: Int = 1) -> Fraction {
   require numerator >= 0, denominator > 0
-  claim result.top() == numerator and result.bottom() == denominator
+  claim result.ratio() == over(numerator, denominator)
 
   Fraction.from_nats(Nat.from_u64(u64(numerator)), Nat.from_u64(u64(denominator)))
 }
@@ -51,7 +46,7 @@ pub fn Fraction.compare(self, other: Fraction) -> Int {
 }
 
 pub fn Fraction.mul(self, other: Fraction) -> Fraction {
-  claim result.top() == @top() * other.top() and result.bottom() == @bottom() * other.bottom()
+  claim result.ratio() == @ratio().times(other.ratio())
 
   Fraction {
     numerator: @numerator.mul(other.numerator),
@@ -61,7 +56,7 @@ pub fn Fraction.mul(self, other: Fraction) -> Fraction {
 
 // The sum is over the least common denominator, so a long run of sums stays small.
 pub fn Fraction.add(self, other: Fraction) -> Fraction {
-  claim result.is_sum(self, other)
+  claim result.ratio().equals(@ratio().plus(other.ratio()))
 
   (mine, theirs) = common_multipliers(@denominator, other.denominator)
   Fraction {

@@ -3,6 +3,7 @@
 import big { Integer, Nat }
 import ./bits { Bits, random_below }
 import ./fraction { Fraction }
+import ./ratio { Ratio, over }
 
 pub type Weights { pub readonly values: List<Int>, pub readonly total: Nat }
   claim every weight in @values { weight >= 0 }
@@ -28,9 +29,14 @@ pub fn Weights.allows(self, option: Int) -> Bool {
   0 <= option < @values.size and @values[option] > 0
 }
 
+// An option's probability, for claims.
+pub spec fn Weights.share(self, option: Int) -> Ratio {
+  over(@values.get(option) else 0, @total.value())
+}
+
 pub fn Weights.probability(self, option: Int) -> Fraction {
   require 0 <= option < @values.size
-  claim result.top() == @values[option] and result.bottom() == @values.sum()
+  claim result.ratio() == @share(option)
 
   Fraction.from_nats(Nat.from_u64(u64(@values[option])), @total)
 }
