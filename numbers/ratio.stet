@@ -20,3 +20,8 @@ pub spec fn Ratio.minus(self, other: Ratio) -> Ratio {
 pub spec fn Ratio.times(self, other: Ratio) -> Ratio {
   over(@top * other.top, @bottom * other.bottom)
 }
+
+pub proof fn cancel(factor: Int, a: Int, b: Int) {
+  require factor > 0, factor * a == factor * b
+  claim a == b
+}

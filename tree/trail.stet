@@ -1,0 +1,62 @@
+// The part of a path that only one run has taken. Most of a long path stays that way, so it's kept
+// as a list of steps with one probability, where forks would need large numbers at every step.
+import ../numbers/fraction { Fraction, divide_exactly }
+import ../numbers/ratio { Ratio, cancel, over }
+import ../numbers/weights { Weights }
+
+// One choice: what was offered, and what was taken.
+pub type Step { pub readonly weights: Frozen<Weights>, pub readonly option: Int }
+  claim @weights.allows(@option)
+
+pub fn Step.new(take weights: Frozen<Weights>, option: Int) -> Step {
+  proved require weights.allows(option)
+
+  Step { weights, option }
+}
+
+pub fn Step.probability(self) -> Fraction { @weights.probability(@option) }
+
+// The original probability of a path, which is the product of its steps' shares.
+pub spec fn chance_of(steps: [Step]) -> Ratio {
+  claim 0 < result.top <= result.bottom
+
+  first = steps.first() else return over(1, 1)
+  first.weights.share(first.option).times(chance_of(steps[1..]))
+}
+
+// The trail starts partway into its list, so that dropping a step copies none of the others.
+pub type Trail { list: Frozen<List<Step>>, start: Size, pub readonly probability: Fraction }
+  claim @start <= @list.size and @probability.ratio() == chance_of(@list[@start..])
+
+pub fn Trail.new(steps: [Step]) -> Trail {
+  claim result.steps() == steps
+
+  var probability = Fraction(1)
+  for at, step in reverse steps {
+    invariant probability.ratio() == chance_of(steps[at..])
+
+    probability = step.probability().mul(probability)
+  }
+
+  Trail { list: Frozen.of(copy steps), start: 0, probability }
+}
+
+pub fn Trail.steps(self) -> [Step] { @list[@start..] }
+
+// Returns the trail without its first step.
+pub fn Trail.rest(self) -> Trail {
+  require not @steps().is_empty()
+  claim result.steps() == @steps()[1..]
+
+  first = @steps()[0].probability()
+  probability = Fraction.from_nats(
+    divide_exactly(@probability.numerator(), first.numerator()),
+    divide_exactly(@probability.denominator(), first.denominator()),
+  )
+
+  spec others = chance_of(@list[@start + 1..])
+  prove @probability.ratio() == first.ratio().times(others)
+  proof cancel(first.ratio().top, probability.ratio().top, others.top)
+  proof cancel(first.ratio().bottom, probability.ratio().bottom, others.bottom)
+  Trail { list: @list, start: @start + 1, probability }
+}
