@@ -65,6 +65,14 @@ pub fn Fraction.add(self, other: Fraction) -> Fraction {
   }
 }
 
+// Returns 1 minus this fraction, which mustn't be above 1.
+pub fn Fraction.complement(self) -> Fraction {
+  claim result.ratio() == over(1, 1).minus(@ratio())
+
+  numerator = @denominator.checked_sub(@numerator) else panic("the fraction is above 1")
+  Fraction { numerator, denominator: @denominator }
+}
+
 // Returns the same number in lowest terms.
 pub fn Fraction.reduced(self) -> Fraction {
   divisor = @numerator.gcd(@denominator)

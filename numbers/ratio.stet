@@ -25,3 +25,40 @@ pub proof fn cancel(factor: Int, a: Int, b: Int) {
   require factor > 0, factor * a == factor * b
   claim a == b
 }
+
+pub proof fn equals_is_transitive(a: Ratio, b: Ratio, c: Ratio) {
+  require a.equals(b), b.equals(c)
+  claim a.equals(c)
+
+  cancel(b.bottom, a.top * c.bottom, c.top * a.bottom)
+}
+
+pub proof fn equal_differences(a: Ratio, b: Ratio, same_a: Ratio, same_b: Ratio) {
+  require a.equals(same_a), b.equals(same_b)
+  claim a.minus(b).equals(same_a.minus(same_b))
+}
+
+pub proof fn equal_products(factor: Ratio, a: Ratio, same_a: Ratio) {
+  require factor.bottom > 0, a.equals(same_a)
+  claim factor.times(a).equals(factor.times(same_a))
+}
+
+// A share of `before`, less the same share of what has gone, is that share of `after`.
+pub proof fn shares_subtract(
+  share: Ratio,
+  before: Ratio,
+  after: Ratio,
+  had: Ratio,
+  lost: Ratio,
+  has: Ratio,
+) {
+  require share.bottom > 0, before.bottom > 0, after.bottom > 0
+  require had.equals(share.times(before)), lost.equals(share.times(before.minus(after)))
+  require has.equals(had.minus(lost))
+  claim has.equals(share.times(after))
+
+  difference = share.times(before).minus(share.times(before.minus(after)))
+  equal_differences(had, lost, share.times(before), share.times(before.minus(after)))
+  equals_is_transitive(has, had.minus(lost), difference)
+  equals_is_transitive(has, difference, share.times(after))
+}

@@ -1,0 +1,186 @@
+// The tree of choices. Each node stands for the paths that start with some prefix, and its
+// probabilities are shares of that prefix's own. A node never changes, so a run that's given up
+// can't leave the tree half updated.
+import ../numbers/fraction { Fraction }
+import ../numbers/odds { Odds }
+import ../numbers/ratio { Ratio, equal_differences, equals_is_transitive, over, shares_subtract }
+import ../numbers/weights { Weights }
+import ./trail { Step, Trail, chance_of }
+
+pub type Node =
+  | unexplored            // Every path from here remains.
+  | closed                // None does.
+  | trail(Frozen<Trail>)  // They all do, apart from those that follow the trail to its end.
+  | fork(Frozen<Fork>)
+
+// A choice, with a child for each option.
+pub type Fork {
+  pub readonly weights: Frozen<Weights>,
+  pub readonly odds: Odds,
+  pub readonly children: List<Node>,
+}
+  claim @children.size == @weights.values.size and @children.size == @odds.tickets.size
+  // An option's odds are its original share, times the part of its child that remains.
+  claim every option, child in @children {
+    @odds.left_in(option).equals(@weights.share(option).times(child.left()))
+  }
+
+// The probability that remains.
+pub spec fn Node.left(self) -> Ratio {
+  claim result.top >= 0 and result.bottom > 0
+
+  match self {
+    :unexplored => over(1, 1)
+    :closed => over(0, 1)
+    :trail(trail) => over(1, 1).minus(chance_of(trail.steps()))
+    :fork(fork) => fork.odds.left()
+  }
+}
+
+// Whether a run could still make these choices, as far as the tree knows.
+pub spec fn Node.is_open(self, path: [Int]) -> Bool {
+  decreases path.size
+
+  if @left().top == 0 { return false }
+  option = path.first() else return true
+  match self {
+    :unexplored => true
+    :closed => false
+    :trail(trail) => is_open_beside(trail.steps(), path)
+    :fork(fork) => fork.weights.allows(option) and fork.children[option].is_open(path[1..])
+  }
+}
+
+spec fn is_open_beside(steps: [Step], path: [Int]) -> Bool {
+  if steps.is_empty() or chance_of(steps).top == chance_of(steps).bottom { return false }
+  option = path.first() else return true
+  steps[0].weights.allows(option)
+    and (option != steps[0].option or is_open_beside(steps[1..], path[1..]))
+}
+
+// Whether two nodes differ only in how they're stored.
+pub spec fn Node.is_like(self, other: Node) -> Bool {
+  @left().equals(other.left()) and every path: List<Int> { @is_open(path) == other.is_open(path) }
+}
+
+pub fn Node.remaining(self) -> Fraction {
+  claim result.ratio() == @left()
+
+  match self {
+    :unexplored => Fraction(1)
+    :closed => Fraction(0)
+    :trail(trail) => trail.probability.complement()
+    :fork(fork) => fork.odds.remaining()
+  }
+}
+
+pub fn Node.is_exhausted(self) -> Bool {
+  claim result == (@left().top == 0)
+
+  match self {
+    :unexplored => false
+    :closed => true
+    :trail(trail) => trail.probability.complement().is_zero()
+    :fork(fork) => fork.odds.total.is_zero()
+  }
+}
+
+// Frees a node that no run can reach again.
+pub fn Node.pruned(take self) -> Node {
+  claim result.is_like(old self)
+
+  if @is_exhausted() { :closed } else { self }
+}
+
+// Returns the choice that's made at this node, or none if no run has been here.
+pub fn Node.next_fork(self) -> Frozen<Fork>? {
+  proved require @left().top > 0
+  claim node_of(result).is_like(self)
+
+  match self {
+    :unexplored => none
+    :closed => panic("a run never enters a closed node")
+    :trail(trail) => Frozen.of(Fork.starting(trail))
+    :fork(fork) => fork
+  }
+}
+
+pub spec fn node_of(fork: Frozen<Fork>?) -> Node {
+  if fork is some(known) { :fork(known) } else { :unexplored }
+}
+
+// Makes a fork of a trail's first step.
+fn Fork.starting(trail: Trail) -> Fork {
+  require not trail.steps().is_empty()
+  claim Node.fork(Frozen.of(result)).is_like(:trail(Frozen.of(trail)))
+
+  first = trail.steps()[0]
+  rest = Frozen.of(trail.rest())
+  untouched = Fork {
+    weights: first.weights,
+    odds: Odds(first.weights),
+    children: List.filled(first.weights.values.size, Node.unexplored),
+  }
+
+  fork = untouched.with_child(first.option, :trail(rest), trail.probability)
+
+  spec lost = trail.probability.ratio()
+  spec (as_fork, as_trail) = (Node.fork(Frozen.of(fork)), Node.trail(Frozen.of(trail)))
+  proof equal_differences(untouched.odds.left(), lost, over(1, 1), lost)
+  proof equals_is_transitive(as_fork.left(), untouched.odds.left().minus(lost), as_trail.left())
+  prove (as_fork.left().top == 0) == (as_trail.left().top == 0)
+  prove every path: List<Int> { as_fork.is_open(path) == as_trail.is_open(path) } by {
+    if path.size > 0 {
+      prove Node.unexplored.is_open(path[1..])
+      prove fork.children[first.option].is_open(path[1..])
+        == is_open_beside(trail.steps()[1..], path[1..])
+    }
+  }
+
+  fork
+}
+
+// Whether any path remains that takes this option.
+pub fn Fork.can_take(self, option: Int) -> Bool {
+  claim result == (@weights.allows(option) and @children[option].left().top > 0)
+  claim if result { @odds.left().top > 0 }
+
+  @odds.tickets.get(option) is some(held) and not held.is_zero()
+}
+
+// Replaces a child by one that has less remaining. `lost` is the difference, as a share of this
+// fork's probability.
+pub fn Fork.with_child(self, option: Int, take child: Node, lost: Fraction) -> Fork {
+  require 0 <= option < @children.size
+  proved require lost.ratio()
+    .equals(@weights.share(option).times(@children[option].left().minus(child.left())))
+
+  claim result.weights == @weights
+    and identical(result.children, @children.with_item_at(option, old child))
+  claim result.odds.left().equals(@odds.left().minus(lost.ratio()))
+
+  var children = copy @children
+  children[option] = child
+  odds = @odds.without(option, lost)
+  proof shares_subtract(
+    @weights.share(option),
+    @children[option].left(),
+    children[option].left(),
+    @odds.left_in(option),
+    lost.ratio(),
+    odds.left_in(option),
+  )
+  prove every other in 0..children.size {
+    if other != option {
+      odds.left_in(other).equals(@weights.share(other).times(@children[other].left()))
+    }
+  } by {
+    equals_is_transitive(
+      odds.left_in(other),
+      @odds.left_in(other),
+      @weights.share(other).times(@children[other].left()),
+    )
+  }
+
+  Fork { weights: @weights, odds, children }
+}

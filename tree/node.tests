@@ -1,0 +1,23 @@
+import ./helpers { step }
+
+fn trail_of(steps: [Step]) -> Node { :trail(Frozen.of(Trail(steps))) }
+
+test "a trail's first step becomes a fork with the same probability remaining" {
+  node = trail_of([step([1, 3], 1), step([1, 1], 0)])
+  expect node.remaining() == Fraction(5, 8)
+
+  fork = node.next_fork() else panic("the trail has a step")
+  expect fork.odds.remaining() == Fraction(5, 8)
+  expect "{fork.odds.tickets}" == "[2, 3]"
+  expect fork.children.map(child => child.remaining()) == [Fraction(1), Fraction(1, 2)]
+}
+
+test "an option can't be taken if it has no weight or no paths left" {
+  fork = trail_of([step([1, 0, 1], 2)]).next_fork() else panic("the trail has a step")
+  expect [-1, 0, 1, 2, 3].filter(option => fork.can_take(option)) == [0]
+}
+
+test "only a node with nothing remaining is pruned" {
+  expect trail_of([step([0, 7], 1), step([4], 0)]).pruned() is :closed
+  expect trail_of([step([1, 7], 1)]).pruned() is :trail(_)
+}
