@@ -51,7 +51,8 @@ pub spec fn Node.is_open(self, path: [Int]) -> Bool {
   }
 }
 
-spec fn is_open_beside(steps: [Step], path: [Int]) -> Bool {
+// The same, for a node that has lost only the paths that take all of these steps.
+pub spec fn is_open_beside(steps: [Step], path: [Int]) -> Bool {
   if steps.is_empty() or chance_of(steps).top == chance_of(steps).bottom { return false }
   option = path.first() else return true
   steps[0].weights.allows(option)
@@ -61,6 +62,13 @@ spec fn is_open_beside(steps: [Step], path: [Int]) -> Bool {
 // Whether two nodes differ only in how they're stored.
 pub spec fn Node.is_like(self, other: Node) -> Bool {
   @left().equals(other.left()) and every path: List<Int> { @is_open(path) == other.is_open(path) }
+}
+
+// Whether each path that's open here was open in `before`, and doesn't start with `prefix`.
+pub spec fn Node.has_dropped(self, before: Node, prefix: [Int]) -> Bool {
+  every path: List<Int> {
+    if @is_open(path) { before.is_open(path) and not prefix.is_prefix_of(path) }
+  }
 }
 
 pub fn Node.remaining(self) -> Fraction {

@@ -16,6 +16,8 @@ pub fn Step.new(take weights: Frozen<Weights>, option: Int) -> Step {
 
 pub fn Step.probability(self) -> Fraction { @weights.probability(@option) }
 
+pub spec fn path_of(steps: [Step]) -> [Int] { steps.map(step => step.option) }
+
 // The original probability of a path, which is the product of its steps' shares.
 pub spec fn chance_of(steps: [Step]) -> Ratio {
   claim 0 < result.top <= result.bottom

@@ -1,0 +1,70 @@
+// Closing a prefix removes every path that starts with it, whether a run finished there or it was
+// banned. The change starts at the prefix's end, and is carried up to the root a fork at a time.
+import ../numbers/fraction { Fraction }
+import ../numbers/ratio { Ratio, equal_differences, equal_products, equals_is_transitive }
+import ./node { Fork, Node, is_open_beside }
+import ./trail { Step, Trail, chance_of, path_of }
+
+// A node after a prefix below it was closed, and the share of its probability that this took.
+pub data Closing { node: Node, lost: Fraction }
+
+// Whether this comes from closing `prefix` in `before`. The prefix was open, the paths that start
+// with it are gone, no other has come back, and `lost` is just what was lost.
+pub spec fn Closing.closes(self, before: Node, prefix: [Int]) -> Bool {
+  before.is_open(prefix)
+    and @node.has_dropped(before, prefix)
+    and @node.left().equals(before.left().minus(@lost.ratio()))
+}
+
+// Closes a fork, with all that's left in it.
+pub fn Closing.of_fork(fork: Frozen<Fork>) -> Closing {
+  proved require fork.odds.left().top > 0
+  claim result.closes(:fork(fork), []) and result.lost.ratio() == fork.odds.left()
+
+  Closing { node: :closed, lost: fork.odds.remaining() }
+}
+
+// Closes the end of some steps that start at an unexplored node.
+pub fn Closing.of_new_steps(steps: [Step]) -> Closing {
+  claim result.closes(:unexplored, path_of(steps)) and result.lost.ratio() == chance_of(steps)
+
+  trail = Frozen.of(Trail(steps))
+  prove every path: List<Int> {
+    if path_of(steps).is_prefix_of(path) { not is_open_beside(steps, path) }
+  } by {
+    trail_closes_its_path(steps, path)
+  }
+
+  Closing { node: Node.trail(trail).pruned(), lost: trail.probability }
+}
+
+// Carries the change from a fork's child up to the fork.
+pub fn Closing.up_to(
+  take self,
+  fork: Frozen<Fork>,
+  option: Int,
+  prefix: ProofOnly<List<Int>>,
+) -> Closing {
+  proved require fork.weights.allows(option) and fork.odds.left().top > 0
+  proved require @closes(fork.children[option], prefix)
+  claim result.closes(:fork(fork), [option] + prefix)
+  claim result.lost.ratio() == fork.weights.share(option).times((old self).lost.ratio())
+
+  spec child = @node
+  lost = fork.weights.probability(option).mul(@lost)
+  proof equal_products(
+    fork.weights.share(option),
+    @lost.ratio(),
+    fork.children[option].left().minus(child.left()),
+  )
+  changed = Frozen.of(fork.with_child(option, take @node, lost))
+  prove Node.fork(changed).has_dropped(:fork(fork), [option] + prefix)
+
+  Closing { node: Node.fork(changed).pruned(), lost }
+}
+
+proof fn trail_closes_its_path(steps: [Step], path: [Int]) {
+  claim if path_of(steps).is_prefix_of(path) { not is_open_beside(steps, path) }
+
+  if steps.size > 0 and path.size > 0 { trail_closes_its_path(steps[1..], path[1..]) }
+}
