@@ -1,6 +1,7 @@
 // The tree of choices. Each node stands for the paths that start with some prefix, and its
 // probabilities are shares of that prefix's own. A node never changes, so a run that's given up
 // can't leave the tree half updated.
+import ../numbers/bits { Bits }
 import ../numbers/fraction { Fraction }
 import ../numbers/odds { Odds }
 import ../numbers/ratio { Ratio, equal_differences, equals_is_transitive, over, shares_subtract }
@@ -154,6 +155,12 @@ pub fn Fork.can_take(self, option: Int) -> Bool {
   claim if result { @odds.left().top > 0 }
 
   @odds.tickets.get(option) is some(held) and not held.is_zero()
+}
+
+pub fn Fork.pick(self, edit bits: any Bits) -> Int {
+  claim @can_take(result)
+
+  @odds.pick(edit bits)
 }
 
 // Replaces a child by one that has less remaining. `lost` is the difference, as a share of this

@@ -1,0 +1,22 @@
+// Why a run or a ban was stopped. `after` is always the choices that had been made by then.
+pub type Problem =
+  | bad_weights(Offer)
+  | different_weights(Mismatch)
+  // The procedure finished where it had once made this offer.
+  | finished_early(Offer)
+
+pub data Offer { after: List<Int>, weights: List<Int> }
+pub data Mismatch { after: List<Int>, expected: List<Int>, offered: List<Int> }
+
+Problem is Shown {
+  fn text(self) -> LogLine {
+    match self {
+      :bad_weights(Offer { after, weights }) =>
+        "after {after}, the weights {weights} need one that's positive, and none that's negative"
+      :different_weights(Mismatch { after, expected, offered }) =>
+        "after {after}, the procedure offered the weights {offered}, but earlier {expected}"
+      :finished_early(Offer { after, weights }) =>
+        "after {after}, the procedure finished, but earlier it offered the weights {weights}"
+    }
+  }
+}

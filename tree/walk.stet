@@ -1,0 +1,155 @@
+// One run's way down the tree. It passes through forks that earlier runs left, and then goes on
+// into unexplored choices. The tree only learns of it when it's closed.
+import ../numbers/bits { Bits }
+import ../numbers/ratio { equal_differences, equals_is_transitive }
+import ../numbers/weights { Weights }
+import ./closing { Closing }
+import ./node { Fork, Node, node_of }
+import ./problem { Mismatch, Offer, Problem }
+import ./trail { Step, chance_of, path_of }
+
+pub type Walk {
+  pub readonly root: ProofOnly<Node>,
+  pub readonly steps: List<Step>,
+  passed: List<Frozen<Fork>>,         // The fork at each of the first steps.
+  pub readonly ahead: Frozen<Fork>?,  // This is none once the walk is somewhere unexplored.
+}
+  claim @passed.size <= @steps.size and (@ahead is none or @passed.size == @steps.size)
+  // A walk never gets to a place where no path remains.
+  claim node_of(@ahead).left().top > 0 and every fork in @passed { fork.odds.left().top > 0 }
+  // It starts at the root, and each step leads from a fork to its child.
+  claim node_at(@passed, @ahead, 0).is_like(@root)
+  claim every at, fork in @passed { leads_to(fork, @steps[at], node_at(@passed, @ahead, at + 1)) }
+
+spec fn node_at(passed: [Frozen<Fork>], ahead: Frozen<Fork>?, depth: Int) -> Node {
+  if 0 <= depth < passed.size { :fork(passed[depth]) } else { node_of(ahead) }
+}
+
+spec fn leads_to(fork: Fork, step: Step, next: Node) -> Bool {
+  step.weights == fork.weights and next.is_like(fork.children[step.option])
+}
+
+// Returns none if no path remains.
+pub fn Walk.from(root: Node) -> Walk? {
+  claim (result is none) == (root.left().top == 0)
+  claim if result is some(walk) { identical(walk.root, root) and walk.steps.is_empty() }
+
+  if root.is_exhausted() { return none }
+  Walk { root: proof_only(root), steps: [], passed: [], ahead: root.next_fork() }
+}
+
+pub fn Walk.path(self) -> List<Int> {
+  claim result == path_of(@steps)
+
+  @steps.map(step => step.option)
+}
+
+// Checks the weights that are offered for the next choice.
+fn Walk.accept(self, offered: [Int]) -> Frozen<Weights> fails Problem {
+  claim if succeeds { result.values == offered }
+  claim if @ahead is some(fork) {
+    if offered == fork.weights.values {
+      succeeds and result == fork.weights
+    } else {
+      fails :different_weights(_)
+    }
+  } else {
+    succeeds == (offered.all(weight => weight >= 0) and offered.sum() > 0)
+  }
+
+  if @ahead is some(fork) {
+    expected = fork.weights.values
+    if offered != expected {
+      fail :different_weights(Mismatch { after: @path(), expected, offered })
+    }
+
+    return fork.weights
+  }
+
+  weights = Weights.of(offered) else fail :bad_weights(Offer { after: @path(), weights: offered })
+  Frozen.of(weights)
+}
+
+// Takes a random option, with odds in proportion to the probability that remains in each.
+pub fn Walk.choose(edit self, offered: [Int], edit bits: any Bits) -> Int fails Problem {
+  claim if succeeds { @has_stepped(old self, offered, result) } else { identical(self, old self) }
+  claim if old @ahead is some(fork) { fails == (offered != fork.weights.values) }
+
+  weights = @accept(offered)
+  option = if @ahead is some(fork) { fork.pick(edit bits) } else { weights.pick(edit bits) }
+  @advance(Step(weights, option))
+  option
+}
+
+// Whether this walk is `before` with one more step.
+pub spec fn Walk.has_stepped(self, before: Walk, offered: [Int], option: Int) -> Bool {
+  identical(@root, before.root)
+    and @steps.last() is some(step)
+    and @steps == before.steps + [step]
+    and step.weights.values == offered
+    and step.option == option
+}
+
+fn Walk.advance(edit self, take step: Step) {
+  proved require if @ahead is some(fork) {
+    step.weights == fork.weights and fork.can_take(step.option)
+  }
+
+  claim @steps == old @steps + [old step] and identical(@root, old @root)
+
+  if @ahead.take() is some(fork) {
+    @ahead = fork.children[step.option].next_fork()
+    @passed.push(fork)
+  }
+
+  @steps.push(step)
+}
+
+// Checks that a path may end here.
+pub fn Walk.check_end(self) fails Problem {
+  claim fails == (@ahead is not none)
+
+  fork = @ahead else return
+  fail :finished_early(Offer { after: @path(), weights: fork.weights.values })
+}
+
+// Returns the tree without the paths that start as this walk did.
+pub fn Walk.close(self) -> Closing {
+  claim result.closes(@root, path_of(@steps))
+  claim result.lost.ratio() == chance_of(@steps).times(node_of(@ahead).left())
+
+  var closing = if @ahead is some(fork) {
+    Closing.of_fork(fork)
+  } else {
+    Closing.of_new_steps(@steps[@passed.size..])
+  }
+
+  for at, fork in reverse @passed {
+    invariant closing.closes(node_at(@passed, @ahead, at), path_of(@steps[at..]))
+    invariant closing.lost.ratio() == chance_of(@steps[at..]).times(node_of(@ahead).left())
+
+    option = @steps[at].option
+    spec below = path_of(@steps[at + 1..])
+    proof closes_a_like_node(
+      closing,
+      node_at(@passed, @ahead, at + 1),
+      fork.children[option],
+      below,
+    )
+    prove path_of(@steps[at..]) == [option] + below
+    prove chance_of(@steps[at..]) == fork.weights.share(option).times(chance_of(@steps[at + 1..]))
+    closing = closing.up_to(fork, option, proof_only(below))
+  }
+
+  proof closes_a_like_node(closing, node_at(@passed, @ahead, 0), @root, path_of(@steps))
+  closing
+}
+
+proof fn closes_a_like_node(closing: Closing, node: Node, like: Node, prefix: [Int]) {
+  require closing.closes(node, prefix), node.is_like(like)
+  claim closing.closes(like, prefix)
+
+  lost = closing.lost.ratio()
+  equal_differences(node.left(), lost, like.left(), lost)
+  equals_is_transitive(closing.node.left(), node.left().minus(lost), like.left().minus(lost))
+}
