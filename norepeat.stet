@@ -1,11 +1,117 @@
 // Runs a procedure that makes weighted random choices again and again, and never takes the same
-// path twice.
+// path twice. A *path* is the list of the options that a run took, each counted from 0.
+//
+//     var sampler = Sampler.new(), rng = random.new(7)
+//     while sampler.draw((edit run) => run.choose([6, 3, 1], edit rng)) is some(draw) {
+//       Console.print("{draw.path} had {draw.probability}, and {draw.covered} is now covered")
+//     }
 
 pub module
 
+import ./numbers/bits
 import ./numbers/fraction
 import ./numbers/ratio
+import ./tree/closing { Closing }
+import ./tree/node { Node }
+import ./tree/problem
+import ./tree/trail { chance_of, path_of }
+import ./tree/walk { Walk }
 
-pub type Ratio = ratio.Ratio
-
+pub trait Bits = bits.Bits
 pub type Fraction = fraction.Fraction
+pub type Ratio = ratio.Ratio
+pub type Problem = problem.Problem
+pub type Offer = problem.Offer
+pub type Mismatch = problem.Mismatch
+
+// Remembers which of one procedure's paths are used up.
+pub type Sampler { root: Node }
+
+// One run of a procedure, which asks it for each choice. It can't be copied, since the choices
+// that were made on a copy wouldn't be part of the path.
+pub unique type Run { walk: Walk, stopped_by: Problem? = none }
+
+pub data Draw<T> {
+  value: T,  // What the procedure returned.
+  path: List<Int>,
+  probability: Fraction,  // The path's original one, from before anything was drawn or banned.
+  covered: Fraction,      // The share of all probability that's used up, including this path's.
+}
+
+pub fn Sampler.new() -> Sampler { Sampler { root: :unexplored } }
+
+// The probability of the paths that can still be drawn.
+pub fn Sampler.remaining(self) -> Fraction { @root.remaining() }
+
+// The probability of all the others.
+pub fn Sampler.covered(self) -> Fraction { @remaining().complement() }
+
+pub fn Sampler.is_exhausted(self) -> Bool {
+  claim result == @remaining().is_zero()
+
+  @root.is_exhausted()
+}
+
+// Runs the procedure along a path that's new. Returns none, without running it, if none is left.
+// If this fails, whether with a Problem or with the procedure's own failure, nothing is recorded.
+pub fn Sampler.draw<T: Owned, E>(
+  edit self,
+  procedure: fn(edit Run) -> T fails Problem | E,
+) -> Draw<T>? fails Problem | E {
+  claim (succeeds and result is none) == (old self).remaining().is_zero()
+  claim if succeeds and result is some(draw) {
+    @has_closed(old self, draw.path, draw.probability)
+  } else {
+    identical(self, old self)
+  }
+
+  var run = Run { walk: try Walk.from(@root) }
+  value = run.perform(procedure)
+  probability = @finish(run.walk)
+  Draw { value, path: run.walk.path(), probability, covered: @covered() }
+}
+
+fn Sampler.finish(edit self, walk: Walk) -> Fraction fails Problem {
+  proved require identical(walk.root, @root)
+  claim if succeeds { result.ratio() == chance_of(walk.steps) }
+
+  walk.check_end()
+  closing = walk.close()
+  @root = closing.node
+  closing.lost
+}
+
+// Whether a run could still make these choices, as far as the sampler knows.
+pub spec fn Sampler.is_open(self, path: [Int]) -> Bool { @root.is_open(path) }
+
+// Whether `prefix` was open in `before`, and this is what's left once it's closed and `lost` is
+// subtracted.
+spec fn Sampler.has_closed(self, before: Sampler, prefix: [Int], lost: Fraction) -> Bool {
+  Closing { node: @root, lost }.closes(before.root, prefix)
+}
+
+// Chooses an option, and returns its position in `weights`. One whose weight is 0 is never chosen.
+// Once this has failed, the run is over, and every later call fails in the same way.
+pub fn Run.choose(edit self, weights: [Int], edit source: any Bits) -> Int fails Problem {
+  @check_not_stopped()
+  @walk.choose(weights, edit source) catch reason {
+    @stopped_by = reason
+    fail reason
+  }
+}
+
+// A problem is reported even if the procedure catches it, or fails with something else instead.
+fn Run.perform<T: Owned, E>(edit self, procedure: fn(edit Run) -> T fails Problem | E) -> T
+    fails Problem | E {
+  value = procedure(edit self) catch failure {
+    @check_not_stopped()
+    fail failure
+  }
+
+  @check_not_stopped()
+  value
+}
+
+fn Run.check_not_stopped(self) fails Problem {
+  if @stopped_by is some(reason) { fail reason }
+}

@@ -1,0 +1,49 @@
+// Laws about several calls. This file is only here for its proofs, and users can't import it.
+import random { Rng }
+import ./norepeat { Run, Sampler }
+
+// A function that takes a procedure is proved for the procedures that it's given. This one stands
+// for them all, since any run amounts to a list of offers, and each run may be given another.
+pub data Script { offers: List<List<Int>>, ignores_problems: Bool, gives_up: Bool }
+pub data GaveUp {}
+
+fn play(script: Script, edit run: Run, edit rng: Rng) {
+  for weights in script.offers {
+    _ = run.choose(weights, edit rng) catch problem {
+      if not script.ignores_problems { fail problem }
+    }
+  }
+
+  if script.gives_up { fail GaveUp {} }
+}
+
+// Returns the path that was drawn, if one was.
+fn draw_path(edit sampler: Sampler, script: Script, edit rng: Rng) -> List<Int>? {
+  draw = sampler.draw((edit run) => play(script, edit run, edit rng)) catch _ { return none }
+  (try draw).path
+}
+
+fn later_paths(edit sampler: Sampler, scripts: [Script], edit rng: Rng) -> List<List<Int>> {
+  claim every path in result { (old sampler).is_open(path) }
+
+  var paths = List<List<Int>>()
+  for script in scripts {
+    invariant every path: List<Int> {
+      if sampler.is_open(path) { (old sampler).is_open(path) }
+    }
+
+    invariant every path in paths { (old sampler).is_open(path) }
+
+    if draw_path(edit sampler, script, edit rng) is some(path) { paths.push(path) }
+  }
+
+  paths
+}
+
+// A path that has been drawn is never drawn again, whatever happens later.
+pub fn never_repeats(edit sampler: Sampler, first: Script, later: [Script], edit rng: Rng) -> Bool {
+  claim result
+
+  path = draw_path(edit sampler, first, edit rng) else return true
+  not later_paths(edit sampler, later, edit rng).has(path)
+}

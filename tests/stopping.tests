@@ -1,0 +1,70 @@
+import norepeat { Fraction, Mismatch, Offer, Sampler }
+import random { Rng }
+
+data Broken {}
+
+// Every run of this sampler's procedure takes option 1, and is then offered [1, 1].
+fn after_one_draw(edit rng: Rng) -> Sampler {
+  var sampler = Sampler.new()
+  _ = sampler.draw((edit run) => run.choose([0, 5], edit rng) + run.choose([1, 1], edit rng))
+  sampler
+}
+
+const other_weights: List<List<Int>> = [[1, 2], [2, 2], [1], [1, 1, 0], [], [-1, 1]]
+
+test "different weights stop the procedure, and leave the sampler usable" {
+  var rng = random.new(1), sampler = after_one_draw(edit rng), went_on = false, message = ""
+  offered = each(other_weights)
+  _ = sampler.draw((edit run) => {
+    _ = run.choose([0, 5], edit rng) + run.choose(offered, edit rng)
+    went_on = true
+  }) catch problem {
+    message = "{problem}"
+  }
+
+  expect message == "after [1], the procedure offered the weights {offered}, but earlier [1, 1]"
+  expect not went_on and sampler.remaining() == Fraction(1, 2)
+
+  _ = sampler.draw((edit run) => run.choose([0, 5], edit rng) + run.choose([1, 1], edit rng))
+  expect sampler.is_exhausted()
+}
+
+test "finishing where there was once a choice is reported" {
+  var rng = random.new(1), sampler = after_one_draw(edit rng)
+  expect sampler.draw((edit run) => run.choose([0, 5], edit rng)) fails :finished_early(Offer {
+    after: [1],
+    weights: [1, 1],
+  })
+
+  expect sampler.remaining() == Fraction(1, 2)
+}
+
+test "a procedure can't hide a mismatch by catching it" {
+  var rng = random.new(1), sampler = after_one_draw(edit rng)
+  then_fails = each(false, true)
+  expect sampler.draw((edit run) => {
+    _ = run.choose([5, 0], edit rng) catch _ {}
+    expect run.choose([0, 5], edit rng) fails :different_weights(_)
+    if then_fails { fail Broken {} }
+  }) fails :different_weights(Mismatch { after: [], expected: [0, 5], offered: [5, 0] })
+
+  expect sampler.remaining() == Fraction(1, 2)
+}
+
+const bad_weights: List<List<Int>> = [[], [0, 0], [3, -1]]
+
+test "weights that give no odds are refused" {
+  var rng = random.new(1), sampler = Sampler.new()
+  weights = each(bad_weights)
+  expect sampler.draw((edit run) => run.choose(weights, edit rng)) fails :bad_weights(_)
+  expect sampler.remaining() == Fraction(1)
+}
+
+test "a procedure's own failure is passed on, and its path can still be drawn" {
+  var rng = random.new(1), sampler = Sampler.new()
+  expect sampler.draw((edit run) => if run.choose([1], edit rng) == 0 {
+    fail Broken {}
+  }) fails Broken {}
+
+  expect sampler.draw((edit run) => run.choose([1], edit rng))?.value == 0
+}
