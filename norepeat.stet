@@ -12,10 +12,10 @@ import ./numbers/bits
 import ./numbers/fraction
 import ./numbers/ratio
 import ./tree/closing { Closing }
-import ./tree/node { Node }
+import ./tree/node { Node, prefixes_are_open }
 import ./tree/problem
 import ./tree/trail { chance_of, path_of }
-import ./tree/walk { Walk }
+import ./tree/walk { Walk, stays_open }
 
 pub trait Bits = bits.Bits
 pub type Fraction = fraction.Fraction
@@ -25,7 +25,7 @@ pub type Offer = problem.Offer
 pub type Mismatch = problem.Mismatch
 
 // Remembers which of one procedure's paths are used up.
-pub type Sampler { root: Node }
+pub type Sampler { root: Node, banned_total: Fraction }
 
 // One run of a procedure, which asks it for each choice. It can't be copied, since the choices
 // that were made on a copy wouldn't be part of the path.
@@ -38,13 +38,17 @@ pub data Draw<T> {
   covered: Fraction,      // The share of all probability that's used up, including this path's.
 }
 
-pub fn Sampler.new() -> Sampler { Sampler { root: :unexplored } }
+pub fn Sampler.new() -> Sampler { Sampler { root: :unexplored, banned_total: Fraction(0) } }
 
 // The probability of the paths that can still be drawn.
 pub fn Sampler.remaining(self) -> Fraction { @root.remaining() }
 
-// The probability of all the others.
+// The probability of all the others, which have been either drawn or banned.
 pub fn Sampler.covered(self) -> Fraction { @remaining().complement() }
+
+// The two parts of what's covered. A path that was drawn before a ban counts only as drawn.
+pub fn Sampler.drawn(self) -> Fraction { @remaining().add(@banned_total).complement() }
+pub fn Sampler.banned(self) -> Fraction { @banned_total }
 
 pub fn Sampler.is_exhausted(self) -> Bool {
   claim result == @remaining().is_zero()
@@ -67,15 +71,53 @@ pub fn Sampler.draw<T: Owned, E>(
 
   var run = Run { walk: try Walk.from(@root) }
   value = run.perform(procedure)
-  probability = @finish(run.walk)
+  run.walk.check_end()
+  probability = @close(run.walk)
   Draw { value, path: run.walk.path(), probability, covered: @covered() }
 }
 
-fn Sampler.finish(edit self, walk: Walk) -> Fraction fails Problem {
-  proved require identical(walk.root, @root)
-  claim if succeeds { result.ratio() == chance_of(walk.steps) }
+// Rules out every path that starts with `prefix`, and returns the probability that this removed,
+// which is 0 if none of them remained. It fails with :unexplored if the sampler hasn't yet seen the
+// weights of each choice in the prefix.
+pub fn Sampler.ban(edit self, prefix: [Int]) -> Fraction fails Problem {
+  claim every path: List<Int> {
+    if succeeds and prefix.is_prefix_of(path) { not @is_open(path) }
+  } by {
+    prefixes_are_open(@root, prefix, path)
+  }
 
-  walk.check_end()
+  claim if succeeds and not result.is_zero() {
+    @has_closed(old self, prefix, result)
+  } else {
+    identical(self, old self)
+  }
+
+  var walk = Walk.from(@root) else return Fraction(0)
+  for at, option in prefix {
+    invariant identical(walk.root, @root) and path_of(walk.steps) == prefix[..at]
+
+    fork = walk.ahead else fail :unexplored(walk.path())
+    prove if @is_open(prefix) { fork.can_take(option) } by { stays_open(walk, prefix) }
+    if not walk.follow(fork.weights.values, option) { return Fraction(0) }
+  }
+
+  @close_as_banned(walk)
+}
+
+fn Sampler.close_as_banned(edit self, walk: Walk) -> Fraction {
+  proved require identical(walk.root, @root)
+
+  lost = @close(walk)
+  @banned_total = @banned_total.add(lost)
+  lost
+}
+
+// This is the only function that changes the tree.
+fn Sampler.close(edit self, walk: Walk) -> Fraction {
+  proved require identical(walk.root, @root)
+  claim @has_closed(old self, path_of(walk.steps), result) and not result.is_zero()
+  claim if walk.ahead is none { result.ratio() == chance_of(walk.steps) }
+
   closing = walk.close()
   @root = closing.node
   closing.lost

@@ -23,27 +23,43 @@ fn draw_path(edit sampler: Sampler, script: Script, edit rng: Rng) -> List<Int>?
   (try draw).path
 }
 
-fn later_paths(edit sampler: Sampler, scripts: [Script], edit rng: Rng) -> List<List<Int>> {
+pub type Action = draw(Script) | ban(List<Int>)
+
+// Returns the paths that these actions draw.
+fn later_paths(edit sampler: Sampler, actions: [Action], edit rng: Rng) -> List<List<Int>> {
   claim every path in result { (old sampler).is_open(path) }
 
   var paths = List<List<Int>>()
-  for script in scripts {
+  for action in actions {
     invariant every path: List<Int> {
       if sampler.is_open(path) { (old sampler).is_open(path) }
     }
 
     invariant every path in paths { (old sampler).is_open(path) }
 
-    if draw_path(edit sampler, script, edit rng) is some(path) { paths.push(path) }
+    match action {
+      :draw(script) => if draw_path(edit sampler, script, edit rng) is some(path) {
+        paths.push(path)
+      }
+      :ban(prefix) => _ = sampler.ban(prefix) catch _ { continue }
+    }
   }
 
   paths
 }
 
 // A path that has been drawn is never drawn again, whatever happens later.
-pub fn never_repeats(edit sampler: Sampler, first: Script, later: [Script], edit rng: Rng) -> Bool {
+pub fn never_repeats(edit sampler: Sampler, first: Script, later: [Action], edit rng: Rng) -> Bool {
   claim result
 
   path = draw_path(edit sampler, first, edit rng) else return true
   not later_paths(edit sampler, later, edit rng).has(path)
+}
+
+// After a ban has succeeded, no path is drawn that starts with its prefix.
+pub fn keeps_a_ban(edit sampler: Sampler, prefix: [Int], later: [Action], edit rng: Rng) -> Bool {
+  claim result
+
+  _ = sampler.ban(prefix) catch _ { return true }
+  later_paths(edit sampler, later, edit rng).all(path => path.first_items(prefix.size) != prefix)
 }

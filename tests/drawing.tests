@@ -1,5 +1,6 @@
-import norepeat { Bits, Fraction, Run, Sampler }
+import norepeat { Fraction, Run, Sampler }
 import random { Rng }
+import ./helpers { Zeros }
 
 // Tea is three times as likely as coffee, and only tea comes with a choice of milk.
 fn order(edit run: Run, edit rng: Rng) -> Text {
@@ -43,12 +44,6 @@ test "a path that's too unlikely for a float is still drawn before exhaustion" {
   expect sampler.remaining().to_float() == 0.0 and not sampler.is_exhausted()
   expect sampler.draw((edit run) => streak(edit run, edit rng, weights, 30))?.value == 30
   expect sampler.is_exhausted()
-}
-
-type Zeros {}
-
-Zeros is Bits {
-  fn next_bits(edit self) -> u64 { 0 }
 }
 
 test "bits that are all 0 list the paths in order" {

@@ -199,3 +199,23 @@ pub fn Fork.with_child(self, option: Int, take child: Node, lost: Fraction) -> F
 
   Fork { weights: @weights, odds, children }
 }
+
+pub proof fn prefixes_are_open(node: Node, prefix: [Int], path: [Int]) {
+  require prefix.is_prefix_of(path)
+  decreases prefix.size
+  claim if node.is_open(path) { node.is_open(prefix) }
+
+  if node is :trail(trail) { prefixes_are_open_beside(trail.steps(), prefix, path) }
+  if node is :fork(fork) and prefix.size > 0 and fork.weights.allows(prefix[0]) {
+    prefixes_are_open(fork.children[prefix[0]], prefix[1..], path[1..])
+  }
+}
+
+proof fn prefixes_are_open_beside(steps: [Step], prefix: [Int], path: [Int]) {
+  require prefix.is_prefix_of(path)
+  claim if is_open_beside(steps, path) { is_open_beside(steps, prefix) }
+
+  if steps.size > 0 and prefix.size > 0 {
+    prefixes_are_open_beside(steps[1..], prefix[1..], path[1..])
+  }
+}

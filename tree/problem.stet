@@ -4,6 +4,10 @@ pub type Problem =
   | different_weights(Mismatch)
   // The procedure finished where it had once made this offer.
   | finished_early(Offer)
+  // A prefix starts with these choices, and the last of them isn't on offer.
+  | no_such_choice(List<Int>)
+  // A prefix goes on after these choices, and no run has shown what's offered there.
+  | unexplored(List<Int>)
 
 pub data Offer { after: List<Int>, weights: List<Int> }
 pub data Mismatch { after: List<Int>, expected: List<Int>, offered: List<Int> }
@@ -17,6 +21,8 @@ Problem is Shown {
         "after {after}, the procedure offered the weights {offered}, but earlier {expected}"
       :finished_early(Offer { after, weights }) =>
         "after {after}, the procedure finished, but earlier it offered the weights {weights}"
+      :no_such_choice(choices) => "the procedure doesn't offer the last choice of {choices}"
+      :unexplored(after) => "the weights after {after} aren't known yet, so use ban_by_replay"
     }
   }
 }

@@ -81,6 +81,23 @@ pub fn Walk.choose(edit self, offered: [Int], edit bits: any Bits) -> Int fails 
   option
 }
 
+// Takes the given option. Returns false, and stays where it is, if no path remains that way.
+pub fn Walk.follow(edit self, offered: [Int], option: Int) -> Bool fails Problem {
+  claim if succeeds and result {
+    @has_stepped(old self, offered, option)
+  } else {
+    identical(self, old self)
+  }
+
+  claim if succeeds and old @ahead is some(fork) { result == fork.can_take(option) }
+
+  weights = @accept(offered)
+  if not 0 <= option < offered.size { fail :no_such_choice(@path() + [option]) }
+  can_take = if @ahead is some(fork) { fork.can_take(option) } else { weights.allows(option) }
+  if can_take { @advance(Step(weights, option)) }
+  can_take
+}
+
 // Whether this walk is `before` with one more step.
 pub spec fn Walk.has_stepped(self, before: Walk, offered: [Int], option: Int) -> Bool {
   identical(@root, before.root)
@@ -143,6 +160,26 @@ pub fn Walk.close(self) -> Closing {
 
   proof closes_a_like_node(closing, node_at(@passed, @ahead, 0), @root, path_of(@steps))
   closing
+}
+
+// A path that's open from the root is open from each node that the walk has reached along it.
+pub proof fn stays_open(walk: Walk, path: List<Int>) {
+  require walk.root.is_open(path), path_of(walk.steps).is_prefix_of(path)
+  claim if walk.ahead is some(fork) { Node.fork(fork).is_open(path[walk.steps.size..]) }
+
+  stays_open_to(walk, path, walk.passed.size)
+}
+
+proof fn stays_open_to(walk: Walk, path: List<Int>, depth: Int) {
+  require walk.root.is_open(path), path_of(walk.steps).is_prefix_of(path)
+  require 0 <= depth <= walk.passed.size
+  claim node_at(walk.passed, walk.ahead, depth).is_open(path[depth..])
+
+  if depth > 0 {
+    stays_open_to(walk, path, depth - 1)
+    prove path[depth - 1] == walk.steps[depth - 1].option
+    prove walk.passed[depth - 1].children[path[depth - 1]].is_open(path[depth..])
+  }
 }
 
 proof fn closes_a_like_node(closing: Closing, node: Node, like: Node, prefix: [Int]) {
