@@ -29,7 +29,11 @@ pub type Sampler { root: Node, banned_total: Fraction }
 
 // One run of a procedure, which asks it for each choice. It can't be copied, since the choices
 // that were made on a copy wouldn't be part of the path.
-pub unique type Run { walk: Walk, stopped_by: Problem? = none }
+pub unique type Run {
+  walk: Walk,
+  replaying: List<Int>? = none,  // The options to take, in place of random ones.
+  stopped_by: Problem? = none,
+}
 
 pub data Draw<T> {
   value: T,  // What the procedure returned.
@@ -104,6 +108,26 @@ pub fn Sampler.ban(edit self, prefix: [Int]) -> Fraction fails Problem {
   @close_as_banned(walk)
 }
 
+// The same as `ban`, for a prefix that may be unexplored. If it is, this runs the procedure along
+// it to learn the weights, and stops it inside the last `choose`, before it enters what's banned.
+pub fn Sampler.ban_by_replay<T: Owned, E>(
+  edit self,
+  prefix: [Int],
+  procedure: fn(edit Run) -> T fails Problem | E,
+) -> Fraction fails Problem | E {
+  claim if succeeds and not result.is_zero() {
+    @has_closed(old self, prefix, result)
+  } else {
+    identical(self, old self)
+  }
+
+  @ban(prefix) catch :unexplored(_) {
+    walk = Walk.from(@root) else panic("an unexplored path remains")
+    var run = Run { walk }
+    if run.replay(prefix, procedure) { @close_as_banned(run.walk) } else { Fraction(0) }
+  }
+}
+
 fn Sampler.close_as_banned(edit self, walk: Walk) -> Fraction {
   proved require identical(walk.root, @root)
 
@@ -136,10 +160,34 @@ spec fn Sampler.has_closed(self, before: Sampler, prefix: [Int], lost: Fraction)
 // Once this has failed, the run is over, and every later call fails in the same way.
 pub fn Run.choose(edit self, weights: [Int], edit source: any Bits) -> Int fails Problem {
   @check_not_stopped()
-  @walk.choose(weights, edit source) catch reason {
+  @next_option(weights, edit source) catch reason {
     @stopped_by = reason
     fail reason
   }
+}
+
+fn Run.next_option(edit self, weights: [Int], edit source: any Bits) -> Int fails Problem {
+  prefix = @replaying else return @walk.choose(weights, edit source)
+  option = prefix[@walk.steps.size]
+  if not @walk.follow(weights, option) or @walk.steps.size == prefix.size { fail :replay_ended }
+  option
+}
+
+// Returns true if the run got to the end of the prefix, or false if it met a weight of 0.
+fn Run.replay<T: Owned, E>(
+  edit self,
+  prefix: [Int],
+  procedure: fn(edit Run) -> T fails Problem | E,
+) -> Bool fails Problem | E {
+  @replaying = copy prefix
+  _ = procedure(edit self) catch failure {
+    if @stopped_by is none { fail failure }
+  }
+
+  if @stopped_by is some(:replay_ended) { return @walk.path() == prefix }
+  @check_not_stopped()
+  @walk.check_end()
+  fail :no_such_choice(prefix[..@walk.steps.size + 1])
 }
 
 // A problem is reported even if the procedure catches it, or fails with something else instead.

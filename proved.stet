@@ -23,7 +23,16 @@ fn draw_path(edit sampler: Sampler, script: Script, edit rng: Rng) -> List<Int>?
   (try draw).path
 }
 
-pub type Action = draw(Script) | ban(List<Int>)
+// Returns true if the ban removed anything.
+fn replay_ban(edit sampler: Sampler, prefix: [Int], script: Script, edit rng: Rng) -> Bool {
+  lost = sampler.ban_by_replay(prefix, (edit run) => play(script, edit run, edit rng)) catch _ {
+    return false
+  }
+
+  not lost.is_zero()
+}
+
+pub type Action = draw(Script) | ban(List<Int>) | ban_by_replay(List<Int>, Script)
 
 // Returns the paths that these actions draw.
 fn later_paths(edit sampler: Sampler, actions: [Action], edit rng: Rng) -> List<List<Int>> {
@@ -42,6 +51,7 @@ fn later_paths(edit sampler: Sampler, actions: [Action], edit rng: Rng) -> List<
         paths.push(path)
       }
       :ban(prefix) => _ = sampler.ban(prefix) catch _ { continue }
+      :ban_by_replay(prefix, script) => _ = replay_ban(edit sampler, prefix, script, edit rng)
     }
   }
 
@@ -61,5 +71,19 @@ pub fn keeps_a_ban(edit sampler: Sampler, prefix: [Int], later: [Action], edit r
   claim result
 
   _ = sampler.ban(prefix) catch _ { return true }
+  later_paths(edit sampler, later, edit rng).all(path => path.first_items(prefix.size) != prefix)
+}
+
+// The same goes for a ban by replay that removed anything.
+pub fn keeps_a_replayed_ban(
+  edit sampler: Sampler,
+  prefix: [Int],
+  script: Script,
+  later: [Action],
+  edit rng: Rng,
+) -> Bool {
+  claim result
+
+  if not replay_ban(edit sampler, prefix, script, edit rng) { return true }
   later_paths(edit sampler, later, edit rng).all(path => path.first_items(prefix.size) != prefix)
 }

@@ -41,3 +41,48 @@ test "a ban that can't be worked out changes nothing" {
   expect sampler.ban([1, 0]) fails :unexplored([1])
   expect sampler.remaining() == Fraction(7, 8) and sampler.banned().is_zero()
 }
+
+test "a replay bans a prefix that no run has reached" {
+  var sampler = Sampler.new()
+  expect sampler.ban_by_replay([1, 0], flip_three) == Fraction(1, 4)
+  expect sampler.ban_by_replay([1, 1, 0], flip_three) == Fraction(1, 8)
+  expect sampler.ban_by_replay([0], flip_three) == Fraction(1, 2)
+  expect sampler.drawn().is_zero() and other_paths(edit sampler) == [[1, 1, 1]]
+}
+
+test "a replay never enters what's banned, and only happens if it's needed" {
+  var sampler = Sampler.new(), zeros = Zeros {}, taken = List<Int>()
+  for last in 0..3 {
+    _ = sampler.ban_by_replay([2, last], (edit run) => {
+      for _ in 0..3 { taken.push(run.choose([1, 1, 1], edit zeros)) }
+    })
+  }
+
+  expect taken == [2] and sampler.banned() == Fraction(1, 3)
+}
+
+test "a replay finds that a prefix has no probability, or doesn't exist" {
+  var sampler = Sampler.new(), zeros = Zeros {}
+  expect sampler.ban_by_replay([1, 0], (edit run) => run.choose([1, 0], edit zeros)).is_zero()
+  expect sampler.ban_by_replay([1, 2], flip_three) fails :no_such_choice([1, 2])
+  expect sampler.ban_by_replay([1, 1, 1, 0, 0], flip_three) fails :no_such_choice([1, 1, 1, 0])
+  expect sampler.remaining() == Fraction(1)
+}
+
+test "a replay's weights have to agree with those of other runs" {
+  var sampler = Sampler.new(), zeros = Zeros {}
+  _ = sampler.ban_by_replay([0], (edit run) => run.choose([1, 2], edit zeros))
+  expect sampler.draw(flip_three) fails :different_weights(_)
+  expect sampler.ban_by_replay([1, 0], flip_three) fails :different_weights(_)
+  expect sampler.ban_by_replay([1, 0], _ => 0) fails :finished_early(_)
+  expect sampler.remaining() == Fraction(2, 3)
+}
+
+data Broken {}
+
+test "a procedure's own failure cancels a replay, unless the replay had already ended" {
+  var sampler = Sampler.new()
+  expect sampler.ban_by_replay([1], _ => if true { fail Broken {} }) fails Broken {}
+  lost = sampler.ban_by_replay([1], (edit run) => flip_three(edit run) catch _ { fail Broken {} })
+  expect lost == Fraction(1, 2)
+}

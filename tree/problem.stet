@@ -8,6 +8,8 @@ pub type Problem =
   | no_such_choice(List<Int>)
   // A prefix goes on after these choices, and no run has shown what's offered there.
   | unexplored(List<Int>)
+  // A replay has learned all that it needs. Only the procedure sees this, and should pass it on.
+  | replay_ended
 
 pub data Offer { after: List<Int>, weights: List<Int> }
 pub data Mismatch { after: List<Int>, expected: List<Int>, offered: List<Int> }
@@ -23,6 +25,7 @@ Problem is Shown {
         "after {after}, the procedure finished, but earlier it offered the weights {weights}"
       :no_such_choice(choices) => "the procedure doesn't offer the last choice of {choices}"
       :unexplored(after) => "the weights after {after} aren't known yet, so use ban_by_replay"
+      :replay_ended => "the replay has ended"
     }
   }
 }
