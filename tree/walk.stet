@@ -1,7 +1,9 @@
 // One run's way down the tree. It passes through forks that earlier runs left, and then goes on
 // into unexplored choices. The tree only learns of it when it's closed.
+part walk_laws
+
 import ../numbers/bits { Bits }
-import ../numbers/ratio { equal_differences, equals_is_transitive }
+import ../numbers/ratio { Ratio, equal_differences, equal_products, equals_is_transitive, over }
 import ../numbers/weights { Weights }
 import ./closing { Closing }
 import ./node { Fork, Node, node_of }
@@ -160,33 +162,4 @@ pub fn Walk.close(self) -> Closing {
 
   proof closes_a_like_node(closing, node_at(@passed, @ahead, 0), @root, path_of(@steps))
   closing
-}
-
-// A path that's open from the root is open from each node that the walk has reached along it.
-pub proof fn stays_open(walk: Walk, path: List<Int>) {
-  require walk.root.is_open(path), path_of(walk.steps).is_prefix_of(path)
-  claim if walk.ahead is some(fork) { Node.fork(fork).is_open(path[walk.steps.size..]) }
-
-  stays_open_to(walk, path, walk.passed.size)
-}
-
-proof fn stays_open_to(walk: Walk, path: List<Int>, depth: Int) {
-  require walk.root.is_open(path), path_of(walk.steps).is_prefix_of(path)
-  require 0 <= depth <= walk.passed.size
-  claim node_at(walk.passed, walk.ahead, depth).is_open(path[depth..])
-
-  if depth > 0 {
-    stays_open_to(walk, path, depth - 1)
-    prove path[depth - 1] == walk.steps[depth - 1].option
-    prove walk.passed[depth - 1].children[path[depth - 1]].is_open(path[depth..])
-  }
-}
-
-proof fn closes_a_like_node(closing: Closing, node: Node, like: Node, prefix: [Int]) {
-  require closing.closes(node, prefix), node.is_like(like)
-  claim closing.closes(like, prefix)
-
-  lost = closing.lost.ratio()
-  equal_differences(node.left(), lost, like.left(), lost)
-  equals_is_transitive(closing.node.left(), node.left().minus(lost), like.left().minus(lost))
 }

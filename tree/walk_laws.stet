@@ -1,0 +1,109 @@
+// What follows from a Walk's claims. Nothing here is compiled.
+part of walk
+
+// The chance that fair raffles take the walk's steps from `depth` on. At a fork that's the option's
+// part of the tickets, and beyond the forks it's its part of the weights.
+pub spec fn Walk.chance_now(self, depth: Int) -> Ratio {
+  decreases @passed.size - depth
+  claim result.bottom > 0
+
+  if not 0 <= depth < @passed.size { return chance_of(@steps[@passed.size..]) }
+  odds = @passed[depth].odds
+  over(odds.left_in(@steps[depth].option).top, odds.left().top).times(@chance_now(depth + 1))
+}
+
+// The chance of drawing a path is its original probability, divided by all that remains. The
+// divisor is the same for every path, so they keep their odds against each other.
+pub proof fn odds_are_kept(walk: Walk) {
+  require walk.ahead is none
+  claim walk.chance_now(0).times(walk.root.left()).equals(chance_of(walk.steps))
+
+  start = node_at(walk.passed, walk.ahead, 0).left()
+  odds_are_kept_from(walk, 0)
+  equal_products(walk.chance_now(0), walk.root.left(), start)
+  equals_is_transitive(
+    walk.chance_now(0).times(walk.root.left()),
+    walk.chance_now(0).times(start),
+    chance_of(walk.steps),
+  )
+}
+
+proof fn odds_are_kept_from(walk: Walk, depth: Int) {
+  require walk.ahead is none, 0 <= depth <= walk.passed.size
+  decreases walk.passed.size - depth
+  claim walk.chance_now(depth)
+    .times(node_at(walk.passed, none, depth).left())
+    .equals(chance_of(walk.steps[depth..]))
+
+  if depth < walk.passed.size {
+    (fork, option) = (walk.passed[depth], walk.steps[depth].option)
+    (share, held) = (fork.weights.share(option), fork.odds.left_in(option))
+    (child, next) = (fork.children[option].left(), node_at(walk.passed, none, depth + 1).left())
+    odds_are_kept_from(walk, depth + 1)
+    equal_products(share, child, next)
+    equals_is_transitive(held, share.times(child), share.times(next))
+    prove chance_of(walk.steps[depth..]) == share.times(chance_of(walk.steps[depth + 1..]))
+    tickets_cancel(
+      held,
+      fork.odds.left(),
+      share,
+      next,
+      walk.chance_now(depth + 1),
+      chance_of(walk.steps[depth + 1..]),
+    )
+  }
+}
+
+// The algebra of one fork. `held` of its `total` is in the option, which leads to `next`. From
+// there on, the path has the chance `now`, and had the chance `original`.
+proof fn tickets_cancel(
+  held: Ratio,
+  total: Ratio,
+  share: Ratio,
+  next: Ratio,
+  now: Ratio,
+  original: Ratio,
+) {
+  require total.top > 0, held.bottom == total.bottom, share.bottom > 0, now.bottom > 0
+  require held.equals(share.times(next)), now.times(next).equals(original)
+  claim over(held.top, total.top).times(now).times(total).equals(share.times(original))
+
+  equal_products(now, held, share.times(next))
+  equal_products(share, now.times(next), original)
+  prove now.times(share.times(next)) == share.times(now.times(next))
+  equals_is_transitive(now.times(held), share.times(now.times(next)), share.times(original))
+  equals_is_transitive(
+    over(held.top, total.top).times(now).times(total),
+    now.times(held),
+    share.times(original),
+  )
+}
+
+// A path that's open from the root is open from each node that the walk has reached along it.
+pub proof fn stays_open(walk: Walk, path: List<Int>) {
+  require walk.root.is_open(path), path_of(walk.steps).is_prefix_of(path)
+  claim if walk.ahead is some(fork) { Node.fork(fork).is_open(path[walk.steps.size..]) }
+
+  stays_open_to(walk, path, walk.passed.size)
+}
+
+proof fn stays_open_to(walk: Walk, path: List<Int>, depth: Int) {
+  require walk.root.is_open(path), path_of(walk.steps).is_prefix_of(path)
+  require 0 <= depth <= walk.passed.size
+  claim node_at(walk.passed, walk.ahead, depth).is_open(path[depth..])
+
+  if depth > 0 {
+    stays_open_to(walk, path, depth - 1)
+    prove path[depth - 1] == walk.steps[depth - 1].option
+    prove walk.passed[depth - 1].children[path[depth - 1]].is_open(path[depth..])
+  }
+}
+
+proof fn closes_a_like_node(closing: Closing, node: Node, like: Node, prefix: [Int]) {
+  require closing.closes(node, prefix), node.is_like(like)
+  claim closing.closes(like, prefix)
+
+  lost = closing.lost.ratio()
+  equal_differences(node.left(), lost, like.left(), lost)
+  equals_is_transitive(closing.node.left(), node.left().minus(lost), like.left().minus(lost))
+}
