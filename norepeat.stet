@@ -129,8 +129,6 @@ pub fn Sampler.ban_by_replay<T: Owned, E>(
 }
 
 fn Sampler.close_as_banned(edit self, walk: Walk) -> Fraction {
-  proved require identical(walk.root, @root)
-
   lost = @close(walk)
   @banned_total = @banned_total.add(lost)
   lost
@@ -138,8 +136,8 @@ fn Sampler.close_as_banned(edit self, walk: Walk) -> Fraction {
 
 // This is the only function that changes the tree.
 fn Sampler.close(edit self, walk: Walk) -> Fraction {
-  proved require identical(walk.root, @root)
-  claim @has_closed(old self, path_of(walk.steps), result) and not result.is_zero()
+  claim if identical(walk.root, old @root) { @has_closed(old self, path_of(walk.steps), result) }
+  claim not result.is_zero()
   claim if walk.ahead is none { result.ratio() == chance_of(walk.steps) }
 
   closing = walk.close()

@@ -11,14 +11,15 @@ pub data Closing { node: Node, lost: Fraction }
 // Whether this comes from closing `prefix` in `before`. The prefix was open, the paths that start
 // with it are gone, no other has come back, and `lost` is just what was lost.
 pub spec fn Closing.closes(self, before: Node, prefix: [Int]) -> Bool {
-  before.is_open(prefix)
+  // A proof's lists have no limits. This `every` keeps to those that `is_like` speaks of.
+  (every path: List<Int> { path != prefix or before.is_open(path) })
     and @node.has_dropped(before, prefix)
     and @node.left().equals(before.left().minus(@lost.ratio()))
 }
 
 // Closes a fork, with all that's left in it.
 pub fn Closing.of_fork(fork: Frozen<Fork>) -> Closing {
-  proved require fork.odds.left().top > 0
+  require not fork.odds.total.is_zero()
   claim result.closes(:fork(fork), []) and result.lost.ratio() == fork.odds.left()
 
   Closing { node: :closed, lost: fork.odds.remaining() }
@@ -39,7 +40,7 @@ pub fn Closing.of_new_steps(steps: [Step]) -> Closing {
 }
 
 // Carries the change from a fork's child up to the fork.
-pub fn Closing.up_to(
+internal fn Closing.up_to(
   take self,
   fork: Frozen<Fork>,
   option: Int,

@@ -48,7 +48,7 @@ pub spec fn Node.is_open(self, path: [Int]) -> Bool {
     :unexplored => true
     :closed => false
     :trail(trail) => is_open_beside(trail.steps(), path)
-    :fork(fork) => fork.weights.allows(option) and fork.children[option].is_open(path[1..])
+    :fork(fork) => fork.weights.share(option).top > 0 and fork.children[option].is_open(path[1..])
   }
 }
 
@@ -56,7 +56,7 @@ pub spec fn Node.is_open(self, path: [Int]) -> Bool {
 pub spec fn is_open_beside(steps: [Step], path: [Int]) -> Bool {
   if steps.is_empty() or chance_of(steps).top == chance_of(steps).bottom { return false }
   option = path.first() else return true
-  steps[0].weights.allows(option)
+  steps[0].weights.share(option).top > 0
     and (option != steps[0].option or is_open_beside(steps[1..], path[1..]))
 }
 
@@ -103,7 +103,6 @@ pub fn Node.pruned(take self) -> Node {
 
 // Returns the choice that's made at this node, or none if no run has been here.
 pub fn Node.next_fork(self) -> Frozen<Fork>? {
-  proved require @left().top > 0
   claim node_of(result).is_like(self)
 
   match self {
@@ -164,8 +163,8 @@ pub fn Fork.pick(self, edit bits: any Bits) -> Int {
 }
 
 // Replaces a child by one that has less remaining. `lost` is the difference, as a share of this
-// fork's probability.
-pub fn Fork.with_child(self, option: Int, take child: Node, lost: Fraction) -> Fork {
+// fork's probability. This isn't `pub`, since every importer would have to prove its condition.
+internal fn Fork.with_child(self, option: Int, take child: Node, lost: Fraction) -> Fork {
   require 0 <= option < @children.size
   proved require lost.ratio()
     .equals(@weights.share(option).times(@children[option].left().minus(child.left())))
@@ -206,7 +205,7 @@ pub proof fn prefixes_are_open(node: Node, prefix: [Int], path: [Int]) {
   claim if node.is_open(path) { node.is_open(prefix) }
 
   if node is :trail(trail) { prefixes_are_open_beside(trail.steps(), prefix, path) }
-  if node is :fork(fork) and prefix.size > 0 and fork.weights.allows(prefix[0]) {
+  if node is :fork(fork) and prefix.size > 0 and fork.weights.share(prefix[0]).top > 0 {
     prefixes_are_open(fork.children[prefix[0]], prefix[1..], path[1..])
   }
 }

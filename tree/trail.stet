@@ -9,7 +9,7 @@ pub type Step { pub readonly weights: Frozen<Weights>, pub readonly option: Int 
   claim @weights.allows(@option)
 
 pub fn Step.new(take weights: Frozen<Weights>, option: Int) -> Step {
-  proved require weights.allows(option)
+  require weights.allows(option)
 
   Step { weights, option }
 }

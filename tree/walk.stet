@@ -110,9 +110,7 @@ pub spec fn Walk.has_stepped(self, before: Walk, offered: [Int], option: Int) ->
 }
 
 fn Walk.advance(edit self, take step: Step) {
-  proved require if @ahead is some(fork) {
-    step.weights == fork.weights and fork.can_take(step.option)
-  }
+  require if @ahead is some(fork) { step.weights == fork.weights and fork.can_take(step.option) }
 
   claim @steps == old @steps + [old step] and identical(@root, old @root)
 
