@@ -68,6 +68,8 @@ fn Walk.accept(self, offered: [Int]) -> Frozen<Weights> fails Problem {
     return fork.weights
   }
 
+  // A loop often makes the same offer many times, and its steps can share one copy.
+  if @steps.last() is some(last) and offered == last.weights.values { return last.weights }
   weights = Weights.of(offered) else fail :bad_weights(Offer { after: @path(), weights: offered })
   Frozen.of(weights)
 }
