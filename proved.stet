@@ -44,8 +44,6 @@ fn later_paths(edit sampler: Sampler, actions: [Action], edit rng: Rng) -> List<
       if sampler.is_open(path) { (old sampler).is_open(path) }
     }
 
-    invariant every path in paths { (old sampler).is_open(path) }
-
     match action {
       :draw(script) => if draw_path(edit sampler, script, edit rng) is some(path) {
         paths.push(path)

@@ -29,8 +29,6 @@ pub proof fn cancel(factor: Int, a: Int, b: Int) {
 pub proof fn equals_is_transitive(a: Ratio, b: Ratio, c: Ratio) {
   require a.equals(b), b.equals(c)
   claim a.equals(c)
-
-  cancel(b.bottom, a.top * c.bottom, c.top * a.bottom)
 }
 
 pub proof fn equal_differences(a: Ratio, b: Ratio, same_a: Ratio, same_b: Ratio) {
@@ -58,7 +56,5 @@ pub proof fn shares_subtract(
   claim has.equals(share.times(after))
 
   difference = share.times(before).minus(share.times(before.minus(after)))
-  equal_differences(had, lost, share.times(before), share.times(before.minus(after)))
   equals_is_transitive(has, had.minus(lost), difference)
-  equals_is_transitive(has, difference, share.times(after))
 }

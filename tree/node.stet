@@ -184,17 +184,6 @@ internal fn Fork.with_child(self, option: Int, take child: Node, lost: Fraction)
     lost.ratio(),
     odds.left_in(option),
   )
-  prove every other in 0..children.size {
-    if other != option {
-      odds.left_in(other).equals(@weights.share(other).times(@children[other].left()))
-    }
-  } by {
-    equals_is_transitive(
-      odds.left_in(other),
-      @odds.left_in(other),
-      @weights.share(other).times(@children[other].left()),
-    )
-  }
 
   Fork { weights: @weights, odds, children }
 }

@@ -144,6 +144,7 @@ pub fn Walk.close(self) -> Closing {
   }
 
   for at, fork in reverse @passed {
+    // The node at this depth has lost the rest of the path.
     invariant closing.closes(node_at(@passed, @ahead, at), path_of(@steps[at..]))
     invariant closing.lost.ratio() == chance_of(@steps[at..]).times(node_of(@ahead).left())
 
@@ -160,6 +161,5 @@ pub fn Walk.close(self) -> Closing {
     closing = closing.up_to(fork, option, proof_only(below))
   }
 
-  proof closes_a_like_node(closing, node_at(@passed, @ahead, 0), @root, path_of(@steps))
   closing
 }

@@ -21,11 +21,6 @@ pub proof fn odds_are_kept(walk: Walk) {
   start = node_at(walk.passed, walk.ahead, 0).left()
   odds_are_kept_from(walk, 0)
   equal_products(walk.chance_now(0), walk.root.left(), start)
-  equals_is_transitive(
-    walk.chance_now(0).times(walk.root.left()),
-    walk.chance_now(0).times(start),
-    chance_of(walk.steps),
-  )
 }
 
 proof fn odds_are_kept_from(walk: Walk, depth: Int) {
@@ -41,8 +36,6 @@ proof fn odds_are_kept_from(walk: Walk, depth: Int) {
     (child, next) = (fork.children[option].left(), node_at(walk.passed, none, depth + 1).left())
     odds_are_kept_from(walk, depth + 1)
     equal_products(share, child, next)
-    equals_is_transitive(held, share.times(child), share.times(next))
-    prove chance_of(walk.steps[depth..]) == share.times(chance_of(walk.steps[depth + 1..]))
     tickets_cancel(
       held,
       fork.odds.left(),
@@ -68,15 +61,7 @@ proof fn tickets_cancel(
   require held.equals(share.times(next)), now.times(next).equals(original)
   claim over(held.top, total.top).times(now).times(total).equals(share.times(original))
 
-  equal_products(now, held, share.times(next))
-  equal_products(share, now.times(next), original)
-  prove now.times(share.times(next)) == share.times(now.times(next))
   equals_is_transitive(now.times(held), share.times(now.times(next)), share.times(original))
-  equals_is_transitive(
-    over(held.top, total.top).times(now).times(total),
-    now.times(held),
-    share.times(original),
-  )
 }
 
 // A path that's open from the root is open from each node that the walk has reached along it.
@@ -92,11 +77,7 @@ proof fn stays_open_to(walk: Walk, path: List<Int>, depth: Int) {
   require 0 <= depth <= walk.passed.size
   claim node_at(walk.passed, walk.ahead, depth).is_open(path[depth..])
 
-  if depth > 0 {
-    stays_open_to(walk, path, depth - 1)
-    prove path[depth - 1] == walk.steps[depth - 1].option
-    prove walk.passed[depth - 1].children[path[depth - 1]].is_open(path[depth..])
-  }
+  if depth > 0 { stays_open_to(walk, path, depth - 1) }
 }
 
 proof fn closes_a_like_node(closing: Closing, node: Node, like: Node, prefix: [Int]) {
@@ -105,5 +86,4 @@ proof fn closes_a_like_node(closing: Closing, node: Node, like: Node, prefix: [I
 
   lost = closing.lost.ratio()
   equal_differences(node.left(), lost, like.left(), lost)
-  equals_is_transitive(closing.node.left(), node.left().minus(lost), like.left().minus(lost))
 }
