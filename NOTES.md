@@ -17,3 +17,15 @@
 5. I'm told that the paths are exhausted when no probability remains, and at no other time.
 6. If my procedure offers different weights after the same choices, it's stopped, I'm told where,
    and the sampler is left as it was.
+
+## Other rules
+- An option whose weight is 0 is never taken, and exhaustion doesn't wait for it.
+- Once a run has met a problem, it's reported even if the procedure catches it and goes on, or fails
+  with something else. The sampler can still be used.
+- A run that fails is forgotten, along with its weights, so later runs aren't compared with it.
+- A path that was drawn before a ban covered it counts as drawn, and not as banned.
+- A ban returns 0 as soon as its prefix reaches an option with nothing left, without checking that
+  the rest of the prefix exists.
+- Banning the empty prefix bans everything.
+- An exhausted sampler doesn't run the procedure.
+- A copy of a sampler goes on by itself.
