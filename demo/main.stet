@@ -6,12 +6,14 @@ import random { Rng }
 const numbers = ["1", "2", "0"]
 const operators = ["+", "*", "/"]
 
-fn expression(edit run: Run, edit rng: Rng, depth: Int) -> Text {
+fn expression(edit run: Run, edit rng: Rng, depth: Size) -> Text {
   if depth == 0 or run.choose([3, 1], edit rng) == 0 {
     return numbers[run.choose([6, 2, 1], edit rng)]
   }
 
   operator = operators[run.choose([3, 2, 1], edit rng)]
+
+  // allow(may-not-terminate): the depth counts down to 0.
   left = expression(edit run, edit rng, depth - 1)
   right = expression(edit run, edit rng, depth - 1)
   "({left} {operator} {right})"
