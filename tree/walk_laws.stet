@@ -77,7 +77,15 @@ proof fn stays_open_to(walk: Walk, path: List<Int>, depth: Int) {
   require 0 <= depth <= walk.passed.size
   claim node_at(walk.passed, walk.ahead, depth).is_open(path[depth..])
 
-  if depth > 0 { stays_open_to(walk, path, depth - 1) }
+  if depth > 0 {
+    stays_open_to(walk, path, depth - 1)
+
+    // The path and the walk take the same option at the fork above.
+    prove path[depth - 1] == walk.steps[depth - 1].option
+
+    // So the rest of the path is open in the child that the walk entered.
+    prove walk.passed[depth - 1].children[path[depth - 1]].is_open(path[depth..])
+  }
 }
 
 proof fn closes_a_like_node(closing: Closing, node: Node, like: Node, prefix: [Int]) {
