@@ -1,3 +1,5 @@
+import ./helpers { Script, just_below }
+
 fn odds_of(weights: [Int]) -> Odds { Odds(Weights.of(weights) else panic("valid")) }
 
 fn holders(odds: Odds) -> List<Int> {
@@ -19,4 +21,21 @@ test "an option that has lost everything holds no ticket" {
   odds = odds_of([1, 1]).without(0, Fraction(1, 3)).without(0, Fraction(1, 6))
   expect holders(odds) == [1, 1, 1]
   expect odds.without(1, Fraction(1, 2)).remaining().is_zero()
+}
+
+test "an option is picked from its first ticket to its last, however many words they need" {
+  // The first option loses one ticket, out of 7 times `unit`.
+  unit = Nat.from_u64(1).shl(each(1, 60, 61, 62, 64, 125, 126, 128, 1000, 20_000))
+  seven_units = unit.mul(Nat.from_u64(7))
+  odds = odds_of([1, 0, 2, 1, 3]).without(0, Fraction.from_nats(Nat.from_u64(1), seven_units))
+
+  (option, from, to) = each((0, 0, 1), (2, 1, 3), (3, 3, 4), (4, 4, 7))
+  first = if from == 0 { Nat.zero() } else { just_below(unit.mul(Nat.from_u64(u64(from)))) }
+  last = just_below(just_below(unit.mul(Nat.from_u64(u64(to)))))
+
+  // The number that's offered first is the smallest that no option holds.
+  word_count = seven_units.limbs.size
+  too_large = just_below(seven_units).low_limbs(word_count)
+  var script = Script { words: too_large + each(first, last).low_limbs(word_count) }
+  expect odds.pick(edit script) == option and script.words.is_empty()
 }

@@ -1,5 +1,5 @@
-import norepeat { Fraction, Sampler }
-import random
+import norepeat { Fraction, Run, Sampler }
+import random { Rng }
 
 test "paths may share more choices than a stack could hold" {
   set_time_limit(120s)
@@ -34,4 +34,24 @@ test "a lopsided procedure takes only as many runs as it has paths" {
   }
 
   expect runs == 2187 and paths.size == 2187
+}
+
+// Returns the first of 102 choices.
+fn long_run(edit run: Run, edit rng: Rng) -> Int {
+  first = run.choose([1, 2, 3, 8], edit rng)
+  _ = run.choose([1, 1], edit rng)
+  for _ in 0..100 { _ = run.choose([1, 1, 1], edit rng) }
+  first
+}
+
+test "the odds are kept after a long path, when a fork's tickets need three words" {
+  var sampler = Sampler.new(), rng = random.new(1), counts = [0; 4]
+  _ = sampler.ban_by_replay([3, 0], (edit run) => long_run(edit run, edit rng))
+  for _ in 0..4000 {
+    draw = sampler.draw((edit run) => long_run(edit run, edit rng)) else panic("paths remain")
+    counts[draw.value] += 1
+  }
+
+  // The ban leaves odds of 1:2:3:4. No count's standard deviation is above 31.
+  for option, count in counts { expect (count - 400 * (option + 1)).abs() < 120 }
 }
