@@ -11,11 +11,14 @@ pub module
 import ./numbers/bits
 import ./numbers/fraction
 import ./numbers/ratio
+import ./tree/choice { options_of, probability_of }
 import ./tree/closing { Closing }
 import ./tree/node { Node, prefixes_are_open }
 import ./tree/problem
-import ./tree/trail { chance_of, path_of }
+import ./tree/trail { chance_of, choices_of, path_of, steps_match_their_choices }
 import ./tree/walk { Walk, stays_open }
+
+pub type Choice = choice.Choice
 
 pub trait Bits = bits.Bits
 pub type Fraction = fraction.Fraction
@@ -25,7 +28,12 @@ pub type Offer = problem.Offer
 pub type Mismatch = problem.Mismatch
 
 // Remembers which of one procedure's paths are used up.
-pub type Sampler { root: Node, banned_total: Fraction }
+pub type Sampler {
+  root: Node,
+  banned_total: Fraction,
+  // For claims, the choices of the last draw or ban that changed anything.
+  pub readonly latest: ProofOnly<List<Choice>> = proof_only([]),
+}
 
 // One run of a procedure, which asks it for each choice. It can't be copied, since the choices
 // that were made on a copy wouldn't be part of the path.
@@ -71,6 +79,11 @@ pub fn Sampler.draw<T: Owned, E>(
     @has_closed(old self, draw.path, draw.probability)
   } else {
     identical(self, old self)
+  }
+
+  // The probability is the product of the original shares of the options that were taken.
+  claim if succeeds and result is some(draw) {
+    draw.path == options_of(@latest) and draw.probability.ratio() == probability_of(@latest)
   }
 
   var run = Run { walk: try Walk.from(@root) }
@@ -138,8 +151,11 @@ fn Sampler.close_as_banned(edit self, walk: Walk) -> Fraction {
 fn Sampler.close(edit self, walk: Walk) -> Fraction {
   claim if identical(walk.root, old @root) { @has_closed(old self, path_of(walk.steps), result) }
   claim not result.is_zero()
-  claim if walk.ahead is none { result.ratio() == chance_of(walk.steps) }
+  claim @latest == choices_of(walk.steps) and options_of(@latest) == path_of(walk.steps)
+  claim if walk.ahead is none { result.ratio() == probability_of(@latest) }
 
+  proof steps_match_their_choices(walk.steps)
+  @latest = proof_only(choices_of(walk.steps))
   closing = walk.close()
   @root = closing.node
   closing.lost
@@ -154,9 +170,22 @@ spec fn Sampler.has_closed(self, before: Sampler, prefix: [Int], lost: Fraction)
   Closing { node: @root, lost }.closes(before.root, prefix)
 }
 
+// The choices that this run has made.
+pub spec fn Run.choices(self) -> [Choice] { choices_of(@walk.steps) }
+
+// The problem that has stopped it, if one has.
+pub spec fn Run.problem(self) -> Problem? { @stopped_by }
+
 // Chooses an option, and returns its position in `weights`. One whose weight is 0 is never chosen.
 // Once this has failed, the run is over, and every later call fails in the same way.
 pub fn Run.choose(edit self, weights: [Int], edit source: any Bits) -> Int fails Problem {
+  // The option that's returned is the one that the path records.
+  claim if succeeds {
+    @choices() == (old self).choices() + [Choice { weights, option: result }]
+  }
+
+  claim if succeeds { 0 <= result < weights.size and weights[result] > 0 }
+
   @check_not_stopped()
   @next_option(weights, edit source) catch reason {
     @stopped_by = reason

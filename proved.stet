@@ -1,20 +1,47 @@
 // Laws about several calls. This file is only here for its proofs, and users can't import it.
 import random { Rng }
 import ./norepeat { Run, Sampler }
+import ./tree/choice { Choice, options_of, probability_of }
 
 // A function that takes a procedure is proved for the procedures that it's given. This one stands
 // for them all, since any run amounts to a list of offers, and each run may be given another.
 pub data Script { offers: List<List<Int>>, ignores_problems: Bool, gives_up: Bool }
 pub data GaveUp {}
 
-fn play(script: Script, edit run: Run, edit rng: Rng) {
+// Returns the choices as the procedure saw them.
+fn play(script: Script, edit run: Run, edit rng: Rng) -> List<Choice> {
+  var seen = List<Choice>()
   for weights in script.offers {
-    _ = run.choose(weights, edit rng) catch problem {
-      if not script.ignores_problems { fail problem }
+    invariant run.problem() is not none or run.choices() == (old run).choices() + seen
+
+    option = run.choose(weights, edit rng) catch problem {
+      if script.ignores_problems { continue }
+      fail problem
     }
+
+    seen.push(Choice { weights, option })
   }
 
   if script.gives_up { fail GaveUp {} }
+  seen
+}
+
+// A draw's path is the options that `choose` returned, and its probability is the product of their
+// shares of the weights that `choose` was given.
+pub fn reports_what_was_seen(
+  edit sampler: Sampler,
+  script: Script,
+  edit rng: Rng,
+) -> ProofOnly<Bool> {
+  claim if succeeds { result }
+
+  draw = sampler.draw((edit run) => play(script, edit run, edit rng)) else return proof_only(true)
+  seen = draw.value
+  proof_only(
+    sampler.latest == seen
+      and draw.path == options_of(seen)
+      and draw.probability.ratio() == probability_of(seen),
+  )
 }
 
 // Returns the path that was drawn, if one was.

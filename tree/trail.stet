@@ -3,6 +3,7 @@
 import ../numbers/fraction { Fraction, divide_exactly }
 import ../numbers/ratio { Ratio, cancel, over }
 import ../numbers/weights { Weights }
+import ./choice { Choice, options_of, probability_of }
 
 // One choice: what was offered, and what was taken.
 pub type Step { pub readonly weights: Frozen<Weights>, pub readonly option: Int }
@@ -24,6 +25,19 @@ pub spec fn chance_of(steps: [Step]) -> Ratio {
 
   first = steps.first() else return over(1, 1)
   first.weights.share(first.option).times(chance_of(steps[1..]))
+}
+
+pub spec fn Step.choice(self) -> Choice { Choice { weights: @weights.values, option: @option } }
+pub spec fn choices_of(steps: [Step]) -> [Choice] { steps.map(step => step.choice()) }
+
+pub proof fn steps_match_their_choices(steps: [Step]) {
+  claim options_of(choices_of(steps)) == path_of(steps)
+  claim probability_of(choices_of(steps)) == chance_of(steps)
+
+  if steps.size > 0 {
+    prove choices_of(steps)[1..] == choices_of(steps[1..])
+    steps_match_their_choices(steps[1..])
+  }
 }
 
 // The trail starts partway into its list, so that dropping a step copies none of the others.
