@@ -10,15 +10,14 @@ pub module
 
 import ./numbers/bits
 import ./numbers/fraction
+import ./numbers/raffle { Tickets, has_won }
 import ./numbers/ratio
-import ./tree/choice { options_of, probability_of }
+import ./tree/choice { Choice, options_of, probability_of }
 import ./tree/closing { Closing }
 import ./tree/node { Node, prefixes_are_open }
 import ./tree/problem
 import ./tree/trail { chance_of, choices_of, path_of, steps_match_their_choices }
-import ./tree/walk { Walk, stays_open }
-
-pub type Choice = choice.Choice
+import ./tree/walk { Walk, odds_are_kept, stays_open }
 
 pub trait Bits = bits.Bits
 pub type Fraction = fraction.Fraction
@@ -32,7 +31,7 @@ pub type Sampler {
   root: Node,
   banned_total: Fraction,
   // For claims, the choices of the last draw or ban that changed anything.
-  pub readonly latest: ProofOnly<List<Choice>> = proof_only([]),
+  internal readonly latest: ProofOnly<List<Choice>> = proof_only([]),
 }
 
 // One run of a procedure, which asks it for each choice. It can't be copied, since the choices
@@ -53,7 +52,11 @@ pub data Draw<T> {
 pub fn Sampler.new() -> Sampler { Sampler { root: :unexplored, banned_total: Fraction(0) } }
 
 // The probability of the paths that can still be drawn.
-pub fn Sampler.remaining(self) -> Fraction { @root.remaining() }
+pub fn Sampler.remaining(self) -> Fraction {
+  claim result.ratio() == @left()
+
+  @root.remaining()
+}
 
 // The probability of all the others, which have been either drawn or banned.
 pub fn Sampler.covered(self) -> Fraction { @remaining().complement() }
@@ -153,6 +156,11 @@ fn Sampler.close(edit self, walk: Walk) -> Fraction {
   claim not result.is_zero()
   claim @latest == choices_of(walk.steps) and options_of(@latest) == path_of(walk.steps)
   claim if walk.ahead is none { result.ratio() == probability_of(@latest) }
+  claim if walk.ahead is none {
+    walk.chance_now(0).times(walk.root.left()).equals(result.ratio())
+  } by {
+    odds_are_kept(walk)
+  }
 
   proof steps_match_their_choices(walk.steps)
   @latest = proof_only(choices_of(walk.steps))
@@ -160,6 +168,9 @@ fn Sampler.close(edit self, walk: Walk) -> Fraction {
   @root = closing.node
   closing.lost
 }
+
+// The probability that remains.
+internal spec fn Sampler.left(self) -> Ratio { @root.left() }
 
 // Whether a run could still make these choices, as far as the sampler knows.
 pub spec fn Sampler.is_open(self, path: [Int]) -> Bool { @root.is_open(path) }
@@ -171,10 +182,20 @@ spec fn Sampler.has_closed(self, before: Sampler, prefix: [Int], lost: Fraction)
 }
 
 // The choices that this run has made.
-pub spec fn Run.choices(self) -> [Choice] { choices_of(@walk.steps) }
+internal spec fn Run.choices(self) -> [Choice] { choices_of(@walk.steps) }
+
+internal spec fn Run.is_replay(self) -> Bool { @replaying is not none }
 
 // The problem that has stopped it, if one has.
-pub spec fn Run.problem(self) -> Problem? { @stopped_by }
+internal spec fn Run.problem(self) -> Problem? { @stopped_by }
+
+// The tickets that an option holds in its next choice.
+internal spec fn Run.tickets_for(self, weights: [Int], option: Int) -> Tickets {
+  @walk.tickets_for(weights, option)
+}
+
+// The chance that uniform numbers would make the choices that it has made.
+internal spec fn Run.chance(self) -> Ratio { @walk.chance_now(0) }
 
 // Chooses an option, and returns its position in `weights`. One whose weight is 0 is never chosen.
 // Once this has failed, the run is over, and every later call fails in the same way.
@@ -185,6 +206,12 @@ pub fn Run.choose(edit self, weights: [Int], edit source: any Bits) -> Int fails
   }
 
   claim if succeeds { 0 <= result < weights.size and weights[result] > 0 }
+
+  // In a draw, it's the option that holds the one random number that this call drew.
+  claim if succeeds and not @is_replay() { has_won((old self).tickets_for(weights, result)) }
+  claim if succeeds and not @is_replay() {
+    @chance() == (old self).chance().times((old self).tickets_for(weights, result).chance())
+  }
 
   @check_not_stopped()
   @next_option(weights, edit source) catch reason {

@@ -1,6 +1,7 @@
 // Laws about several calls. This file is only here for its proofs, and users can't import it.
 import random { Rng }
 import ./norepeat { Run, Sampler }
+import ./numbers/ratio { Ratio, over }
 import ./tree/choice { Choice, options_of, probability_of }
 
 // A function that takes a procedure is proved for the procedures that it's given. This one stands
@@ -8,18 +9,33 @@ import ./tree/choice { Choice, options_of, probability_of }
 pub data Script { offers: List<List<Int>>, ignores_problems: Bool, gives_up: Bool }
 pub data GaveUp {}
 
-// Returns the choices as the procedure saw them.
-fn play(script: Script, edit run: Run, edit rng: Rng) -> List<Choice> {
-  var seen = List<Choice>()
-  for weights in script.offers {
-    invariant run.problem() is not none or run.choices() == (old run).choices() + seen
+// A run's choices as the procedure saw them, and the product of the chances that their random
+// numbers had of picking those options.
+data Seen { choices: List<Choice> = [], chance: ProofOnly<Ratio> = proof_only(over(1, 1)) }
 
+fn play(script: Script, edit run: Run, edit rng: Rng) -> Seen {
+  claim if succeeds and run.problem() is none and (old run).choices().is_empty() {
+    run.choices() == result.choices
+  }
+
+  claim if succeeds and not (old run).is_replay() and (old run).choices().is_empty() {
+    run.chance() == result.chance
+  }
+
+  var seen = Seen {}
+  for weights in script.offers {
+    invariant run.problem() is not none or run.choices() == (old run).choices() + seen.choices
+    invariant run.is_replay() == (old run).is_replay()
+    invariant run.is_replay() or run.chance() == (old run).chance().times(seen.chance)
+
+    spec before = run
     option = run.choose(weights, edit rng) catch problem {
       if script.ignores_problems { continue }
       fail problem
     }
 
-    seen.push(Choice { weights, option })
+    seen.choices.push(Choice { weights, option })
+    seen.chance = proof_only(seen.chance.times(before.tickets_for(weights, option).chance()))
   }
 
   if script.gives_up { fail GaveUp {} }
@@ -36,12 +52,22 @@ pub fn reports_what_was_seen(
   claim if succeeds { result }
 
   draw = sampler.draw((edit run) => play(script, edit run, edit rng)) else return proof_only(true)
-  seen = draw.value
+  seen = draw.value.choices
   proof_only(
     sampler.latest == seen
       and draw.path == options_of(seen)
       and draw.probability.ratio() == probability_of(seen),
   )
+}
+
+// The chance of a draw's random numbers leading to its path is the path's original probability,
+// divided by all that remained. That divisor is the same for every path, so they keep their odds.
+pub fn keeps_the_odds(edit sampler: Sampler, script: Script, edit rng: Rng) -> ProofOnly<Bool> {
+  claim if succeeds { result }
+
+  spec remaining = sampler.left()
+  draw = sampler.draw((edit run) => play(script, edit run, edit rng)) else return proof_only(true)
+  proof_only(draw.value.chance.times(remaining).equals(draw.probability.ratio()))
 }
 
 // Returns the path that was drawn, if one was.

@@ -4,6 +4,7 @@ import big { Nat }
 import ./bits { Bits, random_below }
 import ./fraction { Fraction, common_multipliers }
 import ./ratio { Ratio, over }
+import ./raffle { Tickets, dealt, has_won }
 import ./weights { Weights }
 
 // An option's remaining probability is its tickets divided by the denominator.
@@ -23,6 +24,12 @@ pub spec fn Odds.left_in(self, option: Int) -> Ratio {
 }
 
 pub spec fn Odds.left(self) -> Ratio { over(@total.value(), @denominator.value()) }
+
+pub spec fn Odds.tickets_of(self, option: Int) -> Tickets {
+  claim result.count == @left_in(option).top and result.total == @left().top
+
+  dealt(@tickets.map(held => held.value()), option)
+}
 
 pub fn Odds.new(weights: Weights) -> Odds {
   claim result.tickets.size == weights.values.size
@@ -67,6 +74,7 @@ pub fn Odds.without(self, option: Int, lost: Fraction) -> Odds {
 pub fn Odds.pick(self, edit bits: any Bits) -> Int {
   require not @total.is_zero()
   claim 0 <= result < @tickets.size and @tickets[result].value() > 0
+  claim has_won(@tickets_of(result))
 
   @holder(random_below(@total, edit bits))
 }

@@ -4,6 +4,7 @@ import big { Integer, Nat }
 import ./bits { Bits, random_below }
 import ./fraction { Fraction }
 import ./ratio { Ratio, over }
+import ./raffle { dealt, has_won }
 
 pub type Weights { pub readonly values: List<Int>, pub readonly total: Nat }
   claim every weight in @values { weight >= 0 }
@@ -43,6 +44,7 @@ pub fn Weights.probability(self, option: Int) -> Fraction {
 
 pub fn Weights.pick(self, edit bits: any Bits) -> Int {
   claim @allows(result)
+  claim has_won(dealt(@values, result))
 
   ticket =
     random_below(@total, edit bits).to_integer().to_i128() else panic("the total came from an i128")

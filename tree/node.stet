@@ -5,6 +5,7 @@ import ../numbers/bits { Bits }
 import ../numbers/fraction { Fraction }
 import ../numbers/odds { Odds }
 import ../numbers/ratio { Ratio, equal_differences, equals_is_transitive, over, shares_subtract }
+import ../numbers/raffle { has_won }
 import ../numbers/weights { Weights }
 import ./trail { Step, Trail, chance_of }
 
@@ -158,6 +159,7 @@ pub fn Fork.can_take(self, option: Int) -> Bool {
 
 pub fn Fork.pick(self, edit bits: any Bits) -> Int {
   claim @can_take(result)
+  claim has_won(@odds.tickets_of(result))
 
   @odds.pick(edit bits)
 }

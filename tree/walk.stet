@@ -4,6 +4,7 @@ part walk_laws
 
 import ../numbers/bits { Bits }
 import ../numbers/ratio { Ratio, equal_differences, equal_products, equals_is_transitive, over }
+import ../numbers/raffle { Tickets, dealt, has_won }
 import ../numbers/weights { Weights }
 import ./closing { Closing }
 import ./node { Fork, Node, node_of }
@@ -79,6 +80,13 @@ pub fn Walk.choose(edit self, offered: [Int], edit bits: any Bits) -> Int fails 
   claim if succeeds { @has_stepped(old self, offered, result) } else { identical(self, old self) }
   claim if old @ahead is some(fork) { fails == (offered != fork.weights.values) }
 
+  // The option is the one that holds the random number, and `chance_now` counts just that chance.
+  claim if succeeds { has_won((old self).tickets_for(offered, result)) }
+  claim if succeeds {
+    @chance_now(0)
+      == (old self).chance_now(0).times((old self).tickets_for(offered, result).chance())
+  }
+
   weights = @accept(offered)
   option = if @ahead is some(fork) { fork.pick(edit bits) } else { weights.pick(edit bits) }
   @advance(Step(weights, option))
@@ -115,6 +123,9 @@ fn Walk.advance(edit self, take step: Step) {
   require if @ahead is some(fork) { step.weights == fork.weights and fork.can_take(step.option) }
 
   claim @steps == old @steps + [old step] and identical(@root, old @root)
+  claim @chance_now(0) == (old self).chance_now(0).times((old self).chance_of_next(old step)) by {
+    a_step_multiplies_the_chance(old self, self, old step, 0)
+  }
 
   if @ahead.take() is some(fork) {
     @ahead = fork.children[step.option].next_fork()

@@ -12,6 +12,41 @@ pub spec fn Walk.chance_now(self, depth: Int) -> Ratio {
   over(odds.left_in(@steps[depth].option).top, odds.left().top).times(@chance_now(depth + 1))
 }
 
+// The tickets that an option holds in the walk's next choice.
+pub spec fn Walk.tickets_for(self, offered: [Int], option: Int) -> Tickets {
+  if @ahead is some(fork) { fork.odds.tickets_of(option) } else { dealt(offered, option) }
+}
+
+spec fn Walk.chance_of_next(self, step: Step) -> Ratio {
+  @tickets_for(step.weights.values, step.option).chance()
+}
+
+proof fn a_step_multiplies_the_chance(before: Walk, after: Walk, step: Step, depth: Int) {
+  require after.steps == before.steps + [step], 0 <= depth <= before.passed.size
+  require identical(
+    after.passed,
+    before.passed + if before.ahead is some(fork) { [fork] } else { [] },
+  )
+  decreases before.passed.size - depth
+  claim after.chance_now(depth) == before.chance_now(depth).times(before.chance_of_next(step))
+
+  if depth < before.passed.size {
+    a_step_multiplies_the_chance(before, after, step, depth + 1)
+  } else if before.ahead is none {
+    prove after.steps[depth..] == before.steps[depth..] + [step]
+    a_step_multiplies_the_product(before.steps[depth..], step)
+  }
+}
+
+proof fn a_step_multiplies_the_product(steps: [Step], step: Step) {
+  claim chance_of(steps + [step]) == chance_of(steps).times(step.weights.share(step.option))
+
+  if steps.size > 0 {
+    prove (steps + [step])[1..] == steps[1..] + [step]
+    a_step_multiplies_the_product(steps[1..], step)
+  }
+}
+
 // The chance of drawing a path is its original probability, divided by all that remains. The
 // divisor is the same for every path, so they keep their odds against each other.
 pub proof fn odds_are_kept(walk: Walk) {
