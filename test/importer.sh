@@ -1,0 +1,52 @@
+#!/bin/sh
+# A program that relies on the package's claims proves them again, for its own procedure and bits.
+# That can fail while the package's own proof passes, so this tries it, and runs README.md's example.
+set -eu
+
+package=$PWD
+program=$(mktemp -d)
+trap 'rm -rf "$program"' EXIT
+cd "$program"
+
+block() { sed -n "/^\`\`\`$1\$/,/^\`\`\`\$/p" "$package/README.md" | grep -v '^```'; }
+
+mkdir src
+cp "$package/package.stet" .
+block stet >src/main.stet
+block text >expected.txt
+
+cat >src/own_bits.stet <<'STET'
+import local/norepeat { Bits, Run, Sampler }
+
+data Counter { word: u64 = 0 }
+pub data DeadEnd {}
+
+Counter is Bits {
+  fn next_bits(edit self) -> u64 {
+    @word = @word +% 1
+    @word
+  }
+}
+
+fn stumble(edit run: Run, edit counter: Counter) {
+  while (run.choose([1, 2], edit counter) catch _ { 0 }) == 1 {
+    if run.choose([9, 1], edit counter) == 1 { fail DeadEnd {} }
+  }
+}
+
+pub fn draws_differ(edit sampler: Sampler) -> Bool {
+  claim if succeeds { result }
+
+  var counter = Counter {}
+  first = sampler.draw((edit run) => stumble(edit run, edit counter)) else return true
+  _ = sampler.ban_by_replay([1, 1], (edit run) => stumble(edit run, edit counter))
+  _ = sampler.ban([0])
+  second = sampler.draw((edit run) => stumble(edit run, edit counter)) else return true
+  first.path != second.path
+}
+STET
+
+stet add "$package" local/norepeat
+stet prove --thorough
+stet run src/main.stet >printed.txt
+diff expected.txt printed.txt
