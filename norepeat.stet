@@ -178,7 +178,7 @@ pub spec fn Sampler.is_open(self, path: [Int]) -> Bool { @root.is_open(path) }
 // Whether `prefix` was open in `before`, and this is what's left once it's closed and `lost` is
 // subtracted.
 spec fn Sampler.has_closed(self, before: Sampler, prefix: [Int], lost: Fraction) -> Bool {
-  Closing { node: @root, lost }.closes(before.root, prefix)
+  options_of(@latest) == prefix and Closing { node: @root, lost }.closes(before.root, @latest)
 }
 
 // The choices that this run has made.

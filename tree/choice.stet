@@ -14,3 +14,19 @@ pub spec fn probability_of(choices: [Choice]) -> Ratio {
   first = choices.first() else return over(1, 1)
   first.share().times(probability_of(choices[1..]))
 }
+
+// Whether some procedure could make these choices.
+pub spec fn is_possible(run: [Choice]) -> Bool {
+  first = run.first() else return true
+  first.share().top > 0
+    and (every weight in first.weights { weight >= 0 })
+    and is_possible(run[1..])
+}
+
+// Whether `run` makes the same offers as `other` until it takes a different option. So it's false
+// if either starts with the other, or if they have different weights after the same choices.
+pub spec fn branches_off(run: [Choice], other: [Choice]) -> Bool {
+  if run.is_empty() or other.is_empty() { return false }
+  run[0].weights == other[0].weights
+    and (run[0].option != other[0].option or branches_off(run[1..], other[1..]))
+}

@@ -2,18 +2,22 @@
 // banned. The change starts at the prefix's end, and is carried up to the root a fork at a time.
 import ../numbers/fraction { Fraction }
 import ../numbers/ratio { Ratio, equal_differences, equal_products, equals_is_transitive }
+import ./choice { Choice, options_of }
 import ./node { Fork, Node, is_open_beside }
-import ./trail { Step, Trail, chance_of, path_of }
+import ./trail { Step, Trail, chance_of, choices_of, path_of, steps_match_their_choices }
 
 // A node after a prefix below it was closed, and the share of its probability that this took.
 pub data Closing { node: Node, lost: Fraction }
 
-// Whether this comes from closing `prefix` in `before`. The prefix was open, the paths that start
-// with it are gone, no other has come back, and `lost` is just what was lost.
-pub spec fn Closing.closes(self, before: Node, prefix: [Int]) -> Bool {
+// Whether this comes from closing a prefix in `before`. The prefix was open, the paths that start
+// with it are gone, no other has come back or gone, and `lost` is just what was lost.
+pub spec fn Closing.closes(self, before: Node, choices: [Choice]) -> Bool {
+  prefix = options_of(choices)
+
   // A proof's lists have no limits. This `every` keeps to those that `is_like` speaks of.
   (every path: List<Int> { path != prefix or before.is_open(path) })
     and @node.has_dropped(before, prefix)
+    and @node.has_kept(before, choices)
     and @node.left().equals(before.left().minus(@lost.ratio()))
 }
 
@@ -27,9 +31,10 @@ pub fn Closing.of_fork(fork: Frozen<Fork>) -> Closing {
 
 // Closes the end of some steps that start at an unexplored node.
 pub fn Closing.of_new_steps(steps: [Step]) -> Closing {
-  claim result.closes(:unexplored, path_of(steps)) and result.lost.ratio() == chance_of(steps)
+  claim result.closes(:unexplored, choices_of(steps)) and result.lost.ratio() == chance_of(steps)
 
   trail = Frozen.of(Trail(steps))
+  proof steps_match_their_choices(steps)
   prove every path: List<Int> {
     if path_of(steps).is_prefix_of(path) { not is_open_beside(steps, path) }
   } by {
@@ -44,11 +49,13 @@ internal fn Closing.up_to(
   take self,
   fork: Frozen<Fork>,
   option: Int,
-  prefix: ProofOnly<List<Int>>,
+  below: ProofOnly<List<Choice>>,
 ) -> Closing {
   proved require fork.weights.allows(option) and fork.odds.left().top > 0
-  proved require @closes(fork.children[option], prefix)
-  claim result.closes(:fork(fork), [option] + prefix)
+  proved require @closes(fork.children[option], below)
+
+  spec choices = [Choice { weights: fork.weights.values, option }] + below
+  claim result.closes(:fork(fork), choices)
   claim result.lost.ratio() == fork.weights.share(option).times((old self).lost.ratio())
 
   spec child = @node
@@ -59,7 +66,9 @@ internal fn Closing.up_to(
     fork.children[option].left().minus(child.left()),
   )
   changed = Frozen.of(fork.with_child(option, take @node, lost))
-  prove Node.fork(changed).has_dropped(:fork(fork), [option] + prefix)
+  prove options_of(choices) == [option] + options_of(below)
+  prove Node.fork(changed).has_dropped(:fork(fork), [option] + options_of(below))
+  proof a_fork_keeps_its_other_runs(fork, changed, option, below)
 
   Closing { node: Node.fork(changed).pruned(), lost }
 }
@@ -68,4 +77,20 @@ proof fn trail_closes_its_path(steps: [Step], path: [Int]) {
   claim if path_of(steps).is_prefix_of(path) { not is_open_beside(steps, path) }
 
   if steps.size > 0 and path.size > 0 { trail_closes_its_path(steps[1..], path[1..]) }
+}
+
+proof fn a_fork_keeps_its_other_runs(
+  before: Frozen<Fork>,
+  after: Frozen<Fork>,
+  option: Int,
+  below: [Choice],
+) {
+  require after.weights == before.weights, before.weights.allows(option)
+  require identical(after.children, before.children.with_item_at(option, after.children[option]))
+  require after.children[option].has_kept(before.children[option], below)
+
+  spec choices = [Choice { weights: before.weights.values, option }] + below
+  claim Node.fork(after).has_kept(:fork(before), choices)
+
+  prove choices[1..] == below
 }

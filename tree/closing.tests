@@ -10,7 +10,8 @@ test "a loss is scaled by each option on the way up, and the last one closes the
   expect first.lost == Fraction(1, 4)
 
   fork = first.node.next_fork() else panic("one option is left")
-  part = Closing.of_new_steps([step([1, 1], 0)]).up_to(fork, 1, proof_only([0]))
+  part = Closing.of_new_steps([step([1, 1], 0)])
+    .up_to(fork, 1, proof_only([Choice { weights: [1, 1], option: 0 }]))
   expect part.lost == Fraction(3, 8) and part.node.remaining() == Fraction(3, 8)
 
   whole = Closing.of_new_steps([]).up_to(fork, 1, proof_only([]))

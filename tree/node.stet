@@ -1,13 +1,16 @@
 // The tree of choices. Each node stands for the paths that start with some prefix, and its
 // probabilities are shares of that prefix's own. A node never changes, so a run that's given up
 // can't leave the tree half updated.
+part node_laws
+
 import ../numbers/bits { Bits }
 import ../numbers/fraction { Fraction }
 import ../numbers/odds { Odds }
 import ../numbers/ratio { Ratio, equal_differences, equals_is_transitive, over, shares_subtract }
 import ../numbers/raffle { has_won }
 import ../numbers/weights { Weights }
-import ./trail { Step, Trail, chance_of }
+import ./choice { Choice, branches_off, is_possible, options_of }
+import ./trail { Step, Trail, chance_of, choices_of }
 
 pub type Node =
   | unexplored            // Every path from here remains.
@@ -61,9 +64,41 @@ pub spec fn is_open_beside(steps: [Step], path: [Int]) -> Bool {
     and (option != steps[0].option or is_open_beside(steps[1..], path[1..]))
 }
 
+// Whether a whole run, with these weights and options, can still be drawn.
+pub spec fn Node.can_draw(self, run: [Choice]) -> Bool {
+  decreases run.size
+
+  match self {
+    :unexplored => is_possible(run)
+    :closed => false
+    :trail(trail) => is_possible(run) and branches_off(run, choices_of(trail.steps()))
+    :fork(fork) => run.size > 0
+      and run[0].weights == fork.weights.values
+      and fork.weights.share(run[0].option).top > 0
+      and fork.children[run[0].option].can_draw(run[1..])
+  }
+}
+
+pub spec fn Node.has_the_runs_of(self, other: Node) -> Bool {
+  opaque
+
+  every run: List<Choice> { @can_draw(run) == other.can_draw(run) }
+}
+
+// Whether the runs that are left are exactly those of `before` that branch off from `closed`.
+pub spec fn Node.has_kept(self, before: Node, closed: [Choice]) -> Bool {
+  opaque
+
+  every run: List<Choice> {
+    @can_draw(run) == (before.can_draw(run) and branches_off(run, closed))
+  }
+}
+
 // Whether two nodes differ only in how they're stored.
 pub spec fn Node.is_like(self, other: Node) -> Bool {
-  @left().equals(other.left()) and every path: List<Int> { @is_open(path) == other.is_open(path) }
+  @left().equals(other.left())
+    and @has_the_runs_of(other)
+    and every path: List<Int> { @is_open(path) == other.is_open(path) }
 }
 
 // Whether each path that's open here was open in `before`, and doesn't start with `prefix`.
@@ -99,6 +134,12 @@ pub fn Node.is_exhausted(self) -> Bool {
 pub fn Node.pruned(take self) -> Node {
   claim result.is_like(old self)
 
+  prove every run: List<Choice> {
+    if @can_draw(run) { @left().top > 0 }
+  } by {
+    runs_are_open(self, run)
+  }
+
   if @is_exhausted() { :closed } else { self }
 }
 
@@ -131,6 +172,7 @@ fn Fork.starting(trail: Trail) -> Fork {
     children: List.filled(first.weights.values.size, Node.unexplored),
   }
 
+  spec below = rest
   fork = untouched.with_child(first.option, :trail(rest), trail.probability)
 
   spec lost = trail.probability.ratio()
@@ -146,6 +188,7 @@ fn Fork.starting(trail: Trail) -> Fork {
     }
   }
 
+  proof a_trail_unfolds(Frozen.of(trail), below, Frozen.of(fork))
   fork
 }
 
@@ -188,24 +231,4 @@ internal fn Fork.with_child(self, option: Int, take child: Node, lost: Fraction)
   )
 
   Fork { weights: @weights, odds, children }
-}
-
-pub proof fn prefixes_are_open(node: Node, prefix: [Int], path: [Int]) {
-  require prefix.is_prefix_of(path)
-  decreases prefix.size
-  claim if node.is_open(path) { node.is_open(prefix) }
-
-  if node is :trail(trail) { prefixes_are_open_beside(trail.steps(), prefix, path) }
-  if node is :fork(fork) and prefix.size > 0 and fork.weights.share(prefix[0]).top > 0 {
-    prefixes_are_open(fork.children[prefix[0]], prefix[1..], path[1..])
-  }
-}
-
-proof fn prefixes_are_open_beside(steps: [Step], prefix: [Int], path: [Int]) {
-  require prefix.is_prefix_of(path)
-  claim if is_open_beside(steps, path) { is_open_beside(steps, prefix) }
-
-  if steps.size > 0 and prefix.size > 0 {
-    prefixes_are_open_beside(steps[1..], prefix[1..], path[1..])
-  }
 }

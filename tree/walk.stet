@@ -6,10 +6,11 @@ import ../numbers/bits { Bits }
 import ../numbers/ratio { Ratio, equal_differences, equal_products, equals_is_transitive, over }
 import ../numbers/raffle { Tickets, dealt, has_won }
 import ../numbers/weights { Weights }
+import ./choice { Choice }
 import ./closing { Closing }
 import ./node { Fork, Node, node_of }
 import ./problem { Mismatch, Offer, Problem }
-import ./trail { Step, chance_of, path_of }
+import ./trail { Step, chance_of, choices_of, path_of }
 
 pub type Walk {
   pub readonly root: ProofOnly<Node>,
@@ -145,7 +146,7 @@ pub fn Walk.check_end(self) fails Problem {
 
 // Returns the tree without the paths that start as this walk did.
 pub fn Walk.close(self) -> Closing {
-  claim result.closes(@root, path_of(@steps))
+  claim result.closes(@root, choices_of(@steps))
   claim result.lost.ratio() == chance_of(@steps).times(node_of(@ahead).left())
 
   var closing = if @ahead is some(fork) {
@@ -156,21 +157,22 @@ pub fn Walk.close(self) -> Closing {
 
   for at, fork in reverse @passed {
     // The node at this depth has lost the rest of the path.
-    invariant closing.closes(node_at(@passed, @ahead, at), path_of(@steps[at..]))
+    invariant closing.closes(node_at(@passed, @ahead, at), choices_of(@steps[at..]))
     invariant closing.lost.ratio() == chance_of(@steps[at..]).times(node_of(@ahead).left())
 
     option = @steps[at].option
-    spec below = path_of(@steps[at + 1..])
+    spec below = choices_of(@steps[at + 1..])
     proof closes_a_like_node(
       closing,
       node_at(@passed, @ahead, at + 1),
       fork.children[option],
       below,
     )
-    prove path_of(@steps[at..]) == [option] + below
+    prove choices_of(@steps[at..]) == [Choice { weights: fork.weights.values, option }] + below
     prove chance_of(@steps[at..]) == fork.weights.share(option).times(chance_of(@steps[at + 1..]))
     closing = closing.up_to(fork, option, proof_only(below))
   }
 
+  proof closes_a_like_node(closing, node_at(@passed, @ahead, 0), @root, choices_of(@steps))
   closing
 }

@@ -123,9 +123,9 @@ proof fn stays_open_to(walk: Walk, path: List<Int>, depth: Int) {
   }
 }
 
-proof fn closes_a_like_node(closing: Closing, node: Node, like: Node, prefix: [Int]) {
-  require closing.closes(node, prefix), node.is_like(like)
-  claim closing.closes(like, prefix)
+proof fn closes_a_like_node(closing: Closing, node: Node, like: Node, choices: [Choice]) {
+  require closing.closes(node, choices), node.is_like(like)
+  claim closing.closes(like, choices)
 
   lost = closing.lost.ratio()
   equal_differences(node.left(), lost, like.left(), lost)

@@ -1,0 +1,71 @@
+// What follows from a Node's claims. Nothing here is compiled.
+part of node
+
+pub proof fn prefixes_are_open(node: Node, prefix: [Int], path: [Int]) {
+  require prefix.is_prefix_of(path)
+  decreases prefix.size
+  claim if node.is_open(path) { node.is_open(prefix) }
+
+  if node is :trail(trail) { prefixes_are_open_beside(trail.steps(), prefix, path) }
+  if node is :fork(fork) and prefix.size > 0 and fork.weights.share(prefix[0]).top > 0 {
+    prefixes_are_open(fork.children[prefix[0]], prefix[1..], path[1..])
+  }
+}
+
+proof fn prefixes_are_open_beside(steps: [Step], prefix: [Int], path: [Int]) {
+  require prefix.is_prefix_of(path)
+  claim if is_open_beside(steps, path) { is_open_beside(steps, prefix) }
+
+  if steps.size > 0 and prefix.size > 0 {
+    prefixes_are_open_beside(steps[1..], prefix[1..], path[1..])
+  }
+}
+
+// A run that can be drawn has some probability left at every node on its path.
+pub proof fn runs_are_open(node: Node, run: [Choice]) {
+  decreases run.size
+  claim if node.can_draw(run) { node.left().top > 0 and node.is_open(options_of(run)) }
+
+  if node is :trail(trail) { runs_are_open_beside(trail.steps(), run) }
+  if node is :fork(fork) and node.can_draw(run) {
+    runs_are_open(fork.children[run[0].option], run[1..])
+    prove options_of(run)[1..] == options_of(run[1..])
+    prove fork.can_take(run[0].option)
+  }
+}
+
+proof fn runs_are_open_beside(steps: [Step], run: [Choice]) {
+  claim if is_possible(run) and branches_off(run, choices_of(steps)) {
+    is_open_beside(steps, options_of(run))
+  }
+
+  if is_possible(run) and branches_off(run, choices_of(steps)) {
+    (share, rest) = (steps[0].weights.share(steps[0].option), chance_of(steps[1..]))
+    prove options_of(run)[1..] == options_of(run[1..])
+    prove choices_of(steps)[1..] == choices_of(steps[1..])
+    runs_are_open_beside(steps[1..], run[1..])
+
+    // Either another option has some weight here, or one has further on.
+    prove share.top < share.bottom or rest.top < rest.bottom
+    prove chance_of(steps).top < chance_of(steps).bottom
+  }
+}
+
+proof fn a_trail_unfolds(trail: Frozen<Trail>, rest: Frozen<Trail>, fork: Frozen<Fork>) {
+  require trail.steps().size > 0, rest.steps() == trail.steps()[1..]
+  require fork.weights == trail.steps()[0].weights
+  require every option, child in fork.children {
+    identical(child, if option == trail.steps()[0].option { Node.trail(rest) } else { :unexplored })
+  }
+
+  claim Node.fork(fork).has_the_runs_of(:trail(trail))
+
+  prove choices_of(trail.steps())[1..] == choices_of(rest.steps())
+  prove every run: List<Choice> {
+    Node.fork(fork).can_draw(run) == Node.trail(trail).can_draw(run)
+  } by {
+    if run.size > 0 {
+      prove Node.unexplored.can_draw(run[1..]) == is_possible(run[1..])
+    }
+  }
+}
