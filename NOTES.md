@@ -26,6 +26,8 @@
 - A path that was drawn before a ban covered it counts as drawn, and not as banned.
 - A ban returns 0 as soon as its prefix reaches an option with nothing left, without checking that
   the rest of the prefix exists.
+- A replay that ends at a weight of 0 removes nothing, but later runs are still compared with the
+  weights that it saw.
 - Banning the empty prefix bans everything.
 - An exhausted sampler doesn't run the procedure.
 - A copy of a sampler goes on by itself.

@@ -59,7 +59,7 @@ On one test machine, a draw of 20 to 200 choices took 15 to 70 µs, and all 1,04
 
 ## What's proved
 - No path is drawn twice, whatever draws and bans come in between.
-- No path is drawn that starts with a prefix that `ban` accepted, or that `ban_by_replay` removed any probability from.
+- No path is drawn that starts with a prefix that `ban` or `ban_by_replay` accepted.
 - A draw or a ban takes from the remaining probability exactly what it reports, and one that fails changes nothing. A finished path takes the product of its choices' original shares.
 - `draw` returns none, and `is_exhausted` is true, exactly when the remaining probability is 0.
 - The chance of drawing a path is its original probability divided by all that remains, provided that each choice's random number is uniform. Making that number from the bits is only tested.

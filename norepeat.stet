@@ -38,9 +38,11 @@ pub type Sampler {
 // that were made on a copy wouldn't be part of the path.
 pub unique type Run {
   walk: Walk,
-  replaying: List<Int>? = none,  // The options to take, in place of random ones.
+  replaying: List<Int>? = none,    // The options to take, in place of random ones.
+  blocking_offer: List<Int> = [],  // The weights that gave the next of those no chance.
   stopped_by: Problem? = none,
 }
+  claim if @replaying is some(prefix) { path_of(@walk.steps).is_prefix_of(prefix) }
 
 pub data Draw<T> {
   value: T,  // What the procedure returned.
@@ -131,16 +133,25 @@ pub fn Sampler.ban_by_replay<T: Owned, E>(
   prefix: [Int],
   procedure: fn(edit Run) -> T fails Problem | E,
 ) -> Fraction fails Problem | E {
-  claim if succeeds and not result.is_zero() {
-    @has_closed(old self, prefix, result)
-  } else {
+  claim every path: List<Int> {
+    if succeeds and prefix.is_prefix_of(path) { not @is_open(path) }
+  }
+
+  claim if fails {
     identical(self, old self)
+  } else if result.is_zero() {
+    identical(self, old self) or @has_closed_weightless(old self, prefix)
+  } else {
+    @has_closed(old self, prefix, result)
   }
 
   @ban(prefix) catch :unexplored(_) {
     walk = Walk.from(@root) else panic("an unexplored path remains")
-    var run = Run { walk }
-    if run.replay(prefix, procedure) { @close_as_banned(run.walk) } else { Fraction(0) }
+    var run = Run { walk, replaying: copy prefix }
+    run.replay(prefix, procedure)
+    option = prefix.get(run.walk.steps.size) else return @close_as_banned(run.walk)
+    @close_weightless(run.walk, Choice { weights: run.blocking_offer, option })
+    Fraction(0)
   }
 }
 
@@ -150,7 +161,7 @@ fn Sampler.close_as_banned(edit self, walk: Walk) -> Fraction {
   lost
 }
 
-// This is the only function that changes the tree.
+// This and the next are the only functions that change the tree.
 fn Sampler.close(edit self, walk: Walk) -> Fraction {
   claim if identical(walk.root, old @root) { @has_closed(old self, path_of(walk.steps), result) }
   claim not result.is_zero()
@@ -169,6 +180,18 @@ fn Sampler.close(edit self, walk: Walk) -> Fraction {
   closing.lost
 }
 
+fn Sampler.close_weightless(edit self, walk: Walk, next: Choice) {
+  claim @latest == choices_of(walk.steps) + [next] and next.share().top == 0
+  claim if identical(walk.root, old @root) {
+    @has_closed(old self, path_of(walk.steps) + [next.option], Fraction(0))
+  }
+
+  proof steps_match_their_choices(walk.steps)
+  @latest = proof_only(choices_of(walk.steps) + [next])
+  prove options_of(@latest) == path_of(walk.steps) + [next.option]
+  @root = walk.close_weightless(next)
+}
+
 // The probability that remains.
 internal spec fn Sampler.left(self) -> Ratio { @root.left() }
 
@@ -179,6 +202,14 @@ pub spec fn Sampler.is_open(self, path: [Int]) -> Bool { @root.is_open(path) }
 // subtracted.
 spec fn Sampler.has_closed(self, before: Sampler, prefix: [Int], lost: Fraction) -> Bool {
   options_of(@latest) == prefix and Closing { node: @root, lost }.closes(before.root, @latest)
+}
+
+// Whether it has closed the part of `prefix` up to an option whose weight is 0, and lost nothing.
+spec fn Sampler.has_closed_weightless(self, before: Sampler, prefix: [Int]) -> Bool {
+  @latest.last() is some(last)
+    and last.share().top == 0
+    and options_of(@latest).is_prefix_of(prefix)
+    and @has_closed(before, options_of(@latest), Fraction(0))
 }
 
 // The choices that this run has made.
@@ -223,22 +254,23 @@ pub fn Run.choose(edit self, weights: [Int], edit source: any Bits) -> Int fails
 fn Run.next_option(edit self, weights: [Int], edit source: any Bits) -> Int fails Problem {
   prefix = @replaying else return @walk.choose(weights, edit source)
   option = prefix[@walk.steps.size]
-  if not @walk.follow(weights, option) or @walk.steps.size == prefix.size { fail :replay_ended }
+  if not @walk.follow(weights, option) {
+    @blocking_offer = copy weights
+    fail :replay_ended
+  }
+
+  if @walk.steps.size == prefix.size { fail :replay_ended }
   option
 }
 
-// Returns true if the run got to the end of the prefix, or false if it met a weight of 0.
-fn Run.replay<T: Owned, E>(
-  edit self,
-  prefix: [Int],
-  procedure: fn(edit Run) -> T fails Problem | E,
-) -> Bool fails Problem | E {
-  @replaying = copy prefix
+// Runs the procedure to the end of the prefix, or until it meets a weight of 0.
+fn Run.replay<T: Owned, E>(edit self, prefix: [Int], procedure: fn(edit Run) -> T fails Problem | E)
+    fails Problem | E {
   _ = procedure(edit self) catch failure {
     if @stopped_by is none { fail failure }
   }
 
-  if @stopped_by is some(:replay_ended) { return @walk.path() == prefix }
+  if @stopped_by is some(:replay_ended) { return }
   @check_not_stopped()
   @walk.check_end()
   fail :no_such_choice(prefix[..@walk.steps.size + 1])

@@ -76,13 +76,13 @@ fn draw_path(edit sampler: Sampler, script: Script, edit rng: Rng) -> List<Int>?
   (try draw).path
 }
 
-// Returns true if the ban removed anything.
+// Returns true if the ban succeeded.
 fn replay_ban(edit sampler: Sampler, prefix: [Int], script: Script, edit rng: Rng) -> Bool {
-  lost = sampler.ban_by_replay(prefix, (edit run) => play(script, edit run, edit rng)) catch _ {
+  _ = sampler.ban_by_replay(prefix, (edit run) => play(script, edit run, edit rng)) catch _ {
     return false
   }
 
-  not lost.is_zero()
+  true
 }
 
 pub type Action = draw(Script) | ban(List<Int>) | ban_by_replay(List<Int>, Script)
@@ -125,7 +125,7 @@ pub fn keeps_a_ban(edit sampler: Sampler, prefix: [Int], later: [Action], edit r
   later_paths(edit sampler, later, edit rng).all(path => path.first_items(prefix.size) != prefix)
 }
 
-// The same goes for a ban by replay that removed anything.
+// The same goes for a ban by replay.
 pub fn keeps_a_replayed_ban(
   edit sampler: Sampler,
   prefix: [Int],

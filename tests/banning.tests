@@ -64,6 +64,9 @@ test "a replay never enters what's banned, and only happens if it's needed" {
 test "a replay finds that a prefix has no probability, or doesn't exist" {
   var sampler = Sampler.new(), zeros = Zeros {}
   expect sampler.ban_by_replay([1, 0], (edit run) => run.choose([1, 0], edit zeros)).is_zero()
+  expect sampler.remaining() == Fraction(1)
+
+  sampler = Sampler.new()
   expect sampler.ban_by_replay([1, 2], flip_three) fails :no_such_choice([1, 2])
   expect sampler.ban_by_replay([1, 1, 1, 0, 0], flip_three) fails :no_such_choice([1, 1, 1, 0])
   expect sampler.remaining() == Fraction(1)
@@ -76,6 +79,24 @@ test "a replay's weights have to agree with those of other runs" {
   expect sampler.ban_by_replay([1, 0], flip_three) fails :different_weights(_)
   expect sampler.ban_by_replay([1, 0], _ => 0) fails :finished_early(_)
   expect sampler.remaining() == Fraction(2, 3)
+}
+
+fn offer_third(edit run: Run, weights: [Int]) {
+  var zeros = Zeros {}
+  for _ in 0..2 { _ = run.choose([1, 1], edit zeros) }
+  _ = run.choose(weights, edit zeros)
+}
+
+test "a banned option that had no weight can't come back with one" {
+  var sampler = Sampler.new()
+  if each(false, true) { _ = sampler.ban_by_replay([1], flip_three) }
+  remaining = sampler.remaining()
+
+  expect sampler.ban_by_replay([0, 0, 0], (edit run) => offer_third(edit run, [0, 1])).is_zero()
+  expect sampler.remaining() == remaining
+  expect sampler.draw(flip_three) fails :different_weights(_)
+  expect sampler.ban([0, 0, 0]).is_zero()
+  expect sampler.draw((edit run) => offer_third(edit run, [0, 1]))?.path == [0, 0, 1]
 }
 
 data Broken {}

@@ -55,3 +55,14 @@ test "the odds are kept after a long path, when a fork's tickets need three word
   // The ban leaves odds of 1:2:3:4. No count's standard deviation is above 31.
   for option, count in counts { expect (count - 400 * (option + 1)).abs() < 120 }
 }
+
+test "a long prefix that ends at a weight of 0 needs no large numbers" {
+  var sampler = Sampler.new(), rng = random.new(1)
+  lost = sampler.ban_by_replay(List.filled(5001, 1), (edit run) => {
+    for _ in 0..5000 { _ = run.choose([1, 2], edit rng) }
+    run.choose([1, 0], edit rng)
+  })
+
+  expect lost.is_zero() and sampler.remaining() == Fraction(1)
+  expect sampler.remaining().denominator().to_u64() is not none
+}

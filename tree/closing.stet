@@ -1,8 +1,9 @@
 // Closing a prefix removes every path that starts with it, whether a run finished there or it was
 // banned. The change starts at the prefix's end, and is carried up to the root a fork at a time.
 import ../numbers/fraction { Fraction }
-import ../numbers/ratio { Ratio, equal_differences, equal_products, equals_is_transitive }
-import ./choice { Choice, options_of }
+import ../numbers/ratio { Ratio, equal_differences, equal_products, equals_is_transitive, over }
+import ../numbers/weights { Weights }
+import ./choice { Choice, branches_off, is_possible, options_of }
 import ./node { Fork, Node, is_open_beside }
 import ./trail { Step, Trail, chance_of, choices_of, path_of, steps_match_their_choices }
 
@@ -42,6 +43,34 @@ pub fn Closing.of_new_steps(steps: [Step]) -> Closing {
   }
 
   Closing { node: Node.trail(trail).pruned(), lost: trail.probability }
+}
+
+// Closes an option whose weight is 0, after some steps that start at an unexplored node. Nothing is
+// lost, but the weights are kept, so that a later run can't give that option one.
+pub fn Closing.of_weightless(steps: [Step], weights: Frozen<Weights>, option: Int) -> Closing {
+  require not weights.allows(option)
+
+  spec last = Choice { weights: weights.values, option }
+  claim result.closes(:unexplored, choices_of(steps) + [last]) and result.lost.is_zero()
+
+  end = Frozen.of(Fork.untouched(weights))
+  proof an_untouched_fork_closes_what_has_no_weight(end, option)
+  var node = Node.fork(end)
+  for at, step in reverse steps {
+    invariant Closing { node, lost: Fraction(0) }.closes(
+      :unexplored,
+      choices_of(steps[at..]) + [last],
+    )
+
+    fork = Frozen.of(Fork.untouched(step.weights))
+    spec below = choices_of(steps[at + 1..]) + [last]
+    closing = Closing { node, lost: Fraction(0) }.up_to(fork, step.option, proof_only(below))
+    prove choices_of(steps[at..]) + [last] == [step.choice()] + below
+    proof closes_what_was_unexplored(closing, fork, [step.choice()] + below)
+    node = closing.node
+  }
+
+  Closing { node, lost: Fraction(0) }
 }
 
 // Carries the change from a fork's child up to the fork.
@@ -93,4 +122,53 @@ proof fn a_fork_keeps_its_other_runs(
   claim Node.fork(after).has_kept(:fork(before), choices)
 
   prove choices[1..] == below
+}
+
+spec fn is_untouched(fork: Fork) -> Bool {
+  fork.odds.left().equals(over(1, 1)) and every child in fork.children { child is :unexplored }
+}
+
+proof fn an_untouched_fork_closes_what_has_no_weight(fork: Frozen<Fork>, option: Int) {
+  require is_untouched(fork), not fork.weights.allows(option)
+
+  spec last = Choice { weights: fork.weights.values, option }
+  claim Closing { node: :fork(fork), lost: Fraction(0) }.closes(:unexplored, [last])
+
+  prove options_of([last]) == [option]
+  prove Node.fork(fork).has_dropped(:unexplored, [option])
+  prove every run: List<Choice> {
+    Node.fork(fork).can_draw(run) == (Node.unexplored.can_draw(run) and branches_off(run, [last]))
+  } by {
+    untouched_runs(fork, run)
+  }
+
+  prove Node.fork(fork).has_kept(:unexplored, [last])
+}
+
+proof fn closes_what_was_unexplored(closing: Closing, fork: Frozen<Fork>, choices: [Choice]) {
+  require is_untouched(fork), choices.size > 0, choices[0].weights == fork.weights.values
+  require closing.closes(:fork(fork), choices), closing.lost.is_zero()
+  claim Closing { node: closing.node, lost: Fraction(0) }.closes(:unexplored, choices)
+
+  prove every run: List<Choice> {
+    if branches_off(run, choices) {
+      Node.fork(fork).can_draw(run) == Node.unexplored.can_draw(run)
+    }
+  } by {
+    untouched_runs(fork, run)
+  }
+
+  prove closing.node.has_kept(:unexplored, choices)
+  prove closing.node.has_dropped(:unexplored, options_of(choices))
+  prove closing.node.left().equals(over(1, 1))
+}
+
+proof fn untouched_runs(fork: Frozen<Fork>, run: [Choice]) {
+  require is_untouched(fork)
+  claim Node.fork(fork).can_draw(run)
+    == (is_possible(run) and run.size > 0 and run[0].weights == fork.weights.values)
+
+  if run.size > 0 {
+    prove Node.unexplored.can_draw(run[1..]) == is_possible(run[1..])
+  }
 }

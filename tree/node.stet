@@ -159,6 +159,11 @@ pub spec fn node_of(fork: Frozen<Fork>?) -> Node {
   if fork is some(known) { :fork(known) } else { :unexplored }
 }
 
+// Makes a fork that has lost nothing.
+pub fn Fork.untouched(weights: Frozen<Weights>) -> Fork {
+  Fork { weights, odds: Odds(weights), children: List.filled(weights.values.size, Node.unexplored) }
+}
+
 // Makes a fork of a trail's first step.
 fn Fork.starting(trail: Trail) -> Fork {
   require not trail.steps().is_empty()
@@ -166,12 +171,7 @@ fn Fork.starting(trail: Trail) -> Fork {
 
   first = trail.steps()[0]
   rest = Frozen.of(trail.rest())
-  untouched = Fork {
-    weights: first.weights,
-    odds: Odds(first.weights),
-    children: List.filled(first.weights.values.size, Node.unexplored),
-  }
-
+  untouched = Fork.untouched(first.weights)
   spec below = rest
   fork = untouched.with_child(first.option, :trail(rest), trail.probability)
 

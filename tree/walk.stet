@@ -4,6 +4,7 @@ part walk_laws
 
 import ../numbers/bits { Bits }
 import ../numbers/ratio { Ratio, equal_differences, equal_products, equals_is_transitive, over }
+import ../numbers/fraction { Fraction }
 import ../numbers/raffle { Tickets, dealt, has_won }
 import ../numbers/weights { Weights }
 import ./choice { Choice }
@@ -149,30 +150,67 @@ pub fn Walk.close(self) -> Closing {
   claim result.closes(@root, choices_of(@steps))
   claim result.lost.ratio() == chance_of(@steps).times(node_of(@ahead).left())
 
-  var closing = if @ahead is some(fork) {
+  closing = if @ahead is some(fork) {
     Closing.of_fork(fork)
   } else {
     Closing.of_new_steps(@steps[@passed.size..])
   }
 
+  @carry_up(closing, proof_only([]))
+}
+
+// Returns the tree once it knows that this walk's next option has a weight of 0.
+pub fn Walk.close_weightless(self, next: Choice) -> Node {
+  require @ahead is none
+  claim Closing { node: result, lost: Fraction(0) }.closes(@root, choices_of(@steps) + [next])
+
+  weights = Weights.of(next.weights) else panic("the weights were accepted")
+  closing = Closing.of_weightless(@steps[@passed.size..], Frozen.of(weights), next.option)
+  top = @carry_up(closing, proof_only([next]))
+  prove top.node.left().equals(@root.left()) by {
+    equals_is_transitive(top.node.left(), @root.left().minus(top.lost.ratio()), @root.left())
+  }
+
+  top.node
+}
+
+// Carries a change up through the forks that were passed. The prefix that it closes is the walk's
+// steps, and then `beyond`.
+fn Walk.carry_up(self, take closing: Closing, beyond: ProofOnly<List<Choice>>) -> Closing {
+  proved require closing.closes(node_of(@ahead), choices_of(@steps[@passed.size..]) + beyond)
+
+  spec loses_all_ahead =
+    (old closing).lost.ratio() == chance_of(@steps[@passed.size..]).times(node_of(@ahead).left())
+  claim result.closes(@root, choices_of(@steps) + beyond)
+  claim if loses_all_ahead {
+    result.lost.ratio() == chance_of(@steps).times(node_of(@ahead).left())
+  }
+
+  claim if (old closing).lost.is_zero() { result.lost.is_zero() }
+
   for at, fork in reverse @passed {
     // The node at this depth has lost the rest of the path.
-    invariant closing.closes(node_at(@passed, @ahead, at), choices_of(@steps[at..]))
-    invariant closing.lost.ratio() == chance_of(@steps[at..]).times(node_of(@ahead).left())
+    invariant closing.closes(node_at(@passed, @ahead, at), choices_of(@steps[at..]) + beyond)
+    invariant if loses_all_ahead {
+      closing.lost.ratio() == chance_of(@steps[at..]).times(node_of(@ahead).left())
+    }
+
+    invariant if (old closing).lost.is_zero() { closing.lost.is_zero() }
 
     option = @steps[at].option
-    spec below = choices_of(@steps[at + 1..])
+    spec below = choices_of(@steps[at + 1..]) + beyond
     proof closes_a_like_node(
       closing,
       node_at(@passed, @ahead, at + 1),
       fork.children[option],
       below,
     )
-    prove choices_of(@steps[at..]) == [Choice { weights: fork.weights.values, option }] + below
+    prove choices_of(@steps[at..]) + beyond
+      == [Choice { weights: fork.weights.values, option }] + below
     prove chance_of(@steps[at..]) == fork.weights.share(option).times(chance_of(@steps[at + 1..]))
     closing = closing.up_to(fork, option, proof_only(below))
   }
 
-  proof closes_a_like_node(closing, node_at(@passed, @ahead, 0), @root, choices_of(@steps))
+  proof closes_a_like_node(closing, node_at(@passed, @ahead, 0), @root, choices_of(@steps) + beyond)
   closing
 }
