@@ -12,12 +12,12 @@ import ./numbers/bits
 import ./numbers/fraction
 import ./numbers/raffle { Tickets, has_won }
 import ./numbers/ratio
-import ./tree/choice { Choice, options_of, probability_of }
+import ./tree/choice { Choice, branches_off, is_possible, options_of, probability_of }
 import ./tree/closing { Closing }
-import ./tree/node { Node, prefixes_are_open }
+import ./tree/node { Node, prefixes_are_open, runs_are_open }
 import ./tree/problem
 import ./tree/trail { chance_of, choices_of, path_of, steps_match_their_choices }
-import ./tree/walk { Walk, odds_are_kept, stays_open }
+import ./tree/walk { Walk, odds_are_kept, runs_follow_or_branch_off, stays_open }
 
 pub trait Bits = bits.Bits
 pub type Fraction = fraction.Fraction
@@ -51,7 +51,11 @@ pub data Draw<T> {
   covered: Fraction,      // The share of all probability that's used up, including this path's.
 }
 
-pub fn Sampler.new() -> Sampler { Sampler { root: :unexplored, banned_total: Fraction(0) } }
+pub fn Sampler.new() -> Sampler {
+  claim every run: List<Choice> { result.can_draw(run) == is_possible(run) }
+
+  Sampler { root: :unexplored, banned_total: Fraction(0) }
+}
 
 // The probability of the paths that can still be drawn.
 pub fn Sampler.remaining(self) -> Fraction {
@@ -69,6 +73,11 @@ pub fn Sampler.banned(self) -> Fraction { @banned_total }
 
 pub fn Sampler.is_exhausted(self) -> Bool {
   claim result == @remaining().is_zero()
+  claim every run: List<Choice> {
+    if result { not @can_draw(run) }
+  } by {
+    runs_are_open(@root, run)
+  }
 
   @root.is_exhausted()
 }
@@ -114,13 +123,27 @@ pub fn Sampler.ban(edit self, prefix: [Int]) -> Fraction fails Problem {
     identical(self, old self)
   }
 
+  // Every run outside the prefix is kept.
+  claim every run: List<Choice> {
+    if not prefix.is_prefix_of(options_of(run)) { @can_draw(run) == (old self).can_draw(run) }
+  }
+
   var walk = Walk.from(@root) else return Fraction(0)
   for at, option in prefix {
     invariant identical(walk.root, @root) and path_of(walk.steps) == prefix[..at]
+    invariant walk.has_only_known_steps()
 
     fork = walk.ahead else fail :unexplored(walk.path())
     prove if @is_open(prefix) { fork.can_take(option) } by { stays_open(walk, prefix) }
     if not walk.follow(fork.weights.values, option) { return Fraction(0) }
+  }
+
+  prove every run: List<Choice> {
+    if @can_draw(run) and not prefix.is_prefix_of(options_of(run)) {
+      branches_off(run, choices_of(walk.steps))
+    }
+  } by {
+    runs_follow_or_branch_off(walk, run, 0)
   }
 
   @close_as_banned(walk)
@@ -197,6 +220,9 @@ internal spec fn Sampler.left(self) -> Ratio { @root.left() }
 
 // Whether a run could still make these choices, as far as the sampler knows.
 pub spec fn Sampler.is_open(self, path: [Int]) -> Bool { @root.is_open(path) }
+
+// Whether a whole run, with these weights and options, can still be drawn.
+internal spec fn Sampler.can_draw(self, run: [Choice]) -> Bool { @root.can_draw(run) }
 
 // Whether `prefix` was open in `before`, and this is what's left once it's closed and `lost` is
 // subtracted.

@@ -2,7 +2,9 @@
 import random { Rng }
 import ./norepeat { Run, Sampler }
 import ./numbers/ratio { Ratio, over }
-import ./tree/choice { Choice, options_of, probability_of }
+import ./tree/choice {
+  Choice, agree, branches_off, branching_off_is_agreeing, options_of, probability_of,
+}
 
 // A function that takes a procedure is proved for the procedures that it's given. This one stands
 // for them all, since any run amounts to a list of offers, and each run may be given another.
@@ -68,6 +70,20 @@ pub fn keeps_the_odds(edit sampler: Sampler, script: Script, edit rng: Rng) -> P
   spec remaining = sampler.left()
   draw = sampler.draw((edit run) => play(script, edit run, edit rng)) else return proof_only(true)
   proof_only(draw.value.chance.times(remaining).equals(draw.probability.ratio()))
+}
+
+// A draw takes away no other run, unless that one's weights or length contradict what was seen.
+pub fn keeps_the_other_runs(
+  edit sampler: Sampler,
+  script: Script,
+  other: List<Choice>,
+  edit rng: Rng,
+) -> ProofOnly<Bool> {
+  claim if succeeds { result }
+
+  spec could_draw = sampler.can_draw(other)
+  draw = sampler.draw((edit run) => play(script, edit run, edit rng)) else return proof_only(true)
+  proof_only(sampler.can_draw(other) == (could_draw and branches_off(other, draw.value.choices)))
 }
 
 // Returns the path that was drawn, if one was.

@@ -7,9 +7,9 @@ import ../numbers/ratio { Ratio, equal_differences, equal_products, equals_is_tr
 import ../numbers/fraction { Fraction }
 import ../numbers/raffle { Tickets, dealt, has_won }
 import ../numbers/weights { Weights }
-import ./choice { Choice }
+import ./choice { Choice, branches_off, is_possible, options_of }
 import ./closing { Closing }
-import ./node { Fork, Node, node_of }
+import ./node { Fork, Node, node_of, runs_are_open }
 import ./problem { Mismatch, Offer, Problem }
 import ./trail { Step, chance_of, choices_of, path_of }
 
@@ -49,6 +49,12 @@ pub fn Walk.path(self) -> List<Int> {
   @steps.map(step => step.option)
 }
 
+// Whether these weights may be offered for the next choice.
+pub spec fn Walk.accepts(self, offered: [Int]) -> Bool {
+  if @ahead is some(fork) { return offered == fork.weights.values }
+  offered.all(weight => weight >= 0) and offered.sum() > 0
+}
+
 // Checks the weights that are offered for the next choice.
 fn Walk.accept(self, offered: [Int]) -> Frozen<Weights> fails Problem {
   claim if succeeds { result.values == offered }
@@ -80,7 +86,7 @@ fn Walk.accept(self, offered: [Int]) -> Frozen<Weights> fails Problem {
 // Takes a random option, with odds in proportion to the probability that remains in each.
 pub fn Walk.choose(edit self, offered: [Int], edit bits: any Bits) -> Int fails Problem {
   claim if succeeds { @has_stepped(old self, offered, result) } else { identical(self, old self) }
-  claim if old @ahead is some(fork) { fails == (offered != fork.weights.values) }
+  claim succeeds == (old self).accepts(offered)
 
   // The option is the one that holds the random number, and `chance_now` counts just that chance.
   claim if succeeds { has_won((old self).tickets_for(offered, result)) }

@@ -123,6 +123,63 @@ proof fn stays_open_to(walk: Walk, path: List<Int>, depth: Int) {
   }
 }
 
+// A run that can be drawn is never turned away. A walk that has followed it so far expects its next
+// weights and has tickets for its next option, or else may end where it does.
+pub proof fn runs_can_be_followed(walk: Walk, run: List<Choice>) {
+  require walk.root.can_draw(run), choices_of(walk.steps).is_prefix_of(run)
+  claim if run.get(walk.steps.size) is some(next) {
+    walk.accepts(next.weights) and walk.tickets_for(next.weights, next.option).count > 0
+  } else {
+    walk.ahead is none
+  }
+
+  depth = walk.steps.size
+  runs_go_on(walk, run, depth)
+  if walk.ahead is some(fork) {
+    runs_are_open(fork.children[run[depth].option], run[depth + 1..])
+    prove fork.can_take(run[depth].option)
+  }
+}
+
+proof fn runs_go_on(walk: Walk, run: List<Choice>, depth: Int) {
+  require 0 <= depth <= walk.steps.size, depth <= run.size
+  require walk.root.can_draw(run), every at in 0..depth { run[at].option == walk.steps[at].option }
+  claim node_at(walk.passed, walk.ahead, depth).can_draw(run[depth..])
+
+  if depth > 0 {
+    runs_go_on(walk, run, depth - 1)
+    prove run[depth - 1..][1..] == run[depth..]
+    if depth <= walk.passed.size {
+      child = walk.passed[depth - 1].children[walk.steps[depth - 1].option]
+      prove child.can_draw(run[depth..])
+      prove node_at(walk.passed, walk.ahead, depth).has_the_runs_of(child)
+    }
+  }
+}
+
+// If the tree knew the weights of all of a walk's steps, each of its runs either starts with those
+// steps or branches off from them.
+pub proof fn runs_follow_or_branch_off(walk: Walk, run: List<Choice>, depth: Int) {
+  require 0 <= depth <= walk.steps.size
+  decreases walk.steps.size - depth
+  claim if walk.has_only_known_steps() and node_at(walk.passed, walk.ahead, depth).can_draw(run) {
+    branches_off(run, choices_of(walk.steps[depth..]))
+      == not path_of(walk.steps[depth..]).is_prefix_of(options_of(run))
+  }
+
+  if depth < walk.passed.size and run.size > 0 {
+    runs_follow_or_branch_off(walk, run[1..], depth + 1)
+    prove node_at(walk.passed, walk.ahead, depth + 1)
+      .has_the_runs_of(walk.passed[depth].children[walk.steps[depth].option])
+    prove choices_of(walk.steps[depth..])[1..] == choices_of(walk.steps[depth + 1..])
+    prove path_of(walk.steps[depth..])
+      == [walk.steps[depth].option] + path_of(walk.steps[depth + 1..])
+    prove options_of(run) == [run[0].option] + options_of(run[1..])
+  }
+}
+
+pub spec fn Walk.has_only_known_steps(self) -> Bool { @passed.size == @steps.size }
+
 proof fn closes_a_like_node(closing: Closing, node: Node, like: Node, choices: [Choice]) {
   require closing.closes(node, choices), node.is_like(like)
   claim closing.closes(like, choices)
