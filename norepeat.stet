@@ -17,7 +17,9 @@ import ./tree/closing { Closing }
 import ./tree/node { Node, prefixes_are_open, runs_are_open }
 import ./tree/problem
 import ./tree/trail { chance_of, choices_of, path_of, steps_match_their_choices }
-import ./tree/walk { Walk, odds_are_kept, runs_follow_or_branch_off, stays_open }
+import ./tree/walk {
+  Walk, a_finished_walk_can_be_drawn, odds_are_kept, runs_follow_or_branch_off, stays_open,
+}
 
 pub trait Bits = bits.Bits
 pub type Fraction = fraction.Fraction
@@ -98,6 +100,10 @@ pub fn Sampler.draw<T: Owned, E>(
   // The probability is the product of the original shares of the options that were taken.
   claim if succeeds and result is some(draw) {
     draw.path == options_of(@latest) and draw.probability.ratio() == probability_of(@latest)
+  }
+
+  claim every choices: List<Choice> {
+    if succeeds and result is not none and choices == @latest { (old self).can_draw(choices) }
   }
 
   var run = Run { walk: try Walk.from(@root) }
@@ -196,6 +202,12 @@ fn Sampler.close(edit self, walk: Walk) -> Fraction {
     odds_are_kept(walk)
   }
 
+  claim every run: List<Choice> {
+    if walk.ahead is none and run == @latest { walk.root.can_draw(run) }
+  } by {
+    a_finished_walk_can_be_drawn(walk, run, 0)
+  }
+
   proof steps_match_their_choices(walk.steps)
   @latest = proof_only(choices_of(walk.steps))
   closing = walk.close()
@@ -269,6 +281,13 @@ pub fn Run.choose(edit self, weights: [Int], edit source: any Bits) -> Int fails
   claim if succeeds and not @is_replay() {
     @chance() == (old self).chance().times((old self).tickets_for(weights, result).chance())
   }
+
+  // A draw is stopped by weights that the walk doesn't accept, and by nothing else.
+  claim if not @is_replay() {
+    succeeds == (old @stopped_by is none and (old @walk).accepts(weights))
+  }
+
+  claim if fails reason { @stopped_by == reason }
 
   @check_not_stopped()
   @next_option(weights, edit source) catch reason {

@@ -1,6 +1,6 @@
 // Laws about several calls. This file is only here for its proofs, and users can't import it.
 import random { Rng }
-import ./norepeat { Run, Sampler }
+import ./norepeat { Problem, Run, Sampler }
 import ./numbers/ratio { Ratio, over }
 import ./tree/choice {
   Choice, agree, branches_off, branching_off_is_agreeing, options_of, probability_of,
@@ -24,9 +24,13 @@ fn play(script: Script, edit run: Run, edit rng: Rng) -> Seen {
     run.chance() == result.chance
   }
 
+  claim if (old run).problem() is not none { run.problem() == (old run).problem() }
+  claim if fails Problem(problem) { run.problem() == problem }
+
   var seen = Seen {}
   for weights in script.offers {
     invariant run.problem() is not none or run.choices() == (old run).choices() + seen.choices
+    invariant if (old run).problem() is not none { run.problem() == (old run).problem() }
     invariant run.is_replay() == (old run).is_replay()
     invariant run.is_replay() or run.chance() == (old run).chance().times(seen.chance)
 
@@ -86,6 +90,20 @@ pub fn keeps_the_other_runs(
   proof_only(sampler.can_draw(other) == (could_draw and branches_off(other, draw.value.choices)))
 }
 
+// Returns the choices that the procedure saw, if a path was drawn.
+fn draw_choices(edit sampler: Sampler, script: Script, edit rng: Rng) -> List<Choice>? {
+  claim if result is some(seen) { (old sampler).can_draw(seen) }
+  claim if result is some(seen) {
+    every run: List<Choice> {
+      if sampler.can_draw(run) { branches_off(run, seen) }
+    }
+  }
+
+  draw = sampler.draw((edit run) => play(script, edit run, edit rng)) catch _ { return none }
+  prove if draw is some(drawn) { sampler.latest == drawn.value.choices }
+  (try draw).value.choices
+}
+
 // Returns the path that was drawn, if one was.
 fn draw_path(edit sampler: Sampler, script: Script, edit rng: Rng) -> List<Int>? {
   draw = sampler.draw((edit run) => play(script, edit run, edit rng)) catch _ { return none }
@@ -106,11 +124,18 @@ pub type Action = draw(Script) | ban(List<Int>) | ban_by_replay(List<Int>, Scrip
 // Returns the paths that these actions draw.
 fn later_paths(edit sampler: Sampler, actions: [Action], edit rng: Rng) -> List<List<Int>> {
   claim every path in result { (old sampler).is_open(path) }
+  claim every run: List<Choice> {
+    if sampler.can_draw(run) { (old sampler).can_draw(run) }
+  }
 
   var paths = List<List<Int>>()
   for action in actions {
     invariant every path: List<Int> {
       if sampler.is_open(path) { (old sampler).is_open(path) }
+    }
+
+    invariant every run: List<Choice> {
+      if sampler.can_draw(run) { (old sampler).can_draw(run) }
     }
 
     match action {
@@ -153,4 +178,45 @@ pub fn keeps_a_replayed_ban(
 
   if not replay_ban(edit sampler, prefix, script, edit rng) { return true }
   later_paths(edit sampler, later, edit rng).all(path => path.first_items(prefix.size) != prefix)
+}
+
+// If two draws both succeed, they had the same weights after the same choices, whatever came
+// between.
+pub fn weights_never_change(
+  edit sampler: Sampler,
+  first: Script,
+  between: [Action],
+  second: Script,
+  edit rng: Rng,
+) -> ProofOnly<Bool> {
+  claim result
+
+  earlier = draw_choices(edit sampler, first, edit rng) else return proof_only(true)
+  _ = later_paths(edit sampler, between, edit rng)
+  later = draw_choices(edit sampler, second, edit rng) else return proof_only(true)
+  proof branching_off_is_agreeing(later, earlier)
+  proof_only(agree(later, earlier))
+}
+
+// A draw fails with the first problem that `choose` met, whatever the procedure does after that.
+pub fn reports_a_problem(
+  edit sampler: Sampler,
+  offers: [List<Int>],
+  afterward: Script,
+  edit rng: Rng,
+) -> Bool {
+  claim result
+
+  var met: Problem? = none
+  script = Script { offers, ignores_problems: false, gives_up: false }
+  _ = sampler.draw((edit run) => {
+    _ = play(script, edit run, edit rng) catch Problem(problem) {
+      met = problem
+      _ = play(afterward, edit run, edit rng)
+    }
+  }) catch failure {
+    return met is none or (failure is Problem(problem) and met == problem)
+  }
+
+  met is none
 }

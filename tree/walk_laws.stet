@@ -157,6 +157,25 @@ proof fn runs_go_on(walk: Walk, run: List<Choice>, depth: Int) {
   }
 }
 
+// And a walk can only end as one of those runs.
+pub proof fn a_finished_walk_can_be_drawn(walk: Walk, run: List<Choice>, depth: Int) {
+  require 0 <= depth <= walk.steps.size
+  decreases walk.steps.size - depth
+  claim if walk.ahead is none and run == choices_of(walk.steps) {
+    node_at(walk.passed, none, depth).can_draw(run[depth..])
+  }
+
+  if depth < walk.steps.size and walk.ahead is none and run == choices_of(walk.steps) {
+    a_finished_walk_can_be_drawn(walk, run, depth + 1)
+    prove run[depth..][1..] == run[depth + 1..] and run[depth] == walk.steps[depth].choice()
+    if depth < walk.passed.size {
+      child = walk.passed[depth].children[walk.steps[depth].option]
+      prove node_at(walk.passed, none, depth + 1).has_the_runs_of(child)
+      prove child.can_draw(run[depth + 1..])
+    }
+  }
+}
+
 // If the tree knew the weights of all of a walk's steps, each of its runs either starts with those
 // steps or branches off from them.
 pub proof fn runs_follow_or_branch_off(walk: Walk, run: List<Choice>, depth: Int) {
