@@ -11,7 +11,7 @@ pub module
 import ./numbers/bits
 import ./numbers/fraction
 import ./numbers/raffle { Tickets, has_won }
-import ./numbers/ratio
+import ./numbers/ratio { over }
 import ./tree/choice { Choice, branches_off, is_possible, options_of, probability_of }
 import ./tree/closing { Closing }
 import ./tree/node { Node, prefixes_are_open, runs_are_open }
@@ -55,6 +55,7 @@ pub data Draw<T> {
 
 pub fn Sampler.new() -> Sampler {
   claim every run: List<Choice> { result.can_draw(run) == is_possible(run) }
+  claim result.left() == over(1, 1) and result.banned().is_zero()
 
   Sampler { root: :unexplored, banned_total: Fraction(0) }
 }
@@ -67,10 +68,19 @@ pub fn Sampler.remaining(self) -> Fraction {
 }
 
 // The probability of all the others, which have been either drawn or banned.
-pub fn Sampler.covered(self) -> Fraction { @remaining().complement() }
+pub fn Sampler.covered(self) -> Fraction {
+  claim result.ratio() == over(1, 1).minus(@left())
+
+  @remaining().complement()
+}
 
 // The two parts of what's covered. A path that was drawn before a ban counts only as drawn.
-pub fn Sampler.drawn(self) -> Fraction { @remaining().add(@banned_total).complement() }
+pub fn Sampler.drawn(self) -> Fraction {
+  claim result.ratio().equals(over(1, 1).minus(@left().plus(@banned().ratio())))
+
+  @remaining().add(@banned_total).complement()
+}
+
 pub fn Sampler.banned(self) -> Fraction { @banned_total }
 
 pub fn Sampler.is_exhausted(self) -> Bool {
@@ -106,6 +116,9 @@ pub fn Sampler.draw<T: Owned, E>(
     if succeeds and result is not none and choices == @latest { (old self).can_draw(choices) }
   }
 
+  claim if succeeds and result is some(draw) { draw.covered.ratio() == over(1, 1).minus(@left()) }
+  claim identical(@banned_total, old @banned_total)
+
   var run = Run { walk: try Walk.from(@root) }
   value = run.perform(procedure)
   run.walk.check_end()
@@ -127,6 +140,10 @@ pub fn Sampler.ban(edit self, prefix: [Int]) -> Fraction fails Problem {
     @has_closed(old self, prefix, result)
   } else {
     identical(self, old self)
+  }
+
+  claim if succeeds {
+    @banned_total.ratio().equals((old @banned_total).ratio().plus(result.ratio()))
   }
 
   // Every run outside the prefix is kept.
@@ -172,6 +189,10 @@ pub fn Sampler.ban_by_replay<T: Owned, E>(
     identical(self, old self) or @has_closed_weightless(old self, prefix)
   } else {
     @has_closed(old self, prefix, result)
+  }
+
+  claim if succeeds {
+    @banned_total.ratio().equals((old @banned_total).ratio().plus(result.ratio()))
   }
 
   @ban(prefix) catch :unexplored(_) {

@@ -10,7 +10,11 @@ pub type Fraction { numerator: Nat, denominator: Nat }
 pub spec fn Fraction.ratio(self) -> Ratio { over(@numerator.value(), @denominator.value()) }
 
 pub Fraction is Equal {
-  fn equals(self, other: Fraction) -> Bool { @compare(other) == 0 }
+  fn equals(self, other: Fraction) -> Bool {
+    claim result == @ratio().equals(other.ratio())
+
+    @compare(other) == 0
+  }
 }
 
 Fraction is Shown {
@@ -42,6 +46,8 @@ pub fn Fraction.is_zero(self) -> Bool { @numerator.is_zero() }
 
 // Returns -1, 0 or 1, as this is less than, equal to or greater than `other`.
 pub fn Fraction.compare(self, other: Fraction) -> Int {
+  claim result == @ratio().minus(other.ratio()).top.sign()
+
   @numerator.mul(other.denominator).compare(other.numerator.mul(@denominator))
 }
 
@@ -75,6 +81,8 @@ pub fn Fraction.complement(self) -> Fraction {
 
 // Returns the same number in lowest terms.
 pub fn Fraction.reduced(self) -> Fraction {
+  claim result.ratio().equals(@ratio())
+
   divisor = @numerator.gcd(@denominator)
   Fraction {
     numerator: divide_exactly(@numerator, divisor),
