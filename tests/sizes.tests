@@ -66,3 +66,14 @@ test "a long prefix that ends at a weight of 0 needs no large numbers" {
   expect lost.is_zero() and sampler.remaining() == Fraction(1)
   expect sampler.remaining().denominator().to_u64() is not none
 }
+
+test "every option of a wide choice is returned once, as its path records it" {
+  var sampler = Sampler.new(), rng = random.new(1), options = List<Int>()
+  weights = List.filled_by(300, option => option + 1)
+  while sampler.draw((edit run) => run.choose(weights, edit rng)) is some(draw) {
+    expect draw.path == [draw.value] and draw.probability == Fraction(draw.value + 1, 45_150)
+    options.push(draw.value)
+  }
+
+  expect options.sorted() == List.filled_by(300, option => option)
+}
