@@ -244,7 +244,6 @@ fn Sampler.close_weightless(edit self, walk: Walk, next: Choice) {
 
   proof steps_match_their_choices(walk.steps)
   @latest = proof_only(choices_of(walk.steps) + [next])
-  prove options_of(@latest) == path_of(walk.steps) + [next.option]
   @root = walk.close_weightless(next)
 }
 

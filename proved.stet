@@ -29,10 +29,8 @@ fn play(script: Script, edit run: Run, edit rng: Rng) -> Seen {
 
   var seen = Seen {}
   for weights in script.offers {
+    // Until it meets a problem, the run has recorded just what the procedure has seen.
     invariant run.problem() is not none or run.choices() == (old run).choices() + seen.choices
-    invariant if (old run).problem() is not none { run.problem() == (old run).problem() }
-    invariant run.is_replay() == (old run).is_replay()
-    invariant run.is_replay() or run.chance() == (old run).chance().times(seen.chance)
 
     spec before = run
     option = run.choose(weights, edit rng) catch problem {
@@ -100,7 +98,6 @@ fn draw_choices(edit sampler: Sampler, script: Script, edit rng: Rng) -> List<Ch
   }
 
   draw = sampler.draw((edit run) => play(script, edit run, edit rng)) catch _ { return none }
-  prove if draw is some(drawn) { sampler.latest == drawn.value.choices }
   (try draw).value.choices
 }
 
@@ -132,10 +129,6 @@ fn later_paths(edit sampler: Sampler, actions: [Action], edit rng: Rng) -> List<
   for action in actions {
     invariant every path: List<Int> {
       if sampler.is_open(path) { (old sampler).is_open(path) }
-    }
-
-    invariant every run: List<Choice> {
-      if sampler.can_draw(run) { (old sampler).can_draw(run) }
     }
 
     match action {

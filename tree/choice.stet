@@ -46,23 +46,5 @@ pub proof fn branching_off_is_agreeing(run: [Choice], other: [Choice]) {
       and not path.is_prefix_of(other_path)
       and not other_path.is_prefix_of(path))
 
-  if run.size > 0 and other.size > 0 {
-    branching_off_is_agreeing(run[1..], other[1..])
-    agreeing_starts_at_the_front(run, other)
-    prove path[1..] == options_of(run[1..]) and other_path[1..] == options_of(other[1..])
-  }
-}
-
-proof fn agreeing_starts_at_the_front(run: [Choice], other: [Choice]) {
-  require run.size > 0, other.size > 0
-  claim agree(run, other)
-    == (run[0].weights == other[0].weights
-      and (run[0].option != other[0].option or agree(run[1..], other[1..])))
-
-  prove options_of(run)[..0] == options_of(other)[..0]
-  prove every at in 1..min(run.size, other.size) {
-    (options_of(run)[..at] == options_of(other)[..at])
-      == (run[0].option == other[0].option
-        and options_of(run[1..])[..at - 1] == options_of(other[1..])[..at - 1])
-  }
+  if run.size > 0 and other.size > 0 { branching_off_is_agreeing(run[1..], other[1..]) }
 }

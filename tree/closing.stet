@@ -120,8 +120,6 @@ proof fn a_fork_keeps_its_other_runs(
 
   spec choices = [Choice { weights: before.weights.values, option }] + below
   claim Node.fork(after).has_kept(:fork(before), choices)
-
-  prove choices[1..] == below
 }
 
 spec fn is_untouched(fork: Fork) -> Bool {
@@ -133,16 +131,6 @@ proof fn an_untouched_fork_closes_what_has_no_weight(fork: Frozen<Fork>, option:
 
   spec last = Choice { weights: fork.weights.values, option }
   claim Closing { node: :fork(fork), lost: Fraction(0) }.closes(:unexplored, [last])
-
-  prove options_of([last]) == [option]
-  prove Node.fork(fork).has_dropped(:unexplored, [option])
-  prove every run: List<Choice> {
-    Node.fork(fork).can_draw(run) == (Node.unexplored.can_draw(run) and branches_off(run, [last]))
-  } by {
-    untouched_runs(fork, run)
-  }
-
-  prove Node.fork(fork).has_kept(:unexplored, [last])
 }
 
 proof fn closes_what_was_unexplored(closing: Closing, fork: Frozen<Fork>, choices: [Choice]) {
@@ -154,21 +142,8 @@ proof fn closes_what_was_unexplored(closing: Closing, fork: Frozen<Fork>, choice
     if branches_off(run, choices) {
       Node.fork(fork).can_draw(run) == Node.unexplored.can_draw(run)
     }
-  } by {
-    untouched_runs(fork, run)
   }
 
-  prove closing.node.has_kept(:unexplored, choices)
   prove closing.node.has_dropped(:unexplored, options_of(choices))
   prove closing.node.left().equals(over(1, 1))
-}
-
-proof fn untouched_runs(fork: Frozen<Fork>, run: [Choice]) {
-  require is_untouched(fork)
-  claim Node.fork(fork).can_draw(run)
-    == (is_possible(run) and run.size > 0 and run[0].weights == fork.weights.values)
-
-  if run.size > 0 {
-    prove Node.unexplored.can_draw(run[1..]) == is_possible(run[1..])
-  }
 }

@@ -182,7 +182,6 @@ fn Fork.starting(trail: Trail) -> Fork {
   prove (as_fork.left().top == 0) == (as_trail.left().top == 0)
   prove every path: List<Int> { as_fork.is_open(path) == as_trail.is_open(path) } by {
     if path.size > 0 {
-      prove Node.unexplored.is_open(path[1..])
       prove fork.children[first.option].is_open(path[1..])
         == is_open_beside(trail.steps()[1..], path[1..])
     }

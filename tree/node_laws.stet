@@ -30,7 +30,6 @@ pub proof fn runs_are_open(node: Node, run: [Choice]) {
   if node is :fork(fork) and node.can_draw(run) {
     runs_are_open(fork.children[run[0].option], run[1..])
     prove options_of(run)[1..] == options_of(run[1..])
-    prove fork.can_take(run[0].option)
   }
 }
 
@@ -41,7 +40,6 @@ proof fn runs_are_open_beside(steps: [Step], run: [Choice]) {
 
   if is_possible(run) and branches_off(run, choices_of(steps)) {
     (share, rest) = (steps[0].weights.share(steps[0].option), chance_of(steps[1..]))
-    prove options_of(run)[1..] == options_of(run[1..])
     prove choices_of(steps)[1..] == choices_of(steps[1..])
     runs_are_open_beside(steps[1..], run[1..])
 
@@ -61,11 +59,4 @@ proof fn a_trail_unfolds(trail: Frozen<Trail>, rest: Frozen<Trail>, fork: Frozen
   claim Node.fork(fork).has_the_runs_of(:trail(trail))
 
   prove choices_of(trail.steps())[1..] == choices_of(rest.steps())
-  prove every run: List<Choice> {
-    Node.fork(fork).can_draw(run) == Node.trail(trail).can_draw(run)
-  } by {
-    if run.size > 0 {
-      prove Node.unexplored.can_draw(run[1..]) == is_possible(run[1..])
-    }
-  }
 }

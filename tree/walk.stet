@@ -201,8 +201,6 @@ fn Walk.carry_up(self, take closing: Closing, beyond: ProofOnly<List<Choice>>) -
       closing.lost.ratio() == chance_of(@steps[at..]).times(node_of(@ahead).left())
     }
 
-    invariant if (old closing).lost.is_zero() { closing.lost.is_zero() }
-
     option = @steps[at].option
     spec below = choices_of(@steps[at + 1..]) + beyond
     proof closes_a_like_node(
@@ -217,6 +215,5 @@ fn Walk.carry_up(self, take closing: Closing, beyond: ProofOnly<List<Choice>>) -
     closing = closing.up_to(fork, option, proof_only(below))
   }
 
-  proof closes_a_like_node(closing, node_at(@passed, @ahead, 0), @root, choices_of(@steps) + beyond)
   closing
 }

@@ -33,7 +33,6 @@ proof fn a_step_multiplies_the_chance(before: Walk, after: Walk, step: Step, dep
   if depth < before.passed.size {
     a_step_multiplies_the_chance(before, after, step, depth + 1)
   } else if before.ahead is none {
-    prove after.steps[depth..] == before.steps[depth..] + [step]
     a_step_multiplies_the_product(before.steps[depth..], step)
   }
 }
@@ -96,6 +95,7 @@ proof fn tickets_cancel(
   require held.equals(share.times(next)), now.times(next).equals(original)
   claim over(held.top, total.top).times(now).times(total).equals(share.times(original))
 
+  // The total cancels out, which leaves `now` times `held`.
   equals_is_transitive(now.times(held), share.times(now.times(next)), share.times(original))
 }
 
@@ -146,15 +146,7 @@ proof fn runs_go_on(walk: Walk, run: List<Choice>, depth: Int) {
   require walk.root.can_draw(run), every at in 0..depth { run[at].option == walk.steps[at].option }
   claim node_at(walk.passed, walk.ahead, depth).can_draw(run[depth..])
 
-  if depth > 0 {
-    runs_go_on(walk, run, depth - 1)
-    prove run[depth - 1..][1..] == run[depth..]
-    if depth <= walk.passed.size {
-      child = walk.passed[depth - 1].children[walk.steps[depth - 1].option]
-      prove child.can_draw(run[depth..])
-      prove node_at(walk.passed, walk.ahead, depth).has_the_runs_of(child)
-    }
-  }
+  if depth > 0 { runs_go_on(walk, run, depth - 1) }
 }
 
 // And a walk can only end as one of those runs.
@@ -167,10 +159,8 @@ pub proof fn a_finished_walk_can_be_drawn(walk: Walk, run: List<Choice>, depth: 
 
   if depth < walk.steps.size and walk.ahead is none and run == choices_of(walk.steps) {
     a_finished_walk_can_be_drawn(walk, run, depth + 1)
-    prove run[depth..][1..] == run[depth + 1..] and run[depth] == walk.steps[depth].choice()
     if depth < walk.passed.size {
       child = walk.passed[depth].children[walk.steps[depth].option]
-      prove node_at(walk.passed, none, depth + 1).has_the_runs_of(child)
       prove child.can_draw(run[depth + 1..])
     }
   }
