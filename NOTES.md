@@ -11,7 +11,7 @@
 ## Rules that must always hold
 1. I never get the same path twice.
 2. I never get a path that starts with a prefix that I banned.
-3. The paths that are left keep their exact odds against each other.
+3. Every other path is left, and they keep their exact odds against each other.
 4. The numbers are exact. A path's probability is what it was before anything was drawn, and
    drawing or banning takes just that much from what remains, once.
 5. I'm told that the paths are exhausted when no probability remains, and at no other time.

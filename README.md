@@ -58,14 +58,27 @@ A draw or a ban that fails changes nothing. It passes on the procedure's own fai
 On one test machine, a draw of 20 to 200 choices took 15 to 70 µs, and all 1,048,576 paths of 20 coin flips took about 20 s and 180 MB. Memory grows with the paths drawn, and a subtree is freed once it's used up. The dearest case is a long prefix that several paths share, whose memory grows with the square of its length: 20 lopsided paths of 3,000 choices took 100 MB.
 
 ## What's proved
-- No path is drawn twice, whatever draws and bans come in between.
+- No path is drawn twice, whatever draws and bans come in between. A draw's path is exactly the options that `choose` returned to the procedure.
 - No path is drawn that starts with a prefix that `ban` or `ban_by_replay` accepted.
-- A draw or a ban takes from the remaining probability exactly what it reports, and one that fails changes nothing. A finished path takes the product of its choices' original shares.
-- `draw` returns none, and `is_exhausted` is true, exactly when the remaining probability is 0.
-- The chance of drawing a path is its original probability divided by all that remains, provided that each choice's random number is uniform. Making that number from the bits is only tested.
-- A choice is refused if its weights differ from those that the tree holds for it. That the tree holds the earlier run's weights, and that `draw` reports the refusal, are only tested.
+- A new sampler has every path open. A draw closes no other path, unless that one's weights or length contradict the run, and `ban` closes none outside its prefix. At each choice along an open path, its weights are accepted and its option has some chance.
+- A draw's probability is the product of its options' shares of the weights that the procedure offered.
+- A draw or a ban takes from the remaining probability exactly what it reports, and one that fails changes nothing. `banned` is the sum of what the bans reported, `covered` is 1 less what remains, and `drawn` is the difference between the two.
+- `draw` returns none, and `is_exhausted` is true, exactly when the remaining probability is 0. No path is open then.
+- Each choice in a draw asks for one random number below a total, and takes the option whose range holds it. If those numbers are uniform and independent, the chance of drawing a path is its original probability divided by all that remains, however large the numbers get.
+- Any two draws that succeed had the same weights after the same choices. If `choose` meets a problem, `draw` fails with that problem, whatever the procedure does next.
 
-The proofs cover calls that return. Those about `draw` and `ban_by_replay` are checked with `random.Rng`, for a procedure that makes any list of offers, and may ignore problems or fail (proved.stet). They don't cover one that swaps its `Run` with another sampler's. That a greatest common divisor divides its numbers is checked on every call.
+### Where the proofs stop
+They cover calls that return, and rely on the claims of Stet's `big` package. Those about `draw` and `ban_by_replay` are checked with `random.Rng`, for a procedure that makes any list of offers, and may ignore problems or fail (proved.stet). They don't cover one that swaps its `Run` with another sampler's, or a `Bits` that itself uses a sampler.
+
+`ban_by_replay` is proved to keep the paths that branch off from the choices that it records. That it records the weights that the procedure offered, and reports a replay's problems, is only tested.
+
+Two things are checked on every call, and would panic if they were false: that a greatest common divisor divides its numbers, and that a replay which ends early has met a weight of 0 somewhere unexplored.
 
 ## What's only tested
-Tests compare the sampler with a plain list of the paths of generated procedures, and count the bit patterns that pick each option. Only the tests show that a sound procedure or ban is never refused, that no call panics or hangs, that every path is drawn in the end, and that `covered`, `drawn` and `banned` are right. Bits that aren't random, such as endless ones, can keep `choose` from returning.
+- That random bits are turned into a uniform number. Bits that aren't random, such as endless ones, can keep `choose` from returning.
+- That a whole draw of a sound procedure, or a sound ban, is never refused, and that every path is drawn in the end.
+- That no call panics or hangs.
+- Which problem is reported, the place and the weights that it names, and its message.
+- How a `Fraction` is printed, and its `to_float`.
+
+tests/model.tests compares the sampler with a plain list of the paths of small procedures, and counts the bit patterns that pick each option. tests/unruly.tests predicts every result and problem for procedures of up to six choices and seven options, which may change their weights or fail among other draws and both kinds of ban. Other tests try the first and last number of each option's range, at up to 20,000 bits. test/importer.sh runs the example above from another program, and proves a claim there that relies on the package's.
