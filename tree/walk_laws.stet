@@ -99,8 +99,17 @@ proof fn tickets_cancel(
   equals_is_transitive(now.times(held), share.times(now.times(next)), share.times(original))
 }
 
+// A proof's lists have no limits, but `is_like` only speaks of those that code could hold. The
+// lemmas below state those limits, since a program that imports the package can't prove them
+// otherwise.
+pub spec fn fits_in_code(path: [Int]) -> Bool {
+  path.size <= Size.max_items()
+    and every option in path { Int.min_value() <= option <= Int.max_value() }
+}
+
 // A path that's open from the root is open from each node that the walk has reached along it.
 pub proof fn stays_open(walk: Walk, path: List<Int>) {
+  require fits_in_code(path)
   require walk.root.is_open(path), path_of(walk.steps).is_prefix_of(path)
   claim if walk.ahead is some(fork) { Node.fork(fork).is_open(path[walk.steps.size..]) }
 
@@ -108,6 +117,7 @@ pub proof fn stays_open(walk: Walk, path: List<Int>) {
 }
 
 proof fn stays_open_to(walk: Walk, path: List<Int>, depth: Int) {
+  require fits_in_code(path)
   require walk.root.is_open(path), path_of(walk.steps).is_prefix_of(path)
   require 0 <= depth <= walk.passed.size
   claim node_at(walk.passed, walk.ahead, depth).is_open(path[depth..])
@@ -126,6 +136,7 @@ proof fn stays_open_to(walk: Walk, path: List<Int>, depth: Int) {
 // A run that can be drawn is never turned away. A walk that has followed it so far expects its next
 // weights and has tickets for its next option, or else may end where it does.
 pub proof fn runs_can_be_followed(walk: Walk, run: List<Choice>) {
+  require run.size <= Size.max_items()
   require walk.root.can_draw(run), choices_of(walk.steps).is_prefix_of(run)
   claim if run.get(walk.steps.size) is some(next) {
     walk.accepts(next.weights) and walk.tickets_for(next.weights, next.option).count > 0
@@ -142,6 +153,7 @@ pub proof fn runs_can_be_followed(walk: Walk, run: List<Choice>) {
 }
 
 proof fn runs_go_on(walk: Walk, run: List<Choice>, depth: Int) {
+  require run.size <= Size.max_items()
   require 0 <= depth <= walk.steps.size, depth <= run.size
   require walk.root.can_draw(run), every at in 0..depth { run[at].option == walk.steps[at].option }
   claim node_at(walk.passed, walk.ahead, depth).can_draw(run[depth..])
@@ -151,6 +163,7 @@ proof fn runs_go_on(walk: Walk, run: List<Choice>, depth: Int) {
 
 // And a walk can only end as one of those runs.
 pub proof fn a_finished_walk_can_be_drawn(walk: Walk, run: List<Choice>, depth: Int) {
+  require run.size <= Size.max_items()
   require 0 <= depth <= walk.steps.size
   decreases walk.steps.size - depth
   claim if walk.ahead is none and run == choices_of(walk.steps) {
@@ -169,6 +182,7 @@ pub proof fn a_finished_walk_can_be_drawn(walk: Walk, run: List<Choice>, depth: 
 // If the tree knew the weights of all of a walk's steps, each of its runs either starts with those
 // steps or branches off from them.
 pub proof fn runs_follow_or_branch_off(walk: Walk, run: List<Choice>, depth: Int) {
+  require run.size <= Size.max_items()
   require 0 <= depth <= walk.steps.size
   decreases walk.steps.size - depth
   claim if walk.has_only_known_steps() and node_at(walk.passed, walk.ahead, depth).can_draw(run) {
