@@ -1,6 +1,7 @@
 #!/bin/sh
 # A program that relies on the package's claims proves them again, for its own procedure and bits.
-# That can fail while the package's own proof passes, so this tries it, and runs README.md's example.
+# That can fail while the package's own proof passes, so this tries it. It also runs the example in
+# README.md.
 set -eu
 
 package=$PWD
