@@ -1,6 +1,6 @@
 // Laws about several calls. This file is only here for its proofs, and users can't import it.
 import random { Rng }
-import ./norepeat { Problem, Run, Sampler }
+import ./norepeat { Draw, Fraction, Problem, Run, Sampler }
 import ./numbers/ratio { Ratio, over }
 import ./tree/choice {
   Choice, agree, branches_off, branching_off_is_agreeing, options_of, probability_of,
@@ -212,4 +212,42 @@ pub fn reports_a_problem(
   }
 
   met is none
+}
+
+// A procedure can also swap its Run for another sampler's. `stranger` may be any Run at all, so
+// these two cover whatever a procedure can do to its own.
+pub fn a_draw_trusts_no_run(edit sampler: Sampler, edit stranger: Run) -> Draw<()>? {
+  // The path is new, it's now closed, and no other has come back.
+  claim if succeeds and result is some(draw) {
+    (old sampler).is_open(draw.path) and not sampler.is_open(draw.path)
+  }
+
+  claim every path: List<Int> {
+    if sampler.is_open(path) { (old sampler).is_open(path) }
+  }
+
+  claim if succeeds and result is some(draw) {
+    sampler.left().equals((old sampler).left().minus(draw.probability.ratio()))
+  }
+
+  sampler.draw((edit run) => swap(edit run, edit stranger))
+}
+
+pub fn a_replay_trusts_no_run(
+  edit sampler: Sampler,
+  prefix: [Int],
+  edit stranger: Run,
+) -> Fraction {
+  // The prefix is closed, and no path has come back.
+  claim every path: List<Int> {
+    if sampler.is_open(path) {
+      (old sampler).is_open(path) and (fails or not prefix.is_prefix_of(path))
+    }
+  }
+
+  claim if succeeds {
+    sampler.left().equals((old sampler).left().minus(result.ratio()))
+  }
+
+  sampler.ban_by_replay(prefix, (edit run) => swap(edit run, edit stranger))
 }
