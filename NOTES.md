@@ -31,3 +31,5 @@
 - Banning the empty prefix bans everything.
 - An exhausted sampler doesn't run the procedure.
 - A copy of a sampler goes on by itself.
+- If a procedure swaps its Run for another sampler's, its path is the choices on the Run that it
+  ends with. They're refused unless they fit this sampler, but were made with the other's odds.

@@ -51,6 +51,7 @@ A draw or a ban that fails changes nothing. It passes on the procedure's own fai
 | `bad_weights` | A weight is negative, or none is positive. |
 | `no_such_choice` | A prefix has an option that the procedure doesn't offer. |
 | `unexplored` | `ban` hasn't seen the prefix's weights, so use `ban_by_replay`. |
+| `swapped_run` | The procedure swapped its `Run` for another sampler's, whose choices don't fit this call. |
 
 `choose` also fails with `replay_ended` to stop a replay, which the procedure should just pass on. A procedure that reaches a dead end should return none and not fail, so that its path is used up.
 
@@ -68,7 +69,9 @@ On one test machine, a draw of 20 to 200 choices took 15 to 70 µs, and all 1,04
 - Any two draws that succeed had the same weights after the same choices. If `choose` meets a problem, `draw` fails with that problem, whatever the procedure does next.
 
 ### Where the proofs stop
-They cover calls that return, and rely on the claims of Stet's `big` package. Those about `draw` and `ban_by_replay` are checked with `random.Rng`, for a procedure that makes any list of offers, and may ignore problems or fail (proved.stet). They don't cover one that swaps its `Run` with another sampler's, or a `Bits` that itself uses a sampler.
+They cover calls that return, and rely on the claims of Stet's `big` package. Those about `draw` and `ban_by_replay` are checked with `random.Rng`, for a procedure that makes any list of offers, and may ignore problems or fail (proved.stet). They don't cover a `Bits` that itself uses a sampler.
+
+For a procedure that swaps its `Run` for any other, it's proved that a draw's path is new, that no drawn or banned path comes back, and that a draw or a ban takes just what it reports. Its odds aren't kept.
 
 `ban_by_replay` is proved to keep the paths that branch off from the choices that it records. That it records the weights that the procedure offered, and reports a replay's problems, is only tested.
 

@@ -122,8 +122,13 @@ pub fn Sampler.draw<T: Owned, E>(
   var run = Run { walk: try Walk.from(@root) }
   value = run.perform(procedure)
   run.walk.check_end()
-  probability = @close(run.walk)
-  Draw { value, path: run.walk.path(), probability, covered: @covered() }
+  proof odds_are_kept(run.walk)
+  proof steps_match_their_choices(run.walk.steps)
+
+  walk = @retrace(run)
+  if walk.ahead is not none { fail :swapped_run }
+  probability = @close(walk)
+  Draw { value, path: walk.path(), probability, covered: @covered() }
 }
 
 // Rules out every path that starts with `prefix`, and returns the probability that this removed,
@@ -196,13 +201,35 @@ pub fn Sampler.ban_by_replay<T: Owned, E>(
   }
 
   @ban(prefix) catch :unexplored(_) {
-    walk = Walk.from(@root) else panic("an unexplored path remains")
-    var run = Run { walk, replaying: copy prefix }
+    start = Walk.from(@root) else panic("an unexplored path remains")
+    var run = Run { walk: start, replaying: copy prefix }
     run.replay(prefix, procedure)
-    option = prefix.get(run.walk.steps.size) else return @close_as_banned(run.walk)
-    @close_weightless(run.walk, Choice { weights: run.blocking_offer, option })
+    var walk = @retrace(run)
+    option = prefix.get(walk.steps.size) else return @close_as_banned(walk)
+
+    // The offer that ended the replay has to agree with this tree too.
+    if walk.follow(run.blocking_offer, option) { panic("only a weight of 0 ends a replay early") }
+    @close_weightless(walk, Choice { weights: run.blocking_offer, option })
     Fraction(0)
   }
+}
+
+// Makes a run's choices again, in this sampler's tree. The run's own walk can't be trusted, since a
+// procedure can swap its Run for that of another sampler.
+fn Sampler.retrace(self, run: Run) -> Walk fails Problem {
+  claim if succeeds {
+    identical(result.root, @root) and choices_of(result.steps) == run.choices()
+  }
+
+  var walk = Walk.from(@root) else panic("a run only starts if a path remains")
+  for at, step in run.walk.steps {
+    invariant identical(walk.root, @root) and choices_of(walk.steps) == run.choices()[..at]
+    invariant path_of(walk.steps) == path_of(run.walk.steps)[..at]
+
+    if not walk.follow(step.weights.values, step.option) { fail :swapped_run }
+  }
+
+  walk
 }
 
 fn Sampler.close_as_banned(edit self, walk: Walk) -> Fraction {
@@ -217,11 +244,6 @@ fn Sampler.close(edit self, walk: Walk) -> Fraction {
   claim not result.is_zero()
   claim @latest == choices_of(walk.steps) and options_of(@latest) == path_of(walk.steps)
   claim if walk.ahead is none { result.ratio() == probability_of(@latest) }
-  claim if walk.ahead is none {
-    walk.chance_now(0).times(walk.root.left()).equals(result.ratio())
-  } by {
-    odds_are_kept(walk)
-  }
 
   claim every run: List<Choice> {
     if walk.ahead is none and run == @latest { walk.root.can_draw(run) }
@@ -331,10 +353,13 @@ fn Run.next_option(edit self, weights: [Int], edit source: any Bits) -> Int fail
 // Runs the procedure to the end of the prefix, or until it meets a weight of 0.
 fn Run.replay<T: Owned, E>(edit self, prefix: [Int], procedure: fn(edit Run) -> T fails Problem | E)
     fails Problem | E {
+  claim if succeeds { path_of(@walk.steps).is_prefix_of(prefix) }
+
   _ = procedure(edit self) catch failure {
     if @stopped_by is none { fail failure }
   }
 
+  if @replaying != prefix { fail :swapped_run }
   if @stopped_by is some(:replay_ended) { return }
   @check_not_stopped()
   @walk.check_end()

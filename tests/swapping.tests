@@ -28,7 +28,7 @@ test "another sampler's Run can't bring back a path that was drawn or banned" {
   expect sampler.draw((edit run) => {
     trade(edit run, Sampler.new())
     flip_two(edit run)
-  }) fails _
+  }) fails :swapped_run
 
   expect sampler.remaining() == Fraction(3, 4) and sampler.draw(flip_two)?.path == [0, 1]
 }
@@ -59,7 +59,51 @@ test "a replay of some other prefix bans nothing" {
   expect sampler.ban_by_replay([0, 0], (edit run) => {
     trade_for_replay(edit run, Sampler.new(), other_prefix)
     flip_two(edit run)
-  }) fails _
+  }) fails :swapped_run
 
   expect sampler.remaining() == Fraction(1)
+}
+
+test "another sampler's Run has to agree with this one's weights" {
+  var sampler = Sampler.new(), zeros = Zeros {}
+  _ = sampler.draw(flip_two)
+  expect sampler.draw((edit run) => trade(edit run, Sampler.new())) fails :swapped_run
+  expect sampler.draw((edit run) => {
+    trade(edit run, Sampler.new())
+    run.choose([0, 1], edit zeros)
+  }) fails :different_weights(_)
+
+  expect sampler.remaining() == Fraction(3, 4)
+}
+
+test "a weight of 0 in another sampler's replay can't stand in for a ban" {
+  var sampler = Sampler.new(), zeros = Zeros {}
+  _ = sampler.draw(flip_two)
+  expect sampler.ban_by_replay([1, 0], (edit run) => {
+    trade_for_replay(edit run, Sampler.new(), [1, 0])
+    run.choose([1, 0], edit zeros)
+  }) fails :different_weights(_)
+}
+
+test "a draw's Run can't stand in for a replay's" {
+  var sampler = Sampler.new()
+  expect sampler.ban_by_replay([0, 0], (edit run) => {
+    trade(edit run, Sampler.new())
+    flip_two(edit run)
+  }) fails :swapped_run
+
+  expect sampler.remaining() == Fraction(1)
+}
+
+test "a procedure may use a second sampler, and choose on both Runs" {
+  var outer = Sampler.new(), inner = Sampler.new(), draws = 0
+  while outer.draw((edit run) => inner.draw((edit theirs) => {
+    flip_two(edit run)
+    flip_two(edit theirs)
+  })) is some(draw) {
+    expect draw.value?.path == draw.path
+    draws += 1
+  }
+
+  expect draws == 4 and inner.is_exhausted()
 }

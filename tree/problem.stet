@@ -10,6 +10,8 @@ pub type Problem =
   | unexplored(List<Int>)
   // A replay has learned all that it needs. Only the procedure sees this, and should pass it on.
   | replay_ended
+  // The procedure swapped its Run for another sampler's, whose choices don't fit this call.
+  | swapped_run
 
 pub data Offer { after: List<Int>, weights: List<Int> }
 pub data Mismatch { after: List<Int>, expected: List<Int>, offered: List<Int> }
@@ -26,6 +28,7 @@ Problem is Shown {
       :no_such_choice(choices) => "the procedure doesn't offer the last choice of {choices}"
       :unexplored(after) => "the weights after {after} aren't known yet, so use ban_by_replay"
       :replay_ended => "the replay has ended"
+      :swapped_run => "the procedure swapped its Run for another sampler's"
     }
   }
 }
