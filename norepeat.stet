@@ -18,7 +18,8 @@ import ./tree/node { Node, prefixes_are_open, runs_are_open }
 import ./tree/problem
 import ./tree/trail { chance_of, choices_of, path_of, steps_match_their_choices }
 import ./tree/walk {
-  Walk, a_finished_walk_can_be_drawn, odds_are_kept, runs_follow_or_branch_off, stays_open,
+  Walk, a_finished_walk_can_be_drawn, odds_are_kept, runs_can_be_followed,
+  runs_follow_or_branch_off, stays_open,
 }
 
 pub trait Bits = bits.Bits
@@ -221,12 +222,29 @@ fn Sampler.retrace(self, run: Run) -> Walk fails Problem {
     identical(result.root, @root) and choices_of(result.steps) == run.choices()
   }
 
+  // A run that can be drawn always fits.
+  claim every whole: List<Choice> {
+    if whole == run.choices() and @can_draw(whole) { succeeds and result.ahead is none }
+  }
+
   var walk = Walk.from(@root) else panic("a run only starts if a path remains")
   for at, step in run.walk.steps {
     invariant identical(walk.root, @root) and choices_of(walk.steps) == run.choices()[..at]
     invariant path_of(walk.steps) == path_of(run.walk.steps)[..at]
 
+    prove every whole: List<Choice> {
+      if whole == run.choices() and @can_draw(whole) { walk.can_follow(step.choice()) }
+    } by {
+      runs_can_be_followed(walk, whole)
+    }
+
     if not walk.follow(step.weights.values, step.option) { fail :swapped_run }
+  }
+
+  prove every whole: List<Choice> {
+    if whole == run.choices() and @can_draw(whole) { walk.ahead is none }
+  } by {
+    runs_can_be_followed(walk, whole)
   }
 
   walk

@@ -88,6 +88,28 @@ pub fn keeps_the_other_runs(
   proof_only(sampler.can_draw(other) == (could_draw and branches_off(other, draw.value.choices)))
 }
 
+// A draw only fails if `choose` stopped the procedure, or if it finished at a place where no open
+// path ends.
+pub fn accepts_a_sound_run(
+  edit sampler: Sampler,
+  offers: [List<Int>],
+  edit rng: Rng,
+) -> ProofOnly<Bool> {
+  claim result
+
+  var has_started = false, finished: List<Choice>? = none
+  script = Script { offers, ignores_problems: false, gives_up: false }
+  _ = sampler.draw((edit run) => {
+    has_started = true
+    finished = play(script, edit run, edit rng).choices
+  }) catch failure {
+    choices = finished else return proof_only(has_started)
+    return proof_only(failure is Problem(:finished_early(_)) and not sampler.can_draw(choices))
+  }
+
+  proof_only(true)
+}
+
 // Returns the choices that the procedure saw, if a path was drawn.
 fn draw_choices(edit sampler: Sampler, script: Script, edit rng: Rng) -> List<Choice>? {
   claim if result is some(seen) { (old sampler).can_draw(seen) }

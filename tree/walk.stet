@@ -55,6 +55,11 @@ pub spec fn Walk.accepts(self, offered: [Int]) -> Bool {
   offered.all(weight => weight >= 0) and offered.sum() > 0
 }
 
+// Whether it accepts a choice's weights, and the option has some chance.
+pub spec fn Walk.can_follow(self, next: Choice) -> Bool {
+  @accepts(next.weights) and @tickets_for(next.weights, next.option).count > 0
+}
+
 // Checks the weights that are offered for the next choice.
 fn Walk.accept(self, offered: [Int]) -> Frozen<Weights> fails Problem {
   claim if succeeds { result.values == offered }
@@ -110,6 +115,7 @@ pub fn Walk.follow(edit self, offered: [Int], option: Int) -> Bool fails Problem
   }
 
   claim if succeeds and old @ahead is some(fork) { result == fork.can_take(option) }
+  claim (succeeds and result) == (old self).can_follow(Choice { weights: offered, option })
 
   weights = @accept(offered)
   if not 0 <= option < offered.size { fail :no_such_choice(@path() + [option]) }
@@ -146,6 +152,12 @@ fn Walk.advance(edit self, take step: Step) {
 // Checks that a path may end here.
 pub fn Walk.check_end(self) fails Problem {
   claim fails == (@ahead is not none)
+  claim every run: List<Choice> {
+    if run == choices_of(@steps) { succeeds == @root.can_draw(run) }
+  } by {
+    a_finished_walk_can_be_drawn(self, run, 0)
+    if @root.can_draw(run) { runs_can_be_followed(self, run) }
+  }
 
   fork = @ahead else return
   fail :finished_early(Offer { after: @path(), weights: fork.weights.values })

@@ -139,7 +139,7 @@ pub proof fn runs_can_be_followed(walk: Walk, run: List<Choice>) {
   require run.size <= Size.max_items()
   require walk.root.can_draw(run), choices_of(walk.steps).is_prefix_of(run)
   claim if run.get(walk.steps.size) is some(next) {
-    walk.accepts(next.weights) and walk.tickets_for(next.weights, next.option).count > 0
+    walk.can_follow(next)
   } else {
     walk.ahead is none
   }
