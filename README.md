@@ -61,19 +61,17 @@ On one test machine, a draw of 20 to 200 choices took 15 to 70 µs, and all 1,04
 ## What's proved
 - No path is drawn twice, whatever draws and bans come in between. A draw's path is exactly the options that `choose` returned to the procedure.
 - No path is drawn that starts with a prefix that `ban` or `ban_by_replay` accepted.
-- A new sampler has every path open. A draw closes no other path, unless that one's weights or length contradict the run, and `ban` closes none outside its prefix. At each choice along an open path, its weights are accepted and its option has some chance, and a run that finishes at its end is never refused.
+- A new sampler has every path open. A draw closes no other path, unless that one's weights or length contradict the run, and `ban` closes none outside its prefix. Nor does `ban_by_replay`, unless the path contradicts the weights that the procedure offered. At each choice along an open path, its weights are accepted and its option has some chance, and a run that finishes at its end is never refused.
 - A draw's probability is the product of its options' shares of the weights that the procedure offered.
 - A draw or a ban takes from the remaining probability exactly what it reports, and one that fails changes nothing. `banned` is the sum of what the bans reported, `covered` is 1 less what remains, and `drawn` is the difference between the two.
 - `draw` returns none, and `is_exhausted` is true, exactly when the remaining probability is 0. No path is open then.
 - Each choice in a draw asks for one random number below a total, and takes the option whose range holds it. If those numbers are uniform and independent, the chance of drawing a path is its original probability divided by all that remains, however large the numbers get.
-- Any two draws that succeed had the same weights after the same choices. If `choose` meets a problem, `draw` fails with that problem, whatever the procedure does next.
+- Any two draws that succeed had the same weights after the same choices. If `choose` meets a problem, other than `replay_ended`, then `draw` or `ban_by_replay` fails with that problem, whatever the procedure offers or fails with next.
 
 ### Where the proofs stop
 They cover calls that return, and rely on the claims of Stet's `big` package. Those about `draw` and `ban_by_replay` are checked with `random.Rng`, for a procedure that makes any list of offers, and may ignore problems or fail (proved.stet). They don't cover a `Bits` that itself uses a sampler.
 
 For a procedure that swaps its `Run` for any other, it's proved that a draw's path is new, that no drawn or banned path comes back, and that a draw or a ban takes just what it reports. Its odds aren't kept.
-
-`ban_by_replay` is proved to keep the paths that branch off from the choices that it records. That it records the weights that the procedure offered, and reports a replay's problems, is only tested.
 
 Two things are checked on every call, and would panic if they were false: that a greatest common divisor divides its numbers, and that a replay which ends early has met a weight of 0 somewhere unexplored.
 

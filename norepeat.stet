@@ -12,7 +12,7 @@ import ./numbers/bits
 import ./numbers/fraction
 import ./numbers/raffle { Tickets, has_won }
 import ./numbers/ratio { over }
-import ./tree/choice { Choice, branches_off, is_possible, options_of, probability_of }
+import ./tree/choice { Choice, branches_off, is_possible, offers_of, options_of, probability_of }
 import ./tree/closing { Closing }
 import ./tree/node { Node, prefixes_are_open, runs_are_open }
 import ./tree/problem
@@ -313,6 +313,15 @@ spec fn Sampler.has_closed_weightless(self, before: Sampler, prefix: [Int]) -> B
 // The choices that this run has made.
 internal spec fn Run.choices(self) -> [Choice] { choices_of(@walk.steps) }
 
+// The weights that it has recorded, which in a replay may end with those of an option that it
+// couldn't take.
+internal spec fn Run.offers(self) -> [List<Int>] {
+  is_blocked = @stopped_by is some(:replay_ended)
+    and @replaying is some(prefix)
+    and @walk.steps.size < prefix.size
+  offers_of(@choices()) + if is_blocked { [@blocking_offer] } else { [] }
+}
+
 internal spec fn Run.is_replay(self) -> Bool { @replaying is not none }
 
 // The problem that has stopped it, if one has.
@@ -333,6 +342,10 @@ pub fn Run.choose(edit self, weights: [Int], edit source: any Bits) -> Int fails
   claim if succeeds {
     @choices() == (old self).choices() + [Choice { weights, option: result }]
   }
+
+  // It records the offer that ends a replay too, and no other that fails.
+  spec is_recorded = old @stopped_by is none and (succeeds or fails :replay_ended)
+  claim @offers() == (old self).offers() + if is_recorded { [weights] } else { [] }
 
   claim if succeeds { 0 <= result < weights.size and weights[result] > 0 }
 

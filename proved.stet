@@ -3,7 +3,7 @@ import random { Rng }
 import ./norepeat { Draw, Fraction, Problem, Run, Sampler }
 import ./numbers/ratio { Ratio, over }
 import ./tree/choice {
-  Choice, agree, branches_off, branching_off_is_agreeing, options_of, probability_of,
+  Choice, agree, branches_off, branching_off_is_agreeing, offers_of, options_of, probability_of,
 }
 
 // A function that takes a procedure is proved for the procedures that it's given. This one stands
@@ -26,11 +26,16 @@ fn play(script: Script, edit run: Run, edit rng: Rng) -> Seen {
 
   claim if (old run).problem() is not none { run.problem() == (old run).problem() }
   claim if fails Problem(problem) { run.problem() == problem }
+  claim if (old run).offers().is_empty() { run.offers().is_prefix_of(script.offers) }
 
   var seen = Seen {}
-  for weights in script.offers {
+  for at, weights in script.offers {
     // Until it meets a problem, the run has recorded just what the procedure has seen.
     invariant run.problem() is not none or run.choices() == (old run).choices() + seen.choices
+    invariant if (old run).offers().is_empty() {
+      run.offers().is_prefix_of(script.offers)
+        and (run.problem() is not none or run.offers().size == at)
+    }
 
     spec before = run
     option = run.choose(weights, edit rng) catch problem {
@@ -234,6 +239,61 @@ pub fn reports_a_problem(
   }
 
   met is none
+}
+
+// The same goes for a replay, apart from the problem that only tells the procedure to stop.
+pub fn a_replay_reports_a_problem(
+  edit sampler: Sampler,
+  prefix: [Int],
+  offers: [List<Int>],
+  afterward: Script,
+  edit rng: Rng,
+) -> Bool {
+  claim result
+
+  var met: Problem? = none
+  script = Script { offers, ignores_problems: false, gives_up: false }
+  _ = sampler.ban_by_replay(prefix, (edit run) => {
+    _ = play(script, edit run, edit rng) catch Problem(problem) {
+      if problem is not :replay_ended { met = problem }
+      _ = play(afterward, edit run, edit rng)
+    }
+  }) catch failure {
+    return met is none or (failure is Problem(problem) and met == problem)
+  }
+
+  met is none
+}
+
+// A ban by replay takes away no run outside its prefix, unless that run's weights or length
+// contradict what the procedure offered.
+pub fn a_replay_keeps_the_other_runs(
+  edit sampler: Sampler,
+  prefix: [Int],
+  script: Script,
+  other: List<Choice>,
+  edit rng: Rng,
+) -> ProofOnly<Bool> {
+  claim if succeeds { result }
+
+  spec could_draw = sampler.can_draw(other)
+  var was_replayed = false
+  _ = sampler.ban_by_replay(prefix, (edit run) => {
+    was_replayed = true
+    play(script, edit run, edit rng)
+  })
+
+  if not was_replayed {
+    return proof_only(
+      prefix.is_prefix_of(options_of(other)) or sampler.can_draw(other) == could_draw
+    )
+  }
+
+  proof_only(
+    offers_of(sampler.latest).is_prefix_of(script.offers)
+      and options_of(sampler.latest).is_prefix_of(prefix)
+      and sampler.can_draw(other) == (could_draw and branches_off(other, sampler.latest)),
+  )
 }
 
 // A procedure can also swap its Run for another sampler's. `stranger` may be any Run at all, so

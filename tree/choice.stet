@@ -8,6 +8,7 @@ pub data Choice { weights: List<Int>, option: Int }
 pub spec fn Choice.share(self) -> Ratio { over(@weights.get(@option) else 0, @weights.sum()) }
 
 pub spec fn options_of(choices: [Choice]) -> [Int] { choices.map(choice => choice.option) }
+pub spec fn offers_of(choices: [Choice]) -> [List<Int>] { choices.map(choice => choice.weights) }
 
 // A run's original probability, which is the product of its choices' shares.
 pub spec fn probability_of(choices: [Choice]) -> Ratio {
