@@ -62,6 +62,7 @@ On one test machine, a draw of 20 to 200 choices took 15 to 70 µs, and all 1,04
 - No path is drawn twice, whatever draws and bans come in between. A draw's path is exactly the options that `choose` returned to the procedure.
 - No path is drawn that starts with a prefix that `ban` or `ban_by_replay` accepted.
 - A new sampler has every path open. A draw closes no other path, unless that one's weights or length contradict the run, and `ban` closes none outside its prefix. Nor does `ban_by_replay`, unless the path contradicts the weights that the procedure offered. At each choice along an open path, its weights are accepted and its option has some chance, and a run that finishes at its end is never refused.
+- `ban` only refuses a prefix of an open path with `unexplored`, at a place where the sampler knows of no choice.
 - A draw's probability is the product of its options' shares of the weights that the procedure offered.
 - A draw or a ban takes from the remaining probability exactly what it reports, and one that fails changes nothing. `banned` is the sum of what the bans reported, `covered` is 1 less what remains, and `drawn` is the difference between the two.
 - `draw` returns none, and `is_exhausted` is true, exactly when the remaining probability is 0. No path is open then.
@@ -77,7 +78,7 @@ Two things are checked on every call, and would panic if they were false: that a
 
 ## What's only tested
 - That random bits are turned into a uniform number. Bits that aren't random, such as endless ones, can keep `choose` from returning.
-- That a sound ban is never refused, and that every path is drawn in the end.
+- That a sound replay, or a ban of what's already used up, is never refused, and that every path is drawn in the end.
 - That no call panics or hangs.
 - Which problem is reported, the place and the weights that it names, and its message.
 - How a `Fraction` is printed, and its `to_float`.

@@ -19,7 +19,7 @@ import ./tree/problem
 import ./tree/trail { chance_of, choices_of, path_of, steps_match_their_choices }
 import ./tree/walk {
   Walk, a_finished_walk_can_be_drawn, odds_are_kept, runs_can_be_followed,
-  runs_follow_or_branch_off, stays_open,
+  runs_follow_or_branch_off, runs_share_the_known_steps, stays_open,
 }
 
 pub trait Bits = bits.Bits
@@ -157,10 +157,29 @@ pub fn Sampler.ban(edit self, prefix: [Int]) -> Fraction fails Problem {
     if not prefix.is_prefix_of(options_of(run)) { @can_draw(run) == (old self).can_draw(run) }
   }
 
+  // The prefix of a run that can be drawn is only refused if the sampler hasn't seen its weights,
+  // so that for all it knows, the run could end sooner.
+  claim every run: List<Choice> {
+    if fails reason and @can_draw(run) and prefix.is_prefix_of(options_of(run)) {
+      reason is :unexplored(after)
+        and after.size < prefix.size
+        and after.is_prefix_of(prefix)
+        and @can_draw(run[..after.size])
+    }
+  }
+
   var walk = Walk.from(@root) else return Fraction(0)
   for at, option in prefix {
     invariant identical(walk.root, @root) and path_of(walk.steps) == prefix[..at]
     invariant walk.has_only_known_steps()
+
+    prove every run: List<Choice> {
+      if @can_draw(run) and prefix.is_prefix_of(options_of(run)) {
+        walk.can_follow(run[at]) and (walk.ahead is not none or @can_draw(run[..at]))
+      }
+    } by {
+      runs_share_the_known_steps(walk, run)
+    }
 
     fork = walk.ahead else fail :unexplored(walk.path())
     prove if @is_open(prefix) { fork.can_take(option) } by { stays_open(walk, prefix) }

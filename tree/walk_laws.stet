@@ -201,6 +201,22 @@ pub proof fn runs_follow_or_branch_off(walk: Walk, run: List<Choice>, depth: Int
   }
 }
 
+// So a run that takes the same options can be followed further, and could have ended here if the
+// tree knows no more.
+pub proof fn runs_share_the_known_steps(walk: Walk, run: List<Choice>) {
+  require run.size <= Size.max_items()
+  require walk.has_only_known_steps(), walk.steps.size < run.size
+  require walk.root.can_draw(run), path_of(walk.steps).is_prefix_of(options_of(run))
+  claim walk.can_follow(run[walk.steps.size])
+  claim if walk.ahead is none { walk.root.can_draw(run[..walk.steps.size]) }
+
+  prove every at, step in walk.steps { run[at] == step.choice() } by { runs_go_on(walk, run, at) }
+  prove run[..walk.steps.size] == choices_of(walk.steps)
+
+  runs_can_be_followed(walk, run)
+  a_finished_walk_can_be_drawn(walk, run[..walk.steps.size], 0)
+}
+
 pub spec fn Walk.has_only_known_steps(self) -> Bool { @passed.size == @steps.size }
 
 proof fn closes_a_like_node(closing: Closing, node: Node, like: Node, choices: [Choice]) {
