@@ -1,4 +1,4 @@
-import norepeat { Fraction, Run, Sampler }
+import norepeat { Bits, Fraction, Run, Sampler }
 import random { Rng }
 import ./helpers { Zeros }
 
@@ -62,4 +62,31 @@ test "a copy of a sampler goes on by itself" {
   earlier = copy sampler
   _ = sampler.draw((edit run) => run.choose([1, 1, 1], edit zeros))
   expect earlier.remaining() == Fraction(2, 3) and sampler.remaining() == Fraction(1, 3)
+}
+
+// Words that never repeat, from a sampler of their own.
+data FreshWords { sampler: Sampler, rng: Rng }
+
+fn random_word(edit run: Run, edit rng: Rng) -> u64 {
+  var word: u64 = 0
+  for _ in 0..64 { word = 2 * word + u64(run.choose([1, 1], edit rng)) }
+  word
+}
+
+FreshWords is Bits {
+  fn next_bits(edit self) -> u64 {
+    draw = @sampler.draw((edit run) => random_word(edit run, edit @rng)) catch _ { none }
+    draw?.value else panic("the procedure is sound, and words remain")
+  }
+}
+
+test "the bits may come from another sampler" {
+  var sampler = Sampler.new(), paths = List<List<Int>>()
+  var words = FreshWords { sampler: Sampler.new(), rng: random.new(1) }
+  while sampler.draw((edit run) => for _ in 0..4 { _ = run.choose([1, 2, 4], edit words) })
+      is some(draw) {
+    paths.push(draw.path)
+  }
+
+  expect paths.size == 81 and Set.of(paths).size == 81
 }
