@@ -7,6 +7,14 @@
   since its weights depend on something other than its choices.
 - May a prefix be banned before any run has reached it? Here it may, but the caller has to pass the
   procedure, since the remaining probability can't stay exact without the prefix's weights.
+- Should a run that failed count when weights are compared? Here it's forgotten, along with its
+  weights, so a later run that offers others isn't stopped. Keeping them would catch that, but a
+  failure would then change the sampler.
+- Should `choose` give up on bits that aren't random? Here it draws a number again for as long as
+  it's too large, so endless 1 bits hang a choice of `[1, 2]`. A limit on the tries would report
+  that, but would also refuse a scripted source with a long stretch of 1 bits.
+- Will paths share tens of thousands of choices? Here that can take gigabytes (README.md), since
+  each shared choice keeps its own exact odds. Working them out as they're needed would take less.
 
 ## Rules that must always hold
 1. I never get the same path twice.
@@ -22,7 +30,6 @@
 - An option whose weight is 0 is never taken, and exhaustion doesn't wait for it.
 - Once a run has met a problem, it's reported even if the procedure catches it and goes on, or fails
   with something else. The sampler can still be used.
-- A run that fails is forgotten, along with its weights, so later runs aren't compared with it.
 - A path that was drawn before a ban covered it counts as drawn, and not as banned.
 - A ban returns 0 as soon as its prefix reaches an option with nothing left, without checking that
   the rest of the prefix exists.

@@ -56,7 +56,10 @@ A draw or a ban that fails changes nothing. It passes on the procedure's own fai
 `choose` also fails with `replay_ended` to stop a replay, which the procedure should just pass on. A procedure that reaches a dead end should return none and not fail, so that its path is used up.
 
 ## What it costs
-On one test machine, a draw of 20 to 200 choices took 15 to 70 µs, and all 1,048,576 paths of 20 coin flips took about 20 s and 180 MB. Memory grows with the paths drawn, and a subtree is freed once it's used up. The dearest case is a long prefix that several paths share, whose memory grows with the square of its length: 20 lopsided paths of 3,000 choices took 100 MB.
+On one test machine, a draw of 20 to 200 choices took 15 to 70 µs, and all 1,048,576 paths of 20 coin flips took about 20 s and 180 MB. Memory grows with the paths drawn, and a subtree is freed once it's used up. Exact numbers make three cases dearer:
+- A long prefix that several paths share takes memory that grows with the square of its length. 20 lopsided paths of 3,000 choices took 130 MB. Weights aren't reduced, so four paths that shared 20,000 choices of `[100, 0]` took 1.9 GB. Use small weights where you can, such as `[1, 0]`.
+- A long path takes time that grows with the square of its length. One of 100,000 choices took about 1 s.
+- If the weights keep adding up to new totals, each draw is slower than the last. With 20 choices that each had their own nine-digit total, 2,000 draws took 2 s and 4,000 took 7 s.
 
 ## What's proved
 - No path is drawn twice, whatever draws and bans come in between. A draw's path is exactly the options that `choose` returned to the procedure.
@@ -70,7 +73,7 @@ On one test machine, a draw of 20 to 200 choices took 15 to 70 µs, and all 1,04
 - Any two draws that succeed had the same weights after the same choices. If `choose` meets a problem, other than `replay_ended`, then `draw` or `ban_by_replay` fails with that problem, whatever the procedure offers or fails with next.
 
 ### Where the proofs stop
-They cover calls that return, and rely on the claims of Stet's `big` package. Those about `draw` and `ban_by_replay` are checked with `random.Rng`, for a procedure that makes any list of offers, and may ignore problems or fail (proved.stet). They don't cover a `Bits` that itself uses a sampler.
+They cover calls that return, and rely on the claims of Stet's `big` package. Those about `draw` and `ban_by_replay` are checked with `random.Rng`, for a procedure that makes any list of offers, and may ignore problems or fail (proved.stet). A `Bits` that itself uses a sampler is only tested.
 
 For a procedure that swaps its `Run` for any other, it's proved that a draw's path is new, that no drawn or banned path comes back, and that a draw or a ban takes just what it reports. Its odds aren't kept.
 
