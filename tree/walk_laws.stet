@@ -211,7 +211,6 @@ pub proof fn runs_share_the_known_steps(walk: Walk, run: List<Choice>) {
   claim if walk.ahead is none { walk.root.can_draw(run[..walk.steps.size]) }
 
   prove every at, step in walk.steps { run[at] == step.choice() } by { runs_go_on(walk, run, at) }
-  prove run[..walk.steps.size] == choices_of(walk.steps)
 
   runs_can_be_followed(walk, run)
   a_finished_walk_can_be_drawn(walk, run[..walk.steps.size], 0)
