@@ -64,7 +64,7 @@ On one test machine, a draw of 20 to 200 choices took 15 to 70 µs, and all 1,04
 ## What's proved
 - No path is drawn twice, whatever draws and bans come in between. A draw's path is exactly the options that `choose` returned to the procedure.
 - No path is drawn that starts with a prefix that `ban` or `ban_by_replay` accepted.
-- A new sampler has every path open. A draw closes no other path, unless that one's weights or length contradict the run, and `ban` closes none outside its prefix. Nor does `ban_by_replay`, unless the path contradicts the weights that the procedure offered. At each choice along an open path, its weights are accepted and its option has some chance, and a run that finishes at its end is never refused.
+- A new sampler has every path open. A draw closes no other path, unless that one's weights or length contradict the run, and `ban` closes none outside its prefix. Nor does `ban_by_replay`, unless that path's weights or length contradict what the procedure offered. At each choice along an open path, its weights are accepted and its option has some chance, and a run that finishes at its end is never refused.
 - `ban` only refuses a prefix of an open path with `unexplored`, at a place where the sampler knows of no choice.
 - A draw's probability is the product of its options' shares of the weights that the procedure offered.
 - A draw or a ban takes from the remaining probability exactly what it reports, and one that fails changes nothing. `banned` is the sum of what the bans reported, `covered` is 1 less what remains, and `drawn` is the difference between the two.
