@@ -1,20 +1,7 @@
 # Notes
 
 ## Open questions
-- Does a ban count toward the share that's covered? Here it does, so that covered and remaining
-  always add up to 1. The drawn and the banned shares can be read separately too.
-- Are weights of `[1, 2]` different from `[2, 4]`? Here they are, and the procedure is stopped,
-  since its weights depend on something other than its choices.
-- May a prefix be banned before any run has reached it? Here it may, but the caller has to pass the
-  procedure, since the remaining probability can't stay exact without the prefix's weights.
-- Should a run that failed count when weights are compared? Here it's forgotten, along with its
-  weights, so a later run that offers others isn't stopped. Keeping them would catch that, but a
-  failure would then change the sampler.
-- Should `choose` give up on bits that aren't random? Here it draws a number again for as long as
-  it's too large, so endless 1 bits hang a choice of `[1, 2]`. A limit on the tries would report
-  that, but would also refuse a scripted source with a long stretch of 1 bits.
-- Will paths share tens of thousands of choices? Here that can take gigabytes (README.md), since
-  each shared choice keeps its own exact odds. Working them out as they're needed would take less.
+None.
 
 ## Rules that must always hold
 1. I never get the same path twice.
@@ -25,8 +12,18 @@
 5. I'm told that the paths are exhausted when no probability remains, and at no other time.
 6. If my procedure offers different weights after the same choices, it's stopped, I'm told where,
    and the sampler is left as it was.
+7. A sampler that I save and load behaves just as if I had never stopped, so no drawn or banned path
+   comes back, and the rest keep their exact odds.
+8. A damaged save, or one with another label, is refused, and never gives me a sampler that has
+   forgotten something.
 
 ## Other rules
+- A ban counts as covered, so covered and remaining always add up to 1.
+- Weights are compared as they're written, so `[1, 2]` differs from `[2, 4]`.
+- A prefix that no run has reached is banned by replay, which needs the procedure.
+- A run that fails is forgotten along with its weights, and leaves no trace in a save.
+- Bits that aren't random may hang a choice, as endless 1 bits do for `[1, 2]`.
+- Paths that share tens of thousands of choices can take gigabytes, and that cost is accepted.
 - An option whose weight is 0 is never taken, and exhaustion doesn't wait for it.
 - Once a run has met a problem, it's reported even if the procedure catches it and goes on, or fails
   with something else. The sampler can still be used.
@@ -40,3 +37,10 @@
 - A copy of a sampler goes on by itself.
 - If a procedure swaps its Run for another sampler's, its path is the choices on the Run that it
   ends with. They're refused unless they fit this sampler, but were made with the other's odds.
+- The same draws and bans, in the same order and under the same label, give the same bytes, however
+  often the sampler was saved and loaded in between.
+- A load is refused as damaged, too new or wrongly labeled, whichever of those applies first.
+- Forged bytes may load, but never crash the load, and whatever loads is a sound sampler.
+- A save that any version has written loads in every later one.
+- 20,000 shuffles of 52 cards save in 5 MB, and 5,000 phrases of three words out of 5,000 in 1 MB.
+  Saving and loading either takes at most about twice as long as its draws. No path is too long.
