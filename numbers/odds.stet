@@ -43,6 +43,14 @@ pub fn Odds.new(weights: Weights) -> Odds {
   }
 }
 
+pub fn Odds.from_tickets(take tickets: List<Nat>, take denominator: Nat) -> Odds {
+  require not denominator.is_zero()
+
+  var total = Nat.zero()
+  for held in tickets { total = total.add(held) }
+  Odds { tickets, total, denominator }
+}
+
 pub fn Odds.remaining(self) -> Fraction { Fraction.from_nats(@total, @denominator) }
 
 // Returns the odds after one option has lost some probability.

@@ -1,10 +1,11 @@
 // The tree of choices. Each node stands for the paths that start with some prefix, and its
 // probabilities are shares of that prefix's own. A node never changes, so a run that's given up
 // can't leave the tree half updated.
-part node_laws
+part folded, node_laws
 
+import big { Nat }
 import ../numbers/bits { Bits }
-import ../numbers/fraction { Fraction }
+import ../numbers/fraction { Fraction, divide_exactly }
 import ../numbers/odds { Odds }
 import ../numbers/ratio { Ratio, equal_differences, equals_is_transitive, over, shares_subtract }
 import ../numbers/raffle { has_won }
@@ -17,6 +18,7 @@ pub type Node =
   | closed                // None does.
   | trail(Frozen<Trail>)  // They all do, apart from those that follow the trail to its end.
   | fork(Frozen<Fork>)
+  | folded(Frozen<Folded>)  // A fork that hasn't changed since it was loaded.
 
 // A choice, with a child for each option.
 pub type Fork {
@@ -39,6 +41,7 @@ pub spec fn Node.left(self) -> Ratio {
     :closed => over(0, 1)
     :trail(trail) => over(1, 1).minus(chance_of(trail.steps()))
     :fork(fork) => fork.odds.left()
+    :folded(folded) => folded.remaining.ratio()
   }
 }
 
@@ -53,6 +56,8 @@ pub spec fn Node.is_open(self, path: [Int]) -> Bool {
     :closed => false
     :trail(trail) => is_open_beside(trail.steps(), path)
     :fork(fork) => fork.weights.share(option).top > 0 and fork.children[option].is_open(path[1..])
+    :folded(folded) =>
+      folded.weights.share(option).top > 0 and folded.child(option).is_open(path[1..])
   }
 }
 
@@ -76,6 +81,10 @@ pub spec fn Node.can_draw(self, run: [Choice]) -> Bool {
       and run[0].weights == fork.weights.values
       and fork.weights.share(run[0].option).top > 0
       and fork.children[run[0].option].can_draw(run[1..])
+    :folded(folded) => run.size > 0
+      and run[0].weights == folded.weights.values
+      and folded.weights.share(run[0].option).top > 0
+      and folded.child(run[0].option).can_draw(run[1..])
   }
 }
 
@@ -116,6 +125,7 @@ pub fn Node.remaining(self) -> Fraction {
     :closed => Fraction(0)
     :trail(trail) => trail.probability.complement()
     :fork(fork) => fork.odds.remaining()
+    :folded(folded) => folded.remaining
   }
 }
 
@@ -127,6 +137,7 @@ pub fn Node.is_exhausted(self) -> Bool {
     :closed => true
     :trail(trail) => trail.probability.complement().is_zero()
     :fork(fork) => fork.odds.total.is_zero()
+    :folded(folded) => folded.remaining.is_zero()
   }
 }
 
@@ -152,6 +163,7 @@ pub fn Node.next_fork(self) -> Frozen<Fork>? {
     :closed => panic("a run never enters a closed node")
     :trail(trail) => Frozen.of(Fork.starting(trail))
     :fork(fork) => fork
+    :folded(folded) => Frozen.of(folded.unfold())
   }
 }
 

@@ -21,3 +21,27 @@ test "only a node with nothing remaining is pruned" {
   expect trail_of([step([0, 7], 1), step([4], 0)]).pruned() is :closed
   expect trail_of([step([1, 7], 1)]).pruned() is :trail(_)
 }
+
+fn folded_of(weights: [Int], scale: u64) -> Folded {
+  Folded(Frozen.of(Weights.of(weights) else panic("the weights are valid")), Nat.from_u64(scale))
+}
+
+test "a folded fork unfolds to the tickets that its scale gives" {
+  var folded = folded_of([1, 3, 0, 2], 4)
+  expect folded.add(1, trail_of([step([1, 1], 0)])) and folded.add(3, :closed)
+
+  node = Node.folded(Frozen.of(folded))
+  expect node.remaining() == Fraction(5, 12) and not node.is_exhausted()
+
+  fork = node.next_fork() else panic("it's a fork")
+  expect "{fork.odds.tickets} of {fork.odds.denominator}" == "[4, 6, 0, 0] of 24"
+  expect fork.scale() == Nat.from_u64(4)
+}
+
+test "a folded fork refuses a missing option, a second child and part of a ticket" {
+  var folded = folded_of([1, 1], 3)
+  expect folded.add(0, :closed)
+  expect not folded.add(each(-1, 0, 2), :closed)
+  expect not folded.add(1, trail_of([step([1, 1], 0)]))
+  expect folded.remaining == Fraction(1, 2)
+}
