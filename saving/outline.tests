@@ -1,0 +1,76 @@
+import ../numbers/fraction { Fraction }
+import ../tree/walk { Walk }
+
+// Closes each path, in a procedure that offers [3, 1] and then [1, 1, 1] twice.
+fn tree_without(paths: [List<Int>]) -> Node {
+  var root = Node.unexplored
+  for path in paths {
+    var walk = Walk.from(root) else panic("a path remains")
+    for at, option in path {
+      weights: List<Int> = if at == 0 { [3, 1] } else { [1, 1, 1] }
+      expect walk.follow(weights, option)
+    }
+
+    root = walk.close().node
+  }
+
+  root
+}
+
+fn fork(offer: Int, scale: u8, explored: [Int]) -> Entry {
+  :fork(ForkEntry { offer, scale: [scale], explored })
+}
+
+fn trail(offers: [Int], options: [Int]) -> Entry { :trail(TrailEntry { offers, options }) }
+
+test "an outline lists each offer once, and only the children that were explored" {
+  expect Outline.of(tree_without([[1, 2, 0], [0, 1], [0, 2, 2]])) == Outline {
+    offers: [[3, 1], [1, 1, 1]],
+    entries: [
+      fork(0, 9, [0, 1]),
+      fork(1, 3, [1, 2]),
+      trail([1, 1], [2, 0]),
+      trail([], []),
+      trail([1], [2]),
+    ],
+  }
+}
+
+test "a tree that's made from an outline has the same outline" {
+  paths: List<List<Int>> = [[1, 2, 0], [0, 1], [0, 2, 2], [1], [0]]
+  tree = tree_without(paths[..each(0..=5)])
+  outline = Outline.of(tree)
+  again = outline.to_tree() else panic("it's a tree's outline")
+  expect Outline.of(again) == outline and again.remaining() == tree.remaining()
+}
+
+test "a fork keeps the tickets that a freed path split" {
+  tree = tree_without([[1, 2, 0], [1]])
+  again = Outline.of(tree).to_tree() else panic("it's a tree's outline")
+  odds = again.next_fork()?.odds else panic("the root is a fork")
+  expect "{odds.tickets}" == "[27, 0]" and odds.remaining() == Fraction(3, 4)
+}
+
+test "entries that aren't a tree are refused" {
+  cases: List<List<Entry>> = [
+    [],
+    [:closed, :closed],          // No parent.
+    [fork(0, 1, [0])],           // No child.
+    [:closed, fork(0, 1, [0])],  // Its own child.
+    [fork(0, 1, [0, 0]), :closed, :closed],
+    [fork(0, 1, [3]), :closed],
+    [fork(1, 1, [])],
+    [fork(0, 0, [])],
+    [fork(0, 1, [0]), trail([0], [0])],  // Half a ticket.
+    [trail([0], [])],
+    [trail([-1], [0])],
+    [trail([0], [2])],  // A weight of 0.
+  ]
+
+  expect Outline { offers: [[1, 1, 0]], entries: each(cases) }.to_tree() is none
+}
+
+test "bad weights are refused" {
+  cases: List<List<Int>> = [[], [0], [2, -1]]
+  expect Outline { offers: [each(cases)], entries: [:unexplored] }.to_tree() is none
+}
