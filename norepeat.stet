@@ -12,6 +12,7 @@ import ./numbers/bits
 import ./numbers/fraction
 import ./numbers/raffle { Tickets, has_won }
 import ./numbers/ratio { over }
+import ./saving/save { State, read_save, write_save }
 import ./tree/choice { Choice, branches_off, is_possible, offers_of, options_of, probability_of }
 import ./tree/closing { Closing }
 import ./tree/node { Node, prefixes_are_open, runs_are_open }
@@ -28,6 +29,8 @@ pub type Ratio = ratio.Ratio
 pub type Problem = problem.Problem
 pub type Offer = problem.Offer
 pub type Mismatch = problem.Mismatch
+pub type LoadProblem = save.LoadProblem
+pub type Labels = save.Labels
 
 // Remembers which of one procedure's paths are used up.
 pub type Sampler {
@@ -59,6 +62,18 @@ pub fn Sampler.new() -> Sampler {
   claim result.left() == over(1, 1) and result.banned().is_zero()
 
   Sampler { root: :unexplored, banned_total: Fraction(0) }
+}
+
+// Returns bytes from which `load` can carry on. The label is any text that names the procedure.
+pub fn Sampler.save(self, label: Str) -> List<u8> {
+  write_save(State { root: @root, banned: @banned_total }, label)
+}
+
+// Makes a sampler that carries on just as the saved one would have. The label has to be exactly the
+// one that it was saved under.
+pub fn Sampler.load(bytes: [u8], label: Str) -> Sampler fails LoadProblem {
+  state = read_save(bytes, label)
+  Sampler { root: state.root, banned_total: state.banned }
 }
 
 // The probability of the paths that can still be drawn.
