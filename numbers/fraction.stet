@@ -111,3 +111,13 @@ pub fn divide_exactly(product: Nat, factor: Nat) -> Nat {
   if not division.remainder.is_zero() { panic("the factor doesn't divide the product") }
   division.quotient
 }
+
+// Returns a share of `amount`, or none if that isn't a whole number.
+pub fn whole_share(share: Fraction, amount: Nat) -> Nat? {
+  // Dividing first is far faster if the numbers are large, and about the same size.
+  most = amount.div_rem(share.denominator) else panic("no denominator is 0")
+  rest =
+    most.remainder.mul(share.numerator).div_rem(share.denominator) else panic("no denominator is 0")
+  if not rest.remainder.is_zero() { return none }
+  most.quotient.mul(share.numerator).add(rest.quotient)
+}

@@ -26,3 +26,13 @@ test "a fraction converts to a float even if its parts are too large for one" {
   tiny = Fraction.from_nats(Nat.from_u64(1), huge)
   expect tiny.to_float() == 0.0 and not tiny.is_zero()
 }
+
+test "a share of an amount is only given if it's whole" {
+  (top, bottom, amount) = (each(0..7), each(1..7), each(0..14))
+  share = whole_share(Fraction(top, bottom), Nat.from_u64(u64(amount)))
+  if amount * top % bottom == 0 {
+    expect share == Nat.from_u64(u64(amount * top / bottom))
+  } else {
+    expect share is none
+  }
+}

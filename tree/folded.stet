@@ -54,8 +54,5 @@ fn Folded.all_tickets(self, option: Int) -> Nat {
 
 // The part of `all` that remains in a child, or none if that isn't a whole number.
 fn tickets_left(all: Nat, child: Node) -> Nat? {
-  if child is :unexplored { return all }
-  left = child.remaining()
-  division = all.mul(left.numerator()).div_rem(left.denominator()) else panic("no denominator is 0")
-  if division.remainder.is_zero() { division.quotient } else { none }
+  if child is :unexplored { all } else { whole_share(child.remaining(), all) }
 }

@@ -5,7 +5,7 @@ part folded, node_laws
 
 import big { Nat }
 import ../numbers/bits { Bits }
-import ../numbers/fraction { Fraction, divide_exactly }
+import ../numbers/fraction { Fraction, divide_exactly, whole_share }
 import ../numbers/odds { Odds }
 import ../numbers/ratio { Ratio, equal_differences, equals_is_transitive, over, shares_subtract }
 import ../numbers/raffle { has_won }
