@@ -3,6 +3,7 @@
 // procedures are too large for model.tests, which tries every pattern of bits.
 import norepeat { Fraction, Mismatch, Offer, Problem, Run, Sampler }
 import random { Rng }
+import ./helpers { reloaded }
 
 // A procedure makes up to six choices. Each total divides 60, so that every probability is a whole
 // number of parts.
@@ -251,4 +252,37 @@ test "long histories agree with the ledger" {
 
   var pair = Pair { program, rng: random.new(1), sampler: Sampler.new() }
   for _ in 0..120 { pair.act(random_action(edit rng)) }
+}
+
+// Both samplers have to agree with their ledgers, and to get the same paths from the same bits.
+fn act_alike(edit kept: Pair, edit saved: Pair, action: Action, reloads: Bool) {
+  if reloads { saved.sampler = reloaded(saved.sampler) }
+  kept.act(action)
+  saved.act(action)
+  expect saved.ledger == kept.ledger and saved.rng.next() == kept.rng.next()
+  expect saved.sampler.save("") == kept.sampler.save("")
+}
+
+test "saving and loading between actions changes nothing" (
+  program: Program,
+  actions: Actions,
+  reloads: [Bool; 40],
+  seed: Int,
+) {
+  var kept = Pair { program, rng: random.new(seed), sampler: Sampler.new() }, saved = copy kept
+  for at, action in actions + List.filled(10, Action.draw(none)) {
+    act_alike(edit kept, edit saved, action, reloads[at])
+  }
+}
+
+test "saving and loading during a long history changes nothing" {
+  set_time_limit(120s)
+  var rng = random.new(each(100..140))
+  var program = Program { places: [0; 11], depth: rng.below(6) }
+  for edit place in program.places { place = rng.below(8) }
+
+  var kept = Pair { program, rng: random.new(1), sampler: Sampler.new() }, saved = copy kept
+  for _ in 0..120 {
+    act_alike(edit kept, edit saved, random_action(edit rng), rng.chance(0.3))
+  }
 }
