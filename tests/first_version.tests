@@ -1,0 +1,43 @@
+// Saves that the first version of the format wrote. Every later version has to load them, so never
+// change these bytes. Between them they have each kind of entry.
+import codec
+import norepeat { Sampler }
+import random
+import ./helpers { shares_of, varied_run, varied_sampler }
+
+const new_save = """
+  6e6f726570656174000000010000000000000017844e00c4306ae1a7ee404101408232ababed6061c030c6e34a39
+  6f276c9272
+  """
+
+const varied_save = """
+  6e6f726570656174000000010000000000000104844e00c4306ae1a7ee4a012bfffffffffffffda84a12bfffffff
+  ffffffda80447468c3a98232ababed6343030102e9032c010000f401eb02ffffffffffffff7fffffffffffffff7f
+  6cc179fa8304082d9de69e004200024a707fffffffffffff1f00c179fa8304082d9de69e014200024923ffffffff
+  ffffffb8c179fa8304082d9de69e014200024923ffffffffffffffb8c1161f828d8332ab4301020243020000c179
+  fa8304082d9de69e0041004106c179fa8304082d9de69e024200014124c1161f828d8332ab420200420000c179fa
+  8304082d9de69e004200024101c1161f828d8332ab420201420000c1161f828d8332ab4040c1161f828d8332ab40
+  40c02bbbfc2a4ed5b9d76226
+  """
+
+fn bytes_of(hex: Str) -> List<u8> { codec.from_hex(hex.replace("\n", "")) else panic("it's hex") }
+
+test "the first version's saves load, and carry on as their samplers did" {
+  expect "{shares_of(Sampler.load(bytes_of(new_save), ""))}" == "[1, 0, 0, 0]"
+
+  var sampler = Sampler.load(bytes_of(varied_save), "thé")
+  expect "{shares_of(sampler)}" == "[437/576, 139/576, 103/576, 1/16]"
+
+  var rng = random.new(1), paths = List<List<Int>>()
+  while sampler.draw((edit run) => varied_run(edit run, edit rng)) is some(draw) {
+    paths.push(draw.path)
+  }
+
+  expect paths.size == 41
+  expect "{paths[..5]}" == "[[2, 2, 0, 0], [0, 2, 2, 0], [0, 2, 2, 1], [0, 2, 1, 2], [1]]"
+}
+
+test "the same history gives the same bytes in every process" {
+  expect Sampler.new().save("") == bytes_of(new_save)
+  expect varied_sampler().save("thé") == bytes_of(varied_save)
+}
