@@ -114,6 +114,10 @@ pub fn divide_exactly(product: Nat, factor: Nat) -> Nat {
 
 // Returns a share of `amount`, or none if that isn't a whole number.
 pub fn whole_share(share: Fraction, amount: Nat) -> Nat? {
+  spec exact = over(amount.value(), 1).times(share.ratio())
+  claim (result is not none) == (exact.top % exact.bottom == 0)
+  claim if result is some(part) { part.value() * exact.bottom == exact.top }
+
   // Dividing first is far faster if the numbers are large, and about the same size.
   most = amount.div_rem(share.denominator) else panic("no denominator is 0")
   rest =

@@ -45,6 +45,7 @@ pub fn Odds.new(weights: Weights) -> Odds {
 
 pub fn Odds.from_tickets(take tickets: List<Nat>, take denominator: Nat) -> Odds {
   require not denominator.is_zero()
+  claim result.tickets == old tickets and result.denominator == old denominator
 
   var total = Nat.zero()
   for held in tickets { total = total.add(held) }

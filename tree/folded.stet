@@ -8,6 +8,29 @@ pub type Folded {
   pub readonly scale: Nat,                // The same as `Fork.scale`.
   pub readonly explored: Map<Int, Node>,  // The children of the other options are unexplored.
   pub readonly remaining: Fraction,
+  tickets: ProofOnly<TicketCounts>,
+}
+  claim @scale.value() > 0 and @tickets.counts.size == @weights.values.size
+  claim @remaining.ratio() == over(@tickets.counts.sum(), @scale.value() * @weights.total.value())
+  claim every option, _ in @explored { 0 <= option < @weights.values.size }
+  claim every option, count in @tickets.counts {
+    count >= 0
+      and is_left_of(
+        count,
+        @scale.value() * @weights.values[option],
+        child_in(@explored, option).left(),
+      )
+  }
+
+spec data TicketCounts { counts: List<Int> }
+
+spec fn child_in(explored: Map<Int, Node>, option: Int) -> Node {
+  explored.get(option) else Node.unexplored
+}
+
+// Whether `count` is exactly this share of `all`.
+pub spec fn is_left_of(count: Int, all: Int, left: Ratio) -> Bool {
+  count * left.bottom == all * left.top
 }
 
 // The number of tickets that each unit of weight has been split into. It decides which option some
@@ -19,7 +42,9 @@ pub fn Folded.new(take weights: Frozen<Weights>, take scale: Nat) -> Folded {
   require not scale.is_zero()
 
   total = scale.mul(weights.total)
-  Folded { weights, scale, explored: Map(), remaining: Fraction.from_nats(total, total) }
+  remaining = Fraction.from_nats(total, total)
+  spec tickets = TicketCounts { counts: weights.values.map(weight => scale.value() * weight) }
+  Folded { weights, scale, explored: Map(), remaining, tickets: proof_only(tickets) }
 }
 
 // Gives an unexplored option a child. Returns false if there's no such option, or if it wouldn't be
@@ -31,28 +56,51 @@ pub fn Folded.add(edit self, option: Int, take child: Node) -> Bool {
   total = @remaining.numerator().add(kept).checked_sub(all) else panic("the option held them all")
   @remaining = Fraction.from_nats(total, @remaining.denominator())
   @explored[option] = child
+  @tickets = proof_only(TicketCounts { counts: @tickets.counts.with_item_at(option, kept.value()) })
   true
 }
 
-pub fn Folded.child(self, option: Int) -> Node { @explored.get(option) else Node.unexplored }
-
 fn Folded.unfold(self) -> Fork {
-  children = List.filled_by(@weights.values.size, option => @child(option))
+  claim Node.fork(Frozen.of(result)).is_like(:folded(Frozen.of(self)))
+
+  children =
+    List.filled_by(@weights.values.size, option => @explored.get(option) else Node.unexplored)
   var tickets = List<Nat>()
   for option, child in children {
-    tickets.push(tickets_left(@all_tickets(option), child) else panic("`add` found them whole"))
+    invariant tickets.size == option
+    invariant every at, held in tickets { held.value() == @tickets.counts[at] }
+
+    kept = tickets_left(@all_tickets(option), child) else panic("`add` found them whole")
+    prove identical(child, child_in(@explored, option))
+    proof cancel(child.left().bottom, kept.value(), @tickets.counts[option])
+    tickets.push(kept)
   }
 
   odds = Odds.from_tickets(tickets, @remaining.denominator())
-  Fork { weights: @weights, odds, children }
+  spec node = Node.folded(Frozen.of(self))
+  prove every option, child in children {
+    odds.left_in(option).equals(@weights.share(option).times(child.left()))
+  } by {
+    tickets_are_shares(node, option)
+    prove identical(child, node.child_at(option))
+  }
+
+  fork = Fork { weights: @weights, odds, children }
+  proof forks_are_alike(:fork(Frozen.of(fork)), node)
+  fork
 }
 
 // The tickets that an option holds until it has lost something.
 fn Folded.all_tickets(self, option: Int) -> Nat {
+  require 0 <= option < @weights.values.size
+  claim result.value() == @scale.value() * @weights.values[option]
+
   @scale.mul(Nat.from_u64(u64(@weights.values[option])))
 }
 
 // The part of `all` that remains in a child, or none if that isn't a whole number.
 fn tickets_left(all: Nat, child: Node) -> Nat? {
+  claim if result is some(kept) { is_left_of(kept.value(), all.value(), child.left()) }
+
   if child is :unexplored { all } else { whole_share(child.remaining(), all) }
 }

@@ -1,13 +1,15 @@
 // The tree of choices. Each node stands for the paths that start with some prefix, and its
 // probabilities are shares of that prefix's own. A node never changes, so a run that's given up
 // can't leave the tree half updated.
-part folded, node_laws
+part folded, fork_laws, node_laws
 
 import big { Nat }
 import ../numbers/bits { Bits }
 import ../numbers/fraction { Fraction, divide_exactly, whole_share }
 import ../numbers/odds { Odds }
-import ../numbers/ratio { Ratio, equal_differences, equals_is_transitive, over, shares_subtract }
+import ../numbers/ratio {
+  Ratio, cancel, equal_products, equal_differences, equals_is_transitive, over, shares_subtract,
+}
 import ../numbers/raffle { has_won }
 import ../numbers/weights { Weights }
 import ./choice { Choice, branches_off, is_possible, options_of }
@@ -57,7 +59,7 @@ pub spec fn Node.is_open(self, path: [Int]) -> Bool {
     :trail(trail) => is_open_beside(trail.steps(), path)
     :fork(fork) => fork.weights.share(option).top > 0 and fork.children[option].is_open(path[1..])
     :folded(folded) =>
-      folded.weights.share(option).top > 0 and folded.child(option).is_open(path[1..])
+      folded.weights.share(option).top > 0 and child_in(folded.explored, option).is_open(path[1..])
   }
 }
 
@@ -84,7 +86,7 @@ pub spec fn Node.can_draw(self, run: [Choice]) -> Bool {
     :folded(folded) => run.size > 0
       and run[0].weights == folded.weights.values
       and folded.weights.share(run[0].option).top > 0
-      and folded.child(run[0].option).can_draw(run[1..])
+      and child_in(folded.explored, run[0].option).can_draw(run[1..])
   }
 }
 

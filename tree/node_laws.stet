@@ -10,6 +10,10 @@ pub proof fn prefixes_are_open(node: Node, prefix: [Int], path: [Int]) {
   if node is :fork(fork) and prefix.size > 0 and fork.weights.share(prefix[0]).top > 0 {
     prefixes_are_open(fork.children[prefix[0]], prefix[1..], path[1..])
   }
+
+  if node is :folded(folded) and prefix.size > 0 {
+    prefixes_are_open(child_in(folded.explored, prefix[0]), prefix[1..], path[1..])
+  }
 }
 
 proof fn prefixes_are_open_beside(steps: [Step], prefix: [Int], path: [Int]) {
@@ -29,6 +33,11 @@ pub proof fn runs_are_open(node: Node, run: [Choice]) {
   if node is :trail(trail) { runs_are_open_beside(trail.steps(), run) }
   if node is :fork(fork) and node.can_draw(run) {
     runs_are_open(fork.children[run[0].option], run[1..])
+    prove options_of(run)[1..] == options_of(run[1..])
+  }
+
+  if node is :folded(folded) and node.can_draw(run) {
+    runs_are_open(child_in(folded.explored, run[0].option), run[1..])
     prove options_of(run)[1..] == options_of(run[1..])
   }
 }

@@ -1,0 +1,101 @@
+// What's true of a fork, whether or not it's folded. Nothing here is compiled.
+part of node
+
+pub spec fn Node.is_fork(self) -> Bool { self is :fork(_) | :folded(_) }
+
+// A fork's weights.
+pub spec fn Node.offer(self) -> [Int] {
+  match self {
+    :fork(fork) => fork.weights.values
+    :folded(folded) => folded.weights.values
+    else => []
+  }
+}
+
+pub spec fn Node.child_at(self, option: Int) -> Node {
+  match self {
+    :fork(fork) => fork.children.get(option) else Node.unexplored
+    :folded(folded) => child_in(folded.explored, option)
+    else => :unexplored
+  }
+}
+
+pub spec fn Node.ticket_counts(self) -> [Int] {
+  claim result.size == @offer().size
+  claim if @is_fork() { result.sum() == @left().top }
+
+  match self {
+    :fork(fork) => fork.odds.tickets.map(held => held.value())
+    :folded(folded) => folded.tickets.counts
+    else => []
+  }
+}
+
+pub proof fn tickets_are_shares(node: Node, option: Int) {
+  require 0 <= option < node.offer().size
+  claim over(node.ticket_counts()[option], node.left().bottom)
+    .equals(over(node.offer()[option], node.offer().sum()).times(node.child_at(option).left()))
+
+  if node is :folded(folded) {
+    scaled_tickets_are_shares(
+      folded.tickets.counts[option],
+      folded.scale.value(),
+      folded.weights.share(option),
+      child_in(folded.explored, option).left(),
+    )
+  }
+}
+
+pub proof fn scaled_tickets_are_shares(count: Int, scale: Int, share: Ratio, left: Ratio) {
+  require scale > 0, share.bottom > 0, left.bottom > 0
+  claim is_left_of(count, scale * share.top, left)
+    == over(count, scale * share.bottom).equals(share.times(left))
+}
+
+// A fork's tickets follow from its weights, its denominator and its children.
+pub proof fn forks_are_alike(a: Node, b: Node) {
+  require a.is_fork(), b.is_fork(), a.offer() == b.offer(), a.left().bottom == b.left().bottom
+  require every option in 0..a.offer().size { a.child_at(option).is_like(b.child_at(option)) }
+  claim a.ticket_counts() == b.ticket_counts() and a.is_like(b)
+
+  prove every option in 0..a.offer().size {
+    a.ticket_counts()[option] == b.ticket_counts()[option]
+  } by {
+    tickets_are_shares(a, option)
+    tickets_are_shares(b, option)
+    equal_shares_are_equal_counts(
+      over(a.ticket_counts()[option], a.left().bottom),
+      over(b.ticket_counts()[option], b.left().bottom),
+      over(a.offer()[option], a.offer().sum()),
+      a.child_at(option).left(),
+      b.child_at(option).left(),
+    )
+  }
+
+  prove a.ticket_counts() == b.ticket_counts()
+  prove a.left() == b.left()
+  prove every path: List<Int> { a.is_open(path) == b.is_open(path) } by {
+    if path.size > 0 and 0 <= path[0] < a.offer().size {
+      prove a.child_at(path[0]).is_open(path[1..]) == b.child_at(path[0]).is_open(path[1..])
+    }
+  }
+
+  prove every run: List<Choice> { a.can_draw(run) == b.can_draw(run) } by {
+    if run.size > 0 and 0 <= run[0].option < a.offer().size {
+      prove a.child_at(run[0].option).has_the_runs_of(b.child_at(run[0].option))
+      prove a.child_at(run[0].option).can_draw(run[1..])
+        == b.child_at(run[0].option).can_draw(run[1..])
+    }
+  }
+}
+
+proof fn equal_shares_are_equal_counts(a: Ratio, b: Ratio, share: Ratio, of_a: Ratio, of_b: Ratio) {
+  require a.equals(share.times(of_a)), b.equals(share.times(of_b))
+  require of_a.equals(of_b), a.bottom == b.bottom
+  claim a.top == b.top
+
+  equal_products(share, of_a, of_b)
+  equals_is_transitive(a, share.times(of_a), share.times(of_b))
+  equals_is_transitive(a, share.times(of_b), b)
+  cancel(a.bottom, a.top, b.top)
+}
