@@ -12,6 +12,7 @@ import ./numbers/bits
 import ./numbers/fraction
 import ./numbers/raffle { Tickets, has_won }
 import ./numbers/ratio { over }
+import ./saving/envelope { is_intact }
 import ./saving/save { State, read_save, write_save }
 import ./tree/choice { Choice, branches_off, is_possible, offers_of, options_of, probability_of }
 import ./tree/closing { Closing }
@@ -66,12 +67,21 @@ pub fn Sampler.new() -> Sampler {
 
 // Returns bytes from which `load` can carry on. The label is any text that names the procedure.
 pub fn Sampler.save(self, label: Str) -> List<u8> {
+  claim is_intact(result)
+
   write_save(State { root: @root, banned: @banned_total }, label)
 }
 
 // Makes a sampler that carries on just as the saved one would have. The label has to be exactly the
 // one that it was saved under.
 pub fn Sampler.load(bytes: [u8], label: Str) -> Sampler fails LoadProblem {
+  claim if not is_intact(bytes) { fails :damaged }
+
+  // Even from forged bytes, the drawn share isn't negative.
+  claim if succeeds {
+    over(1, 1).minus(result.left().plus(result.banned().ratio())).top >= 0
+  }
+
   state = read_save(bytes, label)
   Sampler { root: state.root, banned_total: state.banned }
 }

@@ -1,7 +1,8 @@
 // Laws about several calls. This file is only here for its proofs, and users can't import it.
 import random { Rng }
-import ./norepeat { Draw, Fraction, Problem, Run, Sampler }
+import ./norepeat { Draw, Fraction, Labels, Problem, Run, Sampler }
 import ./numbers/ratio { Ratio, over }
+import ./saving/envelope { a_changed_byte_shows, a_changed_size_shows }
 import ./tree/choice {
   Choice, agree, branches_off, branching_off_is_agreeing, offers_of, options_of, probability_of,
 }
@@ -332,4 +333,38 @@ pub fn a_replay_trusts_no_run(
   }
 
   sampler.ban_by_replay(prefix, (edit run) => swap(edit run, edit stranger))
+}
+
+// A save is refused as damaged if any one byte is changed, if it's cut short, or if it's added to.
+pub fn refuses_a_changed_save(saved: Sampler, labels: Labels, at: Size, byte: u8) -> Bool {
+  claim result
+
+  var save = saved.save(labels.saved)
+  if at >= save.size or save[at] == byte { return true }
+  proof a_changed_byte_shows(save, at, byte)
+  save[at] = byte
+  is_damaged(save, labels.expected)
+}
+
+pub fn refuses_a_shorter_save(saved: Sampler, labels: Labels, size: Size) -> Bool {
+  claim result
+
+  save = saved.save(labels.saved)
+  if size >= save.size { return true }
+  proof a_changed_size_shows(save[..size], save)
+  is_damaged(save[..size], labels.expected)
+}
+
+pub fn refuses_a_longer_save(saved: Sampler, labels: Labels, more: [u8]) -> Bool {
+  claim result
+
+  if more.is_empty() { return true }
+  save = saved.save(labels.saved)
+  proof a_changed_size_shows(save, save + more)
+  is_damaged(save + more, labels.expected)
+}
+
+fn is_damaged(bytes: [u8], label: Str) -> Bool {
+  _ = Sampler.load(bytes, label) catch problem { return problem is :damaged }
+  false
 }

@@ -13,6 +13,8 @@ const checksum_size = 8
 pub data Envelope { version: u32, contents: [u8] }
 
 pub fn seal(version: u32, contents: [u8]) -> List<u8> {
+  claim is_intact(result) and unseal(result) == Envelope { version, contents }
+
   var sealed = copy magic.bytes
   sealed.put_be32(version)
   sealed.put_be64(u64(contents.size))
@@ -23,9 +25,44 @@ pub fn seal(version: u32, contents: [u8]) -> List<u8> {
 
 // Returns none if the bytes were never sealed, or have changed since.
 pub fn unseal(sealed: [u8]) -> Envelope? {
+  claim (result is not none) == is_intact(sealed)
+
   end = sealed.size - checksum_size
   if end < contents_at or not sealed.starts_with(magic) { return none }
   if sealed.be64(size_at) != u64(end - contents_at) { return none }
   if sealed.be64(end) != crc.crc64(0, sealed[..end]) { return none }
   Envelope { version: try sealed.be32(version_at), contents: sealed[contents_at..end] }
+}
+
+pub spec fn is_intact(sealed: [u8]) -> Bool {
+  end = sealed.size - checksum_size
+  end >= contents_at
+    and sealed[..version_at] == magic.bytes
+    and big_endian(sealed[size_at..contents_at]) == end - contents_at
+    and big_endian(sealed[end..]) == crc.crc64_of(0, sealed[..end])
+}
+
+pub proof fn a_changed_byte_shows(sealed: [u8], at: Int, byte: u8) {
+  require is_intact(sealed), 0 <= at < sealed.size, byte != sealed[at]
+  claim not is_intact(sealed.with_item_at(at, byte))
+
+  (changed, end) = (sealed.with_item_at(at, byte), sealed.size - checksum_size)
+  if at < end {
+    crc.crc64_shows_change(0, sealed[..end], at, byte)
+    prove changed[..end] == sealed[..end].with_item_at(at, byte)
+    prove changed[end..] == sealed[end..]
+  } else {
+    prove changed[..end] == sealed[..end]
+    prove changed[end..][at - end] != sealed[end..][at - end]
+    prove big_endian(changed[end..]) != big_endian(sealed[end..])
+  }
+}
+
+pub proof fn a_changed_size_shows(shorter: [u8], longer: [u8]) {
+  require shorter.is_prefix_of(longer), shorter.size < longer.size
+  claim not (is_intact(shorter) and is_intact(longer))
+
+  if is_intact(shorter) {
+    prove shorter[size_at..contents_at] == longer[size_at..contents_at]
+  }
 }
