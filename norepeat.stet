@@ -11,9 +11,9 @@ pub module
 import ./numbers/bits
 import ./numbers/fraction
 import ./numbers/raffle { Tickets, has_won }
-import ./numbers/ratio { over }
+import ./numbers/ratio { fit_in_one, over }
 import ./saving/envelope { is_intact }
-import ./saving/save { State, read_save, write_save }
+import ./saving/save { State, is_save_of, read_save, write_save }
 import ./tree/choice { Choice, branches_off, is_possible, offers_of, options_of, probability_of }
 import ./tree/closing { Closing }
 import ./tree/node { Node, prefixes_are_open, runs_are_open }
@@ -61,6 +61,7 @@ pub data Draw<T> {
 pub fn Sampler.new() -> Sampler {
   claim every run: List<Choice> { result.can_draw(run) == is_possible(run) }
   claim result.left() == over(1, 1) and result.banned().is_zero()
+  claim result.adds_up()
 
   Sampler { root: :unexplored, banned_total: Fraction(0) }
 }
@@ -76,11 +77,7 @@ pub fn Sampler.save(self, label: Str) -> List<u8> {
 // one that it was saved under.
 pub fn Sampler.load(bytes: [u8], label: Str) -> Sampler fails LoadProblem {
   claim if not is_intact(bytes) { fails :damaged }
-
-  // Even from forged bytes, the drawn share isn't negative.
-  claim if succeeds {
-    over(1, 1).minus(result.left().plus(result.banned().ratio())).top >= 0
-  }
+  claim if succeeds { result.adds_up() }
 
   state = read_save(bytes, label)
   Sampler { root: state.root, banned_total: state.banned }
@@ -333,6 +330,9 @@ fn Sampler.close_weightless(edit self, walk: Walk, next: Choice) {
 
 // The probability that remains.
 internal spec fn Sampler.left(self) -> Ratio { @root.left() }
+
+// Whether what's banned is part of what's covered, so that the drawn share isn't negative.
+internal spec fn Sampler.adds_up(self) -> Bool { fit_in_one(@left(), @banned_total.ratio()) }
 
 // Whether a run could still make these choices, as far as the sampler knows.
 pub spec fn Sampler.is_open(self, path: [Int]) -> Bool { @root.is_open(path) }

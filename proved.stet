@@ -1,7 +1,7 @@
 // Laws about several calls. This file is only here for its proofs, and users can't import it.
 import random { Rng }
-import ./norepeat { Draw, Fraction, Labels, Problem, Run, Sampler }
-import ./numbers/ratio { Ratio, over }
+import ./norepeat { Draw, Fraction, Labels, LoadProblem, Problem, Run, Sampler }
+import ./numbers/ratio { Ratio, a_loss_still_fits, over }
 import ./saving/envelope { a_changed_byte_shows, a_changed_size_shows }
 import ./tree/choice {
   Choice, agree, branches_off, branching_off_is_agreeing, offers_of, options_of, probability_of,
@@ -367,4 +367,38 @@ pub fn refuses_a_longer_save(saved: Sampler, labels: Labels, more: [u8]) -> Bool
 fn is_damaged(bytes: [u8], label: Str) -> Bool {
   _ = Sampler.load(bytes, label) catch problem { return problem is :damaged }
   false
+}
+
+// A save loads under its own label, and under no other. The loaded sampler has the same shares, and
+// just the same paths are open in it, with the same weights.
+pub fn a_save_forgets_nothing(saved: Sampler, labels: Labels) -> ProofOnly<Bool> {
+  claim if saved.adds_up() { result }
+
+  loaded = Sampler.load(saved.save(labels.saved), labels.expected) catch problem {
+    return proof_only(labels.saved != labels.expected and problem == :wrong_label(labels))
+  }
+
+  proof_only(
+    labels.saved == labels.expected
+      and loaded.left().equals(saved.left())
+      and loaded.banned().ratio() == saved.banned().ratio()
+      and (every path: List<Int> { loaded.is_open(path) == saved.is_open(path) })
+      and every run: List<Choice> { loaded.can_draw(run) == saved.can_draw(run) },
+  )
+}
+
+// That law covers every sampler, since a new or a loaded one adds up, and no action changes that.
+pub fn keeps_adding_up(edit sampler: Sampler, action: Action, edit rng: Rng) {
+  claim if (old sampler).adds_up() { sampler.adds_up() }
+
+  spec (left, banned) = (sampler.left(), sampler.banned().ratio())
+  lost = match action {
+    :draw(script) =>
+      sampler.draw((edit run) => play(script, edit run, edit rng))?.probability else return
+    :ban(prefix) => sampler.ban(prefix)
+    :ban_by_replay(prefix, script) =>
+      sampler.ban_by_replay(prefix, (edit run) => play(script, edit run, edit rng))
+  }
+
+  proof a_loss_still_fits(left, banned, lost.ratio(), sampler.left(), sampler.banned().ratio())
 }

@@ -58,3 +58,29 @@ pub proof fn shares_subtract(
   difference = share.times(before).minus(share.times(before.minus(after)))
   equals_is_transitive(has, had.minus(lost), difference)
 }
+
+// Whether these add up to no more than 1.
+pub spec fn fit_in_one(a: Ratio, b: Ratio) -> Bool { a.plus(b).top <= a.plus(b).bottom }
+
+pub proof fn equal_parts_fit_alike(a: Ratio, same_a: Ratio, b: Ratio) {
+  require a.equals(same_a), b.bottom > 0
+  claim fit_in_one(a, b) == fit_in_one(same_a, b)
+
+  prove a.plus(b).equals(same_a.plus(b))
+}
+
+// They still fit if `a` loses something, whether or not `b` gains it.
+pub proof fn a_loss_still_fits(a: Ratio, b: Ratio, lost: Ratio, new_a: Ratio, new_b: Ratio) {
+  require a.bottom > 0, b.bottom > 0, lost.bottom > 0, lost.top >= 0
+  require new_a.equals(a.minus(lost)), new_b == b or new_b.equals(b.plus(lost))
+  claim if fit_in_one(a, b) { fit_in_one(new_a, new_b) }
+
+  equal_parts_fit_alike(new_a, a.minus(lost), new_b)
+  if new_b != b {
+    equal_parts_fit_alike(new_b, b.plus(lost), a.minus(lost))
+    equal_parts_fit_alike(b.plus(lost).plus(a.minus(lost)), a.plus(b), over(0, 1))
+  } else if fit_in_one(a, b) {
+    prove a.plus(b).top * lost.bottom <= a.plus(b).bottom * lost.bottom
+    prove lost.top * a.bottom * b.bottom >= 0
+  }
+}

@@ -13,7 +13,7 @@ const checksum_size = 8
 pub data Envelope { version: u32, contents: [u8] }
 
 pub fn seal(version: u32, contents: [u8]) -> List<u8> {
-  claim is_intact(result) and unseal(result) == Envelope { version, contents }
+  claim is_intact(result) and version_in(result) == version and contents_in(result) == contents
 
   var sealed = copy magic.bytes
   sealed.put_be32(version)
@@ -26,6 +26,9 @@ pub fn seal(version: u32, contents: [u8]) -> List<u8> {
 // Returns none if the bytes were never sealed, or have changed since.
 pub fn unseal(sealed: [u8]) -> Envelope? {
   claim (result is not none) == is_intact(sealed)
+  claim if result is some(found) {
+    found.version == version_in(sealed) and found.contents == contents_in(sealed)
+  }
 
   end = sealed.size - checksum_size
   if end < contents_at or not sealed.starts_with(magic) { return none }
@@ -40,6 +43,14 @@ pub spec fn is_intact(sealed: [u8]) -> Bool {
     and sealed[..version_at] == magic.bytes
     and big_endian(sealed[size_at..contents_at]) == end - contents_at
     and big_endian(sealed[end..]) == crc.crc64_of(0, sealed[..end])
+}
+
+pub spec fn version_in(sealed: [u8]) -> Int {
+  if is_intact(sealed) { big_endian(sealed[version_at..size_at]) } else { 0 }
+}
+
+pub spec fn contents_in(sealed: [u8]) -> [u8] {
+  if is_intact(sealed) { sealed[contents_at..sealed.size - checksum_size] } else { [] }
 }
 
 pub proof fn a_changed_byte_shows(sealed: [u8], at: Int, byte: u8) {

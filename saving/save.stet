@@ -3,8 +3,9 @@
 import big { Nat }
 import bytes { Bytes }
 import ../numbers/fraction { Fraction }
+import ../numbers/ratio { equal_parts_fit_alike, fit_in_one, over }
 import ../tree/node { Node }
-import ./envelope { seal, unseal }
+import ./envelope { contents_in, is_intact, seal, unseal, version_in }
 import ./outline { Outline }
 
 const version: u32 = 1
@@ -41,6 +42,8 @@ LoadProblem is Shown {
 pub data State { root: Node, banned: Fraction }
 
 pub fn write_save(state: State, label: Str) -> List<u8> {
+  claim is_intact(result) and is_save_of(result, state, label)
+
   contents = Contents {
     label,
     outline: Outline.of(state.root),
@@ -48,10 +51,25 @@ pub fn write_save(state: State, label: Str) -> List<u8> {
     banned_denominator: state.banned.denominator().bytes(),
   }
 
+  prove contents.holds(state)
   seal(version, bytes.encode(contents))
 }
 
 pub fn read_save(save: [u8], label: Str) -> State fails LoadProblem {
+  claim if not is_intact(save) { fails :damaged }
+  claim if succeeds { result.adds_up() }
+  claim every saved: State {
+    every name: Text {
+      if is_save_of(save, saved, name) and saved.adds_up() {
+        if name == label {
+          succeeds and result.is_like(saved)
+        } else {
+          fails :wrong_label(labels) and labels.saved == name and labels.expected == label
+        }
+      }
+    }
+  }
+
   envelope = unseal(save) else fail :damaged
   if envelope.version > version { fail :too_new }
   if envelope.version < version { fail :damaged }
@@ -66,10 +84,39 @@ pub fn read_save(save: [u8], label: Str) -> State fails LoadProblem {
 
 // Anyone can forge a checksum, so this returns none for what no sampler could hold.
 fn Contents.to_state(self) -> State? {
+  claim if result is some(state) { state.adds_up() }
+  claim every saved: State {
+    if @holds(saved) and saved.adds_up() { result is some(state) and state.is_like(saved) }
+  }
+
   root = try @outline.to_tree()
   denominator = Nat.from_bytes(@banned_denominator)
   if denominator.is_zero() { return none }
   banned = Fraction.from_nats(Nat.from_bytes(@banned_numerator), denominator)
+  prove every saved: State {
+    if @holds(saved) and saved.adds_up() { fit_in_one(root.left(), banned.ratio()) }
+  } by {
+    equal_parts_fit_alike(root.left(), saved.root.left(), banned.ratio())
+  }
+
   if banned.compare(root.remaining().complement()) > 0 { return none }
   State { root, banned }
+}
+
+// Whether what's banned is part of what's covered, so that the drawn share isn't negative.
+pub spec fn State.adds_up(self) -> Bool { fit_in_one(@root.left(), @banned.ratio()) }
+
+pub spec fn State.is_like(self, other: State) -> Bool {
+  @root.is_like(other.root) and @banned.ratio() == other.banned.ratio()
+}
+
+pub spec fn is_save_of(save: [u8], state: State, label: Str) -> Bool {
+  is_intact(save) and version_in(save) == version and any contents: Contents {
+    bytes.spells(contents_in(save), contents) and contents.label == label and contents.holds(state)
+  }
+}
+
+spec fn Contents.holds(self, state: State) -> Bool {
+  @outline.is_of(state.root)
+    and over(big_endian(@banned_numerator), big_endian(@banned_denominator)) == state.banned.ratio()
 }

@@ -24,12 +24,12 @@ pub type Folded {
 
 spec data TicketCounts { counts: List<Int> }
 
-spec fn child_in(explored: Map<Int, Node>, option: Int) -> Node {
+pub spec fn child_in(explored: Map<Int, Node>, option: Int) -> Node {
   explored.get(option) else Node.unexplored
 }
 
 // Whether `count` is exactly this share of `all`.
-pub spec fn is_left_of(count: Int, all: Int, left: Ratio) -> Bool {
+spec fn is_left_of(count: Int, all: Int, left: Ratio) -> Bool {
   count * left.bottom == all * left.top
 }
 
@@ -50,6 +50,19 @@ pub fn Folded.new(take weights: Frozen<Weights>, take scale: Nat) -> Folded {
 // Gives an unexplored option a child. Returns false if there's no such option, or if it wouldn't be
 // left with a whole number of tickets.
 pub fn Folded.add(edit self, option: Int, take child: Node) -> Bool {
+  spec left = (old child).left()
+  claim result
+    == (0 <= option < @weights.values.size
+      and not (old @explored).has(option)
+      and @scale.value() * @weights.values[option] * left.top % left.bottom == 0)
+  claim if result {
+    @explored.has(option) and identical(child_in(@explored, option), old child)
+  }
+
+  claim every other: Int {
+    other == option or identical(@explored.get(other), (old @explored).get(other))
+  }
+
   if not 0 <= option < @weights.values.size or @explored.has(option) { return false }
   all = @all_tickets(option)
   kept = tickets_left(all, child) else return false

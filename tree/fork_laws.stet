@@ -20,7 +20,7 @@ pub spec fn Node.child_at(self, option: Int) -> Node {
   }
 }
 
-pub spec fn Node.ticket_counts(self) -> [Int] {
+spec fn Node.ticket_counts(self) -> [Int] {
   claim result.size == @offer().size
   claim if @is_fork() { result.sum() == @left().top }
 
@@ -31,7 +31,7 @@ pub spec fn Node.ticket_counts(self) -> [Int] {
   }
 }
 
-pub proof fn tickets_are_shares(node: Node, option: Int) {
+proof fn tickets_are_shares(node: Node, option: Int) {
   require 0 <= option < node.offer().size
   claim over(node.ticket_counts()[option], node.left().bottom)
     .equals(over(node.offer()[option], node.offer().sum()).times(node.child_at(option).left()))
@@ -46,7 +46,7 @@ pub proof fn tickets_are_shares(node: Node, option: Int) {
   }
 }
 
-pub proof fn scaled_tickets_are_shares(count: Int, scale: Int, share: Ratio, left: Ratio) {
+proof fn scaled_tickets_are_shares(count: Int, scale: Int, share: Ratio, left: Ratio) {
   require scale > 0, share.bottom > 0, left.bottom > 0
   claim is_left_of(count, scale * share.top, left)
     == over(count, scale * share.bottom).equals(share.times(left))
@@ -56,7 +56,7 @@ pub proof fn scaled_tickets_are_shares(count: Int, scale: Int, share: Ratio, lef
 pub proof fn forks_are_alike(a: Node, b: Node) {
   require a.is_fork(), b.is_fork(), a.offer() == b.offer(), a.left().bottom == b.left().bottom
   require every option in 0..a.offer().size { a.child_at(option).is_like(b.child_at(option)) }
-  claim a.ticket_counts() == b.ticket_counts() and a.is_like(b)
+  claim a.is_like(b)
 
   prove every option in 0..a.offer().size {
     a.ticket_counts()[option] == b.ticket_counts()[option]
@@ -98,4 +98,20 @@ proof fn equal_shares_are_equal_counts(a: Ratio, b: Ratio, share: Ratio, of_a: R
   equals_is_transitive(a, share.times(of_a), share.times(of_b))
   equals_is_transitive(a, share.times(of_b), b)
   cancel(a.bottom, a.top, b.top)
+}
+
+// So a fork's scale leaves each of its children a whole number of tickets.
+pub proof fn tickets_are_whole(node: Node, scale: Int, option: Int, left: Ratio) {
+  require 0 <= option < node.offer().size, scale * node.offer().sum() == node.left().bottom
+  require left.equals(node.child_at(option).left())
+  claim scale * node.offer()[option] * left.top % left.bottom == 0
+
+  (count, share) = (node.ticket_counts()[option], over(node.offer()[option], node.offer().sum()))
+  was_left = node.child_at(option).left()
+  prove share.bottom > 0 and scale > 0
+  tickets_are_shares(node, option)
+  equal_products(share, was_left, left)
+  equals_is_transitive(over(count, node.left().bottom), share.times(was_left), share.times(left))
+  scaled_tickets_are_shares(count, scale, share, left)
+  prove count * left.bottom == scale * share.top * left.top
 }
