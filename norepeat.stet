@@ -13,7 +13,7 @@ import ./numbers/fraction
 import ./numbers/raffle { Tickets, has_won }
 import ./numbers/ratio { fit_in_one, over }
 import ./saving/envelope { is_intact }
-import ./saving/save { State, is_save_of, read_save, write_save }
+import ./saving/save { State, read_save, write_save }
 import ./tree/choice { Choice, branches_off, is_possible, offers_of, options_of, probability_of }
 import ./tree/closing { Closing }
 import ./tree/node { Node, prefixes_are_open, runs_are_open }

@@ -351,7 +351,6 @@ pub fn refuses_a_shorter_save(saved: Sampler, labels: Labels, size: Size) -> Boo
 
   save = saved.save(labels.saved)
   if size >= save.size { return true }
-  proof a_changed_size_shows(save[..size], save)
   is_damaged(save[..size], labels.expected)
 }
 

@@ -81,6 +81,5 @@ pub proof fn a_loss_still_fits(a: Ratio, b: Ratio, lost: Ratio, new_a: Ratio, ne
     equal_parts_fit_alike(b.plus(lost).plus(a.minus(lost)), a.plus(b), over(0, 1))
   } else if fit_in_one(a, b) {
     prove a.plus(b).top * lost.bottom <= a.plus(b).bottom * lost.bottom
-    prove lost.top * a.bottom * b.bottom >= 0
   }
 }

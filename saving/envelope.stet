@@ -57,23 +57,11 @@ pub proof fn a_changed_byte_shows(sealed: [u8], at: Int, byte: u8) {
   require is_intact(sealed), 0 <= at < sealed.size, byte != sealed[at]
   claim not is_intact(sealed.with_item_at(at, byte))
 
-  (changed, end) = (sealed.with_item_at(at, byte), sealed.size - checksum_size)
-  if at < end {
-    crc.crc64_shows_change(0, sealed[..end], at, byte)
-    prove changed[..end] == sealed[..end].with_item_at(at, byte)
-    prove changed[end..] == sealed[end..]
-  } else {
-    prove changed[..end] == sealed[..end]
-    prove changed[end..][at - end] != sealed[end..][at - end]
-    prove big_endian(changed[end..]) != big_endian(sealed[end..])
-  }
+  end = sealed.size - checksum_size
+  if at < end { crc.crc64_shows_change(0, sealed[..end], at, byte) }
 }
 
 pub proof fn a_changed_size_shows(shorter: [u8], longer: [u8]) {
   require shorter.is_prefix_of(longer), shorter.size < longer.size
   claim not (is_intact(shorter) and is_intact(longer))
-
-  if is_intact(shorter) {
-    prove shorter[size_at..contents_at] == longer[size_at..contents_at]
-  }
 }

@@ -4,7 +4,7 @@ part outline_laws
 
 import big { Nat }
 import ../numbers/weights { Weights }
-import ../tree/node { Folded, Node, child_in, forks_are_alike, tickets_are_whole, trails_are_alike }
+import ../tree/node { Folded, Node, child_in, forks_are_alike, tickets_are_whole }
 import ../tree/trail { Step, Trail, path_of }
 
 pub data Outline {
@@ -32,6 +32,8 @@ pub fn Outline.of(root: Node) -> Outline {
   while entries.size < nodes.size {
     invariant identical(layout.nodes, nodes) and entries.size <= nodes.size
     invariant nodes.size > 0 and identical(nodes[0], root)
+
+    // The nodes that have no entries yet are a queue.
     invariant describe_the_first(entries, offers.list, layout)
 
     spec (earlier_offers, earlier) = (offers.list, layout)
@@ -42,9 +44,7 @@ pub fn Outline.of(root: Node) -> Outline {
     entries.push(entry)
   }
 
-  outline = Outline { offers: offers.list, entries }
-  prove outline.describes(layout)
-  outline
+  Outline { offers: offers.list, entries }
 }
 
 // Returns a node's entry, and the children that need entries of their own.
@@ -94,9 +94,6 @@ fn TrailEntry.of(steps: [Step], edit offers: Offers) -> TrailEntry {
   var positions = List<Int>()
   for at, step in steps {
     invariant positions.size == at and (old offers.list).is_prefix_of(offers.list)
-    invariant every done, position in positions {
-      offers.list.get(position) == steps[done].weights.values
-    }
 
     positions.push(offers.position_of(step.weights))
   }
@@ -137,7 +134,6 @@ pub fn Outline.to_tree(self) -> Node? {
   // Going backward makes each child before its parent. The nodes from `end` on have their parents.
   var nodes = List.filled(@entries.size, Node.unexplored), end = @entries.size
   for at, entry in reverse @entries {
-    invariant nodes.size == @entries.size and end <= nodes.size
     invariant every layout: Layout {
       if @describes(layout) {
         end == layout.starts[at]
@@ -147,13 +143,6 @@ pub fn Outline.to_tree(self) -> Node? {
 
     start = end - entry.child_count()
     if start <= at { return none }
-    prove every layout: Layout {
-      if @describes(layout) {
-        entry.describes(layout.nodes[at], values_of(offers))
-          and are_alike(nodes[start..end], entry.children_in(layout.nodes[at]))
-      }
-    }
-
     nodes[at] = try entry.to_node(offers, nodes[start..end])
     end = start
   }
@@ -166,10 +155,6 @@ fn Entry.to_node(self, offers: [Frozen<Weights>], children: [Node]) -> Node? {
   claim every node: Node {
     if @describes(node, values_of(offers)) and are_alike(children, @children_in(node)) {
       result is some(made) and made.is_like(node)
-    }
-  } by {
-    if result is some(:trail(made)) and node is :trail(trail) and made.steps() == trail.steps() {
-      trails_are_alike(made, trail)
     }
   }
 

@@ -84,16 +84,6 @@ spec fn values_of(offers: [Frozen<Weights>]) -> [List<Int>] {
   offers.map(weights => weights.values)
 }
 
-proof fn later_offers_change_nothing(
-  entry: Entry,
-  node: Node,
-  offers: [List<Int>],
-  more: [List<Int>],
-) {
-  require offers.is_prefix_of(more), entry.describes(node, offers)
-  claim entry.describes(node, more)
-}
-
 proof fn one_more_entry(
   entries: [Entry],
   entry: Entry,
@@ -108,9 +98,7 @@ proof fn one_more_entry(
   require after.starts == before.starts + [after.nodes.size]
   claim describe_the_first(entries + [entry], more, after)
 
-  prove every at, earlier in entries { earlier.describes(after.nodes[at], more) } by {
-    later_offers_change_nothing(earlier, before.nodes[at], offers, more)
-  }
+  prove every at, earlier in entries { earlier.describes(after.nodes[at], more) }
 }
 
 proof fn an_entry_fixes_its_steps(entry: TrailEntry, a: [Step], b: [Step], offers: [List<Int>]) {
@@ -126,8 +114,6 @@ proof fn an_entry_fixes_its_fork(entry: ForkEntry, a: Node, b: Node, offers: [Li
   require entry.describes(a, offers), entry.describes(b, offers)
   require every option in entry.explored { a.child_at(option).is_like(b.child_at(option)) }
   claim a.is_like(b)
-
-  prove Node.unexplored.is_like(:unexplored)
 
   forks_are_alike(a, b)
 }

@@ -51,7 +51,6 @@ pub fn write_save(state: State, label: Str) -> List<u8> {
     banned_denominator: state.banned.denominator().bytes(),
   }
 
-  prove contents.holds(state)
   seal(version, bytes.encode(contents))
 }
 
@@ -104,13 +103,13 @@ fn Contents.to_state(self) -> State? {
 }
 
 // Whether what's banned is part of what's covered, so that the drawn share isn't negative.
-pub spec fn State.adds_up(self) -> Bool { fit_in_one(@root.left(), @banned.ratio()) }
+spec fn State.adds_up(self) -> Bool { fit_in_one(@root.left(), @banned.ratio()) }
 
-pub spec fn State.is_like(self, other: State) -> Bool {
+spec fn State.is_like(self, other: State) -> Bool {
   @root.is_like(other.root) and @banned.ratio() == other.banned.ratio()
 }
 
-pub spec fn is_save_of(save: [u8], state: State, label: Str) -> Bool {
+spec fn is_save_of(save: [u8], state: State, label: Str) -> Bool {
   is_intact(save) and version_in(save) == version and any contents: Contents {
     bytes.spells(contents_in(save), contents) and contents.label == label and contents.holds(state)
   }

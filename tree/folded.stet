@@ -81,7 +81,6 @@ fn Folded.unfold(self) -> Fork {
   var tickets = List<Nat>()
   for option, child in children {
     invariant tickets.size == option
-    invariant every at, held in tickets { held.value() == @tickets.counts[at] }
 
     kept = tickets_left(@all_tickets(option), child) else panic("`add` found them whole")
     prove identical(child, child_in(@explored, option))
@@ -95,7 +94,6 @@ fn Folded.unfold(self) -> Fork {
     odds.left_in(option).equals(@weights.share(option).times(child.left()))
   } by {
     tickets_are_shares(node, option)
-    prove identical(child, node.child_at(option))
   }
 
   fork = Fork { weights: @weights, odds, children }

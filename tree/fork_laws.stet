@@ -74,17 +74,11 @@ pub proof fn forks_are_alike(a: Node, b: Node) {
 
   prove a.ticket_counts() == b.ticket_counts()
   prove a.left() == b.left()
-  prove every path: List<Int> { a.is_open(path) == b.is_open(path) } by {
-    if path.size > 0 and 0 <= path[0] < a.offer().size {
-      prove a.child_at(path[0]).is_open(path[1..]) == b.child_at(path[0]).is_open(path[1..])
-    }
-  }
+  prove every path: List<Int> { a.is_open(path) == b.is_open(path) }
 
   prove every run: List<Choice> { a.can_draw(run) == b.can_draw(run) } by {
     if run.size > 0 and 0 <= run[0].option < a.offer().size {
       prove a.child_at(run[0].option).has_the_runs_of(b.child_at(run[0].option))
-      prove a.child_at(run[0].option).can_draw(run[1..])
-        == b.child_at(run[0].option).can_draw(run[1..])
     }
   }
 }
@@ -94,10 +88,7 @@ proof fn equal_shares_are_equal_counts(a: Ratio, b: Ratio, share: Ratio, of_a: R
   require of_a.equals(of_b), a.bottom == b.bottom
   claim a.top == b.top
 
-  equal_products(share, of_a, of_b)
   equals_is_transitive(a, share.times(of_a), share.times(of_b))
-  equals_is_transitive(a, share.times(of_b), b)
-  cancel(a.bottom, a.top, b.top)
 }
 
 // So a fork's scale leaves each of its children a whole number of tickets.
@@ -108,10 +99,7 @@ pub proof fn tickets_are_whole(node: Node, scale: Int, option: Int, left: Ratio)
 
   (count, share) = (node.ticket_counts()[option], over(node.offer()[option], node.offer().sum()))
   was_left = node.child_at(option).left()
-  prove share.bottom > 0 and scale > 0
   tickets_are_shares(node, option)
   equal_products(share, was_left, left)
-  equals_is_transitive(over(count, node.left().bottom), share.times(was_left), share.times(left))
   scaled_tickets_are_shares(count, scale, share, left)
-  prove count * left.bottom == scale * share.top * left.top
 }

@@ -8,7 +8,7 @@ import ../numbers/bits { Bits }
 import ../numbers/fraction { Fraction, divide_exactly, whole_share }
 import ../numbers/odds { Odds }
 import ../numbers/ratio {
-  Ratio, cancel, equal_products, equal_differences, equals_is_transitive, over, shares_subtract,
+  Ratio, cancel, equal_differences, equal_products, equals_is_transitive, over, shares_subtract,
 }
 import ../numbers/raffle { has_won }
 import ../numbers/weights { Weights }

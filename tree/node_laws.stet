@@ -69,8 +69,3 @@ proof fn a_trail_unfolds(trail: Frozen<Trail>, rest: Frozen<Trail>, fork: Frozen
 
   prove choices_of(trail.steps())[1..] == choices_of(rest.steps())
 }
-
-pub proof fn trails_are_alike(a: Frozen<Trail>, b: Frozen<Trail>) {
-  require a.steps() == b.steps()
-  claim Node.trail(a).is_like(:trail(b))
-}
