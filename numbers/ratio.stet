@@ -31,6 +31,11 @@ pub proof fn equals_is_transitive(a: Ratio, b: Ratio, c: Ratio) {
   claim a.equals(c)
 }
 
+pub proof fn equal_signs(a: Ratio, same_a: Ratio) {
+  require a.equals(same_a)
+  claim (a.top == 0) == (same_a.top == 0) and (a.top > 0) == (same_a.top > 0)
+}
+
 pub proof fn equal_differences(a: Ratio, b: Ratio, same_a: Ratio, same_b: Ratio) {
   require a.equals(same_a), b.equals(same_b)
   claim a.minus(b).equals(same_a.minus(same_b))

@@ -52,6 +52,20 @@ proof fn scaled_tickets_are_shares(count: Int, scale: Int, share: Ratio, left: R
     == over(count, scale * share.bottom).equals(share.times(left))
 }
 
+proof fn a_child_keeps_its_fork_open(node: Node, option: Int) {
+  require 0 <= option < node.offer().size, node.offer()[option] > 0
+  require node.child_at(option).left().top > 0
+  claim node.left().top > 0
+
+  (counts, share) = (node.ticket_counts(), over(node.offer()[option], node.offer().sum()))
+
+  // The option holds a ticket, and no other takes any away from the total.
+  prove counts[option] > 0 by {
+    tickets_are_shares(node, option)
+    equal_signs(over(counts[option], node.left().bottom), share.times(node.child_at(option).left()))
+  }
+}
+
 // A fork's tickets follow from its weights, its denominator and its children.
 pub proof fn forks_are_alike(a: Node, b: Node) {
   require a.is_fork(), b.is_fork(), a.offer() == b.offer(), a.left().bottom == b.left().bottom

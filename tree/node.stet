@@ -8,7 +8,8 @@ import ../numbers/bits { Bits }
 import ../numbers/fraction { Fraction, divide_exactly, whole_share }
 import ../numbers/odds { Odds }
 import ../numbers/ratio {
-  Ratio, cancel, equal_differences, equal_products, equals_is_transitive, over, shares_subtract,
+  Ratio, cancel, equal_differences, equal_products, equal_signs, equals_is_transitive, over,
+  shares_subtract,
 }
 import ../numbers/raffle { has_won }
 import ../numbers/weights { Weights }
@@ -193,7 +194,9 @@ fn Fork.starting(trail: Trail) -> Fork {
   spec (as_fork, as_trail) = (Node.fork(Frozen.of(fork)), Node.trail(Frozen.of(trail)))
   proof equal_differences(untouched.odds.left(), lost, over(1, 1), lost)
   proof equals_is_transitive(as_fork.left(), untouched.odds.left().minus(lost), as_trail.left())
-  prove (as_fork.left().top == 0) == (as_trail.left().top == 0)
+
+  // Without this, an importer's proof may not see that they're exhausted together.
+  proof equal_signs(as_fork.left(), as_trail.left())
   prove every path: List<Int> { as_fork.is_open(path) == as_trail.is_open(path) } by {
     if path.size > 0 {
       prove fork.children[first.option].is_open(path[1..])

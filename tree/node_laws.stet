@@ -39,6 +39,9 @@ pub proof fn runs_are_open(node: Node, run: [Choice]) {
   if node is :folded(folded) and node.can_draw(run) {
     runs_are_open(child_in(folded.explored, run[0].option), run[1..])
     prove options_of(run)[1..] == options_of(run[1..])
+
+    // An importer's proof needs this step, even if the package's own doesn't.
+    a_child_keeps_its_fork_open(node, run[0].option)
   }
 }
 
