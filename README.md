@@ -39,6 +39,8 @@ A *path* is the list of options that a run took, each counted from 0. The weight
 | `remaining()`, `covered()` | The probability that's left, and the rest. |
 | `drawn()`, `banned()` | The two parts of what's covered. |
 | `is_exhausted()` | Whether the remaining probability is 0. |
+| `save(label)` | Returns the sampler as bytes, and changes nothing. The label is any text that names the procedure. |
+| `Sampler.load(bytes, label)` | Returns a sampler that carries on just as the saved one would have. |
 
 Each probability is an exact `Fraction` of any size, with `==`, `compare`, `add`, `mul` and `to_float`.
 
@@ -55,11 +57,55 @@ A draw or a ban that fails changes nothing. It passes on the procedure's own fai
 
 `choose` also fails with `replay_ended` to stop a replay, which the procedure should just pass on. A procedure that reaches a dead end should return none and not fail, so that its path is used up.
 
+## Carrying on another day
+Storing a save is up to you. This job loads its save if there is one, draws, and saves again:
+
+```stet
+import io
+import local/norepeat { Run, Sampler }
+import random { Rng }
+
+const label = "dice v1"
+
+fn roll(edit run: Run, edit rng: Rng) -> List<Int> {
+  List.filled_by(3, _ => 1 + run.choose([1; 6], edit rng))
+}
+
+fn load_or_start() -> Sampler {
+  // Only a missing file starts afresh. Any other failure stops the job, and leaves the save alone.
+  save = io.read("dice.save") catch io.Error { reason: :missing, .. } { return Sampler.new() }
+  Sampler.load(save, label)
+}
+
+fn main() {
+  var sampler = load_or_start(), rng = random.new(Random.below(Int.max_value()))
+  for _ in 0..100 {
+    draw = sampler.draw((edit run) => roll(edit run, edit rng)) else break
+    Console.print("{draw.value}")
+  }
+
+  io.save("dice.save", sampler.save(label))
+}
+```
+**Going back to an older save repeats what was drawn since.** Like a copy, a loaded sampler knows nothing that came after its save. So paths can also come back if a job stops before it saves, or if two jobs load the same save.
+
+Given the same random bits, a loaded sampler makes the same draws as the saved one. A save doesn't hold your source of bits. Change the label when you change the procedure, and start a new save. A load fails with the first `LoadProblem` that applies:
+
+| LoadProblem | Cause |
+|-|-|
+| `damaged` | The bytes aren't a save, or were cut short, added to or changed. |
+| `too_new` | The save is intact, but in a later version of the format. Earlier versions' saves will always load. |
+| `wrong_label` | The labels aren't exactly equal. It gives the one that was `saved` and the one `expected`. |
+
+The checksum only catches accidents. A save that was forged on purpose may load, but only as a sound sampler, whose shares are true of the paths that it has left.
+
 ## What it costs
 On one test machine, a draw of 20 to 200 choices took 15 to 70 µs, and all 1,048,576 paths of 20 coin flips took about 20 s and 180 MB. Memory grows with the paths drawn, and a subtree is freed once it's used up. Exact numbers make three cases dearer:
 - A long prefix that several paths share takes memory that grows with the square of its length. 20 lopsided paths of 3,000 choices took 130 MB. Weights aren't reduced, so four paths that shared 20,000 choices of `[100, 0]` took 1.9 GB. Use small weights where you can, such as `[1, 0]`.
 - A long path takes time that grows with the square of its length. One of 100,000 choices took about 1 s.
 - If the weights keep adding up to new totals, each draw is slower than the last. With 20 choices that each had their own nine-digit total, 2,000 draws took 2 s and 4,000 took 7 s.
+
+A save of 20,000 shuffles of 52 cards was 2.4 MB, and saving and loading it took a third as long as the draws. One of 5,000 phrases of three words out of 5,000 was 0.1 MB, and took a fiftieth as long. The first two costs above apply here too: three paths that shared 20,000 choices of `[100, 0]` made a save of 166 MB, and a long path takes nearly as long to load as to draw. A load's memory is in proportion to the size of the save, even if it's forged, but its time can grow with the square of that size.
 
 ## What's proved
 - No path is drawn twice, whatever draws and bans come in between. A draw's path is exactly the options that `choose` returned to the procedure.
@@ -71,19 +117,26 @@ On one test machine, a draw of 20 to 200 choices took 15 to 70 µs, and all 1,04
 - `draw` returns none, and `is_exhausted` is true, exactly when the remaining probability is 0. No path is open then.
 - Each choice in a draw asks for one random number below a total, and takes the option whose range holds it. If those numbers are uniform and independent, the chance of drawing a path is its original probability divided by all that remains, however large the numbers get.
 - Any two draws that succeed had the same weights after the same choices. If `choose` meets a problem, other than `replay_ended`, then `draw` or `ban_by_replay` fails with that problem, whatever the procedure offers or fails with next.
+- A save loads under its own label. Under any other it's refused, with both labels.
+- The loaded sampler has the same remaining and banned shares as the saved one, and just the same paths are open in it, with the same weights. So no drawn or banned path comes back, and the rest keep their odds.
+- A save is refused as damaged if any one byte is changed, or if it's cut short or added to at its end.
+- Whatever bytes a sampler was loaded from, the rules above hold for its draws and bans, and its remaining and banned shares add up to no more than 1.
 
 ### Where the proofs stop
-They cover calls that return, and rely on the claims of Stet's `big` package. Those about `draw` and `ban_by_replay` are checked with `random.Rng`, for a procedure that makes any list of offers, and may ignore problems or fail (proved.stet). A `Bits` that itself uses a sampler is only tested.
+They cover calls that return, and rely on the claims of Stet's `big`, `bytes` and `crc` packages. Those about `draw` and `ban_by_replay` are checked with `random.Rng`, for a procedure that makes any list of offers, and may ignore problems or fail (proved.stet). A `Bits` that itself uses a sampler is only tested.
 
 For a procedure that swaps its `Run` for any other, it's proved that a draw's path is new, that no drawn or banned path comes back, and that a draw or a ban takes just what it reports. Its odds aren't kept.
 
-Two things are checked on every call, and would panic if they were false: that a greatest common divisor divides its numbers, and that a replay which ends early has met a weight of 0 somewhere unexplored.
+Four things are checked on every call, and would panic if they were false: that a greatest common divisor divides its numbers, that a replay which ends early has met a weight of 0 somewhere unexplored, that the denominator of a saved choice's odds is a multiple of its total weight, and that a loaded choice's odds are still whole numbers when a run reaches it.
 
 ## What's only tested
 - That random bits are turned into a uniform number. Bits that aren't random, such as endless ones, can keep `choose` from returning.
 - That a sound replay, or a ban of what's already used up, is never refused, and that every path is drawn in the end.
-- That no call panics or hangs.
+- That a loaded sampler makes the same draws from the same bits, and gives the same answers to bans and the same reports.
+- That the same history gives the same bytes, even with loads in between, and how large a save is.
+- That a later version is refused as too new. Damage to several bytes is left to a 64-bit checksum.
+- That no call panics or hangs, even on a forged save.
 - Which problem is reported, the place and the weights that it names, and its message.
 - How a `Fraction` is printed, and its `to_float`.
 
-tests/model.tests compares the sampler with a plain list of the paths of small procedures, and counts the bit patterns that pick each option. tests/unruly.tests predicts every result and problem for procedures of up to six choices and seven options, which may change their weights or fail among other draws and both kinds of ban. Other tests try the first and last number of each option's range, at up to 20,000 bits. test/importer.sh runs the example above from another program, and proves a claim there that relies on the package's.
+tests/model.tests compares the sampler with a plain list of the paths of small procedures, and counts the bit patterns that pick each option. tests/unruly.tests predicts every result and problem for procedures of up to six choices and seven options, which may change their weights or fail among other draws and both kinds of ban. It also runs a sampler that keeps being saved and loaded beside one that never is. tests/forging.tests draws every path from forged saves, and tests/first_version.tests keeps saves that every later version has to load. Other tests try the first and last number of each option's range, at up to 20,000 bits. test/importer.sh runs both examples above from another program, and proves a claim there that relies on the package's.

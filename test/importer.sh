@@ -1,6 +1,6 @@
 #!/bin/sh
 # A program that relies on the package's claims proves them again, for its own procedure and bits.
-# That can fail while the package's own proof passes, so this tries it. It also runs the example in
+# That can fail while the package's own proof passes, so this tries it. It also runs the examples in
 # README.md.
 set -eu
 
@@ -9,12 +9,17 @@ program=$(mktemp -d)
 trap 'rm -rf "$program"' EXIT
 cd "$program"
 
-block() { sed -n "/^\`\`\`$1\$/,/^\`\`\`\$/p" "$package/README.md" | grep -v '^```'; }
+# Prints README.md's first or second block in a language.
+block() {
+  awk -v opening='```'"$1" -v wanted="$2" '
+    /^```/ { inside = ($0 == opening && ++seen == wanted); next }
+    inside' "$package/README.md"
+}
 
 mkdir src
 cp "$package/package.stet" .
-block stet >src/main.stet
-block text >expected.txt
+block stet 1 >src/main.stet
+block text 1 >expected.txt
 
 cat >src/own_bits.stet <<'STET'
 import local/norepeat { Bits, Run, Sampler }
@@ -51,3 +56,19 @@ stet add "$package" local/norepeat
 stet prove --thorough
 stet run src/main.stet >printed.txt
 diff expected.txt printed.txt
+
+# The job draws 100 of 216 rolls each time, so its fourth run has none left.
+block stet 2 >src/main.stet
+stet build src/main.stet --dev -o job
+for _ in 1 2 3 4; do ./job; done >rolls.txt
+test "$(wc -l <rolls.txt)" -eq 216
+test "$(sort -u rolls.txt | wc -l)" -eq 216
+
+# A damaged save stops it, and isn't replaced.
+echo >>dice.save
+cp dice.save damaged.save
+status=0
+./job 2>refusal.txt || status=$?
+test "$status" -eq 1
+grep -q 'the save is damaged' refusal.txt
+cmp dice.save damaged.save
