@@ -12,6 +12,7 @@ pub type Odds {
   pub readonly tickets: List<Nat>,
   pub readonly total: Nat,
   pub readonly denominator: Nat,
+  pub readonly banned: Nat,  // How many more tickets there would be if every ban were lifted.
 }
   claim @total.value() == ticket_count(@tickets)
   claim @denominator.value() > 0
@@ -40,22 +41,24 @@ pub fn Odds.new(weights: Weights) -> Odds {
     tickets: weights.values.map(weight => Nat.from_u64(u64(weight))),
     total: weights.total,
     denominator: weights.total,
+    banned: Nat.zero(),
   }
 }
 
-pub fn Odds.from_tickets(take tickets: List<Nat>, take denominator: Nat) -> Odds {
+pub fn Odds.from_tickets(take tickets: List<Nat>, take denominator: Nat, take banned: Nat) -> Odds {
   require not denominator.is_zero()
   claim result.tickets == old tickets and result.denominator == old denominator
 
   var total = Nat.zero()
   for held in tickets { total = total.add(held) }
-  Odds { tickets, total, denominator }
+  Odds { tickets, total, denominator, banned }
 }
 
 pub fn Odds.remaining(self) -> Fraction { Fraction.from_nats(@total, @denominator) }
+pub fn Odds.liftable(self) -> Fraction { Fraction.from_nats(@banned, @denominator) }
 
-// Returns the odds after one option has lost some probability.
-pub fn Odds.without(self, option: Int, lost: Fraction) -> Odds {
+// Returns the odds after one option has lost some probability, to a ban or else for good.
+pub fn Odds.without(self, option: Int, lost: Fraction, is_ban: Bool = false) -> Odds {
   require 0 <= option < @tickets.size
 
   claim result.tickets.size == @tickets.size
@@ -67,16 +70,40 @@ pub fn Odds.without(self, option: Int, lost: Fraction) -> Odds {
 
   (mine, theirs) = common_multipliers(@denominator, lost.denominator())
   lost_tickets = lost.numerator().mul(theirs)
-  var tickets = @tickets.map(held => held.mul(mine))
-  prove ticket_count(tickets) == mine.value() * @total.value() by {
-    splitting_scales_the_count(@tickets, tickets, mine.value())
+  var odds = @split(mine)
+  odds.tickets[option] = subtract(odds.tickets[option], lost_tickets)
+  odds.total = subtract(odds.total, lost_tickets)
+  if is_ban { odds.banned = odds.banned.add(lost_tickets) }
+  odds
+}
+
+// Returns the odds after one option has got back some probability that it had lost to bans.
+pub fn Odds.regaining(self, option: Int, gained: Fraction) -> Odds {
+  require 0 <= option < @tickets.size
+
+  (mine, theirs) = common_multipliers(@denominator, gained.denominator())
+  gained_tickets = gained.numerator().mul(theirs)
+  var odds = @split(mine)
+  odds.tickets[option] = odds.tickets[option].add(gained_tickets)
+  odds.total = odds.total.add(gained_tickets)
+  odds.banned = subtract(odds.banned, gained_tickets)
+  odds
+}
+
+// Returns the same odds, with each ticket split into this many.
+fn Odds.split(self, parts: Nat) -> Odds {
+  require not parts.is_zero()
+
+  tickets = @tickets.map(held => held.mul(parts))
+  prove ticket_count(tickets) == parts.value() * @total.value() by {
+    splitting_scales_the_count(@tickets, tickets, parts.value())
   }
 
-  tickets[option] = subtract(tickets[option], lost_tickets)
   Odds {
     tickets,
-    total: subtract(@total.mul(mine), lost_tickets),
-    denominator: @denominator.mul(mine),
+    total: @total.mul(parts),
+    denominator: @denominator.mul(parts),
+    banned: @banned.mul(parts),
   }
 }
 
@@ -100,7 +127,7 @@ fn Odds.holder(self, take ticket: Nat) -> Int {
 }
 
 fn subtract(held: Nat, lost: Nat) -> Nat {
-  held.checked_sub(lost) else panic("more probability was lost than remained")
+  held.checked_sub(lost) else panic("more tickets were taken than there are")
 }
 
 proof fn splitting_scales_the_count(before: [Nat], after: [Nat], factor: Int) {

@@ -23,6 +23,17 @@ test "an option that has lost everything holds no ticket" {
   expect odds.without(1, Fraction(1, 2)).remaining().is_zero()
 }
 
+test "only what was lost to a ban is liftable, however the tickets are split later" {
+  odds = odds_of([1, 1]).without(0, Fraction(1, 4), is_ban: true).without(1, Fraction(1, 3))
+  expect odds.remaining() == Fraction(5, 12) and odds.liftable() == Fraction(1, 4)
+}
+
+test "an option gets its tickets back, even if that splits them" {
+  odds = odds_of([1, 1]).without(0, Fraction(1, 2), is_ban: true).regaining(0, Fraction(1, 3))
+  expect holders(odds) == [0, 0, 1, 1, 1]
+  expect odds.remaining() == Fraction(5, 6) and odds.liftable() == Fraction(1, 6)
+}
+
 test "an option is picked from its first ticket to its last, however many words they need" {
   // The first option loses one ticket, out of 7 times `unit`.
   unit = Nat.from_u64(1).shl(each(1, 60, 61, 62, 64, 125, 126, 128, 1000, 20_000))

@@ -88,7 +88,7 @@ fn Folded.unfold(self) -> Fork {
     tickets.push(kept)
   }
 
-  odds = Odds.from_tickets(tickets, @remaining.denominator())
+  odds = Odds.from_tickets(tickets, @remaining.denominator(), Nat.zero())
   spec node = Node.folded(Frozen.of(self))
   prove every option, child in children {
     odds.left_in(option).equals(@weights.share(option).times(child.left()))
