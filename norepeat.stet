@@ -150,7 +150,7 @@ pub fn Sampler.draw<T: Owned, E>(
 
   walk = @retrace(run)
   if walk.ahead is not none { fail :swapped_run }
-  probability = @close(walk)
+  probability = @close(walk, is_ban: false)
   Draw { value, path: walk.path(), probability, covered: @covered() }
 }
 
@@ -292,13 +292,13 @@ fn Sampler.retrace(self, run: Run) -> Walk fails Problem {
 }
 
 fn Sampler.close_as_banned(edit self, walk: Walk) -> Fraction {
-  lost = @close(walk)
+  lost = @close(walk, is_ban: true)
   @banned_total = @banned_total.add(lost)
   lost
 }
 
 // This and the next are the only functions that change the tree.
-fn Sampler.close(edit self, walk: Walk) -> Fraction {
+fn Sampler.close(edit self, walk: Walk, is_ban: Bool) -> Fraction {
   claim if identical(walk.root, old @root) { @has_closed(old self, path_of(walk.steps), result) }
   claim not result.is_zero()
   claim @latest == choices_of(walk.steps) and options_of(@latest) == path_of(walk.steps)
@@ -312,7 +312,7 @@ fn Sampler.close(edit self, walk: Walk) -> Fraction {
 
   proof steps_match_their_choices(walk.steps)
   @latest = proof_only(choices_of(walk.steps))
-  closing = walk.close()
+  closing = walk.close(is_ban)
   @root = closing.node
   closing.lost
 }

@@ -4,7 +4,7 @@ part outline_laws
 
 import big { Nat }
 import ../numbers/weights { Weights }
-import ../tree/node { Folded, Node, child_in, forks_are_alike, tickets_are_whole }
+import ../tree/node { Ban, Folded, Node, child_in, forks_are_alike, tickets_are_whole }
 import ../tree/trail { Step, Trail, path_of }
 
 pub data Outline {
@@ -12,7 +12,14 @@ pub data Outline {
   entries: List<Entry>,     // The root, and then the children of each entry in turn.
 }
 
-pub type Entry = unexplored | closed | trail(TrailEntry) | fork(ForkEntry)
+pub type Entry =
+  | unexplored
+  | closed
+  | trail(TrailEntry)
+  | fork(ForkEntry)
+  // The first version had neither of these, and saved a ban as if it were a draw.
+  | banned  // Its one child is the node that's under the ban.
+  | banned_trail(TrailEntry)
 
 // These have an item for each step.
 pub data TrailEntry { offers: List<Int>, options: List<Int> }
@@ -21,7 +28,11 @@ pub data TrailEntry { offers: List<Int>, options: List<Int> }
 pub data ForkEntry { offer: Int, scale: List<u8>, explored: List<Int> }
 
 fn Entry.child_count(self) -> Size {
-  if self is :fork(fork) { fork.explored.size } else { 0 }
+  match self {
+    :fork(fork) => fork.explored.size
+    :banned => 1
+    :unexplored | :closed | :trail(_) | :banned_trail(_) => 0
+  }
 }
 
 pub fn Outline.of(root: Node) -> Outline {
@@ -55,7 +66,11 @@ fn entry_of(node: Node, edit offers: Offers) -> (Entry, List<Node>) {
   match node {
     :unexplored => (:unexplored, [])
     :closed => (:closed, [])
-    :trail(trail) => (:trail(TrailEntry.of(trail.steps(), edit offers)), [])
+    :banned(ban) => (:banned, [ban.under])
+    :trail(trail) => {
+      entry = TrailEntry.of(trail.steps(), edit offers)
+      (if trail.is_banned { :banned_trail(entry) } else { :trail(entry) }, [])
+    }
     :fork(fork) => {
       explored = explored_options(fork.children)
       offer = offers.position_of(fork.weights)
@@ -161,12 +176,18 @@ fn Entry.to_node(self, offers: [Frozen<Weights>], children: [Node]) -> Node? {
   match self {
     :unexplored => Node.unexplored
     :closed => Node.closed
-    :trail(trail) => Node.trail(Frozen.of(try trail.to_trail(offers)))
+    :trail(trail) => Node.trail(Frozen.of(try trail.to_trail(offers, is_banned: false)))
+    :banned_trail(trail) => Node.trail(Frozen.of(try trail.to_trail(offers, is_banned: true)))
+    :banned => if children[0] is :banned(_) {
+      none
+    } else {
+      Node.banned(Frozen.of(Ban(children[0])))
+    }
     :fork(fork) => Node.folded(Frozen.of(try fork.to_folded(offers, children)))
   }
 }
 
-fn TrailEntry.to_trail(self, offers: [Frozen<Weights>]) -> Trail? {
+fn TrailEntry.to_trail(self, offers: [Frozen<Weights>], is_banned: Bool) -> Trail? {
   claim every trail: Trail {
     if @describes(trail.steps(), values_of(offers)) {
       result is some(made) and made.steps() == trail.steps()
@@ -190,7 +211,7 @@ fn TrailEntry.to_trail(self, offers: [Frozen<Weights>]) -> Trail? {
     steps.push(Step(weights, option))
   }
 
-  Trail(steps)
+  Trail(steps, is_banned)
 }
 
 fn ForkEntry.to_folded(self, offers: [Frozen<Weights>], children: [Node]) -> Folded? {

@@ -1,7 +1,8 @@
 import ../numbers/fraction { Fraction }
 import ../tree/walk { Walk }
 
-// Closes each path, in a procedure that offers [3, 1] and then [1, 1, 1] twice.
+// Draws each path of three options and bans each shorter one, in a procedure that offers [3, 1] and
+// then [1, 1, 1] twice.
 fn tree_without(paths: [List<Int>]) -> Node {
   var root = Node.unexplored
   for path in paths {
@@ -11,7 +12,7 @@ fn tree_without(paths: [List<Int>]) -> Node {
       expect walk.follow(weights, option)
     }
 
-    root = walk.close().node
+    root = walk.close(is_ban: path.size < 3).node
   }
 
   root
@@ -23,6 +24,10 @@ fn fork(offer: Int, scale: u8, explored: [Int]) -> Entry {
 
 fn trail(offers: [Int], options: [Int]) -> Entry { :trail(TrailEntry { offers, options }) }
 
+fn banned_trail(offers: [Int], options: [Int]) -> Entry {
+  :banned_trail(TrailEntry { offers, options })
+}
+
 test "an outline lists each offer once, and only the children that were explored" {
   expect Outline.of(tree_without([[1, 2, 0], [0, 1], [0, 2, 2]])) == Outline {
     offers: [[3, 1], [1, 1, 1]],
@@ -30,10 +35,17 @@ test "an outline lists each offer once, and only the children that were explored
       fork(0, 9, [0, 1]),
       fork(1, 3, [1, 2]),
       trail([1, 1], [2, 0]),
-      trail([], []),
+      banned_trail([], []),
       trail([1], [2]),
     ],
   }
+}
+
+test "an outline keeps what's under a ban" {
+  tree = tree_without([[1, 2, 0], [1, 0], [1]])
+  expect tree.liftable() == Fraction(2, 9)
+  expect Outline.of(tree).entries
+    == [fork(0, 9, [1]), :banned, fork(1, 3, [0, 2]), banned_trail([], []), trail([1], [0])]
 }
 
 test "a tree that's made from an outline has the same outline" {
@@ -42,10 +54,12 @@ test "a tree that's made from an outline has the same outline" {
   outline = Outline.of(tree)
   again = outline.to_tree() else panic("it's a tree's outline")
   expect Outline.of(again) == outline and again.remaining() == tree.remaining()
+  expect again.liftable() == tree.liftable()
 }
 
-test "a fork keeps the tickets that a freed path split" {
-  tree = tree_without([[1, 2, 0], [1]])
+test "a fork keeps the tickets that a freed or banned path split" {
+  all_nine = List.filled_by(9, at => copy [1, at / 3, at % 3][..])
+  tree = tree_without(each(all_nine, [all_nine[0], [1]]))
   again = Outline.of(tree).to_tree() else panic("it's a tree's outline")
   odds = again.next_fork()?.odds else panic("the root is a fork")
   expect "{odds.tickets}" == "[27, 0]" and odds.remaining() == Fraction(3, 4)
@@ -61,7 +75,10 @@ test "entries that aren't a tree are refused" {
     [fork(0, 1, [3]), :closed],
     [fork(1, 1, [])],
     [fork(0, 0, [])],
-    [fork(0, 1, [0]), trail([0], [0])],  // Half a ticket.
+    [fork(0, 1, [0]), trail([0], [0])],                                    // Half a ticket.
+    [fork(0, 1, [0]), fork(0, 1, [0, 1]), :closed, :banned, :unexplored],  // Half a banned one.
+    [:banned],
+    [:banned, :banned, :unexplored],
     [trail([0], [])],
     [trail([-1], [0])],
     [trail([0], [2])],  // A weight of 0.

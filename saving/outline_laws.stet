@@ -43,7 +43,10 @@ spec fn Entry.describes(self, node: Node, offers: [List<Int>]) -> Bool {
   match self {
     :unexplored => node is :unexplored
     :closed => node is :closed
-    :trail(entry) => node is :trail(trail) and entry.describes(trail.steps(), offers)
+    :banned => node is :banned(_)
+    :trail(entry) | :banned_trail(entry) => node is :trail(trail)
+      and trail.is_banned == (self is :banned_trail(_))
+      and entry.describes(trail.steps(), offers)
     :fork(entry) => entry.describes(node, offers)
   }
 }
@@ -73,6 +76,7 @@ spec fn lists_the_explored(options: [Int], node: Node) -> Bool {
 }
 
 spec fn Entry.children_in(self, node: Node) -> [Node] {
+  if node is :banned(ban) { return [ban.under] }
   if self is :fork(fork) { fork.explored.map(option => node.child_at(option)) } else { [] }
 }
 

@@ -8,7 +8,9 @@ import ../tree/node { Node }
 import ./envelope { contents_in, is_intact, seal, unseal, version_in }
 import ./outline { Outline }
 
-const version: u32 = 1
+// Version 2 only added kinds of entry, so one reader serves both.
+const version: u32 = 2
+const first_version: u32 = 1
 
 data Contents is Bytes {
   label: Text,
@@ -71,7 +73,7 @@ pub fn read_save(save: [u8], label: Str) -> State fails LoadProblem {
 
   envelope = unseal(save) else fail :damaged
   if envelope.version > version { fail :too_new }
-  if envelope.version < version { fail :damaged }
+  if envelope.version < first_version { fail :damaged }
   contents = bytes.try_decode<Contents>(envelope.contents) else fail :damaged
   state = contents.to_state() else fail :damaged
   if contents.label != label {
@@ -99,6 +101,7 @@ fn Contents.to_state(self) -> State? {
   }
 
   if banned.compare(root.remaining().complement()) > 0 { return none }
+  if root.liftable().compare(banned) > 0 { return none }
   State { root, banned }
 }
 

@@ -21,6 +21,16 @@ test "more can't have been banned than is covered, and that comes before a wrong
   expect read_save(forged(quarter, [], [0]), label) fails :damaged
 }
 
+test "no more can be liftable than was banned" {
+  quarter = Outline {
+    offers: [[3, 1]],
+    entries: [:banned_trail(TrailEntry { offers: [0], options: [1] })],
+  }
+
+  expect read_save(forged(quarter, [1], [4]), "").root.liftable() == Fraction(1, 4)
+  expect read_save(forged(quarter, [1], [5]), "") fails :damaged
+}
+
 // With every option's tickets, either of these would take over 100 GB.
 test "a forged save of very wide forks loads and saves in little memory" {
   set_time_limit(120s)

@@ -1,9 +1,8 @@
 // Saves that the first version of the format wrote. Every later version has to load them, so never
 // change these bytes. Between them they have each kind of entry.
-import codec
 import norepeat { Sampler }
 import random
-import ./helpers { shares_of, varied_run, varied_sampler }
+import ./helpers { bytes_of, shares_of, varied_run }
 
 const new_save = """
   6e6f726570656174000000010000000000000017844e00c4306ae1a7ee404101408232ababed6061c030c6e34a39
@@ -20,8 +19,6 @@ const varied_save = """
   40c02bbbfc2a4ed5b9d76226
   """
 
-fn bytes_of(hex: Str) -> List<u8> { codec.from_hex(hex.replace("\n", "")) else panic("it's hex") }
-
 test "the first version's saves load, and carry on as their samplers did" {
   expect "{shares_of(Sampler.load(bytes_of(new_save), ""))}" == "[1, 0, 0, 0]"
 
@@ -35,9 +32,4 @@ test "the first version's saves load, and carry on as their samplers did" {
 
   expect paths.size == 41
   expect "{paths[..5]}" == "[[2, 2, 0, 0], [0, 2, 2, 0], [0, 2, 2, 1], [0, 2, 1, 2], [1]]"
-}
-
-test "the same history gives the same bytes in every process" {
-  expect Sampler.new().save("") == bytes_of(new_save)
-  expect varied_sampler().save("thé") == bytes_of(varied_save)
 }

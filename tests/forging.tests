@@ -40,7 +40,7 @@ fn share_of(weights: [Int], option: Int) -> Fraction {
 
 // Returns whether it loaded.
 fn expect_sound_or_refused(contents: [u8]) -> Bool {
-  var sampler = Sampler.load(seal(1, contents), "") catch _ { return false }
+  var sampler = Sampler.load(seal(2, contents), "") catch _ { return false }
   remaining = sampler.remaining()
   expect remaining.add(sampler.drawn()).add(sampler.banned()) == Fraction(1)
   expect shares_of(reloaded(sampler)) == shares_of(sampler)

@@ -1,3 +1,4 @@
+import codec
 import norepeat { Bits, Fraction, Run, Sampler }
 import random { Rng }
 
@@ -12,6 +13,10 @@ pub fn reloaded(sampler: Sampler, label: Str = "") -> Sampler {
   Sampler.load(sampler.save(label), label)
 }
 
+pub fn bytes_of(hex: Str) -> List<u8> {
+  codec.from_hex(hex.replace("\n", "")) else panic("it's hex")
+}
+
 // The remaining, covered, drawn and banned shares.
 pub fn shares_of(sampler: Sampler) -> List<Fraction> {
   [sampler.remaining(), sampler.covered(), sampler.drawn(), sampler.banned()]
@@ -24,7 +29,7 @@ pub fn varied_run(edit run: Run, edit rng: Rng) {
   for _ in 0..2 { _ = run.choose([3, 1, 2], edit rng) }
 }
 
-// It has forks, trails, closed nodes and a ban.
+// It has forks, trails, closed nodes, and a ban inside a ban.
 pub fn varied_sampler() -> Sampler {
   var sampler = Sampler.new(), rng = random.new(5)
   _ = sampler.ban_by_replay([2, 0, 1], (edit run) => varied_run(edit run, edit rng))
@@ -32,5 +37,6 @@ pub fn varied_sampler() -> Sampler {
     _ = sampler.draw((edit run) => varied_run(edit run, edit rng))
   }
 
+  _ = sampler.ban([2, 0])
   sampler
 }

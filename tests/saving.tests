@@ -141,7 +141,7 @@ fn refusal(save: [u8], expected: Str) -> Text? {
 
 test "each refusal has a plain message" {
   expect refusal([], label) == "the save is damaged, or isn't a save"
-  expect refusal(seal(2, []), label)
+  expect refusal(seal(3, []), label)
     == "the save is in a later format, so it needs a newer version of norepeat"
   expect refusal(coffee_save(), "") == `the save has the label "drinks v1", but "" was expected`
 }

@@ -4,11 +4,11 @@ import ../numbers/fraction { Fraction }
 import ../numbers/ratio { Ratio, equal_differences, equal_products, equals_is_transitive, over }
 import ../numbers/weights { Weights }
 import ./choice { Choice, branches_off, is_possible, options_of }
-import ./node { Fork, Node, is_open_beside }
+import ./node { Ban, Fork, Node, is_open_beside }
 import ./trail { Step, Trail, chance_of, choices_of, path_of, steps_match_their_choices }
 
 // A node after a prefix below it was closed, and the share of its probability that this took.
-pub data Closing { node: Node, lost: Fraction }
+pub data Closing { node: Node, lost: Fraction, is_ban: Bool = false }
 
 // Whether this comes from closing a prefix in `before`. The prefix was open, the paths that start
 // with it are gone, no other has come back or gone, and `lost` is just what was lost.
@@ -22,19 +22,19 @@ pub spec fn Closing.closes(self, before: Node, choices: [Choice]) -> Bool {
     and @node.left().equals(before.left().minus(@lost.ratio()))
 }
 
-// Closes a fork, with all that's left in it.
+// Bans a fork, with all that's left in it.
 pub fn Closing.of_fork(fork: Frozen<Fork>) -> Closing {
   require not fork.odds.total.is_zero()
   claim result.closes(:fork(fork), []) and result.lost.ratio() == fork.odds.left()
 
-  Closing { node: :closed, lost: fork.odds.remaining() }
+  Closing { node: :banned(Frozen.of(Ban(:fork(fork)))), lost: fork.odds.remaining(), is_ban: true }
 }
 
 // Closes the end of some steps that start at an unexplored node.
-pub fn Closing.of_new_steps(steps: [Step]) -> Closing {
+pub fn Closing.of_new_steps(steps: [Step], is_ban: Bool = false) -> Closing {
   claim result.closes(:unexplored, choices_of(steps)) and result.lost.ratio() == chance_of(steps)
 
-  trail = Frozen.of(Trail(steps))
+  trail = Frozen.of(Trail(steps, is_ban))
   proof steps_match_their_choices(steps)
   prove every path: List<Int> {
     if path_of(steps).is_prefix_of(path) { not is_open_beside(steps, path) }
@@ -42,7 +42,7 @@ pub fn Closing.of_new_steps(steps: [Step]) -> Closing {
     trail_closes_its_path(steps, path)
   }
 
-  Closing { node: Node.trail(trail).pruned(), lost: trail.probability }
+  Closing { node: Node.trail(trail).pruned(), lost: trail.probability, is_ban }
 }
 
 // Closes an option whose weight is 0, after some steps that start at an unexplored node. Nothing is
@@ -94,12 +94,12 @@ internal fn Closing.up_to(
     @lost.ratio(),
     fork.children[option].left().minus(child.left()),
   )
-  changed = Frozen.of(fork.with_child(option, take @node, lost))
+  changed = Frozen.of(fork.with_child(option, take @node, lost, @is_ban))
   prove options_of(choices) == [option] + options_of(below)
   prove Node.fork(changed).has_dropped(:fork(fork), [option] + options_of(below))
   proof a_fork_keeps_its_other_runs(fork, changed, option, below)
 
-  Closing { node: Node.fork(changed).pruned(), lost }
+  Closing { node: Node.fork(changed).pruned(), lost, is_ban: @is_ban }
 }
 
 proof fn trail_closes_its_path(steps: [Step], path: [Int]) {

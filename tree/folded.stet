@@ -8,6 +8,7 @@ pub type Folded {
   pub readonly scale: Nat,                // The same as `Fork.scale`.
   pub readonly explored: Map<Int, Node>,  // The children of the other options are unexplored.
   pub readonly remaining: Fraction,
+  pub readonly banned: Nat,  // The same as `Odds.banned`.
   tickets: ProofOnly<TicketCounts>,
 }
   claim @scale.value() > 0 and @tickets.counts.size == @weights.values.size
@@ -44,11 +45,18 @@ pub fn Folded.new(take weights: Frozen<Weights>, take scale: Nat) -> Folded {
   total = scale.mul(weights.total)
   remaining = Fraction.from_nats(total, total)
   spec tickets = TicketCounts { counts: weights.values.map(weight => scale.value() * weight) }
-  Folded { weights, scale, explored: Map(), remaining, tickets: proof_only(tickets) }
+  Folded {
+    weights,
+    scale,
+    explored: Map(),
+    remaining,
+    banned: Nat.zero(),
+    tickets: proof_only(tickets),
+  }
 }
 
-// Gives an unexplored option a child. Returns false if there's no such option, or if it wouldn't be
-// left with a whole number of tickets.
+// Gives an unexplored option a child. Returns false if there's no such option, or if it wouldn't
+// have a whole number of tickets left, or a whole number banned.
 pub fn Folded.add(edit self, option: Int, take child: Node) -> Bool {
   spec left = (old child).left()
   claim result
@@ -66,6 +74,10 @@ pub fn Folded.add(edit self, option: Int, take child: Node) -> Bool {
   if not 0 <= option < @weights.values.size or @explored.has(option) { return false }
   all = @all_tickets(option)
   kept = tickets_left(all, child) else return false
+  if child.has_bans() {
+    @banned = @banned.add(whole_share(child.liftable(), all) else return false)
+  }
+
   total = @remaining.numerator().add(kept).checked_sub(all) else panic("the option held them all")
   @remaining = Fraction.from_nats(total, @remaining.denominator())
   @explored[option] = child
@@ -88,7 +100,7 @@ fn Folded.unfold(self) -> Fork {
     tickets.push(kept)
   }
 
-  odds = Odds.from_tickets(tickets, @remaining.denominator(), Nat.zero())
+  odds = Odds.from_tickets(tickets, @remaining.denominator(), @banned)
   spec node = Node.folded(Frozen.of(self))
   prove every option, child in children {
     odds.left_in(option).equals(@weights.share(option).times(child.left()))

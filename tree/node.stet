@@ -1,7 +1,7 @@
 // The tree of choices. Each node stands for the paths that start with some prefix, and its
 // probabilities are shares of that prefix's own. A node never changes, so a run that's given up
 // can't leave the tree half updated.
-part folded, fork_laws, node_laws
+part ban, folded, fork_laws, node_laws
 
 import big { Nat }
 import ../numbers/bits { Bits }
@@ -18,10 +18,11 @@ import ./trail { Step, Trail, chance_of, choices_of }
 
 pub type Node =
   | unexplored            // Every path from here remains.
-  | closed                // None does.
+  | closed                // None does, and none can come back.
   | trail(Frozen<Trail>)  // They all do, apart from those that follow the trail to its end.
   | fork(Frozen<Fork>)
   | folded(Frozen<Folded>)  // A fork that hasn't changed since it was loaded.
+  | banned(Frozen<Ban>)     // No path remains until the ban is lifted.
 
 // A choice, with a child for each option.
 pub type Fork {
@@ -41,7 +42,7 @@ pub spec fn Node.left(self) -> Ratio {
 
   match self {
     :unexplored => over(1, 1)
-    :closed => over(0, 1)
+    :closed | :banned(_) => over(0, 1)
     :trail(trail) => over(1, 1).minus(chance_of(trail.steps()))
     :fork(fork) => fork.odds.left()
     :folded(folded) => folded.remaining.ratio()
@@ -56,7 +57,7 @@ pub spec fn Node.is_open(self, path: [Int]) -> Bool {
   option = path.first() else return true
   match self {
     :unexplored => true
-    :closed => false
+    :closed | :banned(_) => false
     :trail(trail) => is_open_beside(trail.steps(), path)
     :fork(fork) => fork.weights.share(option).top > 0 and fork.children[option].is_open(path[1..])
     :folded(folded) =>
@@ -78,7 +79,7 @@ pub spec fn Node.can_draw(self, run: [Choice]) -> Bool {
 
   match self {
     :unexplored => is_possible(run)
-    :closed => false
+    :closed | :banned(_) => false
     :trail(trail) => is_possible(run) and branches_off(run, choices_of(trail.steps()))
     :fork(fork) => run.size > 0
       and run[0].weights == fork.weights.values
@@ -125,7 +126,7 @@ pub fn Node.remaining(self) -> Fraction {
 
   match self {
     :unexplored => Fraction(1)
-    :closed => Fraction(0)
+    :closed | :banned(_) => Fraction(0)
     :trail(trail) => trail.probability.complement()
     :fork(fork) => fork.odds.remaining()
     :folded(folded) => folded.remaining
@@ -137,14 +138,14 @@ pub fn Node.is_exhausted(self) -> Bool {
 
   match self {
     :unexplored => false
-    :closed => true
+    :closed | :banned(_) => true
     :trail(trail) => trail.probability.complement().is_zero()
     :fork(fork) => fork.odds.total.is_zero()
     :folded(folded) => folded.remaining.is_zero()
   }
 }
 
-// Frees a node that no run can reach again.
+// Frees a node that no run can reach again, even after a lift.
 pub fn Node.pruned(take self) -> Node {
   claim result.is_like(old self)
 
@@ -154,7 +155,7 @@ pub fn Node.pruned(take self) -> Node {
     runs_are_open(self, run)
   }
 
-  if @is_exhausted() { :closed } else { self }
+  if @is_exhausted() and not @has_bans() { :closed } else { self }
 }
 
 // Returns the choice that's made at this node, or none if no run has been here.
@@ -163,7 +164,7 @@ pub fn Node.next_fork(self) -> Frozen<Fork>? {
 
   match self {
     :unexplored => none
-    :closed => panic("a run never enters a closed node")
+    :closed | :banned(_) => panic("a run never enters a closed node")
     :trail(trail) => Frozen.of(Fork.starting(trail))
     :fork(fork) => fork
     :folded(folded) => Frozen.of(folded.unfold())
@@ -188,7 +189,7 @@ fn Fork.starting(trail: Trail) -> Fork {
   rest = Frozen.of(trail.rest())
   untouched = Fork.untouched(first.weights)
   spec below = rest
-  fork = untouched.with_child(first.option, :trail(rest), trail.probability)
+  fork = untouched.with_child(first.option, :trail(rest), trail.probability, trail.is_banned)
 
   spec lost = trail.probability.ratio()
   spec (as_fork, as_trail) = (Node.fork(Frozen.of(fork)), Node.trail(Frozen.of(trail)))
@@ -225,7 +226,13 @@ pub fn Fork.pick(self, edit bits: any Bits) -> Int {
 
 // Replaces a child by one that has less remaining. `lost` is the difference, as a share of this
 // fork's probability. This isn't `pub`, since every importer would have to prove its condition.
-internal fn Fork.with_child(self, option: Int, take child: Node, lost: Fraction) -> Fork {
+internal fn Fork.with_child(
+  self,
+  option: Int,
+  take child: Node,
+  lost: Fraction,
+  is_ban: Bool,
+) -> Fork {
   require 0 <= option < @children.size
   proved require lost.ratio()
     .equals(@weights.share(option).times(@children[option].left().minus(child.left())))
@@ -236,7 +243,7 @@ internal fn Fork.with_child(self, option: Int, take child: Node, lost: Fraction)
 
   var children = copy @children
   children[option] = child
-  odds = @odds.without(option, lost)
+  odds = @odds.without(option, lost, is_ban)
   proof shares_subtract(
     @weights.share(option),
     @children[option].left(),

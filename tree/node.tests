@@ -22,6 +22,10 @@ test "only a node with nothing remaining is pruned" {
   expect trail_of([step([1, 7], 1)]).pruned() is :trail(_)
 }
 
+test "a node that a lift could reopen isn't pruned" {
+  expect Node.trail(Frozen.of(Trail([step([4], 0)], is_banned: true))).pruned() is :trail(_)
+}
+
 fn folded_of(weights: [Int], scale: u64) -> Folded {
   Folded(Frozen.of(Weights.of(weights) else panic("the weights are valid")), Nat.from_u64(scale))
 }

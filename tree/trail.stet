@@ -41,11 +41,16 @@ pub proof fn steps_match_their_choices(steps: [Step]) {
 }
 
 // The trail starts partway into its list, so that dropping a step copies none of the others.
-pub type Trail { list: Frozen<List<Step>>, start: Size, pub readonly probability: Fraction }
+pub type Trail {
+  list: Frozen<List<Step>>,
+  start: Size,
+  pub readonly probability: Fraction,
+  pub readonly is_banned: Bool,  // Whether a ban closed its end, so that it can be lifted.
+}
   claim @start <= @list.size and @probability.ratio() == chance_of(@list[@start..])
 
-pub fn Trail.new(steps: [Step]) -> Trail {
-  claim result.steps() == steps
+pub fn Trail.new(steps: [Step], is_banned: Bool = false) -> Trail {
+  claim result.steps() == steps and result.is_banned == is_banned
 
   var probability = Fraction(1)
   for at, step in reverse steps {
@@ -54,7 +59,7 @@ pub fn Trail.new(steps: [Step]) -> Trail {
     probability = step.probability().mul(probability)
   }
 
-  Trail { list: Frozen.of(copy steps), start: 0, probability }
+  Trail { list: Frozen.of(copy steps), start: 0, probability, is_banned }
 }
 
 pub fn Trail.steps(self) -> [Step] { @list[@start..] }
@@ -62,7 +67,7 @@ pub fn Trail.steps(self) -> [Step] { @list[@start..] }
 // Returns the trail without its first step.
 pub fn Trail.rest(self) -> Trail {
   require not @steps().is_empty()
-  claim result.steps() == @steps()[1..]
+  claim result.steps() == @steps()[1..] and result.is_banned == @is_banned
 
   first = @steps()[0].probability()
   probability = Fraction.from_nats(
@@ -74,5 +79,5 @@ pub fn Trail.rest(self) -> Trail {
   prove @probability.ratio() == first.ratio().times(others)
   proof cancel(first.ratio().top, probability.ratio().top, others.top)
   proof cancel(first.ratio().bottom, probability.ratio().bottom, others.bottom)
-  Trail { list: @list, start: @start + 1, probability }
+  Trail { list: @list, start: @start + 1, probability, is_banned: @is_banned }
 }

@@ -163,15 +163,16 @@ pub fn Walk.check_end(self) fails Problem {
   fail :finished_early(Offer { after: @path(), weights: fork.weights.values })
 }
 
-// Returns the tree without the paths that start as this walk did.
-pub fn Walk.close(self) -> Closing {
+// Returns the tree without the paths that start as this walk did. Only a ban may end at a fork.
+pub fn Walk.close(self, is_ban: Bool = false) -> Closing {
+  require is_ban or @ahead is none
   claim result.closes(@root, choices_of(@steps))
   claim result.lost.ratio() == chance_of(@steps).times(node_of(@ahead).left())
 
   closing = if @ahead is some(fork) {
     Closing.of_fork(fork)
   } else {
-    Closing.of_new_steps(@steps[@passed.size..])
+    Closing.of_new_steps(@steps[@passed.size..], is_ban)
   }
 
   @carry_up(closing, proof_only([]))
