@@ -9,13 +9,14 @@
 pub module
 
 import ./numbers/bits
-import ./numbers/fraction
+import ./numbers/fraction { difference }
 import ./numbers/raffle { Tickets, has_won }
 import ./numbers/ratio { fit_in_one, over }
 import ./saving/envelope { is_intact }
 import ./saving/save { State, read_save, write_save }
 import ./tree/choice { Choice, branches_off, is_possible, offers_of, options_of, probability_of }
 import ./tree/closing { Closing }
+import ./tree/lifting { lifted }
 import ./tree/node { Node, prefixes_are_open, runs_are_open }
 import ./tree/problem
 import ./tree/trail { chance_of, choices_of, path_of, steps_match_their_choices }
@@ -256,6 +257,16 @@ pub fn Sampler.ban_by_replay<T: Owned, E>(
   }
 }
 
+// Undoes every ban that starts with `prefix`, and returns the probability that came back. That's 0
+// if there's none, or if the prefix is inside a shorter ban.
+pub fn Sampler.lift(edit self, prefix: [Int]) -> Fraction {
+  root = lifted(@root, prefix) else return Fraction(0)
+  gained = difference(@root.liftable(), root.liftable())
+  @root = root
+  @banned_total = difference(@banned_total, gained)
+  gained
+}
+
 // Makes a run's choices again, in this sampler's tree. The run's own walk can't be trusted, since a
 // procedure can swap its Run for that of another sampler.
 fn Sampler.retrace(self, run: Run) -> Walk fails Problem {
@@ -297,7 +308,7 @@ fn Sampler.close_as_banned(edit self, walk: Walk) -> Fraction {
   lost
 }
 
-// This and the next are the only functions that change the tree.
+// This and the next are the only functions that close a path.
 fn Sampler.close(edit self, walk: Walk, is_ban: Bool) -> Fraction {
   claim if identical(walk.root, old @root) { @has_closed(old self, path_of(walk.steps), result) }
   claim not result.is_zero()

@@ -95,6 +95,15 @@ pub fn Fraction.to_float(self) -> F64 {
   @numerator.to_integer().divide_to_float(@denominator.to_integer()) else F64.infinity()
 }
 
+// Returns `a` minus `b`, which mustn't be above it.
+pub fn difference(a: Fraction, b: Fraction) -> Fraction {
+  claim result.ratio().equals(a.ratio().minus(b.ratio()))
+
+  (for_a, for_b) = common_multipliers(a.denominator, b.denominator)
+  numerator = a.numerator.mul(for_a).checked_sub(b.numerator.mul(for_b)) else panic("it's below 0")
+  Fraction { numerator, denominator: a.denominator.mul(for_a) }
+}
+
 // Returns what to multiply `a` and `b` by, to get their least common multiple.
 pub fn common_multipliers(a: Nat, b: Nat) -> (Nat, Nat) {
   claim a.value() * result.0.value() == b.value() * result.1.value()

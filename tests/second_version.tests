@@ -18,11 +18,12 @@ const varied_save = """
   d5828d8332ab4040efa348b6d2d21029
   """
 
-test "the second version's saves load" {
+test "the second version's saves load, and their bans can be lifted" {
   expect "{shares_of(Sampler.load(bytes_of(new_save), ""))}" == "[1, 0, 0, 0]"
 
   var sampler = Sampler.load(bytes_of(varied_save), "thé")
   expect "{shares_of(sampler)}" == "[403/576, 173/576, 103/576, 35/288]"
+  expect sampler.lift([2, 0, 1]).is_zero() and "{sampler.lift([2])}" == "35/288"
 }
 
 test "the same history gives the same bytes in every process" {

@@ -36,3 +36,23 @@ pub fn Node.has_bans(self) -> Bool {
     :banned(ban) => not ban.liftable.is_zero()
   }
 }
+
+// Returns the first option that has something to lift.
+pub fn Fork.first_with_bans(self) -> Int? {
+  for option, child in @children {
+    if @weights.allows(option) and child.has_bans() { return option }
+  }
+
+  none
+}
+
+// Replaces a child by what a lift has made of it.
+internal fn Fork.with_lifted(self, option: Int, take child: Node) -> Node {
+  require 0 <= option < @children.size
+
+  gained = difference(@children[option].liftable(), child.liftable())
+  odds = @odds.regaining(option, @weights.probability(option).mul(gained))
+  var children = copy @children
+  children[option] = child
+  :fork(Frozen.of(Fork { weights: @weights, odds, children }))
+}

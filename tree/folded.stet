@@ -1,6 +1,7 @@
 // A fork as it's loaded from a save. A Fork holds a number of any size for each of its options, so
 // making them all could turn a few forged kilobytes into gigabytes. This holds little more than the
-// save did, and like a trail, it only becomes a Fork when a run gets there.
+// save did, and like a trail, it only becomes a Fork when a run gets there. A lifted trail is
+// kept this way too.
 part of node
 
 pub type Folded {

@@ -5,7 +5,7 @@ part ban, folded, fork_laws, node_laws
 
 import big { Nat }
 import ../numbers/bits { Bits }
-import ../numbers/fraction { Fraction, divide_exactly, whole_share }
+import ../numbers/fraction { Fraction, difference, divide_exactly, whole_share }
 import ../numbers/odds { Odds }
 import ../numbers/ratio {
   Ratio, cancel, equal_differences, equal_products, equal_signs, equals_is_transitive, over,
@@ -21,7 +21,7 @@ pub type Node =
   | closed                // None does, and none can come back.
   | trail(Frozen<Trail>)  // They all do, apart from those that follow the trail to its end.
   | fork(Frozen<Fork>)
-  | folded(Frozen<Folded>)  // A fork that hasn't changed since it was loaded.
+  | folded(Frozen<Folded>)  // A fork that hasn't changed since a load or a lift made it.
   | banned(Frozen<Ban>)     // No path remains until the ban is lifted.
 
 // A choice, with a child for each option.
@@ -168,6 +168,19 @@ pub fn Node.next_fork(self) -> Frozen<Fork>? {
     :trail(trail) => Frozen.of(Fork.starting(trail))
     :fork(fork) => fork
     :folded(folded) => Frozen.of(folded.unfold())
+  }
+}
+
+// The same, for a node that's known to have a choice.
+pub fn Node.unfolded(self) -> Frozen<Fork> { @next_fork() else panic("a run has been here") }
+
+// Returns a fork's child without unfolding it, or none if this isn't a fork that allows the option.
+pub fn Node.child(self, option: Int) -> Node? {
+  match self {
+    :fork(fork) if fork.weights.allows(option) => fork.children[option]
+    :folded(folded) if folded.weights.allows(option) =>
+      folded.explored.get(option) else Node.unexplored
+    else => none
   }
 }
 

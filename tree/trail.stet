@@ -64,6 +64,12 @@ pub fn Trail.new(steps: [Step], is_banned: Bool = false) -> Trail {
 
 pub fn Trail.steps(self) -> [Step] { @list[@start..] }
 
+pub fn Trail.starts_with(self, options: [Int]) -> Bool {
+  claim result == options.is_prefix_of(path_of(@steps()))
+
+  @steps().first_items(options.size).map(step => step.option) == options
+}
+
 // Returns the trail without its first step.
 pub fn Trail.rest(self) -> Trail {
   require not @steps().is_empty()

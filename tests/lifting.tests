@@ -1,0 +1,123 @@
+import norepeat { Fraction, Mismatch, Run, Sampler }
+import random { Rng }
+import ./helpers { Zeros, bytes_of, reloaded, shares_of }
+
+fn drink(edit run: Run) {
+  var zeros = Zeros {}
+  if run.choose([3, 1], edit zeros) == 0 { _ = run.choose([3, 2, 1], edit zeros) }
+}
+
+const all_drinks = "[0, 0] 3/8, [0, 1] 1/4, [0, 2] 1/8, [1] 1/4"
+
+fn after_bans(prefixes: [List<Int>]) -> Sampler {
+  var sampler = Sampler.new()
+  for prefix in prefixes { _ = sampler.ban_by_replay(prefix, drink) }
+  sampler
+}
+
+// Draws until it's exhausted, and lists the paths with their probabilities.
+fn drain(edit sampler: Sampler) -> Text {
+  var draws = List<Text>()
+  while sampler.draw(drink) is some(draw) { draws.push("{draw.path} {draw.probability}") }
+  draws.join(", ")
+}
+
+test "a lift brings a path back, once" {
+  var sampler = after_bans([[0, 2]])
+  expect sampler.lift([0, 2]) == Fraction(1, 8)
+  expect sampler.remaining() == Fraction(1) and sampler.banned().is_zero()
+  expect sampler.lift([0, 2]).is_zero()
+  expect drain(edit sampler) == all_drinks
+}
+
+test "an exhausted sampler draws again after a lift" {
+  var sampler = after_bans([[0, 2]])
+  _ = drain(edit sampler)
+  expect "{shares_of(sampler)}" == "[0, 1, 7/8, 1/8]"
+  expect sampler.lift([0, 2]) == Fraction(1, 8) and not sampler.is_exhausted()
+
+  draw = sampler.draw(drink) else panic("a path came back")
+  expect "{draw.path} {draw.probability} {draw.covered}" == "[0, 2] 1/8 1"
+  expect "{shares_of(sampler)}" == "[0, 1, 1, 0]"
+}
+
+test "a lift undoes the longer bans under its prefix, and no others" {
+  var sampler = after_bans([[0, 1], [0, 2], [1]])
+  expect sampler.banned() == Fraction(5, 8)
+  expect sampler.lift([0]) == Fraction(3, 8) and sampler.banned() == Fraction(1, 4)
+  expect drain(edit sampler) == "[0, 0] 3/8, [0, 1] 1/4, [0, 2] 1/8"
+}
+
+test "a shorter ban stays whole" {
+  var sampler = after_bans([[0, 2]])
+  expect sampler.ban_by_replay([0], drink) == Fraction(5, 8)
+  expect sampler.lift([0, 2]).is_zero() and sampler.lift([0, 1]).is_zero()
+  expect sampler.remaining() == Fraction(1, 4)
+  expect sampler.lift([0]) == Fraction(3, 4) and sampler.remaining() == Fraction(1)
+}
+
+const not_banned: List<List<Int>> = [[], [1], [7], [-1], [0, 2, 5]]
+
+test "a new sampler has nothing to lift, until everything is banned" {
+  var sampler = Sampler.new()
+  for prefix in not_banned { expect sampler.lift(prefix).is_zero() }
+  expect sampler.save("") == Sampler.new().save("")
+
+  expect sampler.ban_by_replay([], drink) == Fraction(1)
+  expect sampler.lift([]) == Fraction(1)
+  expect drain(edit sampler) == all_drinks
+}
+
+test "a lift beside or inside a ban leaves no trace" {
+  var sampler = after_bans([[0, 2]])
+  if each(false, true) { _ = sampler.ban([0, 0]) }
+  save = sampler.save("")
+  for prefix in not_banned[1..] + [[0, 1], [0, 3]] { expect sampler.lift(prefix).is_zero() }
+  expect sampler.save("") == save
+}
+
+test "the weights are still known after a lift, and the prefix can be banned again" {
+  var sampler = after_bans([[0, 2]]), zeros = Zeros {}
+  _ = sampler.lift([0, 2])
+  expect sampler.ban([1]) == Fraction(1, 4)
+  expect sampler.draw((edit run) => {
+    _ = run.choose([3, 1], edit zeros)
+    run.choose([3, 2, 2], edit zeros)
+  }) fails :different_weights(Mismatch { after: [0], expected: [3, 2, 1], offered: [3, 2, 2] })
+
+  expect sampler.ban([0, 2]) == Fraction(1, 8)
+}
+
+test "a path that was drawn before its ban doesn't come back" {
+  var sampler = Sampler.new()
+  expect sampler.draw(drink)?.path == [0, 0]
+  expect sampler.ban([0]) == Fraction(3, 8) and sampler.lift([]) == Fraction(3, 8)
+  expect drain(edit sampler) == "[0, 1] 1/4, [0, 2] 1/8, [1] 1/4"
+}
+
+test "a ban can be lifted after a save and a load" {
+  saved = after_bans([[0, 2], [1]])
+  var loaded = reloaded(saved)
+  expect loaded.lift([1]) == Fraction(1, 4) and saved.remaining() == Fraction(5, 8)
+
+  loaded = reloaded(loaded)
+  expect loaded.remaining() == Fraction(7, 8) and loaded.banned() == Fraction(1, 8)
+  expect loaded.lift([0, 2]) == Fraction(1, 8)
+}
+
+// The first version of the format wrote this, after a ban of [0, 2].
+const no_mint_tea = """
+  6e6f726570656174000000010000000000000030844e00c4306ae1a7ee41034118466472696e6b738232ababed62
+  4203014303020161c1161f828d8332ab420002420001d2c8e0a68f3ee2b8
+  """
+
+test "a ban in the first version's save stays for good" {
+  var sampler = Sampler.load(bytes_of(no_mint_tea), "drinks")
+  expect sampler.remaining() == Fraction(7, 8) and sampler.lift([0, 2]).is_zero()
+  expect sampler.ban_by_replay([1], drink) == Fraction(1, 4)
+
+  sampler = reloaded(sampler)
+  expect sampler.lift([]) == Fraction(1, 4) and sampler.banned() == Fraction(1, 8)
+  expect sampler.ban([0]) == Fraction(5, 8) and sampler.lift([0]) == Fraction(5, 8)
+  expect drain(edit sampler) == "[0, 0] 3/8, [0, 1] 1/4, [1] 1/4"
+}
