@@ -16,7 +16,7 @@ import ./saving/envelope { is_intact }
 import ./saving/save { State, read_save, write_save }
 import ./tree/choice { Choice, branches_off, is_possible, offers_of, options_of, probability_of }
 import ./tree/closing { Closing }
-import ./tree/lifting { lifted }
+import ./tree/lifting { lifted, with_outer_ban }
 import ./tree/node { Node, prefixes_are_open, runs_are_open }
 import ./tree/problem
 import ./tree/trail { chance_of, choices_of, path_of, steps_match_their_choices }
@@ -191,7 +191,7 @@ pub fn Sampler.ban(edit self, prefix: [Int]) -> Fraction fails Problem {
     }
   }
 
-  var walk = Walk.from(@root) else return Fraction(0)
+  var walk = Walk.from(@root) else return @ban_used_up(prefix)
   for at, option in prefix {
     invariant identical(walk.root, @root) and path_of(walk.steps) == prefix[..at]
     invariant walk.has_only_known_steps()
@@ -206,7 +206,7 @@ pub fn Sampler.ban(edit self, prefix: [Int]) -> Fraction fails Problem {
 
     fork = walk.ahead else fail :unexplored(walk.path())
     prove if @is_open(prefix) { fork.can_take(option) } by { stays_open(walk, prefix) }
-    if not walk.follow(fork.weights.values, option) { return Fraction(0) }
+    if not walk.follow(fork.weights.values, option) { return @ban_used_up(prefix) }
   }
 
   prove every run: List<Choice> {
@@ -300,6 +300,12 @@ fn Sampler.retrace(self, run: Run) -> Walk fails Problem {
   }
 
   walk
+}
+
+// Bans a prefix that has no path left, and returns 0.
+fn Sampler.ban_used_up(edit self, prefix: [Int]) -> Fraction {
+  if with_outer_ban(@root, prefix) is some(root) { @root = root }
+  Fraction(0)
 }
 
 fn Sampler.close_as_banned(edit self, walk: Walk) -> Fraction {

@@ -56,6 +56,43 @@ test "a shorter ban stays whole" {
   expect sampler.lift([0]) == Fraction(3, 4) and sampler.remaining() == Fraction(1)
 }
 
+test "a shorter ban stays whole even if it removed nothing" {
+  var sampler = after_bans([[0, 1], [0, 2]])
+  if each(false, true) { _ = sampler.draw(drink) } else { _ = sampler.ban([0, 0]) }
+  teas = sampler.banned()
+  expect sampler.ban([0]).is_zero()
+
+  if each(false, true) { sampler = reloaded(sampler) }
+  expect sampler.lift([0, 2]).is_zero() and sampler.remaining() == Fraction(1, 4)
+  expect sampler.lift([0]) == teas
+}
+
+test "so does a ban of an exhausted sampler" {
+  var sampler = after_bans([[0], [1]])
+  expect sampler.ban([]).is_zero() and sampler.lift([1]).is_zero()
+  expect sampler.lift([]) == Fraction(1)
+}
+
+fn no_real_choice(edit run: Run) {
+  var zeros = Zeros {}
+  for _ in 0..3 { _ = run.choose([7], edit zeros) }
+}
+
+test "so does one among choices that have a single option" {
+  var sampler = Sampler.new()
+  expect sampler.ban_by_replay([0, 0, 0], no_real_choice) == Fraction(1)
+  expect sampler.ban([0]).is_zero() and sampler.lift([0, 0]).is_zero()
+  expect sampler.lift([0]) == Fraction(1) and sampler.draw(no_real_choice)?.path == [0, 0, 0]
+}
+
+test "banning what's already banned leaves no trace" {
+  var sampler = after_bans([[0, 2]])
+  if each(false, true) { _ = sampler.ban([0]) }
+  save = sampler.save("")
+  expect sampler.ban([0, 2]).is_zero() and sampler.ban([0, 2, 5]).is_zero()
+  expect sampler.save("") == save
+}
+
 const not_banned: List<List<Int>> = [[], [1], [7], [-1], [0, 2, 5]]
 
 test "a new sampler has nothing to lift, until everything is banned" {

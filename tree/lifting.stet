@@ -1,23 +1,44 @@
 // Lifting a prefix takes away the bans that start with it, and puts back what they had closed. Like
 // a closing, the change is carried up to the root a fork at a time.
 import big { Nat }
-import ./node { Folded, Fork, Node }
+import ../numbers/fraction { Fraction }
+import ./node { Ban, Folded, Fork, Node }
 import ./trail { Step }
 
 // Returns the tree without the bans that start with `prefix`, or none if nothing would come back.
 pub fn lifted(root: Node, prefix: [Int]) -> Node? {
-  place = try Place.of_bans(root, prefix)
+  place = try Place.of_bans(root, prefix, only_longer: false)
   var node = without_bans(place.node)
   for at, parent in reverse place.above { node = parent.unfolded().with_lifted(prefix[at], node) }
+  node
+}
+
+// Returns the tree with a ban of a prefix that has no path left. That closes nothing, but it keeps
+// the longer bans inside it from being lifted. So this returns none if there are none of those.
+pub fn with_outer_ban(root: Node, prefix: [Int]) -> Node? {
+  var place = try Place.of_bans(root, prefix, only_longer: true)
+  for option in prefix[place.above.size..] {
+    fork = place.node.unfolded()
+    place.above.push(:fork(fork))
+    place.node = fork.children[option]
+  }
+
+  // A loss of 0 splits no tickets, so the same bits still give the same draws.
+  var node = Node.banned(Frozen.of(Ban(place.node)))
+  for at, parent in reverse place.above {
+    fork = parent.unfolded().with_child(prefix[at], node, Fraction(0), is_ban: true)
+    node = :fork(Frozen.of(fork))
+  }
+
   node
 }
 
 // The node at the end of a prefix or the trail that it ends in, and the forks that lead there.
 data Place { above: List<Node>, node: Node }
 
-// Returns none if no ban starts with the prefix, or if it's inside a shorter ban. It unfolds
-// nothing, so that costs little.
-fn Place.of_bans(root: Node, prefix: [Int]) -> Place? {
+// Returns none if no ban starts with the prefix, or if it's inside a shorter ban. With
+// `only_longer`, it does if the prefix itself is banned too. It unfolds nothing, so that's quick.
+fn Place.of_bans(root: Node, prefix: [Int], only_longer: Bool) -> Place? {
   var above = List<Node>(), node = root
   for at, option in prefix {
     if node is :trail(trail) and trail.starts_with(prefix[at..]) { break }
@@ -26,7 +47,10 @@ fn Place.of_bans(root: Node, prefix: [Int]) -> Place? {
     node = child
   }
 
-  if node.has_bans() { Place { above, node } } else { none }
+  is_same_ban =
+    node is :banned(_) or (node is :trail(trail) and above.size + trail.steps().size == prefix.size)
+  if not node.has_bans() or (only_longer and is_same_ban) { return none }
+  Place { above, node }
 }
 
 data Branch { fork: Frozen<Fork>, option: Int }
