@@ -44,7 +44,13 @@ fn expect_sound_or_refused(contents: [u8]) -> Bool {
   remaining = sampler.remaining()
   expect remaining.add(sampler.drawn()).add(sampler.banned()) == Fraction(1)
   expect shares_of(reloaded(sampler)) == shares_of(sampler)
+  var lifted = copy sampler
   expect drain(edit sampler) == remaining
+
+  gained = lifted.lift([2, 0]).add(lifted.lift([]))
+  expect lifted.banned().add(gained) == sampler.banned()
+  expect drain(edit lifted) == remaining.add(gained)
+  expect sampler.lift([]) == gained and drain(edit sampler) == gained
   true
 }
 

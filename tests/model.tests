@@ -10,6 +10,7 @@ const offers: List<List<Int>> = [[1, 1], [1, 2], [3, 1], [1, 2, 3], [1, 0, 1], [
 type OfferId = Int where 0 <= it < 8
 type Option = Int where 0 <= it < 3
 type Prefix = List<Option> where 1 <= it.size <= 3
+type ShortPrefix = List<Option> where it.size <= 3
 
 // The offer at each place in a tree that's numbered row by row. An empty offer ends the run.
 data Program { places: [OfferId; 13] }
@@ -45,11 +46,19 @@ fn parts_under(leaves: [Leaf], prefix: [Int]) -> Int {
   leaves.filter(leaf => leaf.is_under(prefix)).sum(leaf => leaf.parts)
 }
 
-type Action = draw | ban(Prefix)
+type Action = draw | ban(Prefix) | lift(ShortPrefix)
 type Actions = List<Action> where it.size <= 10
 
 // A sampler, beside the paths that it should have left.
-data Pair { program: Program, sampler: Sampler, left: List<Leaf>, drawn: Int = 0, banned: Int = 0 }
+data Pair {
+  program: Program,
+  sampler: Sampler,
+  left: List<Leaf>,
+  bans: List<List<Int>> = [],
+  held_back: List<Leaf> = [],  // The paths that those cover, and that haven't been drawn.
+  drawn: Int = 0,
+  banned: Int = 0,
+}
 
 fn Pair.new(program: Program) -> Pair {
   left = program.leaves([], all_parts).filter(leaf => leaf.parts > 0)
@@ -60,6 +69,7 @@ fn Pair.act(edit self, action: Action, edit rng: random.Rng) {
   match action {
     :draw => @draw(edit rng)
     :ban(prefix) => @ban(prefix.map(option => Int(option)), edit rng)
+    :lift(prefix) => @lift(prefix.map(option => Int(option)))
   }
 
   expect @sampler.remaining() == Fraction(parts_under(@left, []), all_parts)
@@ -91,13 +101,27 @@ fn Pair.ban(edit self, prefix: [Int], edit rng: random.Rng) {
 
   expect lost == Fraction(parts_under(@left, prefix), all_parts)
   @banned += parts_under(@left, prefix)
+  @bans.push(prefix)
+  @held_back.append(@left.filter(leaf => leaf.is_under(prefix)))
   @left.retain(leaf => not leaf.is_under(prefix))
 }
 
-test "draws and bans agree with the list" (program: Program, actions: Actions, seed: Int) {
+fn Pair.lift(edit self, prefix: [Int]) {
+  @bans.retain(ban => ban.first_items(prefix.size) != prefix)
+  back = @held_back.filter(leaf => not @bans.any(ban => leaf.is_under(ban)))
+  expect @sampler.lift(prefix) == Fraction(parts_under(back, []), all_parts)
+  @banned -= parts_under(back, [])
+  @held_back.retain(leaf => not back.has(leaf))
+  @left.append(back)
+}
+
+test "draws, bans and lifts agree with the list" (program: Program, actions: Actions, seed: Int) {
   var pair = Pair(program), rng = random.new(seed)
   for action in actions { pair.act(action, edit rng) }
   for _ in 0..=pair.left.size { pair.act(:draw, edit rng) }
+  pair.act(:lift([]), edit rng)
+  for _ in 0..=pair.left.size { pair.act(:draw, edit rng) }
+  expect pair.sampler.drawn() == Fraction(1)
 }
 
 // Gives one chosen word, and counts how many it's asked for.
@@ -164,5 +188,19 @@ test "the odds stay exact all the way to exhaustion" {
   while not pair.left.is_empty() {
     pair.check_odds([], [])
     pair.act(:draw, edit rng)
+  }
+}
+
+test "the paths that come back have their exact odds against the rest" {
+  var pair = Pair(Program { places: [3, 3, 2, 1, 0, 1, 2, 3, 4, 5, 7, 3, 0] }), rng = random.new(1)
+  history: List<Action> = [:ban([1, 0, 2]), :draw, :draw, :ban([0, 1]), :ban([2, 1]), :ban([2])]
+  for action in history + [:draw] { pair.act(action, edit rng) }
+
+  lifts: List<ShortPrefix> = [[1, 0], [2], []]
+  for prefix in lifts {
+    banned = pair.banned
+    pair.act(:lift(prefix), edit rng)
+    expect pair.banned < banned
+    pair.check_odds([], [])
   }
 }

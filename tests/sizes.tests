@@ -77,3 +77,32 @@ test "every option of a wide choice is returned once, as its path records it" {
 
   expect options.sorted() == List.filled_by(300, option => option)
 }
+
+fn many_flips(edit run: Run, edit rng: Rng) {
+  for _ in 0..50_000 { _ = run.choose([1, 1], edit rng) }
+}
+
+test "a long ban is lifted without large numbers at each of its choices" {
+  set_time_limit(120s)
+  var sampler = Sampler.new(), rng = random.new(1)
+  prefix = List.filled(50_000, 1)
+  lost = sampler.ban_by_replay(prefix, (edit run) => many_flips(edit run, edit rng))
+  expect sampler.lift(prefix) == lost and sampler.remaining() == Fraction(1)
+  expect sampler.save("").size < 1_000_000
+}
+
+test "bans may be deeper than a stack could hold" {
+  set_time_limit(120s)
+  var sampler = Sampler.new(), rng = random.new(1)
+  shared = List.filled(200_000, 0)
+  _ = sampler.ban_by_replay(shared + [0], (edit run) => {
+    for _ in shared { _ = run.choose([1], edit rng) }
+    run.choose([1, 1, 1], edit rng)
+  })
+
+  expect sampler.ban(shared + [1]) == Fraction(1, 3) and sampler.ban(shared + [2]) == Fraction(1, 3)
+  expect sampler.lift(shared + [1]) == Fraction(1, 3) and sampler.ban(shared) == Fraction(1, 3)
+
+  sampler = Sampler.load(sampler.save(""), "")
+  expect sampler.lift([]) == Fraction(1) and sampler.banned().is_zero()
+}

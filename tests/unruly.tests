@@ -63,18 +63,20 @@ fn Procedure.play(self, edit path: List<Int>, edit run: Run, edit rng: Rng) {
   }
 }
 
-type Outcome = removed(Fraction) | exhausted | refused(Problem) | gave_up
+type Outcome = moved(Fraction) | exhausted | refused(Problem) | gave_up
 
 data Ledger {
   known: Map<List<Int>, List<Int>> = Map(),  // The weights that were offered after each path.
-  closed: List<List<Int>> = [],
+  paths: List<List<Int>> = [],               // Those that were drawn.
+  bans: List<List<Int>> = [],                // Those that were accepted, and haven't been lifted.
+  history: List<List<Int>> = [],             // All that were ever closed, to make prefixes from.
   drawn: Int = 0,
   banned: Int = 0,
 }
 
 // The parts that remain under a path whose weights are all known.
 fn Ledger.left(self, path: [Int]) -> Int {
-  if @closed.any(prefix => path.first_items(prefix.size) == prefix) { return 0 }
+  if @paths.has(path) or @bans.any(prefix => path.first_items(prefix.size) == prefix) { return 0 }
   if @known.get(path) is some(weights) {
     return List.filled_by(weights.size, option => @left(path + [option])).sum()
   }
@@ -124,21 +126,35 @@ fn Ledger.draw(edit self, procedure: Procedure, path: [Int]) -> Int fails Outcom
   unanswered = @judge(procedure, path)
   expect unanswered is none
   parts = @left(path)
-  @closed.push(path)
+  @paths.push(path)
+  @history.push(path)
   @drawn += parts
   parts
 }
 
 fn Ledger.ban(edit self, prefix: [Int]) -> Int fails Outcome {
   for at, option in prefix {
-    if @left(prefix[..at]) == 0 { return 0 }
+    if @left(prefix[..at]) == 0 {
+      @bans.push(prefix)
+      return 0
+    }
+
     weights = @known.get(prefix[..at]) else fail :refused(:unexplored(prefix[..at]))
     if weights.get(option) is none { fail :refused(:no_such_choice(prefix[..at + 1])) }
   }
 
   parts = @left(prefix)
-  @closed.push(prefix)
+  @bans.push(prefix)
+  @history.push(prefix)
   @banned += parts
+  parts
+}
+
+fn Ledger.lift(edit self, prefix: [Int]) -> Int {
+  before = @left([])
+  @bans.retain(ban => ban.first_items(prefix.size) != prefix)
+  parts = @left([]) - before
+  @banned -= parts
   parts
 }
 
@@ -162,11 +178,11 @@ data Prefix { earlier: u8, shared: Depth, rest: FewOptions }
 
 fn Ledger.spell(self, prefix: Prefix) -> List<Int> {
   rest = prefix.rest.map(option => Int(option))
-  if @closed.is_empty() { return rest }
-  @closed[Int(prefix.earlier) % @closed.size].first_items(prefix.shared) + rest
+  if @history.is_empty() { return rest }
+  @history[Int(prefix.earlier) % @history.size].first_items(prefix.shared) + rest
 }
 
-type Action = draw(Lapse?) | ban(Prefix) | ban_by_replay(Prefix, Lapse?)
+type Action = draw(Lapse?) | ban(Prefix) | ban_by_replay(Prefix, Lapse?) | lift(Prefix)
 type Actions = List<Action> where it.size <= 30
 
 data Pair { program: Program, rng: Rng, sampler: Sampler, ledger: Ledger = Ledger {} }
@@ -195,12 +211,13 @@ fn Pair.ask_sampler(edit self, action: Action, edit path: List<Int>) -> Outcome 
       draw = @sampler.draw((edit run) => procedure.play(edit path, edit run, edit @rng))
         else return :exhausted
       expect draw.path == path and draw.covered == @sampler.covered()
-      :removed(draw.probability)
+      :moved(draw.probability)
     }
-    :ban(prefix) => :removed(@sampler.ban(@ledger.spell(prefix)))
+    :ban(prefix) => :moved(@sampler.ban(@ledger.spell(prefix)))
+    :lift(prefix) => :moved(@sampler.lift(@ledger.spell(prefix)))
     :ban_by_replay(prefix, lapse) => {
       procedure = Procedure { program: @program, lapse }
-      :removed(
+      :moved(
         @sampler.ban_by_replay(
           @ledger.spell(prefix),
           (edit run) => procedure.play(edit path, edit run, edit @rng),
@@ -216,15 +233,16 @@ fn Pair.ask_ledger(edit self, action: Action, path: [Int]) -> Outcome fails Outc
   parts = match action {
     :draw(lapse) => next.draw(Procedure { program: @program, lapse }, path)
     :ban(prefix) => next.ban(@ledger.spell(prefix))
+    :lift(prefix) => next.lift(@ledger.spell(prefix))
     :ban_by_replay(prefix, lapse) =>
       next.ban_by_replay(Procedure { program: @program, lapse }, @ledger.spell(prefix))
   }
 
   @ledger = next
-  :removed(Fraction(parts, all_parts))
+  :moved(Fraction(parts, all_parts))
 }
 
-test "draws, bans and lapses agree with the ledger" (
+test "draws, bans, lifts and lapses agree with the ledger" (
   program: Program,
   actions: Actions,
   seed: Int,
@@ -234,7 +252,13 @@ test "draws, bans and lapses agree with the ledger" (
   for _ in 0..10 { pair.act(:draw(none)) }
 }
 
-fn random_action(edit rng: Rng) -> Action {
+fn random_action(edit rng: Rng, with_lifts: Bool) -> Action {
+  // These are the start of an earlier prefix, so that bans are often inside each other.
+  if with_lifts and rng.chance(0.4) {
+    start = Prefix { earlier: u8(rng.below(256)), shared: rng.below(7), rest: [] }
+    return if rng.chance(0.6) { :lift(start) } else { :ban(start) }
+  }
+
   moves = [Move.offer(rng.below(8)), :offer_badly(rng.below(3)), :finish, :give_up]
   lapse = Lapse { depth: rng.below(6), move: moves[rng.below(4)], hides_problems: rng.chance(0.5) }
   maybe_lapse: Lapse? = if rng.chance(0.4) { lapse } else { none }
@@ -251,7 +275,8 @@ test "long histories agree with the ledger" {
   for edit place in program.places { place = rng.below(8) }
 
   var pair = Pair { program, rng: random.new(1), sampler: Sampler.new() }
-  for _ in 0..120 { pair.act(random_action(edit rng)) }
+  with_lifts = each(false, true)
+  for _ in 0..120 { pair.act(random_action(edit rng, with_lifts)) }
 }
 
 // Both samplers have to agree with their ledgers, and to get the same paths from the same bits.
@@ -282,7 +307,8 @@ test "saving and loading during a long history changes nothing" {
   for edit place in program.places { place = rng.below(8) }
 
   var kept = Pair { program, rng: random.new(1), sampler: Sampler.new() }, saved = copy kept
+  with_lifts = each(false, true)
   for _ in 0..120 {
-    act_alike(edit kept, edit saved, random_action(edit rng), rng.chance(0.3))
+    act_alike(edit kept, edit saved, random_action(edit rng, with_lifts), rng.chance(0.3))
   }
 }
