@@ -11,7 +11,7 @@ pub module
 import ./numbers/bits
 import ./numbers/fraction { difference }
 import ./numbers/raffle { Tickets, has_won }
-import ./numbers/ratio { fit_in_one, over }
+import ./numbers/ratio { fit_in_one, over, parts_trade, rearrange, equal_signs }
 import ./saving/envelope { is_intact }
 import ./saving/save { State, read_save, write_save }
 import ./tree/choice { Choice, branches_off, is_possible, offers_of, options_of, probability_of }
@@ -126,7 +126,7 @@ pub fn Sampler.draw<T: Owned, E>(
 ) -> Draw<T>? fails Problem | E {
   claim (succeeds and result is none) == (old self).remaining().is_zero()
   claim if succeeds and result is some(draw) {
-    @has_closed(old self, draw.path, draw.probability)
+    @has_closed(old self, draw.path, draw.probability, false)
   } else {
     identical(self, old self)
   }
@@ -142,6 +142,7 @@ pub fn Sampler.draw<T: Owned, E>(
 
   claim if succeeds and result is some(draw) { draw.covered.ratio() == over(1, 1).minus(@left()) }
   claim identical(@banned_total, old @banned_total)
+  claim @withheld().equals((old self).withheld())
 
   var run = Run { walk: try Walk.from(@root) }
   value = run.perform(procedure)
@@ -166,13 +167,19 @@ pub fn Sampler.ban(edit self, prefix: [Int]) -> Fraction fails Problem {
   }
 
   claim if succeeds and not result.is_zero() {
-    @has_closed(old self, prefix, result)
+    @has_closed(old self, prefix, result, true)
+  } else if succeeds {
+    @is_like(old self)
   } else {
     identical(self, old self)
   }
 
   claim if succeeds {
     @banned_total.ratio().equals((old @banned_total).ratio().plus(result.ratio()))
+  }
+
+  claim if succeeds {
+    @withheld().equals((old self).withheld().plus(result.ratio()))
   }
 
   // Every run outside the prefix is kept.
@@ -234,13 +241,17 @@ pub fn Sampler.ban_by_replay<T: Owned, E>(
   claim if fails {
     identical(self, old self)
   } else if result.is_zero() {
-    identical(self, old self) or @has_closed_weightless(old self, prefix)
+    @is_like(old self) or @has_closed_weightless(old self, prefix)
   } else {
-    @has_closed(old self, prefix, result)
+    @has_closed(old self, prefix, result, true)
   }
 
   claim if succeeds {
     @banned_total.ratio().equals((old @banned_total).ratio().plus(result.ratio()))
+  }
+
+  claim if succeeds {
+    @withheld().equals((old self).withheld().plus(result.ratio()))
   }
 
   @ban(prefix) catch :unexplored(_) {
@@ -260,8 +271,17 @@ pub fn Sampler.ban_by_replay<T: Owned, E>(
 // Undoes every ban that starts with `prefix`, and returns the probability that came back. That's 0
 // if there's none, or if the prefix is inside a shorter ban.
 pub fn Sampler.lift(edit self, prefix: [Int]) -> Fraction {
+  claim @left().equals((old self).left().plus(result.ratio()))
+  claim @banned_total.ratio().equals((old @banned_total).ratio().minus(result.ratio()))
+  claim @withheld().equals((old self).withheld().minus(result.ratio()))
+  claim if result.is_zero() { identical(self, old self) }
+
   root = lifted(@root, prefix) else return Fraction(0)
   gained = difference(@root.liftable(), root.liftable())
+  proof equal_signs(gained.ratio(), @withheld().minus(root.withheld()))
+  proof parts_trade(@left(), @withheld(), root.left(), root.withheld(), gained.ratio())
+  proof rearrange(@left(), gained.ratio(), root.left())
+  proof rearrange(@withheld(), gained.ratio(), root.withheld())
   @root = root
   @banned_total = difference(@banned_total, gained)
   gained
@@ -304,6 +324,8 @@ fn Sampler.retrace(self, run: Run) -> Walk fails Problem {
 
 // Bans a prefix that has no path left, and returns 0.
 fn Sampler.ban_used_up(edit self, prefix: [Int]) -> Fraction {
+  claim result.is_zero() and @is_like(old self)
+
   if with_outer_ban(@root, prefix) is some(root) { @root = root }
   Fraction(0)
 }
@@ -316,7 +338,10 @@ fn Sampler.close_as_banned(edit self, walk: Walk) -> Fraction {
 
 // This and the next are the only functions that close a path.
 fn Sampler.close(edit self, walk: Walk, is_ban: Bool) -> Fraction {
-  claim if identical(walk.root, old @root) { @has_closed(old self, path_of(walk.steps), result) }
+  claim if identical(walk.root, old @root) {
+    @has_closed(old self, path_of(walk.steps), result, is_ban)
+  }
+
   claim not result.is_zero()
   claim @latest == choices_of(walk.steps) and options_of(@latest) == path_of(walk.steps)
   claim if walk.ahead is none { result.ratio() == probability_of(@latest) }
@@ -337,7 +362,7 @@ fn Sampler.close(edit self, walk: Walk, is_ban: Bool) -> Fraction {
 fn Sampler.close_weightless(edit self, walk: Walk, next: Choice) {
   claim @latest == choices_of(walk.steps) + [next] and next.share().top == 0
   claim if identical(walk.root, old @root) {
-    @has_closed(old self, path_of(walk.steps) + [next.option], Fraction(0))
+    @has_closed(old self, path_of(walk.steps) + [next.option], Fraction(0), false)
   }
 
   proof steps_match_their_choices(walk.steps)
@@ -348,8 +373,19 @@ fn Sampler.close_weightless(edit self, walk: Walk, next: Choice) {
 // The probability that remains.
 internal spec fn Sampler.left(self) -> Ratio { @root.left() }
 
-// Whether what's banned is part of what's covered, so that the drawn share isn't negative.
-internal spec fn Sampler.adds_up(self) -> Bool { fit_in_one(@left(), @banned_total.ratio()) }
+// The probability that a lift of every ban would bring back.
+internal spec fn Sampler.withheld(self) -> Ratio { @root.withheld() }
+
+// Whether what's banned is part of what's covered, so that the drawn share isn't negative, and what
+// can be lifted is part of what's banned.
+internal spec fn Sampler.adds_up(self) -> Bool {
+  fit_in_one(@left(), @banned_total.ratio()) and @withheld().is_at_most(@banned_total.ratio())
+}
+
+// Whether it has the same shares and the same open paths as `other`.
+spec fn Sampler.is_like(self, other: Sampler) -> Bool {
+  @root.is_like(other.root) and identical(@banned_total, other.banned_total)
+}
 
 // Whether a run could still make these choices, as far as the sampler knows.
 pub spec fn Sampler.is_open(self, path: [Int]) -> Bool { @root.is_open(path) }
@@ -359,8 +395,15 @@ internal spec fn Sampler.can_draw(self, run: [Choice]) -> Bool { @root.can_draw(
 
 // Whether `prefix` was open in `before`, and this is what's left once it's closed and `lost` is
 // subtracted.
-spec fn Sampler.has_closed(self, before: Sampler, prefix: [Int], lost: Fraction) -> Bool {
-  options_of(@latest) == prefix and Closing { node: @root, lost }.closes(before.root, @latest)
+spec fn Sampler.has_closed(
+  self,
+  before: Sampler,
+  prefix: [Int],
+  lost: Fraction,
+  is_ban: Bool,
+) -> Bool {
+  options_of(@latest) == prefix
+    and Closing { node: @root, lost, is_ban }.closes(before.root, @latest)
 }
 
 // Whether it has closed the part of `prefix` up to an option whose weight is 0, and lost nothing.
@@ -368,7 +411,7 @@ spec fn Sampler.has_closed_weightless(self, before: Sampler, prefix: [Int]) -> B
   @latest.last() is some(last)
     and last.share().top == 0
     and options_of(@latest).is_prefix_of(prefix)
-    and @has_closed(before, options_of(@latest), Fraction(0))
+    and @has_closed(before, options_of(@latest), Fraction(0), false)
 }
 
 // The choices that this run has made.

@@ -1,7 +1,7 @@
 // Laws about several calls. This file is only here for its proofs, and users can't import it.
 import random { Rng }
 import ./norepeat { Draw, Fraction, Labels, LoadProblem, Problem, Run, Sampler }
-import ./numbers/ratio { Ratio, a_loss_still_fits, over }
+import ./numbers/ratio { Ratio, a_loss_still_fits, order_is_kept, over }
 import ./saving/envelope { a_changed_byte_shows, a_changed_size_shows }
 import ./tree/choice {
   Choice, agree, branches_off, branching_off_is_agreeing, offers_of, options_of, probability_of,
@@ -391,6 +391,7 @@ pub fn keeps_adding_up(edit sampler: Sampler, action: Action, edit rng: Rng) {
   claim if (old sampler).adds_up() { sampler.adds_up() }
 
   spec (left, banned) = (sampler.left(), sampler.banned().ratio())
+  spec withheld = sampler.withheld()
   lost = match action {
     :draw(script) =>
       sampler.draw((edit run) => play(script, edit run, edit rng))?.probability else return
@@ -400,4 +401,7 @@ pub fn keeps_adding_up(edit sampler: Sampler, action: Action, edit rng: Rng) {
   }
 
   proof a_loss_still_fits(left, banned, lost.ratio(), sampler.left(), sampler.banned().ratio())
+
+  spec change = if action is :draw(_) { over(0, 1) } else { lost.ratio() }
+  proof order_is_kept(withheld, banned, change, sampler.withheld(), sampler.banned().ratio())
 }

@@ -13,9 +13,19 @@ pub type Odds {
   pub readonly total: Nat,
   pub readonly denominator: Nat,
   pub readonly banned: Nat,  // How many more tickets there would be if every ban were lifted.
+  banned_counts: ProofOnly<TicketCounts>,  // The same, for each option.
 }
   claim @total.value() == ticket_count(@tickets)
   claim @denominator.value() > 0
+  claim @banned_counts.counts.size == @tickets.size
+  claim @banned.value() == @banned_counts.counts.sum()
+
+pub spec data TicketCounts { counts: List<Int> }
+
+pub spec fn TicketCounts.adding(self, option: Int, count: Int) -> TicketCounts {
+  held = @counts.get(option) else return self
+  TicketCounts { counts: @counts.with_item_at(option, held + count) }
+}
 
 pub spec fn ticket_count(tickets: [Nat]) -> Int { tickets.sum(held => held.value()) }
 
@@ -25,6 +35,14 @@ pub spec fn Odds.left_in(self, option: Int) -> Ratio {
 }
 
 pub spec fn Odds.left(self) -> Ratio { over(@total.value(), @denominator.value()) }
+
+// The same, for the probability that bans withhold.
+pub spec fn Odds.withheld_in(self, option: Int) -> Ratio {
+  over(@withheld_counts().get(option) else 0, @denominator.value())
+}
+
+pub spec fn Odds.withheld(self) -> Ratio { over(@banned.value(), @denominator.value()) }
+pub spec fn Odds.withheld_counts(self) -> [Int] { @banned_counts.counts }
 
 pub spec fn Odds.tickets_of(self, option: Int) -> Tickets {
   claim result.count == @left_in(option).top and result.total == @left().top
@@ -36,22 +54,33 @@ pub fn Odds.new(weights: Weights) -> Odds {
   claim result.tickets.size == weights.values.size
   claim every option, held in result.tickets { held.value() == weights.values[option] }
   claim result.total == weights.total and result.denominator == weights.total
+  claim result.banned.is_zero() and every count in result.withheld_counts() { count == 0 }
 
   Odds {
     tickets: weights.values.map(weight => Nat.from_u64(u64(weight))),
     total: weights.total,
     denominator: weights.total,
     banned: Nat.zero(),
+    banned_counts: proof_only(TicketCounts { counts: weights.values.map(_ => 0) }),
   }
 }
 
-pub fn Odds.from_tickets(take tickets: List<Nat>, take denominator: Nat, take banned: Nat) -> Odds {
+pub fn Odds.from_tickets(
+  take tickets: List<Nat>,
+  take denominator: Nat,
+  take banned: Nat,
+  banned_counts: ProofOnly<TicketCounts>,
+) -> Odds {
   require not denominator.is_zero()
+  proved require banned_counts.counts.size == tickets.size
+    and banned_counts.counts.sum() == banned.value()
+
+  claim result.banned == old banned and result.withheld_counts() == banned_counts.counts
   claim result.tickets == old tickets and result.denominator == old denominator
 
   var total = Nat.zero()
   for held in tickets { total = total.add(held) }
-  Odds { tickets, total, denominator, banned }
+  Odds { tickets, total, denominator, banned, banned_counts }
 }
 
 pub fn Odds.remaining(self) -> Fraction { Fraction.from_nats(@total, @denominator) }
@@ -68,12 +97,30 @@ pub fn Odds.without(self, option: Int, lost: Fraction, is_ban: Bool = false) -> 
     other == option or result.left_in(other).equals(@left_in(other))
   }
 
+  spec withheld = if is_ban { lost.ratio() } else { over(0, 1) }
+  claim result.withheld().equals(@withheld().plus(withheld))
+  claim result.withheld_in(option).equals(@withheld_in(option).plus(withheld))
+  claim every other in 0..@tickets.size {
+    other == option or result.withheld_in(other).equals(@withheld_in(other))
+  }
+
   (mine, theirs) = common_multipliers(@denominator, lost.denominator())
   lost_tickets = lost.numerator().mul(theirs)
   var odds = @split(mine)
   odds.tickets[option] = subtract(odds.tickets[option], lost_tickets)
   odds.total = subtract(odds.total, lost_tickets)
-  if is_ban { odds.banned = odds.banned.add(lost_tickets) }
+  if is_ban {
+    odds.banned = odds.banned.add(lost_tickets)
+    odds.banned_counts = proof_only(odds.banned_counts.adding(option, lost_tickets.value()))
+    proof tickets_add(
+      @withheld_in(option),
+      lost.ratio(),
+      mine.value(),
+      theirs.value(),
+      odds.withheld_in(option),
+    )
+  }
+
   odds
 }
 
@@ -81,12 +128,35 @@ pub fn Odds.without(self, option: Int, lost: Fraction, is_ban: Bool = false) -> 
 pub fn Odds.regaining(self, option: Int, gained: Fraction) -> Odds {
   require 0 <= option < @tickets.size
 
+  claim result.tickets.size == @tickets.size
+  claim result.left().equals(@left().plus(gained.ratio()))
+  claim result.left_in(option).equals(@left_in(option).plus(gained.ratio()))
+  claim result.withheld().equals(@withheld().minus(gained.ratio()))
+  claim result.withheld_in(option).equals(@withheld_in(option).minus(gained.ratio()))
+  claim every other in 0..@tickets.size {
+    other == option or result.left_in(other).equals(@left_in(other))
+  }
+
+  claim every other in 0..@tickets.size {
+    other == option or result.withheld_in(other).equals(@withheld_in(other))
+  }
+
   (mine, theirs) = common_multipliers(@denominator, gained.denominator())
   gained_tickets = gained.numerator().mul(theirs)
   var odds = @split(mine)
   odds.tickets[option] = odds.tickets[option].add(gained_tickets)
   odds.total = odds.total.add(gained_tickets)
   odds.banned = subtract(odds.banned, gained_tickets)
+  odds.banned_counts = proof_only(odds.banned_counts.adding(option, -gained_tickets.value()))
+
+  spec taken = over(-gained.ratio().top, gained.ratio().bottom)
+  proof tickets_add(
+    @withheld_in(option),
+    taken,
+    mine.value(),
+    theirs.value(),
+    odds.withheld_in(option),
+  )
   odds
 }
 
@@ -104,6 +174,9 @@ fn Odds.split(self, parts: Nat) -> Odds {
     total: @total.mul(parts),
     denominator: @denominator.mul(parts),
     banned: @banned.mul(parts),
+    banned_counts: proof_only(
+      TicketCounts { counts: @banned_counts.counts.map(count => parts.value() * count) }
+    ),
   }
 }
 
@@ -128,6 +201,13 @@ fn Odds.holder(self, take ticket: Nat) -> Int {
 
 fn subtract(held: Nat, lost: Nat) -> Nat {
   held.checked_sub(lost) else panic("more tickets were taken than there are")
+}
+
+// Two fractions are added over a common denominator.
+proof fn tickets_add(a: Ratio, b: Ratio, for_a: Int, for_b: Int, sum: Ratio) {
+  require a.bottom > 0, b.bottom > 0, for_a > 0, a.bottom * for_a == b.bottom * for_b
+  require sum == over(for_a * a.top + b.top * for_b, a.bottom * for_a)
+  claim sum.equals(a.plus(b))
 }
 
 proof fn splitting_scales_the_count(before: [Nat], after: [Nat], factor: Int) {

@@ -4,7 +4,10 @@ part outline_laws
 
 import big { Nat }
 import ../numbers/weights { Weights }
-import ../tree/node { Ban, Folded, Node, child_in, forks_are_alike, tickets_are_whole }
+import ../tree/node {
+  Ban, Folded, Node, banned_tickets_are_whole, bans_are_alike, child_in, forks_are_alike,
+  tickets_are_whole,
+}
 import ../tree/trail { Step, Trail, path_of }
 
 pub data Outline {
@@ -152,7 +155,7 @@ pub fn Outline.to_tree(self) -> Node? {
     invariant every layout: Layout {
       if @describes(layout) {
         end == layout.starts[at]
-          and every made in at..nodes.size { nodes[made].is_like(layout.nodes[made]) }
+          and every made in at..nodes.size { stands_for(nodes[made], layout.nodes[made]) }
       }
     }
 
@@ -169,8 +172,10 @@ fn Entry.to_node(self, offers: [Frozen<Weights>], children: [Node]) -> Node? {
   require children.size == @child_count()
   claim every node: Node {
     if @describes(node, values_of(offers)) and are_alike(children, @children_in(node)) {
-      result is some(made) and made.is_like(node)
+      result is some(made) and stands_for(made, node)
     }
+  } by {
+    if result is some(:banned(made)) and node is :banned(ban) { bans_are_alike(made, ban) }
   }
 
   match self {
@@ -190,7 +195,7 @@ fn Entry.to_node(self, offers: [Frozen<Weights>], children: [Node]) -> Node? {
 fn TrailEntry.to_trail(self, offers: [Frozen<Weights>], is_banned: Bool) -> Trail? {
   claim every trail: Trail {
     if @describes(trail.steps(), values_of(offers)) {
-      result is some(made) and made.steps() == trail.steps()
+      result is some(made) and made.steps() == trail.steps() and made.is_banned == is_banned
     }
   } by {
     if result is some(made) {
@@ -244,6 +249,15 @@ fn ForkEntry.to_folded(self, offers: [Frozen<Weights>], children: [Node]) -> Fol
       }
     } by {
       tickets_are_whole(node, folded.scale.value(), option, left)
+    }
+
+    spec withheld = children[at].withheld()
+    prove every node: Node {
+      if @describes(node, values_of(offers)) and children[at].is_like(node.child_at(option)) {
+        folded.scale.value() * node.offer()[option] * withheld.top % withheld.bottom == 0
+      }
+    } by {
+      banned_tickets_are_whole(node, folded.scale.value(), option, withheld)
     }
 
     if not folded.add(option, children[at]) { return none }

@@ -81,7 +81,12 @@ spec fn Entry.children_in(self, node: Node) -> [Node] {
 }
 
 spec fn are_alike(nodes: [Node], others: [Node]) -> Bool {
-  nodes.size == others.size and every at, node in nodes { node.is_like(others[at]) }
+  nodes.size == others.size and every at, node in nodes { stands_for(node, others[at]) }
+}
+
+// A ban is never right under another, so a load has to know which nodes are bans.
+spec fn stands_for(made: Node, node: Node) -> Bool {
+  made.is_like(node) and (made is :banned(_)) == (node is :banned(_))
 }
 
 spec fn values_of(offers: [Frozen<Weights>]) -> [List<Int>] {

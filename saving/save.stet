@@ -3,7 +3,9 @@
 import big { Nat }
 import bytes { Bytes }
 import ../numbers/fraction { Fraction }
-import ../numbers/ratio { equal_parts_fit_alike, fit_in_one, over }
+import ../numbers/ratio {
+  equal_parts_compare_alike, equal_parts_fit_alike, fit_in_one, fitting_is_comparing, over,
+}
 import ../tree/node { Node }
 import ./envelope { contents_in, is_intact, seal, unseal, version_in }
 import ./outline { Outline }
@@ -100,13 +102,28 @@ fn Contents.to_state(self) -> State? {
     equal_parts_fit_alike(root.left(), saved.root.left(), banned.ratio())
   }
 
+  prove every saved: State {
+    if @holds(saved) and saved.adds_up() { root.withheld().is_at_most(banned.ratio()) }
+  } by {
+    equal_parts_compare_alike(
+      root.withheld(),
+      saved.root.withheld(),
+      banned.ratio(),
+      banned.ratio(),
+    )
+  }
+
+  proof fitting_is_comparing(root.left(), banned.ratio())
   if banned.compare(root.remaining().complement()) > 0 { return none }
   if root.liftable().compare(banned) > 0 { return none }
   State { root, banned }
 }
 
-// Whether what's banned is part of what's covered, so that the drawn share isn't negative.
-spec fn State.adds_up(self) -> Bool { fit_in_one(@root.left(), @banned.ratio()) }
+// Whether what's banned is part of what's covered, so that the drawn share isn't negative, and
+// what can be lifted is part of what's banned.
+spec fn State.adds_up(self) -> Bool {
+  fit_in_one(@root.left(), @banned.ratio()) and @root.withheld().is_at_most(@banned.ratio())
+}
 
 spec fn State.is_like(self, other: State) -> Bool {
   @root.is_like(other.root) and @banned.ratio() == other.banned.ratio()

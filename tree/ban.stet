@@ -6,9 +6,11 @@ pub type Ban {
   pub readonly liftable: Fraction,  // What would come back if they were all lifted.
 }
   claim @under is not :banned(_)
+  claim @liftable.ratio().equals(@under.total())
 
 pub fn Ban.new(take under: Node) -> Ban {
   require under is not :banned(_)
+  claim identical(result.under, old under)
 
   remaining = under.remaining()
   liftable = if under.has_bans() { remaining.add(under.liftable()) } else { remaining }
@@ -16,7 +18,30 @@ pub fn Ban.new(take under: Node) -> Ban {
 }
 
 // The probability that would come back if every ban at or below this node were lifted.
+pub spec fn Node.withheld(self) -> Ratio {
+  claim result.top >= 0 and result.bottom > 0
+
+  match self {
+    :unexplored | :closed => over(0, 1)
+    :trail(trail) => banned_part(chance_of(trail.steps()), trail.is_banned)
+    :fork(fork) => fork.odds.withheld()
+    :folded(folded) => over(folded.banned.value(), folded.remaining.ratio().bottom)
+    :banned(ban) => ban.liftable.ratio()
+  }
+}
+
+// The part of a loss that can be lifted.
+pub spec fn banned_part(lost: Ratio, is_ban: Bool) -> Ratio {
+  if is_ban { lost } else { over(0, 1) }
+}
+
+// What would remain then.
+pub spec fn Node.total(self) -> Ratio { @left().plus(@withheld()) }
+pub spec fn Node.has_the_total_of(self, other: Node) -> Bool { @total().equals(other.total()) }
+
 pub fn Node.liftable(self) -> Fraction {
+  claim result.ratio() == @withheld()
+
   match self {
     :unexplored | :closed => Fraction(0)
     :trail(trail) => if trail.is_banned { trail.probability } else { Fraction(0) }
@@ -26,8 +51,9 @@ pub fn Node.liftable(self) -> Fraction {
   }
 }
 
-// Whether that's more than 0.
 pub fn Node.has_bans(self) -> Bool {
+  claim result == (@withheld().top > 0)
+
   match self {
     :unexplored | :closed => false
     :trail(trail) => trail.is_banned
@@ -39,6 +65,8 @@ pub fn Node.has_bans(self) -> Bool {
 
 // Returns the first option that has something to lift.
 pub fn Fork.first_with_bans(self) -> Int? {
+  claim if result is some(option) { @weights.allows(option) }
+
   for option, child in @children {
     if @weights.allows(option) and child.has_bans() { return option }
   }
@@ -49,9 +77,48 @@ pub fn Fork.first_with_bans(self) -> Int? {
 // Replaces a child by what a lift has made of it.
 internal fn Fork.with_lifted(self, option: Int, take child: Node) -> Node {
   require 0 <= option < @children.size
+  proved require child.has_the_total_of(@children[option])
 
-  gained = difference(@children[option].liftable(), child.liftable())
-  odds = @odds.regaining(option, @weights.probability(option).mul(gained))
+  spec before = @children[option]
+  spec after = old child
+  claim result.has_the_total_of(:fork(Frozen.of(self)))
+  claim result is :fork(fork)
+    and fork.weights == @weights
+    and identical(fork.children, @children.with_item_at(option, after))
+  claim if @weights.allows(option) and after.withheld().is_below(before.withheld()) {
+    result.withheld().is_below(@odds.withheld())
+  }
+
+  below = difference(@children[option].liftable(), child.liftable())
+  gained = @weights.probability(option).mul(below)
+  odds = @odds.regaining(option, gained)
+
+  spec (share, moved) = (@weights.share(option), gained.ratio())
+  proof parts_trade(before.left(), before.withheld(), after.left(), after.withheld(), below.ratio())
+  proof equal_products(share, below.ratio(), after.left().minus(before.left()))
+  proof shares_add(
+    share,
+    before.left(),
+    after.left(),
+    @odds.left_in(option),
+    moved,
+    odds.left_in(option),
+  )
+  proof equal_products(share, below.ratio(), before.withheld().minus(after.withheld()))
+  proof shares_subtract(
+    share,
+    before.withheld(),
+    after.withheld(),
+    @odds.withheld_in(option),
+    moved,
+    odds.withheld_in(option),
+  )
+  proof rearrange(@odds.left(), moved, odds.left())
+  proof rearrange(@odds.withheld(), moved, odds.withheld())
+  proof parts_trade(@odds.left(), @odds.withheld(), odds.left(), odds.withheld(), moved)
+  proof equal_signs(below.ratio(), before.withheld().minus(after.withheld()))
+  proof equal_signs(moved, @odds.withheld().minus(odds.withheld()))
+
   var children = copy @children
   children[option] = child
   :fork(Frozen.of(Fork { weights: @weights, odds, children }))

@@ -1,10 +1,12 @@
 // Closing a prefix removes every path that starts with it, whether a run finished there or it was
 // banned. The change starts at the prefix's end, and is carried up to the root a fork at a time.
 import ../numbers/fraction { Fraction }
-import ../numbers/ratio { Ratio, equal_differences, equal_products, equals_is_transitive, over }
+import ../numbers/ratio {
+  Ratio, equal_differences, equal_products, equals_is_transitive, over, rearrange,
+}
 import ../numbers/weights { Weights }
 import ./choice { Choice, branches_off, is_possible, options_of }
-import ./node { Ban, Fork, Node, is_open_beside }
+import ./node { Ban, Fork, Node, banned_part, is_open_beside }
 import ./trail { Step, Trail, chance_of, choices_of, path_of, steps_match_their_choices }
 
 // A node after a prefix below it was closed, and the share of its probability that this took.
@@ -20,12 +22,21 @@ pub spec fn Closing.closes(self, before: Node, choices: [Choice]) -> Bool {
     and @node.has_dropped(before, prefix)
     and @node.has_kept(before, choices)
     and @node.left().equals(before.left().minus(@lost.ratio()))
+    and @keeps_the_bans(before, choices)
+}
+
+// Whether the loss was added to what's withheld if this is a ban, and otherwise that's unchanged.
+pub spec fn Closing.keeps_the_bans(self, before: Node, _choices: [Choice]) -> Bool {
+  opaque
+
+  @node.withheld().equals(before.withheld().plus(banned_part(@lost.ratio(), @is_ban)))
 }
 
 // Bans a fork, with all that's left in it.
 pub fn Closing.of_fork(fork: Frozen<Fork>) -> Closing {
   require not fork.odds.total.is_zero()
   claim result.closes(:fork(fork), []) and result.lost.ratio() == fork.odds.left()
+  claim result.is_ban
 
   Closing { node: :banned(Frozen.of(Ban(:fork(fork)))), lost: fork.odds.remaining(), is_ban: true }
 }
@@ -33,6 +44,7 @@ pub fn Closing.of_fork(fork: Frozen<Fork>) -> Closing {
 // Closes the end of some steps that start at an unexplored node.
 pub fn Closing.of_new_steps(steps: [Step], is_ban: Bool = false) -> Closing {
   claim result.closes(:unexplored, choices_of(steps)) and result.lost.ratio() == chance_of(steps)
+  claim result.is_ban == is_ban
 
   trail = Frozen.of(Trail(steps, is_ban))
   proof steps_match_their_choices(steps)
@@ -52,6 +64,7 @@ pub fn Closing.of_weightless(steps: [Step], weights: Frozen<Weights>, option: In
 
   spec last = Choice { weights: weights.values, option }
   claim result.closes(:unexplored, choices_of(steps) + [last]) and result.lost.is_zero()
+  claim not result.is_ban
 
   end = Frozen.of(Fork.untouched(weights))
   proof an_untouched_fork_closes_what_has_no_weight(end, option)
@@ -84,7 +97,7 @@ internal fn Closing.up_to(
   proved require @closes(fork.children[option], below)
 
   spec choices = [Choice { weights: fork.weights.values, option }] + below
-  claim result.closes(:fork(fork), choices)
+  claim result.closes(:fork(fork), choices) and result.is_ban == (old self).is_ban
   claim result.lost.ratio() == fork.weights.share(option).times((old self).lost.ratio())
 
   spec child = @node
@@ -94,12 +107,32 @@ internal fn Closing.up_to(
     @lost.ratio(),
     fork.children[option].left().minus(child.left()),
   )
+  spec (had, added) = (fork.children[option].withheld(), banned_part(@lost.ratio(), @is_ban))
+  proof rearrange(had, added, child.withheld())
+  proof equal_products(fork.weights.share(option), added, child.withheld().minus(had))
   changed = Frozen.of(fork.with_child(option, take @node, lost, @is_ban))
   prove options_of(choices) == [option] + options_of(below)
   prove Node.fork(changed).has_dropped(:fork(fork), [option] + options_of(below))
   proof a_fork_keeps_its_other_runs(fork, changed, option, below)
 
-  Closing { node: Node.fork(changed).pruned(), lost, is_ban: @is_ban }
+  spec unpruned = Closing { node: :fork(changed), lost, is_ban: (old self).is_ban }
+  prove unpruned.keeps_the_bans(:fork(fork), choices)
+  node = Node.fork(changed).pruned()
+  proof a_like_node_closes_alike(unpruned, node, :fork(fork), choices)
+  Closing { node, lost, is_ban: @is_ban }
+}
+
+proof fn a_like_node_closes_alike(closing: Closing, like: Node, before: Node, choices: [Choice]) {
+  require closing.closes(before, choices), like.is_like(closing.node)
+  claim Closing { ..closing, node: like }.closes(before, choices)
+
+  (lost, node) = (closing.lost.ratio(), closing.node)
+  equals_is_transitive(like.left(), node.left(), before.left().minus(lost))
+  equals_is_transitive(
+    like.withheld(),
+    node.withheld(),
+    before.withheld().plus(banned_part(lost, closing.is_ban)),
+  )
 }
 
 proof fn trail_closes_its_path(steps: [Step], path: [Int]) {
@@ -123,7 +156,9 @@ proof fn a_fork_keeps_its_other_runs(
 }
 
 spec fn is_untouched(fork: Fork) -> Bool {
-  fork.odds.left().equals(over(1, 1)) and every child in fork.children { child is :unexplored }
+  fork.odds.left().equals(over(1, 1))
+    and fork.odds.banned.is_zero()
+    and every child in fork.children { child is :unexplored }
 }
 
 proof fn an_untouched_fork_closes_what_has_no_weight(fork: Frozen<Fork>, option: Int) {

@@ -11,6 +11,7 @@ pub type Folded {
   pub readonly remaining: Fraction,
   pub readonly banned: Nat,  // The same as `Odds.banned`.
   tickets: ProofOnly<TicketCounts>,
+  banned_counts: ProofOnly<TicketCounts>,
 }
   claim @scale.value() > 0 and @tickets.counts.size == @weights.values.size
   claim @remaining.ratio() == over(@tickets.counts.sum(), @scale.value() * @weights.total.value())
@@ -23,8 +24,15 @@ pub type Folded {
         child_in(@explored, option).left(),
       )
   }
-
-spec data TicketCounts { counts: List<Int> }
+  claim @banned_counts.counts.size == @weights.values.size
+  claim @banned_counts.counts.sum() == @banned.value()
+  claim every option, count in @banned_counts.counts {
+    is_left_of(
+      count,
+      @scale.value() * @weights.values[option],
+      child_in(@explored, option).withheld(),
+    )
+  }
 
 pub spec fn child_in(explored: Map<Int, Node>, option: Int) -> Node {
   explored.get(option) else Node.unexplored
@@ -53,6 +61,7 @@ pub fn Folded.new(take weights: Frozen<Weights>, take scale: Nat) -> Folded {
     remaining,
     banned: Nat.zero(),
     tickets: proof_only(tickets),
+    banned_counts: proof_only(TicketCounts { counts: weights.values.map(_ => 0) }),
   }
 }
 
@@ -60,10 +69,12 @@ pub fn Folded.new(take weights: Frozen<Weights>, take scale: Nat) -> Folded {
 // have a whole number of tickets left, or a whole number banned.
 pub fn Folded.add(edit self, option: Int, take child: Node) -> Bool {
   spec left = (old child).left()
+  spec withheld = (old child).withheld()
   claim result
     == (0 <= option < @weights.values.size
       and not (old @explored).has(option)
-      and @scale.value() * @weights.values[option] * left.top % left.bottom == 0)
+      and @scale.value() * @weights.values[option] * left.top % left.bottom == 0
+      and @scale.value() * @weights.values[option] * withheld.top % withheld.bottom == 0)
   claim if result {
     @explored.has(option) and identical(child_in(@explored, option), old child)
   }
@@ -76,7 +87,9 @@ pub fn Folded.add(edit self, option: Int, take child: Node) -> Bool {
   all = @all_tickets(option)
   kept = tickets_left(all, child) else return false
   if child.has_bans() {
-    @banned = @banned.add(whole_share(child.liftable(), all) else return false)
+    banned = whole_share(child.liftable(), all) else return false
+    @banned = @banned.add(banned)
+    @banned_counts = proof_only(@banned_counts.adding(option, banned.value()))
   }
 
   total = @remaining.numerator().add(kept).checked_sub(all) else panic("the option held them all")
@@ -88,6 +101,7 @@ pub fn Folded.add(edit self, option: Int, take child: Node) -> Bool {
 
 fn Folded.unfold(self) -> Fork {
   claim Node.fork(Frozen.of(result)).is_like(:folded(Frozen.of(self)))
+  claim result.is_unfolded(:folded(Frozen.of(self)))
 
   children =
     List.filled_by(@weights.values.size, option => @explored.get(option) else Node.unexplored)
@@ -101,12 +115,18 @@ fn Folded.unfold(self) -> Fork {
     tickets.push(kept)
   }
 
-  odds = Odds.from_tickets(tickets, @remaining.denominator(), @banned)
+  odds = Odds.from_tickets(tickets, @remaining.denominator(), @banned, @banned_counts)
   spec node = Node.folded(Frozen.of(self))
   prove every option, child in children {
     odds.left_in(option).equals(@weights.share(option).times(child.left()))
   } by {
     tickets_are_shares(node, option)
+  }
+
+  prove every option, child in children {
+    odds.withheld_in(option).equals(@weights.share(option).times(child.withheld()))
+  } by {
+    banned_tickets_are_shares(node, option)
   }
 
   fork = Fork { weights: @weights, odds, children }

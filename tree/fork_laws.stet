@@ -20,6 +20,14 @@ pub spec fn Node.child_at(self, option: Int) -> Node {
   }
 }
 
+pub spec fn Node.allows(self, option: Int) -> Bool { (@offer().get(option) else 0) > 0 }
+
+// Whether this fork has the very same weights and children as a node.
+pub spec fn Fork.is_unfolded(self, node: Node) -> Bool {
+  @weights.values == node.offer()
+    and every option, child in @children { identical(child, node.child_at(option)) }
+}
+
 spec fn Node.ticket_counts(self) -> [Int] {
   claim result.size == @offer().size
   claim if @is_fork() { result.sum() == @left().top }
@@ -42,6 +50,32 @@ proof fn tickets_are_shares(node: Node, option: Int) {
       folded.scale.value(),
       folded.weights.share(option),
       child_in(folded.explored, option).left(),
+    )
+  }
+}
+
+spec fn Node.banned_counts(self) -> [Int] {
+  claim result.size == @offer().size
+  claim if @is_fork() { over(result.sum(), @left().bottom) == @withheld() }
+
+  match self {
+    :fork(fork) => fork.odds.withheld_counts()
+    :folded(folded) => folded.banned_counts.counts
+    else => []
+  }
+}
+
+proof fn banned_tickets_are_shares(node: Node, option: Int) {
+  require 0 <= option < node.offer().size
+  claim over(node.banned_counts()[option], node.left().bottom)
+    .equals(over(node.offer()[option], node.offer().sum()).times(node.child_at(option).withheld()))
+
+  if node is :folded(folded) {
+    scaled_tickets_are_shares(
+      folded.banned_counts.counts[option],
+      folded.scale.value(),
+      folded.weights.share(option),
+      child_in(folded.explored, option).withheld(),
     )
   }
 }
@@ -88,6 +122,8 @@ pub proof fn forks_are_alike(a: Node, b: Node) {
 
   prove a.ticket_counts() == b.ticket_counts()
   prove a.left() == b.left()
+
+  forks_withhold_alike(a, b)
   prove every path: List<Int> { a.is_open(path) == b.is_open(path) }
 
   prove every run: List<Choice> { a.can_draw(run) == b.can_draw(run) } by {
@@ -95,6 +131,31 @@ pub proof fn forks_are_alike(a: Node, b: Node) {
       prove a.child_at(run[0].option).has_the_runs_of(b.child_at(run[0].option))
     }
   }
+}
+
+proof fn forks_withhold_alike(a: Node, b: Node) {
+  require a.is_fork(), b.is_fork(), a.offer() == b.offer(), a.left().bottom == b.left().bottom
+  require every option in 0..a.offer().size {
+    a.child_at(option).withheld().equals(b.child_at(option).withheld())
+  }
+
+  claim a.withheld() == b.withheld()
+
+  prove every option in 0..a.offer().size {
+    a.banned_counts()[option] == b.banned_counts()[option]
+  } by {
+    banned_tickets_are_shares(a, option)
+    banned_tickets_are_shares(b, option)
+    equal_shares_are_equal_counts(
+      over(a.banned_counts()[option], a.left().bottom),
+      over(b.banned_counts()[option], b.left().bottom),
+      over(a.offer()[option], a.offer().sum()),
+      a.child_at(option).withheld(),
+      b.child_at(option).withheld(),
+    )
+  }
+
+  prove a.banned_counts() == b.banned_counts()
 }
 
 proof fn equal_shares_are_equal_counts(a: Ratio, b: Ratio, share: Ratio, of_a: Ratio, of_b: Ratio) {
@@ -116,4 +177,16 @@ pub proof fn tickets_are_whole(node: Node, scale: Int, option: Int, left: Ratio)
   tickets_are_shares(node, option)
   equal_products(share, was_left, left)
   scaled_tickets_are_shares(count, scale, share, left)
+}
+
+// And a whole number of banned ones.
+pub proof fn banned_tickets_are_whole(node: Node, scale: Int, option: Int, withheld: Ratio) {
+  require 0 <= option < node.offer().size, scale * node.offer().sum() == node.left().bottom
+  require withheld.equals(node.child_at(option).withheld())
+  claim scale * node.offer()[option] * withheld.top % withheld.bottom == 0
+
+  share = over(node.offer()[option], node.offer().sum())
+  banned_tickets_are_shares(node, option)
+  equal_products(share, node.child_at(option).withheld(), withheld)
+  scaled_tickets_are_shares(node.banned_counts()[option], scale, share, withheld)
 }

@@ -1,36 +1,91 @@
 // Lifting a prefix takes away the bans that start with it, and puts back what they had closed. Like
 // a closing, the change is carried up to the root a fork at a time.
+part lifting_laws
+
 import big { Nat }
 import ../numbers/fraction { Fraction }
-import ./node { Ban, Folded, Fork, Node }
+import ../numbers/ratio {
+  equal_parts_compare_alike, equal_signs, equal_sums, equals_is_transitive, over,
+}
+import ./choice { Choice }
+import ./node { Ban, Folded, Fork, Node, likeness_is_transitive, runs_are_open }
 import ./trail { Step }
 
 // Returns the tree without the bans that start with `prefix`, or none if nothing would come back.
 pub fn lifted(root: Node, prefix: [Int]) -> Node? {
+  claim if result is some(after) { has_regained(after, root) }
+
   place = try Place.of_bans(root, prefix, only_longer: false)
   var node = without_bans(place.node)
-  for at, parent in reverse place.above { node = parent.unfolded().with_lifted(prefix[at], node) }
+  for at, parent in reverse place.above {
+    invariant has_regained(node, place.node_at(at))
+
+    fork = parent.unfolded()
+    proof regains_from_a_like_node(node, place.node_at(at + 1), fork.children[prefix[at]])
+    node = fork.with_lifted(prefix[at], node)
+    proof regains_from_a_like_node(node, :fork(fork), parent)
+  }
+
+  proof regains_from_a_like_node(node, place.node_at(0), root)
   node
 }
 
 // Returns the tree with a ban of a prefix that has no path left. That closes nothing, but it keeps
 // the longer bans inside it from being lifted. So this returns none if there are none of those.
 pub fn with_outer_ban(root: Node, prefix: [Int]) -> Node? {
+  claim if result is some(after) { after.is_like(root) }
+
   var place = try Place.of_bans(root, prefix, only_longer: true)
-  for option in prefix[place.above.size..] {
-    fork = place.node.unfolded()
+  for at in place.above.size..prefix.size {
+    invariant place.above.size == at and place.follows(root, prefix)
+
+    (fork, option) = (place.node.unfolded(), prefix[at])
+    if not fork.weights.allows(option) { panic("the trail takes this option") }
+    proof likeness_is_transitive(
+      :fork(fork),
+      place.node,
+      if at == 0 { root } else { place.above[at - 1].child_at(prefix[at - 1]) },
+    )
     place.above.push(:fork(fork))
     place.node = fork.children[option]
   }
 
-  // A loss of 0 splits no tickets, so the same bits still give the same draws.
-  var node = Node.banned(Frozen.of(Ban(place.node)))
+  spec way = place
+  var node = banned(place.node)
   for at, parent in reverse place.above {
-    fork = parent.unfolded().with_child(prefix[at], node, Fraction(0), is_ban: true)
-    node = :fork(Frozen.of(fork))
+    invariant node.is_like(way.node_at(at))
+
+    fork = parent.unfolded()
+    prove way.node_at(at + 1).is_like(parent.child_at(prefix[at]))
+    prove identical(fork.children[prefix[at]], parent.child_at(prefix[at]))
+    proof likeness_is_transitive(node, way.node_at(at + 1), fork.children[prefix[at]])
+    node = with_like_child(fork, prefix[at], node)
+    proof likeness_is_transitive(node, :fork(fork), parent)
   }
 
+  proof likeness_is_transitive(node, way.node_at(0), root)
   node
+}
+
+fn banned(take under: Node) -> Node {
+  require under.is_exhausted() and under is not :banned(_)
+  claim result.is_like(old under)
+
+  prove every run: List<Choice> { not under.can_draw(run) } by { runs_are_open(under, run) }
+  spec before = under
+  ban = Frozen.of(Ban(under))
+  proof equals_is_transitive(ban.liftable.ratio(), before.total(), before.withheld())
+  :banned(ban)
+}
+
+fn with_like_child(fork: Frozen<Fork>, option: Int, take child: Node) -> Node {
+  proved require fork.weights.allows(option) and child.is_like(fork.children[option])
+  claim result.is_like(:fork(fork))
+
+  // A loss of 0 splits no tickets, so the same bits still give the same draws.
+  changed = Frozen.of(fork.with_child(option, child, Fraction(0), is_ban: true))
+  proof equal_signs(changed.odds.left(), fork.odds.left())
+  :fork(changed)
 }
 
 // The node at the end of a prefix or the trail that it ends in, and the forks that lead there.
@@ -39,8 +94,14 @@ data Place { above: List<Node>, node: Node }
 // Returns none if no ban starts with the prefix, or if it's inside a shorter ban. With
 // `only_longer`, it does if the prefix itself is banned too. It unfolds nothing, so that's quick.
 fn Place.of_bans(root: Node, prefix: [Int], only_longer: Bool) -> Place? {
+  claim if result is some(place) {
+    place.follows(root, prefix) and place.node.withheld().top > 0
+  }
+
   var above = List<Node>(), node = root
   for at, option in prefix {
+    invariant above.size == at and Place { above, node }.follows(root, prefix)
+
     if node is :trail(trail) and trail.starts_with(prefix[at..]) { break }
     child = try node.child(option)
     above.push(node)
@@ -57,18 +118,30 @@ data Branch { fork: Frozen<Fork>, option: Int }
 
 // Lifts every ban at or below a node. It keeps its own stack, since a path may be of any length.
 fn without_bans(start: Node) -> Node {
+  claim lift_alike(result, start) and result.withheld().top == 0
+
   var above = List<Branch>(), node = start
   loop {
+    invariant leads_down(above, node, start)
+
+    spec before = node
     if not node.has_bans() {
       branch = above.pop() else return node
+      prove leads_down(above, :fork(branch.fork), start)
       node = branch.fork.with_lifted(branch.option, node)
+      proof still_leads_down(above, :fork(branch.fork), node, start)
     } else if node is :banned(ban) {
       node = ban.under
+      proof still_leads_down(above, before, node, start)
     } else if node is :trail(trail) {
       node = knowing(trail.steps())
+      proof still_leads_down(above, before, node, start)
     } else {
       fork = node.unfolded()
+      proof like_nodes_lift_alike(:fork(fork), node)
+      proof still_leads_down(above, node, :fork(fork), start)
       option = fork.first_with_bans() else panic("a fork's bans are in its children")
+      proof leads_further(above, Branch { fork, option }, start)
       above.push(Branch { fork, option })
       node = fork.children[option]
     }
@@ -78,8 +151,12 @@ fn without_bans(start: Node) -> Node {
 // Returns a node that has lost nothing, but knows the weights of these steps. Its forks are folded,
 // so that they take little more memory than the steps did.
 fn knowing(steps: [Step]) -> Node {
+  claim result.left().equals(over(1, 1)) and result.withheld().top == 0
+
   var node = Node.unexplored
   for step in reverse steps {
+    invariant node.left().equals(over(1, 1)) and node.withheld().top == 0
+
     var folded = Folded(step.weights, Nat.from_u64(1))
     if not folded.add(step.option, node) { panic("a child that has lost nothing splits no ticket") }
     node = :folded(Frozen.of(folded))

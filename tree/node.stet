@@ -6,10 +6,10 @@ part ban, folded, fork_laws, node_laws
 import big { Nat }
 import ../numbers/bits { Bits }
 import ../numbers/fraction { Fraction, difference, divide_exactly, whole_share }
-import ../numbers/odds { Odds }
+import ../numbers/odds { Odds, TicketCounts }
 import ../numbers/ratio {
   Ratio, cancel, equal_differences, equal_products, equal_signs, equals_is_transitive, over,
-  shares_subtract,
+  equal_sums, parts_trade, rearrange, shares_add, shares_subtract,
 }
 import ../numbers/raffle { has_won }
 import ../numbers/weights { Weights }
@@ -34,6 +34,10 @@ pub type Fork {
   // An option's odds are its original share, times the part of its child that remains.
   claim every option, child in @children {
     @odds.left_in(option).equals(@weights.share(option).times(child.left()))
+  }
+  // The same goes for what bans withhold from it.
+  claim every option, child in @children {
+    @odds.withheld_in(option).equals(@weights.share(option).times(child.withheld()))
   }
 
 // The probability that remains.
@@ -110,6 +114,7 @@ pub spec fn Node.has_kept(self, before: Node, closed: [Choice]) -> Bool {
 // Whether two nodes differ only in how they're stored.
 pub spec fn Node.is_like(self, other: Node) -> Bool {
   @left().equals(other.left())
+    and @withheld().equals(other.withheld())
     and @has_the_runs_of(other)
     and every path: List<Int> { @is_open(path) == other.is_open(path) }
 }
@@ -161,6 +166,7 @@ pub fn Node.pruned(take self) -> Node {
 // Returns the choice that's made at this node, or none if no run has been here.
 pub fn Node.next_fork(self) -> Frozen<Fork>? {
   claim node_of(result).is_like(self)
+  claim if @is_fork() { result is some(fork) and fork.is_unfolded(self) }
 
   match self {
     :unexplored => none
@@ -172,10 +178,18 @@ pub fn Node.next_fork(self) -> Frozen<Fork>? {
 }
 
 // The same, for a node that's known to have a choice.
-pub fn Node.unfolded(self) -> Frozen<Fork> { @next_fork() else panic("a run has been here") }
+pub fn Node.unfolded(self) -> Frozen<Fork> {
+  claim Node.fork(result).is_like(self)
+  claim if @is_fork() { result.is_unfolded(self) }
+
+  @next_fork() else panic("a run has been here")
+}
 
 // Returns a fork's child without unfolding it, or none if this isn't a fork that allows the option.
 pub fn Node.child(self, option: Int) -> Node? {
+  claim (result is not none) == @allows(option)
+  claim if result is some(child) { identical(child, @child_at(option)) }
+
   match self {
     :fork(fork) if fork.weights.allows(option) => fork.children[option]
     :folded(folded) if folded.weights.allows(option) =>
@@ -250,9 +264,15 @@ internal fn Fork.with_child(
   proved require lost.ratio()
     .equals(@weights.share(option).times(@children[option].left().minus(child.left())))
 
+  spec withheld = banned_part(lost.ratio(), is_ban)
+  proved require withheld.equals(
+    @weights.share(option).times(child.withheld().minus(@children[option].withheld()))
+  )
+
   claim result.weights == @weights
     and identical(result.children, @children.with_item_at(option, old child))
   claim result.odds.left().equals(@odds.left().minus(lost.ratio()))
+  claim result.odds.withheld().equals(@odds.withheld().plus(withheld))
 
   var children = copy @children
   children[option] = child
@@ -264,6 +284,14 @@ internal fn Fork.with_child(
     @odds.left_in(option),
     lost.ratio(),
     odds.left_in(option),
+  )
+  proof shares_add(
+    @weights.share(option),
+    @children[option].withheld(),
+    children[option].withheld(),
+    @odds.withheld_in(option),
+    withheld,
+    odds.withheld_in(option),
   )
 
   Fork { weights: @weights, odds, children }

@@ -72,3 +72,20 @@ proof fn a_trail_unfolds(trail: Frozen<Trail>, rest: Frozen<Trail>, fork: Frozen
 
   prove choices_of(trail.steps())[1..] == choices_of(rest.steps())
 }
+
+pub proof fn likeness_is_transitive(a: Node, b: Node, c: Node) {
+  require a.is_like(b), b.is_like(c)
+  claim a.is_like(c)
+
+  equals_is_transitive(a.left(), b.left(), c.left())
+  equals_is_transitive(a.withheld(), b.withheld(), c.withheld())
+}
+
+pub proof fn bans_are_alike(a: Frozen<Ban>, b: Frozen<Ban>) {
+  require a.under.is_like(b.under)
+  claim Node.banned(a).is_like(:banned(b))
+
+  equal_sums(a.under.left(), a.under.withheld(), b.under.left(), b.under.withheld())
+  equals_is_transitive(a.liftable.ratio(), a.under.total(), b.under.total())
+  equals_is_transitive(a.liftable.ratio(), b.under.total(), b.liftable.ratio())
+}

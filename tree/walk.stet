@@ -3,13 +3,15 @@
 part walk_laws
 
 import ../numbers/bits { Bits }
-import ../numbers/ratio { Ratio, equal_differences, equal_products, equals_is_transitive, over }
+import ../numbers/ratio {
+  Ratio, equal_differences, equal_products, equal_sums, equals_is_transitive, over,
+}
 import ../numbers/fraction { Fraction }
 import ../numbers/raffle { Tickets, dealt, has_won }
 import ../numbers/weights { Weights }
 import ./choice { Choice, branches_off, is_possible, options_of }
 import ./closing { Closing }
-import ./node { Fork, Node, node_of, runs_are_open }
+import ./node { Fork, Node, banned_part, node_of, runs_are_open }
 import ./problem { Mismatch, Offer, Problem }
 import ./trail { Step, chance_of, choices_of, path_of }
 
@@ -166,7 +168,7 @@ pub fn Walk.check_end(self) fails Problem {
 // Returns the tree without the paths that start as this walk did. Only a ban may end at a fork.
 pub fn Walk.close(self, is_ban: Bool = false) -> Closing {
   require is_ban or @ahead is none
-  claim result.closes(@root, choices_of(@steps))
+  claim result.closes(@root, choices_of(@steps)) and result.is_ban == is_ban
   claim result.lost.ratio() == chance_of(@steps).times(node_of(@ahead).left())
 
   closing = if @ahead is some(fork) {
@@ -200,7 +202,7 @@ fn Walk.carry_up(self, take closing: Closing, beyond: ProofOnly<List<Choice>>) -
 
   spec loses_all_ahead =
     (old closing).lost.ratio() == chance_of(@steps[@passed.size..]).times(node_of(@ahead).left())
-  claim result.closes(@root, choices_of(@steps) + beyond)
+  claim result.closes(@root, choices_of(@steps) + beyond) and result.is_ban == (old closing).is_ban
   claim if loses_all_ahead {
     result.lost.ratio() == chance_of(@steps).times(node_of(@ahead).left())
   }

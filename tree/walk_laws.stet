@@ -224,4 +224,12 @@ proof fn closes_a_like_node(closing: Closing, node: Node, like: Node, choices: [
 
   lost = closing.lost.ratio()
   equal_differences(node.left(), lost, like.left(), lost)
+
+  added = banned_part(lost, closing.is_ban)
+  equal_sums(node.withheld(), added, like.withheld(), added)
+  equals_is_transitive(
+    closing.node.withheld(),
+    node.withheld().plus(added),
+    like.withheld().plus(added),
+  )
 }
