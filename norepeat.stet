@@ -21,8 +21,8 @@ import ./tree/node { Node, prefixes_are_open, runs_are_open }
 import ./tree/problem
 import ./tree/trail { chance_of, choices_of, path_of, steps_match_their_choices }
 import ./tree/walk {
-  Walk, a_finished_walk_can_be_drawn, odds_are_kept, runs_can_be_followed,
-  runs_follow_or_branch_off, runs_share_the_known_steps, stays_open,
+  Walk, a_finished_walk_can_be_drawn, a_known_walk_bans_its_path, odds_are_kept,
+  runs_can_be_followed, runs_follow_or_branch_off, runs_share_the_known_steps, stays_open,
 }
 
 pub trait Bits = bits.Bits
@@ -61,6 +61,7 @@ pub data Draw<T> {
 
 pub fn Sampler.new() -> Sampler {
   claim every run: List<Choice> { result.can_draw(run) == is_possible(run) }
+  claim every run: List<Choice> { result.can_draw_once_lifted(run, 0) == is_possible(run) }
   claim result.left() == over(1, 1) and result.banned().is_zero()
   claim result.adds_up()
 
@@ -169,7 +170,7 @@ pub fn Sampler.ban(edit self, prefix: [Int]) -> Fraction fails Problem {
   claim if succeeds and not result.is_zero() {
     @has_closed(old self, prefix, result, true)
   } else if succeeds {
-    @is_like(old self)
+    @is_as_open_as(old self)
   } else {
     identical(self, old self)
   }
@@ -181,6 +182,9 @@ pub fn Sampler.ban(edit self, prefix: [Int]) -> Fraction fails Problem {
   claim if succeeds {
     @withheld().equals((old self).withheld().plus(result.ratio()))
   }
+
+  // Only a lift of this prefix or of a shorter one undoes it, even if it removed nothing.
+  claim if succeeds { @has_banned(old self, prefix) }
 
   // Every run outside the prefix is kept.
   claim every run: List<Choice> {
@@ -224,7 +228,9 @@ pub fn Sampler.ban(edit self, prefix: [Int]) -> Fraction fails Problem {
     runs_follow_or_branch_off(walk, run, 0)
   }
 
-  @close_as_banned(walk)
+  lost = @close_as_banned(walk)
+  proof a_known_walk_bans_its_path(walk, Closing { node: @root, lost, is_ban: true })
+  lost
 }
 
 // The same as `ban`, for a prefix that may be unexplored. If it is, this runs the procedure along
@@ -241,7 +247,8 @@ pub fn Sampler.ban_by_replay<T: Owned, E>(
   claim if fails {
     identical(self, old self)
   } else if result.is_zero() {
-    @is_like(old self) or @has_closed_weightless(old self, prefix)
+    (@is_as_open_as(old self) and @has_banned(old self, prefix))
+      or @has_closed_weightless(old self, prefix)
   } else {
     @has_closed(old self, prefix, result, true)
   }
@@ -275,6 +282,9 @@ pub fn Sampler.lift(edit self, prefix: [Int]) -> Fraction {
   claim @banned_total.ratio().equals((old @banned_total).ratio().minus(result.ratio()))
   claim @withheld().equals((old self).withheld().minus(result.ratio()))
   claim if result.is_zero() { identical(self, old self) }
+
+  // It undoes every ban that starts with the prefix, and no other.
+  claim @root.has_lifted(old @root, prefix)
 
   root = lifted(@root, prefix) else return Fraction(0)
   gained = difference(@root.liftable(), root.liftable())
@@ -324,7 +334,8 @@ fn Sampler.retrace(self, run: Run) -> Walk fails Problem {
 
 // Bans a prefix that has no path left, and returns 0.
 fn Sampler.ban_used_up(edit self, prefix: [Int]) -> Fraction {
-  claim result.is_zero() and @is_like(old self)
+  claim result.is_zero() and @is_as_open_as(old self)
+  claim if not (old self).is_open(prefix) { @has_banned(old self, prefix) }
 
   if with_outer_ban(@root, prefix) is some(root) { @root = root }
   Fraction(0)
@@ -340,6 +351,10 @@ fn Sampler.close_as_banned(edit self, walk: Walk) -> Fraction {
 fn Sampler.close(edit self, walk: Walk, is_ban: Bool) -> Fraction {
   claim if identical(walk.root, old @root) {
     @has_closed(old self, path_of(walk.steps), result, is_ban)
+  }
+
+  claim if identical(walk.root, old @root) and not is_ban {
+    @withheld().equals((old self).withheld())
   }
 
   claim not result.is_zero()
@@ -382,9 +397,14 @@ internal spec fn Sampler.adds_up(self) -> Bool {
   fit_in_one(@left(), @banned_total.ratio()) and @withheld().is_at_most(@banned_total.ratio())
 }
 
+// Whether it differs from `other` only in how it's stored.
+internal spec fn Sampler.is_like(self, other: Sampler) -> Bool {
+  @root.is_like(other.root) and @banned_total.ratio() == other.banned_total.ratio()
+}
+
 // Whether it has the same shares and the same open paths as `other`.
-spec fn Sampler.is_like(self, other: Sampler) -> Bool {
-  @root.is_like(other.root) and identical(@banned_total, other.banned_total)
+spec fn Sampler.is_as_open_as(self, other: Sampler) -> Bool {
+  @root.is_as_open_as(other.root) and identical(@banned_total, other.banned_total)
 }
 
 // Whether a run could still make these choices, as far as the sampler knows.
@@ -392,6 +412,15 @@ pub spec fn Sampler.is_open(self, path: [Int]) -> Bool { @root.is_open(path) }
 
 // Whether a whole run, with these weights and options, can still be drawn.
 internal spec fn Sampler.can_draw(self, run: [Choice]) -> Bool { @root.can_draw(run) }
+
+// Whether it could be drawn once the prefix of its first `depth` options was lifted.
+internal spec fn Sampler.can_draw_once_lifted(self, run: [Choice], depth: Int) -> Bool {
+  @root.can_draw_once_lifted(run, depth)
+}
+
+spec fn Sampler.has_banned(self, before: Sampler, prefix: [Int]) -> Bool {
+  @root.has_banned(before.root, prefix)
+}
 
 // Whether `prefix` was open in `before`, and this is what's left once it's closed and `lost` is
 // subtracted.

@@ -369,7 +369,7 @@ fn is_damaged(bytes: [u8], label: Str) -> Bool {
 }
 
 // A save loads under its own label, and under no other. The loaded sampler has the same shares, and
-// just the same paths are open in it, with the same weights.
+// just the same paths are open in it, with the same weights, before or after any lift.
 pub fn a_save_forgets_nothing(saved: Sampler, labels: Labels) -> ProofOnly<Bool> {
   claim if saved.adds_up() { result }
 
@@ -377,13 +377,27 @@ pub fn a_save_forgets_nothing(saved: Sampler, labels: Labels) -> ProofOnly<Bool>
     return proof_only(labels.saved != labels.expected and problem == :wrong_label(labels))
   }
 
-  proof_only(
-    labels.saved == labels.expected
-      and loaded.left().equals(saved.left())
-      and loaded.banned().ratio() == saved.banned().ratio()
-      and (every path: List<Int> { loaded.is_open(path) == saved.is_open(path) })
-      and every run: List<Choice> { loaded.can_draw(run) == saved.can_draw(run) },
-  )
+  proof likeness_forgets_nothing(loaded, saved)
+  proof_only(labels.saved == labels.expected and remembers(loaded, saved))
+}
+
+spec fn remembers(loaded: Sampler, saved: Sampler) -> Bool {
+  opaque
+
+  loaded.left().equals(saved.left())
+    and loaded.banned().ratio() == saved.banned().ratio()
+    and loaded.withheld().equals(saved.withheld())
+    and (every path: List<Int> { loaded.is_open(path) == saved.is_open(path) })
+    and (every run: List<Choice> { loaded.can_draw(run) == saved.can_draw(run) })
+    and every run: List<Choice> {
+      every depth: Size {
+        loaded.can_draw_once_lifted(run, depth) == saved.can_draw_once_lifted(run, depth)
+      }
+    }
+}
+
+proof fn likeness_forgets_nothing(loaded: Sampler, saved: Sampler) {
+  claim if loaded.is_like(saved) { remembers(loaded, saved) }
 }
 
 // That law covers every sampler, since a new or a loaded one adds up, and no action changes that.

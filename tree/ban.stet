@@ -82,9 +82,7 @@ internal fn Fork.with_lifted(self, option: Int, take child: Node) -> Node {
   spec before = @children[option]
   spec after = old child
   claim result.has_the_total_of(:fork(Frozen.of(self)))
-  claim result is :fork(fork)
-    and fork.weights == @weights
-    and identical(fork.children, @children.with_item_at(option, after))
+  claim if @weights.allows(option) { result.replaces(self, option, after) }
   claim if @weights.allows(option) and after.withheld().is_below(before.withheld()) {
     result.withheld().is_below(@odds.withheld())
   }

@@ -23,10 +23,26 @@ pub spec fn Closing.closes(self, before: Node, choices: [Choice]) -> Bool {
     and @node.has_kept(before, choices)
     and @node.left().equals(before.left().minus(@lost.ratio()))
     and @keeps_the_bans(before, choices)
+    and @withholds_its_loss(before)
+}
+
+// Whether what it closed can come back just if it's a ban, and then only by a lift of its own
+// prefix or a shorter one. Lifts do the same as before to every other run.
+pub spec fn Closing.keeps_the_bans(self, before: Node, choices: [Choice]) -> Bool {
+  opaque
+
+  every run: List<Choice> {
+    every depth: Size {
+      @node.can_draw_once_lifted(run, depth)
+        == (before.can_draw_once_lifted(run, depth)
+          and (branches_off(run, choices)
+            or (@is_ban and depth <= choices.size and choices.is_prefix_of(run))))
+    }
+  }
 }
 
 // Whether the loss was added to what's withheld if this is a ban, and otherwise that's unchanged.
-pub spec fn Closing.keeps_the_bans(self, before: Node, _choices: [Choice]) -> Bool {
+pub spec fn Closing.withholds_its_loss(self, before: Node) -> Bool {
   opaque
 
   @node.withheld().equals(before.withheld().plus(banned_part(@lost.ratio(), @is_ban)))
@@ -116,7 +132,8 @@ internal fn Closing.up_to(
   proof a_fork_keeps_its_other_runs(fork, changed, option, below)
 
   spec unpruned = Closing { node: :fork(changed), lost, is_ban: (old self).is_ban }
-  prove unpruned.keeps_the_bans(:fork(fork), choices)
+  prove unpruned.withholds_its_loss(:fork(fork))
+  proof a_fork_keeps_its_other_bans(unpruned, fork, option, old self, below)
   node = Node.fork(changed).pruned()
   proof a_like_node_closes_alike(unpruned, node, :fork(fork), choices)
   Closing { node, lost, is_ban: @is_ban }
@@ -155,6 +172,24 @@ proof fn a_fork_keeps_its_other_runs(
   claim Node.fork(after).has_kept(:fork(before), choices)
 }
 
+proof fn a_fork_keeps_its_other_bans(
+  above: Closing,
+  fork: Frozen<Fork>,
+  option: Int,
+  closing: Closing,
+  below: [Choice],
+) {
+  require above.node.replaces(fork, option, closing.node), above.is_ban == closing.is_ban
+  require closing.keeps_the_bans(fork.children[option], below)
+
+  spec first = Choice { weights: fork.weights.values, option }
+  claim above.keeps_the_bans(:fork(fork), [first] + below)
+
+  prove every run: List<Choice> {
+    ([first] + below).is_prefix_of(run) == (run.first() == first and below.is_prefix_of(run[1..]))
+  }
+}
+
 spec fn is_untouched(fork: Fork) -> Bool {
   fork.odds.left().equals(over(1, 1))
     and fork.odds.banned.is_zero()
@@ -170,7 +205,7 @@ proof fn an_untouched_fork_closes_what_has_no_weight(fork: Frozen<Fork>, option:
 
 proof fn closes_what_was_unexplored(closing: Closing, fork: Frozen<Fork>, choices: [Choice]) {
   require is_untouched(fork), choices.size > 0, choices[0].weights == fork.weights.values
-  require closing.closes(:fork(fork), choices), closing.lost.is_zero()
+  require closing.closes(:fork(fork), choices), closing.lost.is_zero(), not closing.is_ban
   claim Closing { node: closing.node, lost: Fraction(0) }.closes(:unexplored, choices)
 
   prove every run: List<Choice> {
@@ -179,6 +214,15 @@ proof fn closes_what_was_unexplored(closing: Closing, fork: Frozen<Fork>, choice
     }
   }
 
+  prove every run: List<Choice> {
+    every depth: Size {
+      if branches_off(run, choices) {
+        Node.fork(fork).can_draw_once_lifted(run, depth) == is_possible(run)
+      }
+    }
+  }
+
+  prove Closing { node: closing.node, lost: Fraction(0) }.keeps_the_bans(:unexplored, choices)
   prove closing.node.has_dropped(:unexplored, options_of(choices))
   prove closing.node.left().equals(over(1, 1))
 }

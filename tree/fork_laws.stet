@@ -124,6 +124,7 @@ pub proof fn forks_are_alike(a: Node, b: Node) {
   prove a.left() == b.left()
 
   forks_withhold_alike(a, b)
+  forks_have_the_same_bans(a, b)
   prove every path: List<Int> { a.is_open(path) == b.is_open(path) }
 
   prove every run: List<Choice> { a.can_draw(run) == b.can_draw(run) } by {

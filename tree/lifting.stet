@@ -7,33 +7,52 @@ import ../numbers/fraction { Fraction }
 import ../numbers/ratio {
   equal_parts_compare_alike, equal_signs, equal_sums, equals_is_transitive, over,
 }
-import ./choice { Choice }
-import ./node { Ban, Folded, Fork, Node, likeness_is_transitive, runs_are_open }
-import ./trail { Step }
+import ./choice { Choice, branches_off, is_possible, options_of }
+import ./node {
+  Ban, Folded, Fork, Node, lifts_only_undo_bans, likeness_is_transitive, prefixes_are_open,
+  runs_are_open, shortest_lift,
+}
+import ./trail { Step, choices_of, path_of }
 
 // Returns the tree without the bans that start with `prefix`, or none if nothing would come back.
 pub fn lifted(root: Node, prefix: [Int]) -> Node? {
-  claim if result is some(after) { has_regained(after, root) }
+  claim if result is some(after) {
+    has_regained(after, root, prefix)
+  } else {
+    root.has_lifted(root, prefix)
+  }
 
   place = try Place.of_bans(root, prefix, only_longer: false)
   var node = without_bans(place.node)
+  proof lifting_all_lifts_the_prefix(node, place.node, prefix[place.above.size..])
   for at, parent in reverse place.above {
-    invariant has_regained(node, place.node_at(at))
+    invariant has_regained(node, place.node_at(at), prefix[at..])
 
     fork = parent.unfolded()
-    proof regains_from_a_like_node(node, place.node_at(at + 1), fork.children[prefix[at]])
+    spec child = node
+    prove identical(fork.children[prefix[at]], parent.child_at(prefix[at]))
+    proof regains_from_a_like_node(
+      node,
+      place.node_at(at + 1),
+      fork.children[prefix[at]],
+      prefix[at + 1..],
+    )
     node = fork.with_lifted(prefix[at], node)
-    proof regains_from_a_like_node(node, :fork(fork), parent)
+    proof a_lift_goes_up(node, fork, child, prefix[at..])
+    proof regains_from_a_like_node(node, :fork(fork), parent, prefix[at..])
   }
 
-  proof regains_from_a_like_node(node, place.node_at(0), root)
+  proof regains_from_a_like_node(node, place.node_at(0), root, prefix)
   node
 }
 
 // Returns the tree with a ban of a prefix that has no path left. That closes nothing, but it keeps
 // the longer bans inside it from being lifted. So this returns none if there are none of those.
 pub fn with_outer_ban(root: Node, prefix: [Int]) -> Node? {
-  claim if result is some(after) { after.is_like(root) }
+  claim if result is some(after) { has_outer_ban(after, root, prefix) }
+  claim if result is none and not root.is_open(prefix) { root.has_banned(root, prefix) } by {
+    a_closed_prefix_is_already_banned(root, prefix)
+  }
 
   var place = try Place.of_bans(root, prefix, only_longer: true)
   for at in place.above.size..prefix.size {
@@ -41,11 +60,7 @@ pub fn with_outer_ban(root: Node, prefix: [Int]) -> Node? {
 
     (fork, option) = (place.node.unfolded(), prefix[at])
     if not fork.weights.allows(option) { panic("the trail takes this option") }
-    proof likeness_is_transitive(
-      :fork(fork),
-      place.node,
-      if at == 0 { root } else { place.above[at - 1].child_at(prefix[at - 1]) },
-    )
+    proof follows_further(place, root, prefix, fork)
     place.above.push(:fork(fork))
     place.node = fork.children[option]
   }
@@ -53,23 +68,30 @@ pub fn with_outer_ban(root: Node, prefix: [Int]) -> Node? {
   spec way = place
   var node = banned(place.node)
   for at, parent in reverse place.above {
-    invariant node.is_like(way.node_at(at))
+    invariant has_outer_ban(node, way.node_at(at), prefix[at..])
 
     fork = parent.unfolded()
     prove way.node_at(at + 1).is_like(parent.child_at(prefix[at]))
     prove identical(fork.children[prefix[at]], parent.child_at(prefix[at]))
-    proof likeness_is_transitive(node, way.node_at(at + 1), fork.children[prefix[at]])
+    spec child = node
+    proof bans_in_a_like_node(
+      node,
+      way.node_at(at + 1),
+      fork.children[prefix[at]],
+      prefix[at + 1..],
+    )
     node = with_like_child(fork, prefix[at], node)
-    proof likeness_is_transitive(node, :fork(fork), parent)
+    proof a_ban_goes_up(node, fork, child, prefix[at..])
+    proof bans_in_a_like_node(node, :fork(fork), parent, prefix[at..])
   }
 
-  proof likeness_is_transitive(node, way.node_at(0), root)
+  proof bans_in_a_like_node(node, way.node_at(0), root, prefix)
   node
 }
 
 fn banned(take under: Node) -> Node {
   require under.is_exhausted() and under is not :banned(_)
-  claim result.is_like(old under)
+  claim has_outer_ban(result, old under, [])
 
   prove every run: List<Choice> { not under.can_draw(run) } by { runs_are_open(under, run) }
   spec before = under
@@ -79,8 +101,8 @@ fn banned(take under: Node) -> Node {
 }
 
 fn with_like_child(fork: Frozen<Fork>, option: Int, take child: Node) -> Node {
-  proved require fork.weights.allows(option) and child.is_like(fork.children[option])
-  claim result.is_like(:fork(fork))
+  proved require fork.weights.allows(option) and child.is_as_open_as(fork.children[option])
+  claim result.is_as_open_as(:fork(fork)) and result.replaces(fork, option, old child)
 
   // A loss of 0 splits no tickets, so the same bits still give the same draws.
   changed = Frozen.of(fork.with_child(option, child, Fraction(0), is_ban: true))
@@ -95,14 +117,22 @@ data Place { above: List<Node>, node: Node }
 // `only_longer`, it does if the prefix itself is banned too. It unfolds nothing, so that's quick.
 fn Place.of_bans(root: Node, prefix: [Int], only_longer: Bool) -> Place? {
   claim if result is some(place) {
-    place.follows(root, prefix) and place.node.withheld().top > 0
+    place.follows(root, prefix)
+      and place.node.withheld().top > 0
+      and has_all_bans_under(place.node, prefix[place.above.size..])
+  } else {
+    has_nothing_to_lift(root, prefix, only_longer)
   }
 
   var above = List<Node>(), node = root
   for at, option in prefix {
     invariant above.size == at and Place { above, node }.follows(root, prefix)
+    invariant if has_nothing_to_lift(node, prefix[at..], only_longer) {
+      has_nothing_to_lift(root, prefix, only_longer)
+    }
 
     if node is :trail(trail) and trail.starts_with(prefix[at..]) { break }
+    proof a_fork_has_nothing_to_lift(node, prefix[at..], only_longer)
     child = try node.child(option)
     above.push(node)
     node = child
@@ -110,6 +140,9 @@ fn Place.of_bans(root: Node, prefix: [Int], only_longer: Bool) -> Place? {
 
   is_same_ban =
     node is :banned(_) or (node is :trail(trail) and above.size + trail.steps().size == prefix.size)
+  spec rest = prefix[above.size..]
+  proof no_bans_leave_nothing_to_lift(node, rest, only_longer)
+  prove if is_same_ban { has_nothing_to_lift(node, rest, true) }
   if not node.has_bans() or (only_longer and is_same_ban) { return none }
   Place { above, node }
 }
@@ -129,12 +162,15 @@ fn without_bans(start: Node) -> Node {
       branch = above.pop() else return node
       prove leads_down(above, :fork(branch.fork), start)
       node = branch.fork.with_lifted(branch.option, node)
+      proof a_fork_lifts_like_its_child(node, branch.fork, branch.option, before)
       proof still_leads_down(above, :fork(branch.fork), node, start)
     } else if node is :banned(ban) {
       node = ban.under
+      prove lift_alike(node, before)
       proof still_leads_down(above, before, node, start)
     } else if node is :trail(trail) {
       node = knowing(trail.steps())
+      prove lift_alike(node, before)
       proof still_leads_down(above, before, node, start)
     } else {
       fork = node.unfolded()
@@ -152,14 +188,19 @@ fn without_bans(start: Node) -> Node {
 // so that they take little more memory than the steps did.
 fn knowing(steps: [Step]) -> Node {
   claim result.left().equals(over(1, 1)) and result.withheld().top == 0
+  claim only_knows(result, choices_of(steps))
 
   var node = Node.unexplored
-  for step in reverse steps {
+  for at, step in reverse steps {
     invariant node.left().equals(over(1, 1)) and node.withheld().top == 0
+    invariant only_knows(node, choices_of(steps[at..]))
 
+    spec child = node
     var folded = Folded(step.weights, Nat.from_u64(1))
     if not folded.add(step.option, node) { panic("a child that has lost nothing splits no ticket") }
     node = :folded(Frozen.of(folded))
+    prove choices_of(steps[at..]) == [step.choice()] + choices_of(steps[at + 1..])
+    proof knows_one_more(node, child, step.choice(), choices_of(steps[at + 1..]))
   }
 
   node

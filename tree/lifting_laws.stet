@@ -1,9 +1,35 @@
 // What a lift does to a tree. Nothing here is compiled.
 part of lifting
 
-// Whether `after` has got back some of what `before` withheld, and nothing else.
-pub spec fn has_regained(after: Node, before: Node) -> Bool {
-  after.has_the_total_of(before) and after.withheld().is_below(before.withheld())
+// Whether `after` comes from a lift of `prefix` that brought something back.
+pub spec fn has_regained(after: Node, before: Node, prefix: [Int]) -> Bool {
+  after.has_the_total_of(before)
+    and after.withheld().is_below(before.withheld())
+    and after.has_lifted(before, prefix)
+}
+
+// Whether `after` comes from a ban of `prefix` that closed nothing.
+pub spec fn has_outer_ban(after: Node, before: Node, prefix: [Int]) -> Bool {
+  after.is_as_open_as(before) and after.has_banned(before, prefix)
+}
+
+// Whether lifting `prefix`, or else only what's longer, would bring no run back.
+spec fn has_nothing_to_lift(node: Node, prefix: [Int], only_longer: Bool) -> Bool {
+  opaque
+
+  every run: List<Choice> {
+    every depth: Size {
+      if prefix.is_prefix_of(options_of(run))
+          and (depth > prefix.size or (depth == prefix.size and not only_longer)) {
+        node.can_draw_once_lifted(run, depth) == node.can_draw(run)
+      }
+    }
+  }
+}
+
+// Whether every ban at or below a node starts with these options.
+spec fn has_all_bans_under(node: Node, options: [Int]) -> Bool {
+  options.is_empty() or (node is :trail(trail) and options.is_prefix_of(path_of(trail.steps())))
 }
 
 spec fn Place.node_at(self, depth: Int) -> Node { @above.get(depth) else @node }
@@ -13,6 +39,25 @@ spec fn Place.follows(self, root: Node, prefix: [Int]) -> Bool {
   @above.size <= prefix.size and @node_at(0).is_like(root) and every at, parent in @above {
     parent.allows(prefix[at]) and @node_at(at + 1).is_like(parent.child_at(prefix[at]))
   }
+}
+
+proof fn follows_further(place: Place, root: Node, prefix: [Int], fork: Frozen<Fork>) {
+  spec at = place.above.size
+
+  require place.follows(root, prefix), Node.fork(fork).is_like(place.node)
+  require at < prefix.size, fork.weights.allows(prefix[at])
+
+  claim every next: Place {
+    if identical(next.above, place.above + [Node.fork(fork)])
+        and identical(next.node, fork.children[prefix[at]]) {
+      next.follows(root, prefix)
+    }
+  }
+
+  original = if at == 0 { root } else { place.above[at - 1].child_at(prefix[at - 1]) }
+  likeness_is_transitive(:fork(fork), place.node, original)
+  prove Node.fork(fork).is_like(original)
+  prove fork.children[prefix[at]].is_like(Node.fork(fork).child_at(prefix[at]))
 }
 
 spec fn node_at(above: [Branch], node: Node, depth: Int) -> Node {
@@ -27,10 +72,19 @@ spec fn leads_down(above: [Branch], node: Node, start: Node) -> Bool {
   }
 }
 
+spec fn have_the_same_runs_unbanned(a: Node, b: Node) -> Bool {
+  opaque
+
+  every run: List<Choice> {
+    a.can_draw_once_lifted(run, 0) == b.can_draw_once_lifted(run, 0)
+  }
+}
+
+// Whether they would be alike if all of their bans were lifted.
 spec fn lift_alike(a: Node, b: Node) -> Bool {
   opaque
 
-  a.has_the_total_of(b)
+  a.has_the_total_of(b) and have_the_same_runs_unbanned(a, b)
 }
 
 proof fn like_nodes_lift_alike(a: Node, b: Node) {
@@ -63,11 +117,143 @@ proof fn leads_further(above: [Branch], next: Branch, start: Node) {
   prove lift_alike(next.fork.children[next.option], next.fork.children[next.option])
 }
 
-proof fn regains_from_a_like_node(after: Node, before: Node, like: Node) {
-  require has_regained(after, before), before.is_like(like)
-  claim has_regained(after, like)
+proof fn regains_from_a_like_node(after: Node, before: Node, like: Node, prefix: [Int]) {
+  require has_regained(after, before, prefix), before.is_like(like)
+  claim has_regained(after, like, prefix)
+
+  prove after.has_lifted(like, prefix)
 
   equal_sums(before.left(), before.withheld(), like.left(), like.withheld())
   equals_is_transitive(after.total(), before.total(), like.total())
   equal_parts_compare_alike(before.withheld(), like.withheld(), after.withheld(), after.withheld())
+}
+
+proof fn bans_in_a_like_node(after: Node, before: Node, like: Node, prefix: [Int]) {
+  require has_outer_ban(after, before, prefix), before.is_like(like)
+  claim has_outer_ban(after, like, prefix)
+
+  likeness_is_transitive(after, before, like)
+}
+
+proof fn a_prefix_has_a_first_option(prefix: [Int]) {
+  require prefix.size > 0
+  claim every run: List<Choice> {
+    prefix.is_prefix_of(options_of(run))
+      == (run.size > 0
+        and run[0].option == prefix[0]
+        and prefix[1..].is_prefix_of(options_of(run[1..])))
+  }
+}
+
+proof fn a_lift_goes_up(after: Node, fork: Frozen<Fork>, child: Node, prefix: [Int]) {
+  require prefix.size > 0, after.replaces(fork, prefix[0], child)
+  require child.has_lifted(fork.children[prefix[0]], prefix[1..])
+  claim after.has_lifted(:fork(fork), prefix)
+
+  a_prefix_has_a_first_option(prefix)
+}
+
+proof fn a_ban_goes_up(after: Node, fork: Frozen<Fork>, child: Node, prefix: [Int]) {
+  require prefix.size > 0, after.replaces(fork, prefix[0], child)
+  require child.has_banned(fork.children[prefix[0]], prefix[1..])
+  claim after.has_banned(:fork(fork), prefix)
+
+  a_prefix_has_a_first_option(prefix)
+}
+
+proof fn a_fork_lifts_like_its_child(after: Node, fork: Frozen<Fork>, option: Int, child: Node) {
+  require after.replaces(fork, option, child), after.has_the_total_of(:fork(fork))
+  require lift_alike(child, fork.children[option])
+  claim lift_alike(after, :fork(fork))
+
+  prove have_the_same_runs_unbanned(child, fork.children[option])
+  prove have_the_same_runs_unbanned(after, :fork(fork))
+}
+
+proof fn lifting_all_lifts_the_prefix(after: Node, before: Node, prefix: [Int]) {
+  require lift_alike(after, before), after.withheld().top == 0, before.withheld().top > 0
+  require has_all_bans_under(before, prefix)
+  claim has_regained(after, before, prefix)
+
+  prove every run: List<Choice> {
+    every depth: Size {
+      after.can_draw_once_lifted(run, depth)
+        == before.can_draw_once_lifted(run, shortest_lift(run, depth, prefix))
+    }
+  } by {
+    lifts_only_undo_bans(after, run, depth)
+    lifts_only_undo_bans(after, run, 0)
+    prove have_the_same_runs_unbanned(after, before)
+    if before is :trail(trail) and choices_of(trail.steps()).is_prefix_of(run) {
+      prove path_of(trail.steps()).is_prefix_of(options_of(run))
+    }
+  }
+}
+
+// What there is to lift under a prefix is in the child that it leads to.
+proof fn a_fork_has_nothing_to_lift(node: Node, prefix: [Int], only_longer: Bool) {
+  require prefix.size > 0
+  require not (node is :trail(trail) and prefix.is_prefix_of(path_of(trail.steps())))
+  claim if not node.allows(prefix[0])
+      or has_nothing_to_lift(node.child_at(prefix[0]), prefix[1..], only_longer) {
+    has_nothing_to_lift(node, prefix, only_longer)
+  }
+
+  a_prefix_has_a_first_option(prefix)
+  if node is :trail(trail) {
+    prove every run: List<Choice> {
+      if choices_of(trail.steps()).is_prefix_of(run) {
+        path_of(trail.steps()).is_prefix_of(options_of(run))
+      }
+    }
+  }
+}
+
+proof fn no_bans_leave_nothing_to_lift(node: Node, prefix: [Int], only_longer: Bool) {
+  claim if node.withheld().top == 0 { has_nothing_to_lift(node, prefix, only_longer) }
+
+  prove every run: List<Choice> {
+    every depth: Size {
+      if node.withheld().top == 0 { node.can_draw_once_lifted(run, depth) == node.can_draw(run) }
+    }
+  } by {
+    lifts_only_undo_bans(node, run, depth)
+  }
+}
+
+proof fn a_closed_prefix_is_already_banned(root: Node, prefix: [Int]) {
+  claim if has_nothing_to_lift(root, prefix, true) and not root.is_open(prefix) {
+    root.has_banned(root, prefix)
+  }
+
+  prove every run: List<Choice> {
+    if root.can_draw(run) and prefix.is_prefix_of(options_of(run)) { root.is_open(prefix) }
+  } by {
+    runs_are_open(root, run)
+    prefixes_are_open(root, prefix, options_of(run))
+  }
+}
+
+// Whether a node has every run that agrees with these choices.
+spec fn only_knows(node: Node, choices: [Choice]) -> Bool {
+  opaque
+
+  every run: List<Choice> {
+    node.can_draw_once_lifted(run, 0)
+      == (is_possible(run) and (branches_off(run, choices) or choices.is_prefix_of(run)))
+  }
+}
+
+proof fn knows_one_more(node: Node, child: Node, first: Choice, rest: [Choice]) {
+  require only_knows(child, rest), node.is_fork(), node.offer() == first.weights
+  require identical(node.child_at(first.option), child)
+  require every option: Int {
+    option == first.option or node.child_at(option) is :unexplored
+  }
+
+  claim only_knows(node, [first] + rest)
+
+  prove every run: List<Choice> {
+    ([first] + rest).is_prefix_of(run) == (run.first() == first and rest.is_prefix_of(run[1..]))
+  }
 }

@@ -1,7 +1,7 @@
 // The tree of choices. Each node stands for the paths that start with some prefix, and its
 // probabilities are shares of that prefix's own. A node never changes, so a run that's given up
 // can't leave the tree half updated.
-part ban, folded, fork_laws, node_laws
+part ban, ban_laws, folded, fork_laws, node_laws
 
 import big { Nat }
 import ../numbers/bits { Bits }
@@ -113,6 +113,11 @@ pub spec fn Node.has_kept(self, before: Node, closed: [Choice]) -> Bool {
 
 // Whether two nodes differ only in how they're stored.
 pub spec fn Node.is_like(self, other: Node) -> Bool {
+  @is_as_open_as(other) and @has_the_bans_of(other)
+}
+
+// The same, except that their bans may be lifted by different prefixes.
+pub spec fn Node.is_as_open_as(self, other: Node) -> Bool {
   @left().equals(other.left())
     and @withheld().equals(other.withheld())
     and @has_the_runs_of(other)
@@ -158,6 +163,14 @@ pub fn Node.pruned(take self) -> Node {
     if @can_draw(run) { @left().top > 0 }
   } by {
     runs_are_open(self, run)
+  }
+
+  prove every run: List<Choice> {
+    every depth: Size {
+      if @withheld().top == 0 { @can_draw_once_lifted(run, depth) == @can_draw(run) }
+    }
+  } by {
+    lifts_only_undo_bans(self, run, depth)
   }
 
   if @is_exhausted() and not @has_bans() { :closed } else { self }
@@ -223,15 +236,12 @@ fn Fork.starting(trail: Trail) -> Fork {
   proof equal_differences(untouched.odds.left(), lost, over(1, 1), lost)
   proof equals_is_transitive(as_fork.left(), untouched.odds.left().minus(lost), as_trail.left())
 
+  spec banned = untouched.odds.withheld().plus(as_trail.withheld())
+  prove banned.equals(as_trail.withheld())
+  proof equals_is_transitive(as_fork.withheld(), banned, as_trail.withheld())
+
   // Without this, an importer's proof may not see that they're exhausted together.
   proof equal_signs(as_fork.left(), as_trail.left())
-  prove every path: List<Int> { as_fork.is_open(path) == as_trail.is_open(path) } by {
-    if path.size > 0 {
-      prove fork.children[first.option].is_open(path[1..])
-        == is_open_beside(trail.steps()[1..], path[1..])
-    }
-  }
-
   proof a_trail_unfolds(Frozen.of(trail), below, Frozen.of(fork))
   fork
 }

@@ -63,19 +63,37 @@ proof fn runs_are_open_beside(steps: [Step], run: [Choice]) {
 
 proof fn a_trail_unfolds(trail: Frozen<Trail>, rest: Frozen<Trail>, fork: Frozen<Fork>) {
   require trail.steps().size > 0, rest.steps() == trail.steps()[1..]
+  require (fork.odds.left().top == 0) == (Node.trail(trail).left().top == 0)
+  require rest.is_banned == trail.is_banned
   require fork.weights == trail.steps()[0].weights
   require every option, child in fork.children {
     identical(child, if option == trail.steps()[0].option { Node.trail(rest) } else { :unexplored })
   }
 
   claim Node.fork(fork).has_the_runs_of(:trail(trail))
+  claim Node.fork(fork).has_the_bans_of(:trail(trail))
+  claim every path: List<Int> {
+    Node.fork(fork).is_open(path) == Node.trail(trail).is_open(path)
+  } by {
+    if path.size > 0 {
+      prove fork.children[trail.steps()[0].option].is_open(path[1..])
+        == is_open_beside(trail.steps()[1..], path[1..])
+    }
+  }
 
   prove choices_of(trail.steps())[1..] == choices_of(rest.steps())
+  prove every run: List<Choice> {
+    choices_of(trail.steps()).is_prefix_of(run)
+      == (run.size > 0
+        and run[0] == trail.steps()[0].choice()
+        and choices_of(rest.steps()).is_prefix_of(run[1..]))
+  }
 }
 
 pub proof fn likeness_is_transitive(a: Node, b: Node, c: Node) {
-  require a.is_like(b), b.is_like(c)
-  claim a.is_like(c)
+  require a.is_as_open_as(b), b.is_as_open_as(c)
+  claim a.is_as_open_as(c)
+  claim if a.has_the_bans_of(b) and b.has_the_bans_of(c) { a.has_the_bans_of(c) }
 
   equals_is_transitive(a.left(), b.left(), c.left())
   equals_is_transitive(a.withheld(), b.withheld(), c.withheld())

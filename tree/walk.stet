@@ -9,7 +9,7 @@ import ../numbers/ratio {
 import ../numbers/fraction { Fraction }
 import ../numbers/raffle { Tickets, dealt, has_won }
 import ../numbers/weights { Weights }
-import ./choice { Choice, branches_off, is_possible, options_of }
+import ./choice { Choice, branches_off, branching_off_is_agreeing, is_possible, options_of }
 import ./closing { Closing }
 import ./node { Fork, Node, banned_part, node_of, runs_are_open }
 import ./problem { Mismatch, Offer, Problem }

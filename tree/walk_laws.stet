@@ -201,6 +201,46 @@ pub proof fn runs_follow_or_branch_off(walk: Walk, run: List<Choice>, depth: Int
   }
 }
 
+// The same goes for the runs that a lift would bring back.
+proof fn lifted_runs_follow_or_branch_off(walk: Walk, run: List<Choice>, lifted: Int, depth: Int) {
+  require run.size <= Size.max_items(), 0 <= lifted <= Size.largest()
+  require 0 <= depth <= walk.steps.size, walk.has_only_known_steps()
+  decreases walk.steps.size - depth
+
+  spec choices = choices_of(walk.steps[depth..])
+  claim if node_at(walk.passed, walk.ahead, depth).can_draw_once_lifted(run, lifted) {
+    branches_off(run, choices) or choices.is_prefix_of(run)
+  }
+
+  if depth < walk.passed.size and run.size > 0 {
+    lifted_runs_follow_or_branch_off(walk, run[1..], max(lifted - 1, 0), depth + 1)
+    prove node_at(walk.passed, walk.ahead, depth + 1)
+      .has_the_bans_of(walk.passed[depth].children[walk.steps[depth].option])
+    prove choices == [walk.steps[depth].choice()] + choices_of(walk.steps[depth + 1..])
+  }
+}
+
+// So banning such a walk's choices is just the same as banning its options.
+pub proof fn a_known_walk_bans_its_path(walk: Walk, closing: Closing) {
+  require walk.has_only_known_steps(), closing.is_ban
+  require closing.keeps_the_bans(walk.root, choices_of(walk.steps))
+  claim closing.node.has_banned(walk.root, path_of(walk.steps))
+
+  choices = choices_of(walk.steps)
+  prove options_of(choices) == path_of(walk.steps)
+  prove every run: List<Choice> {
+    every depth: Size {
+      if walk.root.can_draw_once_lifted(run, depth) {
+        branches_off(run, choices) == not path_of(walk.steps).is_prefix_of(options_of(run))
+          and (branches_off(run, choices) or choices.is_prefix_of(run))
+      }
+    }
+  } by {
+    lifted_runs_follow_or_branch_off(walk, run, depth, 0)
+    branching_off_is_agreeing(run, choices)
+  }
+}
+
 // So a run that takes the same options can be followed further, and could have ended here if the
 // tree knows no more.
 pub proof fn runs_share_the_known_steps(walk: Walk, run: List<Choice>) {
