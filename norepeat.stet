@@ -15,9 +15,11 @@ import ./numbers/ratio { fit_in_one, over, parts_trade, rearrange, equal_signs }
 import ./saving/envelope { is_intact }
 import ./saving/save { State, read_save, write_save }
 import ./tree/choice { Choice, branches_off, is_possible, offers_of, options_of, probability_of }
-import ./tree/closing { Closing }
+import ./tree/closing { Closing, a_closing_keeps_out_its_prefix }
 import ./tree/lifting { lifted, with_outer_ban }
-import ./tree/node { Node, prefixes_are_open, runs_are_open }
+import ./tree/node {
+  Node, a_ban_keeps_out_its_prefix, lifts_only_undo_bans, prefixes_are_open, runs_are_open,
+}
 import ./tree/problem
 import ./tree/trail { chance_of, choices_of, path_of, steps_match_their_choices }
 import ./tree/walk {
@@ -185,6 +187,9 @@ pub fn Sampler.ban(edit self, prefix: [Int]) -> Fraction fails Problem {
 
   // Only a lift of this prefix or of a shorter one undoes it, even if it removed nothing.
   claim if succeeds { @has_banned(old self, prefix) }
+  claim if succeeds { @keeps_out(prefix) and @has_no_more_than(old self) } by {
+    a_ban_keeps_out_its_prefix(@root, old @root, prefix)
+  }
 
   // Every run outside the prefix is kept.
   claim every run: List<Choice> {
@@ -259,6 +264,15 @@ pub fn Sampler.ban_by_replay<T: Owned, E>(
 
   claim if succeeds {
     @withheld().equals((old self).withheld().plus(result.ratio()))
+  }
+
+  claim if succeeds { @keeps_out(prefix) and @has_no_more_than(old self) } by {
+    a_closing_keeps_out_its_prefix(
+      Closing { node: @root, lost: result, is_ban: not result.is_zero() },
+      old @root,
+      @latest,
+      prefix,
+    )
   }
 
   @ban(prefix) catch :unexplored(_) {
@@ -416,6 +430,24 @@ internal spec fn Sampler.can_draw(self, run: [Choice]) -> Bool { @root.can_draw(
 // Whether it could be drawn once the prefix of its first `depth` options was lifted.
 internal spec fn Sampler.can_draw_once_lifted(self, run: [Choice], depth: Int) -> Bool {
   @root.can_draw_once_lifted(run, depth)
+}
+
+// Whether no run starts with `prefix`, even after a lift of something longer.
+internal spec fn Sampler.keeps_out(self, prefix: [Int]) -> Bool { @root.keeps_out(prefix) }
+
+// Whether no lift would leave it a run that the same lift wouldn't leave in `before`.
+internal spec fn Sampler.has_no_more_than(self, before: Sampler) -> Bool {
+  @root.has_no_more_than(before.root)
+}
+
+// A lift takes no run away, and one of something longer than a run doesn't bring it back.
+internal proof fn lifts_only_add_runs(sampler: Sampler, run: [Choice], depth: Int) {
+  claim if sampler.can_draw(run) { sampler.can_draw_once_lifted(run, depth) }
+  claim if depth > run.size {
+    sampler.can_draw_once_lifted(run, depth) == sampler.can_draw(run)
+  }
+
+  lifts_only_undo_bans(sampler.root, run, depth)
 }
 
 spec fn Sampler.has_banned(self, before: Sampler, prefix: [Int]) -> Bool {

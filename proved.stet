@@ -1,11 +1,14 @@
 // Laws about several calls. This file is only here for its proofs, and users can't import it.
 import random { Rng }
-import ./norepeat { Draw, Fraction, Labels, LoadProblem, Problem, Run, Sampler }
-import ./numbers/ratio { Ratio, a_loss_still_fits, order_is_kept, over }
+import ./norepeat {
+  Draw, Fraction, Labels, LoadProblem, Problem, Run, Sampler, lifts_only_add_runs,
+}
+import ./numbers/ratio { Ratio, a_loss_still_fits, a_trade_still_fits, order_is_kept, over }
 import ./saving/envelope { a_changed_byte_shows, a_changed_size_shows }
 import ./tree/choice {
   Choice, agree, branches_off, branching_off_is_agreeing, offers_of, options_of, probability_of,
 }
+import ./tree/node { shortest_lift }
 
 // A function that takes a procedure is proved for the procedures that it's given. This one stands
 // for them all, since any run amounts to a list of offers, and each run may be given another.
@@ -121,7 +124,7 @@ fn draw_choices(edit sampler: Sampler, script: Script, edit rng: Rng) -> List<Ch
   claim if result is some(seen) { (old sampler).can_draw(seen) }
   claim if result is some(seen) {
     every run: List<Choice> {
-      if sampler.can_draw(run) { branches_off(run, seen) }
+      if sampler.can_draw_once_lifted(run, 0) { branches_off(run, seen) }
     }
   }
 
@@ -129,14 +132,37 @@ fn draw_choices(edit sampler: Sampler, script: Script, edit rng: Rng) -> List<Ch
   (try draw).value.choices
 }
 
+// Whether no run takes this path, whatever is lifted.
+spec fn is_spent(sampler: Sampler, path: [Int]) -> Bool {
+  every run: List<Choice> {
+    options_of(run) != path or not sampler.can_draw_once_lifted(run, 0)
+  }
+}
+
 // Returns the path that was drawn, if one was.
 fn draw_path(edit sampler: Sampler, script: Script, edit rng: Rng) -> List<Int>? {
+  claim sampler.has_no_more_than(old sampler)
+  claim if result is some(path) {
+    path == options_of(sampler.latest) and (old sampler).can_draw(sampler.latest)
+  }
+
+  claim if result is some(path) { is_spent(sampler, path) } by {
+    prove every run: List<Choice> {
+      if branches_off(run, sampler.latest) { options_of(run) != options_of(sampler.latest) }
+    } by {
+      branching_off_is_agreeing(run, sampler.latest)
+    }
+  }
+
   draw = sampler.draw((edit run) => play(script, edit run, edit rng)) catch _ { return none }
   (try draw).path
 }
 
 // Returns true if the ban succeeded.
 fn replay_ban(edit sampler: Sampler, prefix: [Int], script: Script, edit rng: Rng) -> Bool {
+  claim sampler.has_no_more_than(old sampler)
+  claim if result { sampler.keeps_out(prefix) }
+
   _ = sampler.ban_by_replay(prefix, (edit run) => play(script, edit run, edit rng)) catch _ {
     return false
   }
@@ -144,28 +170,70 @@ fn replay_ban(edit sampler: Sampler, prefix: [Int], script: Script, edit rng: Rn
   true
 }
 
-pub type Action = draw(Script) | ban(List<Int>) | ban_by_replay(List<Int>, Script)
+pub type Action = draw(Script) | ban(List<Int>) | ban_by_replay(List<Int>, Script) | lift(List<Int>)
+
+// Whether an action lifts a ban of this prefix.
+fn Action.lifts(self, prefix: [Int]) -> Bool {
+  self is :lift(lifted) and prefix.first_items(lifted.size) == lifted
+}
+
+// Returns the path that it drew, if it drew one.
+fn act(edit sampler: Sampler, action: Action, edit rng: Rng) -> List<Int>? {
+  claim every run: List<Choice> {
+    if sampler.can_draw_once_lifted(run, 0) { (old sampler).can_draw_once_lifted(run, 0) }
+  }
+
+  claim every prefix: List<Int> {
+    if (old sampler).keeps_out(prefix) and not action.lifts(prefix) { sampler.keeps_out(prefix) }
+  }
+
+  claim if result is some(path) { not is_spent(old sampler, path) } by {
+    lifts_only_add_runs(old sampler, sampler.latest, 0)
+  }
+
+  claim every prefix: List<Int> {
+    if result is some(path) and (old sampler).keeps_out(prefix) { not prefix.is_prefix_of(path) }
+  } by {
+    lifts_only_add_runs(old sampler, sampler.latest, prefix.size + 1)
+  }
+
+  match action {
+    :draw(script) => return draw_path(edit sampler, script, edit rng)
+    :ban(prefix) => _ = sampler.ban(prefix) catch _ { return none }
+    :ban_by_replay(prefix, script) => _ = replay_ban(edit sampler, prefix, script, edit rng)
+    :lift(prefix) => _ = sampler.lift(prefix)
+  }
+
+  none
+}
 
 // Returns the paths that these actions draw.
 fn later_paths(edit sampler: Sampler, actions: [Action], edit rng: Rng) -> List<List<Int>> {
-  claim every path in result { (old sampler).is_open(path) }
+  claim every path in result { not is_spent(old sampler, path) }
   claim every run: List<Choice> {
-    if sampler.can_draw(run) { (old sampler).can_draw(run) }
+    if sampler.can_draw_once_lifted(run, 0) { (old sampler).can_draw_once_lifted(run, 0) }
+  }
+
+  claim every prefix: List<Int> {
+    if (old sampler).keeps_out(prefix) and not actions.any(later => later.lifts(prefix)) {
+      every path in result { not prefix.is_prefix_of(path) }
+    }
   }
 
   var paths = List<List<Int>>()
   for action in actions {
-    invariant every path: List<Int> {
-      if sampler.is_open(path) { (old sampler).is_open(path) }
+    invariant every path in paths { not is_spent(old sampler, path) }
+    invariant every run: List<Choice> {
+      if sampler.can_draw_once_lifted(run, 0) { (old sampler).can_draw_once_lifted(run, 0) }
     }
 
-    match action {
-      :draw(script) => if draw_path(edit sampler, script, edit rng) is some(path) {
-        paths.push(path)
+    invariant every prefix: List<Int> {
+      if (old sampler).keeps_out(prefix) and not actions.any(later => later.lifts(prefix)) {
+        sampler.keeps_out(prefix) and every path in paths { not prefix.is_prefix_of(path) }
       }
-      :ban(prefix) => _ = sampler.ban(prefix) catch _ { continue }
-      :ban_by_replay(prefix, script) => _ = replay_ban(edit sampler, prefix, script, edit rng)
     }
+
+    if act(edit sampler, action, edit rng) is some(path) { paths.push(path) }
   }
 
   paths
@@ -179,10 +247,12 @@ pub fn never_repeats(edit sampler: Sampler, first: Script, later: [Action], edit
   not later_paths(edit sampler, later, edit rng).has(path)
 }
 
-// After a ban has succeeded, no path is drawn that starts with its prefix.
+// After a ban has succeeded, no path is drawn that starts with its prefix, unless that prefix
+// or a shorter one is lifted.
 pub fn keeps_a_ban(edit sampler: Sampler, prefix: [Int], later: [Action], edit rng: Rng) -> Bool {
   claim result
 
+  if later.any(action => action.lifts(prefix)) { return true }
   _ = sampler.ban(prefix) catch _ { return true }
   later_paths(edit sampler, later, edit rng).all(path => path.first_items(prefix.size) != prefix)
 }
@@ -197,8 +267,68 @@ pub fn keeps_a_replayed_ban(
 ) -> Bool {
   claim result
 
+  if later.any(action => action.lifts(prefix)) { return true }
   if not replay_ban(edit sampler, prefix, script, edit rng) { return true }
   later_paths(edit sampler, later, edit rng).all(path => path.first_items(prefix.size) != prefix)
+}
+
+// A lift takes no run away, and brings none back from outside its prefix.
+pub fn a_lift_keeps_the_other_runs(
+  edit sampler: Sampler,
+  prefix: [Int],
+  other: List<Choice>,
+) -> ProofOnly<Bool> {
+  claim result
+
+  spec before = sampler
+  _ = sampler.lift(prefix)
+  proof lifts_only_add_runs(before, other, shortest_lift(other, other.size + 1, prefix))
+  proof lifts_only_add_runs(sampler, other, other.size + 1)
+  proof_only(
+    if prefix.is_prefix_of(options_of(other)) {
+      sampler.can_draw(other) or not before.can_draw(other)
+    } else {
+      sampler.can_draw(other) == before.can_draw(other)
+    }
+  )
+}
+
+// A lift of a ban's prefix, or of the start of it, brings back every run that the ban took.
+pub fn a_lift_undoes_a_ban(
+  edit sampler: Sampler,
+  prefix: [Int],
+  lifted: [Int],
+  other: List<Choice>,
+) -> ProofOnly<Bool> {
+  claim if succeeds and lifted.is_prefix_of(prefix) and (old sampler).can_draw(other) { result }
+
+  spec depth = shortest_lift(other, other.size + 1, lifted)
+  proof lifts_only_add_runs(sampler, other, depth)
+  _ = sampler.ban(prefix)
+  _ = sampler.lift(lifted)
+  proof lifts_only_add_runs(sampler, other, other.size + 1)
+  proof_only(sampler.can_draw(other))
+}
+
+// The same goes for a ban by replay, apart from runs that contradict what the procedure offered.
+pub fn a_lift_undoes_a_replayed_ban(
+  edit sampler: Sampler,
+  prefix: [Int],
+  script: Script,
+  lifted: [Int],
+  other: List<Choice>,
+  edit rng: Rng,
+) -> ProofOnly<Bool> {
+  claim if succeeds and lifted.is_prefix_of(prefix) and (old sampler).can_draw(other) { result }
+
+  spec depth = shortest_lift(other, other.size + 1, lifted)
+  proof lifts_only_add_runs(sampler, other, depth)
+  lost = sampler.ban_by_replay(prefix, (edit run) => play(script, edit run, edit rng))
+  spec was_taken = not lost.is_zero() and sampler.latest.is_prefix_of(other)
+  prove if was_taken { prefix.is_prefix_of(options_of(other)) }
+  _ = sampler.lift(lifted)
+  proof lifts_only_add_runs(sampler, other, other.size + 1)
+  proof_only(not was_taken or sampler.can_draw(other))
 }
 
 // If two draws both succeed, they had the same weights after the same choices, whatever came
@@ -214,7 +344,9 @@ pub fn weights_never_change(
 
   earlier = draw_choices(edit sampler, first, edit rng) else return proof_only(true)
   _ = later_paths(edit sampler, between, edit rng)
+  spec before = sampler
   later = draw_choices(edit sampler, second, edit rng) else return proof_only(true)
+  proof lifts_only_add_runs(before, later, 0)
   proof branching_off_is_agreeing(later, earlier)
   proof_only(agree(later, earlier))
 }
@@ -412,10 +544,22 @@ pub fn keeps_adding_up(edit sampler: Sampler, action: Action, edit rng: Rng) {
     :ban(prefix) => sampler.ban(prefix)
     :ban_by_replay(prefix, script) =>
       sampler.ban_by_replay(prefix, (edit run) => play(script, edit run, edit rng))
+    :lift(prefix) => return lift_and_add_up(edit sampler, prefix)
   }
 
   proof a_loss_still_fits(left, banned, lost.ratio(), sampler.left(), sampler.banned().ratio())
 
   spec change = if action is :draw(_) { over(0, 1) } else { lost.ratio() }
+  proof order_is_kept(withheld, banned, change, sampler.withheld(), sampler.banned().ratio())
+}
+
+fn lift_and_add_up(edit sampler: Sampler, prefix: [Int]) {
+  claim if (old sampler).adds_up() { sampler.adds_up() }
+
+  spec (left, banned, withheld) = (sampler.left(), sampler.banned().ratio(), sampler.withheld())
+  gained = sampler.lift(prefix)
+  proof a_trade_still_fits(left, banned, gained.ratio(), sampler.left(), sampler.banned().ratio())
+
+  spec change = over(-gained.ratio().top, gained.ratio().bottom)
   proof order_is_kept(withheld, banned, change, sampler.withheld(), sampler.banned().ratio())
 }

@@ -149,6 +149,15 @@ pub proof fn a_loss_still_fits(a: Ratio, b: Ratio, lost: Ratio, new_a: Ratio, ne
   }
 }
 
+// They also fit if `a` gains what `b` loses.
+pub proof fn a_trade_still_fits(a: Ratio, b: Ratio, moved: Ratio, new_a: Ratio, new_b: Ratio) {
+  require a.bottom > 0, b.bottom > 0, moved.bottom > 0, moved.top >= 0
+  require new_a.equals(a.plus(moved)), new_b.equals(b.minus(moved))
+  claim if fit_in_one(a, b) { fit_in_one(new_a, new_b) }
+
+  a_loss_still_fits(b, a, moved, new_b, new_a)
+}
+
 // Two numbers keep their order if they both change by the same amount.
 pub proof fn order_is_kept(a: Ratio, b: Ratio, change: Ratio, new_a: Ratio, new_b: Ratio) {
   require a.bottom > 0, b.bottom > 0, change.bottom > 0

@@ -64,6 +64,26 @@ pub spec fn shortest_lift(run: [Choice], depth: Int, prefix: [Int]) -> Int {
   if prefix.is_prefix_of(options_of(run)) { min(depth, prefix.size) } else { depth }
 }
 
+// Whether no lift would leave it a run that the same lift wouldn't leave in `before`.
+pub spec fn Node.has_no_more_than(self, before: Node) -> Bool {
+  opaque
+
+  every run: List<Choice> {
+    every depth: Size {
+      if @can_draw_once_lifted(run, depth) { before.can_draw_once_lifted(run, depth) }
+    }
+  }
+}
+
+// Whether no run starts with `prefix`, even after a lift of something longer.
+pub spec fn Node.keeps_out(self, prefix: [Int]) -> Bool {
+  opaque
+
+  every run: List<Choice> {
+    if prefix.is_prefix_of(options_of(run)) { not @can_draw_once_lifted(run, prefix.size + 1) }
+  }
+}
+
 // A lift takes no run away, and brings none back unless there's a ban for it to lift.
 pub proof fn lifts_only_undo_bans(node: Node, run: [Choice], depth: Int) {
   decreases (run.size, if node is :banned(_) { 1 } else { 0 })
@@ -129,4 +149,11 @@ pub spec fn Node.replaces(self, before: Fork, option: Int, child: Node) -> Bool 
     and self is :fork(fork)
     and fork.weights == before.weights
     and identical(fork.children, before.children.with_item_at(option, child))
+}
+
+pub proof fn a_ban_keeps_out_its_prefix(after: Node, before: Node, prefix: [Int]) {
+  require prefix.size <= Size.max_items()
+  claim if after.has_banned(before, prefix) {
+    after.has_no_more_than(before) and after.keeps_out(prefix)
+  }
 }

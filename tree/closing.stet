@@ -5,7 +5,7 @@ import ../numbers/ratio {
   Ratio, equal_differences, equal_products, equals_is_transitive, over, rearrange,
 }
 import ../numbers/weights { Weights }
-import ./choice { Choice, branches_off, is_possible, options_of }
+import ./choice { Choice, branches_off, branching_off_is_agreeing, is_possible, options_of }
 import ./node { Ban, Fork, Node, banned_part, is_open_beside }
 import ./trail { Step, Trail, chance_of, choices_of, path_of, steps_match_their_choices }
 
@@ -150,6 +150,26 @@ proof fn a_like_node_closes_alike(closing: Closing, like: Node, before: Node, ch
     node.withheld(),
     before.withheld().plus(banned_part(lost, closing.is_ban)),
   )
+}
+
+// Whatever a closing closes stays closed after a lift of anything longer.
+pub proof fn a_closing_keeps_out_its_prefix(
+  closing: Closing,
+  before: Node,
+  choices: [Choice],
+  prefix: [Int],
+) {
+  require prefix.size <= Size.max_items()
+  claim if closing.keeps_the_bans(before, choices) { closing.node.has_no_more_than(before) }
+  claim if closing.keeps_the_bans(before, choices) and options_of(choices).is_prefix_of(prefix) {
+    closing.node.keeps_out(prefix)
+  }
+
+  prove every run: List<Choice> {
+    if branches_off(run, choices) { not options_of(choices).is_prefix_of(options_of(run)) }
+  } by {
+    branching_off_is_agreeing(run, choices)
+  }
 }
 
 proof fn trail_closes_its_path(steps: [Step], path: [Int]) {
