@@ -222,7 +222,6 @@ fn later_paths(edit sampler: Sampler, actions: [Action], edit rng: Rng) -> List<
 
   var paths = List<List<Int>>()
   for action in actions {
-    invariant every path in paths { not is_spent(old sampler, path) }
     invariant every run: List<Choice> {
       if sampler.can_draw_once_lifted(run, 0) { (old sampler).can_draw_once_lifted(run, 0) }
     }

@@ -44,8 +44,6 @@ pub proof fn equal_differences(a: Ratio, b: Ratio, same_a: Ratio, same_b: Ratio)
 pub proof fn equal_sums(a: Ratio, b: Ratio, same_a: Ratio, same_b: Ratio) {
   require a.equals(same_a), b.equals(same_b)
   claim a.plus(b).equals(same_a.plus(same_b))
-
-  equal_differences(a, over(-b.top, b.bottom), same_a, over(-same_b.top, same_b.bottom))
 }
 
 // If two parts keep their sum, one gains what the other loses.
@@ -53,13 +51,6 @@ pub proof fn parts_trade(a: Ratio, b: Ratio, new_a: Ratio, new_b: Ratio, moved: 
   require a.bottom > 0, b.bottom > 0, new_a.bottom > 0, new_b.bottom > 0
   require moved.equals(b.minus(new_b))
   claim new_a.plus(new_b).equals(a.plus(b)) == new_a.minus(a).equals(moved)
-
-  prove new_a.plus(new_b).equals(a.plus(b)) == new_a.minus(a).equals(b.minus(new_b))
-
-  if new_a.minus(a).equals(moved) { equals_is_transitive(new_a.minus(a), moved, b.minus(new_b)) }
-  if new_a.minus(a).equals(b.minus(new_b)) {
-    equals_is_transitive(new_a.minus(a), b.minus(new_b), moved)
-  }
 }
 
 // `after` is `before` and `change` together, whichever way that's put.
@@ -120,7 +111,6 @@ pub proof fn equal_parts_compare_alike(a: Ratio, same_a: Ratio, b: Ratio, same_b
   claim a.is_at_most(b) == same_a.is_at_most(same_b)
 
   equal_differences(a, b, same_a, same_b)
-  equal_signs(a.minus(b), same_a.minus(same_b))
 }
 
 pub proof fn fitting_is_comparing(a: Ratio, b: Ratio) {

@@ -93,8 +93,6 @@ pub proof fn lifts_only_undo_bans(node: Node, run: [Choice], depth: Int) {
   }
 
   if node is :banned(ban) and node.withheld().top == 0 {
-    equal_signs(node.withheld(), ban.under.total())
-    prove ban.under.left().top == 0 and ban.under.withheld().top == 0
     lifts_only_undo_bans(ban.under, run, 0)
     runs_are_open(ban.under, run)
   }
@@ -131,16 +129,6 @@ proof fn forks_have_the_same_bans(a: Node, b: Node) {
   }
 
   claim a.has_the_bans_of(b)
-
-  prove every run: List<Choice> {
-    every depth: Size {
-      a.can_draw_once_lifted(run, depth) == b.can_draw_once_lifted(run, depth)
-    }
-  } by {
-    if run.size > 0 and a.allows(run[0].option) {
-      prove a.child_at(run[0].option).has_the_bans_of(b.child_at(run[0].option))
-    }
-  }
 }
 
 // Whether this is a fork with one of its children replaced.

@@ -167,8 +167,6 @@ pub proof fn a_closing_keeps_out_its_prefix(
 
   prove every run: List<Choice> {
     if branches_off(run, choices) { not options_of(choices).is_prefix_of(options_of(run)) }
-  } by {
-    branching_off_is_agreeing(run, choices)
   }
 }
 

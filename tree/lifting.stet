@@ -26,11 +26,11 @@ pub fn lifted(root: Node, prefix: [Int]) -> Node? {
   var node = without_bans(place.node)
   proof lifting_all_lifts_the_prefix(node, place.node, prefix[place.above.size..])
   for at, parent in reverse place.above {
+    // The node at this depth has had the rest of the prefix lifted.
     invariant has_regained(node, place.node_at(at), prefix[at..])
 
     fork = parent.unfolded()
     spec child = node
-    prove identical(fork.children[prefix[at]], parent.child_at(prefix[at]))
     proof regains_from_a_like_node(
       node,
       place.node_at(at + 1),
@@ -42,7 +42,6 @@ pub fn lifted(root: Node, prefix: [Int]) -> Node? {
     proof regains_from_a_like_node(node, :fork(fork), parent, prefix[at..])
   }
 
-  proof regains_from_a_like_node(node, place.node_at(0), root, prefix)
   node
 }
 
@@ -71,7 +70,6 @@ pub fn with_outer_ban(root: Node, prefix: [Int]) -> Node? {
     invariant has_outer_ban(node, way.node_at(at), prefix[at..])
 
     fork = parent.unfolded()
-    prove way.node_at(at + 1).is_like(parent.child_at(prefix[at]))
     prove identical(fork.children[prefix[at]], parent.child_at(prefix[at]))
     spec child = node
     proof bans_in_a_like_node(
@@ -85,7 +83,6 @@ pub fn with_outer_ban(root: Node, prefix: [Int]) -> Node? {
     proof bans_in_a_like_node(node, :fork(fork), parent, prefix[at..])
   }
 
-  proof bans_in_a_like_node(node, way.node_at(0), root, prefix)
   node
 }
 
@@ -142,7 +139,6 @@ fn Place.of_bans(root: Node, prefix: [Int], only_longer: Bool) -> Place? {
     node is :banned(_) or (node is :trail(trail) and above.size + trail.steps().size == prefix.size)
   spec rest = prefix[above.size..]
   proof no_bans_leave_nothing_to_lift(node, rest, only_longer)
-  prove if is_same_ban { has_nothing_to_lift(node, rest, true) }
   if not node.has_bans() or (only_longer and is_same_ban) { return none }
   Place { above, node }
 }
@@ -155,6 +151,7 @@ fn without_bans(start: Node) -> Node {
 
   var above = List<Branch>(), node = start
   loop {
+    // Each fork on the stack would be the same as the one that it replaces, once all was lifted.
     invariant leads_down(above, node, start)
 
     spec before = node
@@ -167,15 +164,12 @@ fn without_bans(start: Node) -> Node {
     } else if node is :banned(ban) {
       node = ban.under
       prove lift_alike(node, before)
-      proof still_leads_down(above, before, node, start)
     } else if node is :trail(trail) {
       node = knowing(trail.steps())
       prove lift_alike(node, before)
-      proof still_leads_down(above, before, node, start)
     } else {
       fork = node.unfolded()
       proof like_nodes_lift_alike(:fork(fork), node)
-      proof still_leads_down(above, node, :fork(fork), start)
       option = fork.first_with_bans() else panic("a fork's bans are in its children")
       proof leads_further(above, Branch { fork, option }, start)
       above.push(Branch { fork, option })
@@ -193,13 +187,14 @@ fn knowing(steps: [Step]) -> Node {
   var node = Node.unexplored
   for at, step in reverse steps {
     invariant node.left().equals(over(1, 1)) and node.withheld().top == 0
+
+    // It knows the weights of the steps from here on, and of no others.
     invariant only_knows(node, choices_of(steps[at..]))
 
     spec child = node
     var folded = Folded(step.weights, Nat.from_u64(1))
     if not folded.add(step.option, node) { panic("a child that has lost nothing splits no ticket") }
     node = :folded(Frozen.of(folded))
-    prove choices_of(steps[at..]) == [step.choice()] + choices_of(steps[at + 1..])
     proof knows_one_more(node, child, step.choice(), choices_of(steps[at + 1..]))
   }
 

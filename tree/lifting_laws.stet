@@ -97,8 +97,6 @@ proof fn like_nodes_lift_alike(a: Node, b: Node) {
 proof fn lifting_alike_is_transitive(a: Node, b: Node, c: Node) {
   require lift_alike(a, b), lift_alike(b, c)
   claim lift_alike(a, c)
-
-  equals_is_transitive(a.total(), b.total(), c.total())
 }
 
 // The last node of a way down can be replaced by one that lifts alike.
@@ -120,8 +118,6 @@ proof fn leads_further(above: [Branch], next: Branch, start: Node) {
 proof fn regains_from_a_like_node(after: Node, before: Node, like: Node, prefix: [Int]) {
   require has_regained(after, before, prefix), before.is_like(like)
   claim has_regained(after, like, prefix)
-
-  prove after.has_lifted(like, prefix)
 
   equal_sums(before.left(), before.withheld(), like.left(), like.withheld())
   equals_is_transitive(after.total(), before.total(), like.total())
@@ -167,7 +163,6 @@ proof fn a_fork_lifts_like_its_child(after: Node, fork: Frozen<Fork>, option: In
   claim lift_alike(after, :fork(fork))
 
   prove have_the_same_runs_unbanned(child, fork.children[option])
-  prove have_the_same_runs_unbanned(after, :fork(fork))
 }
 
 proof fn lifting_all_lifts_the_prefix(after: Node, before: Node, prefix: [Int]) {
@@ -183,7 +178,6 @@ proof fn lifting_all_lifts_the_prefix(after: Node, before: Node, prefix: [Int]) 
   } by {
     lifts_only_undo_bans(after, run, depth)
     lifts_only_undo_bans(after, run, 0)
-    prove have_the_same_runs_unbanned(after, before)
     if before is :trail(trail) and choices_of(trail.steps()).is_prefix_of(run) {
       prove path_of(trail.steps()).is_prefix_of(options_of(run))
     }
@@ -200,13 +194,6 @@ proof fn a_fork_has_nothing_to_lift(node: Node, prefix: [Int], only_longer: Bool
   }
 
   a_prefix_has_a_first_option(prefix)
-  if node is :trail(trail) {
-    prove every run: List<Choice> {
-      if choices_of(trail.steps()).is_prefix_of(run) {
-        path_of(trail.steps()).is_prefix_of(options_of(run))
-      }
-    }
-  }
 }
 
 proof fn no_bans_leave_nothing_to_lift(node: Node, prefix: [Int], only_longer: Bool) {
@@ -252,8 +239,4 @@ proof fn knows_one_more(node: Node, child: Node, first: Choice, rest: [Choice]) 
   }
 
   claim only_knows(node, [first] + rest)
-
-  prove every run: List<Choice> {
-    ([first] + rest).is_prefix_of(run) == (run.first() == first and rest.is_prefix_of(run[1..]))
-  }
 }

@@ -94,9 +94,6 @@ pub proof fn likeness_is_transitive(a: Node, b: Node, c: Node) {
   require a.is_as_open_as(b), b.is_as_open_as(c)
   claim a.is_as_open_as(c)
   claim if a.has_the_bans_of(b) and b.has_the_bans_of(c) { a.has_the_bans_of(c) }
-
-  equals_is_transitive(a.left(), b.left(), c.left())
-  equals_is_transitive(a.withheld(), b.withheld(), c.withheld())
 }
 
 pub proof fn bans_are_alike(a: Frozen<Ban>, b: Frozen<Ban>) {
@@ -104,6 +101,5 @@ pub proof fn bans_are_alike(a: Frozen<Ban>, b: Frozen<Ban>) {
   claim Node.banned(a).is_like(:banned(b))
 
   equal_sums(a.under.left(), a.under.withheld(), b.under.left(), b.under.withheld())
-  equals_is_transitive(a.liftable.ratio(), a.under.total(), b.under.total())
   equals_is_transitive(a.liftable.ratio(), b.under.total(), b.liftable.ratio())
 }

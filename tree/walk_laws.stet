@@ -214,8 +214,6 @@ proof fn lifted_runs_follow_or_branch_off(walk: Walk, run: List<Choice>, lifted:
 
   if depth < walk.passed.size and run.size > 0 {
     lifted_runs_follow_or_branch_off(walk, run[1..], max(lifted - 1, 0), depth + 1)
-    prove node_at(walk.passed, walk.ahead, depth + 1)
-      .has_the_bans_of(walk.passed[depth].children[walk.steps[depth].option])
     prove choices == [walk.steps[depth].choice()] + choices_of(walk.steps[depth + 1..])
   }
 }
@@ -266,7 +264,6 @@ proof fn closes_a_like_node(closing: Closing, node: Node, like: Node, choices: [
   equal_differences(node.left(), lost, like.left(), lost)
 
   added = banned_part(lost, closing.is_ban)
-  equal_sums(node.withheld(), added, like.withheld(), added)
   equals_is_transitive(
     closing.node.withheld(),
     node.withheld().plus(added),
