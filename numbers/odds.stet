@@ -149,7 +149,17 @@ pub fn Odds.regaining(self, option: Int, gained: Fraction) -> Odds {
   odds.banned = subtract(odds.banned, gained_tickets)
   odds.banned_counts = proof_only(odds.banned_counts.adding(option, -gained_tickets.value()))
 
+  proof tickets_add(@left(), gained.ratio(), mine.value(), theirs.value(), odds.left())
+  proof tickets_add(
+    @left_in(option),
+    gained.ratio(),
+    mine.value(),
+    theirs.value(),
+    odds.left_in(option),
+  )
+
   spec taken = over(-gained.ratio().top, gained.ratio().bottom)
+  proof tickets_add(@withheld(), taken, mine.value(), theirs.value(), odds.withheld())
   proof tickets_add(
     @withheld_in(option),
     taken,
@@ -164,6 +174,17 @@ pub fn Odds.regaining(self, option: Int, gained: Fraction) -> Odds {
 fn Odds.split(self, parts: Nat) -> Odds {
   require not parts.is_zero()
 
+  spec factor = parts.value()
+  claim result.left() == over(factor * @total.value(), factor * @denominator.value())
+  claim result.banned.value() == factor * @banned.value()
+  claim result.tickets.size == @tickets.size
+  claim every option, held in result.tickets { held.value() == factor * @tickets[option].value() }
+  claim every option, count in result.withheld_counts() {
+    count == factor * @withheld_counts()[option]
+  }
+
+  // They seldom need splitting, and a copy costs less than the products.
+  if parts.to_u64() == 1 { return self }
   tickets = @tickets.map(held => held.mul(parts))
   prove ticket_count(tickets) == parts.value() * @total.value() by {
     splitting_scales_the_count(@tickets, tickets, parts.value())

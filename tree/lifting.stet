@@ -122,6 +122,7 @@ fn Place.of_bans(root: Node, prefix: [Int], only_longer: Bool) -> Place? {
   }
 
   var above = List<Node>(), node = root
+  above.reserve(prefix.size)
   for at, option in prefix {
     invariant above.size == at and Place { above, node }.follows(root, prefix)
     invariant if has_nothing_to_lift(node, prefix[at..], only_longer) {
@@ -131,8 +132,7 @@ fn Place.of_bans(root: Node, prefix: [Int], only_longer: Bool) -> Place? {
     if node is :trail(trail) and trail.starts_with(prefix[at..]) { break }
     proof a_fork_has_nothing_to_lift(node, prefix[at..], only_longer)
     child = try node.child(option)
-    above.push(node)
-    node = child
+    above.push(replace(edit node, child))
   }
 
   is_same_ban =
