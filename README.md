@@ -36,6 +36,7 @@ A *path* is the list of options that a run took, each counted from 0. The weight
 | `draw(procedure)` | Runs a new path, and returns its `value`, `path`, original `probability` and the share `covered`. Returns none when no path is left. |
 | `ban(prefix)` | Rules out every path that starts with the prefix, and returns the probability that this removed. The sampler must have seen the weights of each of its choices, as it has for a prefix of a drawn path. |
 | `ban_by_replay(prefix, procedure)` | The same, for any prefix. If it needs weights, it runs the procedure along the prefix, and stops it inside the last choice. |
+| `lift(prefix)` | Undoes every ban of the prefix, or of a longer one that starts with it, and returns the probability that came back. It never fails. |
 | `remaining()`, `covered()` | The probability that's left, and the rest. |
 | `drawn()`, `banned()` | The two parts of what's covered. |
 | `is_exhausted()` | Whether the remaining probability is 0. |
@@ -56,6 +57,15 @@ A draw or a ban that fails changes nothing. It passes on the procedure's own fai
 | `swapped_run` | The procedure swapped its `Run` for another sampler's, whose choices don't fit this call. |
 
 `choose` also fails with `replay_ended` to stop a replay, which the procedure should just pass on. A procedure that reaches a dead end should return none and not fail, so that its path is used up.
+
+## Lifting a ban
+A lift needs no procedure and no random bits. In the example above, `sampler.lift([0, 2])` would return 1/8, and the exhausted sampler would then draw mint tea. So would `lift([0])`, and `lift([])` lifts every ban.
+
+- The paths come back at their original probabilities, apart from those that were drawn before the ban. `remaining` goes up by what the lift returns, and `banned` and `covered` go down by it.
+- A ban of a shorter prefix stays whole, even if that ban returned 0, so a lift inside it brings nothing back.
+- With nothing to lift, it returns 0 and changes nothing, even if the prefix is unexplored or isn't on offer.
+- The sampler still knows the weights that it saw, and the prefix can be banned again.
+- A ban can be lifted after a save and a load. **But the bans in a save from before `lift` was added stay for good,** since those saves don't say where their bans are. They still count as banned, and bans that are made after loading one can be lifted. Versions without `lift` refuse today's saves as `too_new`.
 
 ## Carrying on another day
 Storing a save is up to you. This job loads its save if there is one, draws, and saves again:
@@ -100,43 +110,51 @@ Given the same random bits, a loaded sampler makes the same draws as the saved o
 The checksum only catches accidents. A save that was forged on purpose may load, but only as a sound sampler, whose shares are true of the paths that it has left.
 
 ## What it costs
-On one test machine, a draw of 20 to 200 choices took 15 to 70 µs, and all 1,048,576 paths of 20 coin flips took about 20 s and 180 MB. Memory grows with the paths drawn, and a subtree is freed once it's used up. Exact numbers make three cases dearer:
-- A long prefix that several paths share takes memory that grows with the square of its length. 20 lopsided paths of 3,000 choices took 130 MB. Weights aren't reduced, so four paths that shared 20,000 choices of `[100, 0]` took 1.9 GB. Use small weights where you can, such as `[1, 0]`.
+On one test machine, a draw of 20 to 200 choices took 15 to 70 µs, and all 1,048,576 paths of 20 coin flips took about 20 s and 180 MB. Memory grows with the paths drawn, and a subtree is freed once it's all been drawn. What's under a ban is kept, in memory and in saves, so that it can be lifted. Lifting 100,000 bans of 18 coin flips took 0.3 s all at once, or 2 s one at a time, where making them took 1.5 s. Exact numbers make three cases dearer:
+- A long prefix that several paths or bans share takes memory that grows with the square of its length, even if the earlier ban was lifted. 20 lopsided paths of 3,000 choices took 130 MB. Weights aren't reduced, so four paths that shared 20,000 choices of `[100, 0]` took 1.9 GB. Use small weights where you can, such as `[1, 0]`.
 - A long path takes time that grows with the square of its length. One of 100,000 choices took about 1 s.
 - If the weights keep adding up to new totals, each draw is slower than the last. With 20 choices that each had their own nine-digit total, 2,000 draws took 2 s and 4,000 took 7 s.
 
 A save of 20,000 shuffles of 52 cards was 2.4 MB, and saving and loading it took a third as long as the draws. One of 5,000 phrases of three words out of 5,000 was 0.1 MB, and took a fiftieth as long. The first two costs above apply here too: three paths that shared 20,000 choices of `[100, 0]` made a save of 166 MB, and a long path takes nearly as long to load as to draw. A load's memory is in proportion to the size of the save, even if it's forged, but its time can grow with the square of that size.
 
 ## What's proved
-- No path is drawn twice, whatever draws and bans come in between. A draw's path is exactly the options that `choose` returned to the procedure.
-- No path is drawn that starts with a prefix that `ban` or `ban_by_replay` accepted.
+- No path is drawn twice, whatever draws, bans and lifts come in between. A draw's path is exactly the options that `choose` returned to the procedure.
+- No path is drawn that starts with a prefix that `ban` or `ban_by_replay` accepted, until that prefix or a shorter one is lifted.
+- If a ban is followed by a lift of its prefix, or of the start of it, every path that the ban closed comes back, unless that path's weights or length contradict what a replay offered. A lift closes no path, and opens none outside its own prefix.
 - A new sampler has every path open. A draw closes no other path, unless that one's weights or length contradict the run, and `ban` closes none outside its prefix. Nor does `ban_by_replay`, unless that path's weights or length contradict what the procedure offered. At each choice along an open path, its weights are accepted and its option has some chance, and a run that finishes at its end is never refused.
 - `ban` only refuses a prefix of an open path with `unexplored`, at a place where the sampler knows of no choice.
 - A draw's probability is the product of its options' shares of the weights that the procedure offered.
-- A draw or a ban takes from the remaining probability exactly what it reports, and one that fails changes nothing. `banned` is the sum of what the bans reported, `covered` is 1 less what remains, and `drawn` is the difference between the two.
+- A draw or a ban takes from the remaining probability exactly what it reports, and one that fails changes nothing. A lift adds exactly what it reports, and one that reports 0 changes nothing. `banned` is what the bans reported less what the lifts did, `covered` is 1 less what remains, and `drawn` is the difference between the two.
 - `draw` returns none, and `is_exhausted` is true, exactly when the remaining probability is 0. No path is open then.
-- Each choice in a draw asks for one random number below a total, and takes the option whose range holds it. If those numbers are uniform and independent, the chance of drawing a path is its original probability divided by all that remains, however large the numbers get.
+- Each choice in a draw asks for one random number below a total, and takes the option whose range holds it. If those numbers are uniform and independent, the chance of drawing a path is its original probability divided by all that remains, however large the numbers get, and whatever has been lifted.
 - Any two draws that succeed had the same weights after the same choices. If `choose` meets a problem, other than `replay_ended`, then `draw` or `ban_by_replay` fails with that problem, whatever the procedure offers or fails with next.
 - A save loads under its own label. Under any other it's refused, with both labels.
-- The loaded sampler has the same remaining and banned shares as the saved one, and just the same paths are open in it, with the same weights. So no drawn or banned path comes back, and the rest keep their odds.
+- The loaded sampler has the same remaining and banned shares as the saved one, and just the same paths are open in it, with the same weights. Any lift opens the same paths in both. So a load brings no drawn or banned path back, and the rest keep their odds.
 - A save is refused as damaged if any one byte is changed, or if it's cut short or added to at its end.
-- Whatever bytes a sampler was loaded from, the rules above hold for its draws and bans, and its remaining and banned shares add up to no more than 1.
+- Whatever bytes a sampler was loaded from, the rules above hold for its draws, bans and lifts. Its remaining and banned shares add up to no more than 1, and no more can be lifted than is banned.
 
 ### Where the proofs stop
 They cover calls that return, and rely on the claims of Stet's `big`, `bytes` and `crc` packages. Those about `draw` and `ban_by_replay` are checked with `random.Rng`, for a procedure that makes any list of offers, and may ignore problems or fail (proved.stet). A `Bits` that itself uses a sampler is only tested.
 
 For a procedure that swaps its `Run` for any other, it's proved that a draw's path is new, that no drawn or banned path comes back, and that a draw or a ban takes just what it reports. Its odds aren't kept.
 
-Four things are checked on every call, and would panic if they were false: that a greatest common divisor divides its numbers, that a replay which ends early has met a weight of 0 somewhere unexplored, that the denominator of a saved choice's odds is a multiple of its total weight, and that a loaded choice's odds are still whole numbers when a run reaches it.
+These things are checked on every call, and would panic if they were false:
+- A greatest common divisor divides its numbers.
+- A replay which ends early has met a weight of 0 somewhere unexplored.
+- The denominator of a saved choice's odds is a multiple of its total weight, and a loaded choice's odds are still whole numbers when a run reaches it.
+- A lift finds a ban wherever the odds say that there is one, and the forks that it rebuilds have whole numbers for odds.
+- A ban that removes nothing, but covers longer ones, leads through known choices to a place with no path left.
 
 ## What's only tested
 - That random bits are turned into a uniform number. Bits that aren't random, such as endless ones, can keep `choose` from returning.
 - That a sound replay, or a ban of what's already used up, is never refused, and that every path is drawn in the end.
-- That a loaded sampler makes the same draws from the same bits, and gives the same answers to bans and the same reports.
+- That a lift brings back all that it should after a long history. Its effect, and that of each draw and ban on it, are proved a call at a time.
+- That a loaded sampler makes the same draws from the same bits, and gives the same answers to bans and lifts and the same reports.
+- That the same bits give the same draws as they did before `lift` was added, that saves from then still load, and that their bans stay.
 - That the same history gives the same bytes, even with loads in between, and how large a save is.
 - That a later version is refused as too new. Damage to several bytes is left to a 64-bit checksum.
-- That no call panics or hangs, even on a forged save.
+- That no call panics or hangs, a lift included, even on a forged save.
 - Which problem is reported, the place and the weights that it names, and its message.
 - How a `Fraction` is printed, and its `to_float`.
 
-tests/model.tests compares the sampler with a plain list of the paths of small procedures, and counts the bit patterns that pick each option. tests/unruly.tests predicts every result and problem for procedures of up to six choices and seven options, which may change their weights or fail among other draws and both kinds of ban. It also runs a sampler that keeps being saved and loaded beside one that never is. tests/forging.tests draws every path from forged saves, and tests/first_version.tests keeps saves that every later version has to load. Other tests try the first and last number of each option's range, at up to 20,000 bits. test/importer.sh runs both examples above from another program, and proves a claim there that relies on the package's.
+tests/model.tests compares the sampler with a plain list of the paths of small procedures, and counts the bit patterns that pick each option. tests/unruly.tests predicts every result and problem for procedures of up to six choices and seven options, which may change their weights or fail among other draws, both kinds of ban and lifts. It also runs a sampler that keeps being saved and loaded beside one that never is. tests/forging.tests draws every path from forged saves, before and after lifting their bans, and tests/first_version.tests and tests/second_version.tests keep saves that every later version has to load. Other tests try the first and last number of each option's range, at up to 20,000 bits. test/importer.sh runs both examples above from another program, and proves a claim there that relies on the package's.
