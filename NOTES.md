@@ -30,8 +30,8 @@ None.
 - An option whose weight is 0 is never taken, and exhaustion doesn't wait for it.
 - Once a run has met a problem, it's reported even if the procedure catches it and goes on, or fails
   with something else. The sampler can still be used.
-- A path that was drawn before a ban covered it counts as drawn, and not as banned. No lift brings it
-  back.
+- A path that was drawn before a ban covered it counts as drawn, and not as banned. No lift brings
+  it back.
 - A ban returns 0 as soon as its prefix reaches an option with nothing left, without checking that
   the rest of the prefix exists.
 - A ban that returns 0 is still a ban, so the longer ones inside it can't be lifted by themselves.

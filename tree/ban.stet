@@ -35,7 +35,7 @@ pub spec fn banned_part(lost: Ratio, is_ban: Bool) -> Ratio {
   if is_ban { lost } else { over(0, 1) }
 }
 
-// What would remain then.
+// The probability that would remain if every ban were lifted.
 pub spec fn Node.total(self) -> Ratio { @left().plus(@withheld()) }
 pub spec fn Node.has_the_total_of(self, other: Node) -> Bool { @total().equals(other.total()) }
 
@@ -74,7 +74,7 @@ pub fn Fork.first_with_bans(self) -> Int? {
   none
 }
 
-// Replaces a child by what a lift has made of it.
+// Replaces a child by what a lift has made of it. Like `with_child`, it isn't `pub`.
 internal fn Fork.with_lifted(self, option: Int, take child: Node) -> Node {
   require 0 <= option < @children.size
   proved require child.has_the_total_of(@children[option])

@@ -86,6 +86,7 @@ pub fn with_outer_ban(root: Node, prefix: [Int]) -> Node? {
   node
 }
 
+// Puts a ban over a node that has no path left.
 fn banned(take under: Node) -> Node {
   require under.is_exhausted() and under is not :banned(_)
   claim has_outer_ban(result, old under, [])
@@ -97,6 +98,7 @@ fn banned(take under: Node) -> Node {
   :banned(ban)
 }
 
+// Replaces a child by one that has the same paths left.
 fn with_like_child(fork: Frozen<Fork>, option: Int, take child: Node) -> Node {
   proved require fork.weights.allows(option) and child.is_as_open_as(fork.children[option])
   claim result.is_as_open_as(:fork(fork)) and result.replaces(fork, option, old child)
