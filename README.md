@@ -118,32 +118,44 @@ On one test machine, a draw of 20 to 200 choices took 15 to 70 µs, and all 1,04
 A save of 20,000 shuffles of 52 cards was 2.4 MB, and saving and loading it took a third as long as the draws. One of 5,000 phrases of three words out of 5,000 was 0.1 MB, and took a fiftieth as long. The first two costs above apply here too: three paths that shared 20,000 choices of `[100, 0]` made a save of 166 MB, and a long path takes nearly as long to load as to draw. A load's memory is in proportion to the size of the save, even if it's forged, but its time can grow with the square of that size.
 
 ## What's proved
-- No path is drawn twice, whatever draws, bans and lifts come in between. A draw's path is exactly the options that `choose` returned to the procedure.
-- No path is drawn that starts with a prefix that `ban` or `ban_by_replay` accepted, until that prefix or a shorter one is lifted.
-- If a ban is followed by a lift of its prefix, or of the start of it, every path that the ban closed comes back, unless that path's weights or length contradict what a replay offered. A lift closes no path, and opens none outside its own prefix.
-- A new sampler has every path open. A draw closes no other path, unless that one's weights or length contradict the run, and `ban` closes none outside its prefix. Nor does `ban_by_replay`, unless that path's weights or length contradict what the procedure offered. At each choice along an open path, its weights are accepted and its option has some chance, and a run that finishes at its end is never refused.
-- `ban` only refuses a prefix of an open path with `unexplored`, at a place where the sampler knows of no choice.
-- A draw's probability is the product of its options' shares of the weights that the procedure offered.
-- A draw or a ban takes from the remaining probability exactly what it reports, and one that fails changes nothing. A lift adds exactly what it reports, and one that reports 0 changes nothing. `banned` is what the bans reported less what the lifts did, `covered` is 1 less what remains, and `drawn` is the difference between the two.
+A path is *open* if the sampler could still draw it. Every path is open in a new sampler. Once a draw or a replay has shown what the procedure offers, paths that contradict that are closed for good, and the rules below leave those out.
+
+**Draws**
+- No path is drawn twice, whatever draws, bans and lifts come in between. A draw closes no other path.
+- A draw's path is exactly the options that `choose` returned, and its probability is the product of their shares of the weights.
+- The chance of drawing a path is its original probability divided by all that remains, if the random number behind each choice is uniform and independent.
+- Every open path has some chance, and a run that follows it is never refused.
 - `draw` returns none, and `is_exhausted` is true, exactly when the remaining probability is 0. No path is open then.
-- Each choice in a draw asks for one random number below a total, and takes the option whose range holds it. If those numbers are uniform and independent, the chance of drawing a path is its original probability divided by all that remains, however large the numbers get, and whatever has been lifted.
-- Any two draws that succeed had the same weights after the same choices. If `choose` meets a problem, other than `replay_ended`, then `draw` or `ban_by_replay` fails with that problem, whatever the procedure offers or fails with next.
+
+**Bans and lifts**
+- Once a ban succeeds, no path that starts with its prefix is drawn, until that prefix or the start of it is lifted. A ban closes no path outside its prefix.
+- `ban` only refuses a prefix of an open path as `unexplored`, where the sampler hasn't seen the weights.
+- Straight after a ban, a lift of its prefix, or of the start of it, brings back every path that the ban closed. A lift closes no path, and opens none outside its own prefix.
+
+**Totals**
+- A draw or a ban takes from `remaining` exactly what it reports, and one that fails changes nothing. A lift adds exactly what it reports, and one that reports 0 changes nothing.
+- `banned` is what the bans reported less what the lifts did, `covered` is 1 less what remains, and `drawn` is `covered` less `banned`.
+
+**A procedure that changes**
+- Any two draws that succeed had the same weights after the same choices. But a change is only noticed when a run reaches it, so one in a part that's all been drawn is never reported.
+- If `choose` meets a problem, other than `replay_ended`, then `draw` or `ban_by_replay` fails with that problem, whatever the procedure offers or fails with next.
+
+**Saves**
 - A save loads under its own label. Under any other it's refused, with both labels.
-- The loaded sampler has the same remaining and banned shares as the saved one, and just the same paths are open in it, with the same weights. Any lift opens the same paths in both. So a load brings no drawn or banned path back, and the rest keep their odds.
+- The loaded sampler has the same remaining and banned shares as the saved one, and just the same paths are open in it, with the same weights. Any lift opens the same paths in both. So a load brings back no path that was drawn or banned before the save, and the rest keep their odds.
 - A save is refused as damaged if any one byte is changed, or if it's cut short or added to at its end.
-- Whatever bytes a sampler was loaded from, the rules above hold for its draws, bans and lifts. Its remaining and banned shares add up to no more than 1, and no more can be lifted than is banned.
+- Even if a sampler was loaded from forged bytes, the rules above hold from then on, though it may have forgotten earlier draws and bans. Its remaining and banned shares add up to no more than 1, and no more can be lifted than is banned.
 
 ### Where the proofs stop
-They cover calls that return, and rely on the claims of Stet's `big`, `bytes` and `crc` packages. Those about `draw` and `ban_by_replay` are checked with `random.Rng`, for a procedure that makes any list of offers, and may ignore problems or fail (proved.stet). A `Bits` that itself uses a sampler is only tested.
+They cover calls that return, and rely on the claims of Stet's `big`, `bytes` and `crc` packages. Those about `draw` and `ban_by_replay` are proved with `random.Rng`, for a procedure that makes any list of offers, and may ignore problems or fail (proved.stet). A `Bits` that itself uses a sampler is only tested, and so is carrying on from an earlier version's save.
 
 For a procedure that swaps its `Run` for any other, it's proved that a draw's path is new, that no drawn or banned path comes back, and that a draw or a ban takes just what it reports. Its odds aren't kept.
 
-These things are checked on every call, and would panic if they were false:
-- A greatest common divisor divides its numbers.
+These things are checked on every call, and it would panic if one were false:
+- No probability is taken below 0, and each division that should be exact leaves no remainder.
 - A replay which ends early has met a weight of 0 somewhere unexplored.
-- The denominator of a saved choice's odds is a multiple of its total weight, and a loaded choice's odds are still whole numbers when a run reaches it.
-- A lift finds a ban wherever the odds say that there is one, and the forks that it rebuilds have whole numbers for odds.
-- A ban that removes nothing, but covers longer ones, leads through known choices to a place with no path left.
+- A lift finds a ban wherever the sampler's totals say that there is one.
+- A ban that returns 0 around longer bans follows known choices to a place with no path left.
 
 ## What's only tested
 - That random bits are turned into a uniform number. Bits that aren't random, such as endless ones, can keep `choose` from returning.
