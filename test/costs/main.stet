@@ -1,0 +1,17 @@
+// Runs the job that it's given, or lists them all. test/costs.sh builds and runs it.
+import ./wide
+
+type Job = long_packets | equal_words | common_words
+
+fn main() {
+  [name] = Env.args() else {
+    for job in Job.all { Console.print(job.name) }
+    return
+  }
+
+  match Job.from_name(name.utf8_lossy()) else panic("there's no such job") {
+    :long_packets => wide.long_packets()
+    :equal_words => wide.equal_words()
+    :common_words => wide.common_words()
+  }
+}

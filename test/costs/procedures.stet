@@ -1,0 +1,16 @@
+import norepeat { Draw, Problem, Run, Sampler }
+import random { Rng }
+
+pub fn frequencies(count: Size) -> List<Int> { List.filled_by(count, at => 1_000_000 / (at + 1)) }
+
+// Picks a length below `limit`, and then that many bytes.
+pub fn packet(limit: Size, edit run: Run, edit rng: Rng) {
+  length = run.choose(List.filled(limit, 1), edit rng)
+  for _ in 0..length { _ = run.choose([1; 256], edit rng) }
+}
+
+pub fn next_draw(edit sampler: Sampler, procedure: fn(edit Run) fails Problem) -> Draw<()> {
+  sampler.draw(procedure) else panic("a path remains")
+}
+
+pub fn reloaded(sampler: Sampler) -> Sampler { Sampler.load(sampler.save(""), "") }
