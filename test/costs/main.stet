@@ -1,7 +1,8 @@
 // Runs the job that it's given, or lists them all. test/costs.sh builds and runs it.
 import ./wide
+import ./widths
 
-type Job = long_packets | equal_words | common_words
+type Job = long_packets | equal_words | common_words | any_width
 
 fn main() {
   [name] = Env.args() else {
@@ -13,5 +14,6 @@ fn main() {
     :long_packets => wide.long_packets()
     :equal_words => wide.equal_words()
     :common_words => wide.common_words()
+    :any_width => widths.any_width()
   }
 }

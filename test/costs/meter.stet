@@ -12,6 +12,20 @@ pub fn time_of<E>(work: fn() fails E) -> Duration fails E {
   usage().0 - start
 }
 
+// No sampler can take less, since it has to notice a change in any one weight.
+pub fn time_to_read(weights: [Int], times: Int) -> Duration {
+  var other = copy weights
+  time_of(
+    () => for at in 0..times {
+      other[other.size - 1] = -at
+      check(other != weights, "a change")
+    }
+  )
+}
+
+// The most memory that the process has used so far.
+pub fn peak_megabytes() -> Int { usage().1 / 1_000_000 }
+
 pub data Missed { what: Text }
 
 pub fn check(holds: Bool, what: Str) {
@@ -23,9 +37,8 @@ pub fn check_time(what: Str, taken: Duration, limit: Duration) {
   check(taken <= limit, "{what} in {limit}")
 }
 
-// This is the most that the process has used so far.
 pub fn check_memory(what: Str, megabytes: Int) {
-  used = usage().1 / 1_000_000
+  used = peak_megabytes()
   Console.print("{what}: {used} MB, of {megabytes} MB")
   check(used <= megabytes, "{what} in {megabytes} MB")
 }

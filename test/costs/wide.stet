@@ -2,7 +2,7 @@
 import big { Nat }
 import norepeat { Fraction, Sampler }
 import random
-import ./meter { check, check_memory, check_time, time_of }
+import ./meter { check, check_memory, check_time, time_of, time_to_read }
 import ./procedures { frequencies, next_draw, packet, reloaded }
 
 pub fn long_packets() {
@@ -60,15 +60,4 @@ fn check_a_change_is_stopped(edit sampler: Sampler, weights: [Int]) {
   }
 
   check(false, "a stop for different weights")
-}
-
-// No sampler can take less, since it has to notice a change in any one weight.
-fn time_to_read(weights: [Int], times: Int) -> Duration {
-  var other = copy weights
-  time_of(
-    () => for at in 0..times {
-      other[other.size - 1] = -at
-      check(other != weights, "a change")
-    }
-  )
 }
