@@ -1,6 +1,6 @@
 import ./helpers { Script, just_below }
 
-fn odds_of(weights: [Int]) -> Odds { Odds(Weights.of(weights) else panic("valid")) }
+fn odds_of(weights: [Int]) -> Odds { Odds(Frozen.of(Weights.of(weights) else panic("valid"))) }
 
 fn holders(odds: Odds) -> List<Int> {
   count = odds.total.to_u64() else panic("small")
@@ -49,4 +49,48 @@ test "an option is picked from its first ticket to its last, however many words 
   too_large = just_below(seven_units).low_limbs(word_count)
   var script = Script { words: too_large + each(first, last).low_limbs(word_count) }
   expect odds.pick(edit script) == option and script.words.is_empty()
+}
+
+type Weight = Int where 0 <= it <= 3
+type Pattern = List<Weight> where it.size <= 8
+data Move { option: u16, halves: u8, is_loss: Bool }
+type Moves = List<Move> where it.size <= 30
+
+test "the tickets are dealt in order, whichever options have changed" (
+  pattern: Pattern,
+  repeats: u8,
+  changes: Moves,
+) {
+  weights = List.filled(Int(repeats), pattern.map(weight => Int(weight))).join([]) + [1]
+  all = 2 * weights.sum()
+
+  // The plain way, with a count of half tickets for each option. The first change splits them.
+  var counts = weights.map(weight => 2 * weight), changed = Map<Int, Nat>()
+  var odds = odds_of(weights).without(0, Fraction(0, all))
+  for change in changes {
+    option = Int(change.option) % weights.size
+    most = if change.is_loss { counts[option] } else { 2 * weights[option] - counts[option] }
+    moved = Int(change.halves) % (most + 1)
+    if change.is_loss {
+      odds = odds.without(option, Fraction(moved, all), is_ban: true)
+      counts[option] -= moved
+    } else {
+      odds = odds.regaining(option, Fraction(moved, all))
+      counts[option] += moved
+    }
+
+    changed[option] = Nat.from_u64(u64(counts[option]))
+  }
+
+  expected = List.filled_by(counts.size, option => List.filled(counts[option], option)).join([])
+  expect holders(odds) == expected
+
+  again = Odds.from_tickets(
+    odds.weights,
+    odds.scale,
+    changed,
+    Nat.zero(),
+    proof_only(TicketCounts { counts: weights.map(_ => 0) }),
+  )
+  expect holders(again) == expected
 }

@@ -6,6 +6,9 @@ import ./fraction { Fraction }
 import ./ratio { Ratio, over }
 import ./raffle { dealt, has_won }
 
+// Up to this many options, it's quickest to keep something for each of them in a plain list.
+pub const few_options = 64
+
 pub type Weights { pub readonly values: List<Int>, pub readonly total: Nat }
   claim every weight in @values { weight >= 0 }
   claim @total.value() == @values.sum() and @total.value() > 0
@@ -46,23 +49,29 @@ pub fn Weights.pick(self, edit bits: any Bits) -> Int {
   claim @allows(result)
   claim has_won(dealt(@values, result))
 
-  ticket =
-    random_below(@total, edit bits).to_integer().to_i128() else panic("the total came from an i128")
-  @holder(ticket)
+  holder_of(@values, random_below(@total, edit bits))
 }
 
 // Returns the option that holds a ticket.
-fn Weights.holder(self, ticket: i128) -> Int {
-  require ticket >= 0
-
+pub fn holder_of(weights: [Int], take ticket: Nat) -> Int {
   // Each option holds a run of tickets that's as long as its weight.
-  claim 0 <= result < @values.size and 0 <= ticket - @values[..result].sum() < @values[result]
+  claim 0 <= result < weights.size
+    and 0 <= (old ticket).value() - weights[..result].sum() < weights[result]
 
-  var rest = ticket
-  for option, weight in @values {
+  var rest = ticket.to_integer().to_i128() else panic("the total came from an i128")
+  for option, weight in weights {
     if rest < weight { return option }
     rest -= weight
   }
 
   panic("the ticket isn't below the total")
+}
+
+// Adds up some of a choice's weights.
+pub fn total_of(weights: [Int]) -> Nat {
+  claim if weights.sum() >= 0 { result.value() == weights.sum() }
+
+  var total: i128 = 0
+  for weight in weights { total += weight }
+  Integer.from_i128(total).magnitude
 }

@@ -9,7 +9,8 @@ test "weights are refused if one is negative or none is positive" {
 
 test "each option holds as many tickets as its weight" {
   weights = Weights.of([0, 2, 0, 3, 1]) else panic("valid")
-  expect List.filled_by(6, ticket => weights.holder(ticket)) == [1, 1, 3, 3, 3, 4]
+  expect List.filled_by(6, ticket => holder_of(weights.values, Nat.from_u64(u64(ticket))))
+    == [1, 1, 3, 3, 3, 4]
   expect weights.probability(3) == Fraction(1, 2)
 }
 

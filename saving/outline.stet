@@ -78,7 +78,7 @@ fn entry_of(node: Node, edit offers: Offers) -> (Entry, List<Node>) {
       explored = explored_options(fork.children)
       offer = offers.position_of(fork.weights)
       children = explored.map(option => fork.children[option])
-      (:fork(ForkEntry { offer, scale: fork.scale().bytes(), explored }), children)
+      (:fork(ForkEntry { offer, scale: fork.odds.scale.bytes(), explored }), children)
     }
     :folded(folded) => {
       offer = offers.position_of(folded.weights)

@@ -1,4 +1,5 @@
 import ../numbers/fraction { Fraction }
+import ../tree/helpers { tickets_of }
 import ../tree/walk { Walk }
 
 // Draws each path of three options and bans each shorter one, in a procedure that offers [3, 1] and
@@ -61,8 +62,8 @@ test "a fork keeps the tickets that a freed or banned path split" {
   all_nine = List.filled_by(9, at => copy [1, at / 3, at % 3][..])
   tree = tree_without(each(all_nine, [all_nine[0], [1]]))
   again = Outline.of(tree).to_tree() else panic("it's a tree's outline")
-  odds = again.next_fork()?.odds else panic("the root is a fork")
-  expect "{odds.tickets}" == "[27, 0]" and odds.remaining() == Fraction(3, 4)
+  root = again.next_fork() else panic("the root is a fork")
+  expect tickets_of(root) == [27, 0] and root.odds.remaining() == Fraction(3, 4)
 }
 
 test "entries that aren't a tree are refused" {

@@ -1,4 +1,4 @@
-// A fork as it's loaded from a save. A Fork holds a number of any size for each of its options, so
+// A fork as it's loaded from a save. A Fork holds a number of any size for each explored option, so
 // making them all could turn a few forged kilobytes into gigabytes. This holds little more than the
 // save did, and like a trail, it only becomes a Fork when a run gets there. A lifted trail is
 // kept this way too.
@@ -6,7 +6,7 @@ part of node
 
 pub type Folded {
   pub readonly weights: Frozen<Weights>,
-  pub readonly scale: Nat,                // The same as `Fork.scale`.
+  pub readonly scale: Nat,                // The same as `Odds.scale`.
   pub readonly explored: Map<Int, Node>,  // The children of the other options are unexplored.
   pub readonly remaining: Fraction,
   pub readonly banned: Nat,  // The same as `Odds.banned`.
@@ -42,10 +42,6 @@ pub spec fn child_in(explored: Map<Int, Node>, option: Int) -> Node {
 spec fn is_left_of(count: Int, all: Int, left: Ratio) -> Bool {
   count * left.bottom == all * left.top
 }
-
-// The number of tickets that each unit of weight has been split into. It decides which option some
-// random bits pick, and it can't be worked out again, since it depends on paths that were freed.
-pub fn Fork.scale(self) -> Nat { divide_exactly(@odds.denominator, @weights.total) }
 
 // Makes one that has lost nothing.
 pub fn Folded.new(take weights: Frozen<Weights>, take scale: Nat) -> Folded {
@@ -105,17 +101,12 @@ fn Folded.unfold(self) -> Fork {
 
   children =
     List.filled_by(@weights.values.size, option => @explored.get(option) else Node.unexplored)
-  var tickets = List<Nat>()
-  for option, child in children {
-    invariant tickets.size == option
-
-    kept = tickets_left(@all_tickets(option), child) else panic("`add` found them whole")
-    prove identical(child, child_in(@explored, option))
-    proof cancel(child.left().bottom, kept.value(), @tickets.counts[option])
-    tickets.push(kept)
+  var changed = Map<Int, Nat>()
+  for option, child in @explored {
+    changed[option] = tickets_left(@all_tickets(option), child) else panic("`add` found them whole")
   }
 
-  odds = Odds.from_tickets(tickets, @remaining.denominator(), @banned, @banned_counts)
+  odds = Odds.from_tickets(@weights, @scale, changed, @banned, @banned_counts)
   spec node = Node.folded(Frozen.of(self))
   prove every option, child in children {
     odds.left_in(option).equals(@weights.share(option).times(child.left()))

@@ -33,7 +33,7 @@ spec fn Node.ticket_counts(self) -> [Int] {
   claim if @is_fork() { result.sum() == @left().top }
 
   match self {
-    :fork(fork) => fork.odds.tickets.map(held => held.value())
+    :fork(fork) => fork.odds.counts()
     :folded(folded) => folded.tickets.counts
     else => []
   }

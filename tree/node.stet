@@ -5,7 +5,7 @@ part ban, ban_laws, folded, fork_laws, node_laws
 
 import big { Nat }
 import ../numbers/bits { Bits }
-import ../numbers/fraction { Fraction, difference, divide_exactly, whole_share }
+import ../numbers/fraction { Fraction, difference, whole_share }
 import ../numbers/odds { Odds, TicketCounts }
 import ../numbers/ratio {
   Ratio, cancel, equal_differences, equal_products, equal_signs, equals_is_transitive, over,
@@ -30,7 +30,7 @@ pub type Fork {
   pub readonly odds: Odds,
   pub readonly children: List<Node>,
 }
-  claim @children.size == @weights.values.size and @children.size == @odds.tickets.size
+  claim @children.size == @weights.values.size and @children.size == @odds.counts().size
   // An option's odds are its original share, times the part of its child that remains.
   claim every option, child in @children {
     @odds.left_in(option).equals(@weights.share(option).times(child.left()))
@@ -149,7 +149,7 @@ pub fn Node.is_exhausted(self) -> Bool {
   match self {
     :unexplored => false
     :closed | :banned(_) => true
-    :trail(trail) => trail.probability.complement().is_zero()
+    :trail(trail) => trail.is_certain()
     :fork(fork) => fork.odds.total.is_zero()
     :folded(folded) => folded.remaining.is_zero()
   }
@@ -251,7 +251,7 @@ pub fn Fork.can_take(self, option: Int) -> Bool {
   claim result == (@weights.allows(option) and @children[option].left().top > 0)
   claim if result { @odds.left().top > 0 }
 
-  @odds.tickets.get(option) is some(held) and not held.is_zero()
+  @weights.allows(option) and not @children[option].is_exhausted()
 }
 
 pub fn Fork.pick(self, edit bits: any Bits) -> Int {

@@ -1,4 +1,4 @@
-import ./helpers { step }
+import ./helpers { step, tickets_of }
 
 fn trail_of(steps: [Step]) -> Node { :trail(Frozen.of(Trail(steps))) }
 
@@ -8,7 +8,7 @@ test "a trail's first step becomes a fork with the same probability remaining" {
 
   fork = node.next_fork() else panic("the trail has a step")
   expect fork.odds.remaining() == Fraction(5, 8)
-  expect "{fork.odds.tickets}" == "[2, 3]"
+  expect tickets_of(fork) == [2, 3]
   expect fork.children.map(child => child.remaining()) == [Fraction(1), Fraction(1, 2)]
 }
 
@@ -38,8 +38,8 @@ test "a folded fork unfolds to the tickets that its scale gives" {
   expect node.remaining() == Fraction(5, 12) and not node.is_exhausted()
 
   fork = node.next_fork() else panic("it's a fork")
-  expect "{fork.odds.tickets} of {fork.odds.denominator}" == "[4, 6, 0, 0] of 24"
-  expect fork.scale() == Nat.from_u64(4)
+  expect "{tickets_of(fork)} of {fork.odds.denominator}" == "[4, 6, 0, 0] of 24"
+  expect fork.odds.scale == Nat.from_u64(4)
 }
 
 test "a folded fork refuses a missing option, a second child and part of a ticket" {

@@ -64,6 +64,13 @@ pub fn Trail.new(steps: [Step], is_banned: Bool = false) -> Trail {
 
 pub fn Trail.steps(self) -> [Step] { @list[@start..] }
 
+// Whether every path from its start follows it.
+pub fn Trail.is_certain(self) -> Bool {
+  claim result == (chance_of(@steps()).top == chance_of(@steps()).bottom)
+
+  @probability.numerator().compare(@probability.denominator()) == 0
+}
+
 pub fn Trail.starts_with(self, options: [Int]) -> Bool {
   claim result == options.is_prefix_of(path_of(@steps()))
 

@@ -136,7 +136,9 @@ pub spec fn Walk.has_stepped(self, before: Walk, offered: [Int], option: Int) ->
 }
 
 fn Walk.advance(edit self, take step: Step) {
-  require if @ahead is some(fork) { step.weights == fork.weights and fork.can_take(step.option) }
+  proved require if @ahead is some(fork) {
+    step.weights == fork.weights and fork.can_take(step.option)
+  }
 
   claim @steps == old @steps + [old step] and identical(@root, old @root)
   claim @chance_now(0) == (old self).chance_now(0).times((old self).chance_of_next(old step)) by {
