@@ -75,9 +75,9 @@ fn entry_of(node: Node, edit offers: Offers) -> (Entry, List<Node>) {
       (if trail.is_banned { :banned_trail(entry) } else { :trail(entry) }, [])
     }
     :fork(fork) => {
-      explored = explored_options(fork.children)
+      explored = fork.explored()
       offer = offers.position_of(fork.weights)
-      children = explored.map(option => fork.children[option])
+      children = explored.map(option => fork.child(option))
       (:fork(ForkEntry { offer, scale: fork.odds.scale.bytes(), explored }), children)
     }
     :folded(folded) => {
@@ -86,24 +86,6 @@ fn entry_of(node: Node, edit offers: Offers) -> (Entry, List<Node>) {
       (:fork(entry), folded.explored.values())
     }
   }
-}
-
-fn explored_options(children: [Node]) -> List<Int> {
-  var explored = List<Int>()
-  for option, child in children {
-    invariant every earlier in explored { 0 <= earlier < option }
-    invariant every at in 0..explored.size {
-      every earlier in 0..at { explored[earlier] != explored[at] }
-    }
-
-    invariant every earlier in 0..option {
-      explored.has(earlier) or children[earlier] is :unexplored
-    }
-
-    if child is not :unexplored { explored.push(option) }
-  }
-
-  explored
 }
 
 fn TrailEntry.of(steps: [Step], edit offers: Offers) -> TrailEntry {

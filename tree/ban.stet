@@ -63,12 +63,12 @@ pub fn Node.has_bans(self) -> Bool {
   }
 }
 
-// Returns the first option that has something to lift.
-pub fn Fork.first_with_bans(self) -> Int? {
+// Returns the first option from `start` on that has something to lift.
+pub fn Fork.first_with_bans(self, start: Size) -> Int? {
   claim if result is some(option) { @weights.allows(option) }
 
-  for option, child in @children {
-    if @weights.allows(option) and child.has_bans() { return option }
+  for option in start..@weights.values.size {
+    if @weights.allows(option) and @child(option).has_bans() { return option }
   }
 
   none
@@ -76,7 +76,7 @@ pub fn Fork.first_with_bans(self) -> Int? {
 
 // Replaces a child by what a lift has made of it. Like `with_child`, it isn't `pub`.
 internal fn Fork.with_lifted(self, option: Int, take child: Node) -> Node {
-  require 0 <= option < @children.size
+  require 0 <= option < @weights.values.size
   proved require child.has_the_total_of(@children[option])
 
   spec before = @children[option]
@@ -87,7 +87,7 @@ internal fn Fork.with_lifted(self, option: Int, take child: Node) -> Node {
     result.withheld().is_below(@odds.withheld())
   }
 
-  below = difference(@children[option].liftable(), child.liftable())
+  below = difference(@child(option).liftable(), child.liftable())
   gained = @weights.probability(option).mul(below)
   odds = @odds.regaining(option, gained)
 
@@ -117,7 +117,7 @@ internal fn Fork.with_lifted(self, option: Int, take child: Node) -> Node {
   proof equal_signs(below.ratio(), before.withheld().minus(after.withheld()))
   proof equal_signs(moved, @odds.withheld().minus(odds.withheld()))
 
-  var children = copy @children
-  children[option] = child
-  :fork(Frozen.of(Fork { weights: @weights, odds, children }))
+  spec children = @children.with_item_at(option, child)
+  kept = @kept.replacing(@weights.values.size, option, child)
+  :fork(Frozen.of(Fork { weights: @weights, odds, kept, children: proof_only(children) }))
 }

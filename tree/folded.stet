@@ -99,8 +99,8 @@ fn Folded.unfold(self) -> Fork {
   claim Node.fork(Frozen.of(result)).is_like(:folded(Frozen.of(self)))
   claim result.is_unfolded(:folded(Frozen.of(self)))
 
-  children =
-    List.filled_by(@weights.values.size, option => @explored.get(option) else Node.unexplored)
+  spec children = range_list(0, @weights.values.size).map(option => child_in(@explored, option))
+  kept = Children.of(@explored, 0, @weights.values.size)
   var changed = Map<Int, Nat>()
   for option, child in @explored {
     changed[option] = tickets_left(@all_tickets(option), child) else panic("`add` found them whole")
@@ -120,7 +120,7 @@ fn Folded.unfold(self) -> Fork {
     banned_tickets_are_shares(node, option)
   }
 
-  fork = Fork { weights: @weights, odds, children }
+  fork = Fork { weights: @weights, odds, kept, children: proof_only(children) }
   proof forks_are_alike(:fork(Frozen.of(fork)), node)
   fork
 }

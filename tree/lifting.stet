@@ -61,7 +61,7 @@ pub fn with_outer_ban(root: Node, prefix: [Int]) -> Node? {
     if not fork.weights.allows(option) { panic("the trail takes this option") }
     proof follows_further(place, root, prefix, fork)
     place.above.push(:fork(fork))
-    place.node = fork.children[option]
+    place.node = fork.child(option)
   }
 
   spec way = place
@@ -152,6 +152,7 @@ fn without_bans(start: Node) -> Node {
   claim lift_alike(result, start) and result.withheld().top == 0
 
   var above = List<Branch>(), node = start
+  var lifted_options: Size = 0  // How many of the node's first options are known to have no bans.
   loop {
     // Each fork on the stack would be the same as the one that it replaces, once all was lifted.
     invariant leads_down(above, node, start)
@@ -161,6 +162,7 @@ fn without_bans(start: Node) -> Node {
       branch = above.pop() else return node
       prove leads_down(above, :fork(branch.fork), start)
       node = branch.fork.with_lifted(branch.option, node)
+      lifted_options = branch.option + 1
       proof a_fork_lifts_like_its_child(node, branch.fork, branch.option, before)
       proof still_leads_down(above, :fork(branch.fork), node, start)
     } else if node is :banned(ban) {
@@ -172,10 +174,11 @@ fn without_bans(start: Node) -> Node {
     } else {
       fork = node.unfolded()
       proof like_nodes_lift_alike(:fork(fork), node)
-      option = fork.first_with_bans() else panic("a fork's bans are in its children")
+      option = fork.first_with_bans(lifted_options) else panic("a fork's bans are in its children")
       proof leads_further(above, Branch { fork, option }, start)
       above.push(Branch { fork, option })
-      node = fork.children[option]
+      node = fork.child(option)
+      lifted_options = 0
     }
   }
 }

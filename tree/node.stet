@@ -1,7 +1,7 @@
 // The tree of choices. Each node stands for the paths that start with some prefix, and its
 // probabilities are shares of that prefix's own. A node never changes, so a run that's given up
 // can't leave the tree half updated.
-part ban, ban_laws, folded, fork_laws, node_laws
+part ban, ban_laws, children, folded, fork_laws, node_laws
 
 import big { Nat }
 import ../numbers/bits { Bits }
@@ -12,7 +12,7 @@ import ../numbers/ratio {
   equal_sums, parts_trade, rearrange, shares_add, shares_subtract,
 }
 import ../numbers/raffle { has_won }
-import ../numbers/weights { Weights }
+import ../numbers/weights { Weights, few_options }
 import ./choice { Choice, branches_off, is_possible, options_of }
 import ./trail { Step, Trail, chance_of, choices_of }
 
@@ -28,8 +28,10 @@ pub type Node =
 pub type Fork {
   pub readonly weights: Frozen<Weights>,
   pub readonly odds: Odds,
-  pub readonly children: List<Node>,
+  kept: Children,
+  pub readonly children: ProofOnly<List<Node>>,  // The same, as a list for claims.
 }
+  claim @kept.are(@children)
   claim @children.size == @weights.values.size and @children.size == @odds.counts().size
   // An option's odds are its original share, times the part of its child that remains.
   claim every option, child in @children {
@@ -204,7 +206,7 @@ pub fn Node.child(self, option: Int) -> Node? {
   claim if result is some(child) { identical(child, @child_at(option)) }
 
   match self {
-    :fork(fork) if fork.weights.allows(option) => fork.children[option]
+    :fork(fork) if fork.weights.allows(option) => fork.child(option)
     :folded(folded) if folded.weights.allows(option) =>
       folded.explored.get(option) else Node.unexplored
     else => none
@@ -217,8 +219,23 @@ pub spec fn node_of(fork: Frozen<Fork>?) -> Node {
 
 // Makes a fork that has lost nothing.
 pub fn Fork.untouched(weights: Frozen<Weights>) -> Fork {
-  Fork { weights, odds: Odds(weights), children: List.filled(weights.values.size, Node.unexplored) }
+  Fork {
+    weights,
+    odds: Odds(weights),
+    kept: :unexplored,
+    children: proof_only(weights.values.map(_ => Node.unexplored)),
+  }
 }
+
+pub fn Fork.child(self, option: Int) -> Node {
+  require 0 <= option < @weights.values.size
+  claim identical(result, @children[option])
+
+  @kept.get(@weights.values.size, option)
+}
+
+// Returns the options whose children aren't unexplored, in order.
+pub fn Fork.explored(self) -> List<Int> { @kept.explored(0, @weights.values.size) }
 
 // Makes a fork of a trail's first step.
 fn Fork.starting(trail: Trail) -> Fork {
@@ -251,7 +268,7 @@ pub fn Fork.can_take(self, option: Int) -> Bool {
   claim result == (@weights.allows(option) and @children[option].left().top > 0)
   claim if result { @odds.left().top > 0 }
 
-  @weights.allows(option) and not @children[option].is_exhausted()
+  @weights.allows(option) and not @child(option).is_exhausted()
 }
 
 pub fn Fork.pick(self, edit bits: any Bits) -> Int {
@@ -270,7 +287,7 @@ internal fn Fork.with_child(
   lost: Fraction,
   is_ban: Bool,
 ) -> Fork {
-  require 0 <= option < @children.size
+  require 0 <= option < @weights.values.size
   proved require lost.ratio()
     .equals(@weights.share(option).times(@children[option].left().minus(child.left())))
 
@@ -284,8 +301,8 @@ internal fn Fork.with_child(
   claim result.odds.left().equals(@odds.left().minus(lost.ratio()))
   claim result.odds.withheld().equals(@odds.withheld().plus(withheld))
 
-  var children = copy @children
-  children[option] = child
+  spec children = @children.with_item_at(option, child)
+  kept = @kept.replacing(@weights.values.size, option, child)
   odds = @odds.without(option, lost, is_ban)
   proof shares_subtract(
     @weights.share(option),
@@ -304,5 +321,5 @@ internal fn Fork.with_child(
     odds.withheld_in(option),
   )
 
-  Fork { weights: @weights, odds, children }
+  Fork { weights: @weights, odds, kept, children: proof_only(children) }
 }

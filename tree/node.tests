@@ -9,7 +9,7 @@ test "a trail's first step becomes a fork with the same probability remaining" {
   fork = node.next_fork() else panic("the trail has a step")
   expect fork.odds.remaining() == Fraction(5, 8)
   expect tickets_of(fork) == [2, 3]
-  expect fork.children.map(child => child.remaining()) == [Fraction(1), Fraction(1, 2)]
+  expect [0, 1].map(option => fork.child(option).remaining()) == [Fraction(1), Fraction(1, 2)]
 }
 
 test "an option can't be taken if it has no weight or no paths left" {

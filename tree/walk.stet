@@ -146,7 +146,7 @@ fn Walk.advance(edit self, take step: Step) {
   }
 
   if @ahead.take() is some(fork) {
-    @ahead = fork.children[step.option].next_fork()
+    @ahead = fork.child(step.option).next_fork()
     @passed.push(fork)
   }
 
