@@ -95,6 +95,18 @@ test "banning what's already banned leaves no trace" {
 
 const not_banned: List<List<Int>> = [[], [1], [7], [-1], [0, 2, 5]]
 
+test "a loaded sampler tells a repeated ban from a new one, and from one that it has to refuse" {
+  var sampler = reloaded(after_bans([[0, 2]]))
+  expect sampler.ban([0, 2]).is_zero() and sampler.ban([0, 2, 5]).is_zero()
+  expect sampler.ban([0, 3]) fails :no_such_choice([0, 3])
+  expect sampler.ban([1, 0]) fails :unexplored([1])
+  expect sampler.ban([0, 1]) == Fraction(1, 4) and sampler.ban([0, 0]) == Fraction(3, 8)
+
+  sampler = reloaded(sampler)
+  expect sampler.ban([0]).is_zero() and sampler.lift([0, 2]).is_zero()
+  expect sampler.lift([0]) == Fraction(3, 4)
+}
+
 test "a new sampler has nothing to lift, until everything is banned" {
   var sampler = Sampler.new()
   for prefix in not_banned { expect sampler.lift(prefix).is_zero() }

@@ -1,8 +1,9 @@
 // Runs the job that it's given, or lists them all. test/costs.sh builds and runs it.
+import ./repeats
 import ./wide
 import ./widths
 
-type Job = long_packets | equal_words | common_words | any_width
+type Job = long_packets | equal_words | common_words | any_width | ranking_bans | packet_bans
 
 fn main() {
   [name] = Env.args() else {
@@ -15,5 +16,7 @@ fn main() {
     :equal_words => wide.equal_words()
     :common_words => wide.common_words()
     :any_width => widths.any_width()
+    :ranking_bans => repeats.ranking_bans()
+    :packet_bans => repeats.packet_bans()
   }
 }

@@ -14,3 +14,9 @@ pub fn next_draw(edit sampler: Sampler, procedure: fn(edit Run) fails Problem) -
 }
 
 pub fn reloaded(sampler: Sampler) -> Sampler { Sampler.load(sampler.save(""), "") }
+
+// Puts some items in order, with the more frequent ones likelier to come first.
+pub fn ranking(items: Size, edit run: Run, edit rng: Rng) {
+  var left = frequencies(items)
+  while left.size > 0 { _ = left.remove(run.choose(left, edit rng)) }
+}
