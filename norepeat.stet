@@ -207,6 +207,9 @@ pub fn Sampler.ban(edit self, prefix: [Int]) -> Fraction fails Problem {
     }
   }
 
+  // A walk unfolds each fork on its way, which is only worth it if the ban will take something.
+  claim if fails or result.is_zero() { Walk.from never called }
+
   var walk = Walk.from(@root) else return @ban_used_up(prefix)
   for at, option in prefix {
     invariant identical(walk.root, @root) and path_of(walk.steps) == prefix[..at]

@@ -3,7 +3,14 @@ import ./repeats
 import ./wide
 import ./widths
 
-type Job = long_packets | equal_words | common_words | any_width | ranking_bans | packet_bans
+type Job =
+  | long_packets
+  | equal_words
+  | common_words
+  | any_width
+  | ranking_bans
+  | packet_bans
+  | idle_bans
 
 fn main() {
   [name] = Env.args() else {
@@ -18,5 +25,6 @@ fn main() {
     :any_width => widths.any_width()
     :ranking_bans => repeats.ranking_bans()
     :packet_bans => repeats.packet_bans()
+    :idle_bans => repeats.idle_bans()
   }
 }

@@ -1,6 +1,6 @@
 // What it costs to repeat a ban that's in force.
-import norepeat { Fraction, Sampler }
-import random
+import norepeat { Fraction, Run, Sampler }
+import random { Rng }
 import ./meter { check, check_time, time_of }
 import ./procedures { next_draw, packet, ranking, reloaded }
 
@@ -49,4 +49,56 @@ pub fn packet_bans() {
   check_time("repeating", time_to_repeat(edit sampler, prefixes), making)
   _ = sampler.lift([])
   check(sampler.remaining() == Fraction(1), "everything back")
+}
+
+// A procedure of `length` choices. Each offer has a weight of 0, and a total that depends on the
+// choices before it. A sure one has only one option with any weight.
+data Shape { length: Size, width: Size, sure_after: Size, paths: Size }
+
+fn Shape.random(edit rng: Rng) -> Shape {
+  (length, paths) = [(10, 500), (100, 100), (1000, 10)][rng.below(3)]
+  Shape { length, width: [2, 5, 300][rng.below(3)], sure_after: rng.between(4, length), paths }
+}
+
+fn Shape.play(self, edit run: Run, edit rng: Rng) {
+  var place = 0
+  for at in 0..@length {
+    weights = [0, 1 + place] + List.filled(if at < @sure_after { @width - 1 } else { 0 }, 500)
+    place = (7 * place + run.choose(weights, edit rng)) % 1000
+  }
+}
+
+// Draws and bans some paths. Returns prefixes whose bans would then change nothing: those that are
+// banned, drawn, inside a ban or weightless, and some that may have to be refused.
+fn Shape.run_history(self, edit sampler: Sampler, edit rng: Rng) -> List<List<Int>> {
+  var prefixes = List<List<Int>>()
+  for _ in 0..@paths {
+    draw = sampler.draw((edit run) => @play(edit run, edit rng)) else break
+    start = draw.path[..rng.between(4, @length) - 1]
+    banned = start + [rng.below(2)]
+    _ = sampler.ban_by_replay(banned, (edit run) => @play(edit run, edit rng))
+    prefixes.append([draw.path, banned, banned + [9, 9], start + [0], start + [-1]])
+  }
+
+  prefixes
+}
+
+// A ban that changes nothing, whatever the reason, should cost less than the history before it.
+pub fn idle_bans() {
+  var rng = random.new(1)
+  for _ in 0..24 {
+    shape = Shape.random(edit rng)
+    var sampler = Sampler.new(), prefixes = List<List<Int>>()
+    making = time_of(() => prefixes = shape.run_history(edit sampler, edit rng))
+    for known in [sampler, reloaded(sampler)] {
+      var again = copy known
+      taken = time_of(
+        () => for prefix in prefixes {
+          _ = again.ban(prefix) catch _ { continue }
+        }
+      )
+      check(again.save("") == known.save(""), "the same save")
+      check_time("{shape}", taken, making)
+    }
+  }
 }
