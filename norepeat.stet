@@ -21,10 +21,11 @@ import ./tree/node {
   Node, a_ban_keeps_out_its_prefix, lifts_only_undo_bans, prefixes_are_open, runs_are_open,
 }
 import ./tree/problem
+import ./tree/survey { has_paths_under }
 import ./tree/trail { chance_of, choices_of, path_of, steps_match_their_choices }
 import ./tree/walk {
   Walk, a_finished_walk_can_be_drawn, a_known_walk_bans_its_path, odds_are_kept,
-  runs_can_be_followed, runs_follow_or_branch_off, runs_share_the_known_steps, stays_open,
+  runs_can_be_followed, runs_follow_or_branch_off,
 }
 
 pub trait Bits = bits.Bits
@@ -210,22 +211,13 @@ pub fn Sampler.ban(edit self, prefix: [Int]) -> Fraction fails Problem {
   // A walk unfolds each fork on its way, which is only worth it if the ban will take something.
   claim if fails or result.is_zero() { Walk.from never called }
 
-  var walk = Walk.from(@root) else return @ban_used_up(prefix)
+  if not has_paths_under(@root, prefix) { return @ban_used_up(prefix) }
+  var walk = Walk.from(@root) else panic("a path remains")
   for at, option in prefix {
     invariant identical(walk.root, @root) and path_of(walk.steps) == prefix[..at]
     invariant walk.has_only_known_steps()
 
-    prove every run: List<Choice> {
-      if @can_draw(run) and prefix.is_prefix_of(options_of(run)) {
-        walk.can_follow(run[at]) and (walk.ahead is not none or @can_draw(run[..at]))
-      }
-    } by {
-      runs_share_the_known_steps(walk, run)
-    }
-
-    fork = walk.ahead else fail :unexplored(walk.path())
-    prove if @is_open(prefix) { fork.can_take(option) } by { stays_open(walk, prefix) }
-    if not walk.follow(fork.weights.values, option) { return @ban_used_up(prefix) }
+    walk.follow_known(option)
   }
 
   prove every run: List<Choice> {

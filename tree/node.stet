@@ -200,6 +200,18 @@ pub fn Node.unfolded(self) -> Frozen<Fork> {
   @next_fork() else panic("a run has been here")
 }
 
+// Returns a fork's weights without unfolding it, or none if this isn't a fork.
+pub fn Node.weights(self) -> Frozen<Weights>? {
+  claim (result is not none) == @is_fork()
+  claim if result is some(weights) { weights.values == @offer() }
+
+  match self {
+    :fork(fork) => fork.weights
+    :folded(folded) => folded.weights
+    else => none
+  }
+}
+
 // Returns a fork's child without unfolding it, or none if this isn't a fork that allows the option.
 pub fn Node.child(self, option: Int) -> Node? {
   claim (result is not none) == @allows(option)

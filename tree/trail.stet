@@ -17,6 +17,13 @@ pub fn Step.new(take weights: Frozen<Weights>, option: Int) -> Step {
 
 pub fn Step.probability(self) -> Fraction { @weights.probability(@option) }
 
+// Whether no other option had any chance.
+pub fn Step.is_certain(self) -> Bool {
+  claim result == (@weights.share(@option).top == @weights.share(@option).bottom)
+
+  @weights.total.to_u64() == u64(@weights.values[@option])
+}
+
 pub spec fn path_of(steps: [Step]) -> [Int] { steps.map(step => step.option) }
 
 // The original probability of a path, which is the product of its steps' shares.

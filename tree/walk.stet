@@ -126,6 +126,16 @@ pub fn Walk.follow(edit self, offered: [Int], option: Int) -> Bool fails Problem
   can_take
 }
 
+// Takes an option that's known to have a path left, at a choice that's known too.
+pub fn Walk.follow_known(edit self, option: Int) {
+  claim old @ahead is some(fork) and @has_stepped(old self, fork.weights.values, option)
+  claim @has_only_known_steps()
+
+  fork = @ahead else panic("the choice is known")
+  if not fork.can_take(option) { panic("the option has a path left") }
+  @advance(Step(fork.weights, option))
+}
+
 // Whether this walk is `before` with one more step.
 pub spec fn Walk.has_stepped(self, before: Walk, offered: [Int], option: Int) -> Bool {
   identical(@root, before.root)

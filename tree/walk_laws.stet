@@ -102,36 +102,6 @@ proof fn tickets_cancel(
 // A proof's lists have no limits, but `is_like` only speaks of those that code could hold. The
 // lemmas below state those limits, since a program that imports the package can't prove them
 // otherwise.
-pub spec fn fits_in_code(path: [Int]) -> Bool {
-  path.size <= Size.max_items()
-    and every option in path { Int.min_value() <= option <= Int.max_value() }
-}
-
-// A path that's open from the root is open from each node that the walk has reached along it.
-pub proof fn stays_open(walk: Walk, path: List<Int>) {
-  require fits_in_code(path)
-  require walk.root.is_open(path), path_of(walk.steps).is_prefix_of(path)
-  claim if walk.ahead is some(fork) { Node.fork(fork).is_open(path[walk.steps.size..]) }
-
-  stays_open_to(walk, path, walk.passed.size)
-}
-
-proof fn stays_open_to(walk: Walk, path: List<Int>, depth: Int) {
-  require fits_in_code(path)
-  require walk.root.is_open(path), path_of(walk.steps).is_prefix_of(path)
-  require 0 <= depth <= walk.passed.size
-  claim node_at(walk.passed, walk.ahead, depth).is_open(path[depth..])
-
-  if depth > 0 {
-    stays_open_to(walk, path, depth - 1)
-
-    // The path and the walk take the same option at the fork above.
-    prove path[depth - 1] == walk.steps[depth - 1].option
-
-    // So the rest of the path is open in the child that the walk entered.
-    prove walk.passed[depth - 1].children[path[depth - 1]].is_open(path[depth..])
-  }
-}
 
 // A run that can be drawn is never turned away. A walk that has followed it so far expects its next
 // weights and has tickets for its next option, or else may end where it does.
@@ -237,21 +207,6 @@ pub proof fn a_known_walk_bans_its_path(walk: Walk, closing: Closing) {
     lifted_runs_follow_or_branch_off(walk, run, depth, 0)
     branching_off_is_agreeing(run, choices)
   }
-}
-
-// So a run that takes the same options can be followed further, and could have ended here if the
-// tree knows no more.
-pub proof fn runs_share_the_known_steps(walk: Walk, run: List<Choice>) {
-  require run.size <= Size.max_items()
-  require walk.has_only_known_steps(), walk.steps.size < run.size
-  require walk.root.can_draw(run), path_of(walk.steps).is_prefix_of(options_of(run))
-  claim walk.can_follow(run[walk.steps.size])
-  claim if walk.ahead is none { walk.root.can_draw(run[..walk.steps.size]) }
-
-  prove every at, step in walk.steps { run[at] == step.choice() } by { runs_go_on(walk, run, at) }
-
-  runs_can_be_followed(walk, run)
-  a_finished_walk_can_be_drawn(walk, run[..walk.steps.size], 0)
 }
 
 pub spec fn Walk.has_only_known_steps(self) -> Bool { @passed.size == @steps.size }

@@ -56,7 +56,7 @@ pub fn packet_bans() {
 data Shape { length: Size, width: Size, sure_after: Size, paths: Size }
 
 fn Shape.random(edit rng: Rng) -> Shape {
-  (length, paths) = [(10, 500), (100, 100), (1000, 10)][rng.below(3)]
+  (length, paths) = [(10, 2000), (100, 400), (1000, 40)][rng.below(3)]
   Shape { length, width: [2, 5, 300][rng.below(3)], sure_after: rng.between(4, length), paths }
 }
 
