@@ -1,4 +1,5 @@
 // Runs the job that it's given, or lists them all. test/costs.sh builds and runs it.
+import ./offers
 import ./repeats
 import ./wide
 import ./widths
@@ -11,6 +12,8 @@ type Job =
   | ranking_bans
   | packet_bans
   | idle_bans
+  | sentences
+  | shuffles
 
 fn main() {
   [name] = Env.args() else {
@@ -26,5 +29,7 @@ fn main() {
     :ranking_bans => repeats.ranking_bans()
     :packet_bans => repeats.packet_bans()
     :idle_bans => repeats.idle_bans()
+    :sentences => offers.sentences()
+    :shuffles => offers.shuffles()
   }
 }
