@@ -14,6 +14,8 @@ type Job =
   | idle_bans
   | sentences
   | shuffles
+  | any_order
+  | spent_offers
 
 fn main() {
   [name] = Env.args() else {
@@ -31,5 +33,7 @@ fn main() {
     :idle_bans => repeats.idle_bans()
     :sentences => offers.sentences()
     :shuffles => offers.shuffles()
+    :any_order => offers.any_order()
+    :spent_offers => offers.spent_offers()
   }
 }

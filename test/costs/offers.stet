@@ -1,9 +1,9 @@
 // What it costs to make the same wide offers again and again.
 import big { Nat }
-import norepeat { Fraction, Sampler }
-import random
+import norepeat { Fraction, Run, Sampler }
+import random { Rng }
 import ./meter { check, check_memory }
-import ./procedures { frequencies, next_draw }
+import ./procedures { frequencies, next_draw, reloaded }
 
 pub fn sentences() {
   var sampler = Sampler.new(), rng = random.new(1), paths = Set<List<Int>>()
@@ -43,4 +43,56 @@ pub fn shuffles() {
 
   check(sampler.covered() == one_in_factorial(999), "an exact share covered")
   check_memory("shuffles", 1000)
+}
+
+// A procedure of ten choices, each from one of `kinds` offers. Which one depends on the choice
+// before, as in a Markov chain. The offers differ in only one weight, and each starts with a 0.
+data Shape { kinds: Size, width: Size }
+
+fn Shape.play(self, edit run: Run, edit rng: Rng) {
+  var weights = List.filled(@width, 1), option = 0
+  weights[0] = 0
+  for _ in 0..10 {
+    at = 1 + option % @kinds
+    weights[at] = 2
+    option = run.choose(weights, edit rng)
+    weights[at] = 1
+  }
+}
+
+// A sampler should hold each wide offer about once, in whatever order and by whatever call it meets
+// them. Here the offers come to 10 MB at most, and a copy for each choice would be 100 MB at least.
+pub fn any_order() {
+  var rng = random.new(1)
+  for _ in 0..12 {
+    shape = Shape { kinds: [1, 2, 30, 300][rng.below(4)], width: rng.between(2000, 4000) }
+    var sampler = Sampler.new()
+    for count in 0..3000 {
+      if count == 1500 { sampler = reloaded(sampler) }
+      prefix = List.filled_by(rng.below(9), _ => rng.between(1, shape.width - 1))
+      match rng.below(3) {
+        0 => _ = sampler.draw((edit run) => shape.play(edit run, edit rng))
+        else => _ = sampler.ban_by_replay(
+          prefix + [rng.below(2)],
+          (edit run) => shape.play(edit run, edit rng),
+        )
+      }
+    }
+
+    check_memory("{shape}", 100)
+  }
+}
+
+// But it shouldn't hold on to those of paths that are used up. Here they come to 800 MB.
+pub fn spent_offers() {
+  var sampler = Sampler.new(), rng = random.new(1), weights = List.filled(10_000, 0)
+  for _ in 0..10_000 {
+    _ = next_draw(edit sampler, (edit run) => {
+      weights[0] = 1 + 100 * run.choose([1; 100], edit rng) + run.choose([1; 100], edit rng)
+      _ = run.choose(weights, edit rng)
+    })
+  }
+
+  check(sampler.is_exhausted(), "every path")
+  check_memory("spent offers", 50)
 }
