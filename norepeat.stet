@@ -14,6 +14,7 @@ import ./numbers/raffle { Tickets, has_won }
 import ./numbers/ratio { fit_in_one, over, parts_trade, rearrange, equal_signs }
 import ./saving/envelope { is_intact }
 import ./saving/save { State, read_save, write_save }
+import ./tree/catalog { Catalog }
 import ./tree/choice { Choice, branches_off, is_possible, offers_of, options_of, probability_of }
 import ./tree/closing { Closing, a_closing_keeps_out_its_prefix }
 import ./tree/lifting { lifted, with_outer_ban }
@@ -41,6 +42,7 @@ pub type Labels = save.Labels
 pub type Sampler {
   root: Node,
   banned_total: Fraction,
+  catalog: Catalog = Catalog.new(),
   // For claims, the choices of the last draw or ban that changed anything.
   internal readonly latest: ProofOnly<List<Choice>> = proof_only([]),
 }
@@ -49,6 +51,7 @@ pub type Sampler {
 // that were made on a copy wouldn't be part of the path.
 pub unique type Run {
   walk: Walk,
+  catalog: Catalog,
   replaying: List<Int>? = none,    // The options to take, in place of random ones.
   blocking_offer: List<Int> = [],  // The weights that gave the next of those no chance.
   stopped_by: Problem? = none,
@@ -148,7 +151,7 @@ pub fn Sampler.draw<T: Owned, E>(
   claim identical(@banned_total, old @banned_total)
   claim @withheld().equals((old self).withheld())
 
-  var run = Run { walk: try Walk.from(@root) }
+  var run = Run { walk: try Walk.from(@root), catalog: @catalog }
   value = run.perform(procedure)
   run.walk.check_end()
   proof odds_are_kept(run.walk)
@@ -157,6 +160,7 @@ pub fn Sampler.draw<T: Owned, E>(
   walk = @retrace(run)
   if walk.ahead is not none { fail :swapped_run }
   probability = @close(walk, is_ban: false)
+  @catalog = (take run.catalog).shelved(@root)
   Draw { value, path: walk.path(), probability, covered: @covered() }
 }
 
@@ -272,15 +276,24 @@ pub fn Sampler.ban_by_replay<T: Owned, E>(
 
   @ban(prefix) catch :unexplored(_) {
     start = Walk.from(@root) else panic("an unexplored path remains")
-    var run = Run { walk: start, replaying: copy prefix }
+    var run = Run { walk: start, catalog: @catalog, replaying: copy prefix }
     run.replay(prefix, procedure)
     var walk = @retrace(run)
-    option = prefix.get(walk.steps.size) else return @close_as_banned(walk)
+    var catalog = take run.catalog
+    lost = if prefix.get(walk.steps.size) is some(option) {
+      // The offer that ended the replay has to agree with this tree too.
+      if walk.follow(run.blocking_offer, option, edit catalog) {
+        panic("only a weight of 0 ends a replay early")
+      }
 
-    // The offer that ended the replay has to agree with this tree too.
-    if walk.follow(run.blocking_offer, option) { panic("only a weight of 0 ends a replay early") }
-    @close_weightless(walk, Choice { weights: run.blocking_offer, option })
-    Fraction(0)
+      @close_weightless(walk, Choice { weights: run.blocking_offer, option }, edit catalog)
+      Fraction(0)
+    } else {
+      @close_as_banned(walk)
+    }
+
+    @catalog = catalog.shelved(@root)
+    lost
   }
 }
 
@@ -329,7 +342,7 @@ fn Sampler.retrace(self, run: Run) -> Walk fails Problem {
       runs_can_be_followed(walk, whole)
     }
 
-    if not walk.follow(step.weights.values, step.option) { fail :swapped_run }
+    if not walk.retake(step) { fail :swapped_run }
   }
 
   prove every whole: List<Choice> {
@@ -383,7 +396,7 @@ fn Sampler.close(edit self, walk: Walk, is_ban: Bool) -> Fraction {
   closing.lost
 }
 
-fn Sampler.close_weightless(edit self, walk: Walk, next: Choice) {
+fn Sampler.close_weightless(edit self, walk: Walk, next: Choice, edit catalog: Catalog) {
   claim @latest == choices_of(walk.steps) + [next] and next.share().top == 0
   claim if identical(walk.root, old @root) {
     @has_closed(old self, path_of(walk.steps) + [next.option], Fraction(0), false)
@@ -391,7 +404,7 @@ fn Sampler.close_weightless(edit self, walk: Walk, next: Choice) {
 
   proof steps_match_their_choices(walk.steps)
   @latest = proof_only(choices_of(walk.steps) + [next])
-  @root = walk.close_weightless(next)
+  @root = walk.close_weightless(next, edit catalog)
 }
 
 // The probability that remains.
@@ -530,9 +543,9 @@ pub fn Run.choose(edit self, weights: [Int], edit source: any Bits) -> Int fails
 }
 
 fn Run.next_option(edit self, weights: [Int], edit source: any Bits) -> Int fails Problem {
-  prefix = @replaying else return @walk.choose(weights, edit source)
+  prefix = @replaying else return @walk.choose(weights, edit @catalog, edit source)
   option = prefix[@walk.steps.size]
-  if not @walk.follow(weights, option) {
+  if not @walk.follow(weights, option, edit @catalog) {
     @blocking_offer = copy weights
     fail :replay_ended
   }

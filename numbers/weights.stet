@@ -1,6 +1,7 @@
 // The weights of one choice. A choice is a raffle, in which each option has as many tickets as its
 // weight.
 import big { Integer, Nat }
+import splitmix
 import ./bits { Bits, random_below }
 import ./fraction { Fraction }
 import ./ratio { Ratio, over }
@@ -9,9 +10,14 @@ import ./raffle { dealt, has_won }
 // Up to this many options, it's quickest to keep something for each of them in a plain list.
 pub const few_options = 64
 
-pub type Weights { pub readonly values: List<Int>, pub readonly total: Nat }
+pub type Weights {
+  pub readonly values: List<Int>,
+  pub readonly total: Nat,
+  pub readonly fingerprint: u64,
+}
   claim every weight in @values { weight >= 0 }
   claim @total.value() == @values.sum() and @total.value() > 0
+  claim @fingerprint == fingerprint_of(@values)
 
 // Returns none if a weight is negative, or if none is positive.
 pub fn Weights.of(values: [Int]) -> Weights? {
@@ -25,7 +31,18 @@ pub fn Weights.of(values: [Int]) -> Weights? {
   }
 
   if total == 0 { return none }
-  Weights { values, total: Integer.from_i128(total).magnitude }
+  Weights { values, total: Integer.from_i128(total).magnitude, fingerprint: fingerprint_of(values) }
+}
+
+// A number that's very unlikely to be the same for two wide offers. Narrow ones don't need it.
+pub fn fingerprint_of(values: [Int]) -> u64 {
+  if values.size <= few_options { return 0 }
+  var sum: u64 = 0
+  for at, weight in values {
+    sum = sum +% splitmix.mix(u64.wrap(weight) +% u64(at) *% splitmix.increment)
+  }
+
+  sum
 }
 
 // Whether there's such an option, and it has some chance.

@@ -1,16 +1,17 @@
 import ../numbers/fraction { Fraction }
+import ../tree/catalog { Catalog }
 import ../tree/helpers { tickets_of }
 import ../tree/walk { Walk }
 
 // Draws each path of three options and bans each shorter one, in a procedure that offers [3, 1] and
 // then [1, 1, 1] twice.
 fn tree_without(paths: [List<Int>]) -> Node {
-  var root = Node.unexplored
+  var root = Node.unexplored, catalog = Catalog.new()
   for path in paths {
     var walk = Walk.from(root) else panic("a path remains")
     for at, option in path {
       weights: List<Int> = if at == 0 { [3, 1] } else { [1, 1, 1] }
-      expect walk.follow(weights, option)
+      expect walk.follow(weights, option, edit catalog)
     }
 
     root = walk.close(is_ban: path.size < 3).node

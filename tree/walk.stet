@@ -9,6 +9,7 @@ import ../numbers/ratio {
 import ../numbers/fraction { Fraction }
 import ../numbers/raffle { Tickets, dealt, has_won }
 import ../numbers/weights { Weights }
+import ./catalog { Catalog }
 import ./choice { Choice, branches_off, branching_off_is_agreeing, is_possible, options_of }
 import ./closing { Closing }
 import ./node { Fork, Node, banned_part, node_of, runs_are_open }
@@ -63,7 +64,7 @@ pub spec fn Walk.can_follow(self, next: Choice) -> Bool {
 }
 
 // Checks the weights that are offered for the next choice.
-fn Walk.accept(self, offered: [Int]) -> Frozen<Weights> fails Problem {
+fn Walk.accept(self, offered: [Int], edit catalog: Catalog) -> Frozen<Weights> fails Problem {
   claim if succeeds { result.values == offered }
   claim if @ahead is some(fork) {
     if offered == fork.weights.values {
@@ -76,22 +77,25 @@ fn Walk.accept(self, offered: [Int]) -> Frozen<Weights> fails Problem {
   }
 
   if @ahead is some(fork) {
-    expected = fork.weights.values
-    if offered != expected {
-      fail :different_weights(Mismatch { after: @path(), expected, offered })
-    }
-
+    @check_same(fork, offered)
     return fork.weights
   }
 
   // A loop often makes the same offer many times, and its steps can share one copy.
   if @steps.last() is some(last) and offered == last.weights.values { return last.weights }
-  weights = Weights.of(offered) else fail :bad_weights(Offer { after: @path(), weights: offered })
-  Frozen.of(weights)
+  catalog.weights_of(offered) else fail :bad_weights(Offer { after: @path(), weights: offered })
+}
+
+fn Walk.check_same(self, fork: Fork, offered: [Int]) fails Problem {
+  expected = fork.weights.values
+  if offered != expected {
+    fail :different_weights(Mismatch { after: @path(), expected, offered })
+  }
 }
 
 // Takes a random option, with odds in proportion to the probability that remains in each.
-pub fn Walk.choose(edit self, offered: [Int], edit bits: any Bits) -> Int fails Problem {
+pub fn Walk.choose(edit self, offered: [Int], edit catalog: Catalog, edit bits: any Bits) -> Int
+    fails Problem {
   claim if succeeds { @has_stepped(old self, offered, result) } else { identical(self, old self) }
   claim succeeds == (old self).accepts(offered)
 
@@ -102,14 +106,15 @@ pub fn Walk.choose(edit self, offered: [Int], edit bits: any Bits) -> Int fails 
       == (old self).chance_now(0).times((old self).tickets_for(offered, result).chance())
   }
 
-  weights = @accept(offered)
+  weights = @accept(offered, edit catalog)
   option = if @ahead is some(fork) { fork.pick(edit bits) } else { weights.pick(edit bits) }
   @advance(Step(weights, option))
   option
 }
 
 // Takes the given option. Returns false, and stays where it is, if no path remains that way.
-pub fn Walk.follow(edit self, offered: [Int], option: Int) -> Bool fails Problem {
+pub fn Walk.follow(edit self, offered: [Int], option: Int, edit catalog: Catalog) -> Bool
+    fails Problem {
   claim if succeeds and result {
     @has_stepped(old self, offered, option)
   } else {
@@ -119,10 +124,31 @@ pub fn Walk.follow(edit self, offered: [Int], option: Int) -> Bool fails Problem
   claim if succeeds and old @ahead is some(fork) { result == fork.can_take(option) }
   claim (succeeds and result) == (old self).can_follow(Choice { weights: offered, option })
 
-  weights = @accept(offered)
+  weights = @accept(offered, edit catalog)
   if not 0 <= option < offered.size { fail :no_such_choice(@path() + [option]) }
   can_take = if @ahead is some(fork) { fork.can_take(option) } else { weights.allows(option) }
   if can_take { @advance(Step(weights, option)) }
+  can_take
+}
+
+// The same, for a step of another walk, whose weights this one can share.
+pub fn Walk.retake(edit self, step: Step) -> Bool fails Problem {
+  claim if succeeds and result {
+    @has_stepped(old self, step.weights.values, step.option)
+  } else {
+    identical(self, old self)
+  }
+
+  claim (succeeds and result) == (old self).can_follow(step.choice())
+
+  fork = @ahead else {
+    @advance(step)
+    return true
+  }
+
+  @check_same(fork, step.weights.values)
+  can_take = fork.can_take(step.option)
+  if can_take { @advance(Step(fork.weights, step.option)) }
   can_take
 }
 
@@ -193,12 +219,12 @@ pub fn Walk.close(self, is_ban: Bool = false) -> Closing {
 }
 
 // Returns the tree once it knows that this walk's next option has a weight of 0.
-pub fn Walk.close_weightless(self, next: Choice) -> Node {
+pub fn Walk.close_weightless(self, next: Choice, edit catalog: Catalog) -> Node {
   require @ahead is none
   claim Closing { node: result, lost: Fraction(0) }.closes(@root, choices_of(@steps) + [next])
 
-  weights = Weights.of(next.weights) else panic("the weights were accepted")
-  closing = Closing.of_weightless(@steps[@passed.size..], Frozen.of(weights), next.option)
+  weights = catalog.weights_of(next.weights) else panic("the weights were accepted")
+  closing = Closing.of_weightless(@steps[@passed.size..], weights, next.option)
   top = @carry_up(closing, proof_only([next]))
   prove top.node.left().equals(@root.left()) by {
     equals_is_transitive(top.node.left(), @root.left().minus(top.lost.ratio()), @root.left())
