@@ -14,11 +14,13 @@ pub random.Rng is Bits {
 pub fn random_below(limit: Nat, edit bits: any Bits) -> Nat {
   claim result.value() < limit.value()
 
-  largest = limit.checked_sub(Nat.from_u64(1)) else panic("no number is below 0")
-  bit_count = largest.bit_length()
+  // These are the bits of the largest number that's below the limit.
+  if limit.is_zero() { panic("no number is below 0") }
+  bit_count = limit.bit_length() - Int(limit.count_ones() == 1)
   loop {
-    words = List.filled_by(bit_count.ceil_div(64), _ => bits.next_bits())
-    number = Nat.from_limbs(words).low_bits(bit_count)
+    var words = List.filled_by(bit_count.ceil_div(64), _ => bits.next_bits())
+    if bit_count % 64 > 0 { words[bit_count / 64] &= (u64(1) << (bit_count % 64)) - 1 }
+    number = Nat.from_limbs(words)
     if number.compare(limit) < 0 { return number }
   }
 }

@@ -109,8 +109,19 @@ pub fn common_multipliers(a: Nat, b: Nat) -> (Nat, Nat) {
   claim a.value() * result.0.value() == b.value() * result.1.value()
   claim if a.value() > 0 and b.value() > 0 { result.0.value() > 0 and result.1.value() > 0 }
 
-  divisor = a.gcd(b)
-  (divide_exactly(b, divisor), divide_exactly(a, divisor))
+  order = a.compare(b)
+  if order == 0 { return (Nat.from_u64(1), Nat.from_u64(1)) }
+  if order > 0 { return multipliers_of(a, b) }
+  (for_b, for_a) = multipliers_of(b, a)
+  (for_a, for_b)
+}
+
+// The smaller usually divides the larger, and then one division is enough.
+fn multipliers_of(larger: Nat, smaller: Nat) -> (Nat, Nat) {
+  division = larger.div_rem(smaller) else panic("no denominator is 0")
+  if division.remainder.is_zero() { return (Nat.from_u64(1), division.quotient) }
+  divisor = smaller.gcd(division.remainder)
+  (divide_exactly(smaller, divisor), divide_exactly(larger, divisor))
 }
 
 pub fn divide_exactly(product: Nat, factor: Nat) -> Nat {

@@ -18,7 +18,6 @@ pub type Odds {
   pub readonly scale: Nat,
   spread: Spread,
   pub readonly total: Nat,
-  pub readonly denominator: Nat,
   pub readonly banned: Nat,  // How many more tickets there would be if every ban were lifted.
   tickets: ProofOnly<TicketCounts>,
   banned_counts: ProofOnly<TicketCounts>,
@@ -26,7 +25,7 @@ pub type Odds {
   claim @tickets.counts.size == @weights.values.size
   claim @spread.gives(@tickets.counts, @weights.values, @scale.value())
   claim @total.value() == @tickets.counts.sum()
-  claim @denominator.value() > 0 and @denominator.value() == @scale.value() * @weights.total.value()
+  claim @scale.value() > 0
   claim @banned_counts.counts.size == @tickets.counts.size
   claim @banned.value() == @banned_counts.counts.sum()
 
@@ -42,19 +41,25 @@ pub spec fn scaled(counts: [Int], factor: Int) -> [Int] { counts.map(count => fa
 
 pub spec fn Odds.counts(self) -> [Int] { @tickets.counts }
 
-// The remaining probability of one option, and of them all, for claims.
-pub spec fn Odds.left_in(self, option: Int) -> Ratio {
-  over(@counts().get(option) else 0, @denominator.value())
+pub spec fn Odds.all_tickets(self) -> Int {
+  claim result > 0
+
+  @scale.value() * @weights.total.value()
 }
 
-pub spec fn Odds.left(self) -> Ratio { over(@total.value(), @denominator.value()) }
+// The remaining probability of one option, and of them all, for claims.
+pub spec fn Odds.left_in(self, option: Int) -> Ratio {
+  over(@counts().get(option) else 0, @all_tickets())
+}
+
+pub spec fn Odds.left(self) -> Ratio { over(@total.value(), @all_tickets()) }
 
 // The same, for the probability that bans withhold.
 pub spec fn Odds.withheld_in(self, option: Int) -> Ratio {
-  over(@withheld_counts().get(option) else 0, @denominator.value())
+  over(@withheld_counts().get(option) else 0, @all_tickets())
 }
 
-pub spec fn Odds.withheld(self) -> Ratio { over(@banned.value(), @denominator.value()) }
+pub spec fn Odds.withheld(self) -> Ratio { over(@banned.value(), @all_tickets()) }
 pub spec fn Odds.withheld_counts(self) -> [Int] { @banned_counts.counts }
 
 pub spec fn Odds.tickets_of(self, option: Int) -> Tickets {
@@ -65,7 +70,7 @@ pub spec fn Odds.tickets_of(self, option: Int) -> Tickets {
 
 pub fn Odds.new(weights: Frozen<Weights>) -> Odds {
   claim result.counts() == weights.values
-  claim result.total == weights.total and result.denominator == weights.total
+  claim result.total == weights.total and result.left().bottom == weights.total.value()
   claim result.banned.is_zero() and every count in result.withheld_counts() { count == 0 }
 
   Odds {
@@ -73,7 +78,6 @@ pub fn Odds.new(weights: Frozen<Weights>) -> Odds {
     scale: Nat.from_u64(1),
     spread: :even,
     total: weights.total,
-    denominator: weights.total,
     banned: Nat.zero(),
     tickets: proof_only(TicketCounts { counts: weights.values }),
     banned_counts: proof_only(TicketCounts { counts: weights.values.map(_ => 0) }),
@@ -94,14 +98,12 @@ pub fn Odds.from_tickets(
 
   claim result.banned == old banned and result.withheld_counts() == banned_counts.counts
 
-  denominator = scale.mul(weights.total)
   (spread, total) = Spread.of(weights.values, scale, changed, 0)
   Odds {
     weights,
     scale,
     spread,
-    total: total else denominator,
-    denominator,
+    total: total else scale.mul(weights.total),
     banned,
     tickets: proof_only(
       TicketCounts { counts: counts_with(changed, weights.values, scale.value(), 0) }
@@ -110,8 +112,15 @@ pub fn Odds.from_tickets(
   }
 }
 
-pub fn Odds.remaining(self) -> Fraction { Fraction.from_nats(@total, @denominator) }
-pub fn Odds.liftable(self) -> Fraction { Fraction.from_nats(@banned, @denominator) }
+// The tickets that there would be if none had been lost.
+pub fn Odds.denominator(self) -> Nat {
+  claim result.value() == @all_tickets()
+
+  @scale.mul(@weights.total)
+}
+
+pub fn Odds.remaining(self) -> Fraction { Fraction.from_nats(@total, @denominator()) }
+pub fn Odds.liftable(self) -> Fraction { Fraction.from_nats(@banned, @denominator()) }
 
 // Returns the odds after one option has lost some probability, to a ban or else for good.
 pub fn Odds.without(self, option: Int, lost: Fraction, is_ban: Bool = false) -> Odds {
@@ -131,7 +140,7 @@ pub fn Odds.without(self, option: Int, lost: Fraction, is_ban: Bool = false) -> 
     other == option or result.withheld_in(other).equals(@withheld_in(other))
   }
 
-  (mine, theirs) = common_multipliers(@denominator, lost.denominator())
+  (mine, theirs) = common_multipliers(@denominator(), lost.denominator())
   lost_tickets = lost.numerator().mul(theirs)
   var odds = @split(mine)
   odds.spread = odds.spread.changing(@weights.values, odds.scale, option, Change {
@@ -173,7 +182,7 @@ pub fn Odds.regaining(self, option: Int, gained: Fraction) -> Odds {
     other == option or result.withheld_in(other).equals(@withheld_in(other))
   }
 
-  (mine, theirs) = common_multipliers(@denominator, gained.denominator())
+  (mine, theirs) = common_multipliers(@denominator(), gained.denominator())
   gained_tickets = gained.numerator().mul(theirs)
   var odds = @split(mine)
   odds.spread = odds.spread.changing(@weights.values, odds.scale, option, Change {
@@ -212,7 +221,7 @@ fn Odds.split(self, parts: Nat) -> Odds {
   require not parts.is_zero()
 
   spec factor = parts.value()
-  claim result.left() == over(factor * @total.value(), factor * @denominator.value())
+  claim result.left() == over(factor * @total.value(), factor * @all_tickets())
   claim result.banned.value() == factor * @banned.value()
   claim result.counts().size == @counts().size
   claim every option, count in result.counts() { count == factor * @counts()[option] }
@@ -222,14 +231,11 @@ fn Odds.split(self, parts: Nat) -> Odds {
 
   // They seldom need splitting, and a copy costs less than the products.
   if parts.to_u64() == 1 { return self }
-  scale = @scale.mul(parts)
-  denominator = scale.mul(@weights.total)
   Odds {
     weights: @weights,
-    scale,
+    scale: @scale.mul(parts),
     spread: @spread.split(parts),
     total: @total.mul(parts),
-    denominator,
     banned: @banned.mul(parts),
     tickets: proof_only(TicketCounts { counts: scaled(@tickets.counts, factor) }),
     banned_counts: proof_only(TicketCounts { counts: scaled(@banned_counts.counts, factor) }),

@@ -45,7 +45,7 @@ fn Spread.of(weights: [Int], scale: Nat, changed: Map<Int, Nat>, start: Size) ->
     if tickets.all(held => held is none) { return (:even, none) }
     var total = Nat.zero()
     for at, held in tickets {
-      total = total.add(held else even_count([weights[at]], scale))
+      total = total.add(held else even_tickets(weights[at], scale))
     }
 
     return (:few(tickets), total)
@@ -56,8 +56,8 @@ fn Spread.of(weights: [Int], scale: Nat, changed: Map<Int, Nat>, start: Size) ->
   (second, in_second) = Spread.of(weights[middle..], scale, changed, start + middle)
   if in_first is none and in_second is none { return (:even, none) }
 
-  held = in_first else even_count(weights[..middle], scale)
-  total = held.add(in_second else even_count(weights[middle..], scale))
+  held = in_first else even_total(weights[..middle], scale)
+  total = held.add(in_second else even_total(weights[middle..], scale))
   (:halves(Halves { in_first: held, first: Frozen.of(first), second: Frozen.of(second) }), total)
 }
 
@@ -72,7 +72,7 @@ fn Spread.holder(self, weights: [Int], scale: Nat, take ticket: Nat) -> Int {
       for option, held in tickets {
         rest = match held {
           some(count) => ticket.checked_sub(count)
-          none => ticket.checked_sub(even_count([weights[option]], scale))
+          none => ticket.checked_sub(even_tickets(weights[option], scale))
         }
 
         ticket = rest else return option
@@ -98,7 +98,7 @@ fn Spread.changing(take self, weights: [Int], scale: Nat, option: Int, change: C
       List.filled(weights.size, none)
     }
 
-    held = tickets[option].take() else even_count([weights[option]], scale)
+    held = tickets[option].take() else even_tickets(weights[option], scale)
     tickets[option] = change.applied_to(held)
     return :few(tickets)
   }
@@ -120,7 +120,7 @@ fn Spread.changing(take self, weights: [Int], scale: Nat, option: Int, change: C
 
 fn even_halves(weights: [Int], scale: Nat) -> Halves {
   even = Frozen.of(Spread.even)
-  Halves { in_first: even_count(weights[..weights.size / 2], scale), first: even, second: even }
+  Halves { in_first: even_total(weights[..weights.size / 2], scale), first: even, second: even }
 }
 
 // Returns it with each ticket split into this many.
@@ -136,8 +136,9 @@ fn Spread.split(self, parts: Nat) -> Spread {
   }
 }
 
-// The tickets of some options that haven't changed.
-fn even_count(weights: [Int], scale: Nat) -> Nat { scale.mul(total_of(weights)) }
+// The tickets of one option that hasn't changed, and of several.
+fn even_tickets(weight: Int, scale: Nat) -> Nat { scale.mul(Nat.from_u64(u64(weight))) }
+fn even_total(weights: [Int], scale: Nat) -> Nat { scale.mul(total_of(weights)) }
 
 // Some tickets that an option loses, or else gains.
 data Change { count: read Nat, is_loss: Bool }

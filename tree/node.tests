@@ -38,7 +38,7 @@ test "a folded fork unfolds to the tickets that its scale gives" {
   expect node.remaining() == Fraction(5, 12) and not node.is_exhausted()
 
   fork = node.next_fork() else panic("it's a fork")
-  expect "{tickets_of(fork)} of {fork.odds.denominator}" == "[4, 6, 0, 0] of 24"
+  expect "{tickets_of(fork)} of {fork.odds.denominator()}" == "[4, 6, 0, 0] of 24"
   expect fork.odds.scale == Nat.from_u64(4)
 }
 
