@@ -1,5 +1,4 @@
 import norepeat { Fraction, Mismatch, Run, Sampler }
-import random { Rng }
 import ./helpers { Zeros, bytes_of, reloaded, shares_of }
 
 fn drink(edit run: Run) {

@@ -1,5 +1,6 @@
-import norepeat { Fraction, Mismatch, Offer, Sampler }
+import norepeat { Fraction, Mismatch, Offer, Run, Sampler }
 import random { Rng }
+import ./helpers { reloaded }
 
 data Broken {}
 
@@ -67,4 +68,28 @@ test "a procedure's own failure is passed on, and its path can still be drawn" {
   }) fails Broken {}
 
   expect sampler.draw((edit run) => run.choose([1], edit rng))?.value == 0
+}
+
+fn offer_twice(edit run: Run, edit rng: Rng, first: [Int], second: [Int]) {
+  _ = run.choose(first, edit rng)
+  _ = run.choose([1], edit rng)
+  _ = run.choose(second, edit rng)
+}
+
+test "a change in any one weight of a wide choice is stopped, even if the sampler has met it elsewhere" {
+  var sampler = Sampler.new(), rng = random.new(1)
+  usual = List.filled(130, 1)
+  var changed = copy usual
+  changed[each(0..130)] = each(0, 2)
+  for _ in 0..each(1, 50) {
+    _ = sampler.draw((edit run) => offer_twice(edit run, edit rng, usual, changed))
+  }
+
+  if each(false, true) { sampler = reloaded(sampler) }
+
+  save = sampler.save("")
+  expect sampler.draw(
+    (edit run) => offer_twice(edit run, edit rng, changed, changed)
+  ) fails :different_weights(Mismatch { after: [], expected: usual, offered: changed })
+  expect sampler.save("") == save
 }
