@@ -9,7 +9,7 @@ program=$(mktemp -d)
 trap 'rm -rf "$program"' EXIT
 cd "$program"
 
-# Prints README.md's first or second block in a language.
+# Prints one of README.md's blocks in a language, counting from 1.
 block() {
   awk -v opening='```'"$1" -v wanted="$2" '
     /^```/ { inside = ($0 == opening && ++seen == wanted); next }
@@ -72,3 +72,26 @@ status=0
 test "$status" -eq 1
 grep -q 'the save is damaged' refusal.txt
 cmp dice.save damaged.save
+
+# A 32-bit generator, used as README.md says, gives a fair first die of 20.
+{ echo 'import random'; block stet 3; } >src/main.stet
+cat >>src/main.stet <<'STET'
+
+fn main() {
+  var sampler = norepeat.Sampler.new(), counts = [0; 6]
+  var bits = Paired { generator: Generator32 { rng: random.new(1) } }
+  for _ in 0..6000 {
+    draw = sampler.draw((edit run) => for _ in 0..20 { _ = run.choose([1; 6], edit bits) })
+    counts[draw?.path[0] else panic("a path remains")] += 1
+  }
+
+  for count in counts { Console.print("{count}") }
+}
+
+data Generator32 { rng: random.Rng }
+
+fn Generator32.next(edit self) -> u32 { u32(@rng.next() >> 32) }
+STET
+
+stet run src/main.stet >counts.txt
+test "$(awk '850 <= $1 && $1 <= 1150' counts.txt | wc -l)" -eq 6
