@@ -25,6 +25,7 @@ None.
 - Weights are compared as they're written, so `[1, 2]` differs from `[2, 4]`.
 - A prefix that no run has reached is banned by replay, which needs the procedure.
 - A run that fails is forgotten along with its weights, and leaves no trace in a save.
+- All 64 bits of every word from my own source have to be random. The sampler never checks that.
 - Bits that aren't random may hang a choice, as endless 1 bits do for `[1, 2]`.
 - Paths that share tens of thousands of choices can take gigabytes, and that cost is accepted.
 - An option whose weight is 0 is never taken, and exhaustion doesn't wait for it.

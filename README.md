@@ -32,7 +32,7 @@ A *path* is the list of options that a run took, each counted from 0. The weight
 
 | Call | What it does |
 |-|-|
-| `run.choose(weights, edit bits)` | Returns the position of an option. `bits` is a `random.Rng`, or your own type that's `Bits`. |
+| `run.choose(weights, edit bits)` | Returns the position of an option. `bits` is a `random.Rng`, or your own type that's `Bits`. **All 64 bits of every word that it gives have to be random,** or the odds are skewed with no warning. With a 32-bit generator, [join two of its numbers](#your-own-source-of-bits) for each word. |
 | `draw(procedure)` | Runs a new path, and returns its `value`, `path`, original `probability` and the share `covered`. Returns none when no path is left. |
 | `ban(prefix)` | Rules out every path that starts with the prefix, and returns the probability that this removed. The sampler must have seen the weights of each of its choices, as it has for a prefix of a drawn path. |
 | `ban_by_replay(prefix, procedure)` | The same, for any prefix. If it needs weights, it runs the procedure along the prefix, and stops it inside the last choice. |
@@ -108,6 +108,25 @@ Given the same random bits, a loaded sampler makes the same draws as the saved o
 | `wrong_label` | The labels aren't exactly equal. It gives the one that was `saved` and the one `expected`. |
 
 The checksum only catches accidents. A save that was forged on purpose may load, but only as a sound sampler, whose shares are true of the paths that it has left.
+
+## Your own source of bits
+Every one of the 64 bits that `next_bits` returns has to be random. A sampler can't tell a poor source from bad luck, so it doesn't try to. With fewer, paths still never repeat and the shares are still exact, but they're drawn with the wrong odds, and short paths may hide that. With 32 bits, the first of 10 dice looked fair, but the first of 20 came up 1 in 5,999 of 6,000 draws. With 63, as from a random Int that's never negative, the first of 99 dice was never 5 or 6.
+
+If your generator's `next` returns a `u32`, call it twice for each word:
+
+```stet
+import local/norepeat { Bits }
+
+data Paired { generator: Generator32 }
+
+Paired is Bits {
+  fn next_bits(edit self) -> u64 {
+    high = u64(@generator.next())
+    low = u64(@generator.next())
+    (high << 32) | low
+  }
+}
+```
 
 ## What it costs
 On one test machine, a draw of 20 to 200 choices took 15 to 70 µs, and all 1,048,576 paths of 20 coin flips took about 20 s and 180 MB. Memory grows with the paths drawn, and a subtree is freed once it's all been drawn. What's under a ban is kept, in memory and in saves, so that it can be lifted. Lifting 100,000 bans of 18 coin flips took 0.3 s all at once, or 2 s one at a time, where making them took 1.5 s. Exact numbers make three cases dearer:

@@ -2,7 +2,8 @@
 import big { Nat }
 import random
 
-// A source of random bits. Each call returns 64 new ones.
+// A source of random bits. Each call returns 64 new ones, and the odds are skewed if any of those
+// isn't random.
 pub trait Bits { next_bits(edit self) -> u64 }
 
 pub random.Rng is Bits {
