@@ -41,11 +41,15 @@ pub type Labels = save.Labels
 // Remembers which of one procedure's paths are used up.
 pub type Sampler {
   root: Node,
+  // The root's. It's kept so that reading it takes no arithmetic, which an importer's claims
+  // couldn't suppose to return.
+  remaining: Fraction,
   banned_total: Fraction,
   catalog: Catalog = Catalog.new(),
   // For claims, the choices of the last draw or ban that changed anything.
   internal readonly latest: ProofOnly<List<Choice>> = proof_only([]),
 }
+  claim @remaining.ratio() == @root.left()
 
 // One run of a procedure, which asks it for each choice. It can't be copied, since the choices
 // that were made on a copy wouldn't be part of the path.
@@ -71,14 +75,14 @@ pub fn Sampler.new() -> Sampler {
   claim result.left() == over(1, 1) and result.banned().is_zero()
   claim result.adds_up()
 
-  Sampler { root: :unexplored, banned_total: Fraction(0) }
+  Sampler { root: :unexplored, remaining: Fraction(1), banned_total: Fraction(0) }
 }
 
 // Returns bytes from which `load` can carry on. The label is any text that names the procedure.
 pub fn Sampler.save(self, label: Str) -> List<u8> {
   claim is_intact(result)
 
-  write_save(State { root: @root, banned: @banned_total }, label)
+  write_save(State { root: @root, banned: copy @banned_total }, label)
 }
 
 // Makes a sampler that carries on just as the saved one would have. The label has to be exactly the
@@ -88,14 +92,14 @@ pub fn Sampler.load(bytes: [u8], label: Str) -> Sampler fails LoadProblem {
   claim if succeeds { result.adds_up() }
 
   state = read_save(bytes, label)
-  Sampler { root: state.root, banned_total: state.banned }
+  Sampler { root: state.root, remaining: state.root.remaining(), banned_total: state.banned }
 }
 
 // The probability of the paths that can still be drawn.
 pub fn Sampler.remaining(self) -> Fraction {
   claim result.ratio() == @left()
 
-  @root.remaining()
+  copy @remaining
 }
 
 // The probability of all the others, which have been either drawn or banned.
@@ -210,6 +214,9 @@ pub fn Sampler.ban(edit self, prefix: [Int]) -> Fraction fails Problem {
         and after.is_prefix_of(prefix)
         and @can_draw(run[..after.size])
     }
+  } by {
+    runs_are_open(@root, run)
+    if prefix.is_prefix_of(options_of(run)) { prefixes_are_open(@root, prefix, options_of(run)) }
   }
 
   // A walk unfolds each fork on its way, which is only worth it if the ban will take something.
@@ -314,7 +321,7 @@ pub fn Sampler.lift(edit self, prefix: [Int]) -> Fraction {
   proof parts_trade(@left(), @withheld(), root.left(), root.withheld(), gained.ratio())
   proof rearrange(@left(), gained.ratio(), root.left())
   proof rearrange(@withheld(), gained.ratio(), root.withheld())
-  @root = root
+  @set_root(root)
   @banned_total = difference(@banned_total, gained)
   gained
 }
@@ -359,7 +366,7 @@ fn Sampler.ban_used_up(edit self, prefix: [Int]) -> Fraction {
   claim result.is_zero() and @is_as_open_as(old self)
   claim if not (old self).is_open(prefix) { @has_banned(old self, prefix) }
 
-  if with_outer_ban(@root, prefix) is some(root) { @root = root }
+  if with_outer_ban(@root, prefix) is some(root) { @set_root(root) }
   Fraction(0)
 }
 
@@ -392,7 +399,7 @@ fn Sampler.close(edit self, walk: Walk, is_ban: Bool) -> Fraction {
   proof steps_match_their_choices(walk.steps)
   @latest = proof_only(choices_of(walk.steps))
   closing = walk.close(is_ban)
-  @root = closing.node
+  @set_root(take closing.node)
   closing.lost
 }
 
@@ -404,7 +411,12 @@ fn Sampler.close_weightless(edit self, walk: Walk, next: Choice, edit catalog: C
 
   proof steps_match_their_choices(walk.steps)
   @latest = proof_only(choices_of(walk.steps) + [next])
-  @root = walk.close_weightless(next, edit catalog)
+  @set_root(walk.close_weightless(next, edit catalog))
+}
+
+fn Sampler.set_root(edit self, take root: Node) {
+  @remaining = root.remaining()
+  @root = root
 }
 
 // The probability that remains.

@@ -11,7 +11,7 @@ import ./weights { Weights, few_options, holder_of, total_of }
 
 // An option's remaining probability is its tickets divided by the denominator.
 pub type Odds {
-  weights: Frozen<Weights>,
+  pub readonly weights: Frozen<Weights>,
   // The number of tickets that each unit of weight has been split into. It decides which option
   // some random bits pick, and it can't be worked out again, since it depends on paths that were
   // freed.
@@ -23,7 +23,9 @@ pub type Odds {
   banned_counts: ProofOnly<TicketCounts>,
 }
   claim @tickets.counts.size == @weights.values.size
-  claim @spread.gives(@tickets.counts, @weights.values, @scale.value())
+  claim @spread.fits(@weights.values, @scale.value())
+  claim @tickets.counts == @spread.counts(@weights.values, @scale.value())
+  claim every count in @tickets.counts { count >= 0 }
   claim @total.value() == @tickets.counts.sum()
   claim @scale.value() > 0
   claim @banned_counts.counts.size == @tickets.counts.size
@@ -69,7 +71,7 @@ pub spec fn Odds.tickets_of(self, option: Int) -> Tickets {
 }
 
 pub fn Odds.new(weights: Frozen<Weights>) -> Odds {
-  claim result.counts() == weights.values
+  claim result.weights == weights and result.counts() == weights.values
   claim result.total == weights.total and result.left().bottom == weights.total.value()
   claim result.banned.is_zero() and every count in result.withheld_counts() { count == 0 }
 
@@ -96,9 +98,12 @@ pub fn Odds.from_tickets(
   proved require banned_counts.counts.size == weights.values.size
     and banned_counts.counts.sum() == banned.value()
 
+  claim result.counts() == counts_with(changed, weights.values, scale.value(), 0)
+  claim result.weights == weights and result.scale == scale
   claim result.banned == old banned and result.withheld_counts() == banned_counts.counts
 
   (spread, total) = Spread.of(weights.values, scale, changed, 0)
+  proof scaling_scales_the_sum(weights.values, scale.value())
   Odds {
     weights,
     scale,
@@ -126,7 +131,7 @@ pub fn Odds.liftable(self) -> Fraction { Fraction.from_nats(@banned, @denominato
 pub fn Odds.without(self, option: Int, lost: Fraction, is_ban: Bool = false) -> Odds {
   require 0 <= option < @weights.values.size
 
-  claim result.counts().size == @counts().size
+  claim result.weights == @weights
   claim result.left().equals(@left().minus(lost.ratio()))
   claim result.left_in(option).equals(@left_in(option).minus(lost.ratio()))
   claim every other in 0..@counts().size {
@@ -148,8 +153,10 @@ pub fn Odds.without(self, option: Int, lost: Fraction, is_ban: Bool = false) -> 
     is_loss: true,
   })
 
+  proof no_count_is_negative(odds.spread, @weights.values, odds.scale.value())
   odds.tickets = proof_only(odds.tickets.adding(option, -lost_tickets.value()))
   odds.total = subtract(odds.total, lost_tickets)
+  spec taken = over(-lost.ratio().top, lost.ratio().bottom)
   if is_ban {
     odds.banned = odds.banned.add(lost_tickets)
     odds.banned_counts = proof_only(odds.banned_counts.adding(option, lost_tickets.value()))
@@ -162,6 +169,8 @@ pub fn Odds.without(self, option: Int, lost: Fraction, is_ban: Bool = false) -> 
     )
   }
 
+  proof tickets_add(@left(), taken, mine.value(), theirs.value(), odds.left())
+  proof tickets_add(@left_in(option), taken, mine.value(), theirs.value(), odds.left_in(option))
   odds
 }
 
@@ -169,7 +178,7 @@ pub fn Odds.without(self, option: Int, lost: Fraction, is_ban: Bool = false) -> 
 pub fn Odds.regaining(self, option: Int, gained: Fraction) -> Odds {
   require 0 <= option < @weights.values.size
 
-  claim result.counts().size == @counts().size
+  claim result.weights == @weights
   claim result.left().equals(@left().plus(gained.ratio()))
   claim result.left_in(option).equals(@left_in(option).plus(gained.ratio()))
   claim result.withheld().equals(@withheld().minus(gained.ratio()))
@@ -223,7 +232,7 @@ fn Odds.split(self, parts: Nat) -> Odds {
   spec factor = parts.value()
   claim result.left() == over(factor * @total.value(), factor * @all_tickets())
   claim result.banned.value() == factor * @banned.value()
-  claim result.counts().size == @counts().size
+  claim result.weights == @weights
   claim every option, count in result.counts() { count == factor * @counts()[option] }
   claim every option, count in result.withheld_counts() {
     count == factor * @withheld_counts()[option]
@@ -234,7 +243,7 @@ fn Odds.split(self, parts: Nat) -> Odds {
   Odds {
     weights: @weights,
     scale: @scale.mul(parts),
-    spread: @spread.split(parts),
+    spread: @spread.split(@weights.values, @scale, parts),
     total: @total.mul(parts),
     banned: @banned.mul(parts),
     tickets: proof_only(TicketCounts { counts: scaled(@tickets.counts, factor) }),
@@ -262,4 +271,10 @@ proof fn tickets_add(a: Ratio, b: Ratio, for_a: Int, for_b: Int, sum: Ratio) {
   require a.bottom > 0, b.bottom > 0, for_a > 0, a.bottom * for_a == b.bottom * for_b
   require sum == over(for_a * a.top + b.top * for_b, a.bottom * for_a)
   claim sum.equals(a.plus(b))
+}
+
+proof fn scaling_scales_the_sum(counts: [Int], factor: Int) {
+  claim scaled(counts, factor).sum() == factor * counts.sum()
+
+  if counts.size > 0 { scaling_scales_the_sum(counts[1..], factor) }
 }

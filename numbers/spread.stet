@@ -12,20 +12,33 @@ type Spread =
 
 data Halves { in_first: Nat, first: Frozen<Spread>, second: Frozen<Spread> }
 
-// Whether it gives options with these weights these counts.
-spec fn Spread.gives(self, counts: [Int], weights: [Int], scale: Int) -> Bool {
+// The tickets that it gives each option, if they have these weights.
+spec fn Spread.counts(self, weights: [Int], scale: Int) -> [Int] {
   decreases weights.size
+  claim result.size == weights.size
 
-  if counts.size != weights.size { return false }
   middle = weights.size / 2
   match self {
-    :even => counts == scaled(weights, scale)
+    :few(tickets) if tickets.size == weights.size =>
+      range_list(0, weights.size).map(at => count_of(tickets[at], weights[at], scale))
+    :halves(halves) if middle > 0 =>
+      halves.first.counts(weights[..middle], scale) + halves.second.counts(weights[middle..], scale)
+    else => scaled(weights, scale)
+  }
+}
+
+// Whether it has the right form for these weights, and each `in_first` is right.
+spec fn Spread.fits(self, weights: [Int], scale: Int) -> Bool {
+  decreases weights.size
+
+  middle = weights.size / 2
+  (every weight in weights { weight >= 0 }) and match self {
+    :even => true
     :few(tickets) => tickets.size == weights.size <= few_options
-      and every at, held in tickets { counts[at] == count_of(held, weights[at], scale) }
     :halves(halves) => weights.size > few_options
-      and halves.in_first.value() == counts[..middle].sum()
-      and halves.first.gives(counts[..middle], weights[..middle], scale)
-      and halves.second.gives(counts[middle..], weights[middle..], scale)
+      and halves.in_first.value() == halves.first.counts(weights[..middle], scale).sum()
+      and halves.first.fits(weights[..middle], scale)
+      and halves.second.fits(weights[middle..], scale)
   }
 }
 
@@ -38,13 +51,20 @@ pub spec fn counts_with(changed: Map<Int, Nat>, weights: [Int], scale: Int, star
 
 // Returns the spread of the options from `start` on, and all that they hold if any has changed.
 fn Spread.of(weights: [Int], scale: Nat, changed: Map<Int, Nat>, start: Size) -> (Spread, Nat?) {
+  proved require every weight in weights { weight >= 0 }
   decreases weights.size
+
+  spec counts = counts_with(changed, weights, scale.value(), start)
+  claim result.0.fits(weights, scale.value()) and result.0.counts(weights, scale.value()) == counts
+  claim if result.1 is some(total) { total.value() == counts.sum() } else { result.0 is :even }
 
   if weights.size <= few_options {
     tickets: List<Nat?> = List.filled_by(weights.size, at => changed.get(start + at))
     if tickets.all(held => held is none) { return (:even, none) }
     var total = Nat.zero()
     for at, held in tickets {
+      invariant total.value() == counts[..at].sum()
+
       total = total.add(held else even_tickets(weights[at], scale))
     }
 
@@ -56,6 +76,11 @@ fn Spread.of(weights: [Int], scale: Nat, changed: Map<Int, Nat>, start: Size) ->
   (second, in_second) = Spread.of(weights[middle..], scale, changed, start + middle)
   if in_first is none and in_second is none { return (:even, none) }
 
+  proof scaling_scales_the_sum(weights[..middle], scale.value())
+  proof scaling_scales_the_sum(weights[middle..], scale.value())
+  prove counts
+    == first.counts(weights[..middle], scale.value())
+      + second.counts(weights[middle..], scale.value())
   held = in_first else even_total(weights[..middle], scale)
   total = held.add(in_second else even_total(weights[middle..], scale))
   (:halves(Halves { in_first: held, first: Frozen.of(first), second: Frozen.of(second) }), total)
@@ -63,13 +88,21 @@ fn Spread.of(weights: [Int], scale: Nat, changed: Map<Int, Nat>, start: Size) ->
 
 // Returns the option that holds a ticket.
 fn Spread.holder(self, weights: [Int], scale: Nat, take ticket: Nat) -> Int {
+  proved require @fits(weights, scale.value())
   decreases weights.size
+
+  // Each option holds a run of tickets that's as long as its count.
+  spec counts = @counts(weights, scale.value())
+  claim 0 <= result < counts.size
+    and 0 <= (old ticket).value() - counts[..result].sum() < counts[result]
 
   middle = weights.size / 2
   match self {
-    :even => holder_of(weights, (ticket.div_rem(scale) else panic("no scale is 0")).quotient)
+    :even => even_holder(weights, scale, ticket)
     :few(tickets) => {
       for option, held in tickets {
+        invariant ticket.value() == (old ticket).value() - counts[..option].sum()
+
         rest = match held {
           some(count) => ticket.checked_sub(count)
           none => ticket.checked_sub(even_tickets(weights[option], scale))
@@ -87,9 +120,26 @@ fn Spread.holder(self, weights: [Int], scale: Nat, take ticket: Nat) -> Int {
   }
 }
 
+fn even_holder(weights: [Int], scale: Nat, ticket: Nat) -> Int {
+  spec counts = scaled(weights, scale.value())
+  claim 0 <= result < counts.size and 0 <= ticket.value() - counts[..result].sum() < counts[result]
+
+  units = ticket.div_rem(scale) else panic("no scale is 0")
+  option = holder_of(weights, units.quotient)
+  proof scaling_scales_the_sum(weights[..option], scale.value())
+  prove counts[..option] == scaled(weights[..option], scale.value())
+  option
+}
+
 // Returns it after an option has lost some tickets, or else gained them.
 fn Spread.changing(take self, weights: [Int], scale: Nat, option: Int, change: Change) -> Spread {
+  proved require @fits(weights, scale.value()) and 0 <= option < weights.size
   decreases weights.size
+
+  spec before = (old self).counts(weights, scale.value())
+  claim result.fits(weights, scale.value())
+  claim result.counts(weights, scale.value())
+    == before.with_item_at(option, before[option] + change.gain())
 
   if weights.size <= few_options {
     var tickets: List<Nat?> = if take self is :few(kept) {
@@ -119,20 +169,37 @@ fn Spread.changing(take self, weights: [Int], scale: Nat, option: Int, change: C
 }
 
 fn even_halves(weights: [Int], scale: Nat) -> Halves {
+  proved require weights.size > few_options and every weight in weights { weight >= 0 }
+  claim Spread.halves(result).fits(weights, scale.value())
+  claim Spread.halves(result).counts(weights, scale.value()) == scaled(weights, scale.value())
+
+  proof scaling_scales_the_sum(weights[..weights.size / 2], scale.value())
   even = Frozen.of(Spread.even)
   Halves { in_first: even_total(weights[..weights.size / 2], scale), first: even, second: even }
 }
 
 // Returns it with each ticket split into this many.
-fn Spread.split(self, parts: Nat) -> Spread {
+fn Spread.split(self, weights: [Int], scale: Nat, parts: Nat) -> Spread {
+  proved require @fits(weights, scale.value())
+  decreases weights.size
+
+  spec finer = scale.value() * parts.value()
+  claim result.fits(weights, finer)
+  claim result.counts(weights, finer) == scaled(@counts(weights, scale.value()), parts.value())
+
+  middle = weights.size / 2
   match self {
     :even => :even
     :few(tickets) => :few(tickets.map(held => held?.mul(parts)))
-    :halves(halves) => :halves(Halves {
-      in_first: halves.in_first.mul(parts),
-      first: Frozen.of(halves.first.split(parts)),
-      second: Frozen.of(halves.second.split(parts)),
-    })
+    :halves(halves) => {
+      first = Frozen.of(halves.first.split(weights[..middle], scale, parts))
+      second = Frozen.of(halves.second.split(weights[middle..], scale, parts))
+      proof scaling_scales_the_sum(
+        halves.first.counts(weights[..middle], scale.value()),
+        parts.value(),
+      )
+      :halves(Halves { in_first: halves.in_first.mul(parts), first, second })
+    }
   }
 }
 
@@ -143,6 +210,23 @@ fn even_total(weights: [Int], scale: Nat) -> Nat { scale.mul(total_of(weights)) 
 // Some tickets that an option loses, or else gains.
 data Change { count: read Nat, is_loss: Bool }
 
+spec fn Change.gain(self) -> Int {
+  if @is_loss { -@count.value() } else { @count.value() }
+}
+
 fn Change.applied_to(self, held: Nat) -> Nat {
+  claim result.value() == held.value() + @gain()
+
   if @is_loss { subtract(held, @count) } else { held.add(@count) }
+}
+
+proof fn no_count_is_negative(spread: Spread, weights: [Int], scale: Int) {
+  require spread.fits(weights, scale), scale >= 0
+  decreases weights.size
+  claim every count in spread.counts(weights, scale) { count >= 0 }
+
+  if spread is :halves(halves) {
+    no_count_is_negative(halves.first, weights[..weights.size / 2], scale)
+    no_count_is_negative(halves.second, weights[weights.size / 2..], scale)
+  }
 }

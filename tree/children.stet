@@ -5,21 +5,27 @@ part of node
 // The children of a range of options. Its methods are told how many options that is.
 type Children = unexplored | few(List<Node>) | halves(Frozen<Children>, Frozen<Children>)
 
-spec fn Children.are(self, nodes: [Node]) -> Bool {
-  decreases nodes.size
+spec fn Children.at(self, count: Int, option: Int) -> Node {
+  decreases count
 
-  middle = nodes.size / 2
+  middle = count / 2
   match self {
-    :unexplored => every node in nodes { node is :unexplored }
-    :few(listed) => nodes.size <= few_options and identical(listed[..], nodes)
-    :halves(first, second) =>
-      nodes.size > few_options and first.are(nodes[..middle]) and second.are(nodes[middle..])
+    :few(nodes) if count <= few_options => nodes.get(option) else Node.unexplored
+    :halves(first, second) if count > few_options => if option < middle {
+      first.at(middle, option)
+    } else {
+      second.at(count - middle, option - middle)
+    }
+    else => :unexplored
   }
 }
 
 // Returns the children of the options from `start` on.
 fn Children.of(explored: Map<Int, Node>, start: Size, count: Size) -> Children {
   decreases count
+  claim every at in 0..count {
+    identical(result.at(count, at), child_in(explored, start + at))
+  }
 
   if count <= few_options {
     nodes = List.filled_by(count, at => explored.get(start + at) else Node.unexplored)
@@ -36,22 +42,26 @@ fn Children.of(explored: Map<Int, Node>, start: Size, count: Size) -> Children {
 fn Children.get(self, count: Size, option: Int) -> Node {
   require 0 <= option < count
   decreases count
+  claim identical(result, @at(count, option))
 
   middle = count / 2
   match self {
-    :unexplored => :unexplored
-    :few(nodes) => nodes[option]
-    :halves(first, second) => if option < middle {
+    :few(nodes) if count <= few_options => nodes[option]
+    :halves(first, second) if count > few_options => if option < middle {
       first.get(middle, option)
     } else {
       second.get(count - middle, option - middle)
     }
+    else => :unexplored
   }
 }
 
 fn Children.replacing(self, count: Size, option: Int, take child: Node) -> Children {
   require 0 <= option < count
   decreases count
+  claim every other in 0..count {
+    identical(result.at(count, other), if other == option { old child } else { @at(count, other) })
+  }
 
   if count <= few_options {
     var nodes = if self is :few(kept) { kept } else { List.filled(count, Node.unexplored) }
@@ -76,19 +86,34 @@ fn Children.replacing(self, count: Size, option: Int, take child: Node) -> Child
 // Returns the options from `start` on whose children aren't unexplored, in order.
 fn Children.explored(self, start: Size, count: Size) -> List<Int> {
   decreases count
+  claim every option in result { start <= option < start + count }
+  claim is_rising(result)
+  claim every at in 0..count { result.has(start + at) or @at(count, at) is :unexplored }
 
   middle = count / 2
   match self {
-    :unexplored => []
-    :few(nodes) => {
+    :few(nodes) if count <= few_options => {
       var options = List<Int>()
-      for at, node in nodes {
-        if node is not :unexplored { options.push(start + at) }
+      for at in 0..count {
+        invariant every option in options { start <= option < start + at }
+        invariant is_rising(options)
+        invariant every done in 0..at {
+          options.has(start + done) or nodes.get(done) is some(:unexplored)
+        }
+
+        if nodes[at] is not :unexplored { options.push(start + at) }
       }
 
       options
     }
-    :halves(first, second) =>
+    :halves(first, second) if count > few_options =>
       first.explored(start, middle) + second.explored(start + middle, count - middle)
+    else => []
+  }
+}
+
+pub spec fn is_rising(options: [Int]) -> Bool {
+  every at in 0..options.size {
+    every earlier in 0..at { options[earlier] < options[at] }
   }
 }

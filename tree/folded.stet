@@ -103,10 +103,20 @@ fn Folded.unfold(self) -> Fork {
   kept = Children.of(@explored, 0, @weights.values.size)
   var changed = Map<Int, Nat>()
   for option, child in @explored {
-    changed[option] = tickets_left(@all_tickets(option), child) else panic("`add` found them whole")
+    invariant every done: Int {
+      changed.has(done) == (@explored.has(done) and not _rest.has(done))
+    }
+
+    invariant every done, held in changed { held.value() == @tickets.counts[done] }
+
+    held = tickets_left(@all_tickets(option), child) else panic("`add` found them whole")
+    prove identical(child, child_in(@explored, option))
+    proof cancel(child.left().bottom, held.value(), @tickets.counts[option])
+    changed[option] = held
   }
 
   odds = Odds.from_tickets(@weights, @scale, changed, @banned, @banned_counts)
+  prove odds.counts() == @tickets.counts
   spec node = Node.folded(Frozen.of(self))
   prove every option, child in children {
     odds.left_in(option).equals(@weights.share(option).times(child.left()))

@@ -31,8 +31,9 @@ pub type Fork {
   kept: Children,
   pub readonly children: ProofOnly<List<Node>>,  // The same, as a list for claims.
 }
-  claim @kept.are(@children)
   claim @children.size == @weights.values.size and @children.size == @odds.counts().size
+  claim @odds.weights == @weights
+  claim every option, child in @children { identical(child, @kept.at(@children.size, option)) }
   // An option's odds are its original share, times the part of its child that remains.
   claim every option, child in @children {
     @odds.left_in(option).equals(@weights.share(option).times(child.left()))
@@ -247,7 +248,12 @@ pub fn Fork.child(self, option: Int) -> Node {
 }
 
 // Returns the options whose children aren't unexplored, in order.
-pub fn Fork.explored(self) -> List<Int> { @kept.explored(0, @weights.values.size) }
+pub fn Fork.explored(self) -> List<Int> {
+  claim is_rising(result) and every option in result { 0 <= option < @children.size }
+  claim every option, child in @children { result.has(option) or child is :unexplored }
+
+  @kept.explored(0, @weights.values.size)
+}
 
 // Makes a fork of a trail's first step.
 fn Fork.starting(trail: Trail) -> Fork {
@@ -276,15 +282,21 @@ fn Fork.starting(trail: Trail) -> Fork {
 }
 
 // Whether any path remains that takes this option.
-pub fn Fork.can_take(self, option: Int) -> Bool {
-  claim result == (@weights.allows(option) and @children[option].left().top > 0)
+pub spec fn Fork.has_left(self, option: Int) -> Bool {
+  claim result == (@odds.left_in(option).top > 0)
   claim if result { @odds.left().top > 0 }
+
+  @weights.share(option).top > 0 and @children[option].left().top > 0
+}
+
+pub fn Fork.can_take(self, option: Int) -> Bool {
+  claim result == @has_left(option)
 
   @weights.allows(option) and not @child(option).is_exhausted()
 }
 
 pub fn Fork.pick(self, edit bits: any Bits) -> Int {
-  claim @can_take(result)
+  claim @has_left(result)
   claim has_won(@odds.tickets_of(result))
 
   @odds.pick(edit bits)

@@ -121,7 +121,7 @@ pub fn Walk.follow(edit self, offered: [Int], option: Int, edit catalog: Catalog
     identical(self, old self)
   }
 
-  claim if succeeds and old @ahead is some(fork) { result == fork.can_take(option) }
+  claim if succeeds and old @ahead is some(fork) { result == fork.has_left(option) }
   claim (succeeds and result) == (old self).can_follow(Choice { weights: offered, option })
 
   weights = @accept(offered, edit catalog)
@@ -173,7 +173,7 @@ pub spec fn Walk.has_stepped(self, before: Walk, offered: [Int], option: Int) ->
 
 fn Walk.advance(edit self, take step: Step) {
   proved require if @ahead is some(fork) {
-    step.weights == fork.weights and fork.can_take(step.option)
+    step.weights == fork.weights and fork.has_left(step.option)
   }
 
   claim @steps == old @steps + [old step] and identical(@root, old @root)

@@ -118,7 +118,7 @@ pub proof fn runs_can_be_followed(walk: Walk, run: List<Choice>) {
   runs_go_on(walk, run, depth)
   if walk.ahead is some(fork) {
     runs_are_open(fork.children[run[depth].option], run[depth + 1..])
-    prove fork.can_take(run[depth].option)
+    prove fork.has_left(run[depth].option)
   }
 }
 
