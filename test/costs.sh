@@ -1,11 +1,11 @@
 #!/bin/sh
-# Runs each job in test/costs/ in a process of its own, so that it can tell its peak memory. A job
+# Runs each job in costs/ in a process of its own, so that it can tell its peak memory. A job
 # checks its own answers and limits, and `timeout` only cuts short one that's far over them.
 set -eu
 
 folder=$(mktemp -d)
 trap 'rm -rf "$folder"' EXIT
-stet build test/costs/main.stet -o "$folder/costs"
+stet build costs/main.stet -o "$folder/costs"
 
 status=0
 for job in $("$folder/costs"); do
