@@ -216,6 +216,8 @@ pub fn Sampler.ban(edit self, prefix: [Int]) -> Fraction fails Problem {
     }
   } by {
     runs_are_open(@root, run)
+
+    // So the prefix is open, and an open one is refused for no other reason.
     if prefix.is_prefix_of(options_of(run)) { prefixes_are_open(@root, prefix, options_of(run)) }
   }
 

@@ -95,12 +95,6 @@ fn Children.explored(self, start: Size, count: Size) -> List<Int> {
     :few(nodes) if count <= few_options => {
       var options = List<Int>()
       for at in 0..count {
-        invariant every option in options { start <= option < start + at }
-        invariant is_rising(options)
-        invariant every done in 0..at {
-          options.has(start + done) or nodes.get(done) is some(:unexplored)
-        }
-
         if nodes[at] is not :unexplored { options.push(start + at) }
       }
 

@@ -48,8 +48,6 @@ fn has_paths_beside(trail: Frozen<Trail>, prefix: [Int], start: Size) -> Bool fa
   steps = trail.steps()
   var shared = 0
   while steps.get(shared) is some(step) and prefix.get(start + shared) == step.option {
-    invariant 0 <= shared <= steps.size and start + shared <= prefix.size
-    invariant every at in 0..shared { steps[at].option == prefix[start + at] }
     invariant if is_open_beside(steps, prefix[start..]) {
       is_open_beside(steps[shared..], prefix[start + shared..])
     }
