@@ -1,6 +1,6 @@
 // The odds of a choice whose options have lost some of their probability. It's still a raffle with
 // whole tickets, which are split into smaller ones whenever a subtraction needs that.
-part spread
+part spread, spread_laws
 
 import big { Nat }
 import ./bits { Bits, random_below }
@@ -19,6 +19,7 @@ pub type Odds {
   spread: Spread,
   pub readonly total: Nat,
   pub readonly banned: Nat,  // How many more tickets there would be if every ban were lifted.
+  // For claims, each option's part of `total` and of `banned`.
   tickets: ProofOnly<TicketCounts>,
   banned_counts: ProofOnly<TicketCounts>,
 }
@@ -31,7 +32,6 @@ pub type Odds {
   claim @banned_counts.counts.size == @tickets.counts.size
   claim @banned.value() == @banned_counts.counts.sum()
 
-// A number for each option.
 pub spec data TicketCounts { counts: List<Int> }
 
 pub spec fn TicketCounts.adding(self, option: Int, count: Int) -> TicketCounts {
@@ -271,10 +271,4 @@ proof fn tickets_add(a: Ratio, b: Ratio, for_a: Int, for_b: Int, sum: Ratio) {
   require a.bottom > 0, b.bottom > 0, for_a > 0, a.bottom * for_a == b.bottom * for_b
   require sum == over(for_a * a.top + b.top * for_b, a.bottom * for_a)
   claim sum.equals(a.plus(b))
-}
-
-proof fn scaling_scales_the_sum(counts: [Int], factor: Int) {
-  claim scaled(counts, factor).sum() == factor * counts.sum()
-
-  if counts.size > 0 { scaling_scales_the_sum(counts[1..], factor) }
 }

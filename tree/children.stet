@@ -5,6 +5,7 @@ part of node
 // The children of a range of options. Its methods are told how many options that is.
 type Children = unexplored | few(List<Node>) | halves(Frozen<Children>, Frozen<Children>)
 
+// An option's child, for claims.
 spec fn Children.at(self, count: Int, option: Int) -> Node {
   decreases count
 
