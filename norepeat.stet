@@ -106,7 +106,7 @@ pub fn Sampler.remaining(self) -> Fraction {
 pub fn Sampler.covered(self) -> Fraction {
   claim result.ratio() == over(1, 1).minus(@left())
 
-  @remaining().complement()
+  @remaining.complement()
 }
 
 // The two parts of what's covered. A path that was drawn before a ban counts only as drawn.

@@ -77,7 +77,7 @@ fn entry_of(node: Node, edit offers: Offers) -> (Entry, List<Node>) {
     :fork(fork) => {
       explored = fork.explored()
       offer = offers.position_of(fork.weights)
-      children = explored.map(option => fork.child(option))
+      children = explored.map(option => copy fork.child(option))
       (:fork(ForkEntry { offer, scale: fork.odds.scale.bytes(), explored }), children)
     }
     :folded(folded) => {

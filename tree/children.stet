@@ -40,7 +40,9 @@ fn Children.of(explored: Map<Int, Node>, start: Size, count: Size) -> Children {
   :halves(Frozen.of(first), Frozen.of(second))
 }
 
-fn Children.get(self, count: Size, option: Int) -> Node {
+const unexplored_child: Node = :unexplored
+
+fn Children.get(self, count: Size, option: Int) -> read Node {
   require 0 <= option < count
   decreases count
   claim identical(result, @at(count, option))
@@ -53,7 +55,7 @@ fn Children.get(self, count: Size, option: Int) -> Node {
     } else {
       second.get(count - middle, option - middle)
     }
-    else => :unexplored
+    else => unexplored_child
   }
 }
 

@@ -240,7 +240,7 @@ pub fn Fork.untouched(weights: Frozen<Weights>) -> Fork {
   }
 }
 
-pub fn Fork.child(self, option: Int) -> Node {
+pub fn Fork.child(self, option: Int) -> read Node {
   require 0 <= option < @weights.values.size
   claim identical(result, @children[option])
 
