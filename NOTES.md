@@ -19,13 +19,15 @@ None.
    comes back by itself, and the rest keep their exact odds.
 8. A damaged save, or one with another label, is refused, and never gives me a sampler that has
    forgotten something.
+9. Every answer is exact however wide the choice, and a change in even one of its weights counts as
+   different weights.
+10. Repeating a ban that's in force returns 0, changes nothing and is quick, also after a load.
 
 ## Other rules
 - A ban counts as covered, so covered and remaining always add up to 1.
 - Weights are compared as they're written, so `[1, 2]` differs from `[2, 4]`.
 - A prefix that no run has reached is banned by replay, which needs the procedure.
 - A run that fails is forgotten along with its weights, and leaves no trace in a save.
-- All 64 bits of every word from my own source have to be random. The sampler never checks that.
 - Bits that aren't random may hang a choice, as endless 1 bits do for `[1, 2]`.
 - Paths that share tens of thousands of choices can take gigabytes, and that cost is accepted.
 - An option whose weight is 0 is never taken, and exhaustion doesn't wait for it.
@@ -52,3 +54,6 @@ None.
 - A ban from a save in the first format stays for good, even when a later ban around it is lifted.
 - 20,000 shuffles of 52 cards save in 5 MB, and 5,000 phrases of three words out of 5,000 in 1 MB.
   Saving and loading either takes at most about twice as long as its draws. No path is too long.
+- Repeating bans takes no longer than making them did.
+- Ten packets of up to 65,536 bytes take at most 5 s and 200 MB. 5,000 sentences from a vocabulary
+  of 5,000 words, or 1,000 shuffles of 1,000 items, take under 1 GB.

@@ -129,12 +129,18 @@ Paired is Bits {
 ```
 
 ## What it costs
-On one test machine, a draw of 20 to 200 choices took 15 to 70 µs, and all 1,048,576 paths of 20 coin flips took about 20 s and 180 MB. Memory grows with the paths drawn, and a subtree is freed once it's all been drawn. What's under a ban is kept, in memory and in saves, so that it can be lifted. Lifting 100,000 bans of 18 coin flips took 0.3 s all at once, or 2 s one at a time, where making them took 1.5 s. Exact numbers make three cases dearer:
-- A long prefix that several paths or bans share takes memory that grows with the square of its length, even if the earlier ban was lifted. 20 lopsided paths of 3,000 choices took 130 MB. Weights aren't reduced, so four paths that shared 20,000 choices of `[100, 0]` took 1.9 GB. Use small weights where you can, such as `[1, 0]`.
+On one test machine, a draw of 20 to 200 choices took 15 to 70 µs, and all 1,048,576 paths of 20 coin flips took about 20 s and 200 MB. Memory grows with the paths drawn, and a subtree is freed once it's all been drawn. What's under a ban is kept, in memory and in saves, so that it can be lifted. Lifting 100,000 bans of 18 coin flips took 0.3 s all at once, or 2 s one at a time, where making them took 1.5 s. Exact numbers make three cases dearer:
+- A long prefix that several paths or bans share takes memory that grows with the square of its length, even if the earlier ban was lifted. 20 lopsided paths of 3,000 choices took 140 MB. Weights aren't reduced, so four paths that shared 20,000 choices of `[100, 0]` took 2 GB. Use small weights where you can, such as `[1, 0]`.
 - A long path takes time that grows with the square of its length. One of 100,000 choices took about 1 s.
 - If the weights keep adding up to new totals, each draw is slower than the last. With 20 choices that each had their own nine-digit total, 2,000 draws took 2 s and 4,000 took 7 s.
 
-A save of 20,000 shuffles of 52 cards was 2.4 MB, and saving and loading it took a third as long as the draws. One of 5,000 phrases of three words out of 5,000 was 0.1 MB, and took a fiftieth as long. The first two costs above apply here too: three paths that shared 20,000 choices of `[100, 0]` made a save of 166 MB, and a long path takes nearly as long to load as to draw. A load's memory is in proportion to the size of the save, even if it's forged, but its time can grow with the square of that size.
+A wide choice costs about what narrow ones with the same odds do, plus the time to read its weights, since every one is checked on each call. Picking each of 100,000 words once took 2 s. Ten packets, each a length below 65,536 and then that many bytes, took 0.5 s and 15 MB.
+- A choice that several paths share keeps a number for each option that they took, which is as long as the longest path after that choice. So one very long path makes the many short ones beside it dearer.
+- An offer of more than 64 weights is kept once, however often it's made. 5,000 sentences of 20 words out of 5,000 took 30 MB, and 1,000 shuffles of 1,000 items took 80 MB. Such offers are freed in batches, so those of used-up paths may stay a while, in up to about as much memory as the sampler needed at its largest. A narrower offer is kept again for each choice, unless it's the same as the one just before.
+
+Repeating a ban that's in force needs no arithmetic, and nor does a `ban` that's refused. After a load, 1,000 repeats took 1 ms, where making them took 0.8 s.
+
+A save of 20,000 shuffles of 52 cards was 2.4 MB, and saving and loading it took nearly as long as the draws. One of 5,000 phrases of three words out of 5,000 was 0.1 MB, and took a quarter as long. The costs of long prefixes and paths apply here too: three paths that shared 20,000 choices of `[100, 0]` made a save of 166 MB, and a long path takes nearly as long to load as to draw. A load's memory is in proportion to the size of the save, even if it's forged, but its time can grow with the square of that size.
 
 ## What's proved
 A path is *open* if the sampler could still draw it. Every path is open in a new sampler. Once a draw or a replay has shown what the procedure offers, paths that contradict that are closed for good, and the rules below leave those out.
@@ -173,6 +179,7 @@ For a procedure that swaps its `Run` for any other, it's proved that a draw's pa
 These things are checked on every call, and it would panic if one were false:
 - No probability is taken below 0, and each division that should be exact leaves no remainder.
 - A replay which ends early has met a weight of 0 somewhere unexplored.
+- A ban that has found a path under its prefix can follow that prefix to its end.
 - A lift finds a ban wherever the sampler's totals say that there is one.
 - A ban that returns 0 around longer bans follows known choices to a place with no path left.
 
@@ -182,10 +189,12 @@ These things are checked on every call, and it would panic if one were false:
 - That a lift brings back all that it should after a long history. Its effect, and that of each draw and ban on it, are proved a call at a time.
 - That a loaded sampler makes the same draws from the same bits, and gives the same answers to bans and lifts and the same reports.
 - That the same bits give the same draws as they did before `lift` was added, that saves from then still load, and that their bans stay.
+- That choices of up to 300 options give the same answers and saves as they did before wide choices were made cheap.
+- What any call costs in time or memory.
 - That the same history gives the same bytes, even with loads in between, and how large a save is.
 - That a later version is refused as too new. Damage to several bytes is left to a 64-bit checksum.
 - That no call panics or hangs, a lift included, even on a forged save.
 - Which problem is reported, the place and the weights that it names, and its message.
 - How a `Fraction` is printed, and its `to_float`.
 
-tests/model.tests compares the sampler with a plain list of the paths of small procedures, and counts the bit patterns that pick each option. tests/unruly.tests predicts every result and problem for procedures of up to six choices and seven options, which may change their weights or fail among other draws, both kinds of ban and lifts. It also runs a sampler that keeps being saved and loaded beside one that never is. tests/forging.tests draws every path from forged saves, before and after lifting their bans, and tests/first_version.tests and tests/second_version.tests keep saves that every later version has to load. Other tests try the first and last number of each option's range, at up to 20,000 bits. test/importer.sh runs both examples above from another program, and proves a claim there that relies on the package's.
+tests/model.tests compares the sampler with a plain list of the paths of small procedures, and counts the bit patterns that pick each option. tests/unruly.tests predicts every result and problem for procedures of up to six choices and seven options, which may change their weights or fail among other draws, both kinds of ban and lifts. It also runs a sampler that keeps being saved and loaded beside one that never is. tests/forging.tests draws every path from forged saves, before and after lifting their bans, and tests/first_version.tests and tests/second_version.tests keep saves that every later version has to load. Other tests try the first and last number of each option's range, at up to 20,000 bits. test/costs.sh times wide choices and repeated bans, and measures their memory, in the jobs in costs/. test/importer.sh runs the three examples above from another program, and proves a claim there that relies on the package's.
