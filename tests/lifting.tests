@@ -136,6 +136,36 @@ test "the weights are still known after a lift, and the prefix can be banned aga
   expect sampler.ban([0, 2]) == Fraction(1, 8)
 }
 
+fn longer_menu(edit run: Run) {
+  var zeros = Zeros {}
+  if run.choose([3, 1], edit zeros) == 0 { _ = run.choose([3, 2, 1, 2], edit zeros) }
+}
+
+test "a change in a part that's all been drawn isn't noticed after a lift" {
+  var sampler = after_bans([[1]])
+  expect drain(edit sampler) == "[0, 0] 3/8, [0, 1] 1/4, [0, 2] 1/8"
+  expect sampler.lift([1]) == Fraction(1, 4)
+
+  draw = sampler.draw(longer_menu) else panic("a path came back")
+  expect "{draw.path} {draw.probability}" == "[1] 1/4" and sampler.draw(longer_menu) is none
+}
+
+test "weights that were never seen under a ban may change before its lift" {
+  var sampler = Sampler.new(), draws = List<Text>()
+  expect sampler.ban_by_replay([0], drink) == Fraction(3, 4)
+  expect sampler.lift([0]) == Fraction(3, 4)
+  while sampler.draw(longer_menu) is some(draw) { draws.push("{draw.path} {draw.probability}") }
+  expect draws.join(", ") == "[0, 0] 9/32, [0, 1] 3/16, [0, 2] 3/32, [0, 3] 3/16, [1] 1/4"
+}
+
+test "a prefix that doesn't exist passes inside a ban, and is refused once that's lifted" {
+  var sampler = after_bans([[0]])
+  expect sampler.ban([0, 9]).is_zero() and sampler.lift([0]) == Fraction(3, 4)
+  expect sampler.ban([0, 9]) fails :unexplored([0])
+  expect sampler.ban_by_replay([0, 9], drink) fails :no_such_choice([0, 9])
+  expect sampler.remaining() == Fraction(1)
+}
+
 test "a path that was drawn before its ban doesn't come back" {
   var sampler = Sampler.new()
   expect sampler.draw(drink)?.path == [0, 0]
@@ -151,6 +181,37 @@ test "a ban can be lifted after a save and a load" {
   loaded = reloaded(loaded)
   expect loaded.remaining() == Fraction(7, 8) and loaded.banned() == Fraction(1, 8)
   expect loaded.lift([0, 2]) == Fraction(1, 8)
+}
+
+fn options_left(edit sampler: Sampler, weights: [Int]) -> List<Int> {
+  var zeros = Zeros {}, options = List<Int>()
+  while sampler.draw((edit run) => run.choose(weights, edit zeros)) is some(draw) {
+    options.push(draw.value)
+  }
+
+  options
+}
+
+test "so can those at the ends of a wide choice's halves" {
+  (width, banned) = each(
+    (64, [0, 31, 32, 63]),
+    (65, [0, 31, 32, 64]),
+    (128, [0, 63, 64, 127]),
+    (129, [0, 63, 64, 128]),
+  )
+
+  var sampler = Sampler.new(), zeros = Zeros {}
+  weights = List.filled(width, 1)
+  for option in banned {
+    _ = sampler.ban_by_replay([option], (edit run) => run.choose(weights, edit zeros))
+  }
+
+  others = List.filled_by(width, option => option).filter(option => not banned.has(option))
+  expect options_left(edit sampler, weights) == others
+
+  sampler = reloaded(sampler)
+  expect sampler.lift([]) == Fraction(4, width)
+  expect options_left(edit sampler, weights) == banned and sampler.drawn() == Fraction(1)
 }
 
 // The first version of the format wrote this, after a ban of [0, 2].

@@ -1,6 +1,6 @@
 import norepeat { Fraction, Mismatch, Offer, Run, Sampler }
 import random { Rng }
-import ./helpers { reloaded }
+import ./helpers { Zeros, reloaded }
 
 data Broken {}
 
@@ -92,4 +92,35 @@ test "a change in any one weight of a wide choice is stopped, even if the sample
     (edit run) => offer_twice(edit run, edit rng, changed, changed)
   ) fails :different_weights(Mismatch { after: [], expected: usual, offered: changed })
   expect sampler.save("") == save
+}
+
+fn fail_after_option_one(edit run: Run) {
+  var zeros = Zeros {}
+  if run.choose([1, 2], edit zeros) == 1 { fail Broken {} }
+}
+
+test "a path that always fails remains until it's banned" {
+  var sampler = Sampler.new()
+  first = sampler.draw(fail_after_option_one) else panic("a new sampler has a path")
+  expect first.path == [0] and first.probability == Fraction(1, 3)
+
+  for _ in 0..3 { expect sampler.draw(fail_after_option_one) fails Broken {} }
+  expect sampler.remaining() == Fraction(2, 3)
+  expect sampler.ban([1]) == Fraction(2, 3) and sampler.is_exhausted()
+}
+
+test "a wide offer that gives no odds leaves no trace, and one positive weight is enough" {
+  var sampler = Sampler.new(), zeros = Zeros {}
+  for weights in [List.filled(65, 0), List.filled(64, 1) + [-1]] {
+    expect sampler.draw((edit run) => run.choose(weights, edit zeros)) fails :bad_weights(Offer {
+      after: [],
+      weights,
+    })
+  }
+
+  expect sampler.save("") == Sampler.new().save("")
+
+  last_only = List.filled(64, 0) + [5]
+  expect sampler.draw((edit run) => run.choose(last_only, edit zeros))?.path == [64]
+  expect sampler.draw((edit run) => run.choose(last_only, edit zeros)) is none
 }
