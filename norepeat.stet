@@ -5,8 +5,12 @@
 //     while sampler.draw((edit run) => run.choose([6, 3, 1], edit rng)) is some(draw) {
 //       Console.print("{draw.path} had {draw.probability}, and {draw.covered} is now covered")
 //     }
+//
+// This file has the public calls. Their workings, and the terms of their claims, are in sampler/.
 
 pub module
+
+part sampler/laws, sampler/recording, sampler/run
 
 import ./numbers/bits
 import ./numbers/fraction { difference }
@@ -69,6 +73,40 @@ pub data Draw<T> {
   covered: Fraction,      // The share of all probability that's used up, including this path's.
 }
 
+// Chooses an option, and returns its position in `weights`. One whose weight is 0 is never chosen.
+// Once this has failed, the run is over, and every later call fails in the same way.
+pub fn Run.choose(edit self, weights: [Int], edit source: any Bits) -> Int fails Problem {
+  // The option that's returned is the one that the path records.
+  claim if succeeds {
+    @choices() == (old self).choices() + [Choice { weights, option: result }]
+  }
+
+  // It records the offer that ends a replay too, and no other that fails.
+  spec is_recorded = old @stopped_by is none and (succeeds or fails :replay_ended)
+  claim @offers() == (old self).offers() + if is_recorded { [weights] } else { [] }
+
+  claim if succeeds { 0 <= result < weights.size and weights[result] > 0 }
+
+  // In a draw, it's the option that holds the one random number that this call drew.
+  claim if succeeds and not @is_replay() { has_won((old self).tickets_for(weights, result)) }
+  claim if succeeds and not @is_replay() {
+    @chance() == (old self).chance().times((old self).tickets_for(weights, result).chance())
+  }
+
+  // A draw is stopped by weights that the walk doesn't accept, and by nothing else.
+  claim if not @is_replay() {
+    succeeds == (old @stopped_by is none and (old @walk).accepts(weights))
+  }
+
+  claim if fails reason { @stopped_by == reason }
+
+  @check_not_stopped()
+  @next_option(weights, edit source) catch reason {
+    @stopped_by = reason
+    fail reason
+  }
+}
+
 pub fn Sampler.new() -> Sampler {
   claim every run: List<Choice> { result.can_draw(run) == is_possible(run) }
   claim every run: List<Choice> { result.can_draw_once_lifted(run, 0) == is_possible(run) }
@@ -76,57 +114,6 @@ pub fn Sampler.new() -> Sampler {
   claim result.adds_up()
 
   Sampler { root: :unexplored, remaining: Fraction(1), banned_total: Fraction(0) }
-}
-
-// Returns bytes from which `load` can carry on. The label is any text that names the procedure.
-pub fn Sampler.save(self, label: Str) -> List<u8> {
-  claim is_intact(result)
-
-  write_save(State { root: @root, banned: copy @banned_total }, label)
-}
-
-// Makes a sampler that carries on just as the saved one would have. The label has to be exactly the
-// one that it was saved under.
-pub fn Sampler.load(bytes: [u8], label: Str) -> Sampler fails LoadProblem {
-  claim if not is_intact(bytes) { fails :damaged }
-  claim if succeeds { result.adds_up() }
-
-  state = read_save(bytes, label)
-  Sampler { root: state.root, remaining: state.root.remaining(), banned_total: state.banned }
-}
-
-// The probability of the paths that can still be drawn.
-pub fn Sampler.remaining(self) -> Fraction {
-  claim result.ratio() == @left()
-
-  copy @remaining
-}
-
-// The probability of all the others, which have been either drawn or banned.
-pub fn Sampler.covered(self) -> Fraction {
-  claim result.ratio() == over(1, 1).minus(@left())
-
-  @remaining.complement()
-}
-
-// The two parts of what's covered. A path that was drawn before a ban counts only as drawn.
-pub fn Sampler.drawn(self) -> Fraction {
-  claim result.ratio().equals(over(1, 1).minus(@left().plus(@banned().ratio())))
-
-  @remaining().add(@banned_total).complement()
-}
-
-pub fn Sampler.banned(self) -> Fraction { @banned_total }
-
-pub fn Sampler.is_exhausted(self) -> Bool {
-  claim result == @remaining().is_zero()
-  claim every run: List<Choice> {
-    if result { not @can_draw(run) }
-  } by {
-    runs_are_open(@root, run)
-  }
-
-  @root.is_exhausted()
 }
 
 // Runs the procedure along a path that's new. Returns none, without running it, if none is left.
@@ -328,274 +315,53 @@ pub fn Sampler.lift(edit self, prefix: [Int]) -> Fraction {
   gained
 }
 
-// Makes a run's choices again, in this sampler's tree. The run's own walk can't be trusted, since a
-// procedure can swap its Run for that of another sampler.
-fn Sampler.retrace(self, run: Run) -> Walk fails Problem {
-  claim if succeeds {
-    identical(result.root, @root) and choices_of(result.steps) == run.choices()
-  }
+// The probability of the paths that can still be drawn.
+pub fn Sampler.remaining(self) -> Fraction {
+  claim result.ratio() == @left()
 
-  // A run that can be drawn always fits.
-  claim every whole: List<Choice> {
-    if whole == run.choices() and @can_draw(whole) { succeeds and result.ahead is none }
-  }
-
-  var walk = Walk.from(@root) else panic("a run only starts if a path remains")
-  for at, step in run.walk.steps {
-    invariant identical(walk.root, @root) and choices_of(walk.steps) == run.choices()[..at]
-    invariant path_of(walk.steps) == path_of(run.walk.steps)[..at]
-
-    prove every whole: List<Choice> {
-      if whole == run.choices() and @can_draw(whole) { walk.can_follow(step.choice()) }
-    } by {
-      runs_can_be_followed(walk, whole)
-    }
-
-    if not walk.retake(step) { fail :swapped_run }
-  }
-
-  prove every whole: List<Choice> {
-    if whole == run.choices() and @can_draw(whole) { walk.ahead is none }
-  } by {
-    runs_can_be_followed(walk, whole)
-  }
-
-  walk
+  copy @remaining
 }
 
-// Bans a prefix that has no path left, and returns 0.
-fn Sampler.ban_used_up(edit self, prefix: [Int]) -> Fraction {
-  claim result.is_zero() and @is_as_open_as(old self)
-  claim if not (old self).is_open(prefix) { @has_banned(old self, prefix) }
+// The probability of all the others, which have been either drawn or banned.
+pub fn Sampler.covered(self) -> Fraction {
+  claim result.ratio() == over(1, 1).minus(@left())
 
-  if with_outer_ban(@root, prefix) is some(root) { @set_root(root) }
-  Fraction(0)
+  @remaining.complement()
 }
 
-fn Sampler.close_as_banned(edit self, walk: Walk) -> Fraction {
-  lost = @close(walk, is_ban: true)
-  @banned_total = @banned_total.add(lost)
-  lost
+// The two parts of what's covered. A path that was drawn before a ban counts only as drawn.
+pub fn Sampler.drawn(self) -> Fraction {
+  claim result.ratio().equals(over(1, 1).minus(@left().plus(@banned().ratio())))
+
+  @remaining().add(@banned_total).complement()
 }
 
-// This and the next are the only functions that close a path.
-fn Sampler.close(edit self, walk: Walk, is_ban: Bool) -> Fraction {
-  claim if identical(walk.root, old @root) {
-    @has_closed(old self, path_of(walk.steps), result, is_ban)
-  }
+pub fn Sampler.banned(self) -> Fraction { @banned_total }
 
-  claim if identical(walk.root, old @root) and not is_ban {
-    @withheld().equals((old self).withheld())
-  }
-
-  claim not result.is_zero()
-  claim @latest == choices_of(walk.steps) and options_of(@latest) == path_of(walk.steps)
-  claim if walk.ahead is none { result.ratio() == probability_of(@latest) }
-
+pub fn Sampler.is_exhausted(self) -> Bool {
+  claim result == @remaining().is_zero()
   claim every run: List<Choice> {
-    if walk.ahead is none and run == @latest { walk.root.can_draw(run) }
+    if result { not @can_draw(run) }
   } by {
-    a_finished_walk_can_be_drawn(walk, run, 0)
+    runs_are_open(@root, run)
   }
 
-  proof steps_match_their_choices(walk.steps)
-  @latest = proof_only(choices_of(walk.steps))
-  closing = walk.close(is_ban)
-  @set_root(take closing.node)
-  closing.lost
+  @root.is_exhausted()
 }
 
-fn Sampler.close_weightless(edit self, walk: Walk, next: Choice, edit catalog: Catalog) {
-  claim @latest == choices_of(walk.steps) + [next] and next.share().top == 0
-  claim if identical(walk.root, old @root) {
-    @has_closed(old self, path_of(walk.steps) + [next.option], Fraction(0), false)
-  }
+// Returns bytes from which `load` can carry on. The label is any text that names the procedure.
+pub fn Sampler.save(self, label: Str) -> List<u8> {
+  claim is_intact(result)
 
-  proof steps_match_their_choices(walk.steps)
-  @latest = proof_only(choices_of(walk.steps) + [next])
-  @set_root(walk.close_weightless(next, edit catalog))
+  write_save(State { root: @root, banned: copy @banned_total }, label)
 }
 
-fn Sampler.set_root(edit self, take root: Node) {
-  @remaining = root.remaining()
-  @root = root
-}
+// Makes a sampler that carries on just as the saved one would have. The label has to be exactly the
+// one that it was saved under.
+pub fn Sampler.load(bytes: [u8], label: Str) -> Sampler fails LoadProblem {
+  claim if not is_intact(bytes) { fails :damaged }
+  claim if succeeds { result.adds_up() }
 
-// The probability that remains.
-internal spec fn Sampler.left(self) -> Ratio { @root.left() }
-
-// The probability that a lift of every ban would bring back.
-internal spec fn Sampler.withheld(self) -> Ratio { @root.withheld() }
-
-// Whether what's banned is part of what's covered, so that the drawn share isn't negative, and what
-// can be lifted is part of what's banned.
-internal spec fn Sampler.adds_up(self) -> Bool {
-  fit_in_one(@left(), @banned_total.ratio()) and @withheld().is_at_most(@banned_total.ratio())
-}
-
-// Whether it differs from `other` only in how it's stored.
-internal spec fn Sampler.is_like(self, other: Sampler) -> Bool {
-  @root.is_like(other.root) and @banned_total.ratio() == other.banned_total.ratio()
-}
-
-// Whether it has the same shares and the same open paths as `other`.
-spec fn Sampler.is_as_open_as(self, other: Sampler) -> Bool {
-  @root.is_as_open_as(other.root) and identical(@banned_total, other.banned_total)
-}
-
-// Whether a run could still make these choices, as far as the sampler knows.
-pub spec fn Sampler.is_open(self, path: [Int]) -> Bool { @root.is_open(path) }
-
-// Whether a whole run, with these weights and options, can still be drawn.
-internal spec fn Sampler.can_draw(self, run: [Choice]) -> Bool { @root.can_draw(run) }
-
-// Whether it could be drawn once the prefix of its first `depth` options was lifted.
-internal spec fn Sampler.can_draw_once_lifted(self, run: [Choice], depth: Int) -> Bool {
-  @root.can_draw_once_lifted(run, depth)
-}
-
-// Whether no run starts with `prefix`, even after a lift of something longer.
-internal spec fn Sampler.keeps_out(self, prefix: [Int]) -> Bool { @root.keeps_out(prefix) }
-
-// Whether no lift would leave it a run that the same lift wouldn't leave in `before`.
-internal spec fn Sampler.has_no_more_than(self, before: Sampler) -> Bool {
-  @root.has_no_more_than(before.root)
-}
-
-// A lift takes no run away, and one of something longer than a run doesn't bring it back.
-internal proof fn lifts_only_add_runs(sampler: Sampler, run: [Choice], depth: Int) {
-  claim if sampler.can_draw(run) { sampler.can_draw_once_lifted(run, depth) }
-  claim if depth > run.size {
-    sampler.can_draw_once_lifted(run, depth) == sampler.can_draw(run)
-  }
-
-  lifts_only_undo_bans(sampler.root, run, depth)
-}
-
-spec fn Sampler.has_banned(self, before: Sampler, prefix: [Int]) -> Bool {
-  @root.has_banned(before.root, prefix)
-}
-
-// Whether `prefix` was open in `before`, and this is what's left once it's closed and `lost` is
-// subtracted.
-spec fn Sampler.has_closed(
-  self,
-  before: Sampler,
-  prefix: [Int],
-  lost: Fraction,
-  is_ban: Bool,
-) -> Bool {
-  options_of(@latest) == prefix
-    and Closing { node: @root, lost, is_ban }.closes(before.root, @latest)
-}
-
-// Whether it has closed the part of `prefix` up to an option whose weight is 0, and lost nothing.
-spec fn Sampler.has_closed_weightless(self, before: Sampler, prefix: [Int]) -> Bool {
-  @latest.last() is some(last)
-    and last.share().top == 0
-    and options_of(@latest).is_prefix_of(prefix)
-    and @has_closed(before, options_of(@latest), Fraction(0), false)
-}
-
-// The choices that this run has made.
-internal spec fn Run.choices(self) -> [Choice] { choices_of(@walk.steps) }
-
-// The weights that it has recorded, which in a replay may end with those of an option that it
-// couldn't take.
-internal spec fn Run.offers(self) -> [List<Int>] {
-  is_blocked = @stopped_by is some(:replay_ended)
-    and @replaying is some(prefix)
-    and @walk.steps.size < prefix.size
-  offers_of(@choices()) + if is_blocked { [@blocking_offer] } else { [] }
-}
-
-internal spec fn Run.is_replay(self) -> Bool { @replaying is not none }
-
-// The problem that has stopped it, if one has.
-internal spec fn Run.problem(self) -> Problem? { @stopped_by }
-
-// The tickets that an option holds in its next choice.
-internal spec fn Run.tickets_for(self, weights: [Int], option: Int) -> Tickets {
-  @walk.tickets_for(weights, option)
-}
-
-// The chance that uniform numbers would make the choices that it has made.
-internal spec fn Run.chance(self) -> Ratio { @walk.chance_now(0) }
-
-// Chooses an option, and returns its position in `weights`. One whose weight is 0 is never chosen.
-// Once this has failed, the run is over, and every later call fails in the same way.
-pub fn Run.choose(edit self, weights: [Int], edit source: any Bits) -> Int fails Problem {
-  // The option that's returned is the one that the path records.
-  claim if succeeds {
-    @choices() == (old self).choices() + [Choice { weights, option: result }]
-  }
-
-  // It records the offer that ends a replay too, and no other that fails.
-  spec is_recorded = old @stopped_by is none and (succeeds or fails :replay_ended)
-  claim @offers() == (old self).offers() + if is_recorded { [weights] } else { [] }
-
-  claim if succeeds { 0 <= result < weights.size and weights[result] > 0 }
-
-  // In a draw, it's the option that holds the one random number that this call drew.
-  claim if succeeds and not @is_replay() { has_won((old self).tickets_for(weights, result)) }
-  claim if succeeds and not @is_replay() {
-    @chance() == (old self).chance().times((old self).tickets_for(weights, result).chance())
-  }
-
-  // A draw is stopped by weights that the walk doesn't accept, and by nothing else.
-  claim if not @is_replay() {
-    succeeds == (old @stopped_by is none and (old @walk).accepts(weights))
-  }
-
-  claim if fails reason { @stopped_by == reason }
-
-  @check_not_stopped()
-  @next_option(weights, edit source) catch reason {
-    @stopped_by = reason
-    fail reason
-  }
-}
-
-fn Run.next_option(edit self, weights: [Int], edit source: any Bits) -> Int fails Problem {
-  prefix = @replaying else return @walk.choose(weights, edit @catalog, edit source)
-  option = prefix[@walk.steps.size]
-  if not @walk.follow(weights, option, edit @catalog) {
-    @blocking_offer = copy weights
-    fail :replay_ended
-  }
-
-  if @walk.steps.size == prefix.size { fail :replay_ended }
-  option
-}
-
-// Runs the procedure to the end of the prefix, or until it meets a weight of 0.
-fn Run.replay<T: Owned, E>(edit self, prefix: [Int], procedure: fn(edit Run) -> T fails Problem | E)
-    fails Problem | E {
-  claim if succeeds { path_of(@walk.steps).is_prefix_of(prefix) }
-
-  _ = procedure(edit self) catch failure {
-    if @stopped_by is none { fail failure }
-  }
-
-  if @replaying != prefix { fail :swapped_run }
-  if @stopped_by is some(:replay_ended) { return }
-  @check_not_stopped()
-  @walk.check_end()
-  fail :no_such_choice(prefix[..@walk.steps.size + 1])
-}
-
-// A problem is reported even if the procedure catches it, or fails with something else instead.
-fn Run.perform<T: Owned, E>(edit self, procedure: fn(edit Run) -> T fails Problem | E) -> T
-    fails Problem | E {
-  value = procedure(edit self) catch failure {
-    @check_not_stopped()
-    fail failure
-  }
-
-  @check_not_stopped()
-  value
-}
-
-fn Run.check_not_stopped(self) fails Problem {
-  if @stopped_by is some(reason) { fail reason }
+  state = read_save(bytes, label)
+  Sampler { root: state.root, remaining: state.root.remaining(), banned_total: state.banned }
 }
