@@ -59,7 +59,6 @@ pub type Sampler {
 // that were made on a copy wouldn't be part of the path.
 pub unique type Run {
   walk: Walk,
-  catalog: Catalog,
   replaying: List<Int>? = none,    // The options to take, in place of random ones.
   blocking_offer: List<Int> = [],  // The weights that gave the next of those no chance.
   stopped_by: Problem? = none,
@@ -142,17 +141,17 @@ pub fn Sampler.draw<T: Owned, E>(
   claim identical(@banned_total, old @banned_total)
   claim @withheld().equals((old self).withheld())
 
-  var run = Run { walk: try Walk.from(@root), catalog: @catalog }
+  var run = Run { walk: try Walk.from(@root, @catalog) }
   value = run.perform(procedure)
   run.walk.check_end()
   proof odds_are_kept(run.walk)
   proof steps_match_their_choices(run.walk.steps)
 
-  walk = @retrace(run)
+  walk = (take run.walk).retraced(@root)
   if walk.ahead is not none { fail :swapped_run }
+  path = walk.path()
   probability = @close(walk, is_ban: false)
-  @catalog = (take run.catalog).shelved(@root)
-  Draw { value, path: walk.path(), probability, covered: @covered() }
+  Draw { value, path, probability, covered: @covered() }
 }
 
 // Rules out every path that starts with `prefix`, and returns the probability that this removed,
@@ -212,7 +211,7 @@ pub fn Sampler.ban(edit self, prefix: [Int]) -> Fraction fails Problem {
   claim if fails or result.is_zero() { Walk.from never called }
 
   if not has_paths_under(@root, prefix) { return @ban_used_up(prefix) }
-  var walk = Walk.from(@root) else panic("a path remains")
+  var walk = Walk.from(@root, @catalog) else panic("a path remains")
   for at, option in prefix {
     invariant identical(walk.root, @root) and path_of(walk.steps) == prefix[..at]
     invariant walk.has_only_known_steps()
@@ -228,8 +227,9 @@ pub fn Sampler.ban(edit self, prefix: [Int]) -> Fraction fails Problem {
     runs_follow_or_branch_off(walk, run, 0)
   }
 
+  spec known = walk
   lost = @close_as_banned(walk)
-  proof a_known_walk_bans_its_path(walk, Closing { node: @root, lost, is_ban: true })
+  proof a_known_walk_bans_its_path(known, Closing { node: @root, lost, is_ban: true })
   lost
 }
 
@@ -271,25 +271,19 @@ pub fn Sampler.ban_by_replay<T: Owned, E>(
   }
 
   @ban(prefix) catch :unexplored(_) {
-    start = Walk.from(@root) else panic("an unexplored path remains")
-    var run = Run { walk: start, catalog: @catalog, replaying: copy prefix }
+    start = Walk.from(@root, @catalog) else panic("an unexplored path remains")
+    var run = Run { walk: start, replaying: copy prefix }
     run.replay(prefix, procedure)
-    var walk = @retrace(run)
-    var catalog = take run.catalog
-    lost = if prefix.get(walk.steps.size) is some(option) {
+    var walk = (take run.walk).retraced(@root)
+    if prefix.get(walk.steps.size) is some(option) {
       // The offer that ended the replay has to agree with this tree too.
-      if walk.follow(run.blocking_offer, option, edit catalog) {
-        panic("only a weight of 0 ends a replay early")
-      }
+      if walk.follow(run.blocking_offer, option) { panic("only a weight of 0 ends a replay early") }
 
-      @close_weightless(walk, Choice { weights: run.blocking_offer, option }, edit catalog)
+      @close_weightless(walk, Choice { weights: run.blocking_offer, option })
       Fraction(0)
     } else {
       @close_as_banned(walk)
     }
-
-    @catalog = catalog.shelved(@root)
-    lost
   }
 }
 

@@ -30,9 +30,9 @@ fn Run.replay<T: Owned, E>(edit self, prefix: [Int], procedure: fn(edit Run) -> 
 }
 
 fn Run.next_option(edit self, weights: [Int], edit source: any Bits) -> Int fails Problem {
-  prefix = @replaying else return @walk.choose(weights, edit @catalog, edit source)
+  prefix = @replaying else return @walk.choose(weights, edit source)
   option = prefix[@walk.steps.size]
-  if not @walk.follow(weights, option, edit @catalog) {
+  if not @walk.follow(weights, option) {
     @blocking_offer = copy weights
     fail :replay_ended
   }

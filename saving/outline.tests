@@ -6,12 +6,12 @@ import ../tree/walk { Walk }
 // Draws each path of three options and bans each shorter one, in a procedure that offers [3, 1] and
 // then [1, 1, 1] twice.
 fn tree_without(paths: [List<Int>]) -> Node {
-  var root = Node.unexplored, catalog = Catalog.new()
+  var root = Node.unexplored
   for path in paths {
-    var walk = Walk.from(root) else panic("a path remains")
+    var walk = Walk.from(root, Catalog.new()) else panic("a path remains")
     for at, option in path {
       weights: List<Int> = if at == 0 { [3, 1] } else { [1, 1, 1] }
-      expect walk.follow(weights, option, edit catalog)
+      expect walk.follow(weights, option)
     }
 
     root = walk.close(is_ban: path.size < 3).node

@@ -19,8 +19,9 @@ import ./trail { Step, chance_of, choices_of, path_of }
 pub type Walk {
   pub readonly root: ProofOnly<Node>,
   pub readonly steps: List<Step>,
-  passed: List<Frozen<Fork>>,         // The fork at each of the first steps.
+  passed: List<Frozen<Fork>>,  // The fork at each of the first steps.
   pub readonly ahead: Frozen<Fork>?,  // This is none once the walk is somewhere unexplored.
+  catalog: Catalog,  // The walk's own copy, to which it adds the offers that are new.
 }
   claim @passed.size <= @steps.size and (@ahead is none or @passed.size == @steps.size)
   // A walk never gets to a place where no path remains.
@@ -38,13 +39,15 @@ spec fn leads_to(fork: Fork, step: Step, next: Node) -> Bool {
 }
 
 // Returns none if no path remains.
-pub fn Walk.from(root: Node) -> Walk? {
+pub fn Walk.from(root: Node, take catalog: Catalog) -> Walk? {
   claim (result is none) == (root.left().top == 0)
   claim if result is some(walk) { identical(walk.root, root) and walk.steps.is_empty() }
 
   if root.is_exhausted() { return none }
-  Walk { root: proof_only(root), steps: [], passed: [], ahead: root.next_fork() }
+  Walk { root: proof_only(root), steps: [], passed: [], ahead: root.next_fork(), catalog }
 }
+
+pub fn Walk.into_catalog(take self) -> Catalog { take @catalog }
 
 pub fn Walk.path(self) -> List<Int> {
   claim result == path_of(@steps)
@@ -64,7 +67,8 @@ pub spec fn Walk.can_follow(self, next: Choice) -> Bool {
 }
 
 // Checks the weights that are offered for the next choice.
-fn Walk.accept(self, offered: [Int], edit catalog: Catalog) -> Frozen<Weights> fails Problem {
+fn Walk.accept(edit self, offered: [Int]) -> Frozen<Weights> fails Problem {
+  claim @has_stayed(old self)
   claim if succeeds { result.values == offered }
   claim if @ahead is some(fork) {
     if offered == fork.weights.values {
@@ -83,7 +87,7 @@ fn Walk.accept(self, offered: [Int], edit catalog: Catalog) -> Frozen<Weights> f
 
   // A loop often makes the same offer many times, and its steps can share one copy.
   if @steps.last() is some(last) and offered == last.weights.values { return last.weights }
-  catalog.weights_of(offered) else fail :bad_weights(Offer { after: @path(), weights: offered })
+  @catalog.weights_of(offered) else fail :bad_weights(Offer { after: @path(), weights: offered })
 }
 
 fn Walk.check_same(self, fork: Fork, offered: [Int]) fails Problem {
@@ -94,9 +98,8 @@ fn Walk.check_same(self, fork: Fork, offered: [Int]) fails Problem {
 }
 
 // Takes a random option, with odds in proportion to the probability that remains in each.
-pub fn Walk.choose(edit self, offered: [Int], edit catalog: Catalog, edit bits: any Bits) -> Int
-    fails Problem {
-  claim if succeeds { @has_stepped(old self, offered, result) } else { identical(self, old self) }
+pub fn Walk.choose(edit self, offered: [Int], edit bits: any Bits) -> Int fails Problem {
+  claim if succeeds { @has_stepped(old self, offered, result) } else { @has_stayed(old self) }
   claim succeeds == (old self).accepts(offered)
 
   // The option is the one that holds the random number, and `chance_now` counts just that chance.
@@ -106,25 +109,24 @@ pub fn Walk.choose(edit self, offered: [Int], edit catalog: Catalog, edit bits: 
       == (old self).chance_now(0).times((old self).tickets_for(offered, result).chance())
   }
 
-  weights = @accept(offered, edit catalog)
+  weights = @accept(offered)
   option = if @ahead is some(fork) { fork.pick(edit bits) } else { weights.pick(edit bits) }
   @advance(Step(weights, option))
   option
 }
 
 // Takes the given option. Returns false, and stays where it is, if no path remains that way.
-pub fn Walk.follow(edit self, offered: [Int], option: Int, edit catalog: Catalog) -> Bool
-    fails Problem {
+pub fn Walk.follow(edit self, offered: [Int], option: Int) -> Bool fails Problem {
   claim if succeeds and result {
     @has_stepped(old self, offered, option)
   } else {
-    identical(self, old self)
+    @has_stayed(old self)
   }
 
   claim if succeeds and old @ahead is some(fork) { result == fork.has_left(option) }
   claim (succeeds and result) == (old self).can_follow(Choice { weights: offered, option })
 
-  weights = @accept(offered, edit catalog)
+  weights = @accept(offered)
   if not 0 <= option < offered.size { fail :no_such_choice(@path() + [option]) }
   can_take = if @ahead is some(fork) { fork.can_take(option) } else { weights.allows(option) }
   if can_take { @advance(Step(weights, option)) }
@@ -132,7 +134,7 @@ pub fn Walk.follow(edit self, offered: [Int], option: Int, edit catalog: Catalog
 }
 
 // The same, for a step of another walk, whose weights this one can share.
-pub fn Walk.retake(edit self, step: Step) -> Bool fails Problem {
+fn Walk.retake(edit self, step: Step) -> Bool fails Problem {
   claim if succeeds and result {
     @has_stepped(old self, step.weights.values, step.option)
   } else {
@@ -171,6 +173,14 @@ pub spec fn Walk.has_stepped(self, before: Walk, offered: [Int], option: Int) ->
     and step.option == option
 }
 
+// Whether this walk is `before`, apart from what it has added to its catalog.
+pub spec fn Walk.has_stayed(self, before: Walk) -> Bool {
+  identical(@root, before.root)
+    and identical(@steps, before.steps)
+    and identical(@passed, before.passed)
+    and identical(@ahead, before.ahead)
+}
+
 fn Walk.advance(edit self, take step: Step) {
   proved require if @ahead is some(fork) {
     step.weights == fork.weights and fork.has_left(step.option)
@@ -187,6 +197,43 @@ fn Walk.advance(edit self, take step: Step) {
   }
 
   @steps.push(step)
+}
+
+// Makes the same choices again, from `root`. A sampler can't trust the walk that a run ends with,
+// since a procedure can swap its Run for that of another sampler.
+pub fn Walk.retraced(take self, root: Node) -> Walk fails Problem {
+  spec choices = choices_of(old @steps)
+  claim if succeeds {
+    identical(result.root, root) and choices_of(result.steps) == choices
+  }
+
+  // A run that can be drawn always fits.
+  claim every whole: List<Choice> {
+    if whole == choices and root.can_draw(whole) { succeeds and result.ahead is none }
+  }
+
+  steps = take @steps
+  var walk = Walk.from(root, take @catalog) else panic("a run only starts if a path remains")
+  for at, step in steps {
+    invariant identical(walk.root, root) and choices_of(walk.steps) == choices[..at]
+    invariant path_of(walk.steps) == path_of(steps)[..at]
+
+    prove every whole: List<Choice> {
+      if whole == choices and root.can_draw(whole) { walk.can_follow(step.choice()) }
+    } by {
+      runs_can_be_followed(walk, whole)
+    }
+
+    if not walk.retake(step) { fail :swapped_run }
+  }
+
+  prove every whole: List<Choice> {
+    if whole == choices and root.can_draw(whole) { walk.ahead is none }
+  } by {
+    runs_can_be_followed(walk, whole)
+  }
+
+  walk
 }
 
 // Checks that a path may end here.
@@ -219,11 +266,11 @@ pub fn Walk.close(self, is_ban: Bool = false) -> Closing {
 }
 
 // Returns the tree once it knows that this walk's next option has a weight of 0.
-pub fn Walk.close_weightless(self, next: Choice, edit catalog: Catalog) -> Node {
+pub fn Walk.close_weightless(edit self, next: Choice) -> Node {
   require @ahead is none
   claim Closing { node: result, lost: Fraction(0) }.closes(@root, choices_of(@steps) + [next])
 
-  weights = catalog.weights_of(next.weights) else panic("the weights were accepted")
+  weights = @catalog.weights_of(next.weights) else panic("the weights were accepted")
   closing = Closing.of_weightless(@steps[@passed.size..], weights, next.option)
   top = @carry_up(closing, proof_only([next]))
   prove top.node.left().equals(@root.left()) by {
