@@ -59,11 +59,10 @@ pub type Sampler {
 // that were made on a copy wouldn't be part of the path.
 pub unique type Run {
   walk: Walk,
-  replaying: List<Int>? = none,    // The options to take, in place of random ones.
-  blocking_offer: List<Int> = [],  // The weights that gave the next of those no chance.
+  replay: Replay? = none,  // A draw has none.
   stopped_by: Problem? = none,
 }
-  claim if @replaying is some(prefix) { path_of(@walk.steps).is_prefix_of(prefix) }
+  claim if @replay is some(replay) { replay.fits(path_of(@walk.steps)) }
 
 pub data Draw<T> {
   value: T,  // What the procedure returned.
@@ -81,7 +80,7 @@ pub fn Run.choose(edit self, weights: [Int], edit source: any Bits) -> Int fails
   }
 
   // It records the offer that ends a replay too, and no other that fails.
-  spec is_recorded = old @stopped_by is none and (succeeds or fails :replay_ended)
+  spec is_recorded = (old self).problem() is none and (succeeds or fails :replay_ended)
   claim @offers() == (old self).offers() + if is_recorded { [weights] } else { [] }
 
   claim if succeeds { 0 <= result < weights.size and weights[result] > 0 }
@@ -94,16 +93,19 @@ pub fn Run.choose(edit self, weights: [Int], edit source: any Bits) -> Int fails
 
   // A draw is stopped by weights that the walk doesn't accept, and by nothing else.
   claim if not @is_replay() {
-    succeeds == (old @stopped_by is none and (old @walk).accepts(weights))
+    succeeds == ((old self).problem() is none and (old @walk).accepts(weights))
   }
 
-  claim if fails reason { @stopped_by == reason }
+  claim if fails reason { @problem() == reason }
 
   @check_not_stopped()
-  @next_option(weights, edit source) catch reason {
+  option = @next_option(weights, edit source) catch reason {
     @stopped_by = reason
     fail reason
   }
+
+  if @has_replay_ended() { fail :replay_ended }
+  option
 }
 
 pub fn Sampler.new() -> Sampler {
@@ -272,18 +274,10 @@ pub fn Sampler.ban_by_replay<T: Owned, E>(
 
   @ban(prefix) catch :unexplored(_) {
     start = Walk.from(@root, @catalog) else panic("an unexplored path remains")
-    var run = Run { walk: start, replaying: copy prefix }
-    run.replay(prefix, procedure)
-    var walk = (take run.walk).retraced(@root)
-    if prefix.get(walk.steps.size) is some(option) {
-      // The offer that ended the replay has to agree with this tree too.
-      if walk.follow(run.blocking_offer, option) { panic("only a weight of 0 ends a replay early") }
-
-      @close_weightless(walk, Choice { weights: run.blocking_offer, option })
-      Fraction(0)
-    } else {
-      @close_as_banned(walk)
-    }
+    var run = Run { walk: start, replay: Replay { prefix } }
+    weightless = run.perform_replay(prefix, procedure)
+    walk = (take run.walk).retraced(@root)
+    if weightless is some(last) { @close_weightless(walk, last) } else { @close_as_banned(walk) }
   }
 }
 

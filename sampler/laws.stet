@@ -83,16 +83,16 @@ internal spec fn Run.choices(self) -> [Choice] { choices_of(@walk.steps) }
 // The weights that it has recorded, which in a replay may end with those of an option that it
 // couldn't take.
 internal spec fn Run.offers(self) -> [List<Int>] {
-  is_blocked = @stopped_by is some(:replay_ended)
-    and @replaying is some(prefix)
-    and @walk.steps.size < prefix.size
-  offers_of(@choices()) + if is_blocked { [@blocking_offer] } else { [] }
+  taken = offers_of(@choices())
+  if @replay?.progress is some(:blocked(choice)) { taken + [choice.weights] } else { taken }
 }
 
-internal spec fn Run.is_replay(self) -> Bool { @replaying is not none }
+internal spec fn Run.is_replay(self) -> Bool { @replay is not none }
 
 // The problem that has stopped it, if one has.
-internal spec fn Run.problem(self) -> Problem? { @stopped_by }
+internal spec fn Run.problem(self) -> Problem? {
+  if @stopped_by is none and @has_replay_ended() { Problem.replay_ended } else { @stopped_by }
+}
 
 // The tickets that an option holds in its next choice.
 internal spec fn Run.tickets_for(self, weights: [Int], option: Int) -> Tickets {
@@ -101,3 +101,12 @@ internal spec fn Run.tickets_for(self, weights: [Int], option: Int) -> Tickets {
 
 // The chance that uniform numbers would make the choices that it has made.
 internal spec fn Run.chance(self) -> Ratio { @walk.chance_now(0) }
+
+// Whether its progress is that of a run which has taken this path.
+spec fn Replay.fits(self, path: [Int]) -> Bool {
+  path.is_prefix_of(@prefix) and match @progress {
+    :under_way => true
+    :finished => path.size == @prefix.size
+    :blocked(choice) => @prefix.get(path.size) == choice.option
+  }
+}

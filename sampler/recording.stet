@@ -44,16 +44,25 @@ fn Sampler.close(edit self, take walk: Walk, is_ban: Bool) -> Fraction {
   closing.lost
 }
 
-fn Sampler.close_weightless(edit self, take walk: Walk, next: Choice) {
-  claim @latest == choices_of(old walk.steps) + [next] and next.share().top == 0
-  claim if identical(old walk.root, old @root) {
+// Bans the option after a walk, whose weight is 0. That returns 0, but the weights are kept.
+fn Sampler.close_weightless(edit self, take walk: Walk, next: Choice) -> Fraction fails Problem {
+  claim if succeeds { result.is_zero() } else { identical(self, old self) }
+  claim if succeeds {
+    @latest == choices_of(old walk.steps) + [next] and next.share().top == 0
+  }
+
+  claim if succeeds and identical(old walk.root, old @root) {
     @has_closed(old self, path_of(old walk.steps) + [next.option], Fraction(0), false)
   }
+
+  // Like the walk's steps, this offer has to agree with the sampler's own tree.
+  if walk.follow(next.weights, next.option) { panic("only a weight of 0 ends a replay early") }
 
   proof steps_match_their_choices(walk.steps)
   @latest = proof_only(choices_of(walk.steps) + [next])
   @set_root(walk.close_weightless(next))
   @keep_offers_of(walk)
+  Fraction(0)
 }
 
 fn Sampler.set_root(edit self, take root: Node) {
