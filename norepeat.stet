@@ -48,6 +48,7 @@ pub type Sampler {
   // The root's. It's kept so that reading it takes no arithmetic, which an importer's claims
   // couldn't suppose to return.
   remaining: Fraction,
+  // What's liftable, and also the bans from a save in the first format, which aren't.
   banned_total: Fraction,
   catalog: Catalog = Catalog.new(),
   // For claims, the choices of the last draw or ban that changed anything.
@@ -141,7 +142,7 @@ pub fn Sampler.draw<T: Owned, E>(
 
   claim if succeeds and result is some(draw) { draw.covered.ratio() == over(1, 1).minus(@left()) }
   claim identical(@banned_total, old @banned_total)
-  claim @withheld().equals((old self).withheld())
+  claim @liftable_ratio().equals((old self).liftable_ratio())
 
   var run = Run { walk: try Walk.from(@root, @catalog) }
   value = run.perform(procedure)
@@ -179,7 +180,7 @@ pub fn Sampler.ban(edit self, prefix: [Int]) -> Fraction fails Problem {
   }
 
   claim if succeeds {
-    @withheld().equals((old self).withheld().plus(result.ratio()))
+    @liftable_ratio().equals((old self).liftable_ratio().plus(result.ratio()))
   }
 
   // Only a lift of this prefix or of a shorter one undoes it, even if it removed nothing.
@@ -260,7 +261,7 @@ pub fn Sampler.ban_by_replay<T: Owned, E>(
   }
 
   claim if succeeds {
-    @withheld().equals((old self).withheld().plus(result.ratio()))
+    @liftable_ratio().equals((old self).liftable_ratio().plus(result.ratio()))
   }
 
   claim if succeeds { @keeps_out(prefix) and @has_no_more_than(old self) } by {
@@ -286,7 +287,7 @@ pub fn Sampler.ban_by_replay<T: Owned, E>(
 pub fn Sampler.lift(edit self, prefix: [Int]) -> Fraction {
   claim @left().equals((old self).left().plus(result.ratio()))
   claim @banned_total.ratio().equals((old @banned_total).ratio().minus(result.ratio()))
-  claim @withheld().equals((old self).withheld().minus(result.ratio()))
+  claim @liftable_ratio().equals((old self).liftable_ratio().minus(result.ratio()))
   claim if result.is_zero() { identical(self, old self) }
 
   // It undoes every ban that starts with the prefix, and no other.
@@ -294,10 +295,10 @@ pub fn Sampler.lift(edit self, prefix: [Int]) -> Fraction {
 
   root = lifted(@root, prefix) else return Fraction(0)
   gained = difference(@root.liftable(), root.liftable())
-  proof equal_signs(gained.ratio(), @withheld().minus(root.withheld()))
-  proof parts_trade(@left(), @withheld(), root.left(), root.withheld(), gained.ratio())
+  proof equal_signs(gained.ratio(), @liftable_ratio().minus(root.liftable_ratio()))
+  proof parts_trade(@left(), @liftable_ratio(), root.left(), root.liftable_ratio(), gained.ratio())
   proof rearrange(@left(), gained.ratio(), root.left())
-  proof rearrange(@withheld(), gained.ratio(), root.withheld())
+  proof rearrange(@liftable_ratio(), gained.ratio(), root.liftable_ratio())
   @set_root(root)
   @banned_total = difference(@banned_total, gained)
   gained

@@ -517,7 +517,7 @@ spec fn remembers(loaded: Sampler, saved: Sampler) -> Bool {
 
   loaded.left().equals(saved.left())
     and loaded.banned().ratio() == saved.banned().ratio()
-    and loaded.withheld().equals(saved.withheld())
+    and loaded.liftable_ratio().equals(saved.liftable_ratio())
     and (every path: List<Int> { loaded.is_open(path) == saved.is_open(path) })
     and (every run: List<Choice> { loaded.can_draw(run) == saved.can_draw(run) })
     and every run: List<Choice> {
@@ -536,7 +536,7 @@ pub fn keeps_adding_up(edit sampler: Sampler, action: Action, edit rng: Rng) {
   claim if (old sampler).adds_up() { sampler.adds_up() }
 
   spec (left, banned) = (sampler.left(), sampler.banned().ratio())
-  spec withheld = sampler.withheld()
+  spec liftable = sampler.liftable_ratio()
   lost = match action {
     :draw(script) =>
       sampler.draw((edit run) => play(script, edit run, edit rng))?.probability else return
@@ -549,16 +549,17 @@ pub fn keeps_adding_up(edit sampler: Sampler, action: Action, edit rng: Rng) {
   proof a_loss_still_fits(left, banned, lost.ratio(), sampler.left(), sampler.banned().ratio())
 
   spec change = if action is :draw(_) { over(0, 1) } else { lost.ratio() }
-  proof order_is_kept(withheld, banned, change, sampler.withheld(), sampler.banned().ratio())
+  proof order_is_kept(liftable, banned, change, sampler.liftable_ratio(), sampler.banned().ratio())
 }
 
 fn lift_and_add_up(edit sampler: Sampler, prefix: [Int]) {
   claim if (old sampler).adds_up() { sampler.adds_up() }
 
-  spec (left, banned, withheld) = (sampler.left(), sampler.banned().ratio(), sampler.withheld())
+  spec (left, banned, liftable) =
+    (sampler.left(), sampler.banned().ratio(), sampler.liftable_ratio())
   gained = sampler.lift(prefix)
   proof a_trade_still_fits(left, banned, gained.ratio(), sampler.left(), sampler.banned().ratio())
 
   spec change = over(-gained.ratio().top, gained.ratio().bottom)
-  proof order_is_kept(withheld, banned, change, sampler.withheld(), sampler.banned().ratio())
+  proof order_is_kept(liftable, banned, change, sampler.liftable_ratio(), sampler.banned().ratio())
 }

@@ -18,10 +18,11 @@ pub type Odds {
   pub readonly scale: Nat,
   spread: Spread,
   pub readonly total: Nat,
-  pub readonly banned: Nat,  // How many more tickets there would be if every ban were lifted.
-  // For claims, each option's part of `total` and of `banned`.
+  // How many more tickets there would be if every ban were lifted.
+  pub readonly liftable_total: Nat,
+  // For claims, each option's part of `total` and of `liftable_total`.
   tickets: ProofOnly<TicketCounts>,
-  banned_counts: ProofOnly<TicketCounts>,
+  liftable_tickets: ProofOnly<TicketCounts>,
 }
   claim @tickets.counts.size == @weights.values.size
   claim @spread.fits(@weights.values, @scale.value())
@@ -29,8 +30,8 @@ pub type Odds {
   claim every count in @tickets.counts { count >= 0 }
   claim @total.value() == @tickets.counts.sum()
   claim @scale.value() > 0
-  claim @banned_counts.counts.size == @tickets.counts.size
-  claim @banned.value() == @banned_counts.counts.sum()
+  claim @liftable_tickets.counts.size == @tickets.counts.size
+  claim @liftable_total.value() == @liftable_tickets.counts.sum()
 
 pub spec data TicketCounts { counts: List<Int> }
 
@@ -56,13 +57,13 @@ pub spec fn Odds.left_in(self, option: Int) -> Ratio {
 
 pub spec fn Odds.left(self) -> Ratio { over(@total.value(), @all_tickets()) }
 
-// The same, for the probability that bans withhold.
-pub spec fn Odds.withheld_in(self, option: Int) -> Ratio {
-  over(@withheld_counts().get(option) else 0, @all_tickets())
+// The same, for the probability that a lift of every ban would bring back.
+pub spec fn Odds.liftable_in(self, option: Int) -> Ratio {
+  over(@liftable_counts().get(option) else 0, @all_tickets())
 }
 
-pub spec fn Odds.withheld(self) -> Ratio { over(@banned.value(), @all_tickets()) }
-pub spec fn Odds.withheld_counts(self) -> [Int] { @banned_counts.counts }
+pub spec fn Odds.liftable_ratio(self) -> Ratio { over(@liftable_total.value(), @all_tickets()) }
+pub spec fn Odds.liftable_counts(self) -> [Int] { @liftable_tickets.counts }
 
 pub spec fn Odds.tickets_of(self, option: Int) -> Tickets {
   claim result.count == @left_in(option).top and result.total == @left().top
@@ -73,16 +74,16 @@ pub spec fn Odds.tickets_of(self, option: Int) -> Tickets {
 pub fn Odds.new(weights: Frozen<Weights>) -> Odds {
   claim result.weights == weights and result.counts() == weights.values
   claim result.total == weights.total and result.left().bottom == weights.total.value()
-  claim result.banned.is_zero() and every count in result.withheld_counts() { count == 0 }
+  claim result.liftable_total.is_zero() and every count in result.liftable_counts() { count == 0 }
 
   Odds {
     weights,
     scale: Nat.from_u64(1),
     spread: :even,
     total: weights.total,
-    banned: Nat.zero(),
+    liftable_total: Nat.zero(),
     tickets: proof_only(TicketCounts { counts: weights.values }),
-    banned_counts: proof_only(TicketCounts { counts: weights.values.map(_ => 0) }),
+    liftable_tickets: proof_only(TicketCounts { counts: weights.values.map(_ => 0) }),
   }
 }
 
@@ -91,16 +92,17 @@ pub fn Odds.from_tickets(
   weights: Frozen<Weights>,
   scale: Nat,
   changed: Map<Int, Nat>,
-  take banned: Nat,
-  banned_counts: ProofOnly<TicketCounts>,
+  take liftable_total: Nat,
+  liftable_tickets: ProofOnly<TicketCounts>,
 ) -> Odds {
   require not scale.is_zero()
-  proved require banned_counts.counts.size == weights.values.size
-    and banned_counts.counts.sum() == banned.value()
+  proved require liftable_tickets.counts.size == weights.values.size
+    and liftable_tickets.counts.sum() == liftable_total.value()
 
   claim result.counts() == counts_with(changed, weights.values, scale.value(), 0)
   claim result.weights == weights and result.scale == scale
-  claim result.banned == old banned and result.withheld_counts() == banned_counts.counts
+  claim result.liftable_total == old liftable_total
+    and result.liftable_counts() == liftable_tickets.counts
 
   (spread, total) = Spread.of(weights.values, scale, changed, 0)
   proof scaling_scales_the_sum(weights.values, scale.value())
@@ -109,11 +111,11 @@ pub fn Odds.from_tickets(
     scale,
     spread,
     total: total else scale.mul(weights.total),
-    banned,
+    liftable_total,
     tickets: proof_only(
       TicketCounts { counts: counts_with(changed, weights.values, scale.value(), 0) }
     ),
-    banned_counts,
+    liftable_tickets,
   }
 }
 
@@ -125,7 +127,7 @@ pub fn Odds.denominator(self) -> Nat {
 }
 
 pub fn Odds.remaining(self) -> Fraction { Fraction.from_nats(@total, @denominator()) }
-pub fn Odds.liftable(self) -> Fraction { Fraction.from_nats(@banned, @denominator()) }
+pub fn Odds.liftable(self) -> Fraction { Fraction.from_nats(@liftable_total, @denominator()) }
 
 // Returns the odds after one option has lost some probability, to a ban or else for good.
 pub fn Odds.without(self, option: Int, lost: Fraction, is_ban: Bool = false) -> Odds {
@@ -138,11 +140,11 @@ pub fn Odds.without(self, option: Int, lost: Fraction, is_ban: Bool = false) -> 
     other == option or result.left_in(other).equals(@left_in(other))
   }
 
-  spec withheld = if is_ban { lost.ratio() } else { over(0, 1) }
-  claim result.withheld().equals(@withheld().plus(withheld))
-  claim result.withheld_in(option).equals(@withheld_in(option).plus(withheld))
+  spec liftable = if is_ban { lost.ratio() } else { over(0, 1) }
+  claim result.liftable_ratio().equals(@liftable_ratio().plus(liftable))
+  claim result.liftable_in(option).equals(@liftable_in(option).plus(liftable))
   claim every other in 0..@counts().size {
-    other == option or result.withheld_in(other).equals(@withheld_in(other))
+    other == option or result.liftable_in(other).equals(@liftable_in(other))
   }
 
   (mine, theirs) = common_multipliers(@denominator(), lost.denominator())
@@ -158,14 +160,14 @@ pub fn Odds.without(self, option: Int, lost: Fraction, is_ban: Bool = false) -> 
   odds.total = subtract(odds.total, lost_tickets)
   spec taken = over(-lost.ratio().top, lost.ratio().bottom)
   if is_ban {
-    odds.banned = odds.banned.add(lost_tickets)
-    odds.banned_counts = proof_only(odds.banned_counts.adding(option, lost_tickets.value()))
+    odds.liftable_total = odds.liftable_total.add(lost_tickets)
+    odds.liftable_tickets = proof_only(odds.liftable_tickets.adding(option, lost_tickets.value()))
     proof tickets_add(
-      @withheld_in(option),
+      @liftable_in(option),
       lost.ratio(),
       mine.value(),
       theirs.value(),
-      odds.withheld_in(option),
+      odds.liftable_in(option),
     )
   }
 
@@ -181,14 +183,14 @@ pub fn Odds.regaining(self, option: Int, gained: Fraction) -> Odds {
   claim result.weights == @weights
   claim result.left().equals(@left().plus(gained.ratio()))
   claim result.left_in(option).equals(@left_in(option).plus(gained.ratio()))
-  claim result.withheld().equals(@withheld().minus(gained.ratio()))
-  claim result.withheld_in(option).equals(@withheld_in(option).minus(gained.ratio()))
+  claim result.liftable_ratio().equals(@liftable_ratio().minus(gained.ratio()))
+  claim result.liftable_in(option).equals(@liftable_in(option).minus(gained.ratio()))
   claim every other in 0..@counts().size {
     other == option or result.left_in(other).equals(@left_in(other))
   }
 
   claim every other in 0..@counts().size {
-    other == option or result.withheld_in(other).equals(@withheld_in(other))
+    other == option or result.liftable_in(other).equals(@liftable_in(other))
   }
 
   (mine, theirs) = common_multipliers(@denominator(), gained.denominator())
@@ -201,8 +203,8 @@ pub fn Odds.regaining(self, option: Int, gained: Fraction) -> Odds {
 
   odds.tickets = proof_only(odds.tickets.adding(option, gained_tickets.value()))
   odds.total = odds.total.add(gained_tickets)
-  odds.banned = subtract(odds.banned, gained_tickets)
-  odds.banned_counts = proof_only(odds.banned_counts.adding(option, -gained_tickets.value()))
+  odds.liftable_total = subtract(odds.liftable_total, gained_tickets)
+  odds.liftable_tickets = proof_only(odds.liftable_tickets.adding(option, -gained_tickets.value()))
 
   proof tickets_add(@left(), gained.ratio(), mine.value(), theirs.value(), odds.left())
   proof tickets_add(
@@ -214,13 +216,13 @@ pub fn Odds.regaining(self, option: Int, gained: Fraction) -> Odds {
   )
 
   spec taken = over(-gained.ratio().top, gained.ratio().bottom)
-  proof tickets_add(@withheld(), taken, mine.value(), theirs.value(), odds.withheld())
+  proof tickets_add(@liftable_ratio(), taken, mine.value(), theirs.value(), odds.liftable_ratio())
   proof tickets_add(
-    @withheld_in(option),
+    @liftable_in(option),
     taken,
     mine.value(),
     theirs.value(),
-    odds.withheld_in(option),
+    odds.liftable_in(option),
   )
   odds
 }
@@ -231,11 +233,11 @@ fn Odds.split(self, parts: Nat) -> Odds {
 
   spec factor = parts.value()
   claim result.left() == over(factor * @total.value(), factor * @all_tickets())
-  claim result.banned.value() == factor * @banned.value()
+  claim result.liftable_total.value() == factor * @liftable_total.value()
   claim result.weights == @weights
   claim every option, count in result.counts() { count == factor * @counts()[option] }
-  claim every option, count in result.withheld_counts() {
-    count == factor * @withheld_counts()[option]
+  claim every option, count in result.liftable_counts() {
+    count == factor * @liftable_counts()[option]
   }
 
   // They seldom need splitting, and a copy costs less than the products.
@@ -245,9 +247,9 @@ fn Odds.split(self, parts: Nat) -> Odds {
     scale: @scale.mul(parts),
     spread: @spread.split(@weights.values, @scale, parts),
     total: @total.mul(parts),
-    banned: @banned.mul(parts),
+    liftable_total: @liftable_total.mul(parts),
     tickets: proof_only(TicketCounts { counts: scaled(@tickets.counts, factor) }),
-    banned_counts: proof_only(TicketCounts { counts: scaled(@banned_counts.counts, factor) }),
+    liftable_tickets: proof_only(TicketCounts { counts: scaled(@liftable_tickets.counts, factor) }),
   }
 }
 

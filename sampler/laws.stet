@@ -5,12 +5,12 @@ part of norepeat
 internal spec fn Sampler.left(self) -> Ratio { @root.left() }
 
 // The probability that a lift of every ban would bring back.
-internal spec fn Sampler.withheld(self) -> Ratio { @root.withheld() }
+internal spec fn Sampler.liftable_ratio(self) -> Ratio { @root.liftable_ratio() }
 
 // Whether what's banned is part of what's covered, so that the drawn share isn't negative, and what
 // can be lifted is part of what's banned.
 internal spec fn Sampler.adds_up(self) -> Bool {
-  fit_in_one(@left(), @banned_total.ratio()) and @withheld().is_at_most(@banned_total.ratio())
+  fit_in_one(@left(), @banned_total.ratio()) and @liftable_ratio().is_at_most(@banned_total.ratio())
 }
 
 // Whether it differs from `other` only in how it's stored.

@@ -23,7 +23,7 @@ fn Sampler.close(edit self, take walk: Walk, is_ban: Bool) -> Fraction {
   }
 
   claim if identical(old walk.root, old @root) and not is_ban {
-    @withheld().equals((old self).withheld())
+    @liftable_ratio().equals((old self).liftable_ratio())
   }
 
   claim not result.is_zero()

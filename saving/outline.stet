@@ -5,7 +5,7 @@ part outline_laws
 import big { Nat }
 import ../numbers/weights { Weights }
 import ../tree/node {
-  Ban, Folded, Node, banned_tickets_are_whole, bans_are_alike, child_in, forks_are_alike,
+  Ban, Folded, Node, liftable_tickets_are_whole, bans_are_alike, child_in, forks_are_alike,
   tickets_are_whole,
 }
 import ../tree/trail { Step, Trail, path_of }
@@ -233,13 +233,13 @@ fn ForkEntry.to_folded(self, offers: [Frozen<Weights>], children: [Node]) -> Fol
       tickets_are_whole(node, folded.scale.value(), option, left)
     }
 
-    spec withheld = children[at].withheld()
+    spec liftable = children[at].liftable_ratio()
     prove every node: Node {
       if @describes(node, values_of(offers)) and children[at].is_like(node.child_at(option)) {
-        folded.scale.value() * node.offer()[option] * withheld.top % withheld.bottom == 0
+        folded.scale.value() * node.offer()[option] * liftable.top % liftable.bottom == 0
       }
     } by {
-      banned_tickets_are_whole(node, folded.scale.value(), option, withheld)
+      liftable_tickets_are_whole(node, folded.scale.value(), option, liftable)
     }
 
     if not folded.add(option, children[at]) { return none }

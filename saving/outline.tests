@@ -78,7 +78,7 @@ test "entries that aren't a tree are refused" {
     [fork(1, 1, [])],
     [fork(0, 0, [])],
     [fork(0, 1, [0]), trail([0], [0])],                                    // Half a ticket.
-    [fork(0, 1, [0]), fork(0, 1, [0, 1]), :closed, :banned, :unexplored],  // Half a banned one.
+    [fork(0, 1, [0]), fork(0, 1, [0, 1]), :closed, :banned, :unexplored],  // Half a liftable one.
     [:banned],
     [:banned, :banned, :unexplored],
     [trail([0], [])],

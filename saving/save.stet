@@ -103,11 +103,11 @@ fn Contents.to_state(self) -> State? {
   }
 
   prove every saved: State {
-    if @holds(saved) and saved.adds_up() { root.withheld().is_at_most(banned.ratio()) }
+    if @holds(saved) and saved.adds_up() { root.liftable_ratio().is_at_most(banned.ratio()) }
   } by {
     equal_parts_compare_alike(
-      root.withheld(),
-      saved.root.withheld(),
+      root.liftable_ratio(),
+      saved.root.liftable_ratio(),
       banned.ratio(),
       banned.ratio(),
     )
@@ -122,7 +122,7 @@ fn Contents.to_state(self) -> State? {
 // Whether what's banned is part of what's covered, so that the drawn share isn't negative, and
 // what can be lifted is part of what's banned.
 spec fn State.adds_up(self) -> Bool {
-  fit_in_one(@root.left(), @banned.ratio()) and @root.withheld().is_at_most(@banned.ratio())
+  fit_in_one(@root.left(), @banned.ratio()) and @root.liftable_ratio().is_at_most(@banned.ratio())
 }
 
 spec fn State.is_like(self, other: State) -> Bool {

@@ -18,47 +18,47 @@ pub fn Ban.new(take under: Node) -> Ban {
 }
 
 // The probability that would come back if every ban at or below this node were lifted.
-pub spec fn Node.withheld(self) -> Ratio {
+pub spec fn Node.liftable_ratio(self) -> Ratio {
   claim result.top >= 0 and result.bottom > 0
 
   match self {
     :unexplored | :closed => over(0, 1)
-    :trail(trail) => banned_part(chance_of(trail.steps()), trail.is_banned)
-    :fork(fork) => fork.odds.withheld()
-    :folded(folded) => over(folded.banned.value(), folded.remaining.ratio().bottom)
+    :trail(trail) => liftable_part(chance_of(trail.steps()), trail.is_banned)
+    :fork(fork) => fork.odds.liftable_ratio()
+    :folded(folded) => over(folded.liftable_total.value(), folded.remaining.ratio().bottom)
     :banned(ban) => ban.liftable.ratio()
   }
 }
 
 // The part of a loss that can be lifted.
-pub spec fn banned_part(lost: Ratio, is_ban: Bool) -> Ratio {
+pub spec fn liftable_part(lost: Ratio, is_ban: Bool) -> Ratio {
   if is_ban { lost } else { over(0, 1) }
 }
 
 // The probability that would remain if every ban were lifted.
-pub spec fn Node.total(self) -> Ratio { @left().plus(@withheld()) }
+pub spec fn Node.total(self) -> Ratio { @left().plus(@liftable_ratio()) }
 pub spec fn Node.has_the_total_of(self, other: Node) -> Bool { @total().equals(other.total()) }
 
 pub fn Node.liftable(self) -> Fraction {
-  claim result.ratio() == @withheld()
+  claim result.ratio() == @liftable_ratio()
 
   match self {
     :unexplored | :closed => Fraction(0)
     :trail(trail) => if trail.is_banned { trail.probability } else { Fraction(0) }
     :fork(fork) => fork.odds.liftable()
-    :folded(folded) => Fraction.from_nats(folded.banned, folded.remaining.denominator())
+    :folded(folded) => Fraction.from_nats(folded.liftable_total, folded.remaining.denominator())
     :banned(ban) => ban.liftable
   }
 }
 
 pub fn Node.has_bans(self) -> Bool {
-  claim result == (@withheld().top > 0)
+  claim result == (@liftable_ratio().top > 0)
 
   match self {
     :unexplored | :closed => false
     :trail(trail) => trail.is_banned
-    :fork(fork) => not fork.odds.banned.is_zero()
-    :folded(folded) => not folded.banned.is_zero()
+    :fork(fork) => not fork.odds.liftable_total.is_zero()
+    :folded(folded) => not folded.liftable_total.is_zero()
     :banned(ban) => not ban.liftable.is_zero()
   }
 }
@@ -83,8 +83,8 @@ internal fn Fork.with_lifted(self, option: Int, take child: Node) -> Node {
   spec after = old child
   claim result.has_the_total_of(:fork(Frozen.of(self)))
   claim if @weights.allows(option) { result.replaces(self, option, after) }
-  claim if @weights.allows(option) and after.withheld().is_below(before.withheld()) {
-    result.withheld().is_below(@odds.withheld())
+  claim if @weights.allows(option) and after.liftable_ratio().is_below(before.liftable_ratio()) {
+    result.liftable_ratio().is_below(@odds.liftable_ratio())
   }
 
   below = difference(@child(option).liftable(), child.liftable())
@@ -92,7 +92,13 @@ internal fn Fork.with_lifted(self, option: Int, take child: Node) -> Node {
   odds = @odds.regaining(option, gained)
 
   spec (share, moved) = (@weights.share(option), gained.ratio())
-  proof parts_trade(before.left(), before.withheld(), after.left(), after.withheld(), below.ratio())
+  proof parts_trade(
+    before.left(),
+    before.liftable_ratio(),
+    after.left(),
+    after.liftable_ratio(),
+    below.ratio(),
+  )
   proof equal_products(share, below.ratio(), after.left().minus(before.left()))
   proof shares_add(
     share,
@@ -102,20 +108,20 @@ internal fn Fork.with_lifted(self, option: Int, take child: Node) -> Node {
     moved,
     odds.left_in(option),
   )
-  proof equal_products(share, below.ratio(), before.withheld().minus(after.withheld()))
+  proof equal_products(share, below.ratio(), before.liftable_ratio().minus(after.liftable_ratio()))
   proof shares_subtract(
     share,
-    before.withheld(),
-    after.withheld(),
-    @odds.withheld_in(option),
+    before.liftable_ratio(),
+    after.liftable_ratio(),
+    @odds.liftable_in(option),
     moved,
-    odds.withheld_in(option),
+    odds.liftable_in(option),
   )
   proof rearrange(@odds.left(), moved, odds.left())
-  proof rearrange(@odds.withheld(), moved, odds.withheld())
-  proof parts_trade(@odds.left(), @odds.withheld(), odds.left(), odds.withheld(), moved)
-  proof equal_signs(below.ratio(), before.withheld().minus(after.withheld()))
-  proof equal_signs(moved, @odds.withheld().minus(odds.withheld()))
+  proof rearrange(@odds.liftable_ratio(), moved, odds.liftable_ratio())
+  proof parts_trade(@odds.left(), @odds.liftable_ratio(), odds.left(), odds.liftable_ratio(), moved)
+  proof equal_signs(below.ratio(), before.liftable_ratio().minus(after.liftable_ratio()))
+  proof equal_signs(moved, @odds.liftable_ratio().minus(odds.liftable_ratio()))
 
   spec children = @children.with_item_at(option, child)
   kept = @kept.replacing(@weights.values.size, option, child)

@@ -88,36 +88,36 @@ pub spec fn Node.keeps_out(self, prefix: [Int]) -> Bool {
 pub proof fn lifts_only_undo_bans(node: Node, run: [Choice], depth: Int) {
   decreases (run.size, if node is :banned(_) { 1 } else { 0 })
   claim if node.can_draw(run) { node.can_draw_once_lifted(run, depth) }
-  claim if node.withheld().top == 0 or depth > run.size {
+  claim if node.liftable_ratio().top == 0 or depth > run.size {
     node.can_draw_once_lifted(run, depth) == node.can_draw(run)
   }
 
-  if node is :banned(ban) and node.withheld().top == 0 {
+  if node is :banned(ban) and node.liftable_ratio().top == 0 {
     lifts_only_undo_bans(ban.under, run, 0)
     runs_are_open(ban.under, run)
   }
 
   if run.size > 0 and node.allows(run[0].option) {
     lifts_only_undo_bans(node.child_at(run[0].option), run[1..], max(depth - 1, 0))
-    a_fork_withholds_what_its_child_does(node, run[0].option)
+    a_fork_is_liftable_if_its_child_is(node, run[0].option)
   }
 }
 
-proof fn a_fork_withholds_what_its_child_does(node: Node, option: Int) {
+proof fn a_fork_is_liftable_if_its_child_is(node: Node, option: Int) {
   require node.allows(option)
-  claim if node.child_at(option).withheld().top > 0 { node.withheld().top > 0 }
+  claim if node.child_at(option).liftable_ratio().top > 0 { node.liftable_ratio().top > 0 }
 
-  counts = node.banned_counts()
+  counts = node.liftable_counts()
   prove every other in 0..counts.size {
     counts[other] >= 0
       and (counts[other] > 0)
-        == (node.offer()[other] > 0 and node.child_at(other).withheld().top > 0)
+        == (node.offer()[other] > 0 and node.child_at(other).liftable_ratio().top > 0)
   } by {
     share = over(node.offer()[other], node.offer().sum())
-    banned_tickets_are_shares(node, other)
+    liftable_tickets_are_shares(node, other)
     equal_signs(
       over(counts[other], node.left().bottom),
-      share.times(node.child_at(other).withheld()),
+      share.times(node.child_at(other).liftable_ratio()),
     )
   }
 }

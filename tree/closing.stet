@@ -6,7 +6,7 @@ import ../numbers/ratio {
 }
 import ../numbers/weights { Weights }
 import ./choice { Choice, branches_off, branching_off_is_agreeing, is_possible, options_of }
-import ./node { Ban, Fork, Node, banned_part, is_open_beside }
+import ./node { Ban, Fork, Node, liftable_part, is_open_beside }
 import ./trail { Step, Trail, chance_of, choices_of, path_of, steps_match_their_choices }
 
 // A node after a prefix below it was closed, and the share of its probability that this took.
@@ -23,7 +23,7 @@ pub spec fn Closing.closes(self, before: Node, choices: [Choice]) -> Bool {
     and @node.has_kept(before, choices)
     and @node.left().equals(before.left().minus(@lost.ratio()))
     and @keeps_the_bans(before, choices)
-    and @withholds_its_loss(before)
+    and @tracks_what_is_liftable(before)
 }
 
 // Whether what it closed can come back just if it's a ban, and then only by a lift of its own
@@ -41,11 +41,11 @@ pub spec fn Closing.keeps_the_bans(self, before: Node, choices: [Choice]) -> Boo
   }
 }
 
-// Whether the loss was added to what's withheld if this is a ban, and otherwise that's unchanged.
-pub spec fn Closing.withholds_its_loss(self, before: Node) -> Bool {
+// Whether the loss was added to what's liftable if this is a ban, and otherwise that's unchanged.
+pub spec fn Closing.tracks_what_is_liftable(self, before: Node) -> Bool {
   opaque
 
-  @node.withheld().equals(before.withheld().plus(banned_part(@lost.ratio(), @is_ban)))
+  @node.liftable_ratio().equals(before.liftable_ratio().plus(liftable_part(@lost.ratio(), @is_ban)))
 }
 
 // Bans a fork, with all that's left in it.
@@ -123,16 +123,17 @@ internal fn Closing.up_to(
     @lost.ratio(),
     fork.children[option].left().minus(child.left()),
   )
-  spec (had, added) = (fork.children[option].withheld(), banned_part(@lost.ratio(), @is_ban))
-  proof rearrange(had, added, child.withheld())
-  proof equal_products(fork.weights.share(option), added, child.withheld().minus(had))
+  spec (had, added) =
+    (fork.children[option].liftable_ratio(), liftable_part(@lost.ratio(), @is_ban))
+  proof rearrange(had, added, child.liftable_ratio())
+  proof equal_products(fork.weights.share(option), added, child.liftable_ratio().minus(had))
   changed = Frozen.of(fork.with_child(option, take @node, lost, @is_ban))
   prove options_of(choices) == [option] + options_of(below)
   prove Node.fork(changed).has_dropped(:fork(fork), [option] + options_of(below))
   proof a_fork_keeps_its_other_runs(fork, changed, option, below)
 
   spec unpruned = Closing { node: :fork(changed), lost, is_ban: (old self).is_ban }
-  prove unpruned.withholds_its_loss(:fork(fork))
+  prove unpruned.tracks_what_is_liftable(:fork(fork))
   proof a_fork_keeps_its_other_bans(unpruned, fork, option, old self, below)
   node = Node.fork(changed).pruned()
   proof a_like_node_closes_alike(unpruned, node, :fork(fork), choices)
@@ -146,9 +147,9 @@ proof fn a_like_node_closes_alike(closing: Closing, like: Node, before: Node, ch
   (lost, node) = (closing.lost.ratio(), closing.node)
   equals_is_transitive(like.left(), node.left(), before.left().minus(lost))
   equals_is_transitive(
-    like.withheld(),
-    node.withheld(),
-    before.withheld().plus(banned_part(lost, closing.is_ban)),
+    like.liftable_ratio(),
+    node.liftable_ratio(),
+    before.liftable_ratio().plus(liftable_part(lost, closing.is_ban)),
   )
 }
 
@@ -210,7 +211,7 @@ proof fn a_fork_keeps_its_other_bans(
 
 spec fn is_untouched(fork: Fork) -> Bool {
   fork.odds.left().equals(over(1, 1))
-    and fork.odds.banned.is_zero()
+    and fork.odds.liftable_total.is_zero()
     and every child in fork.children { child is :unexplored }
 }
 

@@ -9,9 +9,9 @@ pub type Folded {
   pub readonly scale: Nat,                // The same as `Odds.scale`.
   pub readonly explored: Map<Int, Node>,  // The children of the other options are unexplored.
   pub readonly remaining: Fraction,
-  pub readonly banned: Nat,  // The same as `Odds.banned`.
+  pub readonly liftable_total: Nat,  // The same as `Odds.liftable_total`.
   tickets: ProofOnly<TicketCounts>,
-  banned_counts: ProofOnly<TicketCounts>,
+  liftable_tickets: ProofOnly<TicketCounts>,
 }
   claim @scale.value() > 0 and @tickets.counts.size == @weights.values.size
   claim @remaining.ratio() == over(@tickets.counts.sum(), @scale.value() * @weights.total.value())
@@ -24,13 +24,13 @@ pub type Folded {
         child_in(@explored, option).left(),
       )
   }
-  claim @banned_counts.counts.size == @weights.values.size
-  claim @banned_counts.counts.sum() == @banned.value()
-  claim every option, count in @banned_counts.counts {
+  claim @liftable_tickets.counts.size == @weights.values.size
+  claim @liftable_tickets.counts.sum() == @liftable_total.value()
+  claim every option, count in @liftable_tickets.counts {
     is_left_of(
       count,
       @scale.value() * @weights.values[option],
-      child_in(@explored, option).withheld(),
+      child_in(@explored, option).liftable_ratio(),
     )
   }
 
@@ -55,22 +55,22 @@ pub fn Folded.new(take weights: Frozen<Weights>, take scale: Nat) -> Folded {
     scale,
     explored: Map(),
     remaining,
-    banned: Nat.zero(),
+    liftable_total: Nat.zero(),
     tickets: proof_only(tickets),
-    banned_counts: proof_only(TicketCounts { counts: weights.values.map(_ => 0) }),
+    liftable_tickets: proof_only(TicketCounts { counts: weights.values.map(_ => 0) }),
   }
 }
 
 // Gives an unexplored option a child. Returns false if there's no such option, or if it wouldn't
-// have a whole number of tickets left, or a whole number banned.
+// have a whole number of tickets left, or a whole number liftable.
 pub fn Folded.add(edit self, option: Int, take child: Node) -> Bool {
   spec left = (old child).left()
-  spec withheld = (old child).withheld()
+  spec liftable = (old child).liftable_ratio()
   claim result
     == (0 <= option < @weights.values.size
       and not (old @explored).has(option)
       and @scale.value() * @weights.values[option] * left.top % left.bottom == 0
-      and @scale.value() * @weights.values[option] * withheld.top % withheld.bottom == 0)
+      and @scale.value() * @weights.values[option] * liftable.top % liftable.bottom == 0)
   claim if result {
     @explored.has(option) and identical(child_in(@explored, option), old child)
   }
@@ -83,9 +83,9 @@ pub fn Folded.add(edit self, option: Int, take child: Node) -> Bool {
   all = @all_tickets(option)
   kept = tickets_left(all, child) else return false
   if child.has_bans() {
-    banned = whole_share(child.liftable(), all) else return false
-    @banned = @banned.add(banned)
-    @banned_counts = proof_only(@banned_counts.adding(option, banned.value()))
+    count = whole_share(child.liftable(), all) else return false
+    @liftable_total = @liftable_total.add(count)
+    @liftable_tickets = proof_only(@liftable_tickets.adding(option, count.value()))
   }
 
   total = @remaining.numerator().add(kept).checked_sub(all) else panic("the option held them all")
@@ -115,7 +115,7 @@ fn Folded.unfold(self) -> Fork {
     changed[option] = held
   }
 
-  odds = Odds.from_tickets(@weights, @scale, changed, @banned, @banned_counts)
+  odds = Odds.from_tickets(@weights, @scale, changed, @liftable_total, @liftable_tickets)
   prove odds.counts() == @tickets.counts
   spec node = Node.folded(Frozen.of(self))
   prove every option, child in children {
@@ -125,9 +125,9 @@ fn Folded.unfold(self) -> Fork {
   }
 
   prove every option, child in children {
-    odds.withheld_in(option).equals(@weights.share(option).times(child.withheld()))
+    odds.liftable_in(option).equals(@weights.share(option).times(child.liftable_ratio()))
   } by {
-    banned_tickets_are_shares(node, option)
+    liftable_tickets_are_shares(node, option)
   }
 
   fork = Fork { weights: @weights, odds, kept, children: proof_only(children) }

@@ -54,28 +54,29 @@ proof fn tickets_are_shares(node: Node, option: Int) {
   }
 }
 
-spec fn Node.banned_counts(self) -> [Int] {
+spec fn Node.liftable_counts(self) -> [Int] {
   claim result.size == @offer().size
-  claim if @is_fork() { over(result.sum(), @left().bottom) == @withheld() }
+  claim if @is_fork() { over(result.sum(), @left().bottom) == @liftable_ratio() }
 
   match self {
-    :fork(fork) => fork.odds.withheld_counts()
-    :folded(folded) => folded.banned_counts.counts
+    :fork(fork) => fork.odds.liftable_counts()
+    :folded(folded) => folded.liftable_tickets.counts
     else => []
   }
 }
 
-proof fn banned_tickets_are_shares(node: Node, option: Int) {
+proof fn liftable_tickets_are_shares(node: Node, option: Int) {
   require 0 <= option < node.offer().size
-  claim over(node.banned_counts()[option], node.left().bottom)
-    .equals(over(node.offer()[option], node.offer().sum()).times(node.child_at(option).withheld()))
+  claim over(node.liftable_counts()[option], node.left().bottom).equals(
+    over(node.offer()[option], node.offer().sum()).times(node.child_at(option).liftable_ratio())
+  )
 
   if node is :folded(folded) {
     scaled_tickets_are_shares(
-      folded.banned_counts.counts[option],
+      folded.liftable_tickets.counts[option],
       folded.scale.value(),
       folded.weights.share(option),
-      child_in(folded.explored, option).withheld(),
+      child_in(folded.explored, option).liftable_ratio(),
     )
   }
 }
@@ -123,7 +124,7 @@ pub proof fn forks_are_alike(a: Node, b: Node) {
   prove a.ticket_counts() == b.ticket_counts()
   prove a.left() == b.left()
 
-  forks_withhold_alike(a, b)
+  forks_are_equally_liftable(a, b)
   forks_have_the_same_bans(a, b)
   prove every path: List<Int> { a.is_open(path) == b.is_open(path) }
 
@@ -134,29 +135,29 @@ pub proof fn forks_are_alike(a: Node, b: Node) {
   }
 }
 
-proof fn forks_withhold_alike(a: Node, b: Node) {
+proof fn forks_are_equally_liftable(a: Node, b: Node) {
   require a.is_fork(), b.is_fork(), a.offer() == b.offer(), a.left().bottom == b.left().bottom
   require every option in 0..a.offer().size {
-    a.child_at(option).withheld().equals(b.child_at(option).withheld())
+    a.child_at(option).liftable_ratio().equals(b.child_at(option).liftable_ratio())
   }
 
-  claim a.withheld() == b.withheld()
+  claim a.liftable_ratio() == b.liftable_ratio()
 
   prove every option in 0..a.offer().size {
-    a.banned_counts()[option] == b.banned_counts()[option]
+    a.liftable_counts()[option] == b.liftable_counts()[option]
   } by {
-    banned_tickets_are_shares(a, option)
-    banned_tickets_are_shares(b, option)
+    liftable_tickets_are_shares(a, option)
+    liftable_tickets_are_shares(b, option)
     equal_shares_are_equal_counts(
-      over(a.banned_counts()[option], a.left().bottom),
-      over(b.banned_counts()[option], b.left().bottom),
+      over(a.liftable_counts()[option], a.left().bottom),
+      over(b.liftable_counts()[option], b.left().bottom),
       over(a.offer()[option], a.offer().sum()),
-      a.child_at(option).withheld(),
-      b.child_at(option).withheld(),
+      a.child_at(option).liftable_ratio(),
+      b.child_at(option).liftable_ratio(),
     )
   }
 
-  prove a.banned_counts() == b.banned_counts()
+  prove a.liftable_counts() == b.liftable_counts()
 }
 
 proof fn equal_shares_are_equal_counts(a: Ratio, b: Ratio, share: Ratio, of_a: Ratio, of_b: Ratio) {
@@ -180,14 +181,14 @@ pub proof fn tickets_are_whole(node: Node, scale: Int, option: Int, left: Ratio)
   scaled_tickets_are_shares(count, scale, share, left)
 }
 
-// And a whole number of banned ones.
-pub proof fn banned_tickets_are_whole(node: Node, scale: Int, option: Int, withheld: Ratio) {
+// And a whole number of liftable ones.
+pub proof fn liftable_tickets_are_whole(node: Node, scale: Int, option: Int, liftable: Ratio) {
   require 0 <= option < node.offer().size, scale * node.offer().sum() == node.left().bottom
-  require withheld.equals(node.child_at(option).withheld())
-  claim scale * node.offer()[option] * withheld.top % withheld.bottom == 0
+  require liftable.equals(node.child_at(option).liftable_ratio())
+  claim scale * node.offer()[option] * liftable.top % liftable.bottom == 0
 
   share = over(node.offer()[option], node.offer().sum())
-  banned_tickets_are_shares(node, option)
-  equal_products(share, node.child_at(option).withheld(), withheld)
-  scaled_tickets_are_shares(node.banned_counts()[option], scale, share, withheld)
+  liftable_tickets_are_shares(node, option)
+  equal_products(share, node.child_at(option).liftable_ratio(), liftable)
+  scaled_tickets_are_shares(node.liftable_counts()[option], scale, share, liftable)
 }

@@ -94,7 +94,7 @@ fn banned(take under: Node) -> Node {
   prove every run: List<Choice> { not under.can_draw(run) } by { runs_are_open(under, run) }
   spec before = under
   ban = Frozen.of(Ban(under))
-  proof equals_is_transitive(ban.liftable.ratio(), before.total(), before.withheld())
+  proof equals_is_transitive(ban.liftable.ratio(), before.total(), before.liftable_ratio())
   :banned(ban)
 }
 
@@ -117,7 +117,7 @@ data Place { above: List<Node>, node: Node }
 fn Place.of_bans(root: Node, prefix: [Int], only_longer: Bool) -> Place? {
   claim if result is some(place) {
     place.follows(root, prefix)
-      and place.node.withheld().top > 0
+      and place.node.liftable_ratio().top > 0
       and has_all_bans_under(place.node, prefix[place.above.size..])
   } else {
     has_nothing_to_lift(root, prefix, only_longer)
@@ -149,7 +149,7 @@ data Branch { fork: Frozen<Fork>, option: Int }
 
 // Lifts every ban at or below a node. It keeps its own stack, since a path may be of any length.
 fn without_bans(start: Node) -> Node {
-  claim lift_alike(result, start) and result.withheld().top == 0
+  claim lift_alike(result, start) and result.liftable_ratio().top == 0
 
   var above = List<Branch>(), node = start
   var lifted_options: Size = 0  // How many of the node's first options are known to have no bans.
@@ -186,12 +186,12 @@ fn without_bans(start: Node) -> Node {
 // Returns a node that has lost nothing, but knows the weights of these steps. Its forks are folded,
 // so that they take little more memory than the steps did.
 fn knowing(steps: [Step]) -> Node {
-  claim result.left().equals(over(1, 1)) and result.withheld().top == 0
+  claim result.left().equals(over(1, 1)) and result.liftable_ratio().top == 0
   claim only_knows(result, choices_of(steps))
 
   var node = Node.unexplored
   for at, step in reverse steps {
-    invariant node.left().equals(over(1, 1)) and node.withheld().top == 0
+    invariant node.left().equals(over(1, 1)) and node.liftable_ratio().top == 0
 
     // It knows the weights of the steps from here on, and of no others.
     invariant only_knows(node, choices_of(steps[at..]))

@@ -4,7 +4,7 @@ part of lifting
 // Whether `after` comes from a lift of `prefix` that brought something back.
 pub spec fn has_regained(after: Node, before: Node, prefix: [Int]) -> Bool {
   after.has_the_total_of(before)
-    and after.withheld().is_below(before.withheld())
+    and after.liftable_ratio().is_below(before.liftable_ratio())
     and after.has_lifted(before, prefix)
 }
 
@@ -91,7 +91,7 @@ proof fn like_nodes_lift_alike(a: Node, b: Node) {
   require a.is_like(b)
   claim lift_alike(a, b)
 
-  equal_sums(a.left(), a.withheld(), b.left(), b.withheld())
+  equal_sums(a.left(), a.liftable_ratio(), b.left(), b.liftable_ratio())
 }
 
 proof fn lifting_alike_is_transitive(a: Node, b: Node, c: Node) {
@@ -119,9 +119,14 @@ proof fn regains_from_a_like_node(after: Node, before: Node, like: Node, prefix:
   require has_regained(after, before, prefix), before.is_like(like)
   claim has_regained(after, like, prefix)
 
-  equal_sums(before.left(), before.withheld(), like.left(), like.withheld())
+  equal_sums(before.left(), before.liftable_ratio(), like.left(), like.liftable_ratio())
   equals_is_transitive(after.total(), before.total(), like.total())
-  equal_parts_compare_alike(before.withheld(), like.withheld(), after.withheld(), after.withheld())
+  equal_parts_compare_alike(
+    before.liftable_ratio(),
+    like.liftable_ratio(),
+    after.liftable_ratio(),
+    after.liftable_ratio(),
+  )
 }
 
 proof fn bans_in_a_like_node(after: Node, before: Node, like: Node, prefix: [Int]) {
@@ -166,7 +171,9 @@ proof fn a_fork_lifts_like_its_child(after: Node, fork: Frozen<Fork>, option: In
 }
 
 proof fn lifting_all_lifts_the_prefix(after: Node, before: Node, prefix: [Int]) {
-  require lift_alike(after, before), after.withheld().top == 0, before.withheld().top > 0
+  require lift_alike(after, before),
+    after.liftable_ratio().top == 0,
+    before.liftable_ratio().top > 0
   require has_all_bans_under(before, prefix)
   claim has_regained(after, before, prefix)
 
@@ -197,11 +204,13 @@ proof fn a_fork_has_nothing_to_lift(node: Node, prefix: [Int], only_longer: Bool
 }
 
 proof fn no_bans_leave_nothing_to_lift(node: Node, prefix: [Int], only_longer: Bool) {
-  claim if node.withheld().top == 0 { has_nothing_to_lift(node, prefix, only_longer) }
+  claim if node.liftable_ratio().top == 0 { has_nothing_to_lift(node, prefix, only_longer) }
 
   prove every run: List<Choice> {
     every depth: Size {
-      if node.withheld().top == 0 { node.can_draw_once_lifted(run, depth) == node.can_draw(run) }
+      if node.liftable_ratio().top == 0 {
+        node.can_draw_once_lifted(run, depth) == node.can_draw(run)
+      }
     }
   } by {
     lifts_only_undo_bans(node, run, depth)

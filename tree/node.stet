@@ -38,9 +38,9 @@ pub type Fork {
   claim every option, child in @children {
     @odds.left_in(option).equals(@weights.share(option).times(child.left()))
   }
-  // The same goes for what bans withhold from it.
+  // The same goes for what's liftable in it.
   claim every option, child in @children {
-    @odds.withheld_in(option).equals(@weights.share(option).times(child.withheld()))
+    @odds.liftable_in(option).equals(@weights.share(option).times(child.liftable_ratio()))
   }
 
 // The probability that remains.
@@ -122,7 +122,7 @@ pub spec fn Node.is_like(self, other: Node) -> Bool {
 // The same, except that their bans may be lifted by different prefixes.
 pub spec fn Node.is_as_open_as(self, other: Node) -> Bool {
   @left().equals(other.left())
-    and @withheld().equals(other.withheld())
+    and @liftable_ratio().equals(other.liftable_ratio())
     and @has_the_runs_of(other)
     and every path: List<Int> { @is_open(path) == other.is_open(path) }
 }
@@ -170,7 +170,7 @@ pub fn Node.pruned(take self) -> Node {
 
   prove every run: List<Choice> {
     every depth: Size {
-      if @withheld().top == 0 { @can_draw_once_lifted(run, depth) == @can_draw(run) }
+      if @liftable_ratio().top == 0 { @can_draw_once_lifted(run, depth) == @can_draw(run) }
     }
   } by {
     lifts_only_undo_bans(self, run, depth)
@@ -271,9 +271,9 @@ fn Fork.starting(trail: Trail) -> Fork {
   proof equal_differences(untouched.odds.left(), lost, over(1, 1), lost)
   proof equals_is_transitive(as_fork.left(), untouched.odds.left().minus(lost), as_trail.left())
 
-  spec banned = untouched.odds.withheld().plus(as_trail.withheld())
-  prove banned.equals(as_trail.withheld())
-  proof equals_is_transitive(as_fork.withheld(), banned, as_trail.withheld())
+  spec banned = untouched.odds.liftable_ratio().plus(as_trail.liftable_ratio())
+  prove banned.equals(as_trail.liftable_ratio())
+  proof equals_is_transitive(as_fork.liftable_ratio(), banned, as_trail.liftable_ratio())
 
   // Without this, an importer's proof may not see that they're exhausted together.
   proof equal_signs(as_fork.left(), as_trail.left())
@@ -315,15 +315,15 @@ internal fn Fork.with_child(
   proved require lost.ratio()
     .equals(@weights.share(option).times(@children[option].left().minus(child.left())))
 
-  spec withheld = banned_part(lost.ratio(), is_ban)
-  proved require withheld.equals(
-    @weights.share(option).times(child.withheld().minus(@children[option].withheld()))
+  spec liftable = liftable_part(lost.ratio(), is_ban)
+  proved require liftable.equals(
+    @weights.share(option).times(child.liftable_ratio().minus(@children[option].liftable_ratio()))
   )
 
   claim result.weights == @weights
     and identical(result.children, @children.with_item_at(option, old child))
   claim result.odds.left().equals(@odds.left().minus(lost.ratio()))
-  claim result.odds.withheld().equals(@odds.withheld().plus(withheld))
+  claim result.odds.liftable_ratio().equals(@odds.liftable_ratio().plus(liftable))
 
   spec children = @children.with_item_at(option, child)
   kept = @kept.replacing(@weights.values.size, option, child)
@@ -338,11 +338,11 @@ internal fn Fork.with_child(
   )
   proof shares_add(
     @weights.share(option),
-    @children[option].withheld(),
-    children[option].withheld(),
-    @odds.withheld_in(option),
-    withheld,
-    odds.withheld_in(option),
+    @children[option].liftable_ratio(),
+    children[option].liftable_ratio(),
+    @odds.liftable_in(option),
+    liftable,
+    odds.liftable_in(option),
   )
 
   Fork { weights: @weights, odds, kept, children: proof_only(children) }

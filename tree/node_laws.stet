@@ -100,6 +100,6 @@ pub proof fn bans_are_alike(a: Frozen<Ban>, b: Frozen<Ban>) {
   require a.under.is_like(b.under)
   claim Node.banned(a).is_like(:banned(b))
 
-  equal_sums(a.under.left(), a.under.withheld(), b.under.left(), b.under.withheld())
+  equal_sums(a.under.left(), a.under.liftable_ratio(), b.under.left(), b.under.liftable_ratio())
   equals_is_transitive(a.liftable.ratio(), b.under.total(), b.liftable.ratio())
 }

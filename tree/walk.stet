@@ -12,7 +12,7 @@ import ../numbers/weights { Weights }
 import ./catalog { Catalog }
 import ./choice { Choice, branches_off, branching_off_is_agreeing, is_possible, options_of }
 import ./closing { Closing }
-import ./node { Fork, Node, banned_part, node_of, runs_are_open }
+import ./node { Fork, Node, liftable_part, node_of, runs_are_open }
 import ./problem { Mismatch, Offer, Problem }
 import ./trail { Step, chance_of, choices_of, path_of }
 

@@ -218,10 +218,10 @@ proof fn closes_a_like_node(closing: Closing, node: Node, like: Node, choices: [
   lost = closing.lost.ratio()
   equal_differences(node.left(), lost, like.left(), lost)
 
-  added = banned_part(lost, closing.is_ban)
+  added = liftable_part(lost, closing.is_ban)
   equals_is_transitive(
-    closing.node.withheld(),
-    node.withheld().plus(added),
-    like.withheld().plus(added),
+    closing.node.liftable_ratio(),
+    node.liftable_ratio().plus(added),
+    like.liftable_ratio().plus(added),
   )
 }
