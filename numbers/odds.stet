@@ -79,7 +79,7 @@ pub fn Odds.new(weights: Frozen<Weights>) -> Odds {
   Odds {
     weights,
     scale: Nat.from_u64(1),
-    spread: :even,
+    spread: :unchanged,
     total: weights.total,
     liftable_total: Nat.zero(),
     tickets: proof_only(TicketCounts { counts: weights.values }),

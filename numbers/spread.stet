@@ -6,8 +6,8 @@ part of odds
 
 // A range of options.
 type Spread =
-  | even             // Each unit of weight has `scale` tickets.
-  | few(List<Nat?>)  // The count of each option that has changed. The others are even.
+  | unchanged        // Each unit of weight has `scale` tickets.
+  | few(List<Nat?>)  // The count of each option that has changed. The others are unchanged.
   | halves(Halves)
 
 data Halves { in_first: Nat, first: Frozen<Spread>, second: Frozen<Spread> }
@@ -19,16 +19,16 @@ fn Spread.of(weights: [Int], scale: Nat, changed: Map<Int, Nat>, start: Size) ->
 
   spec counts = counts_with(changed, weights, scale.value(), start)
   claim result.0.fits(weights, scale.value()) and result.0.counts(weights, scale.value()) == counts
-  claim if result.1 is some(total) { total.value() == counts.sum() } else { result.0 is :even }
+  claim if result.1 is some(total) { total.value() == counts.sum() } else { result.0 is :unchanged }
 
   if weights.size <= few_options {
     tickets: List<Nat?> = List.filled_by(weights.size, at => changed.get(start + at))
-    if tickets.all(held => held is none) { return (:even, none) }
+    if tickets.all(held => held is none) { return (:unchanged, none) }
     var total = Nat.zero()
     for at, held in tickets {
       invariant total.value() == counts[..at].sum()
 
-      total = total.add(held else even_tickets(weights[at], scale))
+      total = total.add(held else unchanged_tickets(weights[at], scale))
     }
 
     return (:few(tickets), total)
@@ -37,15 +37,15 @@ fn Spread.of(weights: [Int], scale: Nat, changed: Map<Int, Nat>, start: Size) ->
   middle = weights.size / 2
   (first, in_first) = Spread.of(weights[..middle], scale, changed, start)
   (second, in_second) = Spread.of(weights[middle..], scale, changed, start + middle)
-  if in_first is none and in_second is none { return (:even, none) }
+  if in_first is none and in_second is none { return (:unchanged, none) }
 
   proof scaling_scales_the_sum(weights[..middle], scale.value())
   proof scaling_scales_the_sum(weights[middle..], scale.value())
   prove counts
     == first.counts(weights[..middle], scale.value())
       + second.counts(weights[middle..], scale.value())
-  held = in_first else even_total(weights[..middle], scale)
-  total = held.add(in_second else even_total(weights[middle..], scale))
+  held = in_first else unchanged_total(weights[..middle], scale)
+  total = held.add(in_second else unchanged_total(weights[middle..], scale))
   (:halves(Halves { in_first: held, first: Frozen.of(first), second: Frozen.of(second) }), total)
 }
 
@@ -61,14 +61,14 @@ fn Spread.holder(self, weights: [Int], scale: Nat, take ticket: Nat) -> Int {
 
   middle = weights.size / 2
   match self {
-    :even => even_holder(weights, scale, ticket)
+    :unchanged => unchanged_holder(weights, scale, ticket)
     :few(tickets) => {
       for option, held in tickets {
         invariant ticket.value() == (old ticket).value() - counts[..option].sum()
 
         rest = match held {
           some(count) => ticket.checked_sub(count)
-          none => ticket.checked_sub(even_tickets(weights[option], scale))
+          none => ticket.checked_sub(unchanged_tickets(weights[option], scale))
         }
 
         ticket = rest else return option
@@ -83,7 +83,7 @@ fn Spread.holder(self, weights: [Int], scale: Nat, take ticket: Nat) -> Int {
   }
 }
 
-fn even_holder(weights: [Int], scale: Nat, ticket: Nat) -> Int {
+fn unchanged_holder(weights: [Int], scale: Nat, ticket: Nat) -> Int {
   spec counts = scaled(weights, scale.value())
   claim 0 <= result < counts.size and 0 <= ticket.value() - counts[..result].sum() < counts[result]
 
@@ -111,13 +111,13 @@ fn Spread.changing(take self, weights: [Int], scale: Nat, option: Int, change: C
       List.filled(weights.size, none)
     }
 
-    held = tickets[option].take() else even_tickets(weights[option], scale)
+    held = tickets[option].take() else unchanged_tickets(weights[option], scale)
     tickets[option] = change.applied_to(held)
     return :few(tickets)
   }
 
   middle = weights.size / 2
-  var halves = if take self is :halves(kept) { kept } else { even_halves(weights, scale) }
+  var halves = if take self is :halves(kept) { kept } else { unchanged_halves(weights, scale) }
   if option < middle {
     halves.in_first = change.applied_to(halves.in_first)
     halves.first =
@@ -131,14 +131,18 @@ fn Spread.changing(take self, weights: [Int], scale: Nat, option: Int, change: C
   :halves(halves)
 }
 
-fn even_halves(weights: [Int], scale: Nat) -> Halves {
+fn unchanged_halves(weights: [Int], scale: Nat) -> Halves {
   proved require weights.size > few_options and every weight in weights { weight >= 0 }
   claim Spread.halves(result).fits(weights, scale.value())
   claim Spread.halves(result).counts(weights, scale.value()) == scaled(weights, scale.value())
 
   proof scaling_scales_the_sum(weights[..weights.size / 2], scale.value())
-  even = Frozen.of(Spread.even)
-  Halves { in_first: even_total(weights[..weights.size / 2], scale), first: even, second: even }
+  unchanged = Frozen.of(Spread.unchanged)
+  Halves {
+    in_first: unchanged_total(weights[..weights.size / 2], scale),
+    first: unchanged,
+    second: unchanged,
+  }
 }
 
 // Returns it with each ticket split into this many.
@@ -152,7 +156,7 @@ fn Spread.split(self, weights: [Int], scale: Nat, parts: Nat) -> Spread {
 
   middle = weights.size / 2
   match self {
-    :even => :even
+    :unchanged => :unchanged
     :few(tickets) => :few(tickets.map(held => held?.mul(parts)))
     :halves(halves) => {
       first = Frozen.of(halves.first.split(weights[..middle], scale, parts))
@@ -166,9 +170,14 @@ fn Spread.split(self, weights: [Int], scale: Nat, parts: Nat) -> Spread {
   }
 }
 
-// The tickets of one option that hasn't changed, and of several.
-fn even_tickets(weight: Int, scale: Nat) -> Nat { scale.mul(Nat.from_u64(u64(weight))) }
-fn even_total(weights: [Int], scale: Nat) -> Nat { scale.mul(total_of(weights)) }
+// The tickets of one option that hasn't changed.
+pub fn unchanged_tickets(weight: Int, scale: Nat) -> Nat {
+  claim result.value() == scale.value() * weight
+
+  scale.mul(Nat.from_u64(u64(weight)))
+}
+
+fn unchanged_total(weights: [Int], scale: Nat) -> Nat { scale.mul(total_of(weights)) }
 
 // Some tickets that an option loses, or else gains.
 data Change { count: read Nat, is_loss: Bool }

@@ -22,7 +22,7 @@ spec fn Spread.fits(self, weights: [Int], scale: Int) -> Bool {
 
   middle = weights.size / 2
   (every weight in weights { weight >= 0 }) and match self {
-    :even => true
+    :unchanged => true
     :few(tickets) => tickets.size == weights.size <= few_options
     :halves(halves) => weights.size > few_options
       and halves.in_first.value() == halves.first.counts(weights[..middle], scale).sum()
@@ -33,7 +33,7 @@ spec fn Spread.fits(self, weights: [Int], scale: Int) -> Bool {
 
 spec fn count_of(held: Nat?, weight: Int, scale: Int) -> Int { held?.value() else scale * weight }
 
-// The counts of the options from `start` on, where `changed` has each that isn't even.
+// The counts of the options from `start` on, where `changed` has each that isn't unchanged.
 pub spec fn counts_with(changed: Map<Int, Nat>, weights: [Int], scale: Int, start: Int) -> [Int] {
   range_list(0, weights.size).map(at => count_of(changed.get(start + at), weights[at], scale))
 }

@@ -77,9 +77,9 @@ pub fn Fork.first_with_bans(self, start: Size) -> Int? {
 // Replaces a child by what a lift has made of it. Like `with_child`, it isn't `pub`.
 internal fn Fork.with_lifted(self, option: Int, take child: Node) -> Node {
   require 0 <= option < @weights.values.size
-  proved require child.has_the_total_of(@children[option])
+  proved require child.has_the_total_of(@child_list[option])
 
-  spec before = @children[option]
+  spec before = @child_list[option]
   spec after = old child
   claim result.has_the_total_of(:fork(Frozen.of(self)))
   claim if @weights.allows(option) { result.replaces(self, option, after) }
@@ -123,7 +123,7 @@ internal fn Fork.with_lifted(self, option: Int, take child: Node) -> Node {
   proof equal_signs(below.ratio(), before.liftable_ratio().minus(after.liftable_ratio()))
   proof equal_signs(moved, @odds.liftable_ratio().minus(odds.liftable_ratio()))
 
-  spec children = @children.with_item_at(option, child)
-  kept = @kept.replacing(@weights.values.size, option, child)
-  :fork(Frozen.of(Fork { weights: @weights, odds, kept, children: proof_only(children) }))
+  spec child_list = @child_list.with_item_at(option, child)
+  children = @children.replacing(@weights.values.size, option, child)
+  :fork(Frozen.of(Fork { weights: @weights, odds, children, child_list: proof_only(child_list) }))
 }

@@ -136,7 +136,7 @@ pub spec fn Node.replaces(self, before: Fork, option: Int, child: Node) -> Bool 
   before.weights.allows(option)
     and self is :fork(fork)
     and fork.weights == before.weights
-    and identical(fork.children, before.children.with_item_at(option, child))
+    and identical(fork.child_list, before.child_list.with_item_at(option, child))
 }
 
 pub proof fn a_ban_keeps_out_its_prefix(after: Node, before: Node, prefix: [Int]) {

@@ -110,7 +110,7 @@ internal fn Closing.up_to(
   below: ProofOnly<List<Choice>>,
 ) -> Closing {
   proved require fork.weights.allows(option) and fork.odds.left().top > 0
-  proved require @closes(fork.children[option], below)
+  proved require @closes(fork.child_list[option], below)
 
   spec choices = [Choice { weights: fork.weights.values, option }] + below
   claim result.closes(:fork(fork), choices) and result.is_ban == (old self).is_ban
@@ -121,10 +121,10 @@ internal fn Closing.up_to(
   proof equal_products(
     fork.weights.share(option),
     @lost.ratio(),
-    fork.children[option].left().minus(child.left()),
+    fork.child_list[option].left().minus(child.left()),
   )
   spec (had, added) =
-    (fork.children[option].liftable_ratio(), liftable_part(@lost.ratio(), @is_ban))
+    (fork.child_list[option].liftable_ratio(), liftable_part(@lost.ratio(), @is_ban))
   proof rearrange(had, added, child.liftable_ratio())
   proof equal_products(fork.weights.share(option), added, child.liftable_ratio().minus(had))
   changed = Frozen.of(fork.with_child(option, take @node, lost, @is_ban))
@@ -184,8 +184,11 @@ proof fn a_fork_keeps_its_other_runs(
   below: [Choice],
 ) {
   require after.weights == before.weights, before.weights.allows(option)
-  require identical(after.children, before.children.with_item_at(option, after.children[option]))
-  require after.children[option].has_kept(before.children[option], below)
+  require identical(
+    after.child_list,
+    before.child_list.with_item_at(option, after.child_list[option]),
+  )
+  require after.child_list[option].has_kept(before.child_list[option], below)
 
   spec choices = [Choice { weights: before.weights.values, option }] + below
   claim Node.fork(after).has_kept(:fork(before), choices)
@@ -199,7 +202,7 @@ proof fn a_fork_keeps_its_other_bans(
   below: [Choice],
 ) {
   require above.node.replaces(fork, option, closing.node), above.is_ban == closing.is_ban
-  require closing.keeps_the_bans(fork.children[option], below)
+  require closing.keeps_the_bans(fork.child_list[option], below)
 
   spec first = Choice { weights: fork.weights.values, option }
   claim above.keeps_the_bans(:fork(fork), [first] + below)
@@ -212,7 +215,7 @@ proof fn a_fork_keeps_its_other_bans(
 spec fn is_untouched(fork: Fork) -> Bool {
   fork.odds.left().equals(over(1, 1))
     and fork.odds.liftable_total.is_zero()
-    and every child in fork.children { child is :unexplored }
+    and every child in fork.child_list { child is :unexplored }
 }
 
 proof fn an_untouched_fork_closes_what_has_no_weight(fork: Frozen<Fork>, option: Int) {

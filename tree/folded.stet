@@ -80,18 +80,18 @@ pub fn Folded.add(edit self, option: Int, take child: Node) -> Bool {
   }
 
   if not 0 <= option < @weights.values.size or @explored.has(option) { return false }
-  all = @all_tickets(option)
-  kept = tickets_left(all, child) else return false
+  all = unchanged_tickets(@weights.values[option], @scale)
+  held = tickets_left(all, child) else return false
   if child.has_bans() {
     count = whole_share(child.liftable(), all) else return false
     @liftable_total = @liftable_total.add(count)
     @liftable_tickets = proof_only(@liftable_tickets.adding(option, count.value()))
   }
 
-  total = @remaining.numerator().add(kept).checked_sub(all) else panic("the option held them all")
+  total = @remaining.numerator().add(held).checked_sub(all) else panic("the option held them all")
   @remaining = Fraction.from_nats(total, @remaining.denominator())
   @explored[option] = child
-  @tickets = proof_only(TicketCounts { counts: @tickets.counts.with_item_at(option, kept.value()) })
+  @tickets = proof_only(TicketCounts { counts: @tickets.counts.with_item_at(option, held.value()) })
   true
 }
 
@@ -99,8 +99,8 @@ fn Folded.unfold(self) -> Fork {
   claim Node.fork(Frozen.of(result)).is_like(:folded(Frozen.of(self)))
   claim result.is_unfolded(:folded(Frozen.of(self)))
 
-  spec children = range_list(0, @weights.values.size).map(option => child_in(@explored, option))
-  kept = Children.of(@explored, 0, @weights.values.size)
+  spec child_list = range_list(0, @weights.values.size).map(option => child_in(@explored, option))
+  children = Children.of(@explored, 0, @weights.values.size)
   var changed = Map<Int, Nat>()
   for option, child in @explored {
     invariant every done: Int {
@@ -109,7 +109,8 @@ fn Folded.unfold(self) -> Fork {
 
     invariant every done, held in changed { held.value() == @tickets.counts[done] }
 
-    held = tickets_left(@all_tickets(option), child) else panic("`add` found them whole")
+    all = unchanged_tickets(@weights.values[option], @scale)
+    held = tickets_left(all, child) else panic("`add` found them whole")
     prove identical(child, child_in(@explored, option))
     proof cancel(child.left().bottom, held.value(), @tickets.counts[option])
     changed[option] = held
@@ -118,34 +119,26 @@ fn Folded.unfold(self) -> Fork {
   odds = Odds.from_tickets(@weights, @scale, changed, @liftable_total, @liftable_tickets)
   prove odds.counts() == @tickets.counts
   spec node = Node.folded(Frozen.of(self))
-  prove every option, child in children {
+  prove every option, child in child_list {
     odds.left_in(option).equals(@weights.share(option).times(child.left()))
   } by {
     tickets_are_shares(node, option)
   }
 
-  prove every option, child in children {
+  prove every option, child in child_list {
     odds.liftable_in(option).equals(@weights.share(option).times(child.liftable_ratio()))
   } by {
     liftable_tickets_are_shares(node, option)
   }
 
-  fork = Fork { weights: @weights, odds, kept, children: proof_only(children) }
+  fork = Fork { weights: @weights, odds, children, child_list: proof_only(child_list) }
   proof forks_are_alike(:fork(Frozen.of(fork)), node)
   fork
 }
 
-// The tickets that an option holds until it has lost something.
-fn Folded.all_tickets(self, option: Int) -> Nat {
-  require 0 <= option < @weights.values.size
-  claim result.value() == @scale.value() * @weights.values[option]
-
-  @scale.mul(Nat.from_u64(u64(@weights.values[option])))
-}
-
 // The part of `all` that remains in a child, or none if that isn't a whole number.
 fn tickets_left(all: Nat, child: Node) -> Nat? {
-  claim if result is some(kept) { is_left_of(kept.value(), all.value(), child.left()) }
+  claim if result is some(held) { is_left_of(held.value(), all.value(), child.left()) }
 
   if child is :unexplored { all } else { whole_share(child.remaining(), all) }
 }

@@ -14,7 +14,7 @@ pub spec fn Node.offer(self) -> [Int] {
 
 pub spec fn Node.child_at(self, option: Int) -> Node {
   match self {
-    :fork(fork) => fork.children.get(option) else Node.unexplored
+    :fork(fork) => fork.child_list.get(option) else Node.unexplored
     :folded(folded) => child_in(folded.explored, option)
     else => :unexplored
   }
@@ -25,7 +25,7 @@ pub spec fn Node.allows(self, option: Int) -> Bool { (@offer().get(option) else 
 // Whether this fork has the very same weights and children as a node.
 pub spec fn Fork.is_unfolded(self, node: Node) -> Bool {
   @weights.values == node.offer()
-    and every option, child in @children { identical(child, node.child_at(option)) }
+    and every option, child in @child_list { identical(child, node.child_at(option)) }
 }
 
 spec fn Node.ticket_counts(self) -> [Int] {

@@ -34,7 +34,7 @@ pub fn lifted(root: Node, prefix: [Int]) -> Node? {
     proof regains_from_a_like_node(
       node,
       place.node_at(at + 1),
-      fork.children[prefix[at]],
+      fork.child_list[prefix[at]],
       prefix[at + 1..],
     )
     node = fork.with_lifted(prefix[at], node)
@@ -70,12 +70,12 @@ pub fn with_outer_ban(root: Node, prefix: [Int]) -> Node? {
     invariant has_outer_ban(node, way.node_at(at), prefix[at..])
 
     fork = parent.unfolded()
-    prove identical(fork.children[prefix[at]], parent.child_at(prefix[at]))
+    prove identical(fork.child_list[prefix[at]], parent.child_at(prefix[at]))
     spec child = node
     proof bans_in_a_like_node(
       node,
       way.node_at(at + 1),
-      fork.children[prefix[at]],
+      fork.child_list[prefix[at]],
       prefix[at + 1..],
     )
     node = with_like_child(fork, prefix[at], node)
@@ -100,7 +100,7 @@ fn banned(take under: Node) -> Node {
 
 // Replaces a child by one that has the same paths left.
 fn with_like_child(fork: Frozen<Fork>, option: Int, take child: Node) -> Node {
-  proved require fork.weights.allows(option) and child.is_as_open_as(fork.children[option])
+  proved require fork.weights.allows(option) and child.is_as_open_as(fork.child_list[option])
   claim result.is_as_open_as(:fork(fork)) and result.replaces(fork, option, old child)
 
   // A loss of 0 splits no tickets, so the same bits still give the same draws.

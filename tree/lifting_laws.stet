@@ -49,7 +49,7 @@ proof fn follows_further(place: Place, root: Node, prefix: [Int], fork: Frozen<F
 
   claim every next: Place {
     if identical(next.above, place.above + [Node.fork(fork)])
-        and identical(next.node, fork.children[prefix[at]]) {
+        and identical(next.node, fork.child_list[prefix[at]]) {
       next.follows(root, prefix)
     }
   }
@@ -57,7 +57,7 @@ proof fn follows_further(place: Place, root: Node, prefix: [Int], fork: Frozen<F
   original = if at == 0 { root } else { place.above[at - 1].child_at(prefix[at - 1]) }
   likeness_is_transitive(:fork(fork), place.node, original)
   prove Node.fork(fork).is_like(original)
-  prove fork.children[prefix[at]].is_like(Node.fork(fork).child_at(prefix[at]))
+  prove fork.child_list[prefix[at]].is_like(Node.fork(fork).child_at(prefix[at]))
 }
 
 spec fn node_at(above: [Branch], node: Node, depth: Int) -> Node {
@@ -68,7 +68,7 @@ spec fn node_at(above: [Branch], node: Node, depth: Int) -> Node {
 spec fn leads_down(above: [Branch], node: Node, start: Node) -> Bool {
   lift_alike(node_at(above, node, 0), start) and every at, branch in above {
     branch.fork.weights.allows(branch.option)
-      and lift_alike(node_at(above, node, at + 1), branch.fork.children[branch.option])
+      and lift_alike(node_at(above, node, at + 1), branch.fork.child_list[branch.option])
   }
 }
 
@@ -104,15 +104,15 @@ proof fn still_leads_down(above: [Branch], node: Node, other: Node, start: Node)
   require leads_down(above, node, start), lift_alike(other, node)
   claim leads_down(above, other, start)
 
-  original = if above.last() is some(last) { last.fork.children[last.option] } else { start }
+  original = if above.last() is some(last) { last.fork.child_list[last.option] } else { start }
   lifting_alike_is_transitive(other, node, original)
 }
 
 proof fn leads_further(above: [Branch], next: Branch, start: Node) {
   require leads_down(above, :fork(next.fork), start), next.fork.weights.allows(next.option)
-  claim leads_down(above + [next], next.fork.children[next.option], start)
+  claim leads_down(above + [next], next.fork.child_list[next.option], start)
 
-  prove lift_alike(next.fork.children[next.option], next.fork.children[next.option])
+  prove lift_alike(next.fork.child_list[next.option], next.fork.child_list[next.option])
 }
 
 proof fn regains_from_a_like_node(after: Node, before: Node, like: Node, prefix: [Int]) {
@@ -148,7 +148,7 @@ proof fn a_prefix_has_a_first_option(prefix: [Int]) {
 
 proof fn a_lift_goes_up(after: Node, fork: Frozen<Fork>, child: Node, prefix: [Int]) {
   require prefix.size > 0, after.replaces(fork, prefix[0], child)
-  require child.has_lifted(fork.children[prefix[0]], prefix[1..])
+  require child.has_lifted(fork.child_list[prefix[0]], prefix[1..])
   claim after.has_lifted(:fork(fork), prefix)
 
   a_prefix_has_a_first_option(prefix)
@@ -156,7 +156,7 @@ proof fn a_lift_goes_up(after: Node, fork: Frozen<Fork>, child: Node, prefix: [I
 
 proof fn a_ban_goes_up(after: Node, fork: Frozen<Fork>, child: Node, prefix: [Int]) {
   require prefix.size > 0, after.replaces(fork, prefix[0], child)
-  require child.has_banned(fork.children[prefix[0]], prefix[1..])
+  require child.has_banned(fork.child_list[prefix[0]], prefix[1..])
   claim after.has_banned(:fork(fork), prefix)
 
   a_prefix_has_a_first_option(prefix)
@@ -164,10 +164,10 @@ proof fn a_ban_goes_up(after: Node, fork: Frozen<Fork>, child: Node, prefix: [In
 
 proof fn a_fork_lifts_like_its_child(after: Node, fork: Frozen<Fork>, option: Int, child: Node) {
   require after.replaces(fork, option, child), after.has_the_total_of(:fork(fork))
-  require lift_alike(child, fork.children[option])
+  require lift_alike(child, fork.child_list[option])
   claim lift_alike(after, :fork(fork))
 
-  prove have_the_same_runs_unbanned(child, fork.children[option])
+  prove have_the_same_runs_unbanned(child, fork.child_list[option])
 }
 
 proof fn lifting_all_lifts_the_prefix(after: Node, before: Node, prefix: [Int]) {

@@ -6,7 +6,7 @@ part ban, ban_laws, children, folded, fork_laws, node_laws
 import big { Nat }
 import ../numbers/bits { Bits }
 import ../numbers/fraction { Fraction, difference, whole_share }
-import ../numbers/odds { Odds, TicketCounts }
+import ../numbers/odds { Odds, TicketCounts, unchanged_tickets }
 import ../numbers/ratio {
   Ratio, cancel, equal_differences, equal_products, equal_signs, equals_is_transitive, over,
   equal_sums, parts_trade, rearrange, shares_add, shares_subtract,
@@ -28,18 +28,20 @@ pub type Node =
 pub type Fork {
   pub readonly weights: Frozen<Weights>,
   pub readonly odds: Odds,
-  kept: Children,
-  pub readonly children: ProofOnly<List<Node>>,  // The same, as a list for claims.
+  children: Children,
+  pub readonly child_list: ProofOnly<List<Node>>,  // The same, as a list for claims.
 }
-  claim @children.size == @weights.values.size and @children.size == @odds.counts().size
+  claim @child_list.size == @weights.values.size and @child_list.size == @odds.counts().size
   claim @odds.weights == @weights
-  claim every option, child in @children { identical(child, @kept.at(@children.size, option)) }
+  claim every option, child in @child_list {
+    identical(child, @children.at(@child_list.size, option))
+  }
   // An option's odds are its original share, times the part of its child that remains.
-  claim every option, child in @children {
+  claim every option, child in @child_list {
     @odds.left_in(option).equals(@weights.share(option).times(child.left()))
   }
   // The same goes for what's liftable in it.
-  claim every option, child in @children {
+  claim every option, child in @child_list {
     @odds.liftable_in(option).equals(@weights.share(option).times(child.liftable_ratio()))
   }
 
@@ -66,7 +68,7 @@ pub spec fn Node.is_open(self, path: [Int]) -> Bool {
     :unexplored => true
     :closed | :banned(_) => false
     :trail(trail) => is_open_beside(trail.steps(), path)
-    :fork(fork) => fork.weights.share(option).top > 0 and fork.children[option].is_open(path[1..])
+    :fork(fork) => fork.weights.share(option).top > 0 and fork.child_list[option].is_open(path[1..])
     :folded(folded) =>
       folded.weights.share(option).top > 0 and child_in(folded.explored, option).is_open(path[1..])
   }
@@ -91,7 +93,7 @@ pub spec fn Node.can_draw(self, run: [Choice]) -> Bool {
     :fork(fork) => run.size > 0
       and run[0].weights == fork.weights.values
       and fork.weights.share(run[0].option).top > 0
-      and fork.children[run[0].option].can_draw(run[1..])
+      and fork.child_list[run[0].option].can_draw(run[1..])
     :folded(folded) => run.size > 0
       and run[0].weights == folded.weights.values
       and folded.weights.share(run[0].option).top > 0
@@ -235,24 +237,24 @@ pub fn Fork.untouched(weights: Frozen<Weights>) -> Fork {
   Fork {
     weights,
     odds: Odds(weights),
-    kept: :unexplored,
-    children: proof_only(weights.values.map(_ => Node.unexplored)),
+    children: :unexplored,
+    child_list: proof_only(weights.values.map(_ => Node.unexplored)),
   }
 }
 
 pub fn Fork.child(self, option: Int) -> read Node {
   require 0 <= option < @weights.values.size
-  claim identical(result, @children[option])
+  claim identical(result, @child_list[option])
 
-  @kept.get(@weights.values.size, option)
+  @children.get(@weights.values.size, option)
 }
 
 // Returns the options whose children aren't unexplored, in order.
 pub fn Fork.explored(self) -> List<Int> {
-  claim is_rising(result) and every option in result { 0 <= option < @children.size }
-  claim every option, child in @children { result.has(option) or child is :unexplored }
+  claim is_rising(result) and every option in result { 0 <= option < @child_list.size }
+  claim every option, child in @child_list { result.has(option) or child is :unexplored }
 
-  @kept.explored(0, @weights.values.size)
+  @children.explored(0, @weights.values.size)
 }
 
 // Makes a fork of a trail's first step.
@@ -286,7 +288,7 @@ pub spec fn Fork.has_left(self, option: Int) -> Bool {
   claim result == (@odds.left_in(option).top > 0)
   claim if result { @odds.left().top > 0 }
 
-  @weights.share(option).top > 0 and @children[option].left().top > 0
+  @weights.share(option).top > 0 and @child_list[option].left().top > 0
 }
 
 pub fn Fork.can_take(self, option: Int) -> Bool {
@@ -313,37 +315,37 @@ internal fn Fork.with_child(
 ) -> Fork {
   require 0 <= option < @weights.values.size
   proved require lost.ratio()
-    .equals(@weights.share(option).times(@children[option].left().minus(child.left())))
+    .equals(@weights.share(option).times(@child_list[option].left().minus(child.left())))
 
   spec liftable = liftable_part(lost.ratio(), is_ban)
   proved require liftable.equals(
-    @weights.share(option).times(child.liftable_ratio().minus(@children[option].liftable_ratio()))
+    @weights.share(option).times(child.liftable_ratio().minus(@child_list[option].liftable_ratio()))
   )
 
   claim result.weights == @weights
-    and identical(result.children, @children.with_item_at(option, old child))
+    and identical(result.child_list, @child_list.with_item_at(option, old child))
   claim result.odds.left().equals(@odds.left().minus(lost.ratio()))
   claim result.odds.liftable_ratio().equals(@odds.liftable_ratio().plus(liftable))
 
-  spec children = @children.with_item_at(option, child)
-  kept = @kept.replacing(@weights.values.size, option, child)
+  spec child_list = @child_list.with_item_at(option, child)
+  children = @children.replacing(@weights.values.size, option, child)
   odds = @odds.without(option, lost, is_ban)
   proof shares_subtract(
     @weights.share(option),
-    @children[option].left(),
-    children[option].left(),
+    @child_list[option].left(),
+    child_list[option].left(),
     @odds.left_in(option),
     lost.ratio(),
     odds.left_in(option),
   )
   proof shares_add(
     @weights.share(option),
-    @children[option].liftable_ratio(),
-    children[option].liftable_ratio(),
+    @child_list[option].liftable_ratio(),
+    child_list[option].liftable_ratio(),
     @odds.liftable_in(option),
     liftable,
     odds.liftable_in(option),
   )
 
-  Fork { weights: @weights, odds, kept, children: proof_only(children) }
+  Fork { weights: @weights, odds, children, child_list: proof_only(child_list) }
 }

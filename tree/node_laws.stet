@@ -8,7 +8,7 @@ pub proof fn prefixes_are_open(node: Node, prefix: [Int], path: [Int]) {
 
   if node is :trail(trail) { prefixes_are_open_beside(trail.steps(), prefix, path) }
   if node is :fork(fork) and prefix.size > 0 and fork.weights.share(prefix[0]).top > 0 {
-    prefixes_are_open(fork.children[prefix[0]], prefix[1..], path[1..])
+    prefixes_are_open(fork.child_list[prefix[0]], prefix[1..], path[1..])
   }
 
   if node is :folded(folded) and prefix.size > 0 {
@@ -32,7 +32,7 @@ pub proof fn runs_are_open(node: Node, run: [Choice]) {
 
   if node is :trail(trail) { runs_are_open_beside(trail.steps(), run) }
   if node is :fork(fork) and node.can_draw(run) {
-    runs_are_open(fork.children[run[0].option], run[1..])
+    runs_are_open(fork.child_list[run[0].option], run[1..])
     prove options_of(run)[1..] == options_of(run[1..])
   }
 
@@ -66,7 +66,7 @@ proof fn a_trail_unfolds(trail: Frozen<Trail>, rest: Frozen<Trail>, fork: Frozen
   require (fork.odds.left().top == 0) == (Node.trail(trail).left().top == 0)
   require rest.is_banned == trail.is_banned
   require fork.weights == trail.steps()[0].weights
-  require every option, child in fork.children {
+  require every option, child in fork.child_list {
     identical(child, if option == trail.steps()[0].option { Node.trail(rest) } else { :unexplored })
   }
 
@@ -76,7 +76,7 @@ proof fn a_trail_unfolds(trail: Frozen<Trail>, rest: Frozen<Trail>, fork: Frozen
     Node.fork(fork).is_open(path) == Node.trail(trail).is_open(path)
   } by {
     if path.size > 0 {
-      prove fork.children[trail.steps()[0].option].is_open(path[1..])
+      prove fork.child_list[trail.steps()[0].option].is_open(path[1..])
         == is_open_beside(trail.steps()[1..], path[1..])
     }
   }

@@ -35,7 +35,7 @@ spec fn node_at(passed: [Frozen<Fork>], ahead: Frozen<Fork>?, depth: Int) -> Nod
 }
 
 spec fn leads_to(fork: Fork, step: Step, next: Node) -> Bool {
-  step.weights == fork.weights and next.is_like(fork.children[step.option])
+  step.weights == fork.weights and next.is_like(fork.child_list[step.option])
 }
 
 // Returns none if no path remains.
@@ -306,7 +306,7 @@ fn Walk.carry_up(self, take closing: Closing, beyond: ProofOnly<List<Choice>>) -
     proof closes_a_like_node(
       closing,
       node_at(@passed, @ahead, at + 1),
-      fork.children[option],
+      fork.child_list[option],
       below,
     )
     prove choices_of(@steps[at..]) + beyond

@@ -67,7 +67,7 @@ proof fn odds_are_kept_from(walk: Walk, depth: Int) {
   if depth < walk.passed.size {
     (fork, option) = (walk.passed[depth], walk.steps[depth].option)
     (share, held) = (fork.weights.share(option), fork.odds.left_in(option))
-    (child, next) = (fork.children[option].left(), node_at(walk.passed, none, depth + 1).left())
+    (child, next) = (fork.child_list[option].left(), node_at(walk.passed, none, depth + 1).left())
     odds_are_kept_from(walk, depth + 1)
     equal_products(share, child, next)
     tickets_cancel(
@@ -117,7 +117,7 @@ pub proof fn runs_can_be_followed(walk: Walk, run: List<Choice>) {
   depth = walk.steps.size
   runs_go_on(walk, run, depth)
   if walk.ahead is some(fork) {
-    runs_are_open(fork.children[run[depth].option], run[depth + 1..])
+    runs_are_open(fork.child_list[run[depth].option], run[depth + 1..])
     prove fork.has_left(run[depth].option)
   }
 }
@@ -143,7 +143,7 @@ pub proof fn a_finished_walk_can_be_drawn(walk: Walk, run: List<Choice>, depth: 
   if depth < walk.steps.size and walk.ahead is none and run == choices_of(walk.steps) {
     a_finished_walk_can_be_drawn(walk, run, depth + 1)
     if depth < walk.passed.size {
-      child = walk.passed[depth].children[walk.steps[depth].option]
+      child = walk.passed[depth].child_list[walk.steps[depth].option]
       prove child.can_draw(run[depth + 1..])
     }
   }
@@ -163,7 +163,7 @@ pub proof fn runs_follow_or_branch_off(walk: Walk, run: List<Choice>, depth: Int
   if depth < walk.passed.size and run.size > 0 {
     runs_follow_or_branch_off(walk, run[1..], depth + 1)
     prove node_at(walk.passed, walk.ahead, depth + 1)
-      .has_the_runs_of(walk.passed[depth].children[walk.steps[depth].option])
+      .has_the_runs_of(walk.passed[depth].child_list[walk.steps[depth].option])
     prove choices_of(walk.steps[depth..])[1..] == choices_of(walk.steps[depth + 1..])
     prove path_of(walk.steps[depth..])
       == [walk.steps[depth].option] + path_of(walk.steps[depth + 1..])
