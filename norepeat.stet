@@ -21,10 +21,11 @@ import ./saving/save { State, read_save, write_save }
 import ./tree/catalog { Catalog }
 import ./tree/choice { Choice, branches_off, is_possible, offers_of, options_of, probability_of }
 import ./tree/closing { Closing, a_closing_keeps_out_its_prefix }
-import ./tree/lifting { lifted, with_outer_ban }
+import ./tree/lifting { lifted }
 import ./tree/node {
   Node, a_ban_keeps_out_its_prefix, lifts_only_undo_bans, prefixes_are_open, runs_are_open,
 }
+import ./tree/outer_ban { with_outer_ban }
 import ./tree/problem
 import ./tree/survey { has_paths_under }
 import ./tree/trail { chance_of, choices_of, path_of, steps_match_their_choices }

@@ -49,3 +49,13 @@ pub proof fn branching_off_is_agreeing(run: [Choice], other: [Choice]) {
 
   if run.size > 0 and other.size > 0 { branching_off_is_agreeing(run[1..], other[1..]) }
 }
+
+pub proof fn a_prefix_has_a_first_option(prefix: [Int]) {
+  require prefix.size > 0
+  claim every run: List<Choice> {
+    prefix.is_prefix_of(options_of(run))
+      == (run.size > 0
+        and run[0].option == prefix[0]
+        and prefix[1..].is_prefix_of(options_of(run[1..])))
+  }
+}

@@ -8,58 +8,6 @@ pub spec fn has_regained(after: Node, before: Node, prefix: [Int]) -> Bool {
     and after.has_lifted(before, prefix)
 }
 
-// Whether `after` comes from a ban of `prefix` that closed nothing.
-pub spec fn has_outer_ban(after: Node, before: Node, prefix: [Int]) -> Bool {
-  after.is_as_open_as(before) and after.has_banned(before, prefix)
-}
-
-// Whether lifting `prefix`, or else only what's longer, would bring no run back.
-spec fn has_nothing_to_lift(node: Node, prefix: [Int], only_longer: Bool) -> Bool {
-  opaque
-
-  every run: List<Choice> {
-    every depth: Size {
-      if prefix.is_prefix_of(options_of(run))
-          and (depth > prefix.size or (depth == prefix.size and not only_longer)) {
-        node.can_draw_once_lifted(run, depth) == node.can_draw(run)
-      }
-    }
-  }
-}
-
-// Whether every ban at or below a node starts with these options.
-spec fn has_all_bans_under(node: Node, options: [Int]) -> Bool {
-  options.is_empty() or (node is :trail(trail) and options.is_prefix_of(path_of(trail.steps())))
-}
-
-spec fn Place.node_at(self, depth: Int) -> Node { @above.get(depth) else @node }
-
-// Whether it starts at the root, and each option of the prefix leads from a fork to its child.
-spec fn Place.follows(self, root: Node, prefix: [Int]) -> Bool {
-  @above.size <= prefix.size and @node_at(0).is_like(root) and every at, parent in @above {
-    parent.allows(prefix[at]) and @node_at(at + 1).is_like(parent.child_at(prefix[at]))
-  }
-}
-
-proof fn follows_further(place: Place, root: Node, prefix: [Int], fork: Frozen<Fork>) {
-  spec at = place.above.size
-
-  require place.follows(root, prefix), Node.fork(fork).is_like(place.node)
-  require at < prefix.size, fork.weights.allows(prefix[at])
-
-  claim every next: Place {
-    if identical(next.above, place.above + [Node.fork(fork)])
-        and identical(next.node, fork.child_list[prefix[at]]) {
-      next.follows(root, prefix)
-    }
-  }
-
-  original = if at == 0 { root } else { place.above[at - 1].child_at(prefix[at - 1]) }
-  likeness_is_transitive(:fork(fork), place.node, original)
-  prove Node.fork(fork).is_like(original)
-  prove fork.child_list[prefix[at]].is_like(Node.fork(fork).child_at(prefix[at]))
-}
-
 spec fn node_at(above: [Branch], node: Node, depth: Int) -> Node {
   if above.get(depth) is some(branch) { :fork(branch.fork) } else { node }
 }
@@ -129,35 +77,10 @@ proof fn regains_from_a_like_node(after: Node, before: Node, like: Node, prefix:
   )
 }
 
-proof fn bans_in_a_like_node(after: Node, before: Node, like: Node, prefix: [Int]) {
-  require has_outer_ban(after, before, prefix), before.is_like(like)
-  claim has_outer_ban(after, like, prefix)
-
-  likeness_is_transitive(after, before, like)
-}
-
-proof fn a_prefix_has_a_first_option(prefix: [Int]) {
-  require prefix.size > 0
-  claim every run: List<Choice> {
-    prefix.is_prefix_of(options_of(run))
-      == (run.size > 0
-        and run[0].option == prefix[0]
-        and prefix[1..].is_prefix_of(options_of(run[1..])))
-  }
-}
-
 proof fn a_lift_goes_up(after: Node, fork: Frozen<Fork>, child: Node, prefix: [Int]) {
   require prefix.size > 0, after.replaces(fork, prefix[0], child)
   require child.has_lifted(fork.child_list[prefix[0]], prefix[1..])
   claim after.has_lifted(:fork(fork), prefix)
-
-  a_prefix_has_a_first_option(prefix)
-}
-
-proof fn a_ban_goes_up(after: Node, fork: Frozen<Fork>, child: Node, prefix: [Int]) {
-  require prefix.size > 0, after.replaces(fork, prefix[0], child)
-  require child.has_banned(fork.child_list[prefix[0]], prefix[1..])
-  claim after.has_banned(:fork(fork), prefix)
 
   a_prefix_has_a_first_option(prefix)
 }
@@ -188,45 +111,6 @@ proof fn lifting_all_lifts_the_prefix(after: Node, before: Node, prefix: [Int]) 
     if before is :trail(trail) and choices_of(trail.steps()).is_prefix_of(run) {
       prove path_of(trail.steps()).is_prefix_of(options_of(run))
     }
-  }
-}
-
-// What there is to lift under a prefix is in the child that it leads to.
-proof fn a_fork_has_nothing_to_lift(node: Node, prefix: [Int], only_longer: Bool) {
-  require prefix.size > 0
-  require not (node is :trail(trail) and prefix.is_prefix_of(path_of(trail.steps())))
-  claim if not node.allows(prefix[0])
-      or has_nothing_to_lift(node.child_at(prefix[0]), prefix[1..], only_longer) {
-    has_nothing_to_lift(node, prefix, only_longer)
-  }
-
-  a_prefix_has_a_first_option(prefix)
-}
-
-proof fn no_bans_leave_nothing_to_lift(node: Node, prefix: [Int], only_longer: Bool) {
-  claim if node.liftable_ratio().top == 0 { has_nothing_to_lift(node, prefix, only_longer) }
-
-  prove every run: List<Choice> {
-    every depth: Size {
-      if node.liftable_ratio().top == 0 {
-        node.can_draw_once_lifted(run, depth) == node.can_draw(run)
-      }
-    }
-  } by {
-    lifts_only_undo_bans(node, run, depth)
-  }
-}
-
-proof fn a_closed_prefix_is_already_banned(root: Node, prefix: [Int]) {
-  claim if has_nothing_to_lift(root, prefix, true) and not root.is_open(prefix) {
-    root.has_banned(root, prefix)
-  }
-
-  prove every run: List<Choice> {
-    if root.can_draw(run) and prefix.is_prefix_of(options_of(run)) { root.is_open(prefix) }
-  } by {
-    runs_are_open(root, run)
-    prefixes_are_open(root, prefix, options_of(run))
   }
 }
 
