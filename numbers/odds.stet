@@ -65,6 +65,15 @@ pub spec fn Odds.liftable_in(self, option: Int) -> Ratio {
 pub spec fn Odds.liftable_ratio(self) -> Ratio { over(@liftable_total.value(), @all_tickets()) }
 pub spec fn Odds.liftable_counts(self) -> [Int] { @liftable_tickets.counts }
 
+// Whether it has the weights of `before`, and every other option has the same shares.
+pub spec fn Odds.differs_only_in(self, before: Odds, option: Int) -> Bool {
+  @weights == before.weights and every other in 0..before.counts().size {
+    other == option
+      or (@left_in(other).equals(before.left_in(other))
+        and @liftable_in(other).equals(before.liftable_in(other)))
+  }
+}
+
 pub spec fn Odds.tickets_of(self, option: Int) -> Tickets {
   claim result.count == @left_in(option).top and result.total == @left().top
 

@@ -62,68 +62,3 @@ pub fn Node.has_bans(self) -> Bool {
     :banned(ban) => not ban.liftable.is_zero()
   }
 }
-
-// Returns the first option from `start` on that has something to lift.
-pub fn Fork.first_with_bans(self, start: Size) -> Int? {
-  claim if result is some(option) { @weights.allows(option) }
-
-  for option in start..@weights.values.size {
-    if @weights.allows(option) and @child(option).has_bans() { return option }
-  }
-
-  none
-}
-
-// Replaces a child by what a lift has made of it. Like `with_child`, it isn't `pub`.
-internal fn Fork.with_lifted(self, option: Int, take child: Node) -> Node {
-  require 0 <= option < @weights.values.size
-  proved require child.has_the_total_of(@child_list[option])
-
-  spec before = @child_list[option]
-  spec after = old child
-  claim result.has_the_total_of(:fork(Frozen.of(self)))
-  claim if @weights.allows(option) { result.replaces(self, option, after) }
-  claim if @weights.allows(option) and after.liftable_ratio().is_below(before.liftable_ratio()) {
-    result.liftable_ratio().is_below(@odds.liftable_ratio())
-  }
-
-  below = difference(@child(option).liftable(), child.liftable())
-  gained = @weights.probability(option).mul(below)
-  odds = @odds.regaining(option, gained)
-
-  spec (share, moved) = (@weights.share(option), gained.ratio())
-  proof parts_trade(
-    before.left(),
-    before.liftable_ratio(),
-    after.left(),
-    after.liftable_ratio(),
-    below.ratio(),
-  )
-  proof equal_products(share, below.ratio(), after.left().minus(before.left()))
-  proof shares_add(
-    share,
-    before.left(),
-    after.left(),
-    @odds.left_in(option),
-    moved,
-    odds.left_in(option),
-  )
-  proof equal_products(share, below.ratio(), before.liftable_ratio().minus(after.liftable_ratio()))
-  proof shares_subtract(
-    share,
-    before.liftable_ratio(),
-    after.liftable_ratio(),
-    @odds.liftable_in(option),
-    moved,
-    odds.liftable_in(option),
-  )
-  proof rearrange(@odds.left(), moved, odds.left())
-  proof rearrange(@odds.liftable_ratio(), moved, odds.liftable_ratio())
-  proof parts_trade(@odds.left(), @odds.liftable_ratio(), odds.left(), odds.liftable_ratio(), moved)
-  proof equal_signs(below.ratio(), before.liftable_ratio().minus(after.liftable_ratio()))
-  proof equal_signs(moved, @odds.liftable_ratio().minus(odds.liftable_ratio()))
-
-  spec child_list = @child_list.with_item_at(option, child)
-  children = @children.replacing(@weights.values.size, option, child)
-  :fork(Frozen.of(Fork { weights: @weights, odds, children, child_list: proof_only(child_list) }))
-}

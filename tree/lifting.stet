@@ -3,7 +3,11 @@
 part lifting_laws
 
 import big { Nat }
-import ../numbers/ratio { equal_parts_compare_alike, equal_sums, equals_is_transitive, over }
+import ../numbers/fraction { difference }
+import ../numbers/ratio {
+  equal_parts_compare_alike, equal_products, equal_signs, equal_sums, equals_is_transitive, over,
+  parts_trade, rearrange, shares_add, shares_subtract,
+}
 import ./choice { Choice, a_prefix_has_a_first_option, branches_off, is_possible, options_of }
 import ./node { Folded, Fork, Node, lifts_only_undo_bans, shortest_lift }
 import ./place { Place, has_all_bans_under }
@@ -32,7 +36,7 @@ pub fn lifted(root: Node, prefix: [Int]) -> Node? {
       fork.child_list[prefix[at]],
       prefix[at + 1..],
     )
-    node = fork.with_lifted(prefix[at], node)
+    node = with_lifted(fork, prefix[at], node)
     proof a_lift_goes_up(node, fork, child, prefix[at..])
     proof regains_from_a_like_node(node, :fork(fork), parent, prefix[at..])
   }
@@ -56,7 +60,7 @@ fn without_bans(start: Node) -> Node {
     if not node.has_bans() {
       branch = above.pop() else return node
       prove leads_down(above, :fork(branch.fork), start)
-      node = branch.fork.with_lifted(branch.option, node)
+      node = with_lifted(branch.fork, branch.option, node)
       lifted_options = branch.option + 1
       proof a_fork_lifts_like_its_child(node, branch.fork, branch.option, before)
       proof still_leads_down(above, :fork(branch.fork), node, start)
@@ -69,13 +73,83 @@ fn without_bans(start: Node) -> Node {
     } else {
       fork = node.unfolded()
       proof like_nodes_lift_alike(:fork(fork), node)
-      option = fork.first_with_bans(lifted_options) else panic("a fork's bans are in its children")
+      option = first_with_bans(fork, lifted_options) else panic("a fork's bans are in its children")
       proof leads_further(above, Branch { fork, option }, start)
       above.push(Branch { fork, option })
       node = fork.child(option)
       lifted_options = 0
     }
   }
+}
+
+// Returns the first option from `start` on that has something to lift.
+fn first_with_bans(fork: Fork, start: Size) -> Int? {
+  claim if result is some(option) { fork.weights.allows(option) }
+
+  for option in start..fork.weights.values.size {
+    if fork.weights.allows(option) and fork.child(option).has_bans() { return option }
+  }
+
+  none
+}
+
+// Replaces a child by what a lift has made of it.
+fn with_lifted(fork: Fork, option: Int, take child: Node) -> Node {
+  require 0 <= option < fork.weights.values.size
+  proved require child.has_the_total_of(fork.child_list[option])
+
+  spec before = fork.child_list[option]
+  spec after = old child
+  claim result.has_the_total_of(:fork(Frozen.of(fork)))
+  claim if fork.weights.allows(option) { result.replaces(fork, option, after) }
+  claim if fork.weights.allows(option)
+      and after.liftable_ratio().is_below(before.liftable_ratio()) {
+    result.liftable_ratio().is_below(fork.odds.liftable_ratio())
+  }
+
+  below = difference(fork.child(option).liftable(), child.liftable())
+  gained = fork.weights.probability(option).mul(below)
+  odds = fork.odds.regaining(option, gained)
+
+  spec (share, moved) = (fork.weights.share(option), gained.ratio())
+  proof parts_trade(
+    before.left(),
+    before.liftable_ratio(),
+    after.left(),
+    after.liftable_ratio(),
+    below.ratio(),
+  )
+  proof equal_products(share, below.ratio(), after.left().minus(before.left()))
+  proof shares_add(
+    share,
+    before.left(),
+    after.left(),
+    fork.odds.left_in(option),
+    moved,
+    odds.left_in(option),
+  )
+  proof equal_products(share, below.ratio(), before.liftable_ratio().minus(after.liftable_ratio()))
+  proof shares_subtract(
+    share,
+    before.liftable_ratio(),
+    after.liftable_ratio(),
+    fork.odds.liftable_in(option),
+    moved,
+    odds.liftable_in(option),
+  )
+  proof rearrange(fork.odds.left(), moved, odds.left())
+  proof rearrange(fork.odds.liftable_ratio(), moved, odds.liftable_ratio())
+  proof parts_trade(
+    fork.odds.left(),
+    fork.odds.liftable_ratio(),
+    odds.left(),
+    odds.liftable_ratio(),
+    moved,
+  )
+  proof equal_signs(below.ratio(), before.liftable_ratio().minus(after.liftable_ratio()))
+  proof equal_signs(moved, fork.odds.liftable_ratio().minus(odds.liftable_ratio()))
+
+  :fork(Frozen.of(fork.replacing(option, child, odds)))
 }
 
 // Returns a node that has lost nothing, but knows the weights of these steps. Its forks are folded,

@@ -5,11 +5,11 @@ part ban, ban_laws, children, folded, fork_laws, node_laws
 
 import big { Nat }
 import ../numbers/bits { Bits }
-import ../numbers/fraction { Fraction, difference, whole_share }
+import ../numbers/fraction { Fraction, whole_share }
 import ../numbers/odds { Odds, TicketCounts, unchanged_tickets }
 import ../numbers/ratio {
   Ratio, cancel, equal_differences, equal_products, equal_signs, equals_is_transitive, over,
-  equal_sums, parts_trade, rearrange, shares_add, shares_subtract,
+  equal_sums, shares_add, shares_subtract,
 }
 import ../numbers/raffle { has_won }
 import ../numbers/weights { Weights, few_options }
@@ -327,13 +327,11 @@ internal fn Fork.with_child(
   claim result.odds.left().equals(@odds.left().minus(lost.ratio()))
   claim result.odds.liftable_ratio().equals(@odds.liftable_ratio().plus(liftable))
 
-  spec child_list = @child_list.with_item_at(option, child)
-  children = @children.replacing(@weights.values.size, option, child)
   odds = @odds.without(option, lost, is_ban)
   proof shares_subtract(
     @weights.share(option),
     @child_list[option].left(),
-    child_list[option].left(),
+    child.left(),
     @odds.left_in(option),
     lost.ratio(),
     odds.left_in(option),
@@ -341,11 +339,27 @@ internal fn Fork.with_child(
   proof shares_add(
     @weights.share(option),
     @child_list[option].liftable_ratio(),
-    child_list[option].liftable_ratio(),
+    child.liftable_ratio(),
     @odds.liftable_in(option),
     liftable,
     odds.liftable_in(option),
   )
 
+  @replacing(option, child, odds)
+}
+
+// Replaces a child, and takes the odds that go with the new one.
+internal fn Fork.replacing(self, option: Int, take child: Node, take odds: Odds) -> Fork {
+  require 0 <= option < @weights.values.size
+  proved require odds.differs_only_in(@odds, option)
+  proved require odds.left_in(option).equals(@weights.share(option).times(child.left()))
+  proved require odds.liftable_in(option)
+    .equals(@weights.share(option).times(child.liftable_ratio()))
+
+  claim result.weights == @weights and identical(result.odds, old odds)
+  claim identical(result.child_list, @child_list.with_item_at(option, old child))
+
+  spec child_list = @child_list.with_item_at(option, child)
+  children = @children.replacing(@weights.values.size, option, child)
   Fork { weights: @weights, odds, children, child_list: proof_only(child_list) }
 }
