@@ -80,21 +80,22 @@ fn Walk.accept(edit self, offered: [Int]) -> Frozen<Weights> fails Problem {
     succeeds == (offered.all(weight => weight >= 0) and offered.sum() > 0)
   }
 
-  if @ahead is some(fork) {
-    @check_same(fork, offered)
-    return fork.weights
-  }
+  if @known_weights(offered) is some(weights) { return weights }
 
   // A loop often makes the same offer many times, and its steps can share one copy.
   if @steps.last() is some(last) and offered == last.weights.values { return last.weights }
   @catalog.weights_of(offered) else fail :bad_weights(Offer { after: @path(), weights: offered })
 }
 
-fn Walk.check_same(self, fork: Fork, offered: [Int]) fails Problem {
+// Returns the next choice's weights if the tree has them, and fails if others are offered.
+fn Walk.known_weights(self, offered: [Int]) -> Frozen<Weights>? fails Problem {
+  fork = try @ahead
   expected = fork.weights.values
   if offered != expected {
     fail :different_weights(Mismatch { after: @path(), expected, offered })
   }
+
+  fork.weights
 }
 
 // Takes a random option, with odds in proportion to the probability that remains in each.
@@ -128,9 +129,7 @@ pub fn Walk.follow(edit self, offered: [Int], option: Int) -> Bool fails Problem
 
   weights = @accept(offered)
   if not 0 <= option < offered.size { fail :no_such_choice(@path() + [option]) }
-  can_take = if @ahead is some(fork) { fork.can_take(option) } else { weights.allows(option) }
-  if can_take { @advance(Step(weights, option)) }
-  can_take
+  @advance_if_open(weights, option)
 }
 
 // The same, for a step of another walk, whose weights this one can share.
@@ -143,15 +142,7 @@ fn Walk.retake(edit self, step: Step) -> Bool fails Problem {
 
   claim (succeeds and result) == (old self).can_follow(step.choice())
 
-  fork = @ahead else {
-    @advance(step)
-    return true
-  }
-
-  @check_same(fork, step.weights.values)
-  can_take = fork.can_take(step.option)
-  if can_take { @advance(Step(fork.weights, step.option)) }
-  can_take
+  @advance_if_open(@known_weights(step.weights.values) else step.weights, step.option)
 }
 
 // Takes an option that's known to have a path left, at a choice that's known too.
@@ -159,26 +150,17 @@ pub fn Walk.follow_known(edit self, option: Int) {
   claim old @ahead is some(fork) and @has_stepped(old self, fork.weights.values, option)
   claim @has_only_known_steps()
 
-  fork = @ahead else panic("the choice is known")
-  if not fork.can_take(option) { panic("the option has a path left") }
-  @advance(Step(fork.weights, option))
+  weights = @ahead?.weights else panic("the choice is known")
+  if not @advance_if_open(weights, option) { panic("the option has a path left") }
 }
 
-// Whether this walk is `before` with one more step.
-pub spec fn Walk.has_stepped(self, before: Walk, offered: [Int], option: Int) -> Bool {
-  identical(@root, before.root)
-    and @steps.last() is some(step)
-    and @steps == before.steps + [step]
-    and step.weights.values == offered
-    and step.option == option
-}
+// The three calls above differ only in where they get the weights, and all end here.
+fn Walk.advance_if_open(edit self, take weights: Frozen<Weights>, option: Int) -> Bool {
+  proved require if @ahead is some(fork) { weights == fork.weights }
 
-// Whether this walk is `before`, apart from what it has added to its catalog.
-pub spec fn Walk.has_stayed(self, before: Walk) -> Bool {
-  identical(@root, before.root)
-    and identical(@steps, before.steps)
-    and identical(@passed, before.passed)
-    and identical(@ahead, before.ahead)
+  is_open = if @ahead is some(fork) { fork.can_take(option) } else { weights.allows(option) }
+  if is_open { @advance(Step(weights, option)) }
+  is_open
 }
 
 fn Walk.advance(edit self, take step: Step) {

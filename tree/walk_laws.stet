@@ -1,6 +1,23 @@
 // What follows from a Walk's claims. Nothing here is compiled.
 part of walk
 
+// Whether this walk is `before` with one more step.
+pub spec fn Walk.has_stepped(self, before: Walk, offered: [Int], option: Int) -> Bool {
+  identical(@root, before.root)
+    and @steps.last() is some(step)
+    and @steps == before.steps + [step]
+    and step.weights.values == offered
+    and step.option == option
+}
+
+// Whether this walk is `before`, apart from what it has added to its catalog.
+pub spec fn Walk.has_stayed(self, before: Walk) -> Bool {
+  identical(@root, before.root)
+    and identical(@steps, before.steps)
+    and identical(@passed, before.passed)
+    and identical(@ahead, before.ahead)
+}
+
 // The chance that fair raffles take the walk's steps from `depth` on. At a fork that's the option's
 // part of the tickets, and beyond the forks it's its part of the weights.
 pub spec fn Walk.chance_now(self, depth: Int) -> Ratio {
