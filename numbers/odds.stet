@@ -138,101 +138,58 @@ pub fn Odds.denominator(self) -> Nat {
 pub fn Odds.remaining(self) -> Fraction { Fraction.from_nats(@total, @denominator()) }
 pub fn Odds.liftable(self) -> Fraction { Fraction.from_nats(@liftable_total, @denominator()) }
 
-// Returns the odds after one option has lost some probability, to a ban or else for good.
-pub fn Odds.without(self, option: Int, lost: Fraction, is_ban: Bool = false) -> Odds {
-  require 0 <= option < @weights.values.size
+// A way for some of an option's probability to move.
+pub type Transfer =
+  | draw  // Out of what's left, for good.
+  | ban   // From what's left to what's liftable.
+  | lift  // Back again.
 
-  claim result.weights == @weights
-  claim result.left().equals(@left().minus(lost.ratio()))
-  claim result.left_in(option).equals(@left_in(option).minus(lost.ratio()))
-  claim every other in 0..@counts().size {
-    other == option or result.left_in(other).equals(@left_in(other))
-  }
-
-  spec liftable = if is_ban { lost.ratio() } else { over(0, 1) }
-  claim result.liftable_ratio().equals(@liftable_ratio().plus(liftable))
-  claim result.liftable_in(option).equals(@liftable_in(option).plus(liftable))
-  claim every other in 0..@counts().size {
-    other == option or result.liftable_in(other).equals(@liftable_in(other))
-  }
-
-  (mine, theirs) = common_multipliers(@denominator(), lost.denominator())
-  lost_tickets = lost.numerator().mul(theirs)
-  var odds = @split(mine)
-  odds.spread = odds.spread.changing(@weights.values, odds.scale, option, Change {
-    count: lost_tickets,
-    is_loss: true,
-  })
-
-  proof no_count_is_negative(odds.spread, @weights.values, odds.scale.value())
-  odds.tickets = proof_only(odds.tickets.adding(option, -lost_tickets.value()))
-  odds.total = subtract(odds.total, lost_tickets)
-  spec taken = over(-lost.ratio().top, lost.ratio().bottom)
-  if is_ban {
-    odds.liftable_total = odds.liftable_total.add(lost_tickets)
-    odds.liftable_tickets = proof_only(odds.liftable_tickets.adding(option, lost_tickets.value()))
-    proof tickets_add(
-      @liftable_in(option),
-      lost.ratio(),
-      mine.value(),
-      theirs.value(),
-      odds.liftable_in(option),
-    )
-  }
-
-  proof tickets_add(@left(), taken, mine.value(), theirs.value(), odds.left())
-  proof tickets_add(@left_in(option), taken, mine.value(), theirs.value(), odds.left_in(option))
-  odds
+// What a transfer of `amount` adds to what's left, and to what's liftable.
+pub spec fn Transfer.to_left(self, amount: Ratio) -> Ratio {
+  if self is :lift { amount } else { amount.negated() }
 }
 
-// Returns the odds after one option has got back some probability that it had lost to bans.
-pub fn Odds.regaining(self, option: Int, gained: Fraction) -> Odds {
+pub spec fn Transfer.to_liftable(self, amount: Ratio) -> Ratio {
+  match self {
+    :draw => over(0, 1)
+    :ban => amount
+    :lift => amount.negated()
+  }
+}
+
+// Returns the odds after a transfer of some of one option's probability.
+pub fn Odds.after(self, transfer: Transfer, option: Int, amount: Fraction) -> Odds {
   require 0 <= option < @weights.values.size
 
-  claim result.weights == @weights
-  claim result.left().equals(@left().plus(gained.ratio()))
-  claim result.left_in(option).equals(@left_in(option).plus(gained.ratio()))
-  claim result.liftable_ratio().equals(@liftable_ratio().minus(gained.ratio()))
-  claim result.liftable_in(option).equals(@liftable_in(option).minus(gained.ratio()))
-  claim every other in 0..@counts().size {
-    other == option or result.left_in(other).equals(@left_in(other))
-  }
+  spec to_left = transfer.to_left(amount.ratio())
+  spec to_liftable = transfer.to_liftable(amount.ratio())
+  claim result.left().equals(@left().plus(to_left))
+  claim result.left_in(option).equals(@left_in(option).plus(to_left))
+  claim result.liftable_ratio().equals(@liftable_ratio().plus(to_liftable))
+  claim result.liftable_in(option).equals(@liftable_in(option).plus(to_liftable))
+  claim result.differs_only_in(self, option)
 
-  claim every other in 0..@counts().size {
-    other == option or result.liftable_in(other).equals(@liftable_in(other))
-  }
-
-  (mine, theirs) = common_multipliers(@denominator(), gained.denominator())
-  gained_tickets = gained.numerator().mul(theirs)
+  (mine, theirs) = common_multipliers(@denominator(), amount.denominator())
+  count = amount.numerator().mul(theirs)
   var odds = @split(mine)
-  odds.spread = odds.spread.changing(@weights.values, odds.scale, option, Change {
-    count: gained_tickets,
-    is_loss: false,
-  })
+  spec (a, b) = (mine.value(), theirs.value())
 
-  odds.tickets = proof_only(odds.tickets.adding(option, gained_tickets.value()))
-  odds.total = odds.total.add(gained_tickets)
-  odds.liftable_total = subtract(odds.liftable_total, gained_tickets)
-  odds.liftable_tickets = proof_only(odds.liftable_tickets.adding(option, -gained_tickets.value()))
+  change = Change { count, is_loss: transfer is not :lift }
+  odds.spread = odds.spread.changing(@weights.values, odds.scale, option, change)
+  proof no_count_is_negative(odds.spread, @weights.values, odds.scale.value())
+  odds.total = change.applied_to(odds.total)
+  odds.tickets = proof_only(odds.tickets.adding(option, change.gain()))
 
-  proof tickets_add(@left(), gained.ratio(), mine.value(), theirs.value(), odds.left())
-  proof tickets_add(
-    @left_in(option),
-    gained.ratio(),
-    mine.value(),
-    theirs.value(),
-    odds.left_in(option),
-  )
+  if transfer is not :draw {
+    opposite = Change { count, is_loss: not change.is_loss }
+    odds.liftable_total = opposite.applied_to(odds.liftable_total)
+    odds.liftable_tickets = proof_only(odds.liftable_tickets.adding(option, opposite.gain()))
+    proof tickets_add(@liftable_ratio(), to_liftable, a, b, odds.liftable_ratio())
+    proof tickets_add(@liftable_in(option), to_liftable, a, b, odds.liftable_in(option))
+  }
 
-  spec taken = over(-gained.ratio().top, gained.ratio().bottom)
-  proof tickets_add(@liftable_ratio(), taken, mine.value(), theirs.value(), odds.liftable_ratio())
-  proof tickets_add(
-    @liftable_in(option),
-    taken,
-    mine.value(),
-    theirs.value(),
-    odds.liftable_in(option),
-  )
+  proof tickets_add(@left(), to_left, a, b, odds.left())
+  proof tickets_add(@left_in(option), to_left, a, b, odds.left_in(option))
   odds
 }
 

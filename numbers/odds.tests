@@ -13,23 +13,23 @@ test "new odds are the weights" {
 }
 
 test "one option's loss leaves the others' odds alone" {
-  odds = odds_of([1, 1, 2]).without(0, Fraction(1, 8))
+  odds = odds_of([1, 1, 2]).after(:draw, 0, Fraction(1, 8))
   expect holders(odds) == [0, 1, 1, 2, 2, 2, 2] and odds.remaining() == Fraction(7, 8)
 }
 
 test "an option that has lost everything holds no ticket" {
-  odds = odds_of([1, 1]).without(0, Fraction(1, 3)).without(0, Fraction(1, 6))
+  odds = odds_of([1, 1]).after(:draw, 0, Fraction(1, 3)).after(:draw, 0, Fraction(1, 6))
   expect holders(odds) == [1, 1, 1]
-  expect odds.without(1, Fraction(1, 2)).remaining().is_zero()
+  expect odds.after(:draw, 1, Fraction(1, 2)).remaining().is_zero()
 }
 
 test "only what was lost to a ban is liftable, however the tickets are split later" {
-  odds = odds_of([1, 1]).without(0, Fraction(1, 4), is_ban: true).without(1, Fraction(1, 3))
+  odds = odds_of([1, 1]).after(:ban, 0, Fraction(1, 4)).after(:draw, 1, Fraction(1, 3))
   expect odds.remaining() == Fraction(5, 12) and odds.liftable() == Fraction(1, 4)
 }
 
 test "an option gets its tickets back, even if that splits them" {
-  odds = odds_of([1, 1]).without(0, Fraction(1, 2), is_ban: true).regaining(0, Fraction(1, 3))
+  odds = odds_of([1, 1]).after(:ban, 0, Fraction(1, 2)).after(:lift, 0, Fraction(1, 3))
   expect holders(odds) == [0, 0, 1, 1, 1]
   expect odds.remaining() == Fraction(5, 6) and odds.liftable() == Fraction(1, 6)
 }
@@ -38,7 +38,7 @@ test "an option is picked from its first ticket to its last, however many words 
   // The first option loses one ticket, out of 7 times `unit`.
   unit = Nat.from_u64(1).shl(each(1, 60, 61, 62, 64, 125, 126, 128, 1000, 20_000))
   seven_units = unit.mul(Nat.from_u64(7))
-  odds = odds_of([1, 0, 2, 1, 3]).without(0, Fraction.from_nats(Nat.from_u64(1), seven_units))
+  odds = odds_of([1, 0, 2, 1, 3]).after(:draw, 0, Fraction.from_nats(Nat.from_u64(1), seven_units))
 
   (option, from, to) = each((0, 0, 1), (2, 1, 3), (3, 3, 4), (4, 4, 7))
   first = if from == 0 { Nat.zero() } else { just_below(unit.mul(Nat.from_u64(u64(from)))) }
@@ -66,16 +66,16 @@ test "the tickets are dealt in order, whichever options have changed" (
 
   // The plain way, with a count of half tickets for each option. The first change splits them.
   var counts = weights.map(weight => 2 * weight), changed = Map<Int, Nat>()
-  var odds = odds_of(weights).without(0, Fraction(0, all))
+  var odds = odds_of(weights).after(:draw, 0, Fraction(0, all))
   for change in changes {
     option = Int(change.option) % weights.size
     most = if change.is_loss { counts[option] } else { 2 * weights[option] - counts[option] }
     moved = Int(change.halves) % (most + 1)
     if change.is_loss {
-      odds = odds.without(option, Fraction(moved, all), is_ban: true)
+      odds = odds.after(:ban, option, Fraction(moved, all))
       counts[option] -= moved
     } else {
-      odds = odds.regaining(option, Fraction(moved, all))
+      odds = odds.after(:lift, option, Fraction(moved, all))
       counts[option] += moved
     }
 

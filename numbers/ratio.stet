@@ -17,6 +17,8 @@ pub spec fn Ratio.minus(self, other: Ratio) -> Ratio {
   over(@top * other.bottom - other.top * @bottom, @bottom * other.bottom)
 }
 
+internal spec fn Ratio.negated(self) -> Ratio { over(-@top, @bottom) }
+
 pub spec fn Ratio.times(self, other: Ratio) -> Ratio {
   over(@top * other.top, @bottom * other.bottom)
 }

@@ -109,7 +109,7 @@ fn with_lifted(fork: Fork, option: Int, take child: Node) -> Node {
 
   below = difference(fork.child(option).liftable(), child.liftable())
   gained = fork.weights.probability(option).mul(below)
-  odds = fork.odds.regaining(option, gained)
+  odds = fork.odds.after(:lift, option, gained)
 
   spec (share, moved) = (fork.weights.share(option), gained.ratio())
   proof parts_trade(

@@ -327,7 +327,7 @@ internal fn Fork.with_child(
   claim result.odds.left().equals(@odds.left().minus(lost.ratio()))
   claim result.odds.liftable_ratio().equals(@odds.liftable_ratio().plus(liftable))
 
-  odds = @odds.without(option, lost, is_ban)
+  odds = @odds.after(if is_ban { :ban } else { :draw }, option, lost)
   proof shares_subtract(
     @weights.share(option),
     @child_list[option].left(),
