@@ -34,9 +34,13 @@ pub fn Weights.of(values: [Int]) -> Weights? {
   Weights { values, total: Integer.from_i128(total).magnitude, fingerprint: fingerprint_of(values) }
 }
 
-// A number that's very unlikely to be the same for two wide offers. Narrow ones don't need it.
+// Whether an offer gets a fingerprint, by which a sampler finds its one copy (tree/catalog.stet). A
+// narrow one is cheaper to copy than to look up.
+pub fn is_worth_sharing(values: [Int]) -> Bool { values.size > 64 }
+
+// A number that's very unlikely to be the same for two offers that are worth sharing.
 pub fn fingerprint_of(values: [Int]) -> u64 {
-  if values.size <= few_options { return 0 }
+  if not is_worth_sharing(values) { return 0 }
   var sum: u64 = 0
   for at, weight in values {
     sum = sum +% splitmix.mix(u64.wrap(weight) +% u64(at) *% splitmix.increment)

@@ -1,6 +1,6 @@
 // The wide offers that a sampler has met, so that one which is made again shares the first's
 // memory. It only saves memory: no answer depends on what's in it.
-import ../numbers/weights { Weights, few_options, fingerprint_of }
+import ../numbers/weights { Weights, fingerprint_of, is_worth_sharing }
 import ./node { Node }
 
 // Offers by their fingerprints.
@@ -24,7 +24,7 @@ pub fn Catalog.weights_of(edit self, offered: [Int]) -> Frozen<Weights>? {
   claim (result is not none) == (offered.all(weight => weight >= 0) and offered.sum() > 0)
   claim if result is some(weights) { weights.values == offered }
 
-  if offered.size <= few_options { return Frozen.of(try Weights.of(offered)) }
+  if not is_worth_sharing(offered) { return Frozen.of(try Weights.of(offered)) }
   if @find(fingerprint_of(offered)) is some(known) and known.values == offered { return known }
 
   weights = Frozen.of(try Weights.of(offered))
@@ -81,5 +81,5 @@ fn Catalog.of(root: Node) -> Catalog {
 }
 
 fn note(edit shelf: Shelf, weights: Frozen<Weights>) {
-  if weights.values.size > few_options { shelf[weights.fingerprint] = weights }
+  if is_worth_sharing(weights.values) { shelf[weights.fingerprint] = weights }
 }
