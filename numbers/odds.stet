@@ -5,9 +5,10 @@ part spread, spread_laws
 import big { Nat }
 import ./bits { Bits, random_below }
 import ./fraction { Fraction, common_multipliers }
+import ./halving { middle_of }
 import ./ratio { Ratio, over }
 import ./raffle { Tickets, dealt, has_won }
-import ./weights { Weights, few_options, holder_of, total_of }
+import ./weights { Weights, holder_of, total_of }
 
 // An option's remaining probability is its tickets divided by the denominator.
 pub type Odds {

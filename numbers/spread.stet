@@ -10,7 +10,12 @@ type Spread =
   | few(List<Nat?>)  // The count of each option that has changed. The others are unchanged.
   | halves(Halves)
 
-data Halves { in_first: Nat, first: Frozen<Spread>, second: Frozen<Spread> }
+data Halves {
+  middle: Size,   // How many options the first half has.
+  in_first: Nat,  // And how many tickets.
+  first: Frozen<Spread>,
+  second: Frozen<Spread>,
+}
 
 // Returns the spread of the options from `start` on, and all that they hold if any has changed.
 fn Spread.of(weights: [Int], scale: Nat, changed: Map<Int, Nat>, start: Size) -> (Spread, Nat?) {
@@ -21,7 +26,7 @@ fn Spread.of(weights: [Int], scale: Nat, changed: Map<Int, Nat>, start: Size) ->
   claim result.0.fits(weights, scale.value()) and result.0.counts(weights, scale.value()) == counts
   claim if result.1 is some(total) { total.value() == counts.sum() } else { result.0 is :unchanged }
 
-  if weights.size <= few_options {
+  middle = middle_of(weights.size) else {
     tickets: List<Nat?> = List.filled_by(weights.size, at => changed.get(start + at))
     if tickets.all(held => held is none) { return (:unchanged, none) }
     var total = Nat.zero()
@@ -34,7 +39,6 @@ fn Spread.of(weights: [Int], scale: Nat, changed: Map<Int, Nat>, start: Size) ->
     return (:few(tickets), total)
   }
 
-  middle = weights.size / 2
   (first, in_first) = Spread.of(weights[..middle], scale, changed, start)
   (second, in_second) = Spread.of(weights[middle..], scale, changed, start + middle)
   if in_first is none and in_second is none { return (:unchanged, none) }
@@ -46,7 +50,8 @@ fn Spread.of(weights: [Int], scale: Nat, changed: Map<Int, Nat>, start: Size) ->
       + second.counts(weights[middle..], scale.value())
   held = in_first else unchanged_total(weights[..middle], scale)
   total = held.add(in_second else unchanged_total(weights[middle..], scale))
-  (:halves(Halves { in_first: held, first: Frozen.of(first), second: Frozen.of(second) }), total)
+  halves = Halves { middle, in_first: held, first: Frozen.of(first), second: Frozen.of(second) }
+  (:halves(halves), total)
 }
 
 // Returns the option that holds a ticket.
@@ -59,7 +64,6 @@ fn Spread.holder(self, weights: [Int], scale: Nat, take ticket: Nat) -> Int {
   claim 0 <= result < counts.size
     and 0 <= (old ticket).value() - counts[..result].sum() < counts[result]
 
-  middle = weights.size / 2
   match self {
     :unchanged => unchanged_holder(weights, scale, ticket)
     :few(tickets) => {
@@ -76,9 +80,9 @@ fn Spread.holder(self, weights: [Int], scale: Nat, take ticket: Nat) -> Int {
 
       panic("the ticket isn't below the total")
     }
-    :halves(halves) => match ticket.checked_sub(halves.in_first) {
-      none => halves.first.holder(weights[..middle], scale, ticket)
-      some(rest) => middle + halves.second.holder(weights[middle..], scale, rest)
+    :halves(Halves { middle, in_first, first, second }) => match ticket.checked_sub(in_first) {
+      none => first.holder(weights[..middle], scale, ticket)
+      some(rest) => middle + second.holder(weights[middle..], scale, rest)
     }
   }
 }
@@ -97,52 +101,49 @@ fn unchanged_holder(weights: [Int], scale: Nat, ticket: Nat) -> Int {
 // Returns it after an option has lost some tickets, or else gained them.
 fn Spread.changing(take self, weights: [Int], scale: Nat, option: Int, change: Change) -> Spread {
   proved require @fits(weights, scale.value()) and 0 <= option < weights.size
-  decreases weights.size
+  decreases (weights.size, Int(self is :unchanged))
+  claim terminates
 
   spec before = (old self).counts(weights, scale.value())
   claim result.fits(weights, scale.value())
   claim result.counts(weights, scale.value())
     == before.with_item_at(option, before[option] + change.gain())
 
-  if weights.size <= few_options {
-    var tickets: List<Nat?> = if take self is :few(kept) {
-      kept
-    } else {
-      List.filled(weights.size, none)
+  match take self {
+    // allow(deep-input): it takes at most two calls to halve the options.
+    :unchanged => Spread.spelled_out(weights, scale).changing(weights, scale, option, change)
+    :few(stored) => {
+      var tickets = stored
+      held = tickets[option].take() else unchanged_tickets(weights[option], scale)
+      tickets[option] = change.applied_to(held)
+      :few(tickets)
     }
-
-    held = tickets[option].take() else unchanged_tickets(weights[option], scale)
-    tickets[option] = change.applied_to(held)
-    return :few(tickets)
+    :halves(Halves { middle, in_first, first, second }) => if option < middle {
+      half = (copy first.value).changing(weights[..middle], scale, option, change)
+      :halves(Halves {
+        middle,
+        in_first: change.applied_to(in_first),
+        first: Frozen.of(half),
+        second,
+      })
+    } else {
+      half = (copy second.value).changing(weights[middle..], scale, option - middle, change)
+      :halves(Halves { middle, in_first, first, second: Frozen.of(half) })
+    }
   }
-
-  middle = weights.size / 2
-  var halves = if take self is :halves(kept) { kept } else { unchanged_halves(weights, scale) }
-  if option < middle {
-    halves.in_first = change.applied_to(halves.in_first)
-    halves.first =
-      Frozen.of((copy halves.first.value).changing(weights[..middle], scale, option, change))
-  } else {
-    halves.second = Frozen.of(
-      (copy halves.second.value).changing(weights[middle..], scale, option - middle, change)
-    )
-  }
-
-  :halves(halves)
 }
 
-fn unchanged_halves(weights: [Int], scale: Nat) -> Halves {
-  proved require weights.size > few_options and every weight in weights { weight >= 0 }
-  claim Spread.halves(result).fits(weights, scale.value())
-  claim Spread.halves(result).counts(weights, scale.value()) == scaled(weights, scale.value())
+// Returns the same as `:unchanged`, as a list or as halves, so that it can hold a change.
+fn Spread.spelled_out(weights: [Int], scale: Nat) -> Spread {
+  proved require every weight in weights { weight >= 0 }
+  claim result is not :unchanged and result.fits(weights, scale.value())
+  claim result.counts(weights, scale.value()) == scaled(weights, scale.value())
 
-  proof scaling_scales_the_sum(weights[..weights.size / 2], scale.value())
-  unchanged = Frozen.of(Spread.unchanged)
-  Halves {
-    in_first: unchanged_total(weights[..weights.size / 2], scale),
-    first: unchanged,
-    second: unchanged,
-  }
+  middle = middle_of(weights.size) else return :few(List.filled(weights.size, none))
+  proof scaling_scales_the_sum(weights[..middle], scale.value())
+  in_first = unchanged_total(weights[..middle], scale)
+  half = Frozen.of(Spread.unchanged)
+  :halves(Halves { middle, in_first, first: half, second: half })
 }
 
 // Returns it with each ticket split into this many.
@@ -154,18 +155,17 @@ fn Spread.split(self, weights: [Int], scale: Nat, parts: Nat) -> Spread {
   claim result.fits(weights, finer)
   claim result.counts(weights, finer) == scaled(@counts(weights, scale.value()), parts.value())
 
-  middle = weights.size / 2
   match self {
     :unchanged => :unchanged
     :few(tickets) => :few(tickets.map(held => held?.mul(parts)))
-    :halves(halves) => {
-      first = Frozen.of(halves.first.split(weights[..middle], scale, parts))
-      second = Frozen.of(halves.second.split(weights[middle..], scale, parts))
-      proof scaling_scales_the_sum(
-        halves.first.counts(weights[..middle], scale.value()),
-        parts.value(),
-      )
-      :halves(Halves { in_first: halves.in_first.mul(parts), first, second })
+    :halves(Halves { middle, in_first, first, second }) => {
+      proof scaling_scales_the_sum(first.counts(weights[..middle], scale.value()), parts.value())
+      :halves(Halves {
+        middle,
+        in_first: in_first.mul(parts),
+        first: Frozen.of(first.split(weights[..middle], scale, parts)),
+        second: Frozen.of(second.split(weights[middle..], scale, parts)),
+      })
     }
   }
 }

@@ -6,12 +6,11 @@ spec fn Spread.counts(self, weights: [Int], scale: Int) -> [Int] {
   decreases weights.size
   claim result.size == weights.size
 
-  middle = weights.size / 2
   match self {
     :few(tickets) if tickets.size == weights.size =>
       range_list(0, weights.size).map(at => count_of(tickets[at], weights[at], scale))
-    :halves(halves) if middle > 0 =>
-      halves.first.counts(weights[..middle], scale) + halves.second.counts(weights[middle..], scale)
+    :halves(Halves { middle, first, second, .. }) if 0 < middle < weights.size =>
+      first.counts(weights[..middle], scale) + second.counts(weights[middle..], scale)
     else => scaled(weights, scale)
   }
 }
@@ -20,20 +19,19 @@ spec fn Spread.counts(self, weights: [Int], scale: Int) -> [Int] {
 spec fn Spread.fits(self, weights: [Int], scale: Int) -> Bool {
   decreases weights.size
 
-  middle = weights.size / 2
   (every weight in weights { weight >= 0 }) and match self {
     :unchanged => true
-    :few(tickets) => tickets.size == weights.size <= few_options
-    :halves(halves) => weights.size > few_options
-      and halves.in_first.value() == halves.first.counts(weights[..middle], scale).sum()
-      and halves.first.fits(weights[..middle], scale)
-      and halves.second.fits(weights[middle..], scale)
+    :few(tickets) => tickets.size == weights.size
+    :halves(Halves { middle, in_first, first, second }) => 0 < middle < weights.size
+      and in_first.value() == first.counts(weights[..middle], scale).sum()
+      and first.fits(weights[..middle], scale)
+      and second.fits(weights[middle..], scale)
   }
 }
 
 spec fn count_of(held: Nat?, weight: Int, scale: Int) -> Int { held?.value() else scale * weight }
 
-// The counts of the options from `start` on, where `changed` has each that isn't unchanged.
+// The counts of the options from `start` on, where `changed` has those that have changed.
 pub spec fn counts_with(changed: Map<Int, Nat>, weights: [Int], scale: Int, start: Int) -> [Int] {
   range_list(0, weights.size).map(at => count_of(changed.get(start + at), weights[at], scale))
 }
@@ -43,9 +41,9 @@ proof fn no_count_is_negative(spread: Spread, weights: [Int], scale: Int) {
   decreases weights.size
   claim every count in spread.counts(weights, scale) { count >= 0 }
 
-  if spread is :halves(halves) {
-    no_count_is_negative(halves.first, weights[..weights.size / 2], scale)
-    no_count_is_negative(halves.second, weights[weights.size / 2..], scale)
+  if spread is :halves(Halves { middle, first, second, .. }) {
+    no_count_is_negative(first, weights[..middle], scale)
+    no_count_is_negative(second, weights[middle..], scale)
   }
 }
 

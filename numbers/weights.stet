@@ -7,9 +7,6 @@ import ./fraction { Fraction }
 import ./ratio { Ratio, over }
 import ./raffle { dealt, has_won }
 
-// Up to this many options, it's quickest to keep something for each of them in a plain list.
-pub const few_options = 64
-
 pub type Weights {
   pub readonly values: List<Int>,
   pub readonly total: Nat,

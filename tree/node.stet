@@ -6,13 +6,14 @@ part ban, ban_laws, children, folded, fork_laws, node_laws
 import big { Nat }
 import ../numbers/bits { Bits }
 import ../numbers/fraction { Fraction, whole_share }
+import ../numbers/halving { middle_of }
 import ../numbers/odds { Odds, TicketCounts, unchanged_tickets }
 import ../numbers/ratio {
   Ratio, cancel, equal_differences, equal_products, equal_signs, equals_is_transitive, over,
   equal_sums, shares_add, shares_subtract,
 }
 import ../numbers/raffle { has_won }
-import ../numbers/weights { Weights, few_options }
+import ../numbers/weights { Weights }
 import ./choice { Choice, branches_off, is_possible, options_of }
 import ./trail { Step, Trail, chance_of, choices_of }
 
@@ -32,10 +33,8 @@ pub type Fork {
   pub readonly child_list: ProofOnly<List<Node>>,  // The same, as a list for claims.
 }
   claim @child_list.size == @weights.values.size and @child_list.size == @odds.counts().size
-  claim @odds.weights == @weights
-  claim every option, child in @child_list {
-    identical(child, @children.at(@child_list.size, option))
-  }
+  claim @odds.weights == @weights and @children.count() == @child_list.size
+  claim every option, child in @child_list { identical(child, @children.at(option)) }
   // An option's odds are its original share, times the part of its child that remains.
   claim every option, child in @child_list {
     @odds.left_in(option).equals(@weights.share(option).times(child.left()))
@@ -237,7 +236,7 @@ pub fn Fork.untouched(weights: Frozen<Weights>) -> Fork {
   Fork {
     weights,
     odds: Odds(weights),
-    children: :unexplored,
+    children: :unexplored(weights.values.size),
     child_list: proof_only(weights.values.map(_ => Node.unexplored)),
   }
 }
@@ -246,7 +245,7 @@ pub fn Fork.child(self, option: Int) -> read Node {
   require 0 <= option < @weights.values.size
   claim identical(result, @child_list[option])
 
-  @children.get(@weights.values.size, option)
+  @children.get(option)
 }
 
 // Returns the options whose children aren't unexplored, in order.
@@ -254,7 +253,7 @@ pub fn Fork.explored(self) -> List<Int> {
   claim is_rising(result) and every option in result { 0 <= option < @child_list.size }
   claim every option, child in @child_list { result.has(option) or child is :unexplored }
 
-  @children.explored(0, @weights.values.size)
+  @children.explored(0)
 }
 
 // Makes a fork of a trail's first step.
@@ -360,6 +359,6 @@ internal fn Fork.replacing(self, option: Int, take child: Node, take odds: Odds)
   claim identical(result.child_list, @child_list.with_item_at(option, old child))
 
   spec child_list = @child_list.with_item_at(option, child)
-  children = @children.replacing(@weights.values.size, option, child)
+  children = @children.replacing(option, child)
   Fork { weights: @weights, odds, children, child_list: proof_only(child_list) }
 }
