@@ -186,7 +186,7 @@ spec fn Change.gain(self) -> Int {
   if @is_loss { -@count.value() } else { @count.value() }
 }
 
-fn Change.applied_to(self, held: Nat) -> Nat {
+inline fn Change.applied_to(self, held: Nat) -> Nat {
   claim result.value() == held.value() + @gain()
 
   if @is_loss { subtract(held, @count) } else { held.add(@count) }

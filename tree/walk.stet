@@ -88,7 +88,7 @@ fn Walk.accept(edit self, offered: [Int]) -> Frozen<Weights> fails Problem {
 }
 
 // Returns the next choice's weights if the tree has them, and fails if others are offered.
-fn Walk.known_weights(self, offered: [Int]) -> Frozen<Weights>? fails Problem {
+inline fn Walk.known_weights(self, offered: [Int]) -> Frozen<Weights>? fails Problem {
   fork = try @ahead
   expected = fork.weights.values
   if offered != expected {
@@ -155,7 +155,7 @@ pub fn Walk.follow_known(edit self, option: Int) {
 }
 
 // The three calls above differ only in where they get the weights, and all end here.
-fn Walk.advance_if_open(edit self, take weights: Frozen<Weights>, option: Int) -> Bool {
+inline fn Walk.advance_if_open(edit self, take weights: Frozen<Weights>, option: Int) -> Bool {
   proved require if @ahead is some(fork) { weights == fork.weights }
 
   is_open = if @ahead is some(fork) { fork.can_take(option) } else { weights.allows(option) }
@@ -196,6 +196,7 @@ pub fn Walk.retraced(take self, root: Node) -> Walk fails Problem {
 
   steps = take @steps
   var walk = Walk.from(root, take @catalog) else panic("a run only starts if a path remains")
+  walk.steps.reserve(steps.size)
   for at, step in steps {
     invariant identical(walk.root, root) and choices_of(walk.steps) == choices[..at]
     invariant path_of(walk.steps) == path_of(steps)[..at]
