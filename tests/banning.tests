@@ -1,21 +1,12 @@
 import norepeat { Fraction, Run, Sampler }
-import ./helpers { Zeros }
+import ./helpers { Broken, Zeros, draw_all, flip_in_order, paths_of }
 
-fn flip_three(edit run: Run) {
-  var zeros = Zeros {}
-  for _ in 0..3 { _ = run.choose([1, 1], edit zeros) }
-}
+fn flip_three(edit run: Run) { flip_in_order(3, edit run) }
 
 fn after_first_path() -> Sampler {
   var sampler = Sampler.new()
   _ = sampler.draw(flip_three)
   sampler
-}
-
-fn other_paths(edit sampler: Sampler) -> List<List<Int>> {
-  var paths = List<List<Int>>()
-  while sampler.draw(flip_three) is some(draw) { paths.push(draw.path) }
-  paths
 }
 
 test "a ban takes only what hadn't been drawn or banned" {
@@ -24,7 +15,8 @@ test "a ban takes only what hadn't been drawn or banned" {
   expect sampler.ban([0]) == Fraction(1, 8)
   expect sampler.ban([0]).is_zero() and sampler.ban([0, 1, 1]).is_zero()
   expect sampler.drawn() == Fraction(1, 8) and sampler.banned() == Fraction(3, 8)
-  expect other_paths(edit sampler) == [[1, 0, 0], [1, 0, 1], [1, 1, 0], [1, 1, 1]]
+  expect paths_of(draw_all(edit sampler, flip_three))
+    == [[1, 0, 0], [1, 0, 1], [1, 1, 0], [1, 1, 1]]
 }
 
 test "banning the empty prefix exhausts the sampler" {
@@ -47,7 +39,7 @@ test "a replay bans a prefix that no run has reached" {
   expect sampler.ban_by_replay([1, 0], flip_three) == Fraction(1, 4)
   expect sampler.ban_by_replay([1, 1, 0], flip_three) == Fraction(1, 8)
   expect sampler.ban_by_replay([0], flip_three) == Fraction(1, 2)
-  expect sampler.drawn().is_zero() and other_paths(edit sampler) == [[1, 1, 1]]
+  expect sampler.drawn().is_zero() and paths_of(draw_all(edit sampler, flip_three)) == [[1, 1, 1]]
 }
 
 test "a replay never enters what's banned, and only happens if it's needed" {
@@ -83,7 +75,7 @@ test "a replay's weights have to agree with those of other runs" {
 
 fn offer_third(edit run: Run, weights: [Int]) {
   var zeros = Zeros {}
-  for _ in 0..2 { _ = run.choose([1, 1], edit zeros) }
+  flip_in_order(2, edit run)
   _ = run.choose(weights, edit zeros)
 }
 
@@ -98,8 +90,6 @@ test "a banned option that had no weight can't come back with one" {
   expect sampler.ban([0, 0, 0]).is_zero()
   expect sampler.draw((edit run) => offer_third(edit run, [0, 1]))?.path == [0, 0, 1]
 }
-
-data Broken {}
 
 test "a procedure's own failure cancels a replay, unless the replay had already ended" {
   var sampler = Sampler.new()

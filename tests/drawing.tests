@@ -1,6 +1,6 @@
 import norepeat { Bits, Fraction, Run, Sampler }
 import random { Rng }
-import ./helpers { Zeros }
+import ./helpers { Zeros, draw_all, flip, paths_of }
 
 // Tea is three times as likely as coffee, and only tea comes with a choice of milk.
 fn order(edit run: Run, edit rng: Rng) -> Text {
@@ -47,13 +47,9 @@ test "a path that's too unlikely for a float is still drawn before exhaustion" {
 }
 
 test "bits that are all 0 list the paths in order" {
-  var sampler = Sampler.new(), zeros = Zeros {}, paths = List<List<Int>>()
-  while sampler.draw((edit run) => for _ in 0..2 { _ = run.choose([1, 9], edit zeros) })
-      is some(draw) {
-    paths.push(draw.path)
-  }
-
-  expect paths == [[0, 0], [0, 1], [1, 0], [1, 1]]
+  var sampler = Sampler.new(), zeros = Zeros {}
+  draws = draw_all(edit sampler, (edit run) => for _ in 0..2 { _ = run.choose([1, 9], edit zeros) })
+  expect paths_of(draws) == [[0, 0], [0, 1], [1, 0], [1, 1]]
 }
 
 test "a copy of a sampler goes on by itself" {
@@ -69,7 +65,7 @@ data FreshWords { sampler: Sampler, rng: Rng }
 
 fn random_word(edit run: Run, edit rng: Rng) -> u64 {
   var word: u64 = 0
-  for _ in 0..64 { word = 2 * word + u64(run.choose([1, 1], edit rng)) }
+  for bit in flip(64, edit run, edit rng) { word = 2 * word + u64(bit) }
   word
 }
 
@@ -81,12 +77,9 @@ FreshWords is Bits {
 }
 
 test "the bits may come from another sampler" {
-  var sampler = Sampler.new(), paths = List<List<Int>>()
+  var sampler = Sampler.new()
   var words = FreshWords { sampler: Sampler.new(), rng: random.new(1) }
-  while sampler.draw((edit run) => for _ in 0..4 { _ = run.choose([1, 2, 4], edit words) })
-      is some(draw) {
-    paths.push(draw.path)
-  }
-
-  expect paths.size == 81 and Set.of(paths).size == 81
+  draws =
+    draw_all(edit sampler, (edit run) => for _ in 0..4 { _ = run.choose([1, 2, 4], edit words) })
+  expect draws.size == 81 and Set.of(paths_of(draws)).size == 81
 }

@@ -2,7 +2,7 @@
 // change these bytes. Between them they have each kind of entry.
 import norepeat { Sampler }
 import random
-import ./helpers { bytes_of, shares_of, varied_run }
+import ./helpers { bytes_of, draw_all, paths_of, shares_of, varied_run }
 
 const new_save = """
   6e6f726570656174000000010000000000000017844e00c4306ae1a7ee404101408232ababed6061c030c6e34a39
@@ -25,11 +25,8 @@ test "the first version's saves load, and carry on as their samplers did" {
   var sampler = Sampler.load(bytes_of(varied_save), "thé")
   expect "{shares_of(sampler)}" == "[437/576, 139/576, 103/576, 1/16]"
 
-  var rng = random.new(1), paths = List<List<Int>>()
-  while sampler.draw((edit run) => varied_run(edit run, edit rng)) is some(draw) {
-    paths.push(draw.path)
-  }
-
+  var rng = random.new(1)
+  paths = paths_of(draw_all(edit sampler, (edit run) => varied_run(edit run, edit rng)))
   expect paths.size == 41
   expect "{paths[..5]}" == "[[2, 2, 0, 0], [0, 2, 2, 0], [0, 2, 2, 1], [0, 2, 1, 2], [1]]"
 }

@@ -6,7 +6,7 @@ import ./helpers { reloaded, shares_of, varied_sampler }
 
 // Draws every path that's left, and returns the sum of their probabilities. The procedure starts
 // with no choices, and learns each one when it's told that it finished early.
-fn drain(edit sampler: Sampler) -> Fraction {
+fn drawable_share(edit sampler: Sampler) -> Fraction {
   var known = Map<List<Int>, List<Int>>(), drawn = Set<List<Int>>()
   var sum = Fraction(0), rng = random.new(1)
   while not sampler.is_exhausted() {
@@ -45,12 +45,12 @@ fn expect_sound_or_refused(contents: [u8]) -> Bool {
   expect remaining.add(sampler.drawn()).add(sampler.banned()) == Fraction(1)
   expect shares_of(reloaded(sampler)) == shares_of(sampler)
   var lifted = copy sampler
-  expect drain(edit sampler) == remaining
+  expect drawable_share(edit sampler) == remaining
 
   gained = lifted.lift([2, 0]).add(lifted.lift([]))
   expect lifted.banned().add(gained) == sampler.banned()
-  expect drain(edit lifted) == remaining.add(gained)
-  expect sampler.lift([]) == gained and drain(edit sampler) == gained
+  expect drawable_share(edit lifted) == remaining.add(gained)
+  expect sampler.lift([]) == gained and drawable_share(edit sampler) == gained
   true
 }
 

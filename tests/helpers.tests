@@ -1,5 +1,5 @@
 import codec
-import norepeat { Bits, Fraction, Run, Sampler }
+import norepeat { Bits, Draw, Fraction, Problem, Run, Sampler }
 import random { Rng }
 
 // Always picks the first option that has anything left.
@@ -8,6 +8,22 @@ pub data Zeros {}
 pub Zeros is Bits {
   fn next_bits(edit self) -> u64 { 0 }
 }
+
+// A procedure's own failure.
+pub data Broken {}
+
+// Draws until the sampler is exhausted.
+pub fn draw_all<T: Owned>(
+  edit sampler: Sampler,
+  procedure: fn(edit Run) -> T fails Problem,
+) -> List<Draw<T>> {
+  var draws = List<Draw<T>>()
+  while sampler.draw(procedure) is some(draw) { draws.push(draw) }
+  draws
+}
+
+pub fn paths_of<T: Owned>(draws: [Draw<T>]) -> List<List<Int>> { draws.map(draw => draw.path) }
+pub fn values_of(draws: [Draw<Int>]) -> List<Int> { draws.map(draw => draw.value) }
 
 pub fn reloaded(sampler: Sampler, label: Str = "") -> Sampler {
   Sampler.load(sampler.save(label), label)
@@ -20,6 +36,40 @@ pub fn bytes_of(hex: Str) -> List<u8> {
 // The remaining, covered, drawn and banned shares.
 pub fn shares_of(sampler: Sampler) -> List<Fraction> {
   [sampler.remaining(), sampler.covered(), sampler.drawn(), sampler.banned()]
+}
+
+// Flips a fair coin this many times.
+pub fn flip(count: Size, edit run: Run, edit bits: any Bits) -> List<Int> {
+  List.filled_by(count, _ => run.choose([1, 1], edit bits))
+}
+
+// The same, with bits that are all 0.
+pub fn flip_in_order(count: Size, edit run: Run) {
+  var zeros = Zeros {}
+  _ = flip(count, edit run, edit zeros)
+}
+
+// README.md's procedure.
+pub fn drink(edit run: Run, edit bits: any Bits) -> Text {
+  if run.choose([3, 1], edit bits) == 1 { return "coffee" }
+  ["black tea", "green tea", "mint tea"][run.choose([3, 2, 1], edit bits)]
+}
+
+// The same, with bits that are all 0.
+pub fn first_drink(edit run: Run) {
+  var zeros = Zeros {}
+  _ = drink(edit run, edit zeros)
+}
+
+// Makes each of these offers in turn.
+pub fn offer_each(offers: [List<Int>], edit run: Run, edit rng: Rng) {
+  for weights in offers { _ = run.choose(weights, edit rng) }
+}
+
+// Its three paths share their first 200,000 choices. It returns the last option.
+pub fn deep_run(edit run: Run, edit rng: Rng) -> Int {
+  for _ in 0..200_000 { _ = run.choose([1], edit rng) }
+  run.choose([1, 1, 1], edit rng)
 }
 
 // Its paths differ in length, and its weights run from 0 to the largest Int.

@@ -1,6 +1,6 @@
 import norepeat { Fraction, Problem, Run, Sampler }
 import random { Rng }
-import ./helpers { reloaded, shares_of }
+import ./helpers { deep_run, offer_each, reloaded, shares_of }
 
 // Draws every path, and saves and loads after each `period` draws.
 fn all_paths(period: Int?, procedure: fn(edit Run, edit Rng) fails Problem) -> List<List<Int>> {
@@ -38,7 +38,7 @@ test "a load after every draw gives the same paths of different lengths" {
 fn expect_to_fit(offers: [List<Int>], draws: Int, max_bytes: Int) {
   var sampler = Sampler.new(), rng = random.new(1)
   for _ in 0..draws {
-    _ = sampler.draw((edit run) => for weights in offers { _ = run.choose(weights, edit rng) })
+    _ = sampler.draw((edit run) => offer_each(offers, edit run, edit rng))
   }
 
   save = sampler.save("large")
@@ -59,12 +59,7 @@ test "5,000 phrases fit in 1 MB" {
 }
 
 fn last_of_many(edit sampler: Sampler, edit rng: Rng) -> Int {
-  draw = sampler.draw((edit run) => {
-    for _ in 0..200_000 { _ = run.choose([1], edit rng) }
-    run.choose([1, 1, 1], edit rng)
-  })
-
-  draw?.value else panic("a path remains")
+  sampler.draw((edit run) => deep_run(edit run, edit rng))?.value else panic("a path remains")
 }
 
 test "no path is too long to save, whether one run took it or two" {

@@ -1,24 +1,17 @@
-import norepeat { Fraction, Mismatch, Run, Sampler }
-import ./helpers { Zeros, bytes_of, reloaded, shares_of }
-
-fn drink(edit run: Run) {
-  var zeros = Zeros {}
-  if run.choose([3, 1], edit zeros) == 0 { _ = run.choose([3, 2, 1], edit zeros) }
-}
+import norepeat { Fraction, Mismatch, Problem, Run, Sampler }
+import ./helpers { Zeros, bytes_of, draw_all, first_drink, reloaded, shares_of, values_of }
 
 const all_drinks = "[0, 0] 3/8, [0, 1] 1/4, [0, 2] 1/8, [1] 1/4"
 
 fn after_bans(prefixes: [List<Int>]) -> Sampler {
   var sampler = Sampler.new()
-  for prefix in prefixes { _ = sampler.ban_by_replay(prefix, drink) }
+  for prefix in prefixes { _ = sampler.ban_by_replay(prefix, first_drink) }
   sampler
 }
 
 // Draws until it's exhausted, and lists the paths with their probabilities.
-fn drain(edit sampler: Sampler) -> Text {
-  var draws = List<Text>()
-  while sampler.draw(drink) is some(draw) { draws.push("{draw.path} {draw.probability}") }
-  draws.join(", ")
+fn drinks_left(edit sampler: Sampler, menu: fn(edit Run) fails Problem) -> Text {
+  draw_all(edit sampler, menu).map(draw => "{draw.path} {draw.probability}").join(", ")
 }
 
 test "a lift brings a path back, once" {
@@ -26,16 +19,16 @@ test "a lift brings a path back, once" {
   expect sampler.lift([0, 2]) == Fraction(1, 8)
   expect sampler.remaining() == Fraction(1) and sampler.banned().is_zero()
   expect sampler.lift([0, 2]).is_zero()
-  expect drain(edit sampler) == all_drinks
+  expect drinks_left(edit sampler, first_drink) == all_drinks
 }
 
 test "an exhausted sampler draws again after a lift" {
   var sampler = after_bans([[0, 2]])
-  _ = drain(edit sampler)
+  _ = drinks_left(edit sampler, first_drink)
   expect "{shares_of(sampler)}" == "[0, 1, 7/8, 1/8]"
   expect sampler.lift([0, 2]) == Fraction(1, 8) and not sampler.is_exhausted()
 
-  draw = sampler.draw(drink) else panic("a path came back")
+  draw = sampler.draw(first_drink) else panic("a path came back")
   expect "{draw.path} {draw.probability} {draw.covered}" == "[0, 2] 1/8 1"
   expect "{shares_of(sampler)}" == "[0, 1, 1, 0]"
 }
@@ -44,12 +37,12 @@ test "a lift undoes the longer bans under its prefix, and no others" {
   var sampler = after_bans([[0, 1], [0, 2], [1]])
   expect sampler.banned() == Fraction(5, 8)
   expect sampler.lift([0]) == Fraction(3, 8) and sampler.banned() == Fraction(1, 4)
-  expect drain(edit sampler) == "[0, 0] 3/8, [0, 1] 1/4, [0, 2] 1/8"
+  expect drinks_left(edit sampler, first_drink) == "[0, 0] 3/8, [0, 1] 1/4, [0, 2] 1/8"
 }
 
 test "a shorter ban stays whole" {
   var sampler = after_bans([[0, 2]])
-  expect sampler.ban_by_replay([0], drink) == Fraction(5, 8)
+  expect sampler.ban_by_replay([0], first_drink) == Fraction(5, 8)
   expect sampler.lift([0, 2]).is_zero() and sampler.lift([0, 1]).is_zero()
   expect sampler.remaining() == Fraction(1, 4)
   expect sampler.lift([0]) == Fraction(3, 4) and sampler.remaining() == Fraction(1)
@@ -57,7 +50,7 @@ test "a shorter ban stays whole" {
 
 test "a shorter ban stays whole even if it removed nothing" {
   var sampler = after_bans([[0, 1], [0, 2]])
-  if each(false, true) { _ = sampler.draw(drink) } else { _ = sampler.ban([0, 0]) }
+  if each(false, true) { _ = sampler.draw(first_drink) } else { _ = sampler.ban([0, 0]) }
   teas = sampler.banned()
   expect sampler.ban([0]).is_zero()
 
@@ -111,9 +104,9 @@ test "a new sampler has nothing to lift, until everything is banned" {
   for prefix in not_banned { expect sampler.lift(prefix).is_zero() }
   expect sampler.save("") == Sampler.new().save("")
 
-  expect sampler.ban_by_replay([], drink) == Fraction(1)
+  expect sampler.ban_by_replay([], first_drink) == Fraction(1)
   expect sampler.lift([]) == Fraction(1)
-  expect drain(edit sampler) == all_drinks
+  expect drinks_left(edit sampler, first_drink) == all_drinks
 }
 
 test "a lift beside or inside a ban leaves no trace" {
@@ -143,34 +136,32 @@ fn longer_menu(edit run: Run) {
 
 test "a change in a part that's all been drawn isn't noticed after a lift" {
   var sampler = after_bans([[1]])
-  expect drain(edit sampler) == "[0, 0] 3/8, [0, 1] 1/4, [0, 2] 1/8"
+  expect drinks_left(edit sampler, first_drink) == "[0, 0] 3/8, [0, 1] 1/4, [0, 2] 1/8"
   expect sampler.lift([1]) == Fraction(1, 4)
-
-  draw = sampler.draw(longer_menu) else panic("a path came back")
-  expect "{draw.path} {draw.probability}" == "[1] 1/4" and sampler.draw(longer_menu) is none
+  expect drinks_left(edit sampler, longer_menu) == "[1] 1/4"
 }
 
 test "weights that were never seen under a ban may change before its lift" {
-  var sampler = Sampler.new(), draws = List<Text>()
-  expect sampler.ban_by_replay([0], drink) == Fraction(3, 4)
+  var sampler = Sampler.new()
+  expect sampler.ban_by_replay([0], first_drink) == Fraction(3, 4)
   expect sampler.lift([0]) == Fraction(3, 4)
-  while sampler.draw(longer_menu) is some(draw) { draws.push("{draw.path} {draw.probability}") }
-  expect draws.join(", ") == "[0, 0] 9/32, [0, 1] 3/16, [0, 2] 3/32, [0, 3] 3/16, [1] 1/4"
+  expect drinks_left(edit sampler, longer_menu)
+    == "[0, 0] 9/32, [0, 1] 3/16, [0, 2] 3/32, [0, 3] 3/16, [1] 1/4"
 }
 
 test "a prefix that doesn't exist passes inside a ban, and is refused once that's lifted" {
   var sampler = after_bans([[0]])
   expect sampler.ban([0, 9]).is_zero() and sampler.lift([0]) == Fraction(3, 4)
   expect sampler.ban([0, 9]) fails :unexplored([0])
-  expect sampler.ban_by_replay([0, 9], drink) fails :no_such_choice([0, 9])
+  expect sampler.ban_by_replay([0, 9], first_drink) fails :no_such_choice([0, 9])
   expect sampler.remaining() == Fraction(1)
 }
 
 test "a path that was drawn before its ban doesn't come back" {
   var sampler = Sampler.new()
-  expect sampler.draw(drink)?.path == [0, 0]
+  expect sampler.draw(first_drink)?.path == [0, 0]
   expect sampler.ban([0]) == Fraction(3, 8) and sampler.lift([]) == Fraction(3, 8)
-  expect drain(edit sampler) == "[0, 1] 1/4, [0, 2] 1/8, [1] 1/4"
+  expect drinks_left(edit sampler, first_drink) == "[0, 1] 1/4, [0, 2] 1/8, [1] 1/4"
 }
 
 test "a ban can be lifted after a save and a load" {
@@ -184,12 +175,8 @@ test "a ban can be lifted after a save and a load" {
 }
 
 fn options_left(edit sampler: Sampler, weights: [Int]) -> List<Int> {
-  var zeros = Zeros {}, options = List<Int>()
-  while sampler.draw((edit run) => run.choose(weights, edit zeros)) is some(draw) {
-    options.push(draw.value)
-  }
-
-  options
+  var zeros = Zeros {}
+  values_of(draw_all(edit sampler, (edit run) => run.choose(weights, edit zeros)))
 }
 
 test "so can those at the ends of a wide choice's halves" {
@@ -223,10 +210,10 @@ const no_mint_tea = """
 test "a ban in the first version's save stays for good" {
   var sampler = Sampler.load(bytes_of(no_mint_tea), "drinks")
   expect sampler.remaining() == Fraction(7, 8) and sampler.lift([0, 2]).is_zero()
-  expect sampler.ban_by_replay([1], drink) == Fraction(1, 4)
+  expect sampler.ban_by_replay([1], first_drink) == Fraction(1, 4)
 
   sampler = reloaded(sampler)
   expect sampler.lift([]) == Fraction(1, 4) and sampler.banned() == Fraction(1, 8)
   expect sampler.ban([0]) == Fraction(5, 8) and sampler.lift([0]) == Fraction(5, 8)
-  expect drain(edit sampler) == "[0, 0] 3/8, [0, 1] 1/4, [1] 1/4"
+  expect drinks_left(edit sampler, first_drink) == "[0, 0] 3/8, [0, 1] 1/4, [1] 1/4"
 }

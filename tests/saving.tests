@@ -1,14 +1,9 @@
-import norepeat { Fraction, Labels, Mismatch, Offer, Run, Sampler }
+import norepeat { Fraction, Labels, Mismatch, Offer, Sampler }
 import random { Rng }
 import ../saving/envelope { seal, unseal }
-import ./helpers { reloaded, shares_of }
+import ./helpers { drink, offer_each, reloaded, shares_of }
 
 const label = "drinks v1"
-
-fn drink(edit run: Run, edit rng: Rng) -> Text {
-  if run.choose([3, 1], edit rng) == 1 { return "coffee" }
-  ["black tea", "green tea", "mint tea"][run.choose([3, 2, 1], edit rng)]
-}
 
 fn next_drink(edit sampler: Sampler, edit rng: Rng) -> Text? {
   draw = try sampler.draw((edit run) => drink(edit run, edit rng))
@@ -49,7 +44,7 @@ test "a loaded sampler bans with no replay, and stays exhausted" {
 
 fn draw_offers(edit sampler: Sampler, offers: [List<Int>]) {
   var rng = random.new(1)
-  _ = sampler.draw((edit run) => for weights in offers { _ = run.choose(weights, edit rng) })
+  _ = sampler.draw((edit run) => offer_each(offers, edit run, edit rng))
 }
 
 test "a loaded sampler stops a changed procedure, which leaves no trace in a save" {

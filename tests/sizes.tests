@@ -1,16 +1,11 @@
 import norepeat { Fraction, Run, Sampler }
 import random { Rng }
+import ./helpers { deep_run, draw_all, flip, paths_of, reloaded, values_of }
 
 test "paths may share more choices than a stack could hold" {
   set_time_limit(120s)
-  var sampler = Sampler.new(), rng = random.new(1), ends = List<Int>()
-  while sampler.draw((edit run) => {
-    for _ in 0..200_000 { _ = run.choose([1], edit rng) }
-    run.choose([1, 1, 1], edit rng)
-  }) is some(draw) {
-    ends.push(draw.value)
-  }
-
+  var sampler = Sampler.new(), rng = random.new(1)
+  ends = values_of(draw_all(edit sampler, (edit run) => deep_run(edit run, edit rng)))
   expect ends.sorted() == [0, 1, 2]
 }
 
@@ -25,15 +20,10 @@ test "long paths have exact probabilities" {
 }
 
 test "a lopsided procedure takes only as many runs as it has paths" {
-  var sampler = Sampler.new(), rng = random.new(1), paths = Set<List<Int>>(), runs = 0
+  var sampler = Sampler.new(), rng = random.new(1)
   weights = [1_000_000_007, 1000, 1]
-  while sampler.draw((edit run) => for _ in 0..7 { _ = run.choose(weights, edit rng) })
-      is some(draw) {
-    paths.add(draw.path)
-    runs += 1
-  }
-
-  expect runs == 2187 and paths.size == 2187
+  draws = draw_all(edit sampler, (edit run) => for _ in 0..7 { _ = run.choose(weights, edit rng) })
+  expect draws.size == 2187 and Set.of(paths_of(draws)).size == 2187
 }
 
 // Returns the first of 102 choices.
@@ -68,25 +58,21 @@ test "a long prefix that ends at a weight of 0 needs no large numbers" {
 }
 
 test "every option of a wide choice is returned once, as its path records it" {
-  var sampler = Sampler.new(), rng = random.new(1), options = List<Int>()
+  var sampler = Sampler.new(), rng = random.new(1)
   weights = List.filled_by(300, option => option + 1)
-  while sampler.draw((edit run) => run.choose(weights, edit rng)) is some(draw) {
+  draws = draw_all(edit sampler, (edit run) => run.choose(weights, edit rng))
+  for draw in draws {
     expect draw.path == [draw.value] and draw.probability == Fraction(draw.value + 1, 45_150)
-    options.push(draw.value)
   }
 
-  expect options.sorted() == List.filled_by(300, option => option)
-}
-
-fn many_flips(edit run: Run, edit rng: Rng) {
-  for _ in 0..50_000 { _ = run.choose([1, 1], edit rng) }
+  expect values_of(draws).sorted() == List.filled_by(300, option => option)
 }
 
 test "a long ban is lifted without large numbers at each of its choices" {
   set_time_limit(120s)
   var sampler = Sampler.new(), rng = random.new(1)
   prefix = List.filled(50_000, 1)
-  lost = sampler.ban_by_replay(prefix, (edit run) => many_flips(edit run, edit rng))
+  lost = sampler.ban_by_replay(prefix, (edit run) => flip(50_000, edit run, edit rng))
   expect sampler.lift(prefix) == lost and sampler.remaining() == Fraction(1)
   expect sampler.save("").size < 1_000_000
 }
@@ -95,14 +81,10 @@ test "bans may be deeper than a stack could hold" {
   set_time_limit(120s)
   var sampler = Sampler.new(), rng = random.new(1)
   shared = List.filled(200_000, 0)
-  _ = sampler.ban_by_replay(shared + [0], (edit run) => {
-    for _ in shared { _ = run.choose([1], edit rng) }
-    run.choose([1, 1, 1], edit rng)
-  })
-
+  _ = sampler.ban_by_replay(shared + [0], (edit run) => deep_run(edit run, edit rng))
   expect sampler.ban(shared + [1]) == Fraction(1, 3) and sampler.ban(shared + [2]) == Fraction(1, 3)
   expect sampler.lift(shared + [1]) == Fraction(1, 3) and sampler.ban(shared) == Fraction(1, 3)
 
-  sampler = Sampler.load(sampler.save(""), "")
+  sampler = reloaded(sampler)
   expect sampler.lift([]) == Fraction(1) and sampler.banned().is_zero()
 }

@@ -1,8 +1,6 @@
 import norepeat { Fraction, Mismatch, Offer, Run, Sampler }
 import random { Rng }
-import ./helpers { Zeros, reloaded }
-
-data Broken {}
+import ./helpers { Broken, Zeros, reloaded }
 
 // Every run of this sampler's procedure takes option 1, and is then offered [1, 1].
 fn after_one_draw(edit rng: Rng) -> Sampler {

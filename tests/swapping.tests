@@ -1,11 +1,8 @@
 // A procedure that uses two samplers has two Runs, and nothing keeps it from swapping them.
 import norepeat { Fraction, Run, Sampler }
-import ./helpers { Zeros }
+import ./helpers { Zeros, draw_all, flip_in_order }
 
-fn flip_two(edit run: Run) {
-  var zeros = Zeros {}
-  for _ in 0..2 { _ = run.choose([1, 1], edit zeros) }
-}
+fn flip_two(edit run: Run) { flip_in_order(2, edit run) }
 
 // Trades `run` for the Run of a draw from `other`.
 fn trade(edit run: Run, take other: Sampler) {
@@ -96,14 +93,12 @@ test "a draw's Run can't stand in for a replay's" {
 }
 
 test "a procedure may use a second sampler, and choose on both Runs" {
-  var outer = Sampler.new(), inner = Sampler.new(), draws = 0
-  while outer.draw((edit run) => inner.draw((edit theirs) => {
+  var outer = Sampler.new(), inner = Sampler.new()
+  draws = draw_all(edit outer, (edit run) => inner.draw((edit theirs) => {
     flip_two(edit run)
     flip_two(edit theirs)
-  })) is some(draw) {
-    expect draw.value?.path == draw.path
-    draws += 1
-  }
+  }))
 
-  expect draws == 4 and inner.is_exhausted()
+  for draw in draws { expect draw.value?.path == draw.path }
+  expect draws.size == 4 and inner.is_exhausted()
 }
