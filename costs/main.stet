@@ -2,7 +2,6 @@
 import ./offers
 import ./repeats
 import ./wide
-import ./widths
 
 type Job =
   | long_packets
@@ -27,7 +26,7 @@ fn main() {
     :long_packets => wide.long_packets()
     :equal_words => wide.equal_words()
     :common_words => wide.common_words()
-    :any_width => widths.any_width()
+    :any_width => wide.any_width()
     :ranking_bans => repeats.ranking_bans()
     :packet_bans => repeats.packet_bans()
     :idle_bans => repeats.idle_bans()

@@ -2,8 +2,9 @@
 import big { Nat }
 import norepeat { Fraction, Run, Sampler }
 import random { Rng }
+import ../tests/common { frequencies, reloaded }
 import ./meter { check, check_memory }
-import ./procedures { frequencies, next_draw, reloaded }
+import ./procedures { next_draw }
 
 pub fn sentences() {
   var sampler = Sampler.new(), rng = random.new(1), paths = Set<List<Int>>()
@@ -47,9 +48,9 @@ pub fn shuffles() {
 
 // A procedure of ten choices, each from one of `kinds` offers. Which one depends on the choice
 // before, as in a Markov chain. The offers differ in only one weight, and each starts with a 0.
-data Shape { kinds: Size, width: Size }
+data Chain { kinds: Size, width: Size }
 
-fn Shape.play(self, edit run: Run, edit rng: Rng) {
+fn Chain.play(self, edit run: Run, edit rng: Rng) {
   var weights = List.filled(@width, 1), option = 0
   weights[0] = 0
   for _ in 0..10 {
@@ -65,21 +66,21 @@ fn Shape.play(self, edit run: Run, edit rng: Rng) {
 pub fn any_order() {
   var rng = random.new(1)
   for _ in 0..12 {
-    shape = Shape { kinds: [1, 2, 30, 300][rng.below(4)], width: rng.between(2000, 4000) }
+    chain = Chain { kinds: [1, 2, 30, 300][rng.below(4)], width: rng.between(2000, 4000) }
     var sampler = Sampler.new()
     for count in 0..3000 {
       if count == 1500 { sampler = reloaded(sampler) }
-      prefix = List.filled_by(rng.below(9), _ => rng.between(1, shape.width - 1))
+      prefix = List.filled_by(rng.below(9), _ => rng.between(1, chain.width - 1))
       match rng.below(3) {
-        0 => _ = sampler.draw((edit run) => shape.play(edit run, edit rng))
+        0 => _ = sampler.draw((edit run) => chain.play(edit run, edit rng))
         else => _ = sampler.ban_by_replay(
           prefix + [rng.below(2)],
-          (edit run) => shape.play(edit run, edit rng),
+          (edit run) => chain.play(edit run, edit rng),
         )
       }
     }
 
-    check_memory("{shape}", 100)
+    check_memory("{chain}", 100)
   }
 }
 

@@ -1,7 +1,6 @@
 import norepeat { Draw, Problem, Run, Sampler }
 import random { Rng }
-
-pub fn frequencies(count: Size) -> List<Int> { List.filled_by(count, at => 1_000_000 / (at + 1)) }
+import ../tests/common { frequencies }
 
 // Picks a length below `limit`, and then that many bytes.
 pub fn packet(limit: Size, edit run: Run, edit rng: Rng) {
@@ -12,8 +11,6 @@ pub fn packet(limit: Size, edit run: Run, edit rng: Rng) {
 pub fn next_draw(edit sampler: Sampler, procedure: fn(edit Run) fails Problem) -> Draw<()> {
   sampler.draw(procedure) else panic("a path remains")
 }
-
-pub fn reloaded(sampler: Sampler) -> Sampler { Sampler.load(sampler.save(""), "") }
 
 // Puts some items in order, with the more frequent ones likelier to come first.
 pub fn ranking(items: Size, edit run: Run, edit rng: Rng) {

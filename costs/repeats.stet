@@ -1,8 +1,9 @@
 // What it costs to repeat a ban that's in force.
 import norepeat { Fraction, Run, Sampler }
 import random { Rng }
+import ../tests/common { reloaded }
 import ./meter { check, check_time, time_of }
-import ./procedures { next_draw, packet, ranking, reloaded }
+import ./procedures { next_draw, packet, ranking }
 
 // Returns how long it took, once it has checked that nothing changed.
 fn time_to_repeat(edit sampler: Sampler, prefixes: [List<Int>]) -> Duration {
@@ -53,14 +54,14 @@ pub fn packet_bans() {
 
 // A procedure of `length` choices. Each offer has a weight of 0, and a total that depends on the
 // choices before it. A sure one has only one option with any weight.
-data Shape { length: Size, width: Size, sure_after: Size, paths: Size }
+data Maze { length: Size, width: Size, sure_after: Size, paths: Size }
 
-fn Shape.random(edit rng: Rng) -> Shape {
+fn Maze.random(edit rng: Rng) -> Maze {
   (length, paths) = [(10, 2000), (100, 400), (1000, 40)][rng.below(3)]
-  Shape { length, width: [2, 5, 300][rng.below(3)], sure_after: rng.between(4, length), paths }
+  Maze { length, width: [2, 5, 300][rng.below(3)], sure_after: rng.between(4, length), paths }
 }
 
-fn Shape.play(self, edit run: Run, edit rng: Rng) {
+fn Maze.play(self, edit run: Run, edit rng: Rng) {
   var place = 0
   for at in 0..@length {
     weights = [0, 1 + place] + List.filled(if at < @sure_after { @width - 1 } else { 0 }, 500)
@@ -70,7 +71,7 @@ fn Shape.play(self, edit run: Run, edit rng: Rng) {
 
 // Draws and bans some paths. Returns prefixes whose bans would then change nothing: those that are
 // banned, drawn, inside a ban or weightless, and some that may have to be refused.
-fn Shape.run_history(self, edit sampler: Sampler, edit rng: Rng) -> List<List<Int>> {
+fn Maze.run_history(self, edit sampler: Sampler, edit rng: Rng) -> List<List<Int>> {
   var prefixes = List<List<Int>>()
   for _ in 0..@paths {
     draw = sampler.draw((edit run) => @play(edit run, edit rng)) else break
@@ -87,9 +88,9 @@ fn Shape.run_history(self, edit sampler: Sampler, edit rng: Rng) -> List<List<In
 pub fn idle_bans() {
   var rng = random.new(1)
   for _ in 0..24 {
-    shape = Shape.random(edit rng)
+    maze = Maze.random(edit rng)
     var sampler = Sampler.new(), prefixes = List<List<Int>>()
-    making = time_of(() => prefixes = shape.run_history(edit sampler, edit rng))
+    making = time_of(() => prefixes = maze.run_history(edit sampler, edit rng))
     for known in [sampler, reloaded(sampler)] {
       var again = copy known
       taken = time_of(
@@ -98,7 +99,7 @@ pub fn idle_bans() {
         }
       )
       check(again.save("") == known.save(""), "the same save")
-      check_time("{shape}", taken, making)
+      check_time("{maze}", taken, making)
     }
   }
 }

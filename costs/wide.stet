@@ -1,9 +1,10 @@
 // What a wide choice costs.
 import big { Nat }
-import norepeat { Fraction, Sampler }
-import random
-import ./meter { check, check_memory, check_time, time_of, time_to_read }
-import ./procedures { frequencies, next_draw, packet, reloaded }
+import norepeat { Fraction, Run, Sampler }
+import random { Rng }
+import ../tests/common { flip, frequencies, reloaded }
+import ./meter { check, check_memory, check_time, peak_megabytes, time_of, time_to_read }
+import ./procedures { next_draw, packet }
 
 pub fn long_packets() {
   var sampler = Sampler.new(), rng = random.new(1), paths = Set<List<Int>>(), sum = Fraction(0)
@@ -60,4 +61,64 @@ fn check_a_change_is_stopped(edit sampler: Sampler, weights: [Int]) {
   }
 
   check(false, "a stop for different weights")
+}
+
+// Some coin flips, a choice among `side` times `side` options, and then up to `tail` bytes.
+data Grid { flips: Size, side: Size, tail: Size, actions: Size, seed: Int }
+
+fn Grid.random(edit rng: Rng) -> Grid {
+  (tail, actions) = [(0, 10_000), (3, 5000), (100, 1000), (5000, 30)][rng.below(4)]
+  Grid { flips: rng.below(3), side: rng.between(20, 200), tail, actions, seed: rng.below(1000) }
+}
+
+// The choice is made in this many parts, each with these weights.
+data Way { parts: Size, weights: List<Int> }
+
+fn Grid.way(self, parts: Size) -> Way {
+  Way { parts, weights: List.filled(@side.pow(2 / parts), 1) }
+}
+
+fn Grid.play(self, way: Way, edit run: Run, edit rng: Rng) {
+  _ = flip(@flips, edit run, edit rng)
+  var option = 0
+  for _ in 0..way.parts { option = option * @side + run.choose(way.weights, edit rng) }
+  for _ in 0..option % (@tail + 1) { _ = run.choose([1; 256], edit rng) }
+}
+
+fn Grid.random_prefix(self, way: Way, edit rng: Rng) -> List<Int> {
+  List.filled_by(@flips, _ => rng.below(2))
+    + List.filled_by(way.parts, _ => rng.below(way.weights.size))
+}
+
+fn Grid.run_history(self, way: Way) {
+  var sampler = Sampler.new(), rng = random.new(@seed), bans = List<List<Int>>()
+  for count in 0..@actions {
+    if count == @actions / 2 { sampler = reloaded(sampler) }
+    match rng.below(8) {
+      0 | 1 => {
+        prefix = @random_prefix(way, edit rng)
+        _ = sampler.ban_by_replay(prefix, (edit run) => @play(way, edit run, edit rng))
+        bans.push(prefix)
+      }
+      2 => _ = sampler.lift(bans.pop() else [])
+      else => _ = sampler.draw((edit run) => @play(way, edit run, edit rng))
+    }
+  }
+
+  _ = sampler.lift([])
+}
+
+// One wide choice should cost about as much as two narrow ones with the same odds, apart from the
+// time to read its weights. This tries that on random procedures and histories.
+pub fn any_width() {
+  var rng = random.new(1)
+  grids = List.filled_by(16, _ => Grid.random(edit rng))
+  narrow_times = grids.map(grid => time_of(() => grid.run_history(grid.way(2))))
+  narrow_memory = peak_megabytes()
+  for at, grid in grids {
+    wide = grid.way(1)
+    limit = narrow_times[at] * 3 + time_to_read(wide.weights, grid.actions) * 5 + 50ms
+    check_time("{grid}", time_of(() => grid.run_history(wide)), limit)
+    check_memory("{grid}", 2 * narrow_memory)
+  }
 }

@@ -1,5 +1,6 @@
 import norepeat { Fraction, Run, Sampler }
-import ./helpers { Broken, Zeros, draw_all, flip_in_order, paths_of }
+import ./common { reloaded }
+import ./helpers { Broken, Zeros, after_bans, draw_all, flip_in_order, paths_of }
 
 fn flip_three(edit run: Run) { flip_in_order(3, edit run) }
 
@@ -32,6 +33,26 @@ test "a ban that can't be worked out changes nothing" {
   expect sampler.ban([-1]) fails :no_such_choice([-1])
   expect sampler.ban([1, 0]) fails :unexplored([1])
   expect sampler.remaining() == Fraction(7, 8) and sampler.banned().is_zero()
+}
+
+test "banning what's already banned leaves no trace" {
+  var sampler = after_bans([[0, 2]])
+  if each(false, true) { _ = sampler.ban([0]) }
+  save = sampler.save("")
+  expect sampler.ban([0, 2]).is_zero() and sampler.ban([0, 2, 5]).is_zero()
+  expect sampler.save("") == save
+}
+
+test "a loaded sampler tells a repeated ban from a new one, and from one that it has to refuse" {
+  var sampler = reloaded(after_bans([[0, 2]]))
+  expect sampler.ban([0, 2]).is_zero() and sampler.ban([0, 2, 5]).is_zero()
+  expect sampler.ban([0, 3]) fails :no_such_choice([0, 3])
+  expect sampler.ban([1, 0]) fails :unexplored([1])
+  expect sampler.ban([0, 1]) == Fraction(1, 4) and sampler.ban([0, 0]) == Fraction(3, 8)
+
+  sampler = reloaded(sampler)
+  expect sampler.ban([0]).is_zero() and sampler.lift([0, 2]).is_zero()
+  expect sampler.lift([0]) == Fraction(3, 4)
 }
 
 test "a replay bans a prefix that no run has reached" {

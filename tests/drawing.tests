@@ -1,6 +1,7 @@
 import norepeat { Bits, Fraction, Run, Sampler }
 import random { Rng }
-import ./helpers { Zeros, draw_all, flip, paths_of }
+import ./common { flip }
+import ./helpers { Zeros, draw_all, paths_of }
 
 // Tea is three times as likely as coffee, and only tea comes with a choice of milk.
 fn order(edit run: Run, edit rng: Rng) -> Text {

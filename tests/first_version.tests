@@ -1,8 +1,9 @@
 // Saves that the first version of the format wrote. Every later version has to load them, so never
 // change these bytes. Between them they have each kind of entry.
-import norepeat { Sampler }
+import norepeat { Fraction, Sampler }
 import random
-import ./helpers { bytes_of, draw_all, paths_of, shares_of, varied_run }
+import ./common { reloaded }
+import ./helpers { bytes_of, draw_all, drinks_left, first_drink, paths_of, shares_of, varied_run }
 
 const new_save = """
   6e6f726570656174000000010000000000000017844e00c4306ae1a7ee404101408232ababed6061c030c6e34a39
@@ -29,4 +30,21 @@ test "the first version's saves load, and carry on as their samplers did" {
   paths = paths_of(draw_all(edit sampler, (edit run) => varied_run(edit run, edit rng)))
   expect paths.size == 41
   expect "{paths[..5]}" == "[[2, 2, 0, 0], [0, 2, 2, 0], [0, 2, 2, 1], [0, 2, 1, 2], [1]]"
+}
+
+// A sampler of drinks, after a ban of [0, 2].
+const no_mint_tea = """
+  6e6f726570656174000000010000000000000030844e00c4306ae1a7ee41034118466472696e6b738232ababed62
+  4203014303020161c1161f828d8332ab420002420001d2c8e0a68f3ee2b8
+  """
+
+test "a ban in the first version's save stays for good" {
+  var sampler = Sampler.load(bytes_of(no_mint_tea), "drinks")
+  expect sampler.remaining() == Fraction(7, 8) and sampler.lift([0, 2]).is_zero()
+  expect sampler.ban_by_replay([1], first_drink) == Fraction(1, 4)
+
+  sampler = reloaded(sampler)
+  expect sampler.lift([]) == Fraction(1, 4) and sampler.banned() == Fraction(1, 8)
+  expect sampler.ban([0]) == Fraction(5, 8) and sampler.lift([0]) == Fraction(5, 8)
+  expect drinks_left(edit sampler, first_drink) == "[0, 0] 3/8, [0, 1] 1/4, [1] 1/4"
 }

@@ -2,7 +2,8 @@
 import norepeat { Fraction, Offer, Sampler }
 import random { Rng }
 import ../saving/envelope { seal, unseal }
-import ./helpers { reloaded, shares_of, varied_sampler }
+import ./common { reloaded }
+import ./helpers { shares_of, varied_sampler }
 
 // Draws every path that's left, and returns the sum of their probabilities. The procedure starts
 // with no choices, and learns each one when it's told that it finished early.

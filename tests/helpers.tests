@@ -1,6 +1,7 @@
 import codec
 import norepeat { Bits, Draw, Fraction, Problem, Run, Sampler }
 import random { Rng }
+import ./common { flip }
 
 // Always picks the first option that has anything left.
 pub data Zeros {}
@@ -25,10 +26,6 @@ pub fn draw_all<T: Owned>(
 pub fn paths_of<T: Owned>(draws: [Draw<T>]) -> List<List<Int>> { draws.map(draw => draw.path) }
 pub fn values_of(draws: [Draw<Int>]) -> List<Int> { draws.map(draw => draw.value) }
 
-pub fn reloaded(sampler: Sampler, label: Str = "") -> Sampler {
-  Sampler.load(sampler.save(label), label)
-}
-
 pub fn bytes_of(hex: Str) -> List<u8> {
   codec.from_hex(hex.replace("\n", "")) else panic("it's hex")
 }
@@ -36,11 +33,6 @@ pub fn bytes_of(hex: Str) -> List<u8> {
 // The remaining, covered, drawn and banned shares.
 pub fn shares_of(sampler: Sampler) -> List<Fraction> {
   [sampler.remaining(), sampler.covered(), sampler.drawn(), sampler.banned()]
-}
-
-// Flips a fair coin this many times.
-pub fn flip(count: Size, edit run: Run, edit bits: any Bits) -> List<Int> {
-  List.filled_by(count, _ => run.choose([1, 1], edit bits))
 }
 
 // The same, with bits that are all 0.
@@ -59,6 +51,18 @@ pub fn drink(edit run: Run, edit bits: any Bits) -> Text {
 pub fn first_drink(edit run: Run) {
   var zeros = Zeros {}
   _ = drink(edit run, edit zeros)
+}
+
+// A sampler of drinks, with these bans.
+pub fn after_bans(prefixes: [List<Int>]) -> Sampler {
+  var sampler = Sampler.new()
+  for prefix in prefixes { _ = sampler.ban_by_replay(prefix, first_drink) }
+  sampler
+}
+
+// Draws until it's exhausted, and lists the paths with their probabilities.
+pub fn drinks_left(edit sampler: Sampler, menu: fn(edit Run) fails Problem) -> Text {
+  draw_all(edit sampler, menu).map(draw => "{draw.path} {draw.probability}").join(", ")
 }
 
 // Makes each of these offers in turn.

@@ -1,6 +1,7 @@
 import norepeat { Fraction, Problem, Run, Sampler }
 import random { Rng }
-import ./helpers { deep_run, offer_each, reloaded, shares_of }
+import ./common { frequencies, reloaded }
+import ./helpers { deep_run, offer_each, shares_of }
 
 // Draws every path, and saves and loads after each `period` draws.
 fn all_paths(period: Int?, procedure: fn(edit Run, edit Rng) fails Problem) -> List<List<Int>> {
@@ -54,7 +55,7 @@ test "20,000 shuffles fit in 5 MB" {
 
 test "5,000 phrases fit in 1 MB" {
   set_time_limit(120s)
-  words = List.filled_by(5000, at => 1_000_000 / (at + 1))
+  words = frequencies(5000)
   expect_to_fit([words, words, words], 5000, 1_000_000)
 }
 

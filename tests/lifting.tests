@@ -1,18 +1,8 @@
-import norepeat { Fraction, Mismatch, Problem, Run, Sampler }
-import ./helpers { Zeros, bytes_of, draw_all, first_drink, reloaded, shares_of, values_of }
+import norepeat { Fraction, Mismatch, Run, Sampler }
+import ./common { reloaded }
+import ./helpers { Zeros, after_bans, draw_all, drinks_left, first_drink, shares_of, values_of }
 
 const all_drinks = "[0, 0] 3/8, [0, 1] 1/4, [0, 2] 1/8, [1] 1/4"
-
-fn after_bans(prefixes: [List<Int>]) -> Sampler {
-  var sampler = Sampler.new()
-  for prefix in prefixes { _ = sampler.ban_by_replay(prefix, first_drink) }
-  sampler
-}
-
-// Draws until it's exhausted, and lists the paths with their probabilities.
-fn drinks_left(edit sampler: Sampler, menu: fn(edit Run) fails Problem) -> Text {
-  draw_all(edit sampler, menu).map(draw => "{draw.path} {draw.probability}").join(", ")
-}
 
 test "a lift brings a path back, once" {
   var sampler = after_bans([[0, 2]])
@@ -77,27 +67,7 @@ test "so does one among choices that have a single option" {
   expect sampler.lift([0]) == Fraction(1) and sampler.draw(no_real_choice)?.path == [0, 0, 0]
 }
 
-test "banning what's already banned leaves no trace" {
-  var sampler = after_bans([[0, 2]])
-  if each(false, true) { _ = sampler.ban([0]) }
-  save = sampler.save("")
-  expect sampler.ban([0, 2]).is_zero() and sampler.ban([0, 2, 5]).is_zero()
-  expect sampler.save("") == save
-}
-
 const not_banned: List<List<Int>> = [[], [1], [7], [-1], [0, 2, 5]]
-
-test "a loaded sampler tells a repeated ban from a new one, and from one that it has to refuse" {
-  var sampler = reloaded(after_bans([[0, 2]]))
-  expect sampler.ban([0, 2]).is_zero() and sampler.ban([0, 2, 5]).is_zero()
-  expect sampler.ban([0, 3]) fails :no_such_choice([0, 3])
-  expect sampler.ban([1, 0]) fails :unexplored([1])
-  expect sampler.ban([0, 1]) == Fraction(1, 4) and sampler.ban([0, 0]) == Fraction(3, 8)
-
-  sampler = reloaded(sampler)
-  expect sampler.ban([0]).is_zero() and sampler.lift([0, 2]).is_zero()
-  expect sampler.lift([0]) == Fraction(3, 4)
-}
 
 test "a new sampler has nothing to lift, until everything is banned" {
   var sampler = Sampler.new()
@@ -199,21 +169,4 @@ test "so can those at the ends of a wide choice's halves" {
   sampler = reloaded(sampler)
   expect sampler.lift([]) == Fraction(4, width)
   expect options_left(edit sampler, weights) == banned and sampler.drawn() == Fraction(1)
-}
-
-// The first version of the format wrote this, after a ban of [0, 2].
-const no_mint_tea = """
-  6e6f726570656174000000010000000000000030844e00c4306ae1a7ee41034118466472696e6b738232ababed62
-  4203014303020161c1161f828d8332ab420002420001d2c8e0a68f3ee2b8
-  """
-
-test "a ban in the first version's save stays for good" {
-  var sampler = Sampler.load(bytes_of(no_mint_tea), "drinks")
-  expect sampler.remaining() == Fraction(7, 8) and sampler.lift([0, 2]).is_zero()
-  expect sampler.ban_by_replay([1], first_drink) == Fraction(1, 4)
-
-  sampler = reloaded(sampler)
-  expect sampler.lift([]) == Fraction(1, 4) and sampler.banned() == Fraction(1, 8)
-  expect sampler.ban([0]) == Fraction(5, 8) and sampler.lift([0]) == Fraction(5, 8)
-  expect drinks_left(edit sampler, first_drink) == "[0, 0] 3/8, [0, 1] 1/4, [1] 1/4"
 }

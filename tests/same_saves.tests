@@ -4,9 +4,9 @@
 import crc
 import norepeat { Run, Sampler }
 import random { Rng }
-import ./helpers { reloaded }
+import ./common { reloaded }
 
-// Each shape has its own widths, from 1 to 300, and its own mix of equal, lopsided and 0 weights.
+// Each seed has its own widths, from 1 to 300, and its own mix of equal, lopsided and 0 weights.
 fn offers_of(edit rng: Rng) -> List<List<Int>> {
   List.filled_by(5, _ => {
     (width, largest) = (1 + rng.below([1, 4, 20, 300][rng.below(4)]), [1, 9, 1 << 62][rng.below(3)])
@@ -30,8 +30,8 @@ fn prefix_like(earlier: [List<Int>], edit rng: Rng) -> List<Int> {
   start + List.filled_by(rng.below(3) * rng.below(2), _ => rng.below([2, 20, 300][rng.below(3)]))
 }
 
-fn history(shape: Int, reloads: Bool) -> u64 {
-  var sampler = Sampler.new(), rng = random.new(shape), checksum: u64 = 0
+fn history(seed: Int, reloads: Bool) -> u64 {
+  var sampler = Sampler.new(), rng = random.new(seed), checksum: u64 = 0
   var earlier: List<List<Int>> = [[0]]
   offers = offers_of(edit rng)
   for _ in 0..150 {
@@ -60,8 +60,8 @@ test "choices of any width give the same answers and saves as they always have" 
   set_time_limit(120s)
   reloads = each(false, true)
   var checksum: u64 = 0
-  for shape in 0..40 {
-    checksum = crc.crc64(checksum, history(shape, reloads).be_bytes())
+  for seed in 0..40 {
+    checksum = crc.crc64(checksum, history(seed, reloads).be_bytes())
   }
 
   expect checksum == 17696215443155742614

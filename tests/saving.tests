@@ -1,7 +1,8 @@
 import norepeat { Fraction, Labels, Mismatch, Offer, Sampler }
 import random { Rng }
 import ../saving/envelope { seal, unseal }
-import ./helpers { drink, offer_each, reloaded, shares_of }
+import ./common { reloaded }
+import ./helpers { drink, offer_each, shares_of }
 
 const label = "drinks v1"
 

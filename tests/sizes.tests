@@ -1,6 +1,7 @@
 import norepeat { Fraction, Run, Sampler }
 import random { Rng }
-import ./helpers { deep_run, draw_all, flip, paths_of, reloaded, values_of }
+import ./common { flip, reloaded }
+import ./helpers { deep_run, draw_all, paths_of, values_of }
 
 test "paths may share more choices than a stack could hold" {
   set_time_limit(120s)

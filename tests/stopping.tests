@@ -1,6 +1,7 @@
 import norepeat { Fraction, Mismatch, Offer, Run, Sampler }
 import random { Rng }
-import ./helpers { Broken, Zeros, reloaded }
+import ./common { reloaded }
+import ./helpers { Broken, Zeros }
 
 // Every run of this sampler's procedure takes option 1, and is then offered [1, 1].
 fn after_one_draw(edit rng: Rng) -> Sampler {

@@ -3,7 +3,7 @@
 // procedures are too large for model.tests, which tries every pattern of bits.
 import norepeat { Fraction, Mismatch, Offer, Problem, Run, Sampler }
 import random { Rng }
-import ./helpers { reloaded }
+import ./common { reloaded }
 
 // A procedure makes up to six choices. Each total divides 60, so that every probability is a whole
 // number of parts.

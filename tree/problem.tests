@@ -7,6 +7,5 @@ test "each problem says where it happened" {
     == "after [2], the procedure finished, but earlier it offered the weights [1, 3]"
   expect message(:no_such_choice([2, 9])) == "the procedure doesn't offer the last choice of [2, 9]"
   expect message(:unexplored([2])) == "the weights after [2] aren't known yet, so use ban_by_replay"
+  expect message(:swapped_run) == "the procedure swapped its Run for another sampler's"
 }
-
-expect message(:swapped_run) == "the procedure swapped its Run for another sampler's"
