@@ -61,10 +61,12 @@ pub type Sampler {
 // that were made on a copy wouldn't be part of the path.
 pub unique type Run {
   walk: Walk,
-  replay: Replay? = none,  // A draw has none.
-  stopped_by: Problem? = none,
+  // The options to take, in place of random ones. It's apart from `progress` so that an importer's
+  // proof can see that no choice changes it.
+  replaying: List<Int>? = none,
+  progress: Progress = :under_way,
 }
-  claim if @replay is some(replay) { replay.fits(path_of(@walk.steps)) }
+  claim @progress.fits(path_of(@walk.steps), @replaying)
 
 pub data Draw<T> {
   value: T,  // What the procedure returned.
@@ -102,11 +104,11 @@ pub fn Run.choose(edit self, weights: [Int], edit source: any Bits) -> Int fails
 
   @check_not_stopped()
   option = @next_option(weights, edit source) catch reason {
-    @stopped_by = reason
+    @progress = :stopped(reason)
     fail reason
   }
 
-  if @has_replay_ended() { fail :replay_ended }
+  @check_not_stopped()  // This choice may have ended a replay.
   option
 }
 
@@ -276,7 +278,7 @@ pub fn Sampler.ban_by_replay<T: Owned, E>(
 
   @ban(prefix) catch :unexplored(_) {
     start = Walk.from(@root, @catalog) else panic("an unexplored path remains")
-    var run = Run { walk: start, replay: Replay { prefix } }
+    var run = Run { walk: start, replaying: copy prefix }
     weightless = run.perform_replay(prefix, procedure)
     walk = (take run.walk).retraced(@root)
     if weightless is some(last) { @close_weightless(walk, last) } else { @close_as_banned(walk) }

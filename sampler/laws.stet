@@ -84,14 +84,18 @@ internal spec fn Run.choices(self) -> [Choice] { choices_of(@walk.steps) }
 // couldn't take.
 internal spec fn Run.offers(self) -> [List<Int>] {
   taken = offers_of(@choices())
-  if @replay?.progress is some(:blocked(choice)) { taken + [choice.weights] } else { taken }
+  if @progress is :blocked(choice) { taken + [choice.weights] } else { taken }
 }
 
-internal spec fn Run.is_replay(self) -> Bool { @replay is not none }
+internal spec fn Run.is_replay(self) -> Bool { @replaying is not none }
 
 // The problem that has stopped it, if one has.
 internal spec fn Run.problem(self) -> Problem? {
-  if @stopped_by is none and @has_replay_ended() { Problem.replay_ended } else { @stopped_by }
+  match @progress {
+    :under_way => none
+    :stopped(reason) => reason
+    :replayed | :blocked(_) => Problem.replay_ended
+  }
 }
 
 // The tickets that an option holds in its next choice.
@@ -102,11 +106,12 @@ internal spec fn Run.tickets_for(self, weights: [Int], option: Int) -> Tickets {
 // The chance that uniform numbers would make the choices that it has made.
 internal spec fn Run.chance(self) -> Ratio { @walk.chance_now(0) }
 
-// Whether its progress is that of a run which has taken this path.
-spec fn Replay.fits(self, path: [Int]) -> Bool {
-  path.is_prefix_of(@prefix) and match @progress {
-    :under_way => true
-    :finished => path.size == @prefix.size
-    :blocked(choice) => @prefix.get(path.size) == choice.option
+// Whether a run can have this progress after `path`, if that's what it's replaying.
+spec fn Progress.fits(self, path: [Int], replaying: List<Int>?) -> Bool {
+  prefix = replaying else return self is :under_way | :stopped(_)
+  path.is_prefix_of(prefix) and match self {
+    :under_way | :stopped(_) => true
+    :replayed => path.size == prefix.size
+    :blocked(choice) => prefix.get(path.size) == choice.option
   }
 }

@@ -1,13 +1,11 @@
 // How a Run takes its procedure through a draw or a replay.
 part of norepeat
 
-// A run that takes the options of a prefix, in place of random ones.
-data Replay { prefix: List<Int>, progress: Progress = :under_way }
-
 type Progress =
   | under_way
-  | finished         // It has taken the whole prefix.
-  | blocked(Choice)  // It couldn't take the next option, whose weight is 0.
+  | stopped(Problem)
+  | replayed         // A replay has taken its whole prefix.
+  | blocked(Choice)  // A replay couldn't take its next option, whose weight is 0.
 
 // A problem is reported even if the procedure catches it, or fails with something else instead.
 fn Run.perform<T: Owned, E>(edit self, procedure: fn(edit Run) -> T fails Problem | E) -> T
@@ -31,14 +29,13 @@ fn Run.perform_replay<T: Owned, E>(
   claim if succeeds { result?.option == prefix.get(@walk.steps.size) }
 
   _ = procedure(edit self) catch failure {
-    if @stopped_by is none and not @has_replay_ended() { fail failure }
+    if @progress is :under_way { fail failure }
   }
 
-  replay = @replay else fail :swapped_run
-  if replay.prefix != prefix { fail :swapped_run }
-  if @stopped_by is some(reason) { fail reason }
-  match replay.progress {
-    :finished => none
+  if @replaying != prefix { fail :swapped_run }
+  match @progress {
+    :stopped(reason) => fail reason
+    :replayed => none
     :blocked(choice) => choice
     :under_way => {
       @walk.check_end()
@@ -48,12 +45,12 @@ fn Run.perform_replay<T: Owned, E>(
 }
 
 fn Run.next_option(edit self, weights: [Int], edit source: any Bits) -> Int fails Problem {
-  edit replay = @replay else return @walk.choose(weights, edit source)
-  option = replay.prefix[@walk.steps.size]
-  replay.progress = if not @walk.follow(weights, option) {
+  prefix = @replaying else return @walk.choose(weights, edit source)
+  option = prefix[@walk.steps.size]
+  @progress = if not @walk.follow(weights, option) {
     :blocked(Choice { weights, option })
-  } else if @walk.steps.size == replay.prefix.size {
-    :finished
+  } else if @walk.steps.size == prefix.size {
+    :replayed
   } else {
     :under_way
   }
@@ -61,11 +58,10 @@ fn Run.next_option(edit self, weights: [Int], edit source: any Bits) -> Int fail
   option
 }
 
-fn Run.has_replay_ended(self) -> Bool {
-  @replay is some(replay) and replay.progress is not :under_way
-}
-
 fn Run.check_not_stopped(self) fails Problem {
-  if @stopped_by is some(reason) { fail reason }
-  if @has_replay_ended() { fail :replay_ended }
+  match @progress {
+    :under_way => {}
+    :stopped(reason) => fail reason
+    :replayed | :blocked(_) => fail :replay_ended
+  }
 }
