@@ -22,7 +22,7 @@ block stet 1 >src/main.stet
 block text 1 >expected.txt
 
 cat >src/own_bits.stet <<'STET'
-import local/norepeat { Bits, Run, Sampler }
+import local/norepeat { Bits, Fraction, Run, Sampler }
 
 data Counter { word: u64 = 0 }
 pub data DeadEnd {}
@@ -49,6 +49,12 @@ pub fn draws_differ(edit sampler: Sampler) -> Bool {
   _ = sampler.ban([0])
   second = sampler.draw((edit run) => stumble(edit run, edit counter)) else return true
   first.path != second.path
+}
+
+pub fn lift_all(edit sampler: Sampler) -> Fraction {
+  claim sampler.remaining().ratio().equals((old sampler).remaining().ratio().plus(result.ratio()))
+
+  sampler.lift([])
 }
 STET
 

@@ -82,12 +82,18 @@ pub fn Folded.add(edit self, option: Int, take child: Node) -> Bool {
   if not 0 <= option < @weights.values.size or @explored.has(option) { return false }
   all = unchanged_tickets(@weights.values[option], @scale)
   held = tickets_left(all, child) else return false
+  prove @liftable_tickets.counts[option] == 0
   if child.has_bans() {
     count = whole_share(child.liftable(), all) else return false
     @liftable_total = @liftable_total.add(count)
     @liftable_tickets = proof_only(@liftable_tickets.adding(option, count.value()))
   }
 
+  prove is_left_of(
+    @liftable_tickets.counts[option],
+    @scale.value() * @weights.values[option],
+    liftable,
+  )
   total = @remaining.numerator().add(held).checked_sub(all) else panic("the option held them all")
   @remaining = Fraction.from_nats(total, @remaining.denominator())
   @explored[option] = child
