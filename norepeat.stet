@@ -52,8 +52,9 @@ pub type Sampler {
   // What's liftable, and also the bans from a save in the first format, which aren't.
   banned_total: Fraction,
   catalog: Catalog = Catalog.new(),
-  // For claims, the choices of the last draw or ban that changed anything.
-  internal readonly latest: ProofOnly<List<Choice>> = proof_only([]),
+  // For claims, the choices of the last prefix that a draw or a ban closed. A lift closes none, and
+  // nor does a ban of a prefix that's used up, so those leave this alone.
+  internal readonly last_closed: ProofOnly<List<Choice>> = proof_only([]),
 }
   claim @remaining.ratio() == @root.left()
 
@@ -136,11 +137,12 @@ pub fn Sampler.draw<T: Owned, E>(
 
   // The probability is the product of the original shares of the options that were taken.
   claim if succeeds and result is some(draw) {
-    draw.path == options_of(@latest) and draw.probability.ratio() == probability_of(@latest)
+    draw.path == options_of(@last_closed)
+      and draw.probability.ratio() == probability_of(@last_closed)
   }
 
   claim every choices: List<Choice> {
-    if succeeds and result is not none and choices == @latest { (old self).can_draw(choices) }
+    if succeeds and result is not none and choices == @last_closed { (old self).can_draw(choices) }
   }
 
   claim if succeeds and result is some(draw) { draw.covered.ratio() == over(1, 1).minus(@left()) }
@@ -189,6 +191,7 @@ pub fn Sampler.ban(edit self, prefix: [Int]) -> Fraction fails Problem {
   // Only a lift of this prefix or of a shorter one undoes it, even if it removed nothing.
   claim if succeeds { @has_banned(old self, prefix) }
   claim if succeeds { @keeps_out(prefix) and @has_no_more_than(old self) } by {
+    // This step is kept only for importers, whose proofs may need it.
     a_ban_keeps_out_its_prefix(@root, old @root, prefix)
   }
 
@@ -220,6 +223,8 @@ pub fn Sampler.ban(edit self, prefix: [Int]) -> Fraction fails Problem {
   var walk = Walk.from(@root, @catalog) else panic("a path remains")
   for at, option in prefix {
     invariant identical(walk.root, @root) and path_of(walk.steps) == prefix[..at]
+
+    // It never leaves the choices whose weights the tree has.
     invariant walk.has_only_known_steps()
 
     walk.follow_known(option)
@@ -271,7 +276,7 @@ pub fn Sampler.ban_by_replay<T: Owned, E>(
     a_closing_keeps_out_its_prefix(
       Closing { node: @root, lost: result, is_ban: not result.is_zero() },
       old @root,
-      @latest,
+      @last_closed,
       prefix,
     )
   }

@@ -67,7 +67,7 @@ pub fn reports_what_was_seen(
   draw = sampler.draw((edit run) => play(script, edit run, edit rng)) else return proof_only(true)
   seen = draw.value.choices
   proof_only(
-    sampler.latest == seen
+    sampler.last_closed == seen
       and draw.path == options_of(seen)
       and draw.probability.ratio() == probability_of(seen),
   )
@@ -143,14 +143,16 @@ spec fn is_spent(sampler: Sampler, path: [Int]) -> Bool {
 fn draw_path(edit sampler: Sampler, script: Script, edit rng: Rng) -> List<Int>? {
   claim sampler.has_no_more_than(old sampler)
   claim if result is some(path) {
-    path == options_of(sampler.latest) and (old sampler).can_draw(sampler.latest)
+    path == options_of(sampler.last_closed) and (old sampler).can_draw(sampler.last_closed)
   }
 
   claim if result is some(path) { is_spent(sampler, path) } by {
     prove every run: List<Choice> {
-      if branches_off(run, sampler.latest) { options_of(run) != options_of(sampler.latest) }
+      if branches_off(run, sampler.last_closed) {
+        options_of(run) != options_of(sampler.last_closed)
+      }
     } by {
-      branching_off_is_agreeing(run, sampler.latest)
+      branching_off_is_agreeing(run, sampler.last_closed)
     }
   }
 
@@ -188,13 +190,13 @@ fn act(edit sampler: Sampler, action: Action, edit rng: Rng) -> List<Int>? {
   }
 
   claim if result is some(path) { not is_spent(old sampler, path) } by {
-    lifts_only_add_runs(old sampler, sampler.latest, 0)
+    lifts_only_add_runs(old sampler, sampler.last_closed, 0)
   }
 
   claim every prefix: List<Int> {
     if result is some(path) and (old sampler).keeps_out(prefix) { not prefix.is_prefix_of(path) }
   } by {
-    lifts_only_add_runs(old sampler, sampler.latest, prefix.size + 1)
+    lifts_only_add_runs(old sampler, sampler.last_closed, prefix.size + 1)
   }
 
   match action {
@@ -323,7 +325,7 @@ pub fn a_lift_undoes_a_replayed_ban(
   spec depth = shortest_lift(other, other.size + 1, lifted)
   proof lifts_only_add_runs(sampler, other, depth)
   lost = sampler.ban_by_replay(prefix, (edit run) => play(script, edit run, edit rng))
-  spec was_taken = not lost.is_zero() and sampler.latest.is_prefix_of(other)
+  spec was_taken = not lost.is_zero() and sampler.last_closed.is_prefix_of(other)
   prove if was_taken { prefix.is_prefix_of(options_of(other)) }
   _ = sampler.lift(lifted)
   proof lifts_only_add_runs(sampler, other, other.size + 1)
@@ -422,9 +424,9 @@ pub fn a_replay_keeps_the_other_runs(
   }
 
   proof_only(
-    offers_of(sampler.latest).is_prefix_of(script.offers)
-      and options_of(sampler.latest).is_prefix_of(prefix)
-      and sampler.can_draw(other) == (could_draw and branches_off(other, sampler.latest)),
+    offers_of(sampler.last_closed).is_prefix_of(script.offers)
+      and options_of(sampler.last_closed).is_prefix_of(prefix)
+      and sampler.can_draw(other) == (could_draw and branches_off(other, sampler.last_closed)),
   )
 }
 
@@ -490,6 +492,8 @@ pub fn refuses_a_longer_save(saved: Sampler, labels: Labels, more: [u8]) -> Bool
 
   if more.is_empty() { return true }
   save = saved.save(labels.saved)
+
+  // A save gives its own size, so the longer bytes can't be intact too.
   proof a_changed_size_shows(save, save + more)
   is_damaged(save + more, labels.expected)
 }

@@ -44,7 +44,7 @@ fn Spread.of(weights: [Int], scale: Nat, changed: Map<Int, Nat>, start: Size) ->
   if in_first is none and in_second is none { return (:unchanged, none) }
 
   proof scaling_scales_the_sum(weights[..middle], scale.value())
-  proof scaling_scales_the_sum(weights[middle..], scale.value())
+  proof scaling_scales_the_sum(weights[middle..], scale.value())  // Either half may be unchanged.
   prove counts
     == first.counts(weights[..middle], scale.value())
       + second.counts(weights[middle..], scale.value())

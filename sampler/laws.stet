@@ -55,16 +55,16 @@ spec fn Sampler.has_closed(
   lost: Fraction,
   is_ban: Bool,
 ) -> Bool {
-  options_of(@latest) == prefix
-    and Closing { node: @root, lost, is_ban }.closes(before.root, @latest)
+  options_of(@last_closed) == prefix
+    and Closing { node: @root, lost, is_ban }.closes(before.root, @last_closed)
 }
 
 // Whether it has closed the part of `prefix` up to an option whose weight is 0, and lost nothing.
 spec fn Sampler.has_closed_weightless(self, before: Sampler, prefix: [Int]) -> Bool {
-  @latest.last() is some(last)
+  @last_closed.last() is some(last)
     and last.share().top == 0
-    and options_of(@latest).is_prefix_of(prefix)
-    and @has_closed(before, options_of(@latest), Fraction(0), false)
+    and options_of(@last_closed).is_prefix_of(prefix)
+    and @has_closed(before, options_of(@last_closed), Fraction(0), false)
 }
 
 // A lift takes no run away, and one of something longer than a run doesn't bring it back.

@@ -27,17 +27,18 @@ fn Sampler.close(edit self, take walk: Walk, is_ban: Bool) -> Fraction {
   }
 
   claim not result.is_zero()
-  claim @latest == choices_of(old walk.steps) and options_of(@latest) == path_of(old walk.steps)
-  claim if old walk.ahead is none { result.ratio() == probability_of(@latest) }
+  claim @last_closed == choices_of(old walk.steps)
+    and options_of(@last_closed) == path_of(old walk.steps)
+  claim if old walk.ahead is none { result.ratio() == probability_of(@last_closed) }
 
   claim every run: List<Choice> {
-    if old walk.ahead is none and run == @latest { (old walk.root).can_draw(run) }
+    if old walk.ahead is none and run == @last_closed { (old walk.root).can_draw(run) }
   } by {
     a_finished_walk_can_be_drawn(old walk, run, 0)
   }
 
   proof steps_match_their_choices(walk.steps)
-  @latest = proof_only(choices_of(walk.steps))
+  @last_closed = proof_only(choices_of(walk.steps))
   closing = walk.close(is_ban)
   @set_root(take closing.node)
   @keep_offers_of(walk)
@@ -48,7 +49,7 @@ fn Sampler.close(edit self, take walk: Walk, is_ban: Bool) -> Fraction {
 fn Sampler.close_weightless(edit self, take walk: Walk, next: Choice) -> Fraction fails Problem {
   claim if succeeds { result.is_zero() } else { identical(self, old self) }
   claim if succeeds {
-    @latest == choices_of(old walk.steps) + [next] and next.share().top == 0
+    @last_closed == choices_of(old walk.steps) + [next] and next.share().top == 0
   }
 
   claim if succeeds and identical(old walk.root, old @root) {
@@ -59,7 +60,7 @@ fn Sampler.close_weightless(edit self, take walk: Walk, next: Choice) -> Fractio
   if walk.follow(next.weights, next.option) { panic("only a weight of 0 ends a replay early") }
 
   proof steps_match_their_choices(walk.steps)
-  @latest = proof_only(choices_of(walk.steps) + [next])
+  @last_closed = proof_only(choices_of(walk.steps) + [next])
   @set_root(walk.close_weightless(next))
   @keep_offers_of(walk)
   Fraction(0)

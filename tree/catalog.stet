@@ -6,11 +6,11 @@ import ./node { Node }
 // Offers by their fingerprints.
 type Shelf = Map<u64, Frozen<Weights>>
 
-// Each run adds to its own copy, so that one which fails leaves no trace. The shelves are frozen to
-// make that copy cheap, and each is over twice the size of the next, so they're few.
+// Each walk adds to its own copy, so that one which fails leaves no trace. The shelves are frozen
+// to make that copy cheap, and each is over twice the size of the next, so they're few.
 pub type Catalog {
   shelves: List<Frozen<Shelf>> = [],
-  recent: Shelf = Map(),  // What this run has added.
+  recent: Shelf = Map(),  // What this walk has added.
   room: Int = 0,          // How many more weights may be added before it's rebuilt.
 }
 

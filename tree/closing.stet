@@ -94,6 +94,8 @@ pub fn Closing.of_weightless(steps: [Step], weights: Frozen<Weights>, option: In
     fork = Frozen.of(Fork.untouched(step.weights))
     spec below = choices_of(steps[at + 1..]) + [last]
     closing = Closing { node, lost: Fraction(0) }.up_to(fork, step.option, proof_only(below))
+
+    // This step is kept only for importers, whose proofs may need it.
     prove choices_of(steps[at..]) + [last] == [step.choice()] + below
     proof closes_what_was_unexplored(closing, fork, [step.choice()] + below)
     node = closing.node

@@ -82,6 +82,8 @@ pub fn Folded.add(edit self, option: Int, take child: Node) -> Bool {
   if not 0 <= option < @weights.values.size or @explored.has(option) { return false }
   all = unchanged_tickets(@weights.values[option], @scale)
   held = tickets_left(all, child) else return false
+
+  // An importer's proof may fail without this step and the next, where the package's is just slow.
   prove @liftable_tickets.counts[option] == 0
   if child.has_bans() {
     count = whole_share(child.liftable(), all) else return false

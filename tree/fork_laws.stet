@@ -97,6 +97,8 @@ proof fn a_child_keeps_its_fork_open(node: Node, option: Int) {
   // The option holds a ticket, and no other takes any away from the total.
   prove counts[option] > 0 by {
     tickets_are_shares(node, option)
+
+    // This step is kept only for importers, whose proofs may need it.
     equal_signs(over(counts[option], node.left().bottom), share.times(node.child_at(option).left()))
   }
 }

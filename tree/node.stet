@@ -303,7 +303,7 @@ pub fn Fork.pick(self, edit bits: any Bits) -> Int {
   @odds.pick(edit bits)
 }
 
-// Replaces a child by one that has less remaining. `lost` is the difference, as a share of this
+// Replaces a child by one that has no more remaining. `lost` is the difference, as a share of this
 // fork's probability. This isn't `pub`, since every importer would have to prove its condition.
 internal fn Fork.with_child(
   self,
