@@ -1,7 +1,15 @@
 # norepeat
-A Stet package that runs a procedure of weighted random choices again and again, and never takes the same path twice. It knows exactly how much probability is still unexplored. Use it for a generator of test cases or puzzles that would otherwise keep producing its likeliest results.
+This Stet package runs a procedure of weighted random choices again and again, and never takes the same path twice. It knows exactly how much probability is still unexplored. Use it for a generator of test cases or puzzles that would otherwise keep producing its likeliest results.
 
-Add it to a program with `stet add DIR local/norepeat`, where DIR is this folder.
+## A first program
+Make a project and add the package to it, where DIR is this folder:
+
+```sh
+stet new drinks tool empty
+cd drinks
+stet add DIR local/norepeat
+```
+Replace src/main.stet with this program, which draws every drink but mint tea:
 
 ```stet
 import local/norepeat { Run, Sampler }
@@ -23,29 +31,33 @@ fn main() {
   }
 }
 ```
+Then `stet run` prints:
+
 ```text
 coffee [1] had 1/4, and 3/8 is covered
 black tea [0, 0] had 3/8, and 3/4 is covered
 green tea [0, 1] had 1/4, and 1 is covered
 ```
-A *path* is the list of options that a run took, each counted from 0. The weights of a choice are whole numbers, and may depend only on the choices before it. Two paths can still give the same value. demo/main.stet is a larger, recursive example.
+A *path* is the list of options that a run took, each counted from 0, and a *prefix* is the start of a path. The weights of a choice are whole numbers, and may depend only on the choices before it. Two paths can still give the same value. demo/main.stet is a larger, recursive example.
 
+## The calls
 | Call | What it does |
 |-|-|
-| `run.choose(weights, edit bits)` | Returns the position of an option. `bits` is a `random.Rng`, or your own type that's `Bits`. **All 64 bits of every word that it gives have to be random,** or the odds are skewed with no warning. With a 32-bit generator, [join two of its numbers](#your-own-source-of-bits) for each word. |
-| `draw(procedure)` | Runs a new path, and returns its `value`, `path`, original `probability` and the share `covered`. Returns none when no path is left. |
-| `ban(prefix)` | Rules out every path that starts with the prefix, and returns the probability that this removed. The sampler must have seen the weights of each of its choices, as it has for a prefix of a drawn path. |
-| `ban_by_replay(prefix, procedure)` | The same, for any prefix. If it needs weights, it runs the procedure along the prefix, and stops it inside the last choice. |
-| `lift(prefix)` | Undoes every ban of the prefix, or of a longer one that starts with it, and returns the probability that came back. It never fails. |
-| `remaining()`, `covered()` | The probability that's left, and the rest. |
-| `drawn()`, `banned()` | The two parts of what's covered. |
-| `is_exhausted()` | Whether the remaining probability is 0. |
-| `save(label)` | Returns the sampler as bytes, and changes nothing. The label is any text that names the procedure. |
-| `Sampler.load(bytes, label)` | Returns a sampler that carries on just as the saved one would have. |
+| `run.choose(weights, edit bits)` | It returns the position of an option. `bits` is a `random.Rng`, or [your own source](#your-own-source-of-bits) of words whose 64 bits are all random. |
+| `draw(procedure)` | It runs a new path, and returns its `value`, `path`, original `probability` and the share `covered`. It returns none when no path is left. |
+| `ban(prefix)` | It rules out every path that starts with the prefix, and returns the probability that this removed. The sampler must have seen the weights of each choice in the prefix. |
+| `ban_by_replay(prefix, procedure)` | It does the same for any prefix. If it needs weights, it runs the procedure along the prefix, and stops it inside the last choice. |
+| `lift(prefix)` | It undoes every ban that starts with the prefix, and returns the probability that came back. It never fails. |
+| `remaining()`, `covered()` | These are the probability that's left, and the rest. |
+| `drawn()`, `banned()` | These are the two parts of what's covered. |
+| `is_exhausted()` | It says whether the remaining probability is 0. |
+| `save(label)` | It returns the sampler as bytes, and changes nothing. The label is any text that names the procedure. |
+| `Sampler.load(bytes, label)` | It returns a sampler that carries on just as the saved one would have. |
 
 Each probability is an exact `Fraction` of any size, with `==`, `compare`, `add`, `mul` and `to_float`.
 
-A draw or a ban that fails changes nothing. It passes on the procedure's own failure, or fails with a `Problem` that says where it happened:
+## When a run fails
+A draw or a ban that fails changes nothing, so the sampler can still be used. It passes on the procedure's own failure, or fails with a `Problem` that says where it happened:
 
 | Problem | Cause |
 |-|-|
@@ -56,19 +68,21 @@ A draw or a ban that fails changes nothing. It passes on the procedure's own fai
 | `unexplored` | `ban` hasn't seen the prefix's weights, so use `ban_by_replay`. |
 | `swapped_run` | The procedure swapped its `Run` for another sampler's, whose choices don't fit this call. |
 
-`choose` also fails with `replay_ended` to stop a replay, which the procedure should just pass on. A procedure that reaches a dead end should return none and not fail, so that its path is used up.
+- A path that always fails is never used up, so draws keep failing until its prefix is banned. A procedure that reaches a dead end should return none instead.
+- A procedure should pass on the failures of `choose`, which stops a replay by failing with `replay_ended`. One that catches them can loop for ever in a replay.
+- A change in the procedure is only noticed when a run reaches it, so one in a part that's all been drawn is never reported.
 
 ## Lifting a ban
-A lift needs no procedure and no random bits. In the example above, `sampler.lift([0, 2])` would return 1/8, and the exhausted sampler would then draw mint tea. So would `lift([0])`, and `lift([])` lifts every ban.
+At the end of the first program, `sampler.lift([0, 2])` would return 1/8, and the sampler would then draw mint tea. So would `lift([0])`, and `lift([])` lifts every ban.
 
-- The paths come back at their original probabilities, apart from those that were drawn before the ban. `remaining` goes up by what the lift returns, and `banned` and `covered` go down by it.
+- The paths come back at their original probabilities, apart from those that were drawn before the ban. They can be banned again.
 - A ban of a shorter prefix stays whole, even if that ban returned 0, so a lift inside it brings nothing back.
 - With nothing to lift, it returns 0 and changes nothing, even if the prefix is unexplored or isn't on offer.
-- The sampler still knows the weights that it saw, and the prefix can be banned again.
-- A ban can be lifted after a save and a load. **But the bans in a save from before `lift` was added stay for good,** since those saves don't say where their bans are. They still count as banned, and bans that are made after loading one can be lifted. Versions without `lift` refuse today's saves as `too_new`.
+- A lift keeps the weights that were seen under the ban, so a fix that changes them makes draws there fail.
+- A ban can be lifted after a save and a load, unless it comes from a save in format 1, which older copies of the package wrote. Such a ban counts as banned and stays for good, even when a later ban around it is lifted. Those copies refuse today's format 2 as `too_new`.
 
 ## Carrying on another day
-Storing a save is up to you. This job loads its save if there is one, draws, and saves again:
+Storing a save is up to you. This job rolls three dice 100 times, and remembers its rolls in a file:
 
 ```stet
 import io
@@ -97,9 +111,16 @@ fn main() {
   io.save("dice.save", sampler.save(label))
 }
 ```
-**Going back to an older save repeats what was drawn since.** Like a copy, a loaded sampler knows nothing that came after its save. So paths can also come back if a job stops before it saves, or if two jobs load the same save.
+To run it, put it in src/main.stet. It won't build until it may use that file, so add this line to package.stet, directly below the line `limits src/main.stet`:
 
-Given the same random bits, a loaded sampler makes the same draws as the saved one. A save doesn't hold your source of bits. Change the label when you change the procedure, and start a new save. A load fails with the first `LoadProblem` that applies:
+```text
+  may edit dice.save
+```
+The first four times, `stet run` then prints 100, 100, 16 and 0 rolls, which are all different.
+
+**Going back to an older save repeats what was drawn since.** So paths can also come back if a job stops before it saves, or if two jobs load the same save.
+
+A save doesn't hold your source of bits. Change the label when you change the procedure, and start a new save. A load fails with the first `LoadProblem` that applies:
 
 | LoadProblem | Cause |
 |-|-|
@@ -110,7 +131,7 @@ Given the same random bits, a loaded sampler makes the same draws as the saved o
 The checksum only catches accidents. A save that was forged on purpose may load, but only as a sound sampler, whose shares are true of the paths that it has left.
 
 ## Your own source of bits
-Every one of the 64 bits that `next_bits` returns has to be random. A sampler can't tell a poor source from bad luck, so it doesn't try to. With fewer, paths still never repeat and the shares are still exact, but they're drawn with the wrong odds, and short paths may hide that. With 32 bits, the first of 10 dice looked fair, but the first of 20 came up 1 in 5,999 of 6,000 draws. With 63, as from a random Int that's never negative, the first of 99 dice was never 5 or 6.
+A type of your own can be `Bits`. **All 64 bits that its `next_bits` returns have to be random, or the odds are skewed with no warning.** Even 63 are too few, as from a random Int that's never negative. Paths still never repeat and the shares are still exact, and short paths may hide the skew. Bits that aren't random at all, such as endless ones, can keep `choose` from returning.
 
 If your generator's `next` returns a `u32`, call it twice for each word:
 
@@ -129,21 +150,18 @@ Paired is Bits {
 ```
 
 ## What it costs
-On one test machine, a draw of 20 to 200 choices took 15 to 70 µs, and all 1,048,576 paths of 20 coin flips took about 20 s and 200 MB. Memory grows with the paths drawn, and a subtree is freed once it's all been drawn. What's under a ban is kept, in memory and in saves, so that it can be lifted. Lifting 100,000 bans of 18 coin flips took 0.3 s all at once, or 2 s one at a time, where making them took 1.5 s. Exact numbers make three cases dearer:
-- A long prefix that several paths or bans share takes memory that grows with the square of its length, even if the earlier ban was lifted. 20 lopsided paths of 3,000 choices took 140 MB. Weights aren't reduced, so four paths that shared 20,000 choices of `[100, 0]` took 2 GB. Use small weights where you can, such as `[1, 0]`.
-- A long path takes time that grows with the square of its length. One of 100,000 choices took about 1 s.
-- If the weights keep adding up to new totals, each draw is slower than the last. With 20 choices that each had their own nine-digit total, 2,000 draws took 2 s and 4,000 took 7 s.
+A draw of up to 200 choices usually takes tens of microseconds, and all million paths of 20 coin flips take about 20 seconds and 200 MB. Memory grows with the paths drawn, and a part of the tree is freed once it's all been drawn. What's under a ban is kept, in memory and in saves. Repeating a ban is quick. These cases cost more:
 
-A wide choice costs about what narrow ones with the same odds do, plus the time to read its weights, since every one is checked on each call. Picking each of 100,000 words once took 2 s. Ten packets, each a length below 65,536 and then that many bytes, took 0.5 s and 15 MB.
-- A choice that several paths share keeps a number for each option that they took, which is as long as the longest path after that choice. So one very long path makes the many short ones beside it dearer.
-- An offer of more than 64 weights is kept once, however often it's made. 5,000 sentences of 20 words out of 5,000 took 30 MB, and 1,000 shuffles of 1,000 items took 80 MB. Such offers are freed in batches, so those of used-up paths may stay a while, in up to about as much memory as the sampler needed at its largest. A narrower offer is kept again for each choice, unless it's the same as the one just before.
-
-Repeating a ban that's in force needs no arithmetic, and nor does a `ban` that's refused. After a load, 1,000 repeats took 1 ms, where making them took 0.8 s.
-
-A save of 20,000 shuffles of 52 cards was 2.4 MB, and saving and loading it took nearly as long as the draws. One of 5,000 phrases of three words out of 5,000 was 0.1 MB, and took a quarter as long. The costs of long prefixes and paths apply here too: three paths that shared 20,000 choices of `[100, 0]` made a save of 166 MB, and a long path takes nearly as long to load as to draw. A load's memory is in proportion to the size of the save, even if it's forged, but its time can grow with the square of that size.
+- **A long shared prefix** takes memory that grows with the square of its length, whether paths or bans share it, and even after a lift. Weights aren't reduced, so write `[1, 0]` and not `[100, 0]`, of which 20,000 shared choices took 2 GB. Shared prefixes cost time as well: 10,000 draws of a "one more?" loop of `[1, 9]` took about four minutes.
+- **A long path** takes time that grows with the square of its length. It also makes the short paths that branch off from it dearer.
+- **Weights that keep adding up to new totals** make each draw slower than the last.
+- **A wide choice** costs about what narrow ones with the same odds do, plus the time to read every weight on each call. An offer of over 64 weights is kept once, while a narrower one is kept again unless it's the same as the one just before. Wide offers of used-up paths are freed in batches, so they can hold about as much memory again as the sampler needed at its largest.
+- **Printing an exact share** can cost far more than drawing it, so logs should use `to_float`.
+- **Lifting bans one at a time** can cost many times as much as making them, and a lift can make a save several times as large.
+- **Saving and loading** can take about as long as the draws did, and long shared prefixes make a save large. A load's memory is in proportion to the size of the save, even if it's forged, but its time can grow with the square of that size.
 
 ## What's proved
-A path is *open* if the sampler could still draw it. Every path is open in a new sampler. Once a draw or a replay has shown what the procedure offers, paths that contradict that are closed for good, and the rules below leave those out.
+A path is *open* if the sampler could still draw it. Every path is open in a new sampler. The rules below leave out paths that contradict what the procedure has been seen to offer.
 
 **Draws**
 - No path is drawn twice, whatever draws, bans and lifts come in between. A draw closes no other path.
@@ -151,50 +169,35 @@ A path is *open* if the sampler could still draw it. Every path is open in a new
 - The chance of drawing a path is its original probability divided by all that remains, if the random number behind each choice is uniform and independent.
 - Every open path has some chance, and a run that follows it is never refused.
 - `draw` returns none, and `is_exhausted` is true, exactly when the remaining probability is 0. No path is open then.
+- Any two draws that succeed had the same weights after the same choices.
+- If `choose` meets a problem other than `replay_ended`, the draw or the ban fails with that problem, whatever the procedure offers or fails with next.
 
-**Bans and lifts**
+**Bans, lifts and totals**
 - Once a ban succeeds, no path that starts with its prefix is drawn, until that prefix or the start of it is lifted. A ban closes no path outside its prefix.
-- `ban` only refuses a prefix of an open path as `unexplored`, where the sampler hasn't seen the weights.
+- `ban` only refuses a prefix of an open path where the sampler hasn't seen the weights.
 - Straight after a ban, a lift of its prefix, or of the start of it, brings back every path that the ban closed. A lift closes no path, and opens none outside its own prefix.
-
-**Totals**
 - A draw or a ban takes from `remaining` exactly what it reports, and one that fails changes nothing. A lift adds exactly what it reports, and one that reports 0 changes nothing.
 - `banned` is what the bans reported less what the lifts did, `covered` is 1 less what remains, and `drawn` is `covered` less `banned`.
 
-**A procedure that changes**
-- Any two draws that succeed had the same weights after the same choices. But a change is only noticed when a run reaches it, so one in a part that's all been drawn is never reported.
-- If `choose` meets a problem, other than `replay_ended`, then `draw` or `ban_by_replay` fails with that problem, whatever the procedure offers or fails with next.
-
 **Saves**
-- A save loads under its own label. Under any other it's refused, with both labels.
-- The loaded sampler has the same remaining and banned shares as the saved one, and just the same paths are open in it, with the same weights. Any lift opens the same paths in both. So a load brings back no path that was drawn or banned before the save, and the rest keep their odds.
+- A save loads under its own label, and is refused under any other.
+- The loaded sampler has the same shares and the same open paths as the saved one, with the same weights. Any lift opens the same paths in both.
 - A save is refused as damaged if any one byte is changed, or if it's cut short or added to at its end.
-- Even if a sampler was loaded from forged bytes, the rules above hold from then on, though it may have forgotten earlier draws and bans. Its remaining and banned shares add up to no more than 1, and no more can be lifted than is banned.
+- A sampler from forged bytes may have forgotten earlier draws and bans, but its shares add up, and it keeps these rules from then on.
 
-### Where the proofs stop
-They cover calls that return, and rely on the claims of Stet's `big`, `bytes` and `crc` packages. Those about `draw` and `ban_by_replay` are proved with `random.Rng`, for a procedure that makes any list of offers, and may ignore problems or fail (proved.stet). A `Bits` that itself uses a sampler is only tested, and so is carrying on from an earlier version's save.
+The proofs cover calls that return, and rely on the claims of Stet's `big`, `bytes` and `crc` packages. Those about `draw` and `ban_by_replay` use `random.Rng`, and a procedure that makes any list of offers, and may ignore problems or fail (proved.stet). If a procedure swaps its `Run` for another, it's proved that no drawn or banned path comes back and that each call takes what it reports, but the odds aren't kept.
 
-For a procedure that swaps its `Run` for any other, it's proved that a draw's path is new, that no drawn or banned path comes back, and that a draw or a ban takes just what it reports. Its odds aren't kept.
-
-These things are checked on every call, and it would panic if one were false:
-- No probability is taken below 0, and each division that should be exact leaves no remainder.
-- A replay which ends early has met a weight of 0 somewhere unexplored.
-- A ban that has found a path under its prefix can follow that prefix to its end.
-- A lift finds a ban wherever the sampler's totals say that there is one.
-- A ban that returns 0 around longer bans follows known choices to a place with no path left.
+Some things are checked on every call instead, which would panic if one were false. No probability may go below 0, no exact division may leave a remainder, and a ban or a lift has to find in the tree what its earlier steps said was there.
 
 ## What's only tested
-- That random bits are turned into a uniform number. Bits that aren't random, such as endless ones, can keep `choose` from returning.
-- That a sound replay, or a ban of what's already used up, is never refused, and that every path is drawn in the end.
-- That a lift brings back all that it should after a long history. Its effect, and that of each draw and ban on it, are proved a call at a time.
-- That a loaded sampler makes the same draws from the same bits, and gives the same answers to bans and lifts and the same reports.
-- That the same bits give the same draws as they did before `lift` was added, that saves from then still load, and that their bans stay.
-- That choices of up to 300 options give the same answers and saves as they did before wide choices were made cheap.
-- What any call costs in time or memory.
-- That the same history gives the same bytes, even with loads in between, and how large a save is.
-- That a later version is refused as too new. Damage to several bytes is left to a 64-bit checksum.
-- That no call panics or hangs, a lift included, even on a forged save.
-- Which problem is reported, the place and the weights that it names, and its message.
-- How a `Fraction` is printed, and its `to_float`.
+- Random bits are turned into a uniform number.
+- Every path is drawn in the end, and a sound replay, or a ban of what's already used up, is never refused.
+- A lift brings back all that it should after a long history. That's only proved a call at a time.
+- A loaded sampler makes the same draws from the same bits, and gives the same answers. The same draws, bans and lifts give the same save under the same label, even with loads in between.
+- The same bits give the same draws from one version of the package to the next. Saves in format 1 still load, and a later format is refused. Damage to several bytes is left to a 64-bit checksum.
+- No call panics or hangs, even on a forged save, and a source of bits may itself use a sampler.
+- The right problem is reported, with the right place, weights and message.
+- A `Fraction` is printed and turned into a float correctly.
+- Wide choices and repeated bans stay within limits on time and memory, and large saves within limits on size. The other costs above were measured by hand.
 
-tests/model.tests compares the sampler with a plain list of the paths of small procedures, and counts the bit patterns that pick each option. tests/unruly.tests predicts every result and problem for procedures of up to six choices and seven options, which may change their weights or fail among other draws, both kinds of ban and lifts. It also runs a sampler that keeps being saved and loaded beside one that never is. tests/forging.tests draws every path from forged saves, before and after lifting their bans, and tests/first_version.tests and tests/second_version.tests keep saves that every later version has to load. Other tests try the first and last number of each option's range, at up to 20,000 bits. test/costs.sh times wide choices and repeated bans, and measures their memory, in the jobs in costs/. test/importer.sh runs the three examples above from another program, and proves a claim there that relies on the package's.
+To check all of this, run `stet prove --thorough` and `stet test --thorough --scripts` in this folder. That also runs the three examples above.

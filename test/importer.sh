@@ -16,8 +16,7 @@ block() {
     inside' "$package/README.md"
 }
 
-mkdir src
-cp "$package/package.stet" .
+eval "$(block sh 1 | sed 's/DIR/"$package"/')"
 block stet 1 >src/main.stet
 block text 1 >expected.txt
 
@@ -58,16 +57,22 @@ pub fn lift_all(edit sampler: Sampler) -> Fraction {
 }
 STET
 
-stet add "$package" local/norepeat
 stet prove --thorough
-stet run src/main.stet >printed.txt
+stet run >printed.txt
 diff expected.txt printed.txt
 
 # The job draws 100 of 216 rolls each time, so its fourth run has none left.
 block stet 2 >src/main.stet
+block text 2 >grant.txt
+sed '/^limits src.main.stet/r grant.txt' package.stet >granted.txt
+mv granted.txt package.stet
 stet build src/main.stet --dev -o job
-for _ in 1 2 3 4; do ./job; done >rolls.txt
-test "$(wc -l <rolls.txt)" -eq 216
+for count in 100 100 16 0; do
+  ./job >latest.txt
+  test "$(wc -l <latest.txt)" -eq "$count"
+  cat latest.txt >>rolls.txt
+done
+
 test "$(sort -u rolls.txt | wc -l)" -eq 216
 
 # A damaged save stops it, and isn't replaced.
@@ -99,5 +104,5 @@ data Generator32 { rng: random.Rng }
 fn Generator32.next(edit self) -> u32 { u32(@rng.next() >> 32) }
 STET
 
-stet run src/main.stet >counts.txt
+stet run >counts.txt
 test "$(awk '850 <= $1 && $1 <= 1150' counts.txt | wc -l)" -eq 6
