@@ -28,10 +28,10 @@ import ./tree/node {
 import ./tree/outer_ban { with_outer_ban }
 import ./tree/problem
 import ./tree/survey { has_paths_under }
-import ./tree/trail { chance_of, choices_of, path_of, steps_match_their_choices }
+import ./tree/trail { choices_of, path_of, steps_match_their_choices }
 import ./tree/walk {
   Walk, a_finished_walk_can_be_drawn, a_known_walk_bans_its_path, odds_are_kept,
-  runs_can_be_followed, runs_follow_or_branch_off,
+  runs_follow_or_branch_off,
 }
 
 pub trait Bits = bits.Bits

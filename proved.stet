@@ -1,8 +1,6 @@
 // Laws about several calls. This file is only here for its proofs, and users can't import it.
 import random { Rng }
-import ./norepeat {
-  Draw, Fraction, Labels, LoadProblem, Problem, Run, Sampler, lifts_only_add_runs,
-}
+import ./norepeat { Draw, Fraction, Labels, Problem, Run, Sampler, lifts_only_add_runs }
 import ./numbers/ratio { Ratio, a_loss_still_fits, a_trade_still_fits, order_is_kept, over }
 import ./saving/envelope { a_changed_byte_shows, a_changed_size_shows }
 import ./tree/choice {

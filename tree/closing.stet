@@ -1,11 +1,9 @@
 // Closing a prefix removes every path that starts with it, whether a run finished there or it was
 // banned. The change starts at the prefix's end, and is carried up to the root a fork at a time.
 import ../numbers/fraction { Fraction }
-import ../numbers/ratio {
-  Ratio, equal_differences, equal_products, equals_is_transitive, over, rearrange,
-}
+import ../numbers/ratio { equal_products, equals_is_transitive, over, rearrange }
 import ../numbers/weights { Weights }
-import ./choice { Choice, branches_off, branching_off_is_agreeing, is_possible, options_of }
+import ./choice { Choice, branches_off, is_possible, options_of }
 import ./node { Ban, Fork, Node, liftable_part, is_open_beside }
 import ./trail { Step, Trail, chance_of, choices_of, path_of, steps_match_their_choices }
 

@@ -3,14 +3,12 @@
 part walk_laws
 
 import ../numbers/bits { Bits }
-import ../numbers/ratio {
-  Ratio, equal_differences, equal_products, equal_sums, equals_is_transitive, over,
-}
+import ../numbers/ratio { Ratio, equal_differences, equal_products, equals_is_transitive, over }
 import ../numbers/fraction { Fraction }
 import ../numbers/raffle { Tickets, dealt, has_won }
 import ../numbers/weights { Weights }
 import ./catalog { Catalog }
-import ./choice { Choice, branches_off, branching_off_is_agreeing, is_possible, options_of }
+import ./choice { Choice, branches_off, branching_off_is_agreeing, options_of }
 import ./closing { Closing }
 import ./node { Fork, Node, liftable_part, node_of, runs_are_open }
 import ./problem { Mismatch, Offer, Problem }
